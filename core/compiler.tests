@@ -1,0 +1,37 @@
+import ./sample
+
+fn refusal(text: Str) -> Text {
+  symbols = sample.symbols()
+  _ = compile(symbols, sample.instruction, text) catch e { return "{e.offset}: {e.message}" }
+  "accepted"
+}
+
+test refusal {
+  " payment -> card . holder->risk " => "accepted"
+  ""                                 => "0: expected a value"
+  "paymnet"                          => "0: there's no variable paymnet at instruction 5"
+  "expired"                          => "0: there's no variable expired at instruction 5"
+  "payment->cost"                    => "9: Payment has no field cost"
+  "payment->"                        => "9: expected a field"
+  "score.high"                       => "6: only a record has fields"
+  "*score"                           => "0: expected a pointer"
+  "&score"                           => "0: this value isn't in memory"
+  "score[0]"                         => "5: only an array or a pointer can be indexed"
+  "limits[payment]"                  => "6: expected an integer"
+  "18446744073709551616"             => "0: expected a whole number that fits in a u64"
+  "0x"                               => "0: expected a whole number that fits in a u64"
+}
+
+test "an unfinished or overlong expression is refused" {
+  expect refusal(each("(score", "limits[1", "score score", "score é")) != "accepted"
+}
+
+test "deep nesting is refused before it can use up the stack" {
+  expect refusal("(".repeat(100) + "score" + ")".repeat(100)) == "accepted"
+  expect refusal(each("(", "*", "limits[").repeat(100_000)).ends_with("nested more than 100 deep")
+}
+
+test "constant indexes and fields are folded into one offset" {
+  expression = compile(sample.symbols(), sample.instruction, "payment[2].flags[1]")
+  expect expression.result.source is :place(Address { offset: 86, .. })
+}

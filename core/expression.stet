@@ -1,0 +1,29 @@
+// An expression after its names and types are resolved. It's a flat list of nodes, each of which
+// uses only earlier ones, so it's planned and evaluated without recursion.
+
+import ./numbers { Number, Operator }
+import ./symbols { Scalar, Type }
+
+// A position in a list of nodes.
+internal type NodeId = Size
+
+// Offsets are kept apart from their base, so that the planner can see which loads are neighbors.
+internal data Address { base: NodeId, offset: Int = 0 }
+
+internal type Node =
+  | constant(Number)
+  | register(u8, Scalar)
+  | load(Address, Scalar)
+  | non_null(NodeId)
+  | binary(Operator, NodeId, NodeId)
+
+// A place isn't loaded until its value is needed, since often only one of its fields is.
+internal type Source = place(Address) | node(NodeId)
+
+internal data Operand { type: Type, source: Source }
+
+internal data Expression { nodes: List<Node>, result: Operand }
+
+internal fn Address.plus(self, bytes: Int) -> Address {
+  Address { base: @base, offset: @offset +% bytes }
+}
