@@ -46,3 +46,30 @@ pub fn symbols() -> Symbols {
     ],
   )
 }
+
+pub const registers: List<u64> = [0x204, 0x300, 0xabcd_fe]
+
+// The payment in hand is at 0x300. The history is at 0x320, 0x340 and 0x360, and only the first two
+// of those have a card.
+pub fn memory() -> List<u8> {
+  var bytes = List.filled(0x500, u8(0))
+  for index in 0..4 { bytes.store_le16(0x100 + 2 * index, u16(100 * (index + 1))) }
+  bytes.store_le64(0x110, 0x320)
+  bytes.store_le32(0x200, 2)
+
+  payments = [(950, 0, 0x400), (10, 0x340, 0x400), (-20, 0x360, 0x400), (30, 0, 0)]
+  for index, (amount, next, card) in payments {
+    at = 0x300 + 32 * index
+    bytes.store_le64(at, u64.wrap(amount))
+    bytes.store_le64(at + 8, u64(next))
+    bytes.store_le32(at + 16, u32(70 + index))
+    bytes.store_le16(at + 22, 1)
+    bytes.store_le64(at + 24, u64(card))
+  }
+
+  bytes[0x400] = 2
+  bytes.store_le64(0x408, 0x410)
+  bytes[0x410] = 41
+  bytes.store_le16(0x412, u16.wrap(-7))
+  bytes
+}

@@ -1,0 +1,98 @@
+// Works out an expression's value from what a hit saved. It has no way to reach the live program.
+
+import ./expression { Address, Expression, Node, NodeId }
+import ./numbers { Fault, Number, address_at, from_bytes, from_word }
+import ./snapshot { Snapshot }
+import ./symbols { Scalar, Symbols, Type }
+import ./values { Member, Missing, Outcome, Value }
+
+type Problem = fault(Fault) | missing(Missing)
+
+// A node's problem is kept, and only matters if the result depends on that node.
+type Answer = known(Number) | unknown(Problem)
+
+type Evaluator { symbols: read Symbols, snapshot: read Snapshot, answers: List<Answer> }
+
+internal fn evaluate(symbols: Symbols, snapshot: Snapshot, expression: Expression) -> Outcome {
+  var evaluator = Evaluator { symbols, snapshot, answers: [] }
+  for node in expression.nodes {
+    answer = Answer.known(evaluator.work_out(node)) catch problem { :unknown(problem) }
+    evaluator.answers.push(answer)
+  }
+
+  Outcome.value(evaluator.result_of(expression)) catch problem {
+    match problem {
+      :fault(fault) => :fault(fault)
+      :missing(missing) => :unavailable(missing)
+    }
+  }
+}
+
+fn Evaluator.work_out(self, node: Node) -> Number fails Problem {
+  match node {
+    :constant(number) => number
+    :register(number, scalar) => {
+      from_word(@snapshot.register(number) else fail :missing(:register(number)), scalar)
+    }
+    :load(address, scalar) => @load(@resolve(address), scalar)
+    :non_null(pointer) => non_null(@number(pointer))
+    :binary(operator, left, right) => {
+      (a, b) = (@number(left), @number(right))
+      operator.apply(a, b) catch fault { fail :fault(fault) }
+    }
+  }
+}
+
+fn Evaluator.result_of(self, expression: Expression) -> Value fails Problem {
+  type = expression.result.type
+  match expression.result.source {
+    :node(node) => scalar_value(@number(node), type)
+    :place(address) => @value_at(@resolve(address), type)
+  }
+}
+
+fn Evaluator.value_at(self, address: u64, type: Type) -> Value fails Problem {
+  if type.scalar() is some(scalar) { return scalar_value(@load(address, scalar), type) }
+
+  match type {
+    :record(name) => :record(@symbols.record(name).fields.map(field => {
+      Member { name: field.name, value: @value_at(address_at(address, field.offset), field.type) }
+    }))
+    :array(item, length) => {
+      // The list grows as items are found, since a long array may not have been captured at all.
+      stride = @symbols.size_of(item)
+      var items = List<Value>()
+      for index in 0..length { items.push(@value_at(address +% u64(index) * stride, item)) }
+      :items(items)
+    }
+    else => panic("every other type is a scalar")
+  }
+}
+
+fn Evaluator.number(self, node: NodeId) -> Number fails Problem {
+  match @answers[node] {
+    :known(number) => number
+    :unknown(problem) => fail problem
+  }
+}
+
+fn Evaluator.resolve(self, address: Address) -> u64 fails Problem {
+  address_at(@number(address.base), address.offset)
+}
+
+fn Evaluator.load(self, address: u64, scalar: Scalar) -> Number fails Problem {
+  from_bytes(@snapshot.bytes_at(address, scalar.size) else fail :missing(:memory(address)), scalar)
+}
+
+fn non_null(pointer: Number) -> Number fails Problem {
+  if pointer == 0 { fail :fault(:null_pointer) }
+  pointer
+}
+
+fn scalar_value(number: Number, type: Type) -> Value {
+  match type {
+    :bool => :bool(number != 0)
+    :pointer(_) => :pointer(u64(number))
+    else => :number(number)
+  }
+}

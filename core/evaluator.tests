@@ -1,0 +1,45 @@
+import ./compiler { compile }
+import ./sample
+import ./snapshot { Region }
+
+fn shown(snapshot: Snapshot, text: Str) -> Text {
+  symbols = sample.symbols()
+  "{evaluate(symbols, snapshot, compile(symbols, sample.instruction, text))}"
+}
+
+fn sample_registers() -> Map<u8, u64> {
+  Map.of_pairs(List.filled_by(3, number => (u8(number), sample.registers[number])))
+}
+
+fn with_everything(text: Str) -> Text {
+  shown(Snapshot(sample_registers(), [Region { address: 0, bytes: sample.memory() }]), text)
+}
+
+test with_everything {
+  "payment->card->holder->risk" => "-7"
+  "payment.card.is_stolen"      => "true"
+  "score"                       => "-2"
+  "payment"                     => "0x300"
+  "payment->next"               => "null"
+  "*payment"                    => "\{amount: 950, next: null, merchant: 70, flags: [0, 1], card: 0x400}"
+  "limits"                      => "[100, 200, 300, 400]"
+  "limits[slot]"                => "300"
+  "payment[slot].amount"        => "-20"
+  "&payment->flags[1]"          => "0x316"
+  "*&slot"                      => "2"
+  "payment->next->amount"       => "<null pointer>"
+  "limits[4]"                   => "<index out of bounds>"
+  "limits[score]"               => "<index out of bounds>"
+  "payment[0x100].amount"       => "<unavailable: memory at 0x2300>"
+}
+
+test "a value is unavailable if one of its bytes is, but padding doesn't count" {
+  memory = sample.memory()
+  saved = [(0x318, 0x320), (0x408, 0x411), (0x412, 0x414), (0x300, 0x307)]
+  regions = saved.map(((from, to)) => Region { address: u64(from), bytes: copy memory[from..to] })
+  snapshot = Snapshot(Map.of_pairs([(u8(1), u64(0x300))]), regions)
+  expect shown(snapshot, "*payment->card->holder") == "\{age: 41, risk: -7}"
+  expect shown(snapshot, "payment->amount") == "<unavailable: memory at 0x300>"
+  expect shown(snapshot, "*payment->card") == "<unavailable: memory at 0x400>"
+  expect shown(snapshot, "score") == "<unavailable: register 2>"
+}

@@ -1,0 +1,42 @@
+// What evaluating an expression can give.
+
+import ./numbers { Fault }
+
+pub type Value =
+  | number(i128)
+  | bool(Bool)
+  | pointer(u64)
+  | record(List<Member>)
+  | items(List<Value>)
+
+pub data Member { name: Text, value: Value }
+
+// The first thing that an expression needed and that the hit didn't capture.
+pub type Missing = memory(u64) | register(u8)
+
+// A value or a fault is what the expression would have given at a breakpoint.
+pub type Outcome = value(Value) | fault(Fault) | unavailable(Missing)
+
+Value is Shown {
+  fn text(self) -> Text {
+    match self {
+      :number(number) => "{number}"
+      :bool(truth) => "{truth}"
+      :pointer(0) => "null"
+      :pointer(address) => "0x{address.hex(1)}"
+      :record(members) => "\{{members.map(each => "{each.name}: {each.value}").join(", ")}}"
+      :items(items) => "[{items.map(item => "{item}").join(", ")}]"
+    }
+  }
+}
+
+Outcome is Shown {
+  fn text(self) -> Text {
+    match self {
+      :value(value) => "{value}"
+      :fault(fault) => "<{fault.message}>"
+      :unavailable(:memory(address)) => "<unavailable: memory at 0x{address.hex(1)}>"
+      :unavailable(:register(number)) => "<unavailable: register {number}>"
+    }
+  }
+}
