@@ -13,6 +13,23 @@ const max_nesting = 100
 
 const word_bytes = ascii_set_where(c => c is 'a'..='z' | 'A'..='Z' | '0'..='9' | '_')
 
+// A higher level binds more tightly. A sign comes before any other that it begins with.
+table Infix        | sign: Str | level: Int | operator: Operator {
+  equal            | "=="      | 1          | :equal
+  not_equal        | "!="      | 1          | :not_equal
+  less_or_equal    | "<="      | 1          | :less_or_equal
+  greater_or_equal | ">="      | 1          | :greater_or_equal
+  less             | "<"       | 1          | :less
+  greater          | ">"       | 1          | :greater
+  bit_or           | "|"       | 2          | :bit_or
+  bit_and          | "&"       | 3          | :bit_and
+  add              | "+"       | 4          | :add
+  subtract         | "-"       | 4          | :subtract
+  multiply         | "*"       | 5          | :multiply
+  divide           | "/"       | 5          | :divide
+  remainder        | "%"       | 5          | :remainder
+}
+
 type Compiler {
   symbols: read Symbols,
   instruction: Instruction,
@@ -23,9 +40,59 @@ type Compiler {
 internal fn compile(symbols: Symbols, instruction: Instruction, text: Str) -> Expression
     fails BadExpression {
   var compiler = Compiler { symbols, instruction, input: scan.new(text), nodes: [] }
-  result = compiler.parse_prefixed(0)
+  result = compiler.parse_or(0)
   compiler.input.expect_end()
   Expression { nodes: take compiler.nodes, result }
+}
+
+// `a || b` is compiled as `!(!a && !b)`.
+fn Compiler.parse_or(edit self, depth: Int) -> Operand {
+  start = @token_start()
+  first = @parse_and(depth)
+  if not @is_next("||") { return first }
+
+  var none_so_far = @is_zero(@load(first, start))
+  while @input.eat_token("||") {
+    at = @token_start()
+    none_so_far = @add(:both(none_so_far, @is_zero(@load(@parse_and(depth), at))))
+  }
+
+  Operand { type: :bool, source: :node(@is_zero(none_so_far)) }
+}
+
+fn Compiler.parse_and(edit self, depth: Int) -> Operand {
+  start = @token_start()
+  first = @parse_infix(1, depth)
+  if not @is_next("&&") { return first }
+
+  var all_so_far = @is_nonzero(@load(first, start))
+  while @input.eat_token("&&") {
+    at = @token_start()
+    all_so_far = @add(:both(all_so_far, @is_nonzero(@load(@parse_infix(1, depth), at))))
+  }
+
+  Operand { type: :bool, source: :node(all_so_far) }
+}
+
+fn Compiler.parse_infix(edit self, lowest_level: Int, depth: Int) -> Operand {
+  var left = @parse_prefixed(depth)
+  while @next_infix() is some(infix) and infix.level >= lowest_level {
+    at = @token_start()
+    @input.expect_token(infix.sign)
+    left = @combine(infix, left, @parse_infix(infix.level + 1, depth), at)
+  }
+
+  left
+}
+
+fn Compiler.next_infix(self) -> Infix? {
+  if @is_next("&&") or @is_next("||") { return none }
+  Infix.all.first_where(infix => @is_next(infix.sign))
+}
+
+fn Compiler.is_next(self, sign: Str) -> Bool {
+  var ahead = copy @input
+  ahead.eat_token(sign)
 }
 
 fn Compiler.parse_prefixed(edit self, depth: Int) -> Operand {
@@ -34,6 +101,16 @@ fn Compiler.parse_prefixed(edit self, depth: Int) -> Operand {
 
   if @input.eat("*") { return @dereference(@parse_prefixed(depth + 1), start) }
   if @input.eat("&") { return @address_of(@parse_prefixed(depth + 1), start) }
+  if @input.eat("!") {
+    return Operand {
+      type: :bool,
+      source: :node(@is_zero(@load(@parse_prefixed(depth + 1), start))),
+    }
+  }
+
+  if @input.eat("-") {
+    return @combine(:subtract, @constant(:i64, 0), @parse_prefixed(depth + 1), start)
+  }
 
   var operand = @parse_primary(depth)
   loop {
@@ -43,7 +120,7 @@ fn Compiler.parse_prefixed(edit self, depth: Int) -> Operand {
       (offset, type) = @parse_field(operand.type)
       operand = Operand { type, source: :place(place_of(operand).plus(offset)) }
     } else if @input.eat("[") {
-      operand = @item(operand, @number(@parse_prefixed(depth + 1), at), at)
+      operand = @item(operand, @number(@parse_or(depth + 1), at), at)
       @input.expect_token("]")
     } else {
       return operand
@@ -53,7 +130,7 @@ fn Compiler.parse_prefixed(edit self, depth: Int) -> Operand {
 
 fn Compiler.parse_primary(edit self, depth: Int) -> Operand {
   if @input.eat_token("(") {
-    inner = @parse_prefixed(depth + 1)
+    inner = @parse_or(depth + 1)
     @input.expect_token(")")
     return inner
   }
@@ -152,6 +229,25 @@ fn Compiler.item(edit self, items: Operand, index: NodeId, at: Size) -> Operand 
   }
 
   Operand { type, source: :place(address) }
+}
+
+fn Compiler.combine(edit self, infix: Infix, left: Operand, right: Operand, at: Size) -> Operand {
+  is_equality = infix is :equal | :not_equal
+  (a, b) = match (left.type, right.type) {
+    (:pointer(_), :pointer(_)) if is_equality => (@load(left, at), @load(right, at))
+    (:bool, :bool) if is_equality => (@is_nonzero(@load(left, at)), @is_nonzero(@load(right, at)))
+    else => (@number(left, at), @number(right, at))
+  }
+
+  // Every integer's value is a Number, so :i64 here only says that this is an integer.
+  type: Type = if infix.level == Infix.equal.level { :bool } else { :i64 }
+  Operand { type, source: :node(@binary(infix.operator, a, b)) }
+}
+
+fn Compiler.is_zero(edit self, node: NodeId) -> NodeId { @binary(:equal, node, @add(:constant(0))) }
+
+fn Compiler.is_nonzero(edit self, node: NodeId) -> NodeId {
+  @binary(:not_equal, node, @add(:constant(0)))
 }
 
 fn place_of(operand: Operand) -> Address {

@@ -19,6 +19,11 @@ test refusal {
   "score[0]"                         => "5: only an array or a pointer can be indexed"
   "limits[payment]"                  => "6: expected an integer"
   "18446744073709551616"             => "0: expected a whole number that fits in a u64"
+  "payment + 1"                      => "8: expected an integer"
+  "payment == 1"                     => "8: expected an integer"
+  "1 < 2 < 3"                        => "6: expected an integer"
+  "true && limits"                   => "8: expected an integer, a bool or a pointer"
+  "1 +"                              => "3: expected a value"
   "0x"                               => "0: expected a whole number that fits in a u64"
 }
 
@@ -28,7 +33,8 @@ test "an unfinished or overlong expression is refused" {
 
 test "deep nesting is refused before it can use up the stack" {
   expect refusal("(".repeat(100) + "score" + ")".repeat(100)) == "accepted"
-  expect refusal(each("(", "*", "limits[").repeat(100_000)).ends_with("nested more than 100 deep")
+  expect refusal(each("(", "*", "-", "!", "limits[", "1||1&&1==1|1&1+1*(").repeat(100_000))
+    .ends_with("nested more than 100 deep")
 }
 
 test "constant indexes and fields are folded into one offset" {

@@ -40,6 +40,7 @@ fn Evaluator.work_out(self, node: Node) -> Number fails Problem {
       (a, b) = (@number(left), @number(right))
       operator.apply(a, b) catch fault { fail :fault(fault) }
     }
+    :both(left, right) => if @number(left) == 0 { 0 } else { @number(right) }
   }
 }
 

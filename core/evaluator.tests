@@ -43,3 +43,30 @@ test "a value is unavailable if one of its bytes is, but padding doesn't count" 
   expect shown(snapshot, "*payment->card") == "<unavailable: memory at 0x400>"
   expect shown(snapshot, "score") == "<unavailable: register 2>"
 }
+
+test "operators bind as the README says" {
+  expect with_everything("1 + 2 * 3 - 8 / 2 % 3") == "6"
+  expect with_everything("10 - 3 - -2") == "9"
+  expect with_everything("6 & 3 | 8 == 10") == "true"
+  expect with_everything("true || false && false") == "true"
+  expect with_everything("payment->amount * score <= -1900") == "true"
+  expect with_everything("limits[slot + 1] > limits[slot] != !score") == "true"
+}
+
+test "bools are compared as truths, and pointers as addresses" {
+  expect with_everything("payment->card->is_stolen == true") == "true"
+  expect with_everything("&payment[1] == history") == "true"
+  expect with_everything("history[-1].amount") == "950"
+}
+
+test "the right of && and || only matters if the left doesn't decide" {
+  expect with_everything("payment->next != null && payment->next->amount > 0") == "false"
+  expect with_everything("!payment->next || 1 / 0") == "true"
+  expect with_everything("payment && 1 / 0") == "<division by zero>"
+  expect with_everything("payment[0x100].amount && false") == "<unavailable: memory at 0x2300>"
+}
+
+test "a very long chain doesn't use up the stack" {
+  expect with_everything("score" + " + 1".repeat(20_000)) == "19998"
+  expect with_everything("history" + "->next".repeat(20_000)) == "<null pointer>"
+}

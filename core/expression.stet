@@ -16,6 +16,8 @@ internal type Node =
   | load(Address, Scalar)
   | non_null(NodeId)
   | binary(Operator, NodeId, NodeId)
+  // 0 if the first node is, whatever became of the second, and otherwise the second.
+  | both(NodeId, NodeId)
 
 // A place isn't loaded until its value is needed, since often only one of its fields is.
 internal type Source = place(Address) | node(NodeId)
