@@ -2,9 +2,9 @@
 
 import scan
 
-import ./expression { Address, Expression, Node, NodeId, Operand }
+import ./expression { Address, Expression, Node, NodeId, Operand, Result, Walk }
 import ./numbers { Number, Operator }
-import ./symbols { Instruction, Scalar, Symbols, Type, Variable }
+import ./symbols { Instruction, Symbols, Type, Variable, word }
 
 pub type BadExpression = scan.ParseError
 
@@ -40,9 +40,61 @@ type Compiler {
 internal fn compile(symbols: Symbols, instruction: Instruction, text: Str) -> Expression
     fails BadExpression {
   var compiler = Compiler { symbols, instruction, input: scan.new(text), nodes: [] }
-  result = compiler.parse_or(0)
+  result: Result = if compiler.eat_first() {
+    compiler.parse_first()
+  } else {
+    :single(compiler.parse_or(0))
+  }
+
   compiler.input.expect_end()
   Expression { nodes: take compiler.nodes, result }
+}
+
+// A variable can be called `first` too.
+fn Compiler.eat_first(edit self) -> Bool {
+  var ahead = copy @input
+  if not (ahead.eat_keyword("first", word_bytes) and ahead.eat_token("(")) { return false }
+  @input = ahead
+  true
+}
+
+fn Compiler.parse_first(edit self) -> Result {
+  start = @token_start()
+  list = @parse_or(1)
+  @input.expect_token(",")
+  count = @parse_literal()
+  @input.expect_token(")")
+
+  match list.type {
+    :array(item, length) => {
+      :single(Operand { type: :array(item, u32(min(count, length))), source: list.source })
+    }
+    :record(_) => :walk(@parse_walk(@address_of(list, start), count, start))
+    else => :walk(@parse_walk(list, count, start))
+  }
+}
+
+// Parses the fields, if any, that are to be picked from each node of a linked list.
+fn Compiler.parse_walk(edit self, head: Operand, count: u64, at: Size) -> Walk {
+  :pointer(:record(name)) = head.type else fail @input.error_at(at, "expected a list or an array")
+  record = @symbols.record(name)
+  link_name = record.link else fail @input.error_at(at, "{name} has no link to a next node")
+  link = record.field(link_name)?.offset else panic("Symbols.new checked the link")
+
+  var walk = Walk { head: @load(head, at), count, link, hops: [], offset: 0, type: :record(name) }
+  while @eat_selector() {
+    if walk.type is :pointer(target) {
+      walk.hops.push(walk.offset)
+      walk.offset = 0
+      walk.type = target
+    }
+
+    (offset, type) = @parse_field(walk.type)
+    walk.offset += offset
+    walk.type = type
+  }
+
+  walk
 }
 
 // `a || b` is compiled as `!(!a && !b)`.
@@ -145,6 +197,7 @@ fn Compiler.parse_primary(edit self, depth: Int) -> Operand {
     "null" => @constant(:pointer(:u8), 0)
     "false" => @constant(:bool, 0)
     "true" => @constant(:bool, 1)
+    "first" if @is_next("(") => fail @input.error_at(start, "first has to begin the expression")
     "" => fail @input.error("expected a value")
     else => fail @input.error_at(start, "there's no variable {name} at instruction {@instruction}")
   }
@@ -152,11 +205,11 @@ fn Compiler.parse_primary(edit self, depth: Int) -> Operand {
 
 fn Compiler.parse_literal(edit self) -> u64 {
   start = @token_start()
-  word = @input.eat_word(word_bytes)
-  number = if word.strip_prefix("0x") is some(hex) {
+  digits = @input.eat_word(word_bytes)
+  number = if digits.strip_prefix("0x") is some(hex) {
     hex.bytes.parse_digits_u64(16)
   } else {
-    word.to_u64()
+    digits.to_u64()
   }
 
   number else fail @input.error_at(start, "expected a whole number that fits in a u64")
@@ -192,7 +245,7 @@ fn Compiler.locate(edit self, variable: Variable) -> Operand {
       }
     }
     :relative(register, offset) => {
-      base = @add(:register(register, Scalar { size: 8, is_signed: false }))
+      base = @add(:register(register, word))
       Operand { type, source: :place(Address { base, offset }) }
     }
     :register(register) => {

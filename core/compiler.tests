@@ -24,6 +24,11 @@ test refusal {
   "1 < 2 < 3"                        => "6: expected an integer"
   "true && limits"                   => "8: expected an integer, a bool or a pointer"
   "1 +"                              => "3: expected a value"
+  "first(score, 2)"                  => "6: expected a list or an array"
+  "first(payment->card, 2)"          => "6: Card has no link to a next node"
+  "first(history, slot)"             => "15: expected a whole number that fits in a u64"
+  "first(history, 2).cost"           => "18: Payment has no field cost"
+  "!first(history, 2)"               => "1: first has to begin the expression"
   "0x"                               => "0: expected a whole number that fits in a u64"
 }
 
@@ -39,5 +44,5 @@ test "deep nesting is refused before it can use up the stack" {
 
 test "constant indexes and fields are folded into one offset" {
   expression = compile(sample.symbols(), sample.instruction, "payment[2].flags[1]")
-  expect expression.result.source is :place(Address { offset: 86, .. })
+  expect expression.result is :single(Operand { source: :place(Address { offset: 86, .. }), .. })
 }

@@ -1,9 +1,9 @@
 // Works out an expression's value from what a hit saved. It has no way to reach the live program.
 
-import ./expression { Address, Expression, Node, NodeId }
+import ./expression { Address, Expression, Node, NodeId, Walk }
 import ./numbers { Fault, Number, address_at, from_bytes, from_word }
 import ./snapshot { Snapshot }
-import ./symbols { Scalar, Symbols, Type }
+import ./symbols { Scalar, Symbols, Type, word }
 import ./values { Member, Missing, Outcome, Value }
 
 type Problem = fault(Fault) | missing(Missing)
@@ -45,11 +45,30 @@ fn Evaluator.work_out(self, node: Node) -> Number fails Problem {
 }
 
 fn Evaluator.result_of(self, expression: Expression) -> Value fails Problem {
-  type = expression.result.type
-  match expression.result.source {
-    :node(node) => scalar_value(@number(node), type)
-    :place(address) => @value_at(@resolve(address), type)
+  match expression.result {
+    :walk(walk) => @walk(walk)
+    :single(operand) => match operand.source {
+      :node(node) => scalar_value(@number(node), operand.type)
+      :place(address) => @value_at(@resolve(address), operand.type)
+    }
   }
+}
+
+// The last item's link isn't needed, so it's only followed when another item is wanted.
+fn Evaluator.walk(self, walk: Walk) -> Value fails Problem {
+  var node = @number(walk.head), items = List<Value>(), seen = Set<u64>()
+  for index in 0..walk.count {
+    if index > 0 { node = @load(address_at(node, walk.link), word) }
+    if node == 0 { break }
+    if seen.has(u64(node)) { return :circular(items) }
+    seen.add(u64(node))
+
+    var base = node
+    for hop in walk.hops { base = non_null(@load(address_at(base, hop), word)) }
+    items.push(@value_at(address_at(base, walk.offset), walk.type))
+  }
+
+  :items(items)
 }
 
 fn Evaluator.value_at(self, address: u64, type: Type) -> Value fails Problem {

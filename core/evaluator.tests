@@ -70,3 +70,34 @@ test "a very long chain doesn't use up the stack" {
   expect with_everything("score" + " + 1".repeat(20_000)) == "19998"
   expect with_everything("history" + "->next".repeat(20_000)) == "<null pointer>"
 }
+
+test "first gives as many items as there are, up to the count" {
+  expect with_everything("first(history, 0).amount") == "[]"
+  expect with_everything("first(history, 2).amount") == "[10, -20]"
+  expect with_everything("first(history, 9).amount") == "[10, -20, 30]"
+  expect with_everything("first(*history->next, 9).flags") == "[[0, 1], [0, 1]]"
+  expect with_everything("first(payment->next, 9)") == "[]"
+  expect with_everything("first(limits, 0)") == "[]"
+  expect with_everything("first(limits, 2)") == "[100, 200]"
+  expect with_everything("first(limits, 9)") == "[100, 200, 300, 400]"
+}
+
+test "a field can be picked from each item through pointers" {
+  expect with_everything("first(history, 2).card->holder->risk") == "[-7, -7]"
+  expect with_everything("first(history, 3).card->holder->risk") == "<null pointer>"
+}
+
+test "a circular list is shown once, however many items are asked for" {
+  var memory = sample.memory()
+  memory.store_le64(0x368, 0x340)
+  snapshot = Snapshot(Map(), [Region { address: 0, bytes: memory }])
+  expect shown(snapshot, "first(history, 3).amount") == "[10, -20, 30]"
+  expect shown(snapshot, "first(history, 0xffffffffffffffff).amount")
+    == "[10, -20, 30, <loops back>]"
+}
+
+test "a list that was only partly saved isn't passed off as a shorter one" {
+  snapshot = Snapshot(Map(), [Region { address: 0, bytes: copy sample.memory()[..0x348] }])
+  expect shown(snapshot, "first(history, 2).amount") == "[10, -20]"
+  expect shown(snapshot, "first(history, 3).amount") == "<unavailable: memory at 0x348>"
+}

@@ -24,7 +24,13 @@ internal type Source = place(Address) | node(NodeId)
 
 internal data Operand { type: Type, source: Source }
 
-internal data Expression { nodes: List<Node>, result: Operand }
+// Visits up to `count` nodes of a linked list. From each, it follows the pointer at each of the
+// offsets in `hops` in turn, and finds a value of `type` at `offset` from where it ends up.
+internal data Walk { head: NodeId, count: u64, link: u32, hops: List<Int>, offset: Int, type: Type }
+
+internal type Result = single(Operand) | walk(Walk)
+
+internal data Expression { nodes: List<Node>, result: Result }
 
 internal fn Address.plus(self, bytes: Int) -> Address {
   Address { base: @base, offset: @offset +% bytes }

@@ -60,9 +60,9 @@ fn exact(result: i128) -> Number fails Fault { Number.of(result) else fail Fault
 internal fn address_at(base: Number, offset: Int) -> u64 { u64.wrap(base) +% u64.wrap(offset) }
 
 // Returns the number in the low bytes of a word, whatever is in the others.
-internal fn from_word(word: u64, scalar: Scalar) -> Number {
+internal fn from_word(bits: u64, scalar: Scalar) -> Number {
   unused_bits = 64 - 8 * Int(scalar.size)
-  raised = word <<% unused_bits
+  raised = bits <<% unused_bits
   if scalar.is_signed { Int.wrap(raised) >> unused_bits } else { raised >> unused_bits }
 }
 

@@ -58,12 +58,15 @@ BadSymbol is Shown {
 internal data Scalar { size: ScalarSize, is_signed: Bool }
 internal type ScalarSize = u8 where 1 <= it <= 8
 
+// A pointer, or all of a register.
+internal const word = Scalar { size: 8, is_signed: false }
+
 internal fn Type.scalar(self) -> Scalar? {
   match self {
     :bool | :u8 => Scalar { size: 1, is_signed: false }
     :u16 => Scalar { size: 2, is_signed: false }
     :u32 => Scalar { size: 4, is_signed: false }
-    :u64 | :pointer(_) => Scalar { size: 8, is_signed: false }
+    :u64 | :pointer(_) => word
     :i8 => Scalar { size: 1, is_signed: true }
     :i16 => Scalar { size: 2, is_signed: true }
     :i32 => Scalar { size: 4, is_signed: true }

@@ -8,6 +8,8 @@ pub type Value =
   | pointer(u64)
   | record(List<Member>)
   | items(List<Value>)
+  // The items of a linked list, up to where it came back to a node that it had already passed.
+  | circular(List<Value>)
 
 pub data Member { name: Text, value: Value }
 
@@ -26,6 +28,7 @@ Value is Shown {
       :pointer(address) => "0x{address.hex(1)}"
       :record(members) => "\{{members.map(each => "{each.name}: {each.value}").join(", ")}}"
       :items(items) => "[{items.map(item => "{item}").join(", ")}]"
+      :circular(items) => "[{items.map(item => "{item}, ").join("")}<loops back>]"
     }
   }
 }
