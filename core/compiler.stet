@@ -2,7 +2,7 @@
 
 import scan
 
-import ./expression { Address, Expression, Node, NodeId, Operand, Result, Walk }
+import ./expression { Address, Expression, Guard, Node, NodeId, Operand, Result, Walk }
 import ./numbers { Number, Operator }
 import ./symbols { Instruction, Symbols, Type, Variable, word }
 
@@ -35,6 +35,7 @@ type Compiler {
   instruction: Instruction,
   input: scan.Scanner,
   nodes: List<Node>,
+  guard: Guard = none,
 }
 
 internal fn compile(symbols: Symbols, instruction: Instruction, text: Str) -> Expression
@@ -103,12 +104,16 @@ fn Compiler.parse_or(edit self, depth: Int) -> Operand {
   first = @parse_and(depth)
   if not @is_next("||") { return first }
 
-  var none_so_far = @is_zero(@load(first, start))
+  outer_guard = @guard
+  var latest = @is_zero(@load(first, start)), none_so_far = latest
   while @input.eat_token("||") {
     at = @token_start()
-    none_so_far = @add(:both(none_so_far, @is_zero(@load(@parse_and(depth), at))))
+    @narrow_guard(latest)
+    latest = @is_zero(@load(@parse_and(depth), at))
+    none_so_far = @add(:both(none_so_far, latest))
   }
 
+  @guard = outer_guard
   Operand { type: :bool, source: :node(@is_zero(none_so_far)) }
 }
 
@@ -117,13 +122,21 @@ fn Compiler.parse_and(edit self, depth: Int) -> Operand {
   first = @parse_infix(1, depth)
   if not @is_next("&&") { return first }
 
-  var all_so_far = @is_nonzero(@load(first, start))
+  outer_guard = @guard
+  var latest = @is_nonzero(@load(first, start)), all_so_far = latest
   while @input.eat_token("&&") {
     at = @token_start()
-    all_so_far = @add(:both(all_so_far, @is_nonzero(@load(@parse_infix(1, depth), at))))
+    @narrow_guard(latest)
+    latest = @is_nonzero(@load(@parse_infix(1, depth), at))
+    all_so_far = @add(:both(all_so_far, latest))
   }
 
+  @guard = outer_guard
   Operand { type: :bool, source: :node(all_so_far) }
+}
+
+fn Compiler.narrow_guard(edit self, condition: NodeId) {
+  @guard = if @guard is some(outer) { @add(:both(outer, condition)) } else { condition }
 }
 
 fn Compiler.parse_infix(edit self, lowest_level: Int, depth: Int) -> Operand {
@@ -321,7 +334,7 @@ fn Compiler.load(edit self, operand: Operand, at: Size) -> NodeId {
     operand.type.scalar() else fail @input.error_at(at, "expected an integer, a bool or a pointer")
   match operand.source {
     :node(node) => node
-    :place(address) => @add(:load(address, scalar))
+    :place(address) => @add(:load(address, scalar, @guard))
   }
 }
 

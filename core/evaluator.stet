@@ -34,7 +34,7 @@ fn Evaluator.work_out(self, node: Node) -> Number fails Problem {
     :register(number, scalar) => {
       from_word(@snapshot.register(number) else fail :missing(:register(number)), scalar)
     }
-    :load(address, scalar) => @load(@resolve(address), scalar)
+    :load(address, scalar, _) => @load(@resolve(address), scalar)
     :non_null(pointer) => non_null(@number(pointer))
     :binary(operator, left, right) => {
       (a, b) = (@number(left), @number(right))

@@ -10,10 +10,13 @@ internal type NodeId = Size
 // Offsets are kept apart from their base, so that the planner can see which loads are neighbors.
 internal data Address { base: NodeId, offset: Int = 0 }
 
+// A load on the right of && or || is only needed if this node isn't 0.
+internal type Guard = NodeId?
+
 internal type Node =
   | constant(Number)
   | register(u8, Scalar)
-  | load(Address, Scalar)
+  | load(Address, Scalar, Guard)
   | non_null(NodeId)
   | binary(Operator, NodeId, NodeId)
   // 0 if the first node is, whatever became of the second, and otherwise the second.

@@ -1,0 +1,101 @@
+// Joins a point's expressions into one graph, in which whatever they have in common appears once.
+
+import ./expression { Address, Expression, Guard, Node, NodeId, Walk }
+import ./symbols { Scalar, Symbols, word }
+
+// Bytes that an expression needs. If they're a node's value, `load` is that node.
+internal data Need { address: Address, size: u32, guard: Guard, load: (NodeId, Scalar)? }
+
+// What a hit has to do. Earlier expressions come first, so they have first call on the allowance.
+internal type Task = compute(NodeId) | capture(Need)
+
+internal type Graph {
+  internal readonly nodes: List<Node> = [],
+  internal readonly tasks: List<Task> = [],
+  ids: Map<Node, NodeId> = Map(),
+}
+
+internal fn Graph.of(symbols: Symbols, expressions: [Expression], allowance: Size) -> Graph {
+  var graph = Graph {}
+  for expression in expressions {
+    var ids = List<NodeId>()
+    for node in expression.nodes { ids.push(graph.share(renumbered(node, ids))) }
+
+    match expression.result {
+      :walk(walk) => graph.unroll(walk, ids[walk.head], symbols.size_of(walk.type), allowance)
+      // `first` can cut an array down to nothing, which has no size and needs no bytes.
+      :single(operand) if operand.type is :array(_, 0) => {}
+      :single(operand) => if operand.source is :place(address) {
+        graph.save(Address { ..address, base: ids[address.base] }, symbols.size_of(operand.type))
+      }
+    }
+  }
+
+  graph
+}
+
+// Returns a guard that holds whenever this one does. Repeating this ends in none, which always
+// holds.
+internal fn Graph.wider_guard(self, guard: NodeId) -> Guard {
+  if @nodes[guard] is :both(outer, _) { outer } else { none }
+}
+
+// A list is planned as straight-line code, so that its loads are shared like any others. Each node
+// costs a read, so one node more than the allowance is enough to use it up.
+fn Graph.unroll(edit self, walk: Walk, head: NodeId, item_size: u32, allowance: Size) {
+  var node = head
+  for index in 0..min(walk.count, u64(allowance) + 1) {
+    start = @share(:non_null(node))
+    var base = start
+    for offset in walk.hops { base = @share(:non_null(@load_pointer(base, offset))) }
+    @save(Address { base, offset: walk.offset }, item_size)
+    if index + 1 < walk.count { node = @load_pointer(start, walk.link) }
+  }
+}
+
+fn Graph.load_pointer(edit self, base: NodeId, offset: Int) -> NodeId {
+  @share(:load(Address { base, offset }, word, none))
+}
+
+fn Graph.save(edit self, address: Address, size: u32) {
+  @tasks.push(:capture(Need { address, size, guard: none, load: none }))
+}
+
+fn Graph.share(edit self, node: Node) -> NodeId {
+  if @find(node) is some(id) { return id }
+
+  id = @nodes.size
+  @nodes.push(node)
+  @ids[node] = id
+  @tasks.push(
+    if node is :load(address, scalar, guard) {
+      :capture(Need { address, size: scalar.size, guard, load: (id, scalar) })
+    } else {
+      :compute(id)
+    }
+  )
+
+  id
+}
+
+// A load can also stand in for the same one under a narrower guard.
+fn Graph.find(self, node: Node) -> NodeId? {
+  :load(address, scalar, own_guard) = node else return @ids.get(node)
+  var guard = own_guard
+  loop {
+    if @ids.get(:load(address, scalar, guard)) is some(id) { return id }
+    guard = @wider_guard(try guard)
+  }
+}
+
+fn renumbered(node: Node, ids: [NodeId]) -> Node {
+  match node {
+    :constant(_) | :register(_, _) => node
+    :load(address, scalar, guard) => {
+      :load(Address { ..address, base: ids[address.base] }, scalar, guard.map(id => ids[id]))
+    }
+    :non_null(pointer) => :non_null(ids[pointer])
+    :binary(operator, left, right) => :binary(operator, ids[left], ids[right])
+    :both(left, right) => :both(ids[left], ids[right])
+  }
+}
