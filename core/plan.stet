@@ -1,0 +1,189 @@
+// Turns a graph into the steps of a hit. Neighboring bytes are fetched by one read, and nothing is
+// worked out unless it decides what to read.
+
+import ./expression { Expression, Guard, Node, NodeId }
+import ./graph { Graph, Need }
+import ./numbers { Number, Operator, address_at }
+import ./symbols { Scalar, Symbols }
+
+// Each step puts its results in numbered slots, one for each node of the graph.
+internal type Step =
+  | register(NodeId, u8, Scalar)
+  | non_null(NodeId, NodeId)
+  | binary(NodeId, Operator, NodeId, NodeId)
+  | both(NodeId, NodeId, NodeId)
+  | read(Read)
+
+internal data Read {
+  base: NodeId,
+  guard: Guard,
+  offset: Int,
+  size: Size,
+  // The values in these bytes that later steps use.
+  loads: List<Load> = [],
+  // The smaller needs that were merged into this read, to try one by one if the target refuses it.
+  parts: List<Part> = [],
+}
+
+// In both of these, `at` counts from the start of the read.
+internal data Load { at: Size, scalar: Scalar, slot: NodeId }
+internal data Part { at: Size, size: Size }
+
+pub type Plan { internal readonly steps: List<Step>, internal readonly constants: List<Number?> }
+
+internal fn Plan.of(symbols: Symbols, expressions: [Expression], allowance: Size) -> Plan {
+  graph = Graph.of(symbols, expressions, allowance)
+  needs = graph.tasks.filter_map(task => if task is :capture(need) { need } else { none })
+  is_used = used_nodes(graph, needs)
+  runs = merge(needs)
+
+  // A read goes where it's first needed, and later needs are added to it there.
+  var steps = List<Step>(), positions = Map<Run, Size>(), parts = Set<(Size, Part)>()
+  for task in graph.tasks {
+    match task {
+      :compute(id) => if step_for(id, graph.nodes[id], is_used[id]) is some(step) {
+        steps.push(step)
+      }
+      :capture(need) => {
+        run = widest_run(graph, runs, need)
+        position = positions.get_or_insert(run, steps.size)
+        if position == steps.size { steps.push(:read(run.as_read())) }
+        :read(read) = edit steps[position] else panic("positions only holds those of reads")
+
+        part = Part { at: need.address.offset - run.offset, size: need.size }
+        if need.load is some((slot, scalar)) and is_used[slot] {
+          read.loads.push(Load { at: part.at, scalar, slot })
+        }
+
+        if part.size < run.size and not parts.has((position, part)) {
+          parts.add((position, part))
+          read.parts.push(part)
+        }
+      }
+    }
+  }
+
+  Plan { steps, constants: graph.nodes.map(node => if node is :constant(n) { n } else { none }) }
+}
+
+// The most reads that a hit makes if the target refuses none of them and the allowance is no limit.
+pub fn Plan.reads(self) -> Size { @steps.count(step => step is :read(_)) }
+
+// The most bytes of memory that a hit can save.
+pub fn Plan.bytes(self) -> Int {
+  @steps.sum(step => if step is :read(read) { Int(read.size) } else { 0 })
+}
+
+// Marks the nodes that some need's address or guard depends on.
+fn used_nodes(graph: Graph, needs: [Need]) -> List<Bool> {
+  var is_used = List.filled(graph.nodes.size, false)
+  for need in needs {
+    is_used[need.address.base] = true
+    if need.guard is some(guard) { is_used[guard] = true }
+  }
+
+  for id, node in reverse graph.nodes {
+    if not is_used[id] { continue }
+    match node {
+      :constant(_) | :register(_, _) | :load(_, _, _) => {}
+      :non_null(pointer) => is_used[pointer] = true
+      :binary(_, left, right) | :both(left, right) => {
+        is_used[left] = true
+        is_used[right] = true
+      }
+    }
+  }
+
+  is_used
+}
+
+// A register is saved for the frame even if no other step uses it.
+fn step_for(id: NodeId, node: Node, is_used: Bool) -> Step? {
+  match node {
+    :register(number, scalar) => :register(id, number, scalar)
+    :non_null(pointer) if is_used => :non_null(id, pointer)
+    :binary(operator, left, right) if is_used => :binary(id, operator, left, right)
+    :both(left, right) if is_used => :both(id, left, right)
+    else => none
+  }
+}
+
+// Needs that have the same base and guard, and that touch or overlap. A gap is never bridged.
+type Run { base: NodeId, guard: Guard, offset: Int, size: Size }
+
+// The runs for each base and guard, in order.
+type Runs = Map<(NodeId, Guard), List<Run>>
+
+fn Run.end(self) -> i128 { i128(@offset) + @size }
+
+fn Run.as_read(self) -> Read {
+  Read { base: @base, guard: @guard, offset: @offset, size: @size }
+}
+
+fn merge(needs: [Need]) -> Runs {
+  var runs: Runs = Map()
+  for need in needs.sorted_by(each => each.address.offset) {
+    run = Run {
+      base: need.address.base,
+      guard: need.guard,
+      offset: need.address.offset,
+      size: need.size,
+    }
+
+    edit neighbors = runs.get_or_insert((run.base, run.guard), [])
+    if edit neighbors.last() is some(last) and run.offset <= last.end() {
+      last.size = Size(max(last.end(), run.end()) - last.offset)
+    } else {
+      neighbors.push(run)
+    }
+  }
+
+  runs
+}
+
+// Bytes that are read under a wider guard anyway needn't be read again under the need's own.
+fn widest_run(graph: Graph, runs: Runs, need: Need) -> Run {
+  var guard = need.guard
+  var widest = run_around(runs, need, guard) else panic("every need was merged into a run")
+  while guard is some(narrower) {
+    guard = graph.wider_guard(narrower)
+    if run_around(runs, need, guard) is some(run) { widest = run }
+  }
+
+  widest
+}
+
+fn run_around(runs: Runs, need: Need, guard: Guard) -> Run? {
+  neighbors = try runs.get((need.address.base, guard))
+  run = try neighbors.get(neighbors.partition_point(each => each.offset <= need.address.offset) - 1)
+  if i128(need.address.offset) + need.size <= run.end() { run } else { none }
+}
+
+// Lists the steps, one on each line. It's for people, and its form may change.
+Plan is Shown {
+  fn text(self) -> Text { @steps.map(step => @describe(step)).join("\n") }
+}
+
+fn Plan.describe(self, step: Step) -> Text {
+  match step {
+    :register(slot, number, _) => "v{slot} = register {number}"
+    :non_null(slot, pointer) => "v{slot} = {@name(pointer)} unless null"
+    :binary(slot, operator, left, right) => "v{slot} = {operator}({@name(left)}, {@name(right)})"
+    :both(slot, left, right) => "v{slot} = {@name(left)} and {@name(right)}"
+    :read(read) => {
+      var line = "read {read.size} at "
+      line.add(match @constants[read.base] {
+        some(base) => "0x{address_at(base, read.offset).hex(1)}"
+        none => "v{read.base}{if read.offset < 0 { "" } else { "+" }}{read.offset}"
+      })
+
+      if read.guard is some(guard) { line.add(" if {@name(guard)}") }
+      for load in read.loads { line.add(", giving v{load.slot}") }
+      line
+    }
+  }
+}
+
+fn Plan.name(self, slot: NodeId) -> Text {
+  if @constants[slot] is some(number) { "{number}" } else { "v{slot}" }
+}

@@ -1,0 +1,56 @@
+import ./compiler { compile }
+import ./sample
+
+fn plan_for(watches: [Str]) -> Plan {
+  symbols = sample.symbols()
+  Plan.of(symbols, watches.map(text => compile(symbols, sample.instruction, text)), 100)
+}
+
+fn cost(watches: [Str]) -> (Int, Int) {
+  plan = plan_for(watches)
+  (plan.reads(), plan.bytes())
+}
+
+test "a field through two pointers takes three reads" {
+  expect "{plan_for(["payment->card->holder->risk * 2"])}" == """
+    v0 = register 1
+    v1 = v0 unless null
+    read 8 at v1+24, giving v2
+    v3 = v2 unless null
+    read 8 at v3+8, giving v4
+    v5 = v4 unless null
+    read 2 at v5+2
+    """
+}
+
+test "a guarded read follows what decides it" {
+  expect "{plan_for(["slot > 1 || limits[slot]"])}" == """
+    v0 = register 0
+    read 4 at v0-4, giving v2
+    v3 = greater(v2, 1)
+    v5 = equal(v3, 0)
+    v7 = within(v2, 4)
+    v9 = scale(v7, 2)
+    v10 = advance(0, v9)
+    read 2 at v10+256 if v5
+    """
+}
+
+test "neighbors are read together, but a gap isn't bridged" {
+  expect cost(["payment->next", "payment->merchant", "payment->amount"]) == (1, 20)
+  expect cost(["payment->amount", "payment->merchant"]) == (2, 12)
+  expect cost(["limits[0]", "limits[1]", "limits[3]"]) == (2, 6)
+}
+
+test "bytes inside a larger need cost nothing more" {
+  expect cost(["payment->flags[1]", "*payment", "payment->amount + 1"]) == (1, 32)
+  expect cost(["score && payment->merchant", "*payment"]) == (1, 32)
+}
+
+test "the last item's link isn't read" {
+  expect cost(["first(history, 3).amount"]) == (4, 8 + 16 + 16 + 8)
+}
+
+test "an address, a register or an empty array needs no read" {
+  expect cost(["&payment->flags[1]", "score + 1", "first(limits, 0)"]) == (0, 0)
+}
