@@ -1,5 +1,6 @@
 // A small program's symbols and memory, for tests to share.
 
+import ./capture { Target }
 import ./symbols { Field, Record, Scope, Symbols, Type, Variable }
 
 pub const instruction = 5
@@ -72,4 +73,22 @@ pub fn memory() -> List<u8> {
   bytes[0x410] = 41
   bytes.store_le16(0x412, u16.wrap(-7))
   bytes
+}
+
+// The sample program, in which the bytes at `holes` and past the end of `bytes` can't be read.
+pub data Program {
+  bytes: List<u8> = memory(),
+  registers: List<u64> = registers,
+  holes: List<u64> = [],
+}
+
+pub Program is Target {
+  fn register(self, number: u8) -> u64? { @registers.get(number) }
+
+  fn read(self, address: u64, size: Size, edit into: List<u8>) -> Bool {
+    end = i128(address) + size
+    if end > @bytes.size or @holes.any(hole => address <= hole < end) { return false }
+    into.extend(@bytes[Int(address)..Int(end)])
+    true
+  }
 }

@@ -1,0 +1,102 @@
+// Runs a plan while the program is at its instruction. This is the only code that reaches the
+// program, and the only code that the program waits for.
+
+import ./expression { NodeId }
+import ./numbers { Number, Operator, address_at, from_bytes, from_word }
+import ./plan { Plan, Read }
+import ./tape { Span, Tape, Usage }
+
+// The simulated program, as it is just before it runs an instruction.
+pub port Target {
+  // Returns none if there's no such register.
+  register(number: u8) readonly -> u64?
+
+  // Appends the bytes at an address to `into`. If any of them can't be read, it appends nothing
+  // and returns false. The bytes never run past the end of the address space.
+  read(address: u64, size: Size, edit into: List<u8>) readonly -> Bool
+    guarded claim into.size == old into.size + if result { size } else { 0 }
+}
+
+// The working memory of a plan's hits. A slot is none if its value couldn't be found in this hit.
+internal type Capturer { allowance: Size, slots: List<Number?>, usage: Usage = Usage {} }
+
+internal fn Capturer.new(plan: Plan, allowance: Size) -> Capturer {
+  Capturer { allowance, slots: plan.constants }
+}
+
+internal fn Capturer.run(edit self, plan: Plan, edit tape: Tape) {
+  @usage = Usage {}
+  for step in plan.steps {
+    match step {
+      :register(slot, number, scalar) => {
+        bits = Target.register(number)
+        if bits is some(saved) { tape.registers.push((number, saved)) }
+        @slots[slot] = bits.map(each => from_word(each, scalar))
+      }
+      :non_null(slot, pointer) => @slots[slot] = if @is_true(pointer) {
+        @slots[pointer]
+      } else {
+        none
+      }
+      :binary(slot, operator, left, right) => @slots[slot] = @apply(operator, left, right)
+      :both(slot, left, right) => @slots[slot] = @slots[if @is_true(left) { right } else { left }]
+      :read(read) => @read(read, edit tape)
+    }
+  }
+
+  tape.finish_hit(@usage)
+}
+
+fn Capturer.is_true(self, slot: NodeId) -> Bool { @slots[slot] is some(number) and number != 0 }
+
+// A fault only means that there's nothing to read. The frame finds it again when it's evaluated.
+fn Capturer.apply(self, operator: Operator, left: NodeId, right: NodeId) -> Number? {
+  operator.apply(try @slots[left], try @slots[right]) catch _ { return none }
+}
+
+fn Capturer.read(edit self, read: Read, edit tape: Tape) {
+  for load in read.loads { @slots[load.slot] = none }
+  base = @slots[read.base] else return
+  if read.guard is some(guard) and not @is_true(guard) { return }
+
+  address = address_at(base, read.offset)
+  if @fetch(Span { address, size: read.size }, edit tape) is some(start) {
+    for load in read.loads {
+      @slots[load.slot] = from_bytes(tape.bytes[start + load.at..], load.scalar)
+    }
+  } else {
+    @read_parts(read, address, edit tape)
+  }
+}
+
+// Merging mustn't cost an expression its bytes just because its neighbor's can't be read.
+fn Capturer.read_parts(edit self, read: Read, address: u64, edit tape: Tape) {
+  for part in read.parts {
+    start = @fetch(Span { address: address_at(address, part.at), size: part.size }, edit tape)
+      else continue
+    for load in read.loads {
+      if load.at == part.at and load.scalar.size == part.size {
+        @slots[load.slot] = from_bytes(tape.bytes[start..], load.scalar)
+      }
+    }
+  }
+}
+
+// Returns where the span's bytes begin on the tape, or none if they couldn't be had.
+fn Capturer.fetch(edit self, span: Span, edit tape: Tape) -> Size? {
+  if i128(span.address) + span.size > 1 << 64 { return none }
+  if @usage.reads >= @allowance {
+    @usage.is_cut_short = true
+    return none
+  }
+
+  start = tape.bytes.size
+  @usage.reads += 1
+  if not Target.read(span.address, span.size, edit tape.bytes) {
+    @usage.refused += 1
+    return none
+  }
+
+  tape.spans.push(span)
+  start
+}

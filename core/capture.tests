@@ -1,0 +1,64 @@
+import ./compiler { compile }
+import ./evaluator { evaluate }
+import ./sample { Program }
+
+data Hit { values: List<Text>, saved: List<(u64, Int)>, usage: Usage }
+
+fn hit(watches: [Str], program: Program = Program {}, allowance: Size = 100) -> Hit {
+  symbols = sample.symbols()
+  expressions = watches.map(text => compile(symbols, sample.instruction, text))
+  plan = Plan.of(symbols, expressions, allowance)
+
+  var capturer = Capturer(plan, allowance), tape = Tape()
+  with Target = program { capturer.run(plan, edit tape) }
+
+  (snapshot, usage) = tape.play(0)
+  Hit {
+    values: expressions.map(expression => "{evaluate(symbols, snapshot, expression)}"),
+    saved: snapshot.regions.map(region => (region.address, Int(region.bytes.size))),
+    usage,
+  }
+}
+
+test "a field through two pointers saves the two pointers and the field" {
+  found = hit(["payment->card->holder->risk"])
+  expect found.values == ["-7"]
+  expect found.saved == [(0x318, 8), (0x408, 8), (0x412, 2)]
+  expect found.usage == Usage { reads: 3 }
+}
+
+test "nothing is read through a null pointer or a bad index" {
+  found = hit(["payment->next->amount", "limits[score]"])
+  expect found.values == ["<null pointer>", "<index out of bounds>"]
+  expect found.saved == [(0x308, 8)] and found.usage == Usage { reads: 1 }
+}
+
+test "the right of && or || is only read when it matters" {
+  found =
+    hit(["score > 0 && payment->amount > 0", "score < 0 || limits[0]", "score < 0 && slot == 2"])
+  expect found.values == ["false", "true", "true"]
+  expect found.saved == [(0x200, 4)]
+}
+
+test "the allowance goes to the first expressions" {
+  found = hit(["slot", "first(history, 3).amount", "limits[0]", "score"], allowance: 3)
+  expect found.values
+    == ["2", "<unavailable: memory at 0x340>", "<unavailable: memory at 0x100>", "-2"]
+  expect found.usage == Usage { reads: 3, is_cut_short: true }
+}
+
+test "an allowance that's just enough isn't reported as cut short" {
+  expect hit(["first(history, 9).amount"], allowance: 4).usage == Usage { reads: 4 }
+}
+
+test "a field is still captured when its neighbor can't be read" {
+  found = hit(["history->amount", "history->next->amount"], Program { holes: [0x321] })
+  expect found.values == ["<unavailable: memory at 0x320>", "-20"]
+  expect found.usage == Usage { reads: 5, refused: 2 }
+}
+
+test "a missing register or a wild pointer only makes its expression unavailable" {
+  found = hit(["score", "payment->amount", "slot"], Program { registers: [0x204, u64.max_value()] })
+  expect found.values
+    == ["<unavailable: register 2>", "<unavailable: memory at 0xffffffffffffffff>", "2"]
+}
