@@ -2,6 +2,7 @@
 // program, and the only code that the program waits for.
 
 import ./expression { NodeId }
+import ./fetched { Fetched }
 import ./numbers { Number, Operator, address_at, from_bytes, from_word }
 import ./plan { Plan, Read }
 import ./tape { Span, Tape, Usage }
@@ -18,14 +19,21 @@ pub port Target {
 }
 
 // The working memory of a plan's hits. A slot is none if its value couldn't be found in this hit.
-internal type Capturer { allowance: Size, slots: List<Number?>, usage: Usage = Usage {} }
+internal type Capturer {
+  allowance: Size,
+  slots: List<Number?>,
+  fetched: Fetched,
+  usage: Usage = Usage {},
+}
 
 internal fn Capturer.new(plan: Plan, allowance: Size) -> Capturer {
-  Capturer { allowance, slots: plan.constants }
+  most_reads = plan.steps.sum(step => if step is :read(read) { 1 + read.parts.size } else { 0 })
+  Capturer { allowance, slots: plan.constants, fetched: Fetched(min(most_reads, allowance)) }
 }
 
 internal fn Capturer.run(edit self, plan: Plan, edit tape: Tape) {
   @usage = Usage {}
+  @fetched.start_hit()
   for step in plan.steps {
     match step {
       :register(slot, number, scalar) => {
@@ -85,6 +93,11 @@ fn Capturer.read_parts(edit self, read: Read, address: u64, edit tape: Tape) {
 // Returns where the span's bytes begin on the tape, or none if they couldn't be had.
 fn Capturer.fetch(edit self, span: Span, edit tape: Tape) -> Size? {
   if i128(span.address) + span.size > 1 << 64 { return none }
+  vacancy = match @fetched.look_up(span) {
+    :found(start) => return start
+    :vacant(position) => position
+  }
+
   if @usage.reads >= @allowance {
     @usage.is_cut_short = true
     return none
@@ -98,5 +111,6 @@ fn Capturer.fetch(edit self, span: Span, edit tape: Tape) -> Size? {
   }
 
   tape.spans.push(span)
+  @fetched.add(vacancy, span, start)
   start
 }

@@ -62,3 +62,29 @@ test "a missing register or a wild pointer only makes its expression unavailable
   expect found.values
     == ["<unavailable: register 2>", "<unavailable: memory at 0xffffffffffffffff>", "2"]
 }
+
+fn circular_history() -> Program {
+  var program = Program {}
+  program.bytes.store_le64(0x368, 0x340)
+  program
+}
+
+test "a circular list costs one read for each node, and leaves the rest of the allowance" {
+  found =
+    hit(["first(history, 1000000000).amount", "slot"], circular_history(), allowance: each(5, 100))
+  expect found.values == ["[10, -20, 30, <loops back>]", "2"]
+  expect found.usage == Usage { reads: 5 }
+}
+
+test "a circle that's longer than the allowance is cut short" {
+  allowance: Size = each(0..4)
+  found = hit(["first(history, 1000000000).amount"], circular_history(), allowance)
+  expect found.values[0].starts_with("<unavailable")
+  expect Target.read.calls.size == allowance
+  expect found.usage == Usage { reads: allowance, is_cut_short: true }
+}
+
+test "pointers that turn out to be equal share their reads" {
+  found = hit(["payment->card->holder->risk", "history->card->holder->risk"])
+  expect found.values == ["-7", "-7"] and found.usage == Usage { reads: 5 }
+}
