@@ -20,7 +20,7 @@ pub port Target {
 
 // The working memory of a plan's hits. A slot is none if its value couldn't be found in this hit.
 internal type Capturer {
-  allowance: Size,
+  internal readonly allowance: Size,
   slots: List<Number?>,
   fetched: Fetched,
   usage: Usage = Usage {},

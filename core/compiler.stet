@@ -6,7 +6,12 @@ import ./expression { Address, Expression, Guard, Node, NodeId, Operand, Result,
 import ./numbers { Number, Operator }
 import ./symbols { Instruction, Symbols, Type, Variable, word }
 
-pub type BadExpression = scan.ParseError
+// `offset` is the byte of the expression at which the mistake was found.
+pub data BadExpression { expression: Text, offset: Size, message: Text }
+
+BadExpression is Shown {
+  fn text(self) -> Text { "{@message}, at byte {@offset} of `{@expression}`" }
+}
 
 // This protects the stack. It counts brackets and prefix operators, and not the length of a chain.
 const max_nesting = 100
@@ -41,14 +46,17 @@ type Compiler {
 internal fn compile(symbols: Symbols, instruction: Instruction, text: Str) -> Expression
     fails BadExpression {
   var compiler = Compiler { symbols, instruction, input: scan.new(text), nodes: [] }
-  result: Result = if compiler.eat_first() {
-    compiler.parse_first()
-  } else {
-    :single(compiler.parse_or(0))
+  result = compiler.parse_all() catch error {
+    fail BadExpression { expression: text, offset: error.offset, message: error.message }
   }
 
-  compiler.input.expect_end()
   Expression { nodes: take compiler.nodes, result }
+}
+
+fn Compiler.parse_all(edit self) -> Result {
+  result: Result = if @eat_first() { @parse_first() } else { :single(@parse_or(0)) }
+  @input.expect_end()
+  result
 }
 
 // A variable can be called `first` too.

@@ -1,0 +1,114 @@
+// A snapshot point, and the frames that its hits have saved.
+
+import ./capture { Capturer }
+import ./compiler { BadExpression, compile }
+import ./evaluator { evaluate }
+import ./expression { Expression }
+import ./plan { Plan }
+import ./snapshot { Region, Snapshot }
+import ./symbols { Instruction, Symbols }
+import ./tape { Tape, Usage }
+import ./values { Outcome }
+
+pub type FrameLimit = Size where it > 0
+
+// What a point shares with its frames, so that they can outlive it.
+type Site { symbols: Frozen<Symbols>, instruction: Instruction, watches: List<Watch> }
+type Watch { text: Text, expression: Expression }
+
+pub type Point {
+  site: Frozen<Site>,
+  pub readonly plan: Plan,
+  // How often the program has passed. Hits are numbered from 1 to this.
+  pub readonly hits: Size = 0,
+  capturer: Capturer,
+  keep: FrameLimit?,
+  // When `newer` has `keep` hits, the two change places, so old frames are dropped without a copy.
+  newer: Tape = Tape(),
+  older: Tape = Tape(),
+}
+
+// What one hit saved. It's a copy, which nothing that the program or the point does can change.
+pub type Frame {
+  site: Frozen<Site>,
+  snapshot: Snapshot,
+  pub readonly hit: Size,
+  pub readonly usage: Usage,
+}
+
+internal fn Point.new(
+  take symbols: Frozen<Symbols>,
+  instruction: Instruction,
+  texts: [Str],
+  allowance: Size,
+  keep: FrameLimit?,
+) -> Point fails BadExpression {
+  watches = texts.map(text => Watch { text, expression: compile(symbols.value, instruction, text) })
+  plan = Plan.of(symbols.value, watches.map(watch => watch.expression), allowance)
+  Point {
+    site: Frozen.of(Site { symbols, instruction, watches }),
+    capturer: Capturer(plan, allowance),
+    plan,
+    keep,
+  }
+}
+
+pub fn Point.instruction(self) -> Instruction { @site.instruction }
+
+// The most reads that one hit may make.
+pub fn Point.allowance(self) -> Size { @capturer.allowance }
+
+internal fn Point.capture(edit self) {
+  if @newer.hit_count() == @keep {
+    swap(edit @newer, edit @older)
+    @newer.clear()
+  }
+
+  @capturer.run(@plan, edit @newer)
+  @hits += 1
+}
+
+// How many of the earliest hits no longer have a frame, because of `keep`.
+pub fn Point.dropped(self) -> Size {
+  if @keep is some(keep) { max(@hits - keep, 0) } else { 0 }
+}
+
+// Returns none if that hit hasn't happened, or its frame was dropped.
+pub fn Point.frame(self, hit: Int) -> Frame? {
+  if not @dropped() < hit <= @hits { return none }
+
+  in_newer = @newer.hit_count() - 1 - (@hits - hit)
+  (snapshot, usage) = if in_newer >= 0 {
+    @newer.play(in_newer)
+  } else {
+    @older.play(@older.hit_count() + in_newer)
+  }
+
+  Frame { site: @site, snapshot, hit, usage }
+}
+
+// Every frame that's kept, oldest first.
+pub fn Point.frames(self) -> List<Frame> {
+  List.filled_by(
+    @hits - @dropped(),
+    index => @frame(@dropped() + 1 + index) else panic("that hit is kept"),
+  )
+}
+
+// Evaluates any expression as of this hit, whether or not it was watched.
+pub fn Frame.evaluate(self, text: Str) -> Outcome fails BadExpression {
+  evaluate(@site.symbols.value, @snapshot, compile(@site.symbols.value, @site.instruction, text))
+}
+
+// Each of the point's expressions, with what it was at this hit.
+pub fn Frame.watches(self) -> List<(Text, Outcome)> {
+  @site.watches.map(
+    watch => (watch.text, evaluate(@site.symbols.value, @snapshot, watch.expression))
+  )
+}
+
+// The memory that was saved, in order of address.
+pub fn Frame.regions(self) -> [Region] { @snapshot.regions }
+
+// How many bytes of memory were saved.
+pub fn Frame.size(self) -> Int { @snapshot.regions.sum(region => Int(region.bytes.size)) }
