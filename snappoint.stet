@@ -3,7 +3,16 @@
 
 pub module
 
+import hint
+
+import ./core/compiler
+import ./core/numbers
+import ./core/plan
+import ./core/point
+import ./core/snapshot
 import ./core/symbols
+import ./core/tape
+import ./core/values
 
 // Describing the program.
 pub type Symbols = symbols.Symbols
@@ -16,3 +25,102 @@ pub type Scope = symbols.Scope
 pub type Instruction = symbols.Instruction
 pub type BadSymbol = symbols.BadSymbol
 pub type Flaw = symbols.Flaw
+
+// Watching it.
+pub type Point = point.Point
+pub type FrameLimit = point.FrameLimit
+pub type Plan = plan.Plan
+pub type BadExpression = compiler.BadExpression
+
+// Looking at what was saved.
+pub type Frame = point.Frame
+pub type Usage = tape.Usage
+pub type Region = snapshot.Region
+pub type Outcome = values.Outcome
+pub type Value = values.Value
+pub type Member = values.Member
+pub type Missing = values.Missing
+pub type Fault = numbers.Fault
+
+// The simulated program, as it is just before it runs an instruction.
+pub port Target {
+  // Returns none if there's no such register.
+  register(number: u8) readonly -> u64?
+
+  // Appends the bytes at an address to `into`. If any of them can't be read, it appends nothing
+  // and returns false. The bytes never run past the end of the address space.
+  read(address: u64, size: Size, edit into: List<u8>) readonly -> Bool
+    guarded claim into.size == old into.size + if result { size } else { 0 }
+}
+
+// A recorder never gives out the same id twice. Use one only with the recorder that it came from.
+pub type PointId { number: Int }
+
+const filter_size = 4096
+
+// The snapshot points of one program. They can be added and removed between any two instructions.
+pub type Recorder {
+  symbols: Frozen<Symbols>,
+  // In order of instruction.
+  points: List<(PointId, Point)> = [],
+  // Whether a point's instruction has these low bits, so that most instructions cost one load.
+  filter: Box<[Bool; filter_size]> = Box.of([false; filter_size]),
+  next_id: Int = 0,
+}
+
+pub fn Recorder.new(take symbols: Symbols) -> Recorder { Recorder { symbols: Frozen.of(symbols) } }
+
+// Sets a point, which captures `watches` each time that the program is about to run `instruction`.
+// A hit makes at most `reads` reads, which go to the first expressions first. If `keep` is given,
+// only that many of the latest frames are kept.
+pub fn Recorder.add(
+  edit self,
+  instruction: Instruction,
+  watches: [Str],
+  reads: Size,
+  keep: FrameLimit? = none,
+) -> PointId fails BadExpression {
+  added = point.new(@symbols, instruction, watches, reads, keep)
+  id = PointId { number: @next_id }
+  @next_id += 1
+  @points.insert(
+    @points.partition_point(((_, each)) => each.instruction() <= instruction),
+    (id, added),
+  )
+  @filter[bucket(instruction)] = true
+  id
+}
+
+// Returns none if the point has been removed.
+pub fn Recorder.point(self, id: PointId) -> read Point? {
+  from self
+
+  @points[try @find(id)].1
+}
+
+// Stops a point, and returns it with its frames.
+pub fn Recorder.remove(edit self, id: PointId) -> Point? {
+  (_, removed) = @points.remove(try @find(id))
+  vacated = bucket(removed.instruction())
+  @filter[vacated] = @points.any(((_, each)) => bucket(each.instruction()) == vacated)
+  removed
+}
+
+// A simulator calls this just before it runs each instruction, while it provides Target.
+pub inline fn Recorder.pass(edit self, instruction: Instruction) uses Target {
+  if @filter[bucket(instruction)] { @capture_at(instruction) }
+}
+
+fn Recorder.capture_at(edit self, instruction: Instruction) {
+  hint.no_inline()
+
+  first = @points.partition_point(((_, each)) => each.instruction() < instruction)
+  for edit entry in @points[first..] {
+    if entry.1.instruction() != instruction { break }
+    point.capture(edit entry.1)
+  }
+}
+
+fn Recorder.find(self, id: PointId) -> Int? { @points.find_where(((each, _)) => each == id) }
+
+fn bucket(instruction: Instruction) -> Int { Int(instruction % filter_size) }

@@ -1,22 +1,12 @@
 // Runs a plan while the program is at its instruction. This is the only code that reaches the
 // program, and the only code that the program waits for.
 
+import ../snappoint { Target }
 import ./expression { NodeId }
 import ./fetched { Fetched }
 import ./numbers { Number, Operator, address_at, from_bytes, from_word }
 import ./plan { Plan, Read }
 import ./tape { Span, Tape, Usage }
-
-// The simulated program, as it is just before it runs an instruction.
-pub port Target {
-  // Returns none if there's no such register.
-  register(number: u8) readonly -> u64?
-
-  // Appends the bytes at an address to `into`. If any of them can't be read, it appends nothing
-  // and returns false. The bytes never run past the end of the address space.
-  read(address: u64, size: Size, edit into: List<u8>) readonly -> Bool
-    guarded claim into.size == old into.size + if result { size } else { 0 }
-}
 
 // The working memory of a plan's hits. A slot is none if its value couldn't be found in this hit.
 internal type Capturer {

@@ -36,7 +36,8 @@ pub type Frame {
   pub readonly usage: Usage,
 }
 
-internal fn Point.new(
+// This and `capture` are for the recorder. As methods, they'd be exported along with Point.
+pub fn new(
   take symbols: Frozen<Symbols>,
   instruction: Instruction,
   texts: [Str],
@@ -58,14 +59,14 @@ pub fn Point.instruction(self) -> Instruction { @site.instruction }
 // The most reads that one hit may make.
 pub fn Point.allowance(self) -> Size { @capturer.allowance }
 
-internal fn Point.capture(edit self) {
-  if @newer.hit_count() == @keep {
-    swap(edit @newer, edit @older)
-    @newer.clear()
+pub fn capture(edit point: Point) {
+  if point.newer.hit_count() == point.keep {
+    swap(edit point.newer, edit point.older)
+    point.newer.clear()
   }
 
-  @capturer.run(@plan, edit @newer)
-  @hits += 1
+  point.capturer.run(point.plan, edit point.newer)
+  point.hits += 1
 }
 
 // How many of the earliest hits no longer have a frame, because of `keep`.

@@ -1,8 +1,8 @@
-import ./capture { Target }
+import ../snappoint { Target }
 import ./sample { Program }
 
 fn point_for(watches: [Str], keep: FrameLimit? = none) -> Point {
-  Point(Frozen.of(sample.symbols()), sample.instruction, watches, 16, keep)
+  new(Frozen.of(sample.symbols()), sample.instruction, watches, 16, keep)
 }
 
 // Each hit finds its own number in `slot`.
@@ -10,7 +10,7 @@ fn pass(edit point: Point, times: Int = 1) {
   var program = Program {}
   for _ in 0..times {
     program.bytes.store_le32(0x200, u32(point.hits + 1))
-    with Target = program { point.capture() }
+    with Target = program { capture(edit point) }
   }
 }
 

@@ -1,6 +1,6 @@
 // A small program's symbols and memory, for tests to share.
 
-import ./capture { Target }
+import ../snappoint { Target }
 import ./symbols { Field, Record, Scope, Symbols, Type, Variable }
 
 pub const instruction = 5

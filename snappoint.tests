@@ -1,0 +1,51 @@
+import ./core/sample { Program }
+
+with Target = Program {}
+
+fn hits(recorder: Recorder, ids: [PointId]) -> List<Int> {
+  ids.map(id => recorder.point(id)?.hits else -1)
+}
+
+test "a point is hit only at its own instruction, even if another has the same low bits" {
+  var recorder = Recorder(sample.symbols())
+  instructions: List<Instruction> = [5 + filter_size, 5, 7, 5]
+  ids = instructions.map(instruction => recorder.add(instruction, ["slot"], reads: 1))
+  for instruction in [4, 5, 6, 5, 5 + filter_size, 5 + 2 * filter_size] {
+    recorder.pass(u64(instruction))
+  }
+
+  expect hits(recorder, ids) == [1, 2, 0, 2]
+  expect Target.read.calls.size == 5
+}
+
+test "a removed point keeps its frames, and the others go on" {
+  var recorder = Recorder(sample.symbols())
+  first = recorder.add(5, ["slot"], reads: 1)
+  second = recorder.add(5, ["score"], reads: 0)
+  recorder.pass(5)
+
+  removed = try recorder.remove(first)
+  third = recorder.add(5, [], reads: 0)
+  recorder.pass(5)
+  expect (try removed.frame(1)).evaluate("slot") == :value(:number(2))
+  expect hits(recorder, [first, second, third]) == [-1, 2, 1]
+  expect recorder.remove(first) is none
+}
+
+test "a bad expression sets no point, and is named" {
+  var recorder = Recorder(sample.symbols())
+  _ = recorder.add(5, ["slot", "payment->cost"], reads: 4) catch error {
+    expect "{error}" == "Payment has no field cost, at byte 9 of `payment->cost`"
+    recorder.pass(5)
+    expect Target.read never called
+    return
+  }
+
+  expect false
+}
+
+test "a variable is looked up at the point's instruction" {
+  var recorder = Recorder(sample.symbols())
+  expect recorder.add(4, ["expired"], reads: 0) succeeds
+  expect recorder.add(5, ["expired"], reads: 0) fails BadExpression { .. }
+}
