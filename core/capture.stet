@@ -97,6 +97,7 @@ fn Capturer.fetch(edit self, span: Span, edit tape: Tape) -> Size? {
   @usage.reads += 1
   if not Target.read(span.address, span.size, edit tape.bytes) {
     @usage.refused += 1
+    @fetched.add(vacancy, span, none)
     return none
   }
 

@@ -88,3 +88,10 @@ test "pointers that turn out to be equal share their reads" {
   found = hit(["payment->card->holder->risk", "history->card->holder->risk"])
   expect found.values == ["-7", "-7"] and found.usage == Usage { reads: 5 }
 }
+
+test "a refused read isn't tried again on each lap of a circular list" {
+  program = Program { ..circular_history(), holes: [0x340] }
+  found = hit(["first(history, 1000).amount", "slot"], program)
+  expect found.values == ["<unavailable: memory at 0x340>", "2"]
+  expect found.usage == Usage { reads: 7, refused: 2 }
+}

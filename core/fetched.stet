@@ -4,17 +4,17 @@
 import ./tape { Span }
 
 // An entry from an earlier hit counts as vacant, so that the table never has to be cleared.
-type Entry { hit: Int, span: Span, start: Size }
+type Entry { hit: Int, span: Span, start: Size? }
 
 // A hash table with linear probing. It's never more than half full, so a search ends at a vacancy.
 internal type Fetched { entries: List<Entry>, hit: Int = 1 } where entries.size.is_power_of_two()
 
-// Either where the span's bytes are on the tape, or where its entry would go.
-internal type Lookup = found(Size) | vacant(Size)
+// Where the span's bytes are on the tape (none if they were refused), or where its entry would go.
+internal type Lookup = found(Size?) | vacant(Size)
 
 // `most` is how many spans a hit can add.
 internal fn Fetched.new(most: Size) -> Fetched {
-  unused = Entry { hit: 0, span: Span { address: 0, size: 0 }, start: 0 }
+  unused = Entry { hit: 0, span: Span { address: 0, size: 0 }, start: none }
   Fetched { entries: List.filled(4 << most.bit_width(), unused) }
 }
 
@@ -33,6 +33,6 @@ internal fn Fetched.look_up(self, span: Span) -> Lookup {
   panic("a hit added more spans than its table was made for")
 }
 
-internal fn Fetched.add(edit self, vacancy: Size, span: Span, start: Size) {
+internal fn Fetched.add(edit self, vacancy: Size, span: Span, start: Size?) {
   @entries[vacancy] = Entry { hit: @hit, span, start }
 }
