@@ -1,6 +1,8 @@
 // Runs a plan while the program is at its instruction. This is the only code that reaches the
 // program, and the only code that the program waits for.
 
+import hint
+
 import ../snappoint { Target }
 import ./expression { NodeId }
 import ./fetched { Fetched }
@@ -55,6 +57,7 @@ fn Capturer.apply(self, operator: Operator, left: NodeId, right: NodeId) -> Numb
 fn Capturer.read(edit self, read: Read, edit tape: Tape) {
   for load in read.loads { @slots[load.slot] = none }
   base = @slots[read.base] else return
+  if base == 0 and read.is_through_pointer { return }
   if read.guard is some(guard) and not @is_true(guard) { return }
 
   address = address_at(base, read.offset)
@@ -69,6 +72,8 @@ fn Capturer.read(edit self, read: Read, edit tape: Tape) {
 
 // Merging mustn't cost an expression its bytes just because its neighbor's can't be read.
 fn Capturer.read_parts(edit self, read: Read, address: u64, edit tape: Tape) {
+  hint.no_inline()
+
   for part in read.parts {
     start = @fetch(Span { address: address_at(address, part.at), size: part.size }, edit tape)
       else continue
@@ -81,7 +86,7 @@ fn Capturer.read_parts(edit self, read: Read, address: u64, edit tape: Tape) {
 }
 
 // Returns where the span's bytes begin on the tape, or none if they couldn't be had.
-fn Capturer.fetch(edit self, span: Span, edit tape: Tape) -> Size? {
+inline fn Capturer.fetch(edit self, span: Span, edit tape: Tape) -> Size? {
   if i128(span.address) + span.size > 1 << 64 { return none }
   vacancy = match @fetched.look_up(span) {
     :found(start) => return start

@@ -16,6 +16,8 @@ internal type Step =
 
 internal data Read {
   base: NodeId,
+  // Whether to skip the read if its base is null, which saves a step for each pointer.
+  is_through_pointer: Bool,
   guard: Guard,
   offset: Int,
   size: Size,
@@ -47,7 +49,7 @@ internal fn Plan.of(symbols: Symbols, expressions: [Expression], allowance: Size
       :capture(need) => {
         run = widest_run(graph, runs, need)
         position = positions.get_or_insert(run, steps.size)
-        if position == steps.size { steps.push(:read(run.as_read())) }
+        if position == steps.size { steps.push(:read(run.as_read(graph))) }
         :read(read) = edit steps[position] else panic("positions only holds those of reads")
 
         part = Part { at: need.address.offset - run.offset, size: need.size }
@@ -78,7 +80,7 @@ pub fn Plan.bytes(self) -> Int {
 fn used_nodes(graph: Graph, needs: [Need]) -> List<Bool> {
   var is_used = List.filled(graph.nodes.size, false)
   for need in needs {
-    is_used[need.address.base] = true
+    is_used[unchecked(graph, need.address.base)] = true
     if need.guard is some(guard) { is_used[guard] = true }
   }
 
@@ -95,6 +97,11 @@ fn used_nodes(graph: Graph, needs: [Need]) -> List<Bool> {
   }
 
   is_used
+}
+
+// A read tests its own base for null, so it skips the node that would.
+fn unchecked(graph: Graph, base: NodeId) -> NodeId {
+  if graph.nodes[base] is :non_null(pointer) { pointer } else { base }
 }
 
 // A register is saved for the frame even if no other step uses it.
@@ -116,8 +123,9 @@ type Runs = Map<(NodeId, Guard), List<Run>>
 
 fn Run.end(self) -> i128 { i128(@offset) + @size }
 
-fn Run.as_read(self) -> Read {
-  Read { base: @base, guard: @guard, offset: @offset, size: @size }
+fn Run.as_read(self, graph: Graph) -> Read {
+  base = unchecked(graph, @base)
+  Read { base, is_through_pointer: base != @base, guard: @guard, offset: @offset, size: @size }
 }
 
 fn merge(needs: [Need]) -> Runs {

@@ -14,12 +14,9 @@ fn cost(watches: [Str]) -> (Int, Int) {
 test "a field through two pointers takes three reads" {
   expect "{plan_for(["payment->card->holder->risk * 2"])}" == """
     v0 = register 1
-    v1 = v0 unless null
-    read 8 at v1+24, giving v2
-    v3 = v2 unless null
-    read 8 at v3+8, giving v4
-    v5 = v4 unless null
-    read 2 at v5+2
+    read 8 at v0+24, giving v2
+    read 8 at v2+8, giving v4
+    read 2 at v4+2
     """
 }
 
