@@ -47,14 +47,19 @@ internal fn compile(symbols: Symbols, instruction: Instruction, text: Str) -> Ex
     fails BadExpression {
   var compiler = Compiler { symbols, instruction, input: scan.new(text), nodes: [] }
   result = compiler.parse_all() catch error {
-    fail BadExpression { expression: text, offset: error.offset, message: error.message }
+    reason = match error {
+      scan.ParseError(reason) => reason
+      TooDeep(_) => compiler.input.error("nested {max_nesting} deep")
+    }
+
+    fail BadExpression { expression: text, offset: reason.offset, message: reason.message }
   }
 
   Expression { nodes: take compiler.nodes, result }
 }
 
 fn Compiler.parse_all(edit self) -> Result {
-  result: Result = if @eat_first() { @parse_first() } else { :single(@parse_or(0)) }
+  result: Result = if @eat_first() { @parse_first() } else { :single(@parse_or()) }
   @input.expect_end()
   result
 }
@@ -69,7 +74,7 @@ fn Compiler.eat_first(edit self) -> Bool {
 
 fn Compiler.parse_first(edit self) -> Result {
   start = @token_start()
-  list = @parse_or(1)
+  list = @parse_or()
   @input.expect_token(",")
   count = @parse_literal()
   @input.expect_token(")")
@@ -107,9 +112,9 @@ fn Compiler.parse_walk(edit self, head: Operand, count: u64, at: Size) -> Walk {
 }
 
 // `a || b` is compiled as `!(!a && !b)`.
-fn Compiler.parse_or(edit self, depth: Int) -> Operand {
+fn Compiler.parse_or(edit self) -> Operand {
   start = @token_start()
-  first = @parse_and(depth)
+  first = @parse_and()
   if not @is_next("||") { return first }
 
   outer_guard = @guard
@@ -117,7 +122,7 @@ fn Compiler.parse_or(edit self, depth: Int) -> Operand {
   while @input.eat_token("||") {
     at = @token_start()
     @narrow_guard(latest)
-    latest = @is_zero(@load(@parse_and(depth), at))
+    latest = @is_zero(@load(@parse_and(), at))
     none_so_far = @add(:both(none_so_far, latest))
   }
 
@@ -125,9 +130,9 @@ fn Compiler.parse_or(edit self, depth: Int) -> Operand {
   Operand { type: :bool, source: :node(@is_zero(none_so_far)) }
 }
 
-fn Compiler.parse_and(edit self, depth: Int) -> Operand {
+fn Compiler.parse_and(edit self) -> Operand {
   start = @token_start()
-  first = @parse_infix(1, depth)
+  first = @parse_infix(1)
   if not @is_next("&&") { return first }
 
   outer_guard = @guard
@@ -135,7 +140,7 @@ fn Compiler.parse_and(edit self, depth: Int) -> Operand {
   while @input.eat_token("&&") {
     at = @token_start()
     @narrow_guard(latest)
-    latest = @is_nonzero(@load(@parse_infix(1, depth), at))
+    latest = @is_nonzero(@load(@parse_infix(1), at))
     all_so_far = @add(:both(all_so_far, latest))
   }
 
@@ -147,12 +152,13 @@ fn Compiler.narrow_guard(edit self, condition: NodeId) {
   @guard = if @guard is some(outer) { @add(:both(outer, condition)) } else { condition }
 }
 
-fn Compiler.parse_infix(edit self, lowest_level: Int, depth: Int) -> Operand {
-  var left = @parse_prefixed(depth)
+// allow(may-not-terminate): it only calls itself with a higher level, and there are five.
+fn Compiler.parse_infix(edit self, lowest_level: Int) -> Operand {
+  var left = @parse_prefixed()
   while @next_infix() is some(infix) and infix.level >= lowest_level {
     at = @token_start()
     @input.expect_token(infix.sign)
-    left = @combine(infix, left, @parse_infix(infix.level + 1, depth), at)
+    left = @combine(infix, left, @parse_infix(infix.level + 1), at)
   }
 
   left
@@ -168,24 +174,21 @@ fn Compiler.is_next(self, sign: Str) -> Bool {
   ahead.eat_token(sign)
 }
 
-fn Compiler.parse_prefixed(edit self, depth: Int) -> Operand {
-  start = @token_start()
-  if depth > max_nesting { fail @input.error("nested more than {max_nesting} deep") }
+fn Compiler.parse_prefixed(edit self) -> Operand {
+  max_depth max_nesting
 
-  if @input.eat("*") { return @dereference(@parse_prefixed(depth + 1), start) }
-  if @input.eat("&") { return @address_of(@parse_prefixed(depth + 1), start) }
+  start = @token_start()
+  if @input.eat("*") { return @dereference(@parse_prefixed(), start) }
+  if @input.eat("&") { return @address_of(@parse_prefixed(), start) }
   if @input.eat("!") {
-    return Operand {
-      type: :bool,
-      source: :node(@is_zero(@load(@parse_prefixed(depth + 1), start))),
-    }
+    return Operand { type: :bool, source: :node(@is_zero(@load(@parse_prefixed(), start))) }
   }
 
   if @input.eat("-") {
-    return @combine(:subtract, @constant(:i64, 0), @parse_prefixed(depth + 1), start)
+    return @combine(:subtract, @constant(:i64, 0), @parse_prefixed(), start)
   }
 
-  var operand = @parse_primary(depth)
+  var operand = @parse_primary()
   loop {
     at = @token_start()
     if @eat_selector() {
@@ -193,7 +196,7 @@ fn Compiler.parse_prefixed(edit self, depth: Int) -> Operand {
       (offset, type) = @parse_field(operand.type)
       operand = Operand { type, source: :place(place_of(operand).plus(offset)) }
     } else if @input.eat("[") {
-      operand = @item(operand, @number(@parse_or(depth + 1), at), at)
+      operand = @item(operand, @number(@parse_or(), at), at)
       @input.expect_token("]")
     } else {
       return operand
@@ -201,9 +204,9 @@ fn Compiler.parse_prefixed(edit self, depth: Int) -> Operand {
   }
 }
 
-fn Compiler.parse_primary(edit self, depth: Int) -> Operand {
+fn Compiler.parse_primary(edit self) -> Operand {
   if @input.eat_token("(") {
-    inner = @parse_or(depth + 1)
+    inner = @parse_or()
     @input.expect_token(")")
     return inner
   }
@@ -276,7 +279,7 @@ fn Compiler.locate(edit self, variable: Variable) -> Operand {
   }
 }
 
-fn Compiler.dereference(edit self, pointer: Operand, at: Size) -> Operand {
+fn Compiler.dereference(edit self, take pointer: Operand, at: Size) -> Operand {
   :pointer(type) = pointer.type else fail @input.error_at(at, "expected a pointer")
   Operand { type, source: :place(Address { base: @add(:non_null(@load(pointer, at))) }) }
 }
@@ -287,7 +290,7 @@ fn Compiler.address_of(edit self, operand: Operand, at: Size) -> Operand {
   Operand { type: :pointer(operand.type), source: :node(pointer) }
 }
 
-fn Compiler.item(edit self, items: Operand, index: NodeId, at: Size) -> Operand {
+fn Compiler.item(edit self, take items: Operand, index: NodeId, at: Size) -> Operand {
   (type, start, checked) = match items.type {
     :array(item, length) =>
       (item, place_of(items), @binary(:within, index, @add(:constant(length))))

@@ -37,9 +37,10 @@ test "an unfinished or overlong expression is refused" {
 }
 
 test "deep nesting is refused before it can use up the stack" {
-  expect refusal("(".repeat(100) + "score" + ")".repeat(100)) == "accepted"
+  expect refusal("(".repeat(99) + "score" + ")".repeat(99)) == "accepted"
+  expect refusal("(".repeat(100) + "score" + ")".repeat(100)) == "100: nested 100 deep"
   expect refusal(each("(", "*", "-", "!", "limits[", "1||1&&1==1|1&1+1*(").repeat(100_000))
-    .ends_with("nested more than 100 deep")
+    .ends_with("nested 100 deep")
 }
 
 test "constant indexes and fields are folded into one offset" {

@@ -71,6 +71,7 @@ fn Evaluator.walk(self, walk: Walk) -> Value fails Problem {
   :items(items)
 }
 
+// allow(may-not-terminate): a record only holds those that were declared before it.
 fn Evaluator.value_at(self, address: u64, type: Type) -> Value fails Problem {
   if type.scalar() is some(scalar) { return scalar_value(@load(address, scalar), type) }
 
