@@ -80,6 +80,10 @@ pub fn Recorder.add(
   reads: Size,
   keep: FrameLimit? = none,
 ) -> PointId fails BadExpression {
+  claim if succeeds {
+    any entry in @points { entry.0 == result and entry.1.allowance() == reads }
+  }
+
   added = point.new(@symbols, instruction, watches, reads, keep)
   id = PointId { number: @next_id }
   @next_id += 1
@@ -108,6 +112,10 @@ pub fn Recorder.remove(edit self, id: PointId) -> Point? {
 
 // A simulator calls this just before it runs each instruction, while it provides Target.
 pub inline fn Recorder.pass(edit self, instruction: Instruction) uses Target {
+  // Every read is made by a hit, and so counts against a point's allowance.
+  claim never uses Target except [point.capture]
+  claim terminates
+
   if @filter[bucket(instruction)] { @capture_at(instruction) }
 }
 

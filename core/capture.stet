@@ -17,16 +17,24 @@ internal type Capturer {
   fetched: Fetched,
   usage: Usage = Usage {},
 }
+  claim @usage.reads <= @allowance
 
 internal fn Capturer.new(plan: Plan, allowance: Size) -> Capturer {
+  claim result.allowance == allowance
+
   most_reads = plan.steps.sum(step => if step is :read(read) { 1 + read.parts.size } else { 0 })
   Capturer { allowance, slots: plan.constants, fetched: Fetched(min(most_reads, allowance)) }
 }
 
 internal fn Capturer.run(edit self, plan: Plan, edit tape: Tape) {
+  claim Target.read.calls.size <= old @allowance and @allowance == old @allowance
+  claim terminates
+
   @usage = Usage {}
   @fetched.start_hit()
   for step in plan.steps {
+    invariant @usage.reads == Target.read.calls.size and @allowance == old @allowance
+
     match step {
       :register(slot, number, scalar) => {
         bits = Target.register(number)
@@ -55,6 +63,8 @@ fn Capturer.apply(self, operator: Operator, left: NodeId, right: NodeId) -> Numb
 }
 
 fn Capturer.read(edit self, read: Read, edit tape: Tape) {
+  claim @spent(old self, Target.read.calls.size)
+
   for load in read.loads { @slots[load.slot] = none }
   base = @slots[read.base] else return
   if base == 0 and read.is_through_pointer { return }
@@ -72,6 +82,8 @@ fn Capturer.read(edit self, read: Read, edit tape: Tape) {
 
 // Merging mustn't cost an expression its bytes just because its neighbor's can't be read.
 fn Capturer.read_parts(edit self, read: Read, address: u64, edit tape: Tape) {
+  claim @spent(old self, Target.read.calls.size)
+
   hint.no_inline()
 
   for part in read.parts {
@@ -87,6 +99,8 @@ fn Capturer.read_parts(edit self, read: Read, address: u64, edit tape: Tape) {
 
 // Returns where the span's bytes begin on the tape, or none if they couldn't be had.
 inline fn Capturer.fetch(edit self, span: Span, edit tape: Tape) -> Size? {
+  claim @spent(old self, Target.read.calls.size)
+
   if i128(span.address) + span.size > 1 << 64 { return none }
   vacancy = match @fetched.look_up(span) {
     :found(start) => return start
@@ -109,4 +123,9 @@ inline fn Capturer.fetch(edit self, span: Span, edit tape: Tape) -> Size? {
   tape.spans.push(span)
   @fetched.add(vacancy, span, start)
   start
+}
+
+// Exactly this many reads were counted since `before`, against the same allowance.
+spec fn Capturer.spent(self, before: Capturer, reads: Int) -> Bool {
+  @usage.reads == before.usage.reads + reads and @allowance == before.allowance
 }

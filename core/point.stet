@@ -1,5 +1,6 @@
 // A snapshot point, and the frames that its hits have saved.
 
+import ../snappoint { Target }
 import ./capture { Capturer }
 import ./compiler { BadExpression, compile }
 import ./evaluator { evaluate }
@@ -44,6 +45,8 @@ pub fn new(
   allowance: Size,
   keep: FrameLimit?,
 ) -> Point fails BadExpression {
+  claim if succeeds { result.allowance() == allowance }
+
   watches = texts.map(text => Watch { text, expression: compile(symbols.value, instruction, text) })
   plan = Plan.of(symbols.value, watches.map(watch => watch.expression), allowance)
   Point {
@@ -60,6 +63,10 @@ pub fn Point.instruction(self) -> Instruction { @site.instruction }
 pub fn Point.allowance(self) -> Size { @capturer.allowance }
 
 pub fn capture(edit point: Point) {
+  claim Target.read.calls.size <= (old point).allowance()
+  claim point.allowance() == (old point).allowance()
+  claim terminates
+
   if point.newer.hit_count() == point.keep {
     swap(edit point.newer, edit point.older)
     point.newer.clear()
