@@ -10,3 +10,20 @@
 3. A hit never makes more reads than I allowed, even on a circular list.
 4. Only the bytes that my expressions need are saved, and a load that they have in common is made once.
 5. Watching never changes, stops or crashes the service, whatever is in its memory.
+
+## Other rules
+- A point is hit just before its instruction runs.
+- Reads go to a point's expressions in the order that they were given.
+- Needs that touch or overlap, and are reached through the same pointer, are one read. A gap is never read to save a read.
+- A record or an array that's watched whole is read whole, with its padding. To evaluate one later, its fields are enough.
+- If the target refuses a merged read, its parts are tried one by one. Each try counts against the allowance.
+- Within a hit, a read of the same address and size is never made twice, even if it was refused. Reads that overlap only because two pointers happen to be close are both made, and the frame shows their bytes once.
+- The memory on the right of `&&` or `||` is captured only when the left doesn't decide. A register that's named anywhere is always saved, and whole.
+- `first` doesn't read its last item's link, so it can't say whether there are more. It stops when it returns to a node that it has passed.
+- A list that was only partly captured is unavailable, and not shorter. A smaller count gives the part that's there.
+- Memory that the target refused is unavailable, like memory that nobody asked for. `frame.usage` counts the refusals.
+- If an expression meets several problems, the leftmost is reported. A fault in one item of a list is the whole list's.
+- Arithmetic is exact, and a result that fits neither an i64 nor a u64 is an overflow. Addresses wrap around, as the machine's do.
+- A pointer can only be compared with a pointer, and only for equality. For arithmetic, write `&p[i]`.
+- If several variables of one name are in scope, the narrowest scope wins, and in a tie the first that was listed.
+- Brackets and prefix operators nest at most 99 deep, to protect the stack. A type takes less than 4 GiB.

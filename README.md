@@ -1,2 +1,100 @@
 # snappoint
-Compiles watch expressions into minimal memory captures, so that a simulated service can be inspected afterward without being held at a breakpoint.
+Inspect a live simulated service without holding it at a breakpoint. You choose an instruction and some typed expressions. The package plans the loads that they need, shares the common ones, and saves just those bytes each time that the program passes. Afterward you browse the frames, and evaluate new expressions against whatever was saved.
+
+## Start here
+Add the package to your program with `stet add DIR local/snappoint`, where DIR is this folder.
+
+```stet
+import local/snappoint { Field, Record, Recorder, Symbols, Variable }
+import local/snappoint/machine { Machine, first_address }
+
+fn main() {
+  // What a compiler's debug information would say about the program.
+  payment = Record {
+    name: "Payment",
+    size: 24,
+    link: "next",
+    fields: [
+      Field { name: "amount", offset: 0, type: :i64 },
+      Field { name: "next", offset: 8, type: :pointer(:record("Payment")) },
+      Field { name: "merchant", offset: 16, type: :u32 },
+    ],
+  }
+
+  queue = Variable { name: "queue", type: :pointer(:record("Payment")), location: :register(1) }
+  var recorder = Recorder(Symbols([payment], [queue]))
+
+  // Watch instruction 1, with at most 8 reads a hit, and keep the latest 100 frames.
+  id = recorder.add(1, ["first(queue, 1000).amount"], reads: 8, keep: 100)
+
+  // A circular list of two payments, and a program that wipes the first one's amount.
+  var program = Machine([:set(1, first_address), :store(0, 8, 1, 0), :halt], memory_size: 48)
+  program.store(first_address, 8, 950)
+  program.store(first_address + 8, 8, first_address + 24)
+  program.store(first_address + 24, 8, 20)
+  program.store(first_address + 32, 8, first_address)
+  program.run(edit recorder, steps: 1000)
+
+  point = recorder.point(id) else panic("the point wasn't removed")
+  for frame in point.frames() {
+    for text in ["first(queue, 5).amount", "queue->amount + queue->next->amount", "queue->merchant"] {
+      Console.print("{text} = {frame.evaluate(text)}")
+    }
+  }
+}
+```
+It prints:
+```text
+first(queue, 5).amount = [950, 20, <loops back>]
+queue->amount + queue->next->amount = 970
+queue->merchant = <unavailable: memory at 0x1010>
+```
+For a larger example, which watches a fraud screening service, run `stet run demo/main.stet`.
+
+## Calls
+| Call | What it does |
+|-|-|
+| `Symbols(records, variables)` | Describes the program. It fails with a BadSymbol if a layout is impossible. |
+| `recorder.add(instruction, watches, reads, keep)` | Sets a point. It fails with a BadExpression, which says where the mistake is. Without `keep`, every frame is kept. |
+| `recorder.point(id)`, `recorder.remove(id)` | Finds a point, or stops it and hands it over with its frames. |
+| `point.hits`, `point.dropped()` | How often the program passed, and how many of those frames `keep` dropped. |
+| `point.frame(hit)`, `point.frames()` | One frame, by a hit's number from 1, or all that are kept. |
+| `point.plan` | Prints as a list of steps. Its `reads()` and `bytes()` say what a hit can cost. |
+| `frame.watches()` | Each watched expression, with its outcome. |
+| `frame.evaluate(text)` | The outcome of any expression: `:value`, `:unavailable`, or a `:fault` such as a null pointer. |
+| `frame.usage`, `frame.regions()`, `frame.size()` | The reads that the hit made, whether it ran out, and the bytes that it saved. |
+
+To watch a simulator of your own, have it provide the port `Target`, which reads a register or some bytes. Then, just before each instruction, call `with Target = simulator { recorder.pass(instruction) }`, as machine.stet does.
+
+## Expressions
+| Write | For |
+|-|-|
+| `score`, `12`, `0x1f`, `true`, `false`, `null` | A variable that's in scope at the instruction, or a literal |
+| `a.b`, `a->b` | A field. Either spelling goes through a pointer. |
+| `*p`, `&x`, `a[i]` | As in C, but an array's index is checked |
+| `-x`, `!x` | Negation. `!`, `&&` and `\|\|` take an integer, a bool or a pointer. |
+| `* / %`, `+ -`, `&`, `\|`, `== != < <= > >=`, `&&`, `\|\|` | Operators, from the tightest to the loosest. Unlike in C, `a & 4 == 4` is `(a & 4) == 4`. |
+| `first(list, 3)` | Up to three items of a linked list or an array. It has to begin the expression, and the count is a literal. |
+| `first(list, 3).card->number` | One field from each item of a linked list, without capturing the rest |
+
+The types are integers, bools, pointers, arrays and records, on a little-endian machine with eight-byte pointers. There are no floats, strings or casts.
+
+## Cost
+On one x86-64 core, a hit on a field through two pointers took about 40 ns, and one with the demo's nine reads about 100 ns (bench/main.stet). An instruction with no point usually costs one table lookup.
+
+`first` is planned item by item, up to its count or the allowance, whichever is less. Each item takes about 2 KB while the point is being set, and a few nanoseconds in every hit even if the list is shorter. So don't make both numbers huge: 500,000 of each takes seconds to plan, and nearly 1 GB.
+
+## What's proved, and what's tested
+Proved:
+- A hit makes no more reads than its point was given, whatever is in memory, and nothing but a hit makes a read.
+- `recorder.pass` always comes to an end, if the simulator's `Target` calls do.
+- A lookup in a frame's memory finds bytes exactly when one of its regions has them all, and gives that region's bytes. Filling the regions, and choosing what to look up, are only tested.
+
+The compiler checks that a `Target` call can't change its simulator, and that evaluating a frame can't reach one.
+
+Tested against a plain breakpoint, on random expressions and on memory with circles, wild pointers and unreadable bytes (tests/):
+- A watched expression has the value that it had at the hit.
+- A new expression is right if its bytes were saved, and is otherwise unavailable.
+- A frame has the bytes that its expressions need, and no others.
+
+Sharing and merging reads, dropping old frames, and the machine are tested by examples. That a hit never panics is only tested, and some of its indexes are checked at run time.

@@ -68,7 +68,7 @@ internal fn Plan.of(symbols: Symbols, expressions: [Expression], allowance: Size
   Plan { steps, constants: graph.nodes.map(node => if node is :constant(n) { n } else { none }) }
 }
 
-// The most reads that a hit makes if the target refuses none of them and the allowance is no limit.
+// How many reads are planned. A hit may skip some, or have to split one that can't be made whole.
 pub fn Plan.reads(self) -> Size { @steps.count(step => step is :read(_)) }
 
 // The most bytes of memory that a hit can save.
