@@ -3,8 +3,6 @@
 
 pub module
 
-import hint
-
 import ./core/compiler
 import ./core/numbers
 import ./core/plan
@@ -120,8 +118,6 @@ pub inline fn Recorder.pass(edit self, instruction: Instruction) uses Target {
 }
 
 fn Recorder.capture_at(edit self, instruction: Instruction) {
-  hint.no_inline()
-
   first = @points.partition_point(((_, each)) => each.instruction() < instruction)
   for edit entry in @points[first..] {
     if entry.1.instruction() != instruction { break }

@@ -1,8 +1,6 @@
 // Runs a plan while the program is at its instruction. This is the only code that reaches the
 // program, and the only code that the program waits for.
 
-import hint
-
 import ../snappoint { Target }
 import ./expression { NodeId }
 import ./fetched { Fetched }
@@ -83,8 +81,6 @@ fn Capturer.read(edit self, read: Read, edit tape: Tape) {
 // Merging mustn't cost an expression its bytes just because its neighbor's can't be read.
 fn Capturer.read_parts(edit self, read: Read, address: u64, edit tape: Tape) {
   claim @spent(old self, Target.read.calls.size)
-
-  hint.no_inline()
 
   for part in read.parts {
     start = @fetch(Span { address: address_at(address, part.at), size: part.size }, edit tape)
