@@ -80,13 +80,13 @@ To watch a simulator of your own, have it provide the port `Target`, which reads
 The types are integers, bools, pointers, arrays and records, on a little-endian machine with eight-byte pointers. There are no floats, strings or casts.
 
 ## Cost
-On one x86-64 core, a hit on a field through two pointers took about 40 ns, and one with the demo's nine reads about 100 ns (bench/main.stet). An instruction with no point usually costs one table lookup.
+On one busy x86-64 core, a hit on a field through two pointers took 40 to 90 ns, and one with the demo's nine reads 100 to 190 ns (bench/main.stet). An instruction with no point usually costs one table lookup.
 
-`first` is planned item by item, up to its count or the allowance, whichever is less. Each item takes about 2 KB while the point is being set, and a few nanoseconds in every hit even if the list is shorter. So don't make both numbers huge: 500,000 of each takes seconds to plan, and nearly 1 GB.
+`first` is planned item by item, up to its count or the allowance, whichever is less. Each item takes about 2 KB while the point is being set, and a few steps in every hit even if the list is shorter. So don't make both numbers huge: 500,000 of each takes seconds to plan, and nearly 1 GB.
 
 ## What's proved, and what's tested
 Proved:
-- A hit makes no more reads than its point was given, whatever is in memory, and nothing but a hit makes a read.
+- A hit makes no more reads than its point was given, whatever is in memory, and `recorder.pass` reads nothing outside its hits. That it hits each of an instruction's points just once is only tested.
 - `recorder.pass` always comes to an end, if the simulator's `Target` calls do.
 - A lookup in a frame's memory finds bytes exactly when one of its regions has them all, and gives that region's bytes. Filling the regions, and choosing what to look up, are only tested.
 

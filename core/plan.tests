@@ -51,3 +51,14 @@ test "the last item's link isn't read" {
 test "an address, a register or an empty array needs no read" {
   expect cost(["&payment->flags[1]", "score + 1", "first(limits, 0)"]) == (0, 0)
 }
+
+test "each link of an && chain is guarded by all those before it" {
+  expect "{plan_for(["score && limits[0] && limits[3]"])}" == """
+    v0 = register 2
+    v2 = not_equal(v0, 0)
+    read 2 at 0x100 if v2, giving v5
+    v6 = not_equal(v5, 0)
+    v7 = v2 and v6
+    read 2 at 0x106 if v7
+    """
+}

@@ -38,6 +38,7 @@ test "a refusal names the field" {
 test "a variable that can't be right is refused" {
   count = Variable { name: "count", type: :u8, location: :register(0) }
   expect flaw_in([], [count]) is none
+  expect flaw_in([], [Variable { ..count, type: :record("Gone") }]) == :declared_too_late
   expect flaw_in([], [count, count]) == :duplicate
   expect flaw_in([], [Variable { ..count, type: :array(:u8, 2) }]) == :not_for_a_register
   expect flaw_in([], [Variable { ..count, type: :pointer(:record("Gone")) }]) == :unknown_record
