@@ -2,88 +2,37 @@
 // random expressions, and works each out straight from memory, with none of the package's code.
 
 import random
-import snappoint { Fault, Field, Member, Record, Symbols, Target, Type, Value, Variable }
+import snappoint { Fault, Member, Missing, Outcome, Type, Value }
 
-const pool = 0x40
-const node_size = 32
-const node_count = 6
+import ./programs { World, node_count }
 
-pub fn symbols() -> Symbols {
-  node = Type.record("Node")
-  fields = [
-    Field { name: "amount", offset: 0, type: :i64 },
-    Field { name: "next", offset: 8, type: :pointer(node) },
-    Field { name: "small", offset: 16, type: :i16 },
-    Field { name: "slots", offset: 18, type: :array(:u16, 3) },
-    Field { name: "other", offset: 24, type: :pointer(node) },
-  ]
+const node_type = Type.record("Node")
+const node_pointer = Type.pointer(node_type)
 
-  Symbols(
-    [Record { name: "Node", size: node_size, fields, link: "next" }],
-    [
-      Variable { name: "head", type: :pointer(node), location: :address(pool - 8) },
-      Variable { name: "pool", type: :array(node, node_count), location: :address(pool) },
-      Variable { name: "local", type: :u32, location: :relative(0, -4) },
-      Variable { name: "cursor", type: :pointer(node), location: :register(1) },
-      Variable { name: "index", type: :i8, location: :register(2) },
-    ],
-  )
-}
+pub type Trouble = fault(Fault) | unreadable(Missing)
 
-// One byte, at `hole`, can't be read.
-pub data World { bytes: List<u8>, registers: List<u64>, hole: u64 }
+pub data Need { address: u64, size: Int }
 
-pub World is Target {
-  fn register(self, number: u8) -> u64? { @registers.get(number) }
-
-  fn read(self, address: u64, size: Size, edit into: List<u8>) -> Bool {
-    into.extend(@bytes_at(address, size) else return false)
-    true
-  }
-}
-
-pub fn World.bytes_at(self, address: u64, size: Int) -> [u8]? {
-  if i128(address) + size > @bytes.size or address <= @hole < address + u64(size) { return none }
-  @bytes[Int(address)..][..size]
-}
-
-// Most pointers lead to one of a few nodes, so that circles and shared nodes are common.
-pub fn world(edit rng: random.Rng) -> World {
-  var bytes = List.filled(pool + node_size * node_count, u8(0))
-  bytes.store_le32(12, u32(rng.below(4)))
-  bytes.store_le64(pool - 8, any_pointer(edit rng))
-  for at in pool..bytes.size by node_size {
-    bytes.store_le64(
-      at,
-      u64.wrap(if rng.below(9) == 0 { Int.min_value() } else { rng.below(9) - 3 }),
-    )
-    bytes.store_le64(at + 8, any_pointer(edit rng))
-    for offset in 16..24 by 2 { bytes.store_le16(at + offset, u16.wrap(rng.below(6) - 1)) }
-    bytes.store_le64(at + 24, any_pointer(edit rng))
-  }
-
-  registers: List<u64> = [16, any_pointer(edit rng), u64(0x7700 + rng.below(5) - 1)]
-  World { hole: u64(rng.below(3 * bytes.size)), bytes, registers }
-}
-
-fn any_pointer(edit rng: random.Rng) -> u64 {
-  match rng.below(16) {
-    0 | 1 => 0
-    2 => u64(rng.below(pool + node_size * node_count))
-    3 => u64.max_value() - u64(rng.below(node_size))
-    else => u64(pool + node_size * rng.below(node_count))
-  }
-}
-
-pub type Trouble = fault(Fault) | unreadable
-
-// An expression, with its value or else the first trouble that it met. `needs` has the address and
-// size of each load that it makes. It carries on past trouble wherever it can, as a hit does.
+// An expression, with its value or else the first trouble that it met. `needs` has each load that
+// it makes. It carries on past trouble wherever it can, as a hit does.
+//
+// A place is a Term that hasn't been loaded yet. Its value is its address, and a `type` is there.
 pub data Term {
   text: Text,
   value: Value = :number(0),
+  type: Type = node_type,
   trouble: Trouble? = none,
-  needs: List<(u64, Int)> = [],
+  needs: List<Need> = [],
+  // Whether it has a record or an array that can only be read a field or an item at a time.
+  is_piecemeal: Bool = false,
+}
+
+pub fn Term.outcome(self) -> Outcome {
+  match @trouble {
+    none => :value(@value)
+    some(:fault(fault)) => :fault(fault)
+    some(:unreadable(missing)) => :unavailable(missing)
+  }
 }
 
 fn Term.number(self) -> i128 {
@@ -104,116 +53,160 @@ fn Term.failing(take self, trouble: Trouble) -> Term {
 }
 
 fn Term.along_with(take self, other: Term) -> Term {
-  Term { ..self, trouble: @trouble else other.trouble, needs: @needs + other.needs }
+  Term {
+    ..self,
+    trouble: @trouble else other.trouble,
+    needs: @needs + other.needs,
+    is_piecemeal: @is_piecemeal or other.is_piecemeal,
+  }
 }
 
-fn Term.not_null(take self) -> Term {
-  if @number() == 0 { @failing(:fault(:null_pointer)) } else { self }
+// The place that a pointer leads to.
+fn Term.target(take self) -> Term {
+  place = Term { ..self, text: "(*{@text})", type: node_type }
+  if place.number() == 0 { place.failing(:fault(:null_pointer)) } else { place }
 }
 
 fn Term.moved(take self, bytes: i128) -> Term { @giving(:pointer(u64.wrap(@number() + bytes))) }
 
-type Shape = node | pointer | i16 | u16 | u32 | i64
+// A program that's held at a breakpoint.
+type Debugger { world: read World }
 
-// Loads from the address that `place` gives.
-fn World.load(self, place: Term, shape: Shape) -> Term {
-  if place.trouble is not none { return place }
-  size = match shape {
-    :i16 | :u16 => 2
-    :u32 => 4
-    :i64 | :pointer => 8
-    :node => node_size
-  }
-
-  address = u64(place.number())
-  var term = copy place
-  term.needs.push((address, size))
-  bytes = @bytes_at(address, size) else return term.failing(:unreadable)
-  term.giving(decode(bytes, shape))
+// The choices depend only on `seed`, so it gives the same texts in every world.
+pub fn terms(world: World, seed: u32, count: Int) -> List<Term> {
+  debugger = Debugger { world }
+  var rng = random.new(seed)
+  List.filled_by(count, _ => debugger.any_watch(edit rng))
 }
 
-fn decode(bytes: [u8], shape: Shape) -> Value {
-  match shape {
-    :i16 => :number(i16.wrap(bytes.load_le16(0)))
+fn Debugger.load(self, place: Term) -> Term {
+  if place.trouble is not none { return place }
+
+  (address, size) = (u64(place.number()), @world.layout.size_of(place.type))
+  var term = copy place
+  if size > 0 { term.needs.push(Need { address, size }) }
+  term.value = @value_at(address, place.type) catch missing {
+    return term.failing(:unreadable(missing))
+  }
+
+  if size > 0 and @world.bytes_at(address, size) is none { term.is_piecemeal = true }
+  term
+}
+
+fn Debugger.value_at(self, address: u64, type: Type) -> Value fails Missing {
+  layout = @world.layout
+  match type {
+    :record(name) => :record(layout.records[name].fields.map(field => {
+      Member { name: field.name, value: @value_at(address +% u64(field.offset), field.type) }
+    }))
+    :array(item, length) => :items(List.filled_by(length, index => {
+      @value_at(address +% u64(index * layout.size_of(item)), item)
+    }))
+    else => decode(@world.bytes_at(address, layout.size_of(type)) else fail :memory(address), type)
+  }
+}
+
+fn decode(bytes: [u8], type: Type) -> Value {
+  match type {
+    :bool => :bool(bytes[0] != 0)
+    :u8 => :number(bytes[0])
     :u16 => :number(bytes.load_le16(0))
     :u32 => :number(bytes.load_le32(0))
+    :u64 => :number(bytes.load_le64(0))
+    :i8 => :number(i8.wrap(bytes[0]))
+    :i16 => :number(i16.wrap(bytes.load_le16(0)))
+    :i32 => :number(i32.wrap(bytes.load_le32(0)))
     :i64 => :number(Int.wrap(bytes.load_le64(0)))
-    :pointer => :pointer(bytes.load_le64(0))
-    :node => :record([
-      Member { name: "amount", value: decode(bytes, :i64) },
-      Member { name: "next", value: decode(bytes[8..], :pointer) },
-      Member { name: "small", value: decode(bytes[16..], :i16) },
-      Member { name: "slots", value: :items([18, 20, 22].map(at => decode(bytes[at..], :u16))) },
-      Member { name: "other", value: decode(bytes[24..], :pointer) },
-    ])
+    :pointer(_) => :pointer(bytes.load_le64(0))
+    else => panic("not a scalar")
   }
 }
 
-// The choices depend only on `rng`, so one seed gives the same text in every world.
-pub fn World.any_watch(self, edit rng: random.Rng) -> Term {
+fn Debugger.register(self, number: u8, type: Type) -> Term {
+  term = Term { text: programs.register_names[number] }
+  bits = @world.registers[number] else return term.failing(:unreadable(:register(number)))
+  term.giving(decode(bits.le_bytes(), type))
+}
+
+fn Debugger.pool(self) -> Term {
+  Term { text: "pool", value: :pointer(@world.layout.pool()), type: :array(node_type, node_count) }
+}
+
+// The place of a field, or of a field's field as in "inner.tag". It goes through any pointers.
+fn Debugger.field(self, take place: Term, path: Str) -> Term {
+  for name in path.split('.') {
+    if place.type is :pointer(_) { place = @load(place).target() }
+    field = @world.layout.field(place.type, name)
+    place = Term { ..place.moved(field.offset), text: "{place.text}.{name}", type: field.type }
+  }
+
+  place
+}
+
+// The place of an item of an array.
+fn Debugger.item(self, items: Term, index: Term) -> Term {
+  :array(type, length) = items.type else panic("not an array")
+  place = @step(Term { ..items, type }, index).named("{items.text}[{index.text}]")
+  if 0 <= index.number() < length { place } else { place.failing(:fault(:out_of_bounds)) }
+}
+
+fn Debugger.step(self, place: Term, index: Term) -> Term {
+  place.along_with(index).moved(index.number() * @world.layout.size_of(place.type))
+}
+
+fn Debugger.any_watch(self, edit rng: random.Rng) -> Term {
   depth = rng.below(4)
-  match rng.below(6) {
-    0 => @load(@any_node(edit rng, depth), :node)
-    1 => @any_pointer(edit rng, depth)
-    2 => @any_truth(edit rng, depth)
-    3 => @any_number(edit rng, depth)
+  match rng.below(9) {
+    0 => @load(@any_node(edit rng, depth))
+    1 => @any_field(edit rng, depth, ["inner", "slots"])
+    2 => @any_pointer(edit rng, depth)
+    3 | 4 => @any_truth(edit rng, depth)
+    5 => @any_number(edit rng, depth)
+    6 => @any_first_items(edit rng, depth)
     else => @any_list(edit rng, depth / 2)
   }
 }
 
-// Its text is a node, and its value is that node's address.
-fn World.any_node(self, edit rng: random.Rng, depth: Int) -> Term {
+// Returns a place.
+fn Debugger.any_node(self, edit rng: random.Rng, depth: Int) -> Term {
   choice = rng.below(5)
-  if choice == 0 {
-    index = @any_number(edit rng, depth - 1)
-    return element(Term { text: "pool", value: :pointer(pool) }, index, node_count, node_size)
-  }
+  if choice == 0 { return @item(@pool(), @any_number(edit rng, depth - 1)) }
 
-  pointer = @any_pointer(edit rng, depth - 1).not_null()
-  if choice > 1 { return pointer.named("(*{pointer.text})") }
-  element(pointer, @any_number(edit rng, depth - 1), none, node_size)
+  pointer = @any_pointer(edit rng, depth - 1)
+  if choice > 1 { return pointer.target() }
+  index = @any_number(edit rng, depth - 1)
+  @step(pointer.target(), index).named("{pointer.text}[{index.text}]")
 }
 
-fn element(items: Term, index: Term, length: Int?, size: Int) -> Term {
-  term = items.along_with(index).moved(index.number() * size).named("{items.text}[{index.text}]")
-  if length is some(limit) and not 0 <= index.number() < limit {
-    term.failing(:fault(:out_of_bounds))
-  } else {
-    term
-  }
+fn Debugger.any_field(self, edit rng: random.Rng, depth: Int, paths: [Str]) -> Term {
+  node = @any_node(edit rng, depth)
+  @load(@field(node, paths[rng.below(paths.size)]))
 }
 
-fn World.field(self, node: Term, name: Str, offset: Int, shape: Shape) -> Term {
-  @load(node.moved(offset), shape).named("{node.text}.{name}")
-}
-
-fn World.any_pointer(self, edit rng: random.Rng, depth: Int) -> Term {
+fn Debugger.any_pointer(self, edit rng: random.Rng, depth: Int) -> Term {
   match rng.below(if depth > 0 { 7 } else { 2 }) {
-    0 => @load(Term { text: "head", value: :pointer(pool - 8) }, :pointer)
-    1 => Term { text: "cursor", value: :pointer(@registers[1]) }
-    2 => @field(@any_node(edit rng, depth), "other", 24, :pointer)
-    3 => {
+    0 => @load(Term { text: "head", value: :pointer(@world.layout.head()), type: node_pointer })
+    1 => @register(1, node_pointer)
+    2 => {
       node = @any_node(edit rng, depth)
       node.named("(&{node.text})")
     }
-    else => @field(@any_node(edit rng, depth), "next", 8, :pointer)
+    else => @any_field(edit rng, depth, ["next", "next", "next", "other", "inner.owner"])
   }
 }
 
-fn World.any_number(self, edit rng: random.Rng, depth: Int) -> Term {
+fn Debugger.any_number(self, edit rng: random.Rng, depth: Int) -> Term {
   match rng.below(if depth > 0 { 9 } else { 3 }) {
     0 => {
       literal = rng.below(5) - 1
       Term { text: "{literal}", value: :number(literal) }
     }
-    1 => Term { text: "index", value: :number(i8.wrap(@registers[2])) }
-    2 => @load(Term { text: "local", value: :pointer(@registers[0] - 4) }, :u32)
-    3 | 4 => @field(@any_node(edit rng, depth), "amount", 0, :i64)
-    5 => @field(@any_node(edit rng, depth), "small", 16, :i16)
+    1 => @register(2, :i8)
+    2 => @load(Term { ..@register(0, :u64).moved(-4), type: :u32 })
+    3..=5 => @any_field(edit rng, depth, ["amount", "amount", "small", "half", "inner.tag"])
     6 => {
-      node = @any_node(edit rng, depth)
-      slots = node.moved(18).named("{node.text}.slots")
-      @load(element(slots, @any_number(edit rng, depth - 1), 3, 2), :u16)
+      slots = @field(@any_node(edit rng, depth), "slots")
+      @load(@item(slots, @any_number(edit rng, depth - 1)))
     }
     else => {
       (left, right) = (@any_number(edit rng, depth - 1), @any_number(edit rng, depth - 1))
@@ -244,8 +237,10 @@ fn arithmetic(left: Term, sign: Str, right: Term) -> Term {
   }
 }
 
-fn World.any_truth(self, edit rng: random.Rng, depth: Int) -> Term {
+fn Debugger.any_truth(self, edit rng: random.Rng, depth: Int) -> Term {
   if depth == 0 or rng.below(4) == 0 {
+    if rng.below(8) == 0 { return @register(3, :bool) }
+    if rng.below(6) == 0 { return @any_field(edit rng, depth, ["is_open"]) }
     if rng.below(4) == 0 {
       pointer = @any_pointer(edit rng, depth)
       return pointer.giving(:bool(pointer.number() == 0)).named("!{pointer.text}")
@@ -279,10 +274,24 @@ fn World.any_truth(self, edit rng: random.Rng, depth: Int) -> Term {
   term.named("({term.text})")
 }
 
-fn World.any_list(self, edit rng: random.Rng, depth: Int) -> Term {
-  var node = @any_pointer(edit rng, depth)
-  count = [0, 1, 2, 3, 5, 1_000_000][rng.below(6)]
-  pick = ["", ".amount", "->small", ".other->amount", ".next.next"][rng.below(5)]
+fn any_count(edit rng: random.Rng) -> Int { [0, 1, 2, 3, 5, 1_000_000][rng.below(6)] }
+
+fn Debugger.any_first_items(self, edit rng: random.Rng, depth: Int) -> Term {
+  items = if rng.below(4) == 0 { @pool() } else { @field(@any_node(edit rng, depth), "slots") }
+  :array(item, length) = items.type else panic("not an array")
+  count = any_count(edit rng)
+  text = "first({items.text}, {count})"
+  @load(Term { ..items, text, type: :array(item, u32(min(count, length))) })
+}
+
+fn Debugger.any_list(self, edit rng: random.Rng, depth: Int) -> Term {
+  // A list can be given by its first node, or by a pointer to that.
+  is_node = rng.below(5) == 0
+  var node = if is_node { @any_node(edit rng, depth) } else { @any_pointer(edit rng, depth) }
+  count = any_count(edit rng)
+  paths = ["", "amount", "small", "inner", "other.amount", "next.next", "inner.owner.inner.tag"]
+  path = paths[rng.below(paths.size)]
+  pick = if path == "" { "" } else { ".{path}".replace(".", [".", "->"][rng.below(2)]) }
 
   var term = node.named("first({node.text}, {count}){pick}")
   var items = List<Value>()
@@ -291,19 +300,12 @@ fn World.any_list(self, edit rng: random.Rng, depth: Int) -> Term {
     if seen.has(node.number()) { return term.giving(:circular(items)) }
     seen.push(node.number())
 
-    here = Term { text: "", value: node.value }
-    item = match pick {
-      "" => @load(here, :node)
-      ".amount" => @load(here, :i64)
-      "->small" => @load(here.moved(16), :i16)
-      ".other->amount" => @load(@load(here.moved(24), :pointer).not_null(), :i64)
-      else => @load(@load(here.moved(8), :pointer).not_null().moved(8), :pointer)
-    }
-
+    here = Term { text: node.text, value: node.value }.target()
+    item = @load(if path == "" { here } else { @field(here, path) })
     items.push(item.value)
     term = term.along_with(item)
     if items.size < count {
-      node = @load(here.moved(8), :pointer)
+      node = @load(@field(here, "next"))
       term = term.along_with(node)
     }
   }

@@ -1,20 +1,17 @@
-// Checks the rules in NOTES.md against the plain version, on random expressions and memory.
+// Checks the rules in NOTES.md against the plain version, on random layouts, expressions and
+// memory.
 
 import random
 import snappoint { Frame, Outcome, Recorder, Target }
 
-import ./breakpoint { Term, World }
+import ./breakpoint { Need, Term, terms }
+import ./programs { World }
 
 type WatchCount = Size where it <= 6
 
-fn terms(world: World, seed: u32, count: Int) -> List<Term> {
-  var rng = random.new(seed)
-  List.filled_by(count, _ => world.any_watch(edit rng))
-}
-
 // One point is hit in several worlds, and its frames are only looked at after the last.
 fn frames_in(worlds: [World], watches: [Term], reads: Size) -> List<Frame> {
-  var recorder = Recorder(breakpoint.symbols())
+  var recorder = Recorder(worlds[0].layout.symbols())
   id = recorder.add(0, watches.map(term => term.text[..]), reads)
   var counted = List<Int>()
   for world in worlds {
@@ -31,25 +28,26 @@ fn frames_in(worlds: [World], watches: [Term], reads: Size) -> List<Frame> {
 
 fn some_worlds(seed: u32) -> List<World> {
   var rng = random.new(u64(seed) + (1 << 32))
-  List.filled_by(4, _ => breakpoint.world(edit rng))
+  layout = programs.layout(edit rng)
+  List.filled_by(4, _ => layout.world(edit rng))
 }
 
-fn addresses(needs: [(u64, Int)]) -> Set<u64> {
-  Set.of(needs.flat_map(((address, size)) => List.filled_by(size, at => address +% u64(at))))
+fn addresses(needs: [Need]) -> Set<u64> {
+  Set.of(needs.flat_map(need => List.filled_by(need.size, at => need.address +% u64(at))))
 }
 
 fn saved_in(frame: Frame) -> Set<u64> {
-  addresses(frame.regions().map(region => (region.address, Int(region.bytes.size))))
+  addresses(frame.regions()
+    .map(region => Need { address: region.address, size: region.bytes.size }))
+}
+
+// What a breakpoint would see if it could read only what the frame has.
+fn as_saved(world: World, frame: Frame) -> World {
+  world.with_only(saved_in(frame), frame.watches().map(((text, _)) => text))
 }
 
 // Returns none if not even a breakpoint could have read the bytes.
-fn at_breakpoint(term: Term) -> Outcome? {
-  match term.trouble {
-    none => :value(term.value)
-    some(:fault(fault)) => :fault(fault)
-    some(:unreadable) => none
-  }
-}
+fn at_breakpoint(term: Term) -> Outcome? { shown(term.outcome()) }
 
 fn shown(outcome: Outcome) -> Outcome? {
   if outcome is :unavailable(_) { none } else { outcome }
@@ -64,16 +62,23 @@ test "a watch gives what a breakpoint would have, from just its bytes" (
     world = worlds[hit]
     watches = terms(world, seed, count)
     expect not frame.usage.is_cut_short
-    expect frame.watches().map(((text, outcome)) => (text, shown(outcome)))
-      == watches.map(term => (term.text, at_breakpoint(term)))
+    expect frame.watches()
+      == terms(as_saved(world, frame), seed, count).map(term => (term.text, term.outcome()))
+
+    // A hit reads a record whole, so it may lose one whose padding can't be read.
+    for index, (_, outcome) in frame.watches() {
+      if not (watches[index].is_piecemeal and outcome is :unavailable(_)) {
+        expect shown(outcome) == at_breakpoint(watches[index])
+      }
+    }
 
     // Of a load that can't be made, a frame may have a part that's a load under && or || as well.
     needs = watches.flat_map(term => term.needs)
-    readable = needs.filter(((address, size)) => world.bytes_at(address, size) is not none)
+    readable = needs.filter(need => world.bytes_at(need.address, need.size) is not none)
     expect saved_in(frame).has_all(addresses(readable))
       and addresses(needs).has_all(saved_in(frame))
     for region in frame.regions() {
-      expect world.bytes_at(region.address, region.bytes.size) == region.bytes[..]
+      expect world.bytes_at(region.address, region.bytes.size) == region.bytes
     }
   }
 }
@@ -85,24 +90,25 @@ test "a small allowance is kept to, and never gives a wrong answer" (seed: u32, 
     if frame.usage.is_cut_short { expect frame.usage.reads == reads }
     for term in terms(worlds[hit], seed, count) {
       answer = shown(frame.evaluate(term.text))
-      expect answer == at_breakpoint(term) or (answer is none and frame.usage.is_cut_short)
+      may_be_lost = frame.usage.is_cut_short or term.is_piecemeal
+      expect answer == at_breakpoint(term) or (answer is none and may_be_lost)
     }
   }
 }
 
 test "a new expression is right if its bytes were saved, and otherwise unavailable" (seed: u32) {
   worlds = some_worlds(seed)
-  watches = terms(worlds[0], seed, 5) + [Term { text: "&local" }, Term { text: "cursor && index" }]
+  var watches = terms(worlds[0], seed, 5)
+  if seed % 2 == 0 {
+    watches += ["&local", "cursor && index && is_armed"].map(text => Term { text })
+  }
+
   for hit, frame in frames_in(worlds, watches, reads: 12) {
-    saved = saved_in(frame)
-    for term in terms(worlds[hit], ~seed, 10) {
-      answer = shown(frame.evaluate(term.text))
-      if saved.has_all(addresses(term.needs)) {
-        expect answer == at_breakpoint(term)
-      } else {
-        // A fault may be certain before the missing bytes are reached.
-        expect answer is none or (answer is some(:fault(_)) and answer == at_breakpoint(term))
-      }
+    truths = terms(worlds[hit], ~seed, 10)
+    for index, term in terms(as_saved(worlds[hit], frame), ~seed, 10) {
+      answer = frame.evaluate(term.text)
+      expect (term.text, answer) == (term.text, term.outcome())
+      expect answer is :unavailable(_) or answer == truths[index].outcome()
     }
   }
 }
