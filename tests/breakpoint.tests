@@ -11,6 +11,9 @@ const node_pointer = Type.pointer(node_type)
 
 pub type Trouble = fault(Fault) | unreadable(Missing)
 
+// README.md's operators, from the loosest to the tightest.
+type Binding = either | both | comparison | bit_or | bit_and | sum | product | prefix
+
 pub data Need { address: u64, size: Int }
 
 // An expression, with its value or else the first trouble that it met. `needs` has each load that
@@ -19,6 +22,8 @@ pub data Need { address: u64, size: Int }
 // A place is a Term that hasn't been loaded yet. Its value is its address, and a `type` is there.
 pub data Term {
   text: Text,
+  // That of the text's loosest operator outside brackets.
+  binding: Binding = :prefix,
   value: Value = :number(0),
   type: Type = node_type,
   trouble: Trouble? = none,
@@ -45,6 +50,19 @@ fn Term.number(self) -> i128 {
 }
 
 fn Term.named(take self, text: Str) -> Term { Term { ..self, text } }
+
+// Its text, with brackets only if it binds more loosely than this.
+fn Term.within(self, level: Int) -> Text {
+  if Int(@binding) < level { "({@text})" } else { @text }
+}
+
+// Operators that bind alike are grouped from the left.
+fn Term.named_infix(take self, sign: Str, binding: Binding, right: Term) -> Term {
+  text = "{@within(Int(binding))} {sign} {right.within(Int(binding) + 1)}"
+  Term { ..self, text, binding }
+}
+
+fn Term.prefixed(self, sign: Str) -> Text { "{sign}{@within(Int(Binding.prefix))}" }
 
 fn Term.giving(take self, take value: Value) -> Term { Term { ..self, value } }
 
@@ -196,7 +214,7 @@ fn Debugger.any_pointer(self, edit rng: random.Rng, depth: Int) -> Term {
 }
 
 fn Debugger.any_number(self, edit rng: random.Rng, depth: Int) -> Term {
-  match rng.below(if depth > 0 { 9 } else { 3 }) {
+  match rng.below(if depth > 0 { 12 } else { 3 }) {
     0 => {
       literal = rng.below(5) - 1
       Term { text: "{literal}", value: :number(literal) }
@@ -208,6 +226,11 @@ fn Debugger.any_number(self, edit rng: random.Rng, depth: Int) -> Term {
       slots = @field(@any_node(edit rng, depth), "slots")
       @load(@item(slots, @any_number(edit rng, depth - 1)))
     }
+    7 => {
+      operand = @any_number(edit rng, depth - 1)
+      negated = arithmetic(Term { text: "0" }, "-", operand)
+      Term { ..negated, text: operand.prefixed("-"), binding: :prefix }
+    }
     else => {
       (left, right) = (@any_number(edit rng, depth - 1), @any_number(edit rng, depth - 1))
       arithmetic(left, ["+", "-", "*", "/", "%", "&", "|"][rng.below(7)], right)
@@ -216,7 +239,14 @@ fn Debugger.any_number(self, edit rng: random.Rng, depth: Int) -> Term {
 }
 
 fn arithmetic(left: Term, sign: Str, right: Term) -> Term {
-  term = left.along_with(right).named("({left.text} {sign} {right.text})")
+  binding: Binding = match sign {
+    "*" | "/" | "%" => :product
+    "+" | "-" => :sum
+    "&" => :bit_and
+    else => :bit_or
+  }
+
+  term = left.along_with(right).named_infix(sign, binding, right)
   (a, b) = (left.number(), right.number())
   if b == 0 and (sign == "/" or sign == "%") { return term.failing(:fault(:divide_by_zero)) }
 
@@ -238,40 +268,72 @@ fn arithmetic(left: Term, sign: Str, right: Term) -> Term {
 }
 
 fn Debugger.any_truth(self, edit rng: random.Rng, depth: Int) -> Term {
-  if depth == 0 or rng.below(4) == 0 {
-    if rng.below(8) == 0 { return @register(3, :bool) }
-    if rng.below(6) == 0 { return @any_field(edit rng, depth, ["is_open"]) }
-    if rng.below(4) == 0 {
-      pointer = @any_pointer(edit rng, depth)
-      return pointer.giving(:bool(pointer.number() == 0)).named("!{pointer.text}")
+  if depth > 0 and rng.below(3) > 0 { return @any_chain(edit rng, depth) }
+
+  match rng.below(10) {
+    0 => @register(3, :bool)
+    1 => @any_field(edit rng, depth, ["is_open"])
+    2 | 3 => {
+      operand = @any_condition(edit rng, depth - 1)
+      Term {
+        ..operand.giving(:bool(operand.number() == 0)),
+        text: operand.prefixed("!"),
+        binding: :prefix,
+      }
     }
-
-    (left, right) = (@any_number(edit rng, depth + 1), @any_number(edit rng, depth))
-    (a, b) = (left.number(), right.number())
-    choices = [
-      ("<", a < b),
-      ("<=", a <= b),
-      ("==", a == b),
-      ("!=", a != b),
-      (">=", a >= b),
-      (">", a > b),
-    ]
-    (sign, truth) = choices[rng.below(6)]
-    return left.along_with(right).giving(:bool(truth)).named("{left.text} {sign} {right.text}")
+    4 => compare(
+      @any_pointer(edit rng, depth + 1),
+      rng.below(2),
+      @any_pointer_or_null(edit rng, depth),
+    )
+    5 => compare(@any_truth(edit rng, depth - 1), rng.below(2), @any_truth(edit rng, depth - 1))
+    else => compare(@any_number(edit rng, depth + 1), rng.below(6), @any_number(edit rng, depth))
   }
+}
 
-  (sign, deciding) = [("&&", 0), ("||", 1)][rng.below(2)]
-  var term = @any_truth(edit rng, depth - 1)
+fn Debugger.any_pointer_or_null(self, edit rng: random.Rng, depth: Int) -> Term {
+  if rng.below(3) == 0 { return Term { text: "null", value: :pointer(0) } }
+  @any_pointer(edit rng, depth)
+}
+
+// Only the first two choices are for pointers and bools.
+fn compare(left: Term, choice: Int, right: Term) -> Term {
+  (a, b) = (left.number(), right.number())
+  choices = [
+    ("==", a == b),
+    ("!=", a != b),
+    ("<", a < b),
+    ("<=", a <= b),
+    (">=", a >= b),
+    (">", a > b),
+  ]
+  (sign, truth) = choices[choice]
+  left.along_with(right).giving(:bool(truth)).named_infix(sign, :comparison, right)
+}
+
+// What `!`, `&&` and `||` take.
+fn Debugger.any_condition(self, edit rng: random.Rng, depth: Int) -> Term {
+  match rng.below(5) {
+    0 => @any_pointer(edit rng, depth + 1)
+    1 => @any_number(edit rng, depth + 1)
+    else => @any_truth(edit rng, depth)
+  }
+}
+
+fn Debugger.any_chain(self, edit rng: random.Rng, depth: Int) -> Term {
+  (sign, binding, deciding) =
+    [("&&", Binding.both, false), ("||", Binding.either, true)][rng.below(2)]
+  var term = @any_condition(edit rng, depth - 1)
   for _ in 0..1 + rng.below(2) {
-    next = @any_truth(edit rng, depth - 1)
-    if term.trouble is none and term.number() != deciding {
+    next = @any_condition(edit rng, depth - 1)
+    if term.trouble is none and (term.number() != 0) != deciding {
       term = term.along_with(next).giving(next.value)
     }
 
-    term.text = "{term.text} {sign} {next.text}"
+    term = term.named_infix(sign, binding, next)
   }
 
-  term.named("({term.text})")
+  term.giving(:bool(term.number() != 0))
 }
 
 fn any_count(edit rng: random.Rng) -> Int { [0, 1, 2, 3, 5, 1_000_000][rng.below(6)] }
