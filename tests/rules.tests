@@ -2,7 +2,7 @@
 // memory.
 
 import random
-import snappoint { Frame, Outcome, Recorder, Target }
+import snappoint { Frame, Instruction, Outcome, Point, PointId, Recorder, Target }
 
 import ./breakpoint { Need, Term, terms }
 import ./programs { World }
@@ -53,33 +53,35 @@ fn shown(outcome: Outcome) -> Outcome? {
   if outcome is :unavailable(_) { none } else { outcome }
 }
 
+fn expect_as_at_breakpoint(frame: Frame, world: World, seed: u32, count: Int) {
+  watches = terms(world, seed, count)
+  expect not frame.usage.is_cut_short
+  expect frame.watches()
+    == terms(as_saved(world, frame), seed, count).map(term => (term.text, term.outcome()))
+
+  // A hit reads a record whole, so it may lose one whose padding can't be read.
+  for index, (_, outcome) in frame.watches() {
+    if not (watches[index].is_piecemeal and outcome is :unavailable(_)) {
+      expect shown(outcome) == at_breakpoint(watches[index])
+    }
+  }
+
+  // Of a load that can't be made, a frame may have a part that's a load under && or || as well.
+  needs = watches.flat_map(term => term.needs)
+  readable = needs.filter(need => world.bytes_at(need.address, need.size) is not none)
+  expect saved_in(frame).has_all(addresses(readable)) and addresses(needs).has_all(saved_in(frame))
+  for region in frame.regions() {
+    expect world.bytes_at(region.address, region.bytes.size) == region.bytes
+  }
+}
+
 test "a watch gives what a breakpoint would have, from just its bytes" (
   seed: u32,
   count: WatchCount,
 ) {
   worlds = some_worlds(seed)
   for hit, frame in frames_in(worlds, terms(worlds[0], seed, count), reads: 150) {
-    world = worlds[hit]
-    watches = terms(world, seed, count)
-    expect not frame.usage.is_cut_short
-    expect frame.watches()
-      == terms(as_saved(world, frame), seed, count).map(term => (term.text, term.outcome()))
-
-    // A hit reads a record whole, so it may lose one whose padding can't be read.
-    for index, (_, outcome) in frame.watches() {
-      if not (watches[index].is_piecemeal and outcome is :unavailable(_)) {
-        expect shown(outcome) == at_breakpoint(watches[index])
-      }
-    }
-
-    // Of a load that can't be made, a frame may have a part that's a load under && or || as well.
-    needs = watches.flat_map(term => term.needs)
-    readable = needs.filter(need => world.bytes_at(need.address, need.size) is not none)
-    expect saved_in(frame).has_all(addresses(readable))
-      and addresses(needs).has_all(saved_in(frame))
-    for region in frame.regions() {
-      expect world.bytes_at(region.address, region.bytes.size) == region.bytes
-    }
+    expect_as_at_breakpoint(frame, worlds[hit], seed, count)
   }
 }
 
@@ -111,4 +113,66 @@ test "a new expression is right if its bytes were saved, and otherwise unavailab
       expect answer is :unavailable(_) or answer == truths[index].outcome()
     }
   }
+}
+
+// Three of these have the same low bits.
+table Spot | instruction: Instruction {
+  low      | 4095
+  next     | 4096
+  high     | 8191
+  last     | u64.max_value()
+}
+
+type Keep = Size where 1 <= it <= 3
+type Passes = Size where 1 <= it <= 4
+type Action = add(Spot, u32, Keep?) | remove(u8) | pass(Spot, Passes)
+type Actions = List<Action> where it.size <= 24
+
+// The plain version of a point, which keeps the whole world at each of its hits.
+data PlainPoint { id: PointId, spot: Spot, seed: u32, keep: Keep?, seen: List<World> = [] }
+
+const watches_each = 2
+
+fn expect_same_frames(point: Point, plain: PlainPoint) {
+  hits = plain.seen.size
+  dropped = max(0, hits - (plain.keep else hits))
+  expect point.hits == hits and point.dropped() == dropped
+  expect point.frame(dropped) is none and point.frame(hits + 1) is none
+  expect point.frames().map(frame => Int(frame.hit))
+    == List.filled_by(hits - dropped, index => dropped + 1 + index)
+  for frame in point.frames() {
+    expect_as_at_breakpoint(frame, plain.seen[frame.hit - 1], plain.seed, watches_each)
+  }
+}
+
+test "points that come and go each keep the latest of their own hits" (
+  seed: u32,
+  actions: Actions,
+) {
+  var rng = random.new(seed), plains = List<PlainPoint>()
+  layout = programs.layout(edit rng)
+  var recorder = Recorder(layout.symbols())
+  for action in actions {
+    match action {
+      :add(spot, own_seed, keep) => {
+        watches = terms(layout.world(edit rng), own_seed, watches_each)
+        id = recorder.add(spot.instruction, watches.map(term => term.text[..]), reads: 150, keep)
+        plains.push(PlainPoint { id, spot, seed: own_seed, keep })
+      }
+      :remove(choice) => if not plains.is_empty() {
+        plain = plains.remove(choice % plains.size)
+        expect_same_frames(try recorder.remove(plain.id), plain)
+        expect recorder.point(plain.id) is none
+      }
+      :pass(spot, times) => for _ in 0..times {
+        world = layout.world(edit rng)
+        with Target = world { recorder.pass(spot.instruction) }
+        for edit plain in plains {
+          if plain.spot == spot { plain.seen.push(world) }
+        }
+      }
+    }
+  }
+
+  for plain in plains { expect_same_frames(try recorder.point(plain.id), plain) }
 }
