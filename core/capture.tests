@@ -95,3 +95,15 @@ test "a refused read isn't tried again on each lap of a circular list" {
   expect found.values == ["<unavailable: memory at 0x340>", "2"]
   expect found.usage == Usage { reads: 7, refused: 2 }
 }
+
+test "a load that && skips doesn't let a later expression's read go first" {
+  found = hit(["score > 0 && payment->merchant || slot", "*payment"], allowance: 1)
+  expect found.values == ["true", "<unavailable: memory at 0x300>"]
+}
+
+test "a load that && skips isn't tried as a part of a refused read" {
+  var watches: List<Str> = ["score > 0 && payment->merchant", "*payment"]
+  if each(false, true) { watches.reverse() }
+  found = hit(watches, Program { holes: [0x300] })
+  expect found.saved == [] and found.usage == Usage { reads: 1, refused: 1 }
+}

@@ -21,6 +21,8 @@ internal data Read {
   guard: Guard,
   offset: Int,
   size: Size,
+  // Whether an earlier step reads the same bytes under another guard. A hit makes only one of them.
+  is_repeat: Bool,
   // The values in these bytes that later steps use.
   loads: List<Load> = [],
   // The smaller needs that were merged into this read, to try one by one if the target refuses it.
@@ -39,8 +41,10 @@ internal fn Plan.of(symbols: Symbols, expressions: [Expression], allowance: Size
   is_used = used_nodes(graph, needs)
   runs = merge(needs)
 
-  // A read goes where it's first needed, and later needs are added to it there.
-  var steps = List<Step>(), positions = Map<Run, Size>(), parts = Set<(Size, Part)>()
+  // A read goes where it's first needed, and later needs with the same guard are added to it there.
+  // One with another guard gets a step of its own, so that it costs nothing unless that holds.
+  var steps = List<Step>(), positions = Map<(Run, Guard), Size>()
+  var planned = Set<Run>(), parts = Set<(Size, Part)>()
   for task in graph.tasks {
     match task {
       :compute(id) => if step_for(id, graph.nodes[id], is_used[id]) is some(step) {
@@ -48,8 +52,12 @@ internal fn Plan.of(symbols: Symbols, expressions: [Expression], allowance: Size
       }
       :capture(need) => {
         run = widest_run(graph, runs, need)
-        position = positions.get_or_insert(run, steps.size)
-        if position == steps.size { steps.push(:read(run.as_read(graph))) }
+        position = positions.get_or_insert((run, need.guard), steps.size)
+        if position == steps.size {
+          steps.push(:read(run.as_read(graph, need, is_repeat: planned.has(run))))
+          planned.add(run)
+        }
+
         :read(read) = edit steps[position] else panic("positions only holds those of reads")
 
         part = Part { at: need.address.offset - run.offset, size: need.size }
@@ -69,11 +77,13 @@ internal fn Plan.of(symbols: Symbols, expressions: [Expression], allowance: Size
 }
 
 // How many reads are planned. A hit may skip some, or have to split one that can't be made whole.
-pub fn Plan.reads(self) -> Size { @steps.count(step => step is :read(_)) }
+pub fn Plan.reads(self) -> Size {
+  @steps.count(step => step is :read(read) and not read.is_repeat)
+}
 
 // The most bytes of memory that a hit can save.
 pub fn Plan.bytes(self) -> Int {
-  @steps.sum(step => if step is :read(read) { Int(read.size) } else { 0 })
+  @steps.sum(step => if step is :read(read) and not read.is_repeat { Int(read.size) } else { 0 })
 }
 
 // Marks the nodes that some need's address or guard depends on.
@@ -123,9 +133,16 @@ type Runs = Map<(NodeId, Guard), List<Run>>
 
 fn Run.end(self) -> i128 { i128(@offset) + @size }
 
-fn Run.as_read(self, graph: Graph) -> Read {
+fn Run.as_read(self, graph: Graph, need: Need, is_repeat: Bool) -> Read {
   base = unchecked(graph, @base)
-  Read { base, is_through_pointer: base != @base, guard: @guard, offset: @offset, size: @size }
+  Read {
+    base,
+    is_through_pointer: base != @base,
+    guard: need.guard,
+    offset: @offset,
+    size: @size,
+    is_repeat,
+  }
 }
 
 fn merge(needs: [Need]) -> Runs {
@@ -186,6 +203,7 @@ fn Plan.describe(self, step: Step) -> Text {
       })
 
       if read.guard is some(guard) { line.add(" if {@name(guard)}") }
+      if read.is_repeat { line.add(", unless already read") }
       for load in read.loads { line.add(", giving v{load.slot}") }
       line
     }

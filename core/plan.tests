@@ -62,3 +62,12 @@ test "each link of an && chain is guarded by all those before it" {
     read 2 at 0x106 if v7
     """
 }
+
+test "a read that's needed under two guards has a step for each" {
+  expect "{plan_for(["score && limits[1]", "limits"])}" == """
+    v0 = register 2
+    v2 = not_equal(v0, 0)
+    read 8 at 0x100 if v2
+    read 8 at 0x100, unless already read
+    """
+}

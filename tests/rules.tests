@@ -66,10 +66,9 @@ fn expect_as_at_breakpoint(frame: Frame, world: World, seed: u32, count: Int) {
     }
   }
 
-  // Of a load that can't be made, a frame may have a part that's a load under && or || as well.
   needs = watches.flat_map(term => term.needs)
   readable = needs.filter(need => world.bytes_at(need.address, need.size) is not none)
-  expect saved_in(frame).has_all(addresses(readable)) and addresses(needs).has_all(saved_in(frame))
+  expect saved_in(frame) == addresses(readable)
   for region in frame.regions() {
     expect world.bytes_at(region.address, region.bytes.size) == region.bytes
   }

@@ -1,0 +1,83 @@
+// Checks which reads a hit makes, against the loads that the plain version makes.
+
+import random
+import snappoint { Frame, Plan, Recorder, Target }
+
+import ./breakpoint { Need, Term, terms }
+import ./programs
+
+// With this many, expressions often have loads in common.
+type WatchCount = Size where 1 <= it <= 24
+
+data Read { address: u64, size: Int, is_granted: Bool }
+data Hit { watches: List<Term>, plan: Plan, reads: List<Read>, frame: Frame }
+
+fn Read.holds(self, need: Need) -> Bool {
+  @address <= need.address and i128(need.address) + need.size <= i128(@address) + @size
+}
+
+// A read is only split if it's refused, or would run past the end of the address space.
+fn Hit.may_have_split(self) -> Bool {
+  @frame.usage.refused > 0
+    or @watches.any(term => term.needs.any(need => i128(need.address) + need.size >= 1 << 64))
+}
+
+// One point's hits, in several worlds.
+fn hits(seed: u32, count: Int, allowance: Size = 1000) -> List<Hit> {
+  var rng = random.new(u64(seed) + (1 << 32))
+  layout = programs.layout(edit rng)
+  var recorder = Recorder(layout.symbols()), found = List<Hit>()
+  watches = terms(layout.world(edit rng), seed, count)
+  id = recorder.add(0, watches.map(term => term.text[..]), allowance)
+  for hit in 1..=4 {
+    world = layout.world(edit rng)
+    before = Target.read.calls.size
+    with Target = world { recorder.pass(0) }
+
+    reads = Target.read.calls[before..].map(call => {
+      Read { address: call.args.address, size: call.args.size, is_granted: call.result == true }
+    })
+
+    point = recorder.point(id) else panic("the point wasn't removed")
+    frame = point.frame(hit) else panic("every frame is kept")
+    found.push(Hit { watches: terms(world, seed, count), plan: point.plan, reads, frame })
+  }
+
+  found
+}
+
+test "a hit makes only needed reads, repeats none, and costs no more than its plan says" (
+  seed: u32,
+  count: WatchCount,
+  allowance: u8,
+) {
+  for hit in hits(seed, count, allowance) {
+    needs = hit.watches.flat_map(term => term.needs)
+    granted = hit.reads.filter(read => read.is_granted)
+    expect hit.reads.all(read => needs.any(need => read.holds(need)))
+    expect Set.of(hit.reads.map(read => (read.address, read.size))).size == hit.reads.size
+    expect hit.frame.usage.refused == hit.reads.size - granted.size
+    expect hit.frame.size() <= hit.plan.bytes()
+    if not hit.may_have_split() {
+      expect hit.reads.size <= hit.plan.reads()
+      expect granted.sum(read => read.size) <= hit.plan.bytes()
+    }
+  }
+}
+
+test "reads go to the expressions in the order that they were given" (
+  seed: u32,
+  count: WatchCount,
+) {
+  for hit in hits(seed, count) {
+    // The parts of a read take its place, whichever expressions they're for.
+    if hit.may_have_split() { continue }
+
+    var turn = 0
+    for read in hit.reads {
+      wait = hit.watches[turn..].find_where(term => term.needs.any(need => read.holds(need)))
+      expect wait is not none
+      turn += try wait
+    }
+  }
+}
