@@ -107,3 +107,57 @@ test "a load that && skips isn't tried as a part of a refused read" {
   found = hit(watches, Program { holes: [0x300] })
   expect found.saved == [] and found.usage == Usage { reads: 1, refused: 1 }
 }
+
+// No two of the sample's pointers to payments are equal, so none of their bytes is read twice.
+fn expect_no_byte_read_twice(watches: [Str]) {
+  found = hit(watches)
+  expect not found.values.any(value => value.contains("<"))
+  expect Target.read.calls.sum(call => Int(call.args.size)) == found.saved.sum(((_, size)) => size)
+}
+
+test "a common load is made once, though it has a neighbor under only one of its conditions" {
+  pointer = each("payment", "history->next")
+  condition = each("", "slot && ")
+  expect_no_byte_read_twice([
+    "score && {pointer}->merchant + {pointer}->flags[0]",
+    "{condition}{pointer}->merchant",
+  ])
+}
+
+table Condition | text: Str {
+  absent        | ""
+  first         | "score && "
+  second        | "slot && "
+  nested        | "score && slot && "
+  negated       | "!slot || "
+  unmet         | "!score && "
+}
+
+table Payment | text: Str {
+  in_hand     | "(*payment)"
+  history     | "(*history)"
+  second      | "(*history->next)"
+  third       | "history[slot]"
+}
+
+// Each @ is the payment.
+table Loads | text: Str {
+  amount    | "@.amount"
+  merchant  | "@.merchant"
+  flag      | "@.flags[1]"
+  front     | "!@.amount == !@.next"
+  middle    | "@.merchant + @.flags[0]"
+  back      | "@.flags[0] + @.flags[1]"
+  whole     | "@"
+}
+
+test "a common load is made once, whatever its conditions and their order" (
+  drawn: [(Condition, Payment, Loads)],
+) {
+  watches = drawn.map(((condition, payment, loads)) => {
+    prefix = if loads == :whole { "" } else { condition.text }
+    "{prefix}{loads.text.replace("@", payment.text)}"
+  })
+
+  expect_no_byte_read_twice(watches.map(text => text[..]))
+}

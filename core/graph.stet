@@ -13,6 +13,10 @@ internal type Graph {
   internal readonly nodes: List<Node> = [],
   internal readonly tasks: List<Task> = [],
   ids: Map<Node, NodeId> = Map(),
+  // For each node, the first that differs from it only in guards, and so has the same value.
+  originals: List<NodeId> = [],
+  // The originals by what they'd be without guards, if that isn't in `ids`.
+  unguarded: Map<Node, NodeId> = Map(),
 }
 
 internal fn Graph.of(symbols: Symbols, expressions: [Expression], allowance: Size) -> Graph {
@@ -40,6 +44,8 @@ internal fn Graph.wider_guard(self, guard: NodeId) -> Guard {
   if @nodes[guard] is :both(outer, _) { outer } else { none }
 }
 
+internal fn Graph.original(self, id: NodeId) -> NodeId { @originals[id] }
+
 // A list is planned as straight-line code, so that its loads are shared like any others. Each node
 // costs a read, so one node more than the allowance is enough to use it up.
 fn Graph.unroll(edit self, walk: Walk, head: NodeId, item_size: u32, allowance: Size) {
@@ -65,6 +71,7 @@ fn Graph.share(edit self, node: Node) -> NodeId {
   if @find(node) is some(id) { return id }
 
   id = @nodes.size
+  @add_original(node, id)
   @nodes.push(node)
   @ids[node] = id
   @tasks.push(
@@ -76,6 +83,15 @@ fn Graph.share(edit self, node: Node) -> NodeId {
   )
 
   id
+}
+
+fn Graph.add_original(edit self, node: Node, id: NodeId) {
+  var plain = renumbered(node, @originals)
+  if plain is :load(address, scalar, _) { plain = :load(address, scalar, none) }
+
+  earlier = @unguarded.get(plain) else @ids.get(plain)
+  if earlier is none and plain != node { @unguarded[plain] = id }
+  @originals.push(earlier else id)
 }
 
 // A load can also stand in for the same one under a narrower guard.

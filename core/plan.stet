@@ -4,6 +4,7 @@
 import ./expression { Expression, Guard, Node, NodeId }
 import ./graph { Graph, Need }
 import ./numbers { Number, Operator, address_at }
+import ./runs { Run, Runs }
 import ./symbols { Scalar, Symbols }
 
 // Each step puts its results in numbered slots, one for each node of the graph.
@@ -39,7 +40,7 @@ internal fn Plan.of(symbols: Symbols, expressions: [Expression], allowance: Size
   graph = Graph.of(symbols, expressions, allowance)
   needs = graph.tasks.filter_map(task => if task is :capture(need) { need } else { none })
   is_used = used_nodes(graph, needs)
-  runs = merge(needs)
+  merged = Runs.of(graph, needs)
 
   // A read goes where it's first needed, and later needs with the same guard are added to it there.
   // One with another guard gets a step of its own, so that it costs nothing unless that holds.
@@ -51,10 +52,10 @@ internal fn Plan.of(symbols: Symbols, expressions: [Expression], allowance: Size
         steps.push(step)
       }
       :capture(need) => {
-        run = widest_run(graph, runs, need)
+        run = merged.around(graph, need)
         position = positions.get_or_insert((run, need.guard), steps.size)
         if position == steps.size {
-          steps.push(:read(run.as_read(graph, need, is_repeat: planned.has(run))))
+          steps.push(:read(read_for(graph, need, run, is_repeat: planned.has(run))))
           planned.add(run)
         }
 
@@ -125,63 +126,16 @@ fn step_for(id: NodeId, node: Node, is_used: Bool) -> Step? {
   }
 }
 
-// Needs that have the same base and guard, and that touch or overlap. A gap is never bridged.
-type Run { base: NodeId, guard: Guard, offset: Int, size: Size }
-
-// The runs for each base and guard, in order.
-type Runs = Map<(NodeId, Guard), List<Run>>
-
-fn Run.end(self) -> i128 { i128(@offset) + @size }
-
-fn Run.as_read(self, graph: Graph, need: Need, is_repeat: Bool) -> Read {
-  base = unchecked(graph, @base)
+fn read_for(graph: Graph, need: Need, run: Run, is_repeat: Bool) -> Read {
+  base = unchecked(graph, need.address.base)
   Read {
     base,
-    is_through_pointer: base != @base,
+    is_through_pointer: base != need.address.base,
     guard: need.guard,
-    offset: @offset,
-    size: @size,
+    offset: run.offset,
+    size: run.size,
     is_repeat,
   }
-}
-
-fn merge(needs: [Need]) -> Runs {
-  var runs: Runs = Map()
-  for need in needs.sorted_by(each => each.address.offset) {
-    run = Run {
-      base: need.address.base,
-      guard: need.guard,
-      offset: need.address.offset,
-      size: need.size,
-    }
-
-    edit neighbors = runs.get_or_insert((run.base, run.guard), [])
-    if edit neighbors.last() is some(last) and run.offset <= last.end() {
-      last.size = Size(max(last.end(), run.end()) - last.offset)
-    } else {
-      neighbors.push(run)
-    }
-  }
-
-  runs
-}
-
-// Bytes that are read under a wider guard anyway needn't be read again under the need's own.
-fn widest_run(graph: Graph, runs: Runs, need: Need) -> Run {
-  var guard = need.guard
-  var widest = run_around(runs, need, guard) else panic("every need was merged into a run")
-  while guard is some(narrower) {
-    guard = graph.wider_guard(narrower)
-    if run_around(runs, need, guard) is some(run) { widest = run }
-  }
-
-  widest
-}
-
-fn run_around(runs: Runs, need: Need, guard: Guard) -> Run? {
-  neighbors = try runs.get((need.address.base, guard))
-  run = try neighbors.get(neighbors.partition_point(each => each.offset <= need.address.offset) - 1)
-  if i128(need.address.offset) + need.size <= run.end() { run } else { none }
 }
 
 // Lists the steps, one on each line. It's for people, and its form may change.

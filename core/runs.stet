@@ -1,0 +1,92 @@
+// Decides which needs are read together. They have to touch or overlap, since a gap is never
+// bridged, and to be needed in the same hits.
+
+import ./expression { Guard, NodeId }
+import ./graph { Graph, Need }
+
+// Bytes at an offset from the value of an original node.
+internal data Run { base: NodeId, offset: Int, size: Size }
+
+// The guards under any of which some bytes are needed, in order. It's empty if they always are.
+type Conditions = List<NodeId>
+
+// The runs for each base and conditions, in order.
+type Groups = Map<(NodeId, Conditions), List<Run>>
+
+// Needs for the same bytes have the same conditions, and so the same run. A hit never repeats a
+// read, so it loads those bytes once, however many of their guards hold.
+internal type Runs { conditions: Map<Run, Conditions>, groups: Groups }
+
+internal fn Runs.of(graph: Graph, needs: [Need]) -> Runs {
+  conditions = find_conditions(graph, needs)
+  groups = merge(graph, needs, need => conditions.get(bytes_of(graph, need)) else [])
+  Runs { conditions, groups }
+}
+
+internal fn Runs.around(self, graph: Graph, need: Need) -> Run {
+  bytes = bytes_of(graph, need)
+  run_around(@groups, bytes, @conditions.get(bytes) else [])
+    else panic("every need was merged into a run")
+}
+
+fn Run.end(self) -> i128 { i128(@offset) + @size }
+
+fn bytes_of(graph: Graph, need: Need) -> Run {
+  Run { base: graph.original(need.address.base), offset: need.address.offset, size: need.size }
+}
+
+fn only(guard: Guard) -> Conditions {
+  if guard is some(id) { [id] } else { [] }
+}
+
+// Bytes that are always needed are left out.
+fn find_conditions(graph: Graph, needs: [Need]) -> Map<Run, Conditions> {
+  var conditions = Map<Run, Conditions>()
+  if needs.all(need => need.guard is none) { return conditions }
+
+  by_guard = merge(graph, needs, need => only(need.guard))
+  for need in needs {
+    guard = widest_guard(graph, by_guard, need) else continue
+    conditions.get_or_insert(bytes_of(graph, need), []).push(guard)
+  }
+
+  for _, edit guards in conditions {
+    guards.sort()
+    guards.dedup()
+  }
+
+  conditions
+}
+
+// A need's own guard doesn't matter if its bytes are needed under a wider one anyway.
+fn widest_guard(graph: Graph, by_guard: Groups, need: Need) -> Guard {
+  bytes = bytes_of(graph, need)
+  var guard = need.guard, widest = need.guard
+  while guard is some(narrower) {
+    guard = graph.wider_guard(narrower)
+    if run_around(by_guard, bytes, only(guard)) is not none { widest = guard }
+  }
+
+  widest
+}
+
+fn merge(graph: Graph, needs: [Need], conditions_of: fn(Need) -> Conditions) -> Groups {
+  var groups: Groups = Map()
+  for need in needs.sorted_by(each => each.address.offset) {
+    run = bytes_of(graph, need)
+    edit neighbors = groups.get_or_insert((run.base, conditions_of(need)), [])
+    if edit neighbors.last() is some(last) and run.offset <= last.end() {
+      last.size = Size(max(last.end(), run.end()) - last.offset)
+    } else {
+      neighbors.push(run)
+    }
+  }
+
+  groups
+}
+
+fn run_around(groups: Groups, bytes: Run, take conditions: Conditions) -> Run? {
+  neighbors = try groups.get((bytes.base, conditions))
+  run = try neighbors.get(neighbors.partition_point(each => each.offset <= bytes.offset) - 1)
+  if bytes.end() <= run.end() { run } else { none }
+}
