@@ -12,19 +12,45 @@ fn Region.end(self) -> i128 { i128(@address) + @bytes.size }
 
 // The pieces can come in any order, and can overlap.
 internal fn Snapshot.new(take registers: Map<u8, u64>, take pieces: List<Region>) -> Snapshot {
+  claim identical(result.registers, registers)
+  claim result.is_made_of(pieces)
+
   pieces.sort_by(piece => piece.address)
+  spec sorted = pieces
 
   var regions = List<Region>()
-  for piece in take pieces {
+  for index, piece in take pieces {
+    invariant regions.is_empty()
+      or (index > 0 and regions[regions.size - 1].address <= sorted[index - 1].address)
+    invariant every region in regions { region.comes_from(old pieces) }
+    invariant every done in 0..index { is_within(sorted[done], regions) }
+
+    prove piece.comes_from(old pieces)
+    spec before = regions
     if edit regions.last() is some(last) and piece.address <= last.end() {
-      overlap = last.end() - piece.address
-      if overlap < piece.bytes.size { last.bytes.extend(piece.bytes[Int(overlap)..]) }
+      last.absorb(piece)
+      prove last.comes_from(old pieces)
     } else {
       regions.push(piece)
     }
+
+    prove regions[regions.size - 1].holds(sorted[index].address, sorted[index].bytes.size)
+    prove every at, region in before { regions[at].holds(region.address, region.bytes.size) }
   }
 
   Snapshot { registers, regions }
+}
+
+// Adds the bytes of the piece that lie past this region's end.
+fn Region.absorb(edit self, piece: Region) {
+  require @address <= piece.address <= @end()
+  claim @address == old @address and @end() == max((old self).end(), piece.end())
+  claim every address: u64 {
+    @byte_at(address) == ((old self).byte_at(address) else piece.byte_at(address))
+  }
+
+  overlap = @end() - piece.address
+  if overlap < piece.bytes.size { @bytes.extend(piece.bytes[Int(overlap)..]) }
 }
 
 internal fn Snapshot.register(self, number: u8) -> u64? { @registers.get(number) }
@@ -45,4 +71,24 @@ internal fn Snapshot.bytes_at(self, address: u64, size: Size) -> [u8]? {
 
 spec fn Region.holds(self, address: u64, size: Int) -> Bool {
   @address <= address and address + size <= @address + @bytes.size
+}
+
+spec fn Region.byte_at(self, address: u64) -> u8? {
+  if @holds(address, 1) { @bytes[address - @address] } else { none }
+}
+
+// No byte is made up or moved, and no piece's addresses are lost.
+internal spec fn Snapshot.is_made_of(self, pieces: [Region]) -> Bool {
+  (every region in @regions { region.comes_from(pieces) })
+    and (every piece in pieces { is_within(piece, @regions) })
+}
+
+spec fn Region.comes_from(self, pieces: [Region]) -> Bool {
+  every address: u64 {
+    @byte_at(address) is none or any piece in pieces { piece.byte_at(address) == @byte_at(address) }
+  }
+}
+
+spec fn is_within(piece: Region, regions: [Region]) -> Bool {
+  any region in regions { region.holds(piece.address, piece.bytes.size) }
 }
