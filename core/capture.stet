@@ -1,5 +1,5 @@
-// Runs a plan while the program is at its instruction. This is the only code that reaches the
-// program, and the only code that the program waits for.
+// Runs a plan while the program is at its instruction. Only a hit reaches the program, which
+// waits for it.
 
 import ../snappoint { Target }
 import ./expression { NodeId }
@@ -36,7 +36,7 @@ internal fn Capturer.run(edit self, plan: Plan, edit tape: Tape) {
     match step {
       :register(slot, number, scalar) => {
         bits = Target.register(number)
-        if bits is some(saved) { tape.registers.push((number, saved)) }
+        if bits is some(saved) { tape.save_register(number, saved) }
         @slots[slot] = bits.map(each => from_word(each, scalar))
       }
       :non_null(slot, pointer) => @slots[slot] = if @is_true(pointer) {
@@ -61,7 +61,7 @@ fn Capturer.apply(self, operator: Operator, left: NodeId, right: NodeId) -> Numb
 }
 
 fn Capturer.read(edit self, read: Read, edit tape: Tape) {
-  claim @spent(old self, Target.read.calls.size)
+  claim @spent(old self)
 
   for load in read.loads { @slots[load.slot] = none }
   base = @slots[read.base] else return
@@ -80,9 +80,11 @@ fn Capturer.read(edit self, read: Read, edit tape: Tape) {
 
 // Merging mustn't cost an expression its bytes just because its neighbor's can't be read.
 fn Capturer.read_parts(edit self, read: Read, address: u64, edit tape: Tape) {
-  claim @spent(old self, Target.read.calls.size)
+  claim @spent(old self)
 
   for part in read.parts {
+    invariant @spent(old self)
+
     start = @fetch(Span { address: address_at(address, part.at), size: part.size }, edit tape)
       else continue
     for load in read.loads {
@@ -95,7 +97,7 @@ fn Capturer.read_parts(edit self, read: Read, address: u64, edit tape: Tape) {
 
 // Returns where the span's bytes begin on the tape, or none if they couldn't be had.
 inline fn Capturer.fetch(edit self, span: Span, edit tape: Tape) -> Size? {
-  claim @spent(old self, Target.read.calls.size)
+  claim @spent(old self)
 
   if i128(span.address) + span.size > 1 << 64 { return none }
   vacancy = match @fetched.look_up(span) {
@@ -110,18 +112,19 @@ inline fn Capturer.fetch(edit self, span: Span, edit tape: Tape) -> Size? {
 
   start = tape.bytes.size
   @usage.reads += 1
-  if not Target.read(span.address, span.size, edit tape.bytes) {
+  if not tape.save_span(span) {
     @usage.refused += 1
     @fetched.add(vacancy, span, none)
     return none
   }
 
-  tape.spans.push(span)
   @fetched.add(vacancy, span, start)
   start
 }
 
-// Exactly this many reads were counted since `before`, against the same allowance.
-spec fn Capturer.spent(self, before: Capturer, reads: Int) -> Bool {
-  @usage.reads == before.usage.reads + reads and @allowance == before.allowance
+// Each read since `before` was counted, against the same allowance.
+spec fn Capturer.spent(self, before: Capturer) -> Bool {
+  Target.read.calls.size <= before.allowance - before.usage.reads
+    and @usage.reads == before.usage.reads + Target.read.calls.size
+    and @allowance == before.allowance
 }

@@ -1,6 +1,7 @@
 // Where hits are saved. A hit only appends to a few flat lists, so that it doesn't have to
 // allocate. Sorting and joining its bytes is left until someone looks at the frame.
 
+import ../snappoint { Target }
 import ./snapshot { Region, Snapshot }
 
 // What a hit did with its allowance.
@@ -17,31 +18,106 @@ internal data Span { address: u64, size: Size }
 // Where a hit's part of each list ends. The next hit's begins there.
 type Ends { registers: Size = 0, spans: Size = 0, bytes: Size = 0 }
 
+// What a hit saved, as proofs see it. There's a piece for each read that was granted.
+internal spec data Saved { registers: List<(u8, u64)> = [], pieces: List<Region> = [] }
+
 internal type Tape {
-  internal registers: List<(u8, u64)> = [],
-  internal spans: List<Span> = [],
+  registers: List<(u8, u64)> = [],
+  spans: List<Span> = [],
   // The bytes of each span in turn.
-  internal bytes: List<u8> = [],
+  internal readonly bytes: List<u8> = [],
   hits: List<(Ends, Usage)> = [],
+  // What each finished hit saved, and what the next has so far.
+  internal readonly finished: ProofOnly<List<(Saved, Usage)>> = proof_only([]),
+  internal readonly pending: ProofOnly<Saved> = proof_only(Saved {}),
+  // Each span's piece, and where its bytes begin. The last start is for the next span.
+  pieces: ProofOnly<List<Region>> = proof_only([]),
+  starts: ProofOnly<List<Size>> = proof_only([0]),
+}
+  claim @pieces.size == @spans.size and @starts.size == @spans.size + 1
+  claim @starts[0] == 0 and @starts[@spans.size] == @bytes.size
+  claim every index, span in @spans {
+    @starts[index] + span.size == @starts[index + 1]
+      and @pieces[index].address == span.address
+      and @pieces[index].bytes.size == span.size
+      and appears_at(@bytes, @pieces[index].bytes, @starts[index])
+  }
+  claim @finished.size == @hits.size
+  claim every hit in 0..@hits.size {
+    @has_between(start_of(@hits, hit), @hits[hit].0, @finished[hit].0)
+      and @finished[hit].1 == @hits[hit].1
+  }
+  claim @has_between(
+    start_of(@hits, @hits.size),
+    Ends { registers: @registers.size, spans: @spans.size, bytes: @bytes.size },
+    @pending,
+  )
+
+spec fn Tape.has_between(self, start: Ends, end: Ends, saved: Saved) -> Bool {
+  start.registers <= end.registers <= @registers.size
+    and start.spans <= end.spans <= @pieces.size
+    and @starts.get(start.spans) == start.bytes
+    and saved.registers == @registers[start.registers..end.registers]
+    and saved.pieces == @pieces[start.spans..end.spans]
 }
 
-internal fn Tape.new() -> Tape { Tape {} }
+spec fn start_of(hits: [(Ends, Usage)], hit: Int) -> Ends {
+  if 0 < hit <= hits.size { hits[hit - 1].0 } else { Ends {} }
+}
+
+internal fn Tape.new() -> Tape {
+  claim result.finished == [] and result.pending == Saved {}
+
+  Tape {}
+}
 
 internal fn Tape.hit_count(self) -> Size { @hits.size }
 
+internal inline fn Tape.save_register(edit self, number: u8, bits: u64) {
+  claim @finished == old @finished and @bytes == old @bytes
+  claim @pending == Saved { ..old @pending, registers: old @pending.registers + [(number, bits)] }
+
+  @registers.push((number, bits))
+  @pending = proof_only(Saved { ..@pending, registers: @pending.registers + [(number, bits)] })
+}
+
+// Has the target put the span's bytes straight on the tape. Returns false if it refuses.
+internal inline fn Tape.save_span(edit self, span: Span) -> Bool {
+  claim @finished == old @finished and @pending.registers == old @pending.registers
+  claim @bytes.size == old @bytes.size + if result { span.size } else { 0 }
+
+  spec start = @bytes.size
+  if not Target.read(span.address, span.size, edit @bytes) { return false }
+  @spans.push(span)
+
+  spec piece = Region { address: span.address, bytes: @bytes[start..] }
+  @pieces = proof_only(@pieces + [piece])
+  @starts = proof_only(@starts + [@bytes.size])
+  @pending = proof_only(Saved { ..@pending, pieces: @pending.pieces + [piece] })
+  true
+}
+
 // Makes a hit of all that was appended since the last one.
 internal fn Tape.finish_hit(edit self, usage: Usage) {
+  claim @finished == old @finished + [(old @pending, usage)] and @pending == Saved {}
+
   @hits.push((Ends { registers: @registers.size, spans: @spans.size, bytes: @bytes.size }, usage))
+  @finished = proof_only(@finished + [(@pending, usage)])
+  @pending = proof_only(Saved {})
 }
 
 internal fn Tape.play(self, hit: Size) -> (Snapshot, Usage) {
   require hit < @hit_count()
+  claim @finished[hit].0.is_shown_by(result.0) and result.1 == @finished[hit].1
 
   starts = if hit == 0 { Ends {} } else { @hits[hit - 1].0 }
   (ends, usage) = @hits[hit]
 
   var pieces = List<Region>(), at = starts.bytes
-  for span in @spans[starts.spans..ends.spans] {
+  for index, span in @spans[starts.spans..ends.spans] {
+    invariant at == @starts[starts.spans + index]
+    invariant pieces == @pieces[starts.spans..starts.spans + index]
+
     pieces.push(Region { address: span.address, bytes: copy @bytes[at..at + span.size] })
     at += span.size
   }
@@ -51,8 +127,24 @@ internal fn Tape.play(self, hit: Size) -> (Snapshot, Usage) {
 
 // Forgets every hit, but keeps the memory for later ones.
 internal fn Tape.clear(edit self) {
+  claim @finished == [] and @pending == Saved {}
+
   @registers.clear()
   @spans.clear()
   @bytes.clear()
   @hits.clear()
+  @finished = proof_only([])
+  @pending = proof_only(Saved {})
+  @pieces = proof_only([])
+  @starts = proof_only([0])
+}
+
+// The snapshot has all that was saved, and nothing else.
+internal spec fn Saved.is_shown_by(self, snapshot: Snapshot) -> Bool {
+  snapshot.is_made_of(@pieces) and every number: u8 {
+    match snapshot.register(number) {
+      some(bits) => @registers.has((number, bits))
+      none => every saved in @registers { saved.0 != number }
+    }
+  }
 }
