@@ -6,7 +6,7 @@ import ./expression { NodeId }
 import ./fetched { Fetched }
 import ./numbers { Number, Operator, address_at, from_bytes, from_word }
 import ./plan { Plan, Read }
-import ./tape { Span, Tape, Usage }
+import ./tape { Saved, Span, Tape, Usage }
 
 // The working memory of a plan's hits. A slot is none if its value couldn't be found in this hit.
 internal type Capturer {
@@ -26,12 +26,18 @@ internal fn Capturer.new(plan: Plan, allowance: Size) -> Capturer {
 
 internal fn Capturer.run(edit self, plan: Plan, edit tape: Tape) {
   claim Target.read.calls.size <= old @allowance and @allowance == old @allowance
+  claim tape.finished.size == old tape.finished.size + 1
+    and (old tape.finished).is_prefix_of(tape.finished)
+  claim tape.finished[old tape.finished.size].0.adds_answers_to(old tape.pending)
+  claim tape.finished[old tape.finished.size].1.reads == Target.read.calls.size
+  claim tape.pending == Saved {}
   claim terminates
 
   @usage = Usage {}
   @fetched.start_hit()
   for step in plan.steps {
     invariant @usage.reads == Target.read.calls.size and @allowance == old @allowance
+    invariant tape.finished == old tape.finished and tape.pending.adds_answers_to(old tape.pending)
 
     match step {
       :register(slot, number, scalar) => {
@@ -62,6 +68,7 @@ fn Capturer.apply(self, operator: Operator, left: NodeId, right: NodeId) -> Numb
 
 fn Capturer.read(edit self, read: Read, edit tape: Tape) {
   claim @spent(old self)
+  claim tape.finished == old tape.finished and tape.pending.adds_answers_to(old tape.pending)
 
   for load in read.loads { @slots[load.slot] = none }
   base = @slots[read.base] else return
@@ -81,9 +88,11 @@ fn Capturer.read(edit self, read: Read, edit tape: Tape) {
 // Merging mustn't cost an expression its bytes just because its neighbor's can't be read.
 fn Capturer.read_parts(edit self, read: Read, address: u64, edit tape: Tape) {
   claim @spent(old self)
+  claim tape.finished == old tape.finished and tape.pending.adds_answers_to(old tape.pending)
 
   for part in read.parts {
     invariant @spent(old self)
+    invariant tape.finished == old tape.finished and tape.pending.adds_answers_to(old tape.pending)
 
     start = @fetch(Span { address: address_at(address, part.at), size: part.size }, edit tape)
       else continue
@@ -98,6 +107,7 @@ fn Capturer.read_parts(edit self, read: Read, address: u64, edit tape: Tape) {
 // Returns where the span's bytes begin on the tape, or none if they couldn't be had.
 inline fn Capturer.fetch(edit self, span: Span, edit tape: Tape) -> Size? {
   claim @spent(old self)
+  claim tape.finished == old tape.finished and tape.pending.adds_answers_to(old tape.pending)
 
   if i128(span.address) + span.size > 1 << 64 { return none }
   vacancy = match @fetched.look_up(span) {

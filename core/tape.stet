@@ -83,8 +83,10 @@ internal inline fn Tape.save_register(edit self, number: u8, bits: u64) {
 
 // Has the target put the span's bytes straight on the tape. Returns false if it refuses.
 internal inline fn Tape.save_span(edit self, span: Span) -> Bool {
+  claim Target.read.calls.size == 1
   claim @finished == old @finished and @pending.registers == old @pending.registers
   claim @bytes.size == old @bytes.size + if result { span.size } else { 0 }
+  claim @pending.adds_answers_to(old @pending)
 
   spec start = @bytes.size
   if not Target.read(span.address, span.size, edit @bytes) { return false }
@@ -147,4 +149,25 @@ internal spec fn Saved.is_shown_by(self, snapshot: Snapshot) -> Bool {
       none => every saved in @registers { saved.0 != number }
     }
   }
+}
+
+// This is `earlier`, with all that the target has given in the calls so far, and nothing else.
+internal spec fn Saved.adds_answers_to(self, earlier: Saved) -> Bool {
+  (every piece: Region {
+    @pieces.has(piece) == (earlier.pieces.has(piece) or was_read(piece))
+  })
+    and every register: (u8, u64) {
+      @registers.has(register)
+        == (earlier.registers.has(register) or was_in_register(register.0, register.1))
+    }
+}
+
+spec fn was_read(piece: Region) -> Bool {
+  any Target.read(address, size, into) returned true {
+    piece.address == address and size <= into.size and piece.bytes == into[into.size - size..]
+  }
+}
+
+spec fn was_in_register(number: u8, bits: u64) -> Bool {
+  any Target.register(asked) returned answer { asked == number and answer == bits }
 }
