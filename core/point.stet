@@ -8,7 +8,7 @@ import ./expression { Expression }
 import ./plan { Plan }
 import ./snapshot { Region, Snapshot }
 import ./symbols { Instruction, Symbols }
-import ./tape { Tape, Usage }
+import ./tape { Saved, Tape, Usage }
 import ./values { Outcome }
 
 pub type FrameLimit = Size where it > 0
@@ -27,7 +27,15 @@ pub type Point {
   // When `newer` has `keep` hits, the two change places, so old frames are dropped without a copy.
   newer: Tape = Tape(),
   older: Tape = Tape(),
+  // What every hit saved, even if its frame has been dropped.
+  history: ProofOnly<List<(Saved, Usage)>> = proof_only([]),
 }
+  claim @history.size == @hits and @newer.pending == Saved {}
+  // The tapes have the latest hits, and at least as many as are kept.
+  claim min(@hits, @keep else @hits) <= @older.finished.size + @newer.finished.size <= @hits
+  claim @newer.finished == @history[@hits - @newer.finished.size..]
+  claim @older.finished
+    == @history[@hits - @newer.finished.size - @older.finished.size..@hits - @newer.finished.size]
 
 // What one hit saved. It's a copy, which nothing that the program or the point does can change.
 pub type Frame {
@@ -45,7 +53,12 @@ pub fn new(
   allowance: Size,
   keep: FrameLimit?,
 ) -> Point fails BadExpression {
-  claim if succeeds { result.allowance() == allowance }
+  claim if succeeds {
+    result.allowance() == allowance
+      and result.instruction() == instruction
+      and result.keep == keep
+      and result.hits == 0
+  }
 
   watches = texts.map(text => Watch { text, expression: compile(symbols.value, instruction, text) })
   plan = Plan.of(symbols.value, watches.map(watch => watch.expression), allowance)
@@ -65,6 +78,12 @@ pub fn Point.allowance(self) -> Size { @capturer.allowance }
 pub fn capture(edit point: Point) {
   claim Target.read.calls.size <= (old point).allowance()
   claim point.allowance() == (old point).allowance()
+  claim point.instruction() == (old point).instruction() and point.keep == old point.keep
+
+  // The history gains just what the target gives during this call, and is never rewritten.
+  claim point.hits == old point.hits + 1 and (old point.history).is_prefix_of(point.history)
+  claim point.history[old point.hits].0.adds_answers_to(Saved {})
+  claim point.history[old point.hits].1.reads == Target.read.calls.size
   claim terminates
 
   if point.newer.hit_count() == point.keep {
@@ -74,15 +93,21 @@ pub fn capture(edit point: Point) {
 
   point.capturer.run(point.plan, edit point.newer)
   point.hits += 1
+  point.history = proof_only(point.history + [point.newer.finished[point.newer.finished.size - 1]])
 }
 
 // How many of the earliest hits no longer have a frame, because of `keep`.
 pub fn Point.dropped(self) -> Size {
+  claim @hits - result == min(@hits, @keep else @hits)
+
   if @keep is some(keep) { max(@hits - keep, 0) } else { 0 }
 }
 
 // Returns none if that hit hasn't happened, or its frame was dropped.
 pub fn Point.frame(self, hit: Int) -> Frame? {
+  claim (result is not none) == (1 <= hit <= @hits and @hits - hit < (@keep else @hits))
+  claim if result is some(frame) { @is_frame_of(hit, frame) }
+
   if not @dropped() < hit <= @hits { return none }
 
   in_newer = @newer.hit_count() - 1 - (@hits - hit)
@@ -95,8 +120,17 @@ pub fn Point.frame(self, hit: Int) -> Frame? {
   Frame { site: @site, snapshot, hit, usage }
 }
 
+// The frame shows what that hit saved, and nothing from any other.
+spec fn Point.is_frame_of(self, hit: Int, frame: Frame) -> Bool {
+  (saved, usage) = @history.get(hit - 1) else return false
+  frame.hit == hit and frame.usage == usage and saved.is_shown_by(frame.snapshot)
+}
+
 // Every frame that's kept, oldest first.
 pub fn Point.frames(self) -> List<Frame> {
+  claim result.size == min(@hits, @keep else @hits)
+  claim every index, frame in result { @is_frame_of(@hits - result.size + 1 + index, frame) }
+
   List.filled_by(
     @hits - @dropped(),
     index => @frame(@dropped() + 1 + index) else panic("that hit is kept"),
