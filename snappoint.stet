@@ -61,12 +61,20 @@ const filter_size = 4096
 // The snapshot points of one program. They can be added and removed between any two instructions.
 pub type Recorder {
   symbols: Frozen<Symbols>,
-  // In order of instruction.
   points: List<(PointId, Point)> = [],
   // Whether a point's instruction has these low bits, so that most instructions cost one load.
   filter: Box<[Bool; filter_size]> = Box.of([false; filter_size]),
   next_id: Int = 0,
 }
+  claim every later in 0..@points.size {
+    every earlier in 0..later {
+      @points[earlier].1.instruction() <= @points[later].1.instruction()
+        and @points[earlier].0 != @points[later].0
+    }
+  }
+  claim every entry in @points {
+    @filter[bucket(entry.1.instruction())] and entry.0.number < @next_id
+  }
 
 pub fn Recorder.new(take symbols: Symbols) -> Recorder { Recorder { symbols: Frozen.of(symbols) } }
 
@@ -81,8 +89,16 @@ pub fn Recorder.add(
   keep: FrameLimit? = none,
 ) -> PointId fails BadExpression {
   claim if succeeds {
-    any entry in @points { entry.0 == result and entry.1.allowance() == reads }
+    @point(result) is some(new)
+      and new.is_new(instruction, reads, keep)
+      and (old self).point(result) is none
   }
+
+  claim every kept in old @points {
+    any entry in @points { identical(entry, kept) }
+  }
+
+  claim @points.size == old @points.size + Int(succeeds)
 
   added = point.new(@symbols, instruction, watches, reads, keep)
   id = PointId { number: @next_id }
@@ -98,12 +114,19 @@ pub fn Recorder.add(
 // Returns none if the point has been removed.
 pub fn Recorder.point(self, id: PointId) -> read Point? {
   from self
+  claim (result is none) == every entry in @points { entry.0 != id }
+  claim every entry in @points {
+    if entry.0 == id { result is some(found) and identical(found, entry.1) }
+  }
 
   @points[try @find(id)].1
 }
 
 // Stops a point, and returns it with its frames.
 pub fn Recorder.remove(edit self, id: PointId) -> Point? {
+  claim identical(result, (old self).point(id))
+  claim identical(@points, (old @points).filter(entry => entry.0 != id))
+
   (_, removed) = @points.remove(try @find(id))
   vacated = bucket(removed.instruction())
   @filter[vacated] = @points.any(((_, each)) => bucket(each.instruction()) == vacated)
@@ -116,15 +139,35 @@ pub inline fn Recorder.pass(edit self, instruction: Instruction) uses Target {
   claim never uses Target except [point.capture]
   claim terminates
 
+  // Each of the instruction's points is hit once, and no other point changes.
+  claim @points.size == old @points.size
+  claim every index, entry in @points { is_after_pass(entry, (old @points)[index], instruction) }
+
   if @filter[bucket(instruction)] { @capture_at(instruction) }
 }
 
 fn Recorder.capture_at(edit self, instruction: Instruction) {
   first = @points.partition_point(((_, each)) => each.instruction() < instruction)
-  for edit entry in @points[first..] {
-    if entry.1.instruction() != instruction { break }
-    point.capture(edit entry.1)
+  for at in first..@points.size {
+    invariant @points.size == old @points.size
+    invariant every index in 0..at {
+      is_after_pass(@points[index], (old @points)[index], instruction)
+    }
+
+    invariant every index in at..@points.size { identical(@points[index], (old @points)[index]) }
+
+    if @points[at].1.instruction() != instruction { break }
+    point.capture(edit @points[at].1)
   }
+}
+
+spec fn is_after_pass(
+  entry: (PointId, Point),
+  earlier: (PointId, Point),
+  instruction: Instruction,
+) -> Bool {
+  if earlier.1.instruction() != instruction { return identical(entry, earlier) }
+  entry.0 == earlier.0 and entry.1.follows(earlier.1)
 }
 
 fn Recorder.find(self, id: PointId) -> Int? { @points.find_where(((each, _)) => each == id) }

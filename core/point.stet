@@ -53,12 +53,7 @@ pub fn new(
   allowance: Size,
   keep: FrameLimit?,
 ) -> Point fails BadExpression {
-  claim if succeeds {
-    result.allowance() == allowance
-      and result.instruction() == instruction
-      and result.keep == keep
-      and result.hits == 0
-  }
+  claim if succeeds { result.is_new(instruction, allowance, keep) }
 
   watches = texts.map(text => Watch { text, expression: compile(symbols.value, instruction, text) })
   plan = Plan.of(symbols.value, watches.map(watch => watch.expression), allowance)
@@ -70,6 +65,15 @@ pub fn new(
   }
 }
 
+pub spec fn Point.is_new(
+  self,
+  instruction: Instruction,
+  allowance: Size,
+  keep: FrameLimit?,
+) -> Bool {
+  @hits == 0 and @instruction() == instruction and @allowance() == allowance and @keep == keep
+}
+
 pub fn Point.instruction(self) -> Instruction { @site.instruction }
 
 // The most reads that one hit may make.
@@ -77,11 +81,9 @@ pub fn Point.allowance(self) -> Size { @capturer.allowance }
 
 pub fn capture(edit point: Point) {
   claim Target.read.calls.size <= (old point).allowance()
-  claim point.allowance() == (old point).allowance()
-  claim point.instruction() == (old point).instruction() and point.keep == old point.keep
+  claim point.follows(old point)
 
-  // The history gains just what the target gives during this call, and is never rewritten.
-  claim point.hits == old point.hits + 1 and (old point.history).is_prefix_of(point.history)
+  // The history gains just what the target gives during this call.
   claim point.history[old point.hits].0.adds_answers_to(Saved {})
   claim point.history[old point.hits].1.reads == Target.read.calls.size
   claim terminates
@@ -94,6 +96,15 @@ pub fn capture(edit point: Point) {
   point.capturer.run(point.plan, edit point.newer)
   point.hits += 1
   point.history = proof_only(point.history + [point.newer.finished[point.newer.finished.size - 1]])
+}
+
+// It's the same point, one hit later. What the earlier hits saved hasn't changed.
+pub spec fn Point.follows(self, earlier: Point) -> Bool {
+  @hits == earlier.hits + 1
+    and earlier.history.is_prefix_of(@history)
+    and identical(@site, earlier.site)
+    and @allowance() == earlier.allowance()
+    and @keep == earlier.keep
 }
 
 // How many of the earliest hits no longer have a frame, because of `keep`.
