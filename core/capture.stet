@@ -31,12 +31,15 @@ internal fn Capturer.run(edit self, plan: Plan, edit tape: Tape) {
   claim tape.finished[old tape.finished.size].0.adds_answers_to(old tape.pending)
   claim tape.finished[old tape.finished.size].1.reads == Target.read.calls.size
   claim tape.pending == Saved {}
+  claim repeats_no_read()
   claim terminates
 
   @usage = Usage {}
   @fetched.start_hit()
+  spec empty = @fetched
   for step in plan.steps {
     invariant @usage.reads == Target.read.calls.size and @allowance == old @allowance
+    invariant @read_only_new_spans(empty)
     invariant tape.finished == old tape.finished and tape.pending.adds_answers_to(old tape.pending)
 
     match step {
@@ -68,6 +71,7 @@ fn Capturer.apply(self, operator: Operator, left: NodeId, right: NodeId) -> Numb
 
 fn Capturer.read(edit self, read: Read, edit tape: Tape) {
   claim @spent(old self)
+  claim @read_only_new_spans(old @fetched)
   claim tape.finished == old tape.finished and tape.pending.adds_answers_to(old tape.pending)
 
   for load in read.loads { @slots[load.slot] = none }
@@ -88,10 +92,12 @@ fn Capturer.read(edit self, read: Read, edit tape: Tape) {
 // Merging mustn't cost an expression its bytes just because its neighbor's can't be read.
 fn Capturer.read_parts(edit self, read: Read, address: u64, edit tape: Tape) {
   claim @spent(old self)
+  claim @read_only_new_spans(old @fetched)
   claim tape.finished == old tape.finished and tape.pending.adds_answers_to(old tape.pending)
 
   for part in read.parts {
     invariant @spent(old self)
+    invariant @read_only_new_spans(old @fetched)
     invariant tape.finished == old tape.finished and tape.pending.adds_answers_to(old tape.pending)
 
     start = @fetch(Span { address: address_at(address, part.at), size: part.size }, edit tape)
@@ -107,6 +113,7 @@ fn Capturer.read_parts(edit self, read: Read, address: u64, edit tape: Tape) {
 // Returns where the span's bytes begin on the tape, or none if they couldn't be had.
 inline fn Capturer.fetch(edit self, span: Span, edit tape: Tape) -> Size? {
   claim @spent(old self)
+  claim @read_only_new_spans(old @fetched)
   claim tape.finished == old tape.finished and tape.pending.adds_answers_to(old tape.pending)
 
   if i128(span.address) + span.size > 1 << 64 { return none }
@@ -137,4 +144,16 @@ spec fn Capturer.spent(self, before: Capturer) -> Bool {
   Target.read.calls.size <= before.allowance - before.usage.reads
     and @usage.reads == before.usage.reads + Target.read.calls.size
     and @allowance == before.allowance
+}
+
+// Each span that the table has gained was read once, and no other was read at all.
+spec fn Capturer.read_only_new_spans(self, before: Fetched) -> Bool {
+  every span: Span {
+    Target.read(span.address, span.size).calls.size + Int(before.has(span))
+      == Int(@fetched.has(span))
+  }
+}
+
+internal spec fn repeats_no_read() -> Bool {
+  every span: Span { Target.read(span.address, span.size).calls.size <= 1 }
 }

@@ -8,23 +8,42 @@ type Entry { hit: Int, span: Span, start: Size? }
 
 // A hash table with linear probing. It's never more than half full, so a search ends at a vacancy.
 internal type Fetched { entries: List<Entry>, hit: Int = 1 } where entries.size.is_power_of_two()
+  claim every entry in @entries { entry.hit <= @hit }
+  claim every position, entry in @entries {
+    if entry.hit == @hit { leads_to(@entries, @hit, entry.span, position) }
+  }
 
 // Where the span's bytes are on the tape (none if they were refused), or where its entry would go.
 internal type Lookup = found(Size?) | vacant(Size)
 
 // `most` is how many spans a hit can add.
 internal fn Fetched.new(most: Size) -> Fetched {
+  claim result.capacity() >= most
+
   unused = Entry { hit: 0, span: Span { address: 0, size: 0 }, start: none }
   Fetched { entries: List.filled(4 << most.bit_width(), unused) }
 }
 
-internal fn Fetched.start_hit(edit self) { @hit += 1 }
+internal fn Fetched.start_hit(edit self) {
+  claim @size() == 0 and @capacity() == (old self).capacity()
+  claim every span: Span { not @has(span) }
+
+  @hit += 1
+}
 
 internal fn Fetched.look_up(self, span: Span) -> Lookup {
-  mask = @entries.size - 1
-  home = Int((span.address *% 0x9e37_79b9_7f4a_7c15) >> 32)
+  claim match result {
+    :found(start) => @maps(span, start)
+    :vacant(position) => not @has(span) and @is_vacancy_for(span, position)
+  }
+
   for distance in 0..@entries.size {
-    position = (home + distance) & mask
+    invariant every passed in 0..distance {
+      entry = @entries[probe(span, passed, @entries.size)]
+      entry.hit == @hit and entry.span != span
+    }
+
+    position = probe(span, distance, @entries.size)
     entry = @entries[position]
     if entry.hit != @hit { return :vacant(position) }
     if entry.span == span { return :found(entry.start) }
@@ -34,5 +53,47 @@ internal fn Fetched.look_up(self, span: Span) -> Lookup {
 }
 
 internal fn Fetched.add(edit self, vacancy: Size, span: Span, start: Size?) {
+  proved require @is_vacancy_for(span, vacancy)
+  claim @size() == (old self).size() + 1 and @capacity() == (old self).capacity()
+  claim every other: Span { @has(other) == (other == span or (old self).has(other)) }
+
   @entries[vacancy] = Entry { hit: @hit, span, start }
+}
+
+// Where a search for the span looks, once it has passed this many entries.
+fn probe(span: Span, distance: Size, size: Size) -> Size {
+  require size.is_power_of_two()
+  claim result < size
+
+  (home(span) + distance) & (size - 1)
+}
+
+fn home(span: Span) -> Int { Int((span.address *% 0x9e37_79b9_7f4a_7c15) >> 32) }
+
+// How many spans this hit has added, and how many it may add and still leave a vacancy.
+internal spec fn Fetched.size(self) -> Int { @entries.count(entry => entry.hit == @hit) }
+internal spec fn Fetched.capacity(self) -> Int { @entries.size - 1 }
+
+internal spec fn Fetched.has(self, span: Span) -> Bool {
+  any entry in @entries { entry.hit == @hit and entry.span == span }
+}
+
+spec fn Fetched.maps(self, span: Span, start: Size?) -> Bool {
+  @entries.has(Entry { hit: @hit, span, start })
+}
+
+spec fn Fetched.is_vacancy_for(self, span: Span, position: Size) -> Bool {
+  position < @entries.size
+    and @entries[position].hit != @hit
+    and leads_to(@entries, @hit, span, position)
+}
+
+// A search for the span meets no vacancy before this position.
+spec fn leads_to(entries: [Entry], hit: Int, span: Span, position: Int) -> Bool {
+  entries.size <= Size.max_items()
+    and entries.size.is_power_of_two()
+    and any distance in 0..entries.size {
+      probe(span, distance, entries.size) == position
+        and every passed in 0..distance { entries[probe(span, passed, entries.size)].hit == hit }
+    }
 }

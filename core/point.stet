@@ -1,7 +1,7 @@
 // A snapshot point, and the frames that its hits have saved.
 
 import ../snappoint { Target }
-import ./capture { Capturer }
+import ./capture { Capturer, repeats_no_read }
 import ./compiler { BadExpression, compile }
 import ./evaluator { evaluate }
 import ./expression { Expression }
@@ -81,6 +81,7 @@ pub fn Point.allowance(self) -> Size { @capturer.allowance }
 
 pub fn capture(edit point: Point) {
   claim Target.read.calls.size <= (old point).allowance()
+  claim repeats_no_read()
   claim point.follows(old point)
 
   // The history gains just what the target gives during this call.

@@ -84,6 +84,10 @@ internal inline fn Tape.save_register(edit self, number: u8, bits: u64) {
 // Has the target put the span's bytes straight on the tape. Returns false if it refuses.
 internal inline fn Tape.save_span(edit self, span: Span) -> Bool {
   claim Target.read.calls.size == 1
+  claim every other: Span {
+    Target.read(other.address, other.size).calls.size == Int(other == span)
+  }
+
   claim @finished == old @finished and @pending.registers == old @pending.registers
   claim @bytes.size == old @bytes.size + if result { span.size } else { 0 }
   claim @pending.adds_answers_to(old @pending)
