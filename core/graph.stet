@@ -18,12 +18,35 @@ internal type Graph {
   // The originals by what they'd be without guards, if that isn't in `ids`.
   unguarded: Map<Node, NodeId> = Map(),
 }
+  claim every node in @nodes { node_fits(node, @nodes.size) }
+  claim every task in @tasks {
+    if task is :capture(need) { need.fits(@nodes.size) }
+  }
+  claim every _, id in @ids { id < @nodes.size }
+
+// Neither of these names a node past the first `count`.
+spec fn node_fits(node: Node, count: Int) -> Bool {
+  match node {
+    :constant(_) | :register(_, _) => true
+    :load(address, _, guard) => address.base < count and (guard else 0) < count
+    :non_null(pointer) => pointer < count
+    :binary(_, left, right) | :both(left, right) => left < count and right < count
+  }
+}
+
+spec fn Need.fits(self, count: Int) -> Bool {
+  @address.base < count and (@guard else 0) < count and if @load is some((id, _)) { id < count }
+}
 
 internal fn Graph.of(symbols: Symbols, expressions: [Expression], allowance: Size) -> Graph {
   var graph = Graph {}
   for expression in expressions {
     var ids = List<NodeId>()
-    for node in expression.nodes { ids.push(graph.share(renumbered(node, ids))) }
+    for node in expression.nodes {
+      invariant every id in ids { id < graph.nodes.size }
+
+      ids.push(graph.share(renumbered(node, ids)))
+    }
 
     match expression.result {
       :walk(walk) => graph.unroll(walk, ids[walk.head], symbols.size_of(walk.type), allowance)
@@ -49,6 +72,8 @@ internal fn Graph.original(self, id: NodeId) -> NodeId { @originals[id] }
 // A list is planned as straight-line code, so that its loads are shared like any others. Each node
 // costs a read, so one node more than the allowance is enough to use it up.
 fn Graph.unroll(edit self, walk: Walk, head: NodeId, item_size: u32, allowance: Size) {
+  proved require head < @nodes.size
+
   var node = head
   for index in 0..min(walk.count, u64(allowance) + 1) {
     start = @share(:non_null(node))
@@ -60,14 +85,21 @@ fn Graph.unroll(edit self, walk: Walk, head: NodeId, item_size: u32, allowance: 
 }
 
 fn Graph.load_pointer(edit self, base: NodeId, offset: Int) -> NodeId {
+  proved require base < @nodes.size
+
   @share(:load(Address { base, offset }, word, none))
 }
 
 fn Graph.save(edit self, address: Address, size: u32) {
+  proved require address.base < @nodes.size
+
   @tasks.push(:capture(Need { address, size, guard: none, load: none }))
 }
 
 fn Graph.share(edit self, node: Node) -> NodeId {
+  proved require node_fits(node, @nodes.size)
+  claim result < @nodes.size and @nodes.size >= old @nodes.size
+
   if @find(node) is some(id) { return id }
 
   id = @nodes.size

@@ -35,6 +35,24 @@ internal data Load { at: Size, scalar: Scalar, slot: NodeId }
 internal data Part { at: Size, size: Size }
 
 pub type Plan { internal readonly steps: List<Step>, internal readonly constants: List<Number?> }
+  claim every step in @steps { step.fits(@constants.size) }
+
+// It uses no slot past this many.
+internal spec fn Step.fits(self, slots: Int) -> Bool {
+  match self {
+    :register(slot, _, _) => slot < slots
+    :non_null(slot, pointer) => slot < slots and pointer < slots
+    :binary(slot, _, left, right) | :both(slot, left, right) =>
+      slot < slots and left < slots and right < slots
+    :read(read) => read.fits(slots)
+  }
+}
+
+internal spec fn Read.fits(self, slots: Int) -> Bool {
+  @base < slots
+    and (@guard else 0) < slots
+    and every load in @loads { load.slot < slots and load.at <= @size }
+}
 
 internal fn Plan.of(symbols: Symbols, expressions: [Expression], allowance: Size) -> Plan {
   graph = Graph.of(symbols, expressions, allowance)
@@ -47,6 +65,11 @@ internal fn Plan.of(symbols: Symbols, expressions: [Expression], allowance: Size
   var steps = List<Step>(), positions = Map<(Run, Guard), Size>()
   var planned = Set<Run>(), parts = Set<(Size, Part)>()
   for task in graph.tasks {
+    invariant every step in steps { step.fits(graph.nodes.size) }
+    invariant every key, at in positions {
+      at < steps.size and steps[at] is :read(each) and each.size == key.0.size
+    }
+
     match task {
       :compute(id) => if step_for(id, graph.nodes[id], is_used[id]) is some(step) {
         steps.push(step)

@@ -24,6 +24,9 @@ internal fn Runs.of(graph: Graph, needs: [Need]) -> Runs {
 }
 
 internal fn Runs.around(self, graph: Graph, need: Need) -> Run {
+  claim result.offset <= need.address.offset
+    and need.address.offset + need.size <= result.offset + result.size
+
   bytes = bytes_of(graph, need)
   run_around(@groups, bytes, @conditions.get(bytes) else [])
     else panic("every need was merged into a run")
