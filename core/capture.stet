@@ -3,9 +3,9 @@
 
 import ../snappoint { Target }
 import ./expression { NodeId }
-import ./fetched { Fetched }
+import ./fetched { Fetched, too_many_hits }
 import ./numbers { Number, Operator, address_at, from_bytes, from_word }
-import ./plan { Plan, Read }
+import ./plan { Plan, Read, Step }
 import ./tape { Saved, Span, Tape, Usage }
 
 // The working memory of a plan's hits. A slot is none if its value couldn't be found in this hit.
@@ -15,16 +15,19 @@ internal type Capturer {
   fetched: Fetched,
   usage: Usage = Usage {},
 }
-  claim @usage.reads <= @allowance
+  claim @usage.refused <= @usage.reads <= @allowance
 
 internal fn Capturer.new(plan: Plan, allowance: Size) -> Capturer {
-  claim result.allowance == allowance
+  claim result.allowance == allowance and result.fits(plan)
 
-  most_reads = plan.steps.sum(step => if step is :read(read) { 1 + read.parts.size } else { 0 })
-  Capturer { allowance, slots: plan.constants, fetched: Fetched(min(most_reads, allowance)) }
+  most = plan.steps.sum(step => if step is :read(read) { 1 + read.parts.size } else { 0 })
+  Capturer { allowance, slots: plan.constants, fetched: Fetched(min(most, allowance)) }
 }
 
 internal fn Capturer.run(edit self, plan: Plan, edit tape: Tape) {
+  proved require @fits(plan)
+  claim @fits(plan)
+  claim never panics except [too_many_hits]
   claim Target.read.calls.size <= old @allowance and @allowance == old @allowance
   claim tape.finished.size == old tape.finished.size + 1
     and (old tape.finished).is_prefix_of(tape.finished)
@@ -37,42 +40,53 @@ internal fn Capturer.run(edit self, plan: Plan, edit tape: Tape) {
   @usage = Usage {}
   @fetched.start_hit()
   spec empty = @fetched
-  for step in plan.steps {
+  for index, step in plan.steps {
+    invariant @fits(plan) and @is_in_step_with(tape)
+    invariant @usage.reads <= most_reads(plan.steps[..index])
     invariant @usage.reads == Target.read.calls.size and @allowance == old @allowance
     invariant @read_only_new_spans(empty)
     invariant tape.finished == old tape.finished and tape.pending.adds_answers_to(old tape.pending)
 
-    match step {
-      :register(slot, number, scalar) => {
-        bits = Target.register(number)
-        if bits is some(saved) { tape.save_register(number, saved) }
-        @slots[slot] = bits.map(each => from_word(each, scalar))
-      }
-      :non_null(slot, pointer) => @slots[slot] = if @is_true(pointer) {
-        @slots[pointer]
-      } else {
-        none
-      }
-      :binary(slot, operator, left, right) => @slots[slot] = @apply(operator, left, right)
-      :both(slot, left, right) => @slots[slot] = @slots[if @is_true(left) { right } else { left }]
-      :read(read) => @read(read, edit tape)
-    }
+    proof most_reads_grows(plan.steps, index)
+    @take_step(step, edit tape)
   }
 
   tape.finish_hit(@usage)
 }
 
-fn Capturer.is_true(self, slot: NodeId) -> Bool { @slots[slot] is some(number) and number != 0 }
+inline fn Capturer.take_step(edit self, step: Step, edit tape: Tape) {
+  claim Target.read.calls.size <= tries(step)
+  claim @has_recorded_calls(old self, tape, old tape)
+
+  match step {
+    :register(slot, number, scalar) => {
+      bits = Target.register(number)
+      if bits is some(saved) { tape.save_register(number, saved) }
+      @slots[slot] = bits.map(each => from_word(each, scalar))
+    }
+    :non_null(slot, pointer) => @slots[slot] = if @is_true(pointer) {
+      @slots[pointer]
+    } else {
+      none
+    }
+    :binary(slot, operator, left, right) => @slots[slot] = @apply(operator, left, right)
+    :both(slot, left, right) => @slots[slot] = @slots[if @is_true(left) { right } else { left }]
+    :read(read) => @read(read, edit tape)
+  }
+}
+
+inline fn Capturer.is_true(self, slot: NodeId) -> Bool {
+  @slots[slot] is some(number) and number != 0
+}
 
 // A fault only means that there's nothing to read. The frame finds it again when it's evaluated.
-fn Capturer.apply(self, operator: Operator, left: NodeId, right: NodeId) -> Number? {
+inline fn Capturer.apply(self, operator: Operator, left: NodeId, right: NodeId) -> Number? {
   operator.apply(try @slots[left], try @slots[right]) catch _ { return none }
 }
 
 fn Capturer.read(edit self, read: Read, edit tape: Tape) {
-  claim @spent(old self)
-  claim @read_only_new_spans(old @fetched)
-  claim tape.finished == old tape.finished and tape.pending.adds_answers_to(old tape.pending)
+  claim Target.read.calls.size <= 1 + read.parts.size
+  claim @has_recorded_calls(old self, tape, old tape)
 
   for load in read.loads { @slots[load.slot] = none }
   base = @slots[read.base] else return
@@ -91,14 +105,12 @@ fn Capturer.read(edit self, read: Read, edit tape: Tape) {
 
 // Merging mustn't cost an expression its bytes just because its neighbor's can't be read.
 fn Capturer.read_parts(edit self, read: Read, address: u64, edit tape: Tape) {
-  claim @spent(old self)
-  claim @read_only_new_spans(old @fetched)
-  claim tape.finished == old tape.finished and tape.pending.adds_answers_to(old tape.pending)
+  claim Target.read.calls.size <= read.parts.size
+  claim @has_recorded_calls(old self, tape, old tape)
 
-  for part in read.parts {
-    invariant @spent(old self)
-    invariant @read_only_new_spans(old @fetched)
-    invariant tape.finished == old tape.finished and tape.pending.adds_answers_to(old tape.pending)
+  for index, part in read.parts {
+    invariant Target.read.calls.size <= index
+    invariant @has_recorded_calls(old self, tape, old tape)
 
     start = @fetch(Span { address: address_at(address, part.at), size: part.size }, edit tape)
       else continue
@@ -112,14 +124,18 @@ fn Capturer.read_parts(edit self, read: Read, address: u64, edit tape: Tape) {
 
 // Returns where the span's bytes begin on the tape, or none if they couldn't be had.
 inline fn Capturer.fetch(edit self, span: Span, edit tape: Tape) -> Size? {
-  claim @spent(old self)
-  claim @read_only_new_spans(old @fetched)
-  claim tape.finished == old tape.finished and tape.pending.adds_answers_to(old tape.pending)
+  claim Target.read.calls.size <= 1
+  claim if result is some(start) and (old self).is_in_step_with(old tape) {
+    start + span.size <= tape.bytes.size
+  }
+
+  claim @has_recorded_calls(old self, tape, old tape)
 
   if i128(span.address) + span.size > 1 << 64 { return none }
   vacancy = match @fetched.look_up(span) {
     :found(start) => return start
     :vacant(position) => position
+    :full => panic("a hit added more spans than its table was made for")
   }
 
   if @usage.reads >= @allowance {
@@ -139,11 +155,22 @@ inline fn Capturer.fetch(edit self, span: Span, edit tape: Tape) -> Size? {
   start
 }
 
-// Each read since `before` was counted, against the same allowance.
+// The usage, the table and the tape each account for the calls so far.
+spec fn Capturer.has_recorded_calls(self, before: Capturer, tape: Tape, tape_before: Tape) -> Bool {
+  @spent(before)
+    and @read_only_new_spans(before.fetched)
+    and (@is_in_step_with(tape) or not before.is_in_step_with(tape_before))
+    and tape.finished == tape_before.finished
+    and tape.pending.adds_answers_to(tape_before.pending)
+}
+
+// Each read since `before` was counted, against the same allowance, and nothing was resized.
 spec fn Capturer.spent(self, before: Capturer) -> Bool {
   Target.read.calls.size <= before.allowance - before.usage.reads
     and @usage.reads == before.usage.reads + Target.read.calls.size
     and @allowance == before.allowance
+    and @slots.size == before.slots.size
+    and @fetched.capacity() == before.fetched.capacity()
 }
 
 // Each span that the table has gained was read once, and no other was read at all.
@@ -156,4 +183,28 @@ spec fn Capturer.read_only_new_spans(self, before: Fetched) -> Bool {
 
 internal spec fn repeats_no_read() -> Bool {
   every span: Span { Target.read(span.address, span.size).calls.size <= 1 }
+}
+
+// It has the plan's slots, and room in its table for every read that a hit can make.
+internal spec fn Capturer.fits(self, plan: Plan) -> Bool {
+  @slots.size == plan.constants.size
+    and min(most_reads(plan.steps), @allowance) <= @fetched.capacity()
+}
+
+// The table has an entry for each of this hit's reads, and none points past the tape's end.
+spec fn Capturer.is_in_step_with(self, tape: Tape) -> Bool {
+  @fetched.size() == @usage.reads and @fetched.ends_by(tape.bytes.size)
+}
+
+// Each read may be refused, and then have each of its parts tried.
+spec fn most_reads(steps: [Step]) -> Int { steps.sum(step => tries(step)) }
+
+spec fn tries(step: Step) -> Int {
+  if step is :read(read) { 1 + read.parts.size } else { 0 }
+}
+
+proof fn most_reads_grows(steps: [Step], index: Int) {
+  require 0 <= index < steps.size
+  claim most_reads(steps[..index]) + tries(steps[index]) == most_reads(steps[..index + 1])
+  claim most_reads(steps[..index + 1]) <= most_reads(steps)
 }

@@ -14,7 +14,7 @@ internal type Fetched { entries: List<Entry>, hit: Int = 1 } where entries.size.
   }
 
 // Where the span's bytes are on the tape (none if they were refused), or where its entry would go.
-internal type Lookup = found(Size?) | vacant(Size)
+internal type Lookup = found(Size?) | vacant(Size) | full
 
 // `most` is how many spans a hit can add.
 internal fn Fetched.new(most: Size) -> Fetched {
@@ -28,13 +28,17 @@ internal fn Fetched.start_hit(edit self) {
   claim @size() == 0 and @capacity() == (old self).capacity()
   claim every span: Span { not @has(span) }
 
-  @hit += 1
+  @hit = @hit.checked_add(1) else too_many_hits()
 }
+
+// At a hit every 30 ns, the first count to overflow would take over 60 years.
+pub fn too_many_hits() -> never { panic("a point was hit more often than it can count") }
 
 internal fn Fetched.look_up(self, span: Span) -> Lookup {
   claim match result {
     :found(start) => @maps(span, start)
     :vacant(position) => not @has(span) and @is_vacancy_for(span, position)
+    :full => @size() > @capacity()
   }
 
   for distance in 0..@entries.size {
@@ -49,13 +53,20 @@ internal fn Fetched.look_up(self, span: Span) -> Lookup {
     if entry.span == span { return :found(entry.start) }
   }
 
-  panic("a hit added more spans than its table was made for")
+  prove every position in 0..@entries.size { @entries[position].hit == @hit } by {
+    probe_reaches(span, position, @entries.size)
+  }
+
+  :full
 }
 
 internal fn Fetched.add(edit self, vacancy: Size, span: Span, start: Size?) {
   proved require @is_vacancy_for(span, vacancy)
   claim @size() == (old self).size() + 1 and @capacity() == (old self).capacity()
   claim every other: Span { @has(other) == (other == span or (old self).has(other)) }
+  claim every end: Size {
+    if (old self).ends_by(end) and ends_by(span, start, end) { @ends_by(end) }
+  }
 
   @entries[vacancy] = Entry { hit: @hit, span, start }
 }
@@ -96,4 +107,24 @@ spec fn leads_to(entries: [Entry], hit: Int, span: Span, position: Int) -> Bool 
       probe(span, distance, entries.size) == position
         and every passed in 0..distance { entries[probe(span, passed, entries.size)].hit == hit }
     }
+}
+
+// The bytes of every span lie within a tape that has this many.
+internal spec fn Fetched.ends_by(self, end: Int) -> Bool {
+  every entry in @entries { entry.hit != @hit or ends_by(entry.span, entry.start, end) }
+}
+
+spec fn ends_by(span: Span, start: Size?, end: Int) -> Bool {
+  at = start else return true
+  at + span.size <= end
+}
+
+proof fn probe_reaches(span: Span, position: Size, size: Size) {
+  require size.is_power_of_two() and position < size
+  claim any distance in 0..size { probe(span, distance, size) == position }
+
+  first = home(span) % size
+  steps = if position >= first { position - first } else { position + size - first }
+  prove (home(span) + steps) % size == position
+  prove probe(span, steps, size) == position
 }

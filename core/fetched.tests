@@ -12,6 +12,7 @@ test "it agrees with a Map that's cleared for each hit" (steps: List<Step>) {
     span = Span { address, size: if is_wide { 8 } else { 4 } }
     match fetched.look_up(span) {
       :found(earlier) => expect model.get((address, is_wide)) == earlier
+      :full => expect false
       :vacant(vacancy) => {
         expect not model.has((address, is_wide))
         fetched.add(vacancy, span, start)

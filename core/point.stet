@@ -5,6 +5,7 @@ import ./capture { Capturer, repeats_no_read }
 import ./compiler { BadExpression, compile }
 import ./evaluator { evaluate }
 import ./expression { Expression }
+import ./fetched { too_many_hits }
 import ./plan { Plan }
 import ./snapshot { Region, Snapshot }
 import ./symbols { Instruction, Symbols }
@@ -30,6 +31,7 @@ pub type Point {
   // What every hit saved, even if its frame has been dropped.
   history: ProofOnly<List<(Saved, Usage)>> = proof_only([]),
 }
+  claim @capturer.fits(@plan)
   claim @history.size == @hits and @newer.pending == Saved {}
   // The tapes have the latest hits, and at least as many as are kept.
   claim min(@hits, @keep else @hits) <= @older.finished.size + @newer.finished.size <= @hits
@@ -88,6 +90,7 @@ pub fn capture(edit point: Point) {
   claim point.history[old point.hits].0.adds_answers_to(Saved {})
   claim point.history[old point.hits].1.reads == Target.read.calls.size
   claim terminates
+  claim never panics except [too_many_hits]
 
   if point.newer.hit_count() == point.keep {
     swap(edit point.newer, edit point.older)
@@ -95,7 +98,7 @@ pub fn capture(edit point: Point) {
   }
 
   point.capturer.run(point.plan, edit point.newer)
-  point.hits += 1
+  point.hits = Size.of(point.hits + 1) else too_many_hits()
   point.history = proof_only(point.history + [point.newer.finished[point.newer.finished.size - 1]])
 }
 
