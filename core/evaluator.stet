@@ -1,7 +1,7 @@
 // Works out an expression's value from what a hit saved. It has no way to reach the live program.
 
 import ./expression { Address, Expression, Node, NodeId, Walk }
-import ./numbers { Fault, Number, address_at, from_bytes, from_word }
+import ./numbers { Fault, Number, address_at, from_bytes, from_word, number_in }
 import ./snapshot { Snapshot }
 import ./symbols { Scalar, Symbols, Type, word }
 import ./values { Member, Missing, Outcome, Value }
@@ -14,6 +14,8 @@ type Answer = known(Number) | unknown(Problem)
 type Evaluator { symbols: read Symbols, snapshot: read Snapshot, answers: List<Answer> }
 
 internal fn evaluate(symbols: Symbols, snapshot: Snapshot, expression: Expression) -> Outcome {
+  claim if Evaluator.result_of failed :missing(_) { result is :unavailable(_) }
+
   var evaluator = Evaluator { symbols, snapshot, answers: [] }
   for node in expression.nodes {
     answer = Answer.known(evaluator.work_out(node)) catch problem { :unknown(problem) }
@@ -29,6 +31,8 @@ internal fn evaluate(symbols: Symbols, snapshot: Snapshot, expression: Expressio
 }
 
 fn Evaluator.work_out(self, node: Node) -> Number fails Problem {
+  claim if lacked_something() { fails :missing(_) }
+
   match node {
     :constant(number) => number
     :register(number, scalar) => {
@@ -45,6 +49,8 @@ fn Evaluator.work_out(self, node: Node) -> Number fails Problem {
 }
 
 fn Evaluator.result_of(self, expression: Expression) -> Value fails Problem {
+  claim if lacked_something() { fails :missing(_) }
+
   match expression.result {
     :walk(walk) => @walk(walk)
     :single(operand) => match operand.source {
@@ -56,6 +62,8 @@ fn Evaluator.result_of(self, expression: Expression) -> Value fails Problem {
 
 // The last item's link isn't needed, so it's only followed when another item is wanted.
 fn Evaluator.walk(self, walk: Walk) -> Value fails Problem {
+  claim if lacked_something() { fails :missing(_) }
+
   var node = @number(walk.head), items = List<Value>(), seen = Set<u64>()
   for index in 0..walk.count {
     if index > 0 { node = @load(address_at(node, walk.link), word) }
@@ -73,6 +81,8 @@ fn Evaluator.walk(self, walk: Walk) -> Value fails Problem {
 
 // allow(may-not-terminate): a record only holds those that were declared before it.
 fn Evaluator.value_at(self, address: u64, type: Type) -> Value fails Problem {
+  claim if lacked_something() { fails :missing(_) }
+
   if type.scalar() is some(scalar) { return scalar_value(@load(address, scalar), type) }
 
   match type {
@@ -102,6 +112,11 @@ fn Evaluator.resolve(self, address: Address) -> u64 fails Problem {
 }
 
 fn Evaluator.load(self, address: u64, scalar: Scalar) -> Number fails Problem {
+  claim match @snapshot.bytes_at(address, scalar.size) {
+    some(bytes) => succeeds and result == number_in(bytes, scalar.is_signed)
+    none => fails :missing(:memory(at)) and at == address
+  }
+
   from_bytes(@snapshot.bytes_at(address, scalar.size) else fail :missing(:memory(address)), scalar)
 }
 
@@ -116,4 +131,12 @@ fn scalar_value(number: Number, type: Type) -> Value {
     :pointer(_) => :pointer(u64(number))
     else => :number(number)
   }
+}
+
+// It asked for bytes or a register that weren't saved, or for a node that's unknown for that
+// reason.
+spec fn lacked_something() -> Bool {
+  Snapshot.bytes_at returned none
+    or Snapshot.register returned none
+    or Evaluator.number failed :missing(_)
 }

@@ -68,5 +68,17 @@ internal fn from_word(bits: u64, scalar: Scalar) -> Number {
 
 // Returns the number that the bytes begin with.
 internal fn from_bytes(bytes: [u8], scalar: Scalar) -> Number {
+  claim if bytes.size >= scalar.size {
+    result == number_in(bytes[..scalar.size], scalar.is_signed)
+  } by {
+    cases scalar.size
+  }
+
   from_word(bytes.load_le64_padded(), scalar)
+}
+
+// Little-endian, and in two's complement if it's signed.
+internal spec fn number_in(bytes: [u8], is_signed: Bool) -> Int {
+  is_negative = is_signed and (bytes.last() else 0) >= 0x80
+  little_endian(bytes) - if is_negative { 1 << (8 * bytes.size) } else { 0 }
 }
