@@ -113,6 +113,11 @@ pub Machine is Target {
   fn register(self, number: u8) -> u64? { @registers.get(number) }
 
   fn read(self, address: u64, size: Size, edit into: List<u8>) -> Bool {
+    claim result == (first_address <= address and address + size <= first_address + @memory.size)
+    claim if result {
+      into == old into + @memory[address - first_address..][..size]
+    }
+
     at = @position(address, size) else return false
     into.extend(@memory[at..at + size])
     true
