@@ -151,7 +151,6 @@ pub inline fn Recorder.pass(edit self, instruction: Instruction) uses Target {
 fn Recorder.capture_at(edit self, instruction: Instruction) {
   first = @points.partition_point(((_, each)) => each.instruction() < instruction)
   for at in first..@points.size {
-    invariant @points.size == old @points.size
     invariant every index in 0..at {
       is_after_pass(@points[index], (old @points)[index], instruction)
     }

@@ -42,6 +42,7 @@ internal fn Fetched.look_up(self, span: Span) -> Lookup {
   }
 
   for distance in 0..@entries.size {
+    // Every entry that's been passed is another span's, so a vacancy means that this one is absent.
     invariant every passed in 0..distance {
       entry = @entries[probe(span, passed, @entries.size)]
       entry.hit == @hit and entry.span != span

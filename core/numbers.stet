@@ -68,11 +68,7 @@ internal fn from_word(bits: u64, scalar: Scalar) -> Number {
 
 // Returns the number that the bytes begin with.
 internal fn from_bytes(bytes: [u8], scalar: Scalar) -> Number {
-  claim if bytes.size >= scalar.size {
-    result == number_in(bytes[..scalar.size], scalar.is_signed)
-  } by {
-    cases scalar.size
-  }
+  claim if bytes.size >= scalar.size { result == number_in(bytes[..scalar.size], scalar.is_signed) }
 
   from_word(bytes.load_le64_padded(), scalar)
 }

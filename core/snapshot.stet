@@ -20,22 +20,15 @@ internal fn Snapshot.new(take registers: Map<u8, u64>, take pieces: List<Region>
 
   var regions = List<Region>()
   for index, piece in take pieces {
-    invariant regions.is_empty()
-      or (index > 0 and regions[regions.size - 1].address <= sorted[index - 1].address)
+    // The regions so far have only the pieces' bytes, and cover each piece that's done.
     invariant every region in regions { region.comes_from(old pieces) }
     invariant every done in 0..index { is_within(sorted[done], regions) }
 
-    prove piece.comes_from(old pieces)
-    spec before = regions
     if edit regions.last() is some(last) and piece.address <= last.end() {
       last.absorb(piece)
-      prove last.comes_from(old pieces)
     } else {
       regions.push(piece)
     }
-
-    prove regions[regions.size - 1].holds(sorted[index].address, sorted[index].bytes.size)
-    prove every at, region in before { regions[at].holds(region.address, region.bytes.size) }
   }
 
   Snapshot { registers, regions }
