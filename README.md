@@ -64,7 +64,7 @@ For a larger example, which watches a fraud screening service, run `stet run dem
 | `frame.evaluate(text)` | The outcome of any expression: `:value`, `:unavailable`, or a `:fault` such as a null pointer. |
 | `frame.usage`, `frame.regions()`, `frame.size()` | The reads that the hit made, whether it ran out, and the bytes that it saved. |
 
-To watch a simulator of your own, have it provide the port `Target`, which reads a register or some bytes. Then, just before each instruction, call `with Target = simulator { recorder.pass(instruction) }`, as machine.stet does.
+To watch a simulator of your own, have it provide the port `Target`, which reads a register or some bytes. Then, just before each instruction, call `with Target = simulator { recorder.pass(instruction) }`, as machine.stet does. Its `read` may only append to the list that it's handed, which holds earlier frames. `stet prove` checks that of your simulator.
 
 ## Expressions
 | Write | For |
@@ -85,16 +85,23 @@ On one busy x86-64 core, a hit on a field through two pointers took 40 to 90 ns,
 `first` is planned item by item, up to its count or the allowance, whichever is less. Each item takes about 2 KB while the point is being set, and a few steps in every hit even if the list is shorter. So don't make both numbers huge: 500,000 of each takes seconds to plan, and nearly 1 GB.
 
 ## What's proved, and what's tested
-Proved:
-- A hit makes no more reads than its point was given, whatever is in memory, and `recorder.pass` reads nothing outside its hits. That it hits each of an instruction's points just once is only tested.
-- `recorder.pass` always comes to an end, if the simulator's `Target` calls do.
-- A lookup in a frame's memory finds bytes exactly when one of its regions has them all, and gives that region's bytes. Filling the regions, and choosing what to look up, are only tested.
+Proved, whatever is in memory:
+- **A frame holds what its own hit was given.** Each of its bytes and registers is one that the simulator gave during that hit, for that address or register, and no address or register that was given is missing. Later hits don't change it. That covers saving the bytes, playing them back and joining them into regions.
+- **The right frames are kept.** `point.frame` and `point.frames` give exactly the latest `keep` hits, or all if there's no limit, each under its own number.
+- **A pass hits each of its instruction's points once,** changes no other point, and reads nothing outside those hits. Adding or removing a point leaves the others alone.
+- **A hit makes no more reads than its point was given,** and never asks for the same address and size twice. `frame.usage.reads` is how many it made.
+- **`recorder.pass` ends, and doesn't panic,** if the simulator's calls end, don't panic, and append as many bytes as they say. The exceptions are running out of memory, and a point's count of hits overflowing, which takes 2^56 of them.
+- **A load from a frame** gives the number in the saved bytes if one region has them all, and otherwise reports that address as missing. An operator, a record, an array or a list that asks for something missing is missing too, and not shorter or filled in.
+- The package's machine gives a hit exactly the bytes that are in its memory.
 
 The compiler checks that a `Target` call can't change its simulator, and that evaluating a frame can't reach one.
 
-Tested against a plain breakpoint, on random expressions and on memory with circles, wild pointers and unreadable bytes (tests/):
+The proofs stop at what an expression means. Parsing it, choosing which bytes to read, doing its arithmetic and passing results between its parts are only tested. tests/ compares them with a plain breakpoint, on random expressions and layouts, with padding, unions, circles, wild pointers, unreadable bytes, missing registers, and several points that come and go:
 - A watched expression has the value that it had at the hit.
-- A new expression is right if its bytes were saved, and is otherwise unavailable.
+- A new expression is right if its bytes were saved, and otherwise names the first thing that's missing.
 - A frame has the bytes that its expressions need, and no others.
+- Each read is for some expression, they take their turns in order, and a hit costs no more than its plan says.
 
-Sharing and merging reads, dropping old frames, and the machine are tested by examples. That a hit never panics is only tested, and some of its indexes are checked at run time.
+That a common load is made once is tested on random mixes of conditions (core/capture.tests). Merging neighbors into one read, checking symbols, error messages and the machine's instructions are tested by examples.
+
+Setting a point and looking at a frame aren't proved free of panics, and some of their indexes are checked at run time. Neither happens during a pass.
