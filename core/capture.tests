@@ -131,6 +131,7 @@ table Condition | text: Str {
   nested        | "score && slot && "
   negated       | "!slot || "
   unmet         | "!score && "
+  inside_unmet  | "!score && slot && "
 }
 
 table Payment | text: Str {
@@ -159,5 +160,13 @@ test "a common load is made once, whatever its conditions and their order" (
     "{prefix}{loads.text.replace("@", payment.text)}"
   })
 
-  expect_no_byte_read_twice(watches.map(text => text[..]))
+  texts = watches.map(text => text[..])
+  expect_no_byte_read_twice(texts)
+
+  // Sharing saves just what the expressions would have saved apart.
+  expect Set.of(saved_addresses(texts)) == Set.of(texts.flat_map(text => saved_addresses([text])))
+}
+
+fn saved_addresses(watches: [Str]) -> List<u64> {
+  hit(watches).saved.flat_map(((address, size)) => List.filled_by(size, at => address + u64(at)))
 }
