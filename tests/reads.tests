@@ -81,3 +81,13 @@ test "reads go to the expressions in the order that they were given" (
     }
   }
 }
+
+test "a union's member costs nothing more if its bytes are read under a wider condition" (
+  seed: u32,
+) {
+  var rng = random.new(seed)
+  var recorder = Recorder(programs.layout(edit rng).symbols())
+  id = recorder.add(0, ["is_armed && cursor->amount && cursor->half"], reads: 9)
+  plan = (try recorder.point(id)).plan
+  expect plan.reads() == 1 and plan.bytes() == 8
+}
