@@ -49,3 +49,27 @@ test "a variable is looked up at the point's instruction" {
   expect recorder.add(4, ["expired"], reads: 0) succeeds
   expect recorder.add(5, ["expired"], reads: 0) fails BadExpression { .. }
 }
+
+// It makes room for the bytes, but then puts them at the front of the list.
+data CarelessProgram { program: Program }
+
+CarelessProgram is Target {
+  fn register(self, number: u8) -> u64? { @program.registers.get(number) }
+
+  fn read(self, address: u64, size: Size, edit into: List<u8>) -> Bool {
+    into.grow_by(size, 0)
+    into[..size].copy_from(@program.bytes[Int(address)..][..size])
+    true
+  }
+}
+
+test "a simulator can't overwrite an earlier frame" {
+  var recorder = Recorder(sample.symbols()), program = Program {}
+  id = recorder.add(5, ["slot"], reads: 1)
+  for slot in [u32(7), 8] {
+    program.bytes.store_le32(0x200, slot)
+    with Target = CarelessProgram { program } { recorder.pass(5) }
+  }
+
+  expect (try recorder.point(id)).frames().map(frame => "{frame.evaluate("slot")}") == ["7", "8"]
+}
