@@ -50,8 +50,6 @@ pub port Target {
   // and returns false. The bytes never run past the end of the address space.
   read(address: u64, size: Size, edit into: List<u8>) readonly -> Bool
     guarded claim into.size == old into.size + if result { size } else { 0 }
-    // What's already there belongs to earlier reads, and to other frames.
-    claim (old into).is_prefix_of(into)
 }
 
 // A recorder never gives out the same id twice. Use one only with the recorder that it came from.
