@@ -64,7 +64,7 @@ For a larger example, which watches a fraud screening service, run `stet run dem
 | `frame.evaluate(text)` | The outcome of any expression: `:value`, `:unavailable`, or a `:fault` such as a null pointer. |
 | `frame.usage`, `frame.regions()`, `frame.size()` | The reads that the hit made, whether it ran out, and the bytes that it saved. |
 
-To watch a simulator of your own, have it provide the port `Target`, which reads a register or some bytes. Then, just before each instruction, call `with Target = simulator { recorder.pass(instruction) }`, as machine.stet does. Its `read` may only append to the list that it's handed, which holds earlier frames. Only the list's size is checked at run time. To prove the rest of your simulator, begin its `read` with `claim (old into).is_prefix_of(into)`.
+To watch a simulator of your own, have it provide the port `Target`, which reads a register or some bytes. Then, just before each instruction, call `with Target = simulator { recorder.pass(instruction) }`, as machine.stet does. Its `read` is handed an empty list, and has to add all of the bytes, or add none and return false. Any other size is a panic.
 
 ## Expressions
 | Write | For |
@@ -85,7 +85,7 @@ On one busy x86-64 core, a hit on a field through two pointers took 40 to 90 ns,
 `first` is planned item by item, up to its count or the allowance, whichever is less. Each item takes about 2 KB while the point is being set, and a few steps in every hit even if the list is shorter. So don't make both numbers huge: 500,000 of each takes seconds to plan, and nearly 1 GB.
 
 ## What's proved, and what's tested
-Proved, whatever is in memory, if the simulator's `read` only appends. That's proved of the package's machine, and assumed of any other.
+Proved, for any simulator and whatever is in its memory:
 - **A frame holds what its own hit was given.** Each of its bytes and registers is one that the simulator gave during that hit, for that address or register, and no address or register that was given is missing. Later hits don't change it. That covers saving the bytes, playing them back and joining them into regions.
 - **The right frames are kept.** `point.frame` and `point.frames` give exactly the latest `keep` hits, or all if there's no limit, each under its own number.
 - **A pass hits each of its instruction's points once,** changes no other point, and reads nothing outside those hits. Adding or removing a point leaves the others alone.

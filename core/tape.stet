@@ -27,6 +27,8 @@ internal type Tape {
   // The bytes of each span in turn.
   internal readonly bytes: List<u8> = [],
   hits: List<(Ends, Usage)> = [],
+  // The target reads into this, so that it can't reach the bytes that are already saved.
+  inbox: List<u8> = [],
   // What each finished hit saved, and what the next has so far.
   internal readonly finished: ProofOnly<List<(Saved, Usage)>> = proof_only([]),
   internal readonly pending: ProofOnly<Saved> = proof_only(Saved {}),
@@ -81,7 +83,7 @@ internal inline fn Tape.save_register(edit self, number: u8, bits: u64) {
   @pending = proof_only(Saved { ..@pending, registers: @pending.registers + [(number, bits)] })
 }
 
-// Has the target put the span's bytes straight on the tape. Returns false if it refuses.
+// Asks the target for the span's bytes. Returns false if it refuses.
 internal inline fn Tape.save_span(edit self, span: Span) -> Bool {
   claim Target.read.calls.size == 1
   claim every other: Span {
@@ -92,11 +94,12 @@ internal inline fn Tape.save_span(edit self, span: Span) -> Bool {
   claim @bytes.size == old @bytes.size + if result { span.size } else { 0 }
   claim @pending.adds_answers_to(old @pending)
 
-  spec start = @bytes.size
-  if not Target.read(span.address, span.size, edit @bytes) { return false }
+  @inbox.clear()
+  if not Target.read(span.address, span.size, edit @inbox) { return false }
+  @bytes.extend(@inbox)
   @spans.push(span)
 
-  spec piece = Region { address: span.address, bytes: @bytes[start..] }
+  spec piece = Region { address: span.address, bytes: @inbox }
   @pieces = proof_only(@pieces + [piece])
   @starts = proof_only(@starts + [@bytes.size])
   @pending = proof_only(Saved { ..@pending, pieces: @pending.pieces + [piece] })
