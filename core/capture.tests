@@ -108,6 +108,12 @@ test "a load that && skips isn't tried as a part of a refused read" {
   expect found.saved == [] and found.usage == Usage { reads: 1, refused: 1 }
 }
 
+test "the parts of a refused read wait for their own expressions' turns" {
+  watches: List<Str> = ["history->next->amount", "history->merchant", "history->amount"]
+  found = hit(watches, Program { holes: [0x320] }, allowance: 4)
+  expect found.values == ["-20", "<unavailable: memory at 0x330>", "<unavailable: memory at 0x320>"]
+}
+
 // No two of the sample's pointers to payments are equal, so none of their bytes is read twice.
 fn expect_no_byte_read_twice(watches: [Str]) {
   found = hit(watches)
