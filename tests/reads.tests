@@ -70,9 +70,6 @@ test "reads go to the expressions in the order that they were given" (
   count: WatchCount,
 ) {
   for hit in hits(seed, count) {
-    // The parts of a read take its place, whichever expressions they're for.
-    if hit.may_have_split() { continue }
-
     var turn = 0
     for read in hit.reads {
       wait = hit.watches[turn..].find_where(term => term.needs.any(need => read.holds(need)))
