@@ -7,7 +7,7 @@ import ./symbols { Scalar, Symbols, word }
 internal data Need { address: Address, size: u32, guard: Guard, load: (NodeId, Scalar)? }
 
 // What a hit has to do. Earlier expressions come first, so they have first call on the allowance.
-internal type Task = compute(NodeId) | capture(Need)
+internal type Task = next_expression | compute(NodeId) | capture(Need)
 
 internal type Graph {
   internal readonly nodes: List<Node> = [],
@@ -41,6 +41,7 @@ spec fn Need.fits(self, count: Int) -> Bool {
 internal fn Graph.of(symbols: Symbols, expressions: [Expression], allowance: Size) -> Graph {
   var graph = Graph {}
   for expression in expressions {
+    graph.tasks.push(:next_expression)
     var ids = List<NodeId>()
     for node in expression.nodes {
       invariant every id in ids { id < graph.nodes.size }

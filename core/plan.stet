@@ -22,7 +22,7 @@ internal data Read {
   guard: Guard,
   offset: Int,
   size: Size,
-  // Whether an earlier step reads the same bytes under another guard. A hit makes only one of them.
+  // Whether an earlier step reads the same bytes. A hit makes only one of them.
   is_repeat: Bool,
   // The values in these bytes that later steps use.
   loads: List<Load> = [],
@@ -60,8 +60,9 @@ internal fn Plan.of(symbols: Symbols, expressions: [Expression], allowance: Size
   is_used = used_nodes(graph, needs)
   merged = Runs.of(graph, needs)
 
-  // A read goes where it's first needed, and later needs with the same guard are added to it there.
-  // One with another guard gets a step of its own, so that it costs nothing unless that holds.
+  // A read goes where it's first needed, and that expression's other needs are added to it there.
+  // One with another guard gets a step of its own, so that it costs nothing unless that holds. So
+  // does another expression's, so that if the read is refused, each part waits for its turn.
   var steps = List<Step>(), positions = Map<(Run, Guard), Size>()
   var planned = Set<Run>(), parts = Set<(Size, Part)>()
   for task in graph.tasks {
@@ -71,6 +72,7 @@ internal fn Plan.of(symbols: Symbols, expressions: [Expression], allowance: Size
     }
 
     match task {
+      :next_expression => positions.clear()
       :compute(id) => if step_for(id, graph.nodes[id], is_used[id]) is some(step) {
         steps.push(step)
       }
