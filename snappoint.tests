@@ -73,3 +73,14 @@ test "a simulator can't overwrite an earlier frame" {
 
   expect (try recorder.point(id)).frames().map(frame => "{frame.evaluate("slot")}") == ["7", "8"]
 }
+
+test "a record at address 0 isn't taken for an empty list or a null pointer" {
+  next = Field { name: "next", offset: 0, type: :pointer(:record("Node")) }
+  node = Record { name: "Node", size: 8, fields: [next], link: "next" }
+  root = Variable { name: "root", type: :record("Node"), location: :address(0) }
+  var recorder = Recorder(Symbols([node], [root]))
+  id = recorder.add(5, ["first(root, 3)", "first(&root, 3)", "*&root"], reads: 3)
+  recorder.pass(5)
+  expect (try recorder.point(id)?.frame(1)).watches().map(((_, outcome)) => "{outcome}")
+    == ["[\{next: null}]", "[\{next: null}]", "\{next: null}"]
+}

@@ -114,6 +114,12 @@ test "the parts of a refused read wait for their own expressions' turns" {
   expect found.values == ["-20", "<unavailable: memory at 0x330>", "<unavailable: memory at 0x320>"]
 }
 
+test "a list that's given by its first node shares its loads with a path from that node" {
+  list = each("*history", "&history[0]")
+  found = hit(["first({list}, 3).amount", "history->next->next", "slot"], allowance: 5)
+  expect found.values == ["[10, -20, 30]", "0x360", "2"]
+}
+
 // No two of the sample's pointers to payments are equal, so none of their bytes is read twice.
 fn expect_no_byte_read_twice(watches: [Str]) {
   found = hit(watches)
