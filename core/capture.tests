@@ -151,6 +151,7 @@ table Payment | text: Str {
   history     | "(*history)"
   second      | "(*history->next)"
   third       | "history[slot]"
+  by_address  | "(*&history[0])"
 }
 
 // Each @ is the payment.
@@ -162,13 +163,14 @@ table Loads | text: Str {
   middle    | "@.merchant + @.flags[0]"
   back      | "@.flags[0] + @.flags[1]"
   whole     | "@"
+  list      | "first(@, 1).merchant"
 }
 
 test "a common load is made once, whatever its conditions and their order" (
   drawn: [(Condition, Payment, Loads)],
 ) {
   watches = drawn.map(((condition, payment, loads)) => {
-    prefix = if loads == :whole { "" } else { condition.text }
+    prefix = if loads is :whole | :list { "" } else { condition.text }
     "{prefix}{loads.text.replace("@", payment.text)}"
   })
 

@@ -30,6 +30,8 @@ pub data Term {
   needs: List<Need> = [],
   // Whether it has a record or an array that can only be read a field or an item at a time.
   is_piecemeal: Bool = false,
+  // Whether it's the address of a place, and so leads there even if it's 0.
+  is_of_place: Bool = false,
 }
 
 pub fn Term.outcome(self) -> Outcome {
@@ -79,10 +81,13 @@ fn Term.along_with(take self, other: Term) -> Term {
   }
 }
 
+fn Term.is_null(self) -> Bool { @number() == 0 and not @is_of_place }
+
 // The place that a pointer leads to.
 fn Term.target(take self) -> Term {
-  place = Term { ..self, text: "(*{@text})", type: node_type }
-  if place.number() == 0 { place.failing(:fault(:null_pointer)) } else { place }
+  is_null = @is_null()
+  place = Term { ..self, text: "(*{@text})", type: node_type, is_of_place: false }
+  if is_null { place.failing(:fault(:null_pointer)) } else { place }
 }
 
 fn Term.moved(take self, bytes: i128) -> Term { @giving(:pointer(u64.wrap(@number() + bytes))) }
@@ -207,7 +212,7 @@ fn Debugger.any_pointer(self, edit rng: random.Rng, depth: Int) -> Term {
     1 => @register(1, node_pointer)
     2 => {
       node = @any_node(edit rng, depth)
-      node.named("(&{node.text})")
+      Term { ..node, text: "(&{node.text})", is_of_place: true }
     }
     else => @any_field(edit rng, depth, ["next", "next", "next", "other", "inner.owner"])
   }
@@ -350,6 +355,7 @@ fn Debugger.any_list(self, edit rng: random.Rng, depth: Int) -> Term {
   // A list can be given by its first node, or by a pointer to that.
   is_node = rng.below(5) == 0
   var node = if is_node { @any_node(edit rng, depth) } else { @any_pointer(edit rng, depth) }
+  if is_node { node.is_of_place = true }
   count = any_count(edit rng)
   paths = ["", "amount", "small", "inner", "other.amount", "next.next", "inner.owner.inner.tag"]
   path = paths[rng.below(paths.size)]
@@ -358,11 +364,11 @@ fn Debugger.any_list(self, edit rng: random.Rng, depth: Int) -> Term {
   var term = node.named("first({node.text}, {count}){pick}")
   var items = List<Value>()
   var seen = List<i128>()
-  while items.size < count and node.trouble is none and node.number() != 0 {
+  while items.size < count and node.trouble is none and not node.is_null() {
     if seen.has(node.number()) { return term.giving(:circular(items)) }
     seen.push(node.number())
 
-    here = Term { text: node.text, value: node.value }.target()
+    here = Term { text: node.text, value: node.value }
     item = @load(if path == "" { here } else { @field(here, path) })
     items.push(item.value)
     term = term.along_with(item)

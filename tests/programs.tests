@@ -35,8 +35,10 @@ pub fn layout(edit rng: random.Rng) -> Layout {
   record.fields.push(Field { name: "half", offset, type: :i32 })
   record.link = "next"
 
-  // Memory may lie across the address where an i64 wraps, or the one where a u64 does.
-  drawn.origin = [u64(0), 0, (1 << 63) - 0x80, u64.max_value() - 0xff][rng.below(4)]
+  // Memory may lie across the address where an i64 wraps, or the one where a u64 does. The last of
+  // these puts the pool's first node at address 0.
+  origins = [u64(0), 0, (1 << 63) - 0x80, u64.max_value() - 0xff, u64.wrap(-pool_offset)]
+  drawn.origin = origins[rng.below(origins.size)]
   drawn
 }
 
