@@ -25,5 +25,6 @@
 - If an expression meets several problems, the leftmost is reported. A fault in one item of a list is the whole list's.
 - Arithmetic is exact, and a result that fits neither an i64 nor a u64 is an overflow. Addresses wrap around, as the machine's do.
 - A pointer can only be compared with a pointer, and only for equality. For arithmetic, write `&p[i]`.
+- `*&x` is x, even at address 0. Any other pointer is null if it's 0.
 - If several variables of one name are in scope, the narrowest scope wins, and in a tie the first that was listed.
 - Brackets and prefix operators nest at most 99 deep, to protect the stack. A type takes less than 4 GiB.

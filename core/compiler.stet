@@ -2,7 +2,7 @@
 
 import scan
 
-import ./expression { Address, Expression, Guard, Node, NodeId, Operand, Result, Walk }
+import ./expression { Address, Expression, Guard, Node, NodeId, Operand, Result, Source, Walk }
 import ./numbers { Number, Operator }
 import ./symbols { Instruction, Symbols, Type, Variable, word }
 
@@ -41,6 +41,8 @@ type Compiler {
   input: scan.Scanner,
   nodes: List<Node>,
   guard: Guard = none,
+  // Where each pointer from `&` leads, so that loads through it are shared with that place's.
+  places: Map<Source, Address> = Map(),
 }
 
 internal fn compile(symbols: Symbols, instruction: Instruction, text: Str) -> Expression
@@ -95,7 +97,15 @@ fn Compiler.parse_walk(edit self, head: Operand, count: u64, at: Size) -> Walk {
   link_name = record.link else fail @input.error_at(at, "{name} has no link to a next node")
   link = record.field(link_name)?.offset else panic("Symbols.new checked the link")
 
-  var walk = Walk { head: @load(head, at), count, link, hops: [], offset: 0, type: :record(name) }
+  place = copy @places.get(head.source)
+  var walk = Walk {
+    head: place else Address { base: @load(head, at) },
+    may_be_null: place is none,
+    count,
+    link,
+    type: :record(name),
+  }
+
   while @eat_selector() {
     if walk.type is :pointer(target) {
       walk.hops.push(walk.offset)
@@ -281,12 +291,14 @@ fn Compiler.locate(edit self, variable: Variable) -> Operand {
 
 fn Compiler.dereference(edit self, take pointer: Operand, at: Size) -> Operand {
   :pointer(type) = pointer.type else fail @input.error_at(at, "expected a pointer")
+  if @places.get(pointer.source) is some(place) { return Operand { type, source: :place(place) } }
   Operand { type, source: :place(Address { base: @add(:non_null(@load(pointer, at))) }) }
 }
 
 fn Compiler.address_of(edit self, operand: Operand, at: Size) -> Operand {
   :place(address) = operand.source else fail @input.error_at(at, "this value isn't in memory")
   pointer = @binary(:advance, address.base, @add(:constant(address.offset)))
+  @places[:node(pointer)] = address
   Operand { type: :pointer(operand.type), source: :node(pointer) }
 }
 

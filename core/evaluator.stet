@@ -64,10 +64,10 @@ fn Evaluator.result_of(self, expression: Expression) -> Value fails Problem {
 fn Evaluator.walk(self, walk: Walk) -> Value fails Problem {
   claim if lacked_something() { fails :missing(_) }
 
-  var node = @number(walk.head), items = List<Value>(), seen = Set<u64>()
+  var node: Number = @resolve(walk.head), items = List<Value>(), seen = Set<u64>()
   for index in 0..walk.count {
     if index > 0 { node = @load(address_at(node, walk.link), word) }
-    if node == 0 { break }
+    if node == 0 and (index > 0 or walk.may_be_null) { break }
     if seen.has(u64(node)) { return :circular(items) }
     seen.add(u64(node))
 

@@ -29,7 +29,16 @@ internal data Operand { type: Type, source: Source }
 
 // Visits up to `count` nodes of a linked list. From each, it follows the pointer at each of the
 // offsets in `hops` in turn, and finds a value of `type` at `offset` from where it ends up.
-internal data Walk { head: NodeId, count: u64, link: u32, hops: List<Int>, offset: Int, type: Type }
+internal data Walk {
+  head: Address,
+  // Whether the head is a pointer's value, so that 0 means an empty list.
+  may_be_null: Bool,
+  count: u64,
+  link: u32,
+  hops: List<Int> = [],
+  offset: Int = 0,
+  type: Type,
+}
 
 internal type Result = single(Operand) | walk(Walk)
 

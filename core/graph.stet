@@ -50,7 +50,7 @@ internal fn Graph.of(symbols: Symbols, expressions: [Expression], allowance: Siz
     }
 
     match expression.result {
-      :walk(walk) => graph.unroll(walk, ids[walk.head], symbols.size_of(walk.type), allowance)
+      :walk(walk) => graph.unroll(walk, ids[walk.head.base], symbols.size_of(walk.type), allowance)
       // `first` can cut an array down to nothing, which has no size and needs no bytes.
       :single(operand) if operand.type is :array(_, 0) => {}
       :single(operand) => if operand.source is :place(address) {
@@ -75,20 +75,24 @@ internal fn Graph.original(self, id: NodeId) -> NodeId { @originals[id] }
 fn Graph.unroll(edit self, walk: Walk, head: NodeId, item_size: u32, allowance: Size) {
   proved require head < @nodes.size
 
-  var node = head
+  var node = Address { ..walk.head, base: head }
   for index in 0..min(walk.count, u64(allowance) + 1) {
-    start = @share(:non_null(node))
-    var base = start
-    for offset in walk.hops { base = @share(:non_null(@load_pointer(base, offset))) }
-    @save(Address { base, offset: walk.offset }, item_size)
-    if index + 1 < walk.count { node = @load_pointer(start, walk.link) }
+    if index > 0 or walk.may_be_null { node.base = @share(:non_null(node.base)) }
+
+    var owner = node
+    for offset in walk.hops {
+      owner = Address { base: @share(:non_null(@load_pointer(owner.plus(offset)))) }
+    }
+
+    @save(owner.plus(walk.offset), item_size)
+    if index + 1 < walk.count { node = Address { base: @load_pointer(node.plus(walk.link)) } }
   }
 }
 
-fn Graph.load_pointer(edit self, base: NodeId, offset: Int) -> NodeId {
-  proved require base < @nodes.size
+fn Graph.load_pointer(edit self, address: Address) -> NodeId {
+  proved require address.base < @nodes.size
 
-  @share(:load(Address { base, offset }, word, none))
+  @share(:load(address, word, none))
 }
 
 fn Graph.save(edit self, address: Address, size: u32) {
