@@ -76,6 +76,12 @@ test "a circular list costs one read for each node, and leaves the rest of the a
   expect found.usage == Usage { reads: 5 }
 }
 
+test "a node isn't read again when a circle brings it back as the last item" {
+  found = hit(["first(history, 4).amount", "slot"], circular_history(), allowance: 5)
+  expect found.values == ["[10, -20, 30, <loops back>]", "2"]
+  expect found.usage == Usage { reads: 5 }
+}
+
 test "a circle that's longer than the allowance is cut short" {
   allowance: Size = each(0..4)
   found = hit(["first(history, 1000000000).amount"], circular_history(), allowance)
