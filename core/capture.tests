@@ -127,9 +127,9 @@ test "a list that's given by its first node shares its loads with a path from th
 }
 
 // No two of the sample's pointers to payments are equal, so none of their bytes is read twice.
-fn expect_no_byte_read_twice(watches: [Str]) {
-  found = hit(watches)
-  expect not found.values.any(value => value.contains("<"))
+fn expect_no_byte_read_twice(watches: [Str], program: Program = Program {}) {
+  found = hit(watches, program)
+  expect not found.values.any(value => value.starts_with("<"))
   expect Target.read.calls.sum(call => Int(call.args.size)) == found.saved.sum(((_, size)) => size)
 }
 
@@ -189,4 +189,21 @@ test "a common load is made once, whatever its conditions and their order" (
 
 fn saved_addresses(watches: [Str]) -> List<u64> {
   hit(watches).saved.flat_map(((address, size)) => List.filled_by(size, at => address + u64(at)))
+}
+
+type Count = Size where it <= 6
+type Pick = amount | next | merchant | flags | card
+
+test "no byte of a circular list is read twice, whatever is picked from it" (
+  lists: [(Count, Pick?)],
+  from_head: [Pick],
+) {
+  var program = Program {}
+  last = each(0..3)
+  program.bytes.store_le64(0x328 + 32 * last, u64(0x320 + 32 * each(0..=last)))
+
+  watches = lists.map(
+    ((count, pick)) => "first(history, {count})" + (pick.map(name => ".{name}") else "")
+  ) + from_head.map(pick => "history->{pick}")
+  expect_no_byte_read_twice(watches.map(text => text[..]), program)
 }
