@@ -84,3 +84,24 @@ test "a record at address 0 isn't taken for an empty list or a null pointer" {
   expect (try recorder.point(id)?.frame(1)).watches().map(((_, outcome)) => "{outcome}")
     == ["[\{next: null}]", "[\{next: null}]", "\{next: null}"]
 }
+
+test "lists that begin together, but have different links, don't cut each other short" {
+  links: List<(Text, u32)> = [("by_next", 8), ("by_card", 24)]
+  records = links.map(((name, offset)) => {
+    link = Field { name: "link", offset, type: :pointer(:record(name)) }
+    Record { name, size: 32, fields: [link], link: "link" }
+  })
+
+  heads = links.map(((name, _)) => Variable {
+    name,
+    type: :pointer(:record(name)),
+    location: :address(0x110),
+  })
+
+  var recorder = Recorder(Symbols(records, heads)), program = Program {}
+  program.bytes.store_le64(0x338, 0x340)
+  id = recorder.add(5, ["first(by_next, 2).link", "first(by_card, 2).link"], reads: 9)
+  with Target = program { recorder.pass(5) }
+  expect (try recorder.point(id)?.frame(1)).watches().map(((_, outcome)) => "{outcome}")
+    == ["[0x340, 0x360]", "[0x340, 0x400]"]
+}

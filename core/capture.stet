@@ -2,7 +2,7 @@
 // waits for it.
 
 import ../snappoint { Target }
-import ./expression { NodeId }
+import ./expression { Chain, NodeId }
 import ./fetched { Fetched, too_many_hits }
 import ./numbers { Number, Operator, address_at, from_bytes, from_word }
 import ./plan { Plan, Read, Step }
@@ -13,6 +13,8 @@ internal type Capturer {
   internal readonly allowance: Size,
   slots: List<Number?>,
   fetched: Fetched,
+  // The nodes that each list has passed in this hit, apart from its first.
+  visited: Set<(Chain, u64)> = Set(),
   usage: Usage = Usage {},
 }
   claim @usage.refused <= @usage.reads <= @allowance
@@ -38,6 +40,7 @@ internal fn Capturer.run(edit self, plan: Plan, edit tape: Tape) {
   claim terminates
 
   @usage = Usage {}
+  @visited.clear()
   @fetched.start_hit()
   spec empty = @fetched
   for index, step in plan.steps {
@@ -69,6 +72,7 @@ inline fn Capturer.take_step(edit self, step: Step, edit tape: Tape) {
     } else {
       none
     }
+    :unvisited(slot, pointer, chain) => @slots[slot] = @visit(pointer, chain)
     :binary(slot, operator, left, right) => @slots[slot] = @apply(operator, left, right)
     :both(slot, left, right) => @slots[slot] = @slots[if @is_true(left) { right } else { left }]
     :read(read) => @read(read, edit tape)
@@ -77,6 +81,13 @@ inline fn Capturer.take_step(edit self, step: Step, edit tape: Tape) {
 
 inline fn Capturer.is_true(self, slot: NodeId) -> Bool {
   @slots[slot] is some(number) and number != 0
+}
+
+// Returns none where the list ends or loops back.
+inline fn Capturer.visit(edit self, pointer: NodeId, chain: Chain) -> Number? {
+  node = try @slots[pointer]
+  if node == 0 or node == @slots[chain.first] { return none }
+  if @visited.add((chain, u64.wrap(node))) { node } else { none }
 }
 
 // A fault only means that there's nothing to read. The frame finds it again when it's evaluated.

@@ -45,6 +45,7 @@ fn Evaluator.work_out(self, node: Node) -> Number fails Problem {
       operator.apply(a, b) catch fault { fail :fault(fault) }
     }
     :both(left, right) => if @number(left) == 0 { 0 } else { @number(right) }
+    :unvisited(_, _) => panic("an expression's list is a Walk")
   }
 }
 

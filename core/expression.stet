@@ -21,6 +21,11 @@ internal type Node =
   | binary(Operator, NodeId, NodeId)
   // 0 if the first node is, whatever became of the second, and otherwise the second.
   | both(NodeId, NodeId)
+  // Like non_null, but it has no value once the list has looped back. Only a graph has these.
+  | unvisited(NodeId, Chain)
+
+// A linked list, by the address of its first node and the offset of its links.
+internal data Chain { first: NodeId, link: u32 }
 
 // A place isn't loaded until its value is needed, since often only one of its fields is.
 internal type Source = place(Address) | node(NodeId)

@@ -1,5 +1,5 @@
-// The reads that the current hit has made. A plan can't know that two pointers are equal, or that a
-// list is circular, so a hit looks here before it spends a read.
+// The reads that the current hit has made. A plan can't know that two pointers are equal, so a hit
+// looks here before it spends a read.
 
 import ./tape { Span }
 

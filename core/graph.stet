@@ -1,6 +1,6 @@
 // Joins a point's expressions into one graph, in which whatever they have in common appears once.
 
-import ./expression { Address, Expression, Guard, Node, NodeId, Walk }
+import ./expression { Address, Chain, Expression, Guard, Node, NodeId, Walk }
 import ./symbols { Scalar, Symbols, word }
 
 // Bytes that an expression needs. If they're a node's value, `load` is that node.
@@ -13,9 +13,9 @@ internal type Graph {
   internal readonly nodes: List<Node> = [],
   internal readonly tasks: List<Task> = [],
   ids: Map<Node, NodeId> = Map(),
-  // For each node, the first that differs from it only in guards, and so has the same value.
+  // For each node, the first that differs only in when it's skipped, and so has the same value.
   originals: List<NodeId> = [],
-  // The originals by what they'd be without guards, if that isn't in `ids`.
+  // The originals by what they'd be if nothing were skipped, if that isn't in `ids`.
   unguarded: Map<Node, NodeId> = Map(),
 }
   claim every node in @nodes { node_fits(node, @nodes.size) }
@@ -30,6 +30,7 @@ spec fn node_fits(node: Node, count: Int) -> Bool {
     :constant(_) | :register(_, _) => true
     :load(address, _, guard) => address.base < count and (guard else 0) < count
     :non_null(pointer) => pointer < count
+    :unvisited(pointer, chain) => pointer < count and chain.first < count
     :binary(_, left, right) | :both(left, right) => left < count and right < count
   }
 }
@@ -76,17 +77,26 @@ fn Graph.unroll(edit self, walk: Walk, head: NodeId, item_size: u32, allowance: 
   proved require head < @nodes.size
 
   var node = Address { ..walk.head, base: head }
-  for index in 0..min(walk.count, u64(allowance) + 1) {
-    if index > 0 or walk.may_be_null { node.base = @share(:non_null(node.base)) }
+  chain = Chain { first: if walk.may_be_null { head } else { @pointer_to(node) }, link: walk.link }
+  if walk.may_be_null { node.base = @share(:non_null(head)) }
 
+  for index in 0..min(walk.count, u64(allowance) + 1) {
     var owner = node
     for offset in walk.hops {
       owner = Address { base: @share(:non_null(@load_pointer(owner.plus(offset)))) }
     }
 
     @save(owner.plus(walk.offset), item_size)
-    if index + 1 < walk.count { node = Address { base: @load_pointer(node.plus(walk.link)) } }
+    if index + 1 < walk.count {
+      node = Address { base: @share(:unvisited(@load_pointer(node.plus(walk.link)), chain)) }
+    }
   }
+}
+
+fn Graph.pointer_to(edit self, address: Address) -> NodeId {
+  proved require address.base < @nodes.size
+
+  @share(:binary(:advance, address.base, @share(:constant(address.offset))))
 }
 
 fn Graph.load_pointer(edit self, address: Address) -> NodeId {
@@ -125,6 +135,7 @@ fn Graph.share(edit self, node: Node) -> NodeId {
 fn Graph.add_original(edit self, node: Node, id: NodeId) {
   var plain = renumbered(node, @originals)
   if plain is :load(address, scalar, _) { plain = :load(address, scalar, none) }
+  if plain is :unvisited(pointer, _) { plain = :non_null(pointer) }
 
   earlier = @unguarded.get(plain) else @ids.get(plain)
   if earlier is none and plain != node { @unguarded[plain] = id }
@@ -148,6 +159,8 @@ fn renumbered(node: Node, ids: [NodeId]) -> Node {
       :load(Address { ..address, base: ids[address.base] }, scalar, guard.map(id => ids[id]))
     }
     :non_null(pointer) => :non_null(ids[pointer])
+    :unvisited(pointer, chain) =>
+      :unvisited(ids[pointer], Chain { ..chain, first: ids[chain.first] })
     :binary(operator, left, right) => :binary(operator, ids[left], ids[right])
     :both(left, right) => :both(ids[left], ids[right])
   }

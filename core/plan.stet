@@ -1,7 +1,7 @@
 // Turns a graph into the steps of a hit. Neighboring bytes are fetched by one read, and nothing is
 // worked out unless it decides what to read.
 
-import ./expression { Expression, Guard, Node, NodeId }
+import ./expression { Chain, Expression, Guard, Node, NodeId }
 import ./graph { Graph, Need }
 import ./numbers { Number, Operator, address_at }
 import ./runs { Run, Runs }
@@ -11,6 +11,7 @@ import ./symbols { Scalar, Symbols }
 internal type Step =
   | register(NodeId, u8, Scalar)
   | non_null(NodeId, NodeId)
+  | unvisited(NodeId, NodeId, Chain)
   | binary(NodeId, Operator, NodeId, NodeId)
   | both(NodeId, NodeId, NodeId)
   | read(Read)
@@ -42,6 +43,7 @@ internal spec fn Step.fits(self, slots: Int) -> Bool {
   match self {
     :register(slot, _, _) => slot < slots
     :non_null(slot, pointer) => slot < slots and pointer < slots
+    :unvisited(slot, pointer, chain) => slot < slots and pointer < slots and chain.first < slots
     :binary(slot, _, left, right) | :both(slot, left, right) =>
       slot < slots and left < slots and right < slots
     :read(read) => read.fits(slots)
@@ -61,9 +63,9 @@ internal fn Plan.of(symbols: Symbols, expressions: [Expression], allowance: Size
   merged = Runs.of(graph, needs)
 
   // A read goes where it's first needed, and that expression's other needs are added to it there.
-  // One with another guard gets a step of its own, so that it costs nothing unless that holds. So
+  // One with another base or guard gets a step of its own, since it's skipped in other hits. So
   // does another expression's, so that if the read is refused, each part waits for its turn.
-  var steps = List<Step>(), positions = Map<(Run, Guard), Size>()
+  var steps = List<Step>(), positions = Map<(Run, NodeId, Guard), Size>()
   var planned = Set<Run>(), parts = Set<(Size, Part)>()
   for task in graph.tasks {
     invariant every step in steps { step.fits(graph.nodes.size) }
@@ -78,7 +80,7 @@ internal fn Plan.of(symbols: Symbols, expressions: [Expression], allowance: Size
       }
       :capture(need) => {
         run = merged.around(graph, need)
-        position = positions.get_or_insert((run, need.guard), steps.size)
+        position = positions.get_or_insert((run, need.address.base, need.guard), steps.size)
         if position == steps.size {
           steps.push(:read(read_for(graph, need, run, is_repeat: planned.has(run))))
           planned.add(run)
@@ -125,6 +127,10 @@ fn used_nodes(graph: Graph, needs: [Need]) -> List<Bool> {
     match node {
       :constant(_) | :register(_, _) | :load(_, _, _) => {}
       :non_null(pointer) => is_used[pointer] = true
+      :unvisited(pointer, chain) => {
+        is_used[pointer] = true
+        is_used[chain.first] = true
+      }
       :binary(_, left, right) | :both(left, right) => {
         is_used[left] = true
         is_used[right] = true
@@ -145,6 +151,7 @@ fn step_for(id: NodeId, node: Node, is_used: Bool) -> Step? {
   match node {
     :register(number, scalar) => :register(id, number, scalar)
     :non_null(pointer) if is_used => :non_null(id, pointer)
+    :unvisited(pointer, chain) if is_used => :unvisited(id, pointer, chain)
     :binary(operator, left, right) if is_used => :binary(id, operator, left, right)
     :both(left, right) if is_used => :both(id, left, right)
     else => none
@@ -172,6 +179,7 @@ fn Plan.describe(self, step: Step) -> Text {
   match step {
     :register(slot, number, _) => "v{slot} = register {number}"
     :non_null(slot, pointer) => "v{slot} = {@name(pointer)} unless null"
+    :unvisited(slot, pointer, _) => "v{slot} = {@name(pointer)} unless null or visited"
     :binary(slot, operator, left, right) => "v{slot} = {operator}({@name(left)}, {@name(right)})"
     :both(slot, left, right) => "v{slot} = {@name(left)} and {@name(right)}"
     :read(read) => {

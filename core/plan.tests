@@ -48,6 +48,10 @@ test "the last item's link isn't read" {
   expect cost(["first(history, 3).amount"]) == (4, 8 + 16 + 16 + 8)
 }
 
+test "a list shares its reads with a path along it" {
+  expect cost(["history->next->next->amount", "first(history, 3).amount"]) == (4, 8 + 16 + 16 + 8)
+}
+
 test "an address, a register or an empty array needs no read" {
   expect cost(["&payment->flags[1]", "score + 1", "first(limits, 0)"]) == (0, 0)
 }
