@@ -90,6 +90,14 @@ test "a circle that's longer than the allowance is cut short" {
   expect found.usage == Usage { reads: allowance, is_cut_short: true }
 }
 
+test "a list that's cut short says so, even if one read gave two of its nodes" {
+  var program = Program {}
+  program.bytes.store_le64(0x308, 0x320)
+  found = hit(["first(payment, 9)", "payment[1]", "payment->next[-1]"], program, allowance: 1)
+  expect found.values[0] == "<unavailable: memory at 0x340>"
+  expect found.usage == Usage { reads: 1, is_cut_short: true }
+}
+
 test "pointers that turn out to be equal share their reads" {
   found = hit(["payment->card->holder->risk", "history->card->holder->risk"])
   expect found.values == ["-7", "-7"] and found.usage == Usage { reads: 5 }
