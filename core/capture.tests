@@ -215,3 +215,20 @@ test "no byte of a circular list is read twice, whatever is picked from it" (
   ) + from_head.map(pick => "history->{pick}")
   expect_no_byte_read_twice(watches.map(text => text[..]), program)
 }
+
+type Depth = Size where it <= 3
+
+test "a list is whole unless the hit is cut short, whatever its reads are merged with" (
+  neighbors: [(Depth, Bool)],
+) {
+  var program = Program {}
+  program.bytes.store_le64(0x308, 0x320)
+  var watches: List<Text> = ["first(payment, 9)"]
+  for (depth, is_after) in neighbors {
+    watches.push("payment{"->next".repeat(depth)}[{if is_after { 1 } else { -1 }}]")
+  }
+
+  texts = watches.map(text => text[..])
+  found = hit(texts, program, allowance: each(0..=4))
+  expect found.usage.is_cut_short or found == hit(texts, program)
+}
