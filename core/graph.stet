@@ -40,6 +40,7 @@ spec fn Need.fits(self, count: Int) -> Bool {
 }
 
 internal fn Graph.of(symbols: Symbols, expressions: [Expression], allowance: Size) -> Graph {
+  most_items = reach(expressions, allowance)
   var graph = Graph {}
   for expression in expressions {
     graph.tasks.push(:next_expression)
@@ -51,7 +52,7 @@ internal fn Graph.of(symbols: Symbols, expressions: [Expression], allowance: Siz
     }
 
     match expression.result {
-      :walk(walk) => graph.unroll(walk, ids[walk.head.base], symbols.size_of(walk.type), allowance)
+      :walk(walk) => graph.unroll(walk, ids[walk.head.base], symbols.size_of(walk.type), most_items)
       // `first` can cut an array down to nothing, which has no size and needs no bytes.
       :single(operand) if operand.type is :array(_, 0) => {}
       :single(operand) => if operand.source is :place(address) {
@@ -63,6 +64,18 @@ internal fn Graph.of(symbols: Symbols, expressions: [Expression], allowance: Siz
   graph
 }
 
+// How many of a list's nodes are sure to use up the allowance. Near its head, one read may give two
+// nodes, as with `p[1]` and `p->next[-1]`. Past where any path leads, each costs its own.
+fn reach(expressions: [Expression], allowance: Size) -> u64 {
+  u64(allowance + 1 + (expressions.map(longest_path).max() else 0))
+}
+
+// No path in the expression passes more records than this.
+fn longest_path(expression: Expression) -> Int {
+  hops = if expression.result is :walk(walk) { walk.hops.size } else { 0 }
+  1 + hops + expression.nodes.count(node => node is :load(_, _, _))
+}
+
 // Returns a guard that holds whenever this one does. Repeating this ends in none, which always
 // holds.
 internal fn Graph.wider_guard(self, guard: NodeId) -> Guard {
@@ -71,16 +84,15 @@ internal fn Graph.wider_guard(self, guard: NodeId) -> Guard {
 
 internal fn Graph.original(self, id: NodeId) -> NodeId { @originals[id] }
 
-// A list is planned as straight-line code, so that its loads are shared like any others. Each node
-// costs a read, so one node more than the allowance is enough to use it up.
-fn Graph.unroll(edit self, walk: Walk, head: NodeId, item_size: u32, allowance: Size) {
+// A list is planned as straight-line code, so that its loads are shared like any others.
+fn Graph.unroll(edit self, walk: Walk, head: NodeId, item_size: u32, most_items: u64) {
   proved require head < @nodes.size
 
   var node = Address { ..walk.head, base: head }
   chain = Chain { first: if walk.may_be_null { head } else { @pointer_to(node) }, link: walk.link }
   if walk.may_be_null { node.base = @share(:non_null(head)) }
 
-  for index in 0..min(walk.count, u64(allowance) + 1) {
+  for index in 0..min(walk.count, most_items) {
     var owner = node
     for offset in walk.hops {
       owner = Address { base: @share(:non_null(@load_pointer(owner.plus(offset)))) }

@@ -39,5 +39,5 @@ test "a load under && reuses one that's sure to have been made, and no other" {
 }
 
 test "a huge count is planned only as far as the allowance could reach" {
-  expect loads(["first(history, 0xffffffffffffffff).amount"], allowance: 4) == 6
+  expect loads(["first(history, 0xffffffffffffffff).amount"], allowance: 4) == 8
 }
