@@ -105,3 +105,14 @@ test "lists that begin together, but have different links, don't cut each other 
   expect (try recorder.point(id)?.frame(1)).watches().map(((_, outcome)) => "{outcome}")
     == ["[0x340, 0x360]", "[0x340, 0x400]"]
 }
+
+test "a point whose list is too long to plan is refused" {
+  var recorder = Recorder(sample.symbols())
+  watch = "first(history, 1000001).amount"
+  _ = recorder.add(5, ["slot", watch], reads: 1 << 56) catch error {
+    expect error.expression == watch and error.message.contains("max_items")
+    return
+  }
+
+  expect false
+}
