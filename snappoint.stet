@@ -86,6 +86,7 @@ pub fn Recorder.add(
   watches: [Str],
   reads: Size,
   keep: FrameLimit? = none,
+  _max_items: Size = 1_000_000,
 ) -> PointId fails BadExpression {
   claim if succeeds {
     @point(result) is some(new)

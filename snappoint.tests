@@ -116,3 +116,21 @@ test "a point whose list is too long to plan is refused" {
 
   expect false
 }
+
+type Hops = Size where it <= 3
+
+test "a point is refused if its plan would pass max_items, and not if its lists are short" (
+  lists: [(u8, Hops)],
+  reads: u8,
+  max_items: u8,
+) {
+  watches = lists.map(((count, hops)) => "first(payment, {count}){".next".repeat(hops)}.merchant")
+  var recorder = Recorder(sample.symbols())
+  id = recorder.add(5, watches.map(text => text[..]), reads, none, max_items) catch _ {
+    expect lists.sum(((count, hops)) => min(Int(count), Int(reads) + 5) * (1 + hops)) > max_items
+    return
+  }
+
+  // An item's link and its merchant are apart.
+  expect (try recorder.point(id)).plan.reads() <= 2 * Int(max_items)
+}
