@@ -55,7 +55,7 @@ For a larger example, which watches a fraud screening service, run `stet run dem
 | Call | What it does |
 |-|-|
 | `Symbols(records, variables)` | Describes the program. It fails with a BadSymbol if a layout is impossible. |
-| `recorder.add(instruction, watches, reads, keep)` | Sets a point. It fails with a BadExpression, which says where the mistake is. Without `keep`, every frame is kept. |
+| `recorder.add(instruction, watches, reads, keep, max_items)` | Sets a point. It fails with a BadExpression, which says where the mistake is. Without `keep`, every frame is kept. |
 | `recorder.point(id)`, `recorder.remove(id)` | Finds a point, or stops it and hands it over with its frames. |
 | `point.hits`, `point.dropped()` | How often the program passed, and how many of those frames `keep` dropped. |
 | `point.frame(hit)`, `point.frames()` | One frame, by a hit's number from 1, or all that are kept. |
@@ -82,7 +82,7 @@ The types are integers, bools, pointers, arrays and records, on a little-endian 
 ## Cost
 On one busy x86-64 core, a hit on a field through two pointers took 40 to 90 ns, and one with the demo's nine reads 100 to 190 ns (bench/main.stet). An instruction with no point usually costs one table lookup.
 
-`first` is planned item by item, up to its count or the allowance, whichever is less. Each item takes about 2 KB while the point is being set, and a few steps in every hit even if the list is shorter. So don't make both numbers huge: 500,000 of each takes seconds to plan, and nearly 1 GB.
+`first` is planned item by item, up to its count or just past the allowance, whichever is less. Each item takes 1 to 2 KB while the point is being set, and 5 to 15 ns in every hit, even if the list is shorter. So don't make both numbers huge. `add` refuses a point whose lists need more than `max_items` in all, counting one more for each pointer that's followed from an item. The default is a million, which takes seconds to plan.
 
 ## What's proved, and what's tested
 Proved, for any simulator and whatever is in its memory:

@@ -80,13 +80,16 @@ pub fn Recorder.new(take symbols: Symbols) -> Recorder { Recorder { symbols: Fro
 // Sets a point, which captures `watches` each time that the program is about to run `instruction`.
 // A hit makes at most `reads` reads, which go to the first expressions first. If `keep` is given,
 // only that many of the latest frames are kept.
+//
+// A linked list is planned item by item, at 1 to 2 KB each. So that this can't use up the
+// simulator's memory, a point is refused if its lists need more than `max_items` in all.
 pub fn Recorder.add(
   edit self,
   instruction: Instruction,
   watches: [Str],
   reads: Size,
   keep: FrameLimit? = none,
-  _max_items: Size = 1_000_000,
+  max_items: Size = 1_000_000,
 ) -> PointId fails BadExpression {
   claim if succeeds {
     @point(result) is some(new)
@@ -100,7 +103,7 @@ pub fn Recorder.add(
 
   claim @points.size == old @points.size + Int(succeeds)
 
-  added = point.new(@symbols, instruction, watches, reads, keep)
+  added = point.new(@symbols, instruction, watches, reads, keep, max_items)
   id = PointId { number: @next_id }
   @next_id += 1
   @points.insert(

@@ -40,7 +40,7 @@ spec fn Need.fits(self, count: Int) -> Bool {
 }
 
 internal fn Graph.of(symbols: Symbols, expressions: [Expression], allowance: Size) -> Graph {
-  most_items = reach(expressions, allowance)
+  reach = list_reach(expressions, allowance)
   var graph = Graph {}
   for expression in expressions {
     graph.tasks.push(:next_expression)
@@ -52,7 +52,7 @@ internal fn Graph.of(symbols: Symbols, expressions: [Expression], allowance: Siz
     }
 
     match expression.result {
-      :walk(walk) => graph.unroll(walk, ids[walk.head.base], symbols.size_of(walk.type), most_items)
+      :walk(walk) => graph.unroll(walk, ids[walk.head.base], symbols.size_of(walk.type), reach)
       // `first` can cut an array down to nothing, which has no size and needs no bytes.
       :single(operand) if operand.type is :array(_, 0) => {}
       :single(operand) => if operand.source is :place(address) {
@@ -64,9 +64,23 @@ internal fn Graph.of(symbols: Symbols, expressions: [Expression], allowance: Siz
   graph
 }
 
+// Finds the expression that takes a point's lists past this many items. Each pointer that's
+// followed from an item counts as another.
+internal fn first_to_exceed(expressions: [Expression], allowance: Size, max_items: Size) -> Int? {
+  reach = list_reach(expressions, allowance)
+  var total: i128 = 0
+  for index, expression in expressions {
+    :walk(walk) = expression.result else continue
+    total += i128(min(walk.count, reach)) * (1 + walk.hops.size)
+    if total > max_items { return index }
+  }
+
+  none
+}
+
 // How many of a list's nodes are sure to use up the allowance. Near its head, one read may give two
 // nodes, as with `p[1]` and `p->next[-1]`. Past where any path leads, each costs its own.
-fn reach(expressions: [Expression], allowance: Size) -> u64 {
+fn list_reach(expressions: [Expression], allowance: Size) -> u64 {
   u64(allowance + 1 + (expressions.map(longest_path).max() else 0))
 }
 
@@ -85,14 +99,14 @@ internal fn Graph.wider_guard(self, guard: NodeId) -> Guard {
 internal fn Graph.original(self, id: NodeId) -> NodeId { @originals[id] }
 
 // A list is planned as straight-line code, so that its loads are shared like any others.
-fn Graph.unroll(edit self, walk: Walk, head: NodeId, item_size: u32, most_items: u64) {
+fn Graph.unroll(edit self, walk: Walk, head: NodeId, item_size: u32, reach: u64) {
   proved require head < @nodes.size
 
   var node = Address { ..walk.head, base: head }
   chain = Chain { first: if walk.may_be_null { head } else { @pointer_to(node) }, link: walk.link }
   if walk.may_be_null { node.base = @share(:non_null(head)) }
 
-  for index in 0..min(walk.count, most_items) {
+  for index in 0..min(walk.count, reach) {
     var owner = node
     for offset in walk.hops {
       owner = Address { base: @share(:non_null(@load_pointer(owner.plus(offset)))) }

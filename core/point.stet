@@ -6,6 +6,7 @@ import ./compiler { BadExpression, compile }
 import ./evaluator { evaluate }
 import ./expression { Expression }
 import ./fetched { too_many_hits }
+import ./graph { first_to_exceed }
 import ./plan { Plan }
 import ./snapshot { Region, Snapshot }
 import ./symbols { Instruction, Symbols }
@@ -54,11 +55,18 @@ pub fn new(
   texts: [Str],
   allowance: Size,
   keep: FrameLimit?,
+  max_items: Size,
 ) -> Point fails BadExpression {
   claim if succeeds { result.is_new(instruction, allowance, keep) }
 
   watches = texts.map(text => Watch { text, expression: compile(symbols.value, instruction, text) })
-  plan = Plan.of(symbols.value, watches.map(watch => watch.expression), allowance)
+  expressions = watches.map(watch => watch.expression)
+  if first_to_exceed(expressions, allowance, max_items) is some(index) {
+    message = "too many items to plan, since max_items is {max_items}"
+    fail BadExpression { expression: texts[index], offset: 0, message }
+  }
+
+  plan = Plan.of(symbols.value, expressions, allowance)
   Point {
     site: Frozen.of(Site { symbols, instruction, watches }),
     capturer: Capturer(plan, allowance),

@@ -2,7 +2,7 @@ import ../snappoint { Target }
 import ./sample { Program }
 
 fn point_for(watches: [Str], keep: FrameLimit? = none) -> Point {
-  new(Frozen.of(sample.symbols()), sample.instruction, watches, 16, keep)
+  new(Frozen.of(sample.symbols()), sample.instruction, watches, 16, keep, max_items: 100)
 }
 
 // Each hit finds its own number in `slot`.
