@@ -1,6 +1,7 @@
 import ./compiler { compile }
 import ./sample
 import ./snapshot { Region }
+import ./symbols { Record, Variable }
 
 fn shown(snapshot: Snapshot, text: Str) -> Text {
   symbols = sample.symbols()
@@ -100,4 +101,19 @@ test "a list that was only partly saved isn't passed off as a shorter one" {
   snapshot = Snapshot(Map(), [Region { address: 0, bytes: copy sample.memory()[..0x348] }])
   expect shown(snapshot, "first(history, 2).amount") == "[10, -20]"
   expect shown(snapshot, "first(history, 3).amount") == "<unavailable: memory at 0x348>"
+}
+
+// Nothing is saved but this many bytes at the variable's address.
+fn outcome_for(type: Type, saved: Size) -> Outcome {
+  opaque = Record { name: "Opaque", size: 4, fields: [] }
+  symbols = Symbols([opaque], [Variable { name: "x", type, location: :address(64) }])
+  snapshot = Snapshot(Map(), [Region { address: 64, bytes: List.filled(saved, 0) }])
+  evaluate(symbols, snapshot, compile(symbols, 0, "x"))
+}
+
+test "records with no fields are unavailable unless they were saved" {
+  expect outcome_for(:array(:record("Opaque"), 3), saved: 0) == :unavailable(:memory(64))
+  expect "{outcome_for(:array(:record("Opaque"), 2), saved: 8)}" == "[\{}, \{}]"
+  expect outcome_for(:array(:record("Opaque"), 1_000_000_000), saved: 8)
+    == :unavailable(:memory(72))
 }
