@@ -117,3 +117,19 @@ test "records with no fields are unavailable unless they were saved" {
   expect outcome_for(:array(:record("Opaque"), 1_000_000_000), saved: 8)
     == :unavailable(:memory(72))
 }
+
+type Length = u32 where 1 <= it <= 3
+type Lengths = List<Length> where it.size <= 3
+
+test "a value with no padding is available just if all of its bytes were saved" (
+  lengths: Lengths,
+  saved: u8,
+) {
+  var type = each(Type.u32, Type.record("Opaque")), size = 4
+  for length in lengths {
+    type = :array(type, length)
+    size *= length
+  }
+
+  expect (outcome_for(type, saved) is :value(_)) == (saved >= size)
+}
