@@ -15,7 +15,7 @@
 - A point is hit just before its instruction runs.
 - Reads go to a point's expressions in the order that they were given.
 - Needs that touch or overlap, and are reached through the same pointer under the same `&&` or `||` conditions, are one read. A load's conditions are those of every expression that makes it, so with `a && p->x + p->y` and `b && p->x`, x and y are read apart, and x just once. A gap is never read to save a read.
-- A record or an array that's watched whole is read whole, with its padding. To evaluate one later, its fields are enough.
+- A record or an array that's watched whole is read whole, with its padding. To evaluate one later, its fields are enough, but a record with no fields needs all of its bytes.
 - If the target refuses a merged read, its parts are tried one by one, each in its own expression's turn. The refused read and each try count against the allowance.
 - Within a hit, a read of the same address and size is never made twice, even if it was refused. Reads that overlap only because two pointers happen to be close are both made, and the frame shows their bytes once.
 - The memory on the right of `&&` or `||` is captured only when the left doesn't decide. A register that's named anywhere is always saved, and whole.

@@ -87,6 +87,10 @@ fn Evaluator.value_at(self, address: u64, type: Type) -> Value fails Problem {
   if type.scalar() is some(scalar) { return scalar_value(@load(address, scalar), type) }
 
   match type {
+    :record(name) if @symbols.record(name).fields.is_empty() => {
+      _ = @snapshot.bytes_at(address, @symbols.size_of(type)) else fail :missing(:memory(address))
+      :record([])
+    }
     :record(name) => :record(@symbols.record(name).fields.map(field => {
       Member { name: field.name, value: @value_at(address_at(address, field.offset), field.type) }
     }))
