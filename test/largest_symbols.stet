@@ -1,0 +1,24 @@
+// Describes very large programs. Each takes a fraction of a second, unless a check is quadratic.
+
+import ../snappoint { Record, Scope, Symbols, Variable }
+
+const count = 250_000
+
+data TooSlow { title: Text }
+
+fn describe(title: Str, records: [Record], variables: [Variable]) {
+  start = Clock.monotonic()
+  _ = Symbols(records, variables)
+  time = Clock.monotonic() - start
+  Console.print("{count} {title}: {time}")
+  if time > 10s { fail TooSlow { title } }
+}
+
+fn local(name: Str, function: Int) -> Variable {
+  scope = Scope { first: u64(10 * function), last: u64(10 * function + 9) }
+  Variable { name, type: :u64, location: :register(1), scope }
+}
+
+fn main() {
+  describe("functions that each have a `self`", [], List.filled_by(count, n => local("self", n)))
+}
