@@ -1,6 +1,6 @@
 // Describes very large programs. Each takes a fraction of a second, unless a check is quadratic.
 
-import ../snappoint { Record, Scope, Symbols, Variable }
+import ../snappoint { Field, Record, Scope, Symbols, Variable }
 
 const count = 250_000
 
@@ -19,6 +19,16 @@ fn local(name: Str, function: Int) -> Variable {
   Variable { name, type: :u64, location: :register(1), scope }
 }
 
+fn link(name: Str, offset: Int) -> Field {
+  Field { name, offset: u32(offset), type: :pointer(:record("R0")) }
+}
+
 fn main() {
+  records = List.filled_by(count, n => Record { name: "R{n}", size: 8, fields: [link("next", 0)] })
+  describe("records", records, [])
+
+  fields = List.filled_by(count, n => link("f{n}", 8 * n))
+  describe("fields of one record", [Record { name: "R0", size: 8 * count, fields }], [])
+  describe("locals of one function", [], List.filled_by(count, n => local("v{n}", 0)))
   describe("functions that each have a `self`", [], List.filled_by(count, n => local("self", n)))
 }
