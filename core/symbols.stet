@@ -96,8 +96,13 @@ pub fn Symbols.new(records: [Record], variables: [Variable]) -> Symbols fails Ba
     }
   }
 
+  var declared = Set<(Text, Scope)>()
   for variable in variables {
     symbols.check_variable(variable)
+    if not declared.add((variable.name, variable.scope)) {
+      fail BadSymbol { name: variable.name, flaw: :duplicate }
+    }
+
     symbols.variables.get_or_insert(variable.name, []).push(variable)
   }
 
@@ -133,9 +138,6 @@ fn Symbols.check_variable(self, variable: Variable) fails BadSymbol {
   }
 
   if variable.scope.last < variable.scope.first { fail BadSymbol { name, flaw: :empty_scope } }
-  if @variables.get(name) is some(others) and others.any(other => other.scope == variable.scope) {
-    fail BadSymbol { name, flaw: :duplicate }
-  }
 }
 
 // Checks that whatever can be reached through the type's pointers has a size.
