@@ -74,6 +74,7 @@ pub type Recorder {
   claim every entry in @points {
     @filter[bucket(entry.1.instruction())] and entry.0.number < @next_id
   }
+  claim every pub method { @next_id >= old @next_id }
 
 pub fn Recorder.new(take symbols: Symbols) -> Recorder { Recorder { symbols: Frozen.of(symbols) } }
 
@@ -95,6 +96,7 @@ pub fn Recorder.add(
     @point(result) is some(new)
       and new.is_new(instruction, reads, keep)
       and (old self).point(result) is none
+      and old @next_id <= result.number < @next_id
   }
 
   claim every kept in old @points {

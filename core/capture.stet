@@ -18,6 +18,7 @@ internal type Capturer {
   usage: Usage = Usage {},
 }
   claim @usage.refused <= @usage.reads <= @allowance
+  claim if @usage.is_cut_short { @usage.reads == @allowance }
 
 internal fn Capturer.new(plan: Plan, allowance: Size) -> Capturer {
   claim result.allowance == allowance and result.fits(plan)
@@ -35,6 +36,10 @@ internal fn Capturer.run(edit self, plan: Plan, edit tape: Tape) {
     and (old tape.finished).is_prefix_of(tape.finished)
   claim tape.finished[old tape.finished.size].0.adds_answers_to(old tape.pending)
   claim tape.finished[old tape.finished.size].1.reads == Target.read.calls.size
+  claim if tape.finished[old tape.finished.size].1.is_cut_short {
+    Target.read.calls.size == @allowance
+  }
+
   claim tape.pending == Saved {}
   claim repeats_no_read()
   claim terminates

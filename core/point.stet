@@ -97,6 +97,10 @@ pub fn capture(edit point: Point) {
   // The history gains just what the target gives during this call.
   claim point.history[old point.hits].0.adds_answers_to(Saved {})
   claim point.history[old point.hits].1.reads == Target.read.calls.size
+  claim if point.history[old point.hits].1.is_cut_short {
+    Target.read.calls.size == point.allowance()
+  }
+
   claim terminates
   claim never panics except [too_many_hits]
 
@@ -115,6 +119,7 @@ pub spec fn Point.follows(self, earlier: Point) -> Bool {
   @hits == earlier.hits + 1
     and earlier.history.is_prefix_of(@history)
     and identical(@site, earlier.site)
+    and identical(@plan, earlier.plan)
     and @allowance() == earlier.allowance()
     and @keep == earlier.keep
 }
@@ -143,10 +148,13 @@ pub fn Point.frame(self, hit: Int) -> Frame? {
   Frame { site: @site, snapshot, hit, usage }
 }
 
-// The frame shows what that hit saved, and nothing from any other.
+// The frame shows what that hit saved, and nothing from any other, by this point's symbols.
 spec fn Point.is_frame_of(self, hit: Int, frame: Frame) -> Bool {
   (saved, usage) = @history.get(hit - 1) else return false
-  frame.hit == hit and frame.usage == usage and saved.is_shown_by(frame.snapshot)
+  identical(frame.site, @site)
+    and frame.hit == hit
+    and frame.usage == usage
+    and saved.is_shown_by(frame.snapshot)
 }
 
 // Every frame that's kept, oldest first.
