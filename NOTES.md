@@ -3,6 +3,10 @@
 - **What is one read?** SPEC.md doesn't say. Here it's one request for one run of bytes, of any length, whether or not the target grants it. Registers aren't reads. The bytes of a hit are bounded by its expressions, and not by the allowance.
 - **What is a list?** Here it's a chain of records that ends in a null pointer, or an array of a fixed length. A pointer with a separate length can only be indexed.
 - **Whose simulator?** SPEC.md names none. The package has a small machine of its own, and a port for any other.
+- **Should a refused merge count against the allowance?** Here it does, so a later watch of an unreadable neighbor can cost an earlier one a read. Its parts are then all tried, even `p->amount` after `*p` was granted, which is an exception to rule 4. The alternative is never to merge the reads of different expressions, which costs more in every ordinary hit.
+- **Should a record survive unreadable padding?** Here one that's watched whole is one read, and is lost if that's refused. The alternative is to try its fields, at a read each.
+- **Is `010` ten or eight?** Here it's ten. In C it's eight, and it could also be refused.
+- **Should "the whole list, with no limit" work?** Here a list is planned item by item, so a point that may need over a million is refused unless `max_items` is raised. The alternative is a loop in the plan, which would cost only what the list holds, but makes sharing loads harder.
 
 ## Rules that must always hold
 1. What I watched has the value that it had at that moment, whatever the service did afterward.

@@ -59,7 +59,7 @@ For a larger example, which watches a fraud screening service, run `stet run dem
 | `recorder.point(id)`, `recorder.remove(id)` | Finds a point, or stops it and hands it over with its frames. |
 | `point.hits`, `point.dropped()` | How often the program passed, and how many of those frames `keep` dropped. |
 | `point.frame(hit)`, `point.frames()` | One frame, by a hit's number from 1, or all that are kept. |
-| `point.plan` | Prints as a list of steps. Its `reads()` and `bytes()` say what a hit can cost. |
+| `point.plan` | Prints as a list of steps. Its `reads()` and `bytes()` say what a hit can cost, though a merged read that has to be split costs more reads. |
 | `frame.watches()` | Each watched expression, with its outcome. |
 | `frame.evaluate(text)` | The outcome of any expression: `:value`, `:unavailable`, or a `:fault` such as a null pointer. |
 | `frame.usage`, `frame.regions()`, `frame.size()` | The reads that the hit made, whether it ran out, and the bytes that it saved. |
@@ -82,14 +82,16 @@ The types are integers, bools, pointers, arrays and records, on a little-endian 
 ## Cost
 On one busy x86-64 core, a hit on a field through two pointers took 40 to 90 ns, and one with the demo's nine reads 100 to 190 ns (bench/main.stet). An instruction with no point usually costs one table lookup.
 
-`first` is planned item by item, up to its count or just past the allowance, whichever is less. Each item takes 1 to 2 KB while the point is being set, and 5 to 15 ns in every hit, even if the list is shorter. So don't make both numbers huge. `add` refuses a point whose lists need more than `max_items` in all, counting one more for each pointer that's followed from an item. The default is a million, which takes seconds to plan.
+`first` is planned item by item, up to its count or just past the allowance, whichever is less. Each item takes 1 to 2 KB while the point is being set, and 3 to 15 ns in every hit, even if the list is shorter. So don't make both numbers huge. `add` refuses a point whose lists need more than `max_items` in all, counting one more for each pointer that's followed from an item. The default is a million, which takes seconds to plan, and 1 GB or more.
+
+The time to plan a chain of `&&` or `||` grows with the square of its length: 1,000 loads took 13 ms, and 16,000 took 4 s.
 
 ## What's proved, and what's tested
 Proved, for any simulator and whatever is in its memory:
 - **A frame holds what its own hit was given.** Each of its bytes and registers is one that the simulator gave during that hit, for that address or register, and no address or register that was given is missing. Later hits don't change it. That covers saving the bytes, playing them back and joining them into regions.
 - **The right frames are kept.** `point.frame` and `point.frames` give exactly the latest `keep` hits, or all if there's no limit, each under its own number.
-- **A pass hits each of its instruction's points once,** changes no other point, and reads nothing outside those hits. Adding or removing a point leaves the others alone.
-- **A hit makes no more reads than its point was given,** and never asks for the same address and size twice. `frame.usage.reads` is how many it made.
+- **A pass hits each of its instruction's points once,** changes no other point, and reads nothing outside those hits. Adding or removing a point leaves the others alone, and no id is given out twice.
+- **A hit makes no more reads than its point was given,** and never asks for the same address and size twice. `frame.usage.reads` is how many it made, and `is_cut_short` is only true if it made them all.
 - **`recorder.pass` ends, and doesn't panic,** if the simulator's calls end, don't panic, and append as many bytes as they say. The exceptions are running out of memory, and a point's count of hits overflowing, which takes 2^56 of them.
 - **A load from a frame** gives the number in the saved bytes if one region has them all, and otherwise reports that address as missing. An operator, a record, an array or a list that asks for something missing is missing too, and not shorter or filled in.
 - The package's machine gives a hit exactly the bytes that are in its memory.
@@ -102,6 +104,6 @@ The proofs stop at what an expression means. Parsing it, choosing which bytes to
 - A frame has the bytes that its expressions need, and no others.
 - Each read is for some expression, they take their turns in order, and a hit costs no more than its plan says.
 
-That a common load is made once is tested on random mixes of conditions (core/capture.tests). Merging neighbors into one read, checking symbols, error messages and the machine's instructions are tested by examples.
+That a common load is made once is tested on random mixes of conditions, and on small circular lists (core/capture.tests). That a list which outruns the allowance sets `is_cut_short`, and that a plan keeps to `max_items`, are tested on random lists. Merging neighbors into one read, checking symbols, error messages, the machine's instructions and registers, and its pass before each instruction are tested by examples.
 
-Setting a point and looking at a frame aren't proved free of panics, and some of their indexes are checked at run time. Neither happens during a pass.
+Setting a point and looking at a frame aren't proved free of panics, and some of their indexes are checked at run time. Neither happens during a pass. They're tested on odd expressions and extreme symbols. Records that are held a million deep in one another use up the stack when they're evaluated.
