@@ -1,0 +1,50 @@
+// Checks that a hit doesn't wait for list items that aren't there.
+
+import ../snappoint { Recorder, Target, Usage }
+import ../tests/payments { Payments }
+
+data Timing { time: Duration, values: List<Text>, usage: Usage }
+data WrongAnswer { values: List<Text> }
+data TooSlow { watches: Text }
+
+// Each # in `watches` is the count. The fastest round is the least disturbed, so it's the one kept.
+fn time_hits(watches: Str, count: Int, program: Payments) -> Timing {
+  var recorder = Recorder(payments.symbols()), time = 1h
+  texts = watches.replace("#", "{count}")
+  id = recorder.add(0, texts.split(';').list(), reads: 100_000)
+  for _ in 0..20 {
+    start = Clock.monotonic()
+    with Target = program {
+      for _ in 0..100 { recorder.pass(0) }
+    }
+
+    time = min(time, Clock.monotonic() - start)
+  }
+
+  frame = recorder.point(id)?.frame(2000) else panic("every frame is kept")
+  Timing { time, values: frame.watches().map(((_, outcome)) => "{outcome}"), usage: frame.usage }
+}
+
+// A hit that pays for the missing items is hundreds of times slower, so there's room for noise.
+fn compare_with_ten(watches: Str, count: Int, program: Payments) -> Timing {
+  (short, long) = (time_hits(watches, 10, program), time_hits(watches, count, program))
+  Console.print("{watches}: 100 hits take {short.time} with 10, and {long.time} with {count}")
+  if long.values != short.values or long.usage != short.usage {
+    fail WrongAnswer { values: long.values }
+  }
+
+  if long.time > short.time * 5 { fail TooSlow { watches } }
+  long
+}
+
+fn watch_two_payments(last_link: u64, amounts: Str) {
+  found = compare_with_ten("first(p, #).amount; count", 100_000, Payments { last_link })
+  if found.values != [amounts, "7"] or found.usage != Usage { reads: 3 } {
+    fail WrongAnswer { values: found.values }
+  }
+}
+
+fn main() {
+  watch_two_payments(last_link: 0, amounts: "[100, 20]")
+  watch_two_payments(last_link: 0x1000, amounts: "[100, 20, <loops back>]")
+}
