@@ -44,7 +44,25 @@ fn watch_two_payments(last_link: u64, amounts: Str) {
   }
 }
 
+const shapes: List<Text> = [
+  "first(p, #)",
+  "first(*p, #).amount",
+  "first(q->next, #).amount",
+  "first(p, #).next->next->amount",
+  "first(p, #).amount; count; first(q, #).amount",
+  "first(p, #).amount; first(p, #).next; first(p, #).next->amount",
+  "first(p, 1); first(p, 5).next; p->next->next->amount; first(p, #).amount",
+]
+
 fn main() {
   watch_two_payments(last_link: 0, amounts: "[100, 20]")
   watch_two_payments(last_link: 0x1000, amounts: "[100, 20, <loops back>]")
+
+  // The list ends, loops back to either node, leads nowhere, or has a link that can't be read.
+  endings: List<u64?> = [0, 0x1000, 0x2000, 0x3000, none]
+  for watches in shapes {
+    for last_link in endings {
+      _ = compare_with_ten(watches, 10_000, Payments { last_link })
+    }
+  }
 }
