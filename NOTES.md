@@ -6,7 +6,6 @@
 - **Should a refused merge count against the allowance?** Here it does, so a later watch of an unreadable neighbor can cost an earlier one a read. Its parts are then all tried, even `p->amount` after `*p` was granted, which is an exception to rule 4. The alternative is never to merge the reads of different expressions, which costs more in every ordinary hit.
 - **Should a record survive unreadable padding?** Here one that's watched whole is one read, and is lost if that's refused. The alternative is to try its fields, at a read each.
 - **Is `010` ten or eight?** Here it's ten. In C it's eight, and it could also be refused.
-- **Should "the whole list, with no limit" work?** Here a list is planned item by item, so a point that may need over a million is refused unless `max_items` is raised. The alternative is a loop in the plan, which would cost only what the list holds, but makes sharing loads harder.
 
 ## Rules that must always hold
 1. What I watched has the value that it had at that moment, whatever the service did afterward.
@@ -14,6 +13,7 @@
 3. A hit never makes more reads than I allowed, even on a circular list.
 4. Only the bytes that my expressions need are saved, and a load that they have in common is made once.
 5. Watching never changes, stops or crashes the service, whatever is in its memory.
+6. The service doesn't wait for list items that aren't there.
 
 ## Other rules
 - A point is hit just before its instruction runs.

@@ -82,7 +82,7 @@ The types are integers, bools, pointers, arrays and records, on a little-endian 
 ## Cost
 On one busy x86-64 core, a hit on a field through two pointers took 40 to 90 ns, and one with the demo's nine reads 100 to 190 ns (bench/main.stet). An instruction with no point usually costs one table lookup.
 
-`first` is planned item by item, up to its count or just past the allowance, whichever is less. Each item takes 1 to 2 KB while the point is being set, and 3 to 15 ns in every hit, even if the list is shorter. So don't make both numbers huge. `add` refuses a point whose lists need more than `max_items` in all, counting one more for each pointer that's followed from an item. The default is a million, which takes seconds to plan, and 1 GB or more.
+`first` is planned item by item, up to its count or just past the allowance, whichever is less. Each item takes 1 to 2 KB while the point is being set. A hit spends no time on the items past where a list ends, loops back or loses its link. `add` refuses a point whose lists need more than `max_items` in all, counting one more for each pointer that's followed from an item. The default is a million, which takes seconds to plan, and 1 GB or more.
 
 The time to plan a chain of `&&` or `||` grows with the square of its length: 1,000 loads took 13 ms, and 16,000 took 4 s.
 

@@ -9,6 +9,7 @@ import ./plan { Plan, Read, Step }
 import ./tape { Saved, Span, Tape, Usage }
 
 // The working memory of a plan's hits. A slot is none if its value couldn't be found in this hit.
+// One whose step was skipped still has an earlier hit's value, which no step uses.
 internal type Capturer {
   internal readonly allowance: Size,
   slots: List<Number?>,
@@ -48,21 +49,23 @@ internal fn Capturer.run(edit self, plan: Plan, edit tape: Tape) {
   @visited.clear()
   @fetched.start_hit()
   spec empty = @fetched
-  for index, step in plan.steps {
+  var index = 0
+  while index < plan.steps.size {
     invariant @fits(plan) and @is_in_step_with(tape)
-    invariant @usage.reads <= most_reads(plan.steps[..index])
+    invariant @usage.reads <= most_reads(plan.steps[..min(index, plan.steps.size)])
     invariant @usage.reads == Target.read.calls.size and @allowance == old @allowance
     invariant @read_only_new_spans(empty)
     invariant tape.finished == old tape.finished and tape.pending.adds_answers_to(old tape.pending)
 
     proof most_reads_grows(plan.steps, index)
-    @take_step(step, edit tape)
+    index += 1 + @take_step(plan.steps[index], edit tape)
   }
 
   tape.finish_hit(@usage)
 }
 
-inline fn Capturer.take_step(edit self, step: Step, edit tape: Tape) {
+// Returns how many of the next steps to skip.
+inline fn Capturer.take_step(edit self, step: Step, edit tape: Tape) -> Size {
   claim Target.read.calls.size <= tries(step)
   claim @has_recorded_calls(old self, tape, old tape)
 
@@ -81,7 +84,10 @@ inline fn Capturer.take_step(edit self, step: Step, edit tape: Tape) {
     :binary(slot, operator, left, right) => @slots[slot] = @apply(operator, left, right)
     :both(slot, left, right) => @slots[slot] = @slots[if @is_true(left) { right } else { left }]
     :read(read) => @read(read, edit tape)
+    :skip_unless(node, count) => if @slots[node] is none { return count }
   }
+
+  0
 }
 
 inline fn Capturer.is_true(self, slot: NodeId) -> Bool {

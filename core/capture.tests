@@ -232,3 +232,33 @@ test "a list is whole unless the hit is cut short, whatever its reads are merged
   found = hit(texts, program, allowance: each(0..=4))
   expect found.usage.is_cut_short or found == hit(texts, program)
 }
+
+type Position = Size where it < 3
+
+fn relinked(position: Position, link: u64) -> Program {
+  var program = Program {}
+  program.bytes.store_le64(0x328 + 32 * position, link)
+  program
+}
+
+test "a list that has got shorter uses nothing from the hit before" (
+  lists: [(Count, Depth, Pick)],
+  path: Depth,
+  position: Position,
+) {
+  symbols = sample.symbols()
+  watches = lists.map(
+    ((count, hops, pick)) => "first(history, {count}){".next".repeat(hops)}.{pick}"
+  ) + ["history{".next".repeat(path)}.merchant"]
+  plan = Plan.of(symbols, watches.map(text => compile(symbols, sample.instruction, text)), 100)
+
+  var used = Capturer(plan, 100), fresh = Capturer(plan, 100), tape = Tape()
+  with Target = Program {} { used.run(plan, edit tape) }
+  with Target = relinked(position, each(0, 0x320, 0x9000)) {
+    used.run(plan, edit tape)
+    fresh.run(plan, edit tape)
+  }
+
+  ((found, usage), (expected, expected_usage)) = (tape.play(1), tape.play(2))
+  expect found.regions == expected.regions and usage == expected_usage
+}

@@ -7,7 +7,12 @@ import ./symbols { Scalar, Symbols, word }
 internal data Need { address: Address, size: u32, guard: Guard, load: (NodeId, Scalar)? }
 
 // What a hit has to do. Earlier expressions come first, so they have first call on the allowance.
-internal type Task = next_expression | compute(NodeId) | capture(Need)
+internal type Task =
+  | compute(NodeId)
+  | capture(Need)
+  // The rest of the expression is only needed if this node of its list has a value.
+  | begin_item(NodeId)
+  | end_expression
 
 internal type Graph {
   internal readonly nodes: List<Node> = [],
@@ -20,7 +25,11 @@ internal type Graph {
 }
   claim every node in @nodes { node_fits(node, @nodes.size) }
   claim every task in @tasks {
-    if task is :capture(need) { need.fits(@nodes.size) }
+    match task {
+      :capture(need) => need.fits(@nodes.size)
+      :begin_item(node) => node < @nodes.size
+      else => true
+    }
   }
   claim every _, id in @ids { id < @nodes.size }
 
@@ -43,7 +52,6 @@ internal fn Graph.of(symbols: Symbols, expressions: [Expression], allowance: Siz
   reach = list_reach(expressions, allowance)
   var graph = Graph {}
   for expression in expressions {
-    graph.tasks.push(:next_expression)
     var ids = List<NodeId>()
     for node in expression.nodes {
       invariant every id in ids { id < graph.nodes.size }
@@ -59,6 +67,8 @@ internal fn Graph.of(symbols: Symbols, expressions: [Expression], allowance: Siz
         graph.save(Address { ..address, base: ids[address.base] }, symbols.size_of(operand.type))
       }
     }
+
+    graph.tasks.push(:end_expression)
   }
 
   graph
@@ -107,6 +117,11 @@ fn Graph.unroll(edit self, walk: Walk, head: NodeId, item_size: u32, reach: u64)
   if walk.may_be_null { node.base = @share(:non_null(head)) }
 
   for index in 0..min(walk.count, reach) {
+    // A hit leaves old values in the slots of the items that it skips. Only a walk through the same
+    // nodes can use those, and it stops here too. The first item is never skipped, since a path may
+    // share its loads.
+    if index > 0 { @tasks.push(:begin_item(node.base)) }
+
     var owner = node
     for offset in walk.hops {
       owner = Address { base: @share(:non_null(@load_pointer(owner.plus(offset)))) }

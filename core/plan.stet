@@ -15,6 +15,8 @@ internal type Step =
   | binary(NodeId, Operator, NodeId, NodeId)
   | both(NodeId, NodeId, NodeId)
   | read(Read)
+  // If a list has no such node, this skips that many steps, which are the rest of its expression's.
+  | skip_unless(NodeId, Size)
 
 internal data Read {
   base: NodeId,
@@ -47,6 +49,7 @@ internal spec fn Step.fits(self, slots: Int) -> Bool {
     :binary(slot, _, left, right) | :both(slot, left, right) =>
       slot < slots and left < slots and right < slots
     :read(read) => read.fits(slots)
+    :skip_unless(node, _) => node < slots
   }
 }
 
@@ -66,7 +69,7 @@ internal fn Plan.of(symbols: Symbols, expressions: [Expression], allowance: Size
   // One with another base or guard gets a step of its own, since it's skipped in other hits. So
   // does another expression's, so that if the read is refused, each part waits for its turn.
   var steps = List<Step>(), positions = Map<(Run, NodeId, Guard), Size>()
-  var planned = Set<Run>(), parts = Set<(Size, Part)>()
+  var planned = Set<Run>(), parts = Set<(Size, Part)>(), expression_start = 0
   for task in graph.tasks {
     invariant every step in steps { step.fits(graph.nodes.size) }
     invariant every key, at in positions {
@@ -74,7 +77,17 @@ internal fn Plan.of(symbols: Symbols, expressions: [Expression], allowance: Size
     }
 
     match task {
-      :next_expression => positions.clear()
+      // How far to skip isn't known until the expression ends.
+      :begin_item(node) => steps.push(:skip_unless(node, 0))
+      :end_expression => {
+        positions.clear()
+        for at in expression_start..steps.size {
+          :skip_unless(node, _) = steps[at] else continue
+          steps[at] = :skip_unless(node, steps.size - at - 1)
+        }
+
+        expression_start = steps.size
+      }
       :compute(id) => if step_for(id, graph.nodes[id], is_used[id]) is some(step) {
         steps.push(step)
       }
@@ -182,6 +195,7 @@ fn Plan.describe(self, step: Step) -> Text {
     :unvisited(slot, pointer, _) => "v{slot} = {@name(pointer)} unless null or visited"
     :binary(slot, operator, left, right) => "v{slot} = {operator}({@name(left)}, {@name(right)})"
     :both(slot, left, right) => "v{slot} = {@name(left)} and {@name(right)}"
+    :skip_unless(node, count) => "skip {count.with_noun("step", "steps")} unless v{node}"
     :read(read) => {
       var line = "read {read.size} at "
       line.add(match @constants[read.base] {

@@ -75,3 +75,20 @@ test "a read that's needed under two guards has a step for each" {
     read 8 at 0x100, unless already read
     """
 }
+
+test "each list can skip to the end of its own expression" {
+  expect "{plan_for(["first(payment, 3).next", "first(payment, 2).card", "limits[0]"])}" == """
+    v0 = register 1
+    read 8 at v0+8, giving v2
+    v3 = v2 unless null or visited
+    skip 4 steps unless v3
+    read 8 at v3+8, giving v4
+    v5 = v4 unless null or visited
+    skip 1 step unless v5
+    read 8 at v5+8
+    read 8 at v0+24
+    skip 1 step unless v3
+    read 8 at v3+24
+    read 2 at 0x100
+    """
+}
