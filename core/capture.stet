@@ -4,6 +4,7 @@
 import ../snappoint { Target }
 import ./expression { Chain, NodeId }
 import ./fetched { Fetched, too_many_hits }
+import ./granted { Granted }
 import ./numbers { Number, Operator, address_at, from_bytes, from_word }
 import ./plan { Plan, Read, Step }
 import ./tape { Saved, Span, Tape, Usage }
@@ -14,6 +15,7 @@ internal type Capturer {
   internal readonly allowance: Size,
   slots: List<Number?>,
   fetched: Fetched,
+  granted: Granted = Granted(),
   // The nodes that each list has passed in this hit, apart from its first.
   visited: Set<(Chain, u64)> = Set(),
   usage: Usage = Usage {},
@@ -48,6 +50,7 @@ internal fn Capturer.run(edit self, plan: Plan, edit tape: Tape) {
   @usage = Usage {}
   @visited.clear()
   @fetched.start_hit()
+  @granted.start_hit()
   spec empty = @fetched
   var index = 0
   while index < plan.steps.size {
@@ -115,32 +118,34 @@ fn Capturer.read(edit self, read: Read, edit tape: Tape) {
   if base == 0 and read.is_through_pointer { return }
   if read.guard is some(guard) and not @is_true(guard) { return }
 
-  address = address_at(base, read.offset)
-  if @fetch(Span { address, size: read.size }, edit tape) is some(start) {
+  span = Span { address: address_at(base, read.offset), size: read.size }
+  if @fetch(span, edit tape) is some(start) {
     for load in read.loads {
       @slots[load.slot] = from_bytes(tape.bytes[start + load.at..], load.scalar)
     }
   } else {
-    @read_parts(read, address, edit tape)
+    @read_parts(read, span, edit tape)
   }
 }
 
 // Merging mustn't cost an expression its bytes just because its neighbor's can't be read.
-fn Capturer.read_parts(edit self, read: Read, address: u64, edit tape: Tape) {
+fn Capturer.read_parts(edit self, read: Read, merged: Span, edit tape: Tape) {
   claim Target.read.calls.size <= read.parts.size
   claim @has_recorded_calls(old self, tape, old tape)
 
+  split = @granted.split(merged)
   for index, part in read.parts {
     invariant Target.read.calls.size <= index
     invariant @has_recorded_calls(old self, tape, old tape)
 
-    start = @fetch(Span { address: address_at(address, part.at), size: part.size }, edit tape)
-      else continue
-    for load in read.loads {
-      if load.at == part.at and load.scalar.size == part.size {
-        @slots[load.slot] = from_bytes(tape.bytes[start..], load.scalar)
-      }
-    }
+    span = Span { address: address_at(merged.address, part.at), size: part.size }
+    if @granted.covers(split, span) { continue }
+    if @fetch(span, edit tape) is some(start) { @granted.add(split, span, start) }
+  }
+
+  for load in read.loads {
+    address = address_at(merged.address, load.at)
+    @slots[load.slot] = @granted.load(split, address, load.scalar, tape.bytes)
   }
 }
 
@@ -153,7 +158,7 @@ inline fn Capturer.fetch(edit self, span: Span, edit tape: Tape) -> Size? {
 
   claim @has_recorded_calls(old self, tape, old tape)
 
-  if i128(span.address) + span.size > 1 << 64 { return none }
+  if span.end() > 1 << 64 { return none }
   vacancy = match @fetched.look_up(span) {
     :found(start) => return start
     :vacant(position) => position
@@ -213,9 +218,11 @@ internal spec fn Capturer.fits(self, plan: Plan) -> Bool {
     and min(most_reads(plan.steps), @allowance) <= @fetched.capacity()
 }
 
-// The table has an entry for each of this hit's reads, and none points past the tape's end.
+// The table has an entry for each of this hit's reads, and nothing points past the tape's end.
 spec fn Capturer.is_in_step_with(self, tape: Tape) -> Bool {
-  @fetched.size() == @usage.reads and @fetched.ends_by(tape.bytes.size)
+  @fetched.size() == @usage.reads
+    and @fetched.ends_by(tape.bytes.size)
+    and @granted.ends_by(tape.bytes.size)
 }
 
 // Each read may be refused, and then have each of its parts tried.

@@ -262,3 +262,9 @@ test "a list that has got shorter uses nothing from the hit before" (
   ((found, usage), (expected, expected_usage)) = (tape.play(1), tape.play(2))
   expect found.regions == expected.regions and usage == expected_usage
 }
+
+test "pointers that turn out to be equal share the parts of a refused read" {
+  program = Program { registers: [0x204, 0x320], holes: [0x340] }
+  watches: List<Str> = ["*payment", "payment[1]", "history->amount", "*history", "history[1]"]
+  expect hit(watches, program).usage == Usage { reads: 4, refused: 2 }
+}

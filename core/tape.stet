@@ -15,6 +15,8 @@ pub data Usage {
 
 internal data Span { address: u64, size: Size }
 
+internal fn Span.end(self) -> i128 { i128(@address) + @size }
+
 // Where a hit's part of each list ends. The next hit's begins there.
 type Ends { registers: Size = 0, spans: Size = 0, bytes: Size = 0 }
 

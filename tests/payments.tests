@@ -48,3 +48,8 @@ test "a part that needs no read doesn't cut a hit short, though the allowance is
     values: [whole, lost, "100"],
   }
 }
+
+test "a part with a byte that's still missing is tried whole" {
+  expect hit(["p->amount", "*p", "p[1].amount"], 9).reads
+    == ["24 at 0x1000 (refused)", "8 at 0x1000", "16 at 0x1000", "8 at 0x1010 (refused)"]
+}

@@ -1,0 +1,91 @@
+// The parts that the current hit was granted, for each merged read that it couldn't make whole. A
+// later part of the same read needs no read of its own if these have all of its bytes.
+
+import ./numbers { Number, from_word }
+import ./symbols { Scalar }
+import ./tape { Span }
+
+// `start` is where the part's bytes begin on the tape.
+type Grant { part: Span, start: Size }
+
+// A position among the merged reads that this hit has split.
+internal type Split = Size
+
+internal type Granted {
+  internal readonly splits: Set<Span> = Set(),
+  // Each split's grants. None lies inside another, so they're in order both of address and of end.
+  // Any further lists are left from earlier hits, and are kept so that a hit needn't allocate.
+  grants: List<List<Grant>> = [],
+}
+  claim @splits.size <= @grants.size
+
+internal fn Granted.new() -> Granted { Granted {} }
+
+internal inline fn Granted.start_hit(edit self) { @splits.clear() }
+
+internal fn Granted.split(edit self, merged: Span) -> Split {
+  claim result < @splits.size
+  claim every end: Size {
+    if (old self).ends_by(end) { @ends_by(end) }
+  }
+
+  if @splits.position(merged) is some(earlier) { return earlier }
+
+  split = @splits.size
+  @splits.add(merged)
+  if split < @grants.size { @grants[split].clear() } else { @grants.push([]) }
+  split
+}
+
+// The part has to have a byte that the split's earlier ones lack.
+internal inline fn Granted.add(edit self, split: Split, part: Span, start: Size) {
+  proved require split < @splits.size
+  claim every end: Size {
+    if (old self).ends_by(end) and start + part.size <= end { @ends_by(end) }
+  }
+
+  edit grants = @grants[split]
+  first = grants.partition_point(grant => grant.part.address < part.address)
+  inside = grants[first..].partition_point(grant => grant.part.end() <= part.end())
+  grants.remove_range(first, first + inside)
+  grants.insert(first, Grant { part, start })
+}
+
+internal inline fn Granted.covers(self, split: Split, part: Span) -> Bool {
+  proved require split < @splits.size
+
+  var address: i128 = part.address
+  while address < part.end() {
+    address = grant_at(@grants[split], address)?.part.end() else return false
+  }
+
+  true
+}
+
+// Returns none unless all of the number's bytes were granted. They may be in several parts.
+internal fn Granted.load(self, split: Split, address: u64, scalar: Scalar, tape: [u8]) -> Number? {
+  proved require split < @splits.size
+
+  var bits: u64 = 0, found = 0
+  while found < scalar.size {
+    next = i128(address) + found
+    grant = try grant_at(@grants[split], next)
+    bytes = tape[grant.start..][Int(next - grant.part.address)..grant.part.size]
+    bits |= bytes.load_le64_padded() <<% (8 * found)
+    found += bytes.size
+  }
+
+  from_word(bits, scalar)
+}
+
+fn grant_at(grants: [Grant], address: i128) -> Grant? {
+  grant = try grants.get(grants.partition_point(each => each.part.address <= address) - 1)
+  if address < grant.part.end() { grant } else { none }
+}
+
+// The bytes of every part lie within a tape that has this many.
+internal spec fn Granted.ends_by(self, end: Int) -> Bool {
+  every split in 0..@splits.size {
+    every grant in @grants[split] { grant.start + grant.part.size <= end }
+  }
+}
