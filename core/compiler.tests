@@ -30,6 +30,9 @@ test refusal {
   "first(history, 2).cost"           => "18: Payment has no field cost"
   "!first(history, 2)"               => "1: first has to begin the expression"
   "0x"                               => "0: expected a whole number that fits in a u64"
+  "score & 0644"                     => "8: a decimal number can't have a leading zero"
+  "00"                               => "0: a decimal number can't have a leading zero"
+  "0b1"                              => "0: expected a whole number that fits in a u64"
 }
 
 test "an unfinished or overlong expression is refused" {
