@@ -50,3 +50,17 @@ test "constant indexes and fields are folded into one offset" {
   expression = compile(sample.symbols(), sample.instruction, "payment[2].flags[1]")
   expect expression.result is :single(Operand { source: :place(Address { offset: 86, .. }), .. })
 }
+
+type Zeros = Size where it <= 3
+
+test "a literal is accepted unless C would take it for octal, wherever it stands" (
+  number: u64,
+  zeros: Zeros,
+) {
+  place = each("#", " -#", "(#)", "slot & #", "limits[#]", "false && #", "first(history,  #).next")
+  padding = "0".repeat(zeros)
+  expect refusal(place.replace("#", "0x{padding}{number.hex(1)}")) == "accepted"
+  expect refusal(place.replace("#", "{number}")) == "accepted"
+  expect refusal(place.replace("#", "0{padding}{number}"))
+    == "{try place.find('#')}: a decimal number can't have a leading zero"
+}
