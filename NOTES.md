@@ -5,7 +5,6 @@
 - **Whose simulator?** SPEC.md names none. The package has a small machine of its own, and a port for any other.
 - **Should a refused merge count against the allowance?** Here it does, so a later watch of an unreadable neighbor can cost an earlier one a read. The alternative is never to merge the reads of different expressions, which costs more in every ordinary hit.
 - **Should a record survive unreadable padding?** Here one that's watched whole is one read, and is lost if that's refused. The alternative is to try its fields, at a read each.
-- **Is `010` ten or eight?** Here it's ten. In C it's eight, and it could also be refused.
 
 ## Rules that must always hold
 1. What I watched has the value that it had at that moment, whatever the service did afterward.

@@ -69,7 +69,7 @@ To watch a simulator of your own, have it provide the port `Target`, which reads
 ## Expressions
 | Write | For |
 |-|-|
-| `score`, `12`, `0x1f`, `true`, `false`, `null` | A variable that's in scope at the instruction, or a literal |
+| `score`, `12`, `0x1f`, `true`, `false`, `null` | A variable that's in scope at the instruction, or a literal. A decimal with a leading zero, such as `0644`, is refused, since C would take it for octal. |
 | `a.b`, `a->b` | A field. Either spelling goes through a pointer. |
 | `*p`, `&x`, `a[i]` | As in C, but an array's index is checked |
 | `-x`, `!x` | Negation. `!`, `&&` and `\|\|` take an integer, a bool or a pointer. |

@@ -240,6 +240,12 @@ fn Compiler.parse_primary(edit self) -> Operand {
 fn Compiler.parse_literal(edit self) -> u64 {
   start = @token_start()
   digits = @input.eat_word(word_bytes)
+
+  // C would take it for octal.
+  if digits.size > 1 and digits[0] == '0' and digits.bytes.all(byte => byte.is_digit()) {
+    fail @input.error_at(start, "a decimal number can't have a leading zero")
+  }
+
   number = if digits.strip_prefix("0x") is some(hex) {
     hex.bytes.parse_digits_u64(16)
   } else {
