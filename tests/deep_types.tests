@@ -49,3 +49,46 @@ test "what a pointer leads to keeps to the limit, even if it's declared later" {
   handle = holder("Handle", 8, :pointer(:array(deepest, 1)))
   expect Symbols([handle] + nested(1000), []) fails BadSymbol { name: "Handle.inner", .. }
 }
+
+type Wrapper = array | record | pointer
+
+table Repeat | times: Int {
+  once       | 1
+  half       | 500
+  almost     | 999
+}
+
+type Layers = List<(Wrapper, Repeat)> where it.size <= 4
+
+test "a type is accepted, and has a value, just if nothing in it is over 1,000 deep" (
+  layers: Layers,
+  has_empty_core: Bool,
+) {
+  var records: List<Record> = [Record { name: "Empty", size: 8, fields: [] }]
+  var type: Type = if has_empty_core { :record("Empty") } else { :bool }
+  var depth = Int(has_empty_core), deepest = depth
+  for (wrapper, repeat) in layers {
+    for _ in 0..repeat.times {
+      type = match wrapper {
+        :array => :array(type, 1)
+        :pointer => :pointer(type)
+        :record => {
+          // The deep field is first in some records, and last in others.
+          var record = holder("R{records.size}", 8, type)
+          record.fields.insert(records.size % 2, Field { name: "tag", offset: 0, type: :u8 })
+          records.push(record)
+          :record(record.name)
+        }
+      }
+    }
+
+    depth = if wrapper == :pointer { 0 } else { depth + repeat.times }
+    deepest = max(deepest, depth)
+  }
+
+  if deepest > 1000 {
+    expect symbols_with(records, type) fails BadSymbol { .. }
+  } else {
+    expect not watched(records, type).starts_with("<")
+  }
+}
