@@ -54,7 +54,7 @@ For a larger example, which watches a fraud screening service, run `stet run dem
 ## Calls
 | Call | What it does |
 |-|-|
-| `Symbols(records, variables)` | Describes the program. It fails with a BadSymbol if a layout is impossible. |
+| `Symbols(records, variables)` | Describes the program. It fails with a BadSymbol if a layout is impossible, or a type is too deep. |
 | `recorder.add(instruction, watches, reads, keep, max_items)` | Sets a point. It fails with a BadExpression, which says where the mistake is. Without `keep`, every frame is kept. |
 | `recorder.point(id)`, `recorder.remove(id)` | Finds a point, or stops it and hands it over with its frames. |
 | `point.hits`, `point.dropped()` | How often the program passed, and how many of those frames `keep` dropped. |
@@ -78,6 +78,8 @@ To watch a simulator of your own, have it provide the port `Target`, which reads
 | `first(list, 3).card->number` | One field from each item of a linked list, without capturing the rest |
 
 The types are integers, bools, pointers, arrays and records, on a little-endian machine with eight-byte pointers. There are no floats, strings or casts.
+
+A type can be at most 1,000 deep, and so can whatever a pointer points to. An integer, a bool or a pointer is 0 deep. An array is one deeper than its item, and a record is one deeper than its deepest field, or 1 deep if it has none.
 
 ## Cost
 On one busy x86-64 core, a hit on a field through two pointers took 40 to 90 ns, and one with the demo's nine reads 100 to 190 ns (bench/main.stet). An instruction with no point usually costs one table lookup.
@@ -106,4 +108,4 @@ The proofs stop at what an expression means. Parsing it, choosing which bytes to
 
 That a common load is made once is tested on random mixes of conditions, and on small circular lists (core/capture.tests). That a list which outruns the allowance sets `is_cut_short`, and that a plan keeps to `max_items`, are tested on random lists. Merging neighbors into one read, checking symbols, error messages, the machine's instructions and registers, and its pass before each instruction are tested by examples.
 
-Setting a point and looking at a frame aren't proved free of panics, and some of their indexes are checked at run time. Neither happens during a pass. They're tested on odd expressions and extreme symbols. Records that are held a million deep in one another use up the stack when they're evaluated.
+Setting a point and looking at a frame aren't proved free of panics, and some of their indexes are checked at run time. Neither happens during a pass. They're tested on odd expressions and extreme symbols.

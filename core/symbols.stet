@@ -33,7 +33,18 @@ pub data Scope { first: Instruction = 0, last: Instruction = u64.max_value() }
 // A variable that moves is listed once for each place, each time with its own scope.
 pub data Variable { name: Text, type: Type, location: Location, scope: Scope = Scope {} }
 
-pub type Symbols { records: Map<Text, Record>, variables: Map<Text, List<Variable>> }
+// Evaluating a value recurses into each record and array that it holds, so this protects the stack.
+const max_type_depth = 1000
+
+type Depth = Size where it <= max_type_depth
+type Extent { size: u32, depth: Depth }
+
+pub type Symbols {
+  records: Map<Text, Record>,
+  // Each record's, so that measuring one doesn't visit those that it holds.
+  extents: Map<Text, Extent>,
+  variables: Map<Text, List<Variable>>,
+}
 
 // `name` is a record, a variable, or a field as in "Card.holder".
 pub data BadSymbol { name: Text, flaw: Flaw }
@@ -48,6 +59,7 @@ pub table Flaw       | message: Str {
   bad_link           | "has a link that isn't a pointer to the same kind of record"
   not_for_a_register | "is in a register, but isn't an integer, a bool or a pointer"
   empty_scope        | "has a scope that ends before it begins"
+  too_deep           | "nests records or arrays more than 1,000 deep"
 }
 
 BadSymbol is Shown {
@@ -84,9 +96,9 @@ internal fn Record.field(self, name: Str) -> read Field? {
 // As in C, a record can point to any other, but can only hold one that's listed before it. That
 // keeps a record from holding itself.
 pub fn Symbols.new(records: [Record], variables: [Variable]) -> Symbols fails BadSymbol {
-  var symbols = Symbols { records: Map(), variables: Map() }
+  var symbols = Symbols { records: Map(), extents: Map(), variables: Map() }
   for record in records {
-    symbols.check_layout(record)
+    symbols.extents[record.name] = symbols.check_layout(record)
     symbols.records[record.name] = record
   }
 
@@ -109,23 +121,28 @@ pub fn Symbols.new(records: [Record], variables: [Variable]) -> Symbols fails Ba
   symbols
 }
 
-fn Symbols.check_layout(self, record: Record) fails BadSymbol {
+fn Symbols.check_layout(self, record: Record) -> Extent fails BadSymbol {
   if @records.has(record.name) { fail BadSymbol { name: record.name, flaw: :duplicate } }
   if record.size == 0 { fail BadSymbol { name: record.name, flaw: :empty } }
 
-  var names = Set<Text>()
+  var names = Set<Text>(), depth: Depth = 1
   for field in record.fields {
     name = "{record.name}.{field.name}"
     if names.has(field.name) { fail BadSymbol { name, flaw: :duplicate } }
     names.add(field.name)
 
-    size = @measure(field.type) catch flaw { fail BadSymbol { name, flaw } }
-    if Int(field.offset) + size > record.size { fail BadSymbol { name, flaw: :outside_record } }
+    held = @measure(field.type, max_type_depth - 1) catch flaw { fail BadSymbol { name, flaw } }
+    depth = max(depth, held.depth + 1)
+    if Int(field.offset) + held.size > record.size {
+      fail BadSymbol { name, flaw: :outside_record }
+    }
   }
 
   if record.link is some(link) and record.field(link)?.type != Type.pointer(:record(record.name)) {
     fail BadSymbol { name: record.name, flaw: :bad_link }
   }
+
+  Extent { size: record.size, depth }
 }
 
 fn Symbols.check_variable(self, variable: Variable) fails BadSymbol {
@@ -140,30 +157,54 @@ fn Symbols.check_variable(self, variable: Variable) fails BadSymbol {
   if variable.scope.last < variable.scope.first { fail BadSymbol { name, flaw: :empty_scope } }
 }
 
-// Checks that whatever can be reached through the type's pointers has a size.
+// Checks whatever can be reached through the type's pointers. It's a loop, since pointers may lead
+// to one another any number of times.
 fn Symbols.check_pointers(self, name: Str, type: Type) fails BadSymbol {
-  if type is :array(item, _) { @check_pointers(name, item) }
-  if type is :pointer(target) {
-    _ = @measure(target) catch flaw {
-      fail BadSymbol { name, flaw: if flaw == :declared_too_late { :unknown_record } else { flaw } }
-    }
+  var rest: read Type = type
+  loop {
+    match rest {
+      :array(item, _) => rest = item
+      :pointer(target) => {
+        _ = @measure(target) catch flaw {
+          fail BadSymbol {
+            name,
+            flaw: if flaw == :declared_too_late { :unknown_record } else { flaw },
+          }
+        }
 
-    @check_pointers(name, target)
+        rest = target
+      }
+      else => return
+    }
   }
 }
 
-fn Symbols.measure(self, type: Type) -> u32 fails Flaw {
+// `room` is how deep the type may be.
+fn Symbols.measure(self, type: Type, room: Depth = max_type_depth) -> Extent fails Flaw {
+  claim if succeeds { result.depth <= room }
+
   match type {
-    :record(name) => @records.get(name)?.size else fail :declared_too_late
+    :record(name) => {
+      extent = @extents.get(name) else fail :declared_too_late
+      if extent.depth > room { fail :too_deep }
+      extent
+    }
     :array(_, 0) => fail :empty
-    :array(item, length) => @measure(item).checked_mul(length) else fail :too_large
-    else => type.scalar()?.size else panic("every other type is a scalar")
+    :array(item, length) => {
+      if room == 0 { fail :too_deep }
+      inner = @measure(item, room - 1)
+      Extent { size: inner.size.checked_mul(length) else fail :too_large, depth: inner.depth + 1 }
+    }
+    else => Extent {
+      size: type.scalar()?.size else panic("every other type is a scalar"),
+      depth: 0,
+    }
   }
 }
 
 // The type has to come from these symbols.
 internal fn Symbols.size_of(self, type: Type) -> u32 {
-  @measure(type) catch _ { panic("Symbols.new measured every type") }
+  @measure(type).size catch _ { panic("Symbols.new measured every type") }
 }
 
 // The name has to come from a type in these symbols.
