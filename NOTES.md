@@ -1,10 +1,6 @@
 # Notes
 ## Open questions
-- **What is one read?** SPEC.md doesn't say. Here it's one request for one run of bytes, of any length, whether or not the target grants it. Registers aren't reads. The bytes of a hit are bounded by its expressions, and not by the allowance.
-- **What is a list?** Here it's a chain of records that ends in a null pointer, or an array of a fixed length. A pointer with a separate length can only be indexed.
-- **Whose simulator?** SPEC.md names none. The package has a small machine of its own, and a port for any other.
-- **Should a refused merge count against the allowance?** Here it does, so a later watch of an unreadable neighbor can cost an earlier one a read. The alternative is never to merge the reads of different expressions, which costs more in every ordinary hit.
-- **Should a record survive unreadable padding?** Here one that's watched whole is one read, and is lost if that's refused. The alternative is to try its fields, at a read each.
+None.
 
 ## Rules that must always hold
 1. What I watched has the value that it had at that moment, whatever the service did afterward.
@@ -15,14 +11,17 @@
 6. The service doesn't wait for list items that aren't there.
 
 ## Other rules
+- Any simulator can be watched through `Target`.
 - A point is hit just before its instruction runs.
+- One read is one request for one run of bytes, whether or not it's granted. Registers aren't reads. The bytes of a hit are bounded by its expressions, and not by the allowance.
 - Reads go to a point's expressions in the order that they were given.
 - Needs that touch or overlap, and are reached through the same pointer under the same `&&` or `||` conditions, are one read. A load's conditions are those of every expression that makes it, so with `a && p->x + p->y` and `b && p->x`, x and y are read apart, and x just once. A gap is never read to save a read.
-- A record or an array that's watched whole is read whole, with its padding. To evaluate one later, its fields are enough, but a record with no fields needs all of its bytes.
+- A record or an array that's watched whole is read whole, with its padding, so it's lost if that can't be read. To evaluate one later, its fields are enough, but a record with no fields needs all of its bytes.
 - If the target refuses a merged read, its parts are tried one by one, each in its own expression's turn. The refused read and each try count against the allowance.
 - A part whose bytes were all granted to other parts of the same merged read costs no read, doesn't cut the hit short, and can lead to further memory. One with any byte missing is tried whole. A pointer that's refused in its first turn isn't followed, even if a later expression's part is granted its bytes.
 - Within a hit, a read of the same address and size is never made twice, even if it was refused. Reads that overlap only because two pointers happen to be close are both made, and the frame shows their bytes once.
 - The memory on the right of `&&` or `||` is captured only when the left doesn't decide. A register that's named anywhere is always saved, and whole.
+- A list is a chain of linked records, or an array. A pointer with a separate length can only be indexed.
 - `first` doesn't read its last item's link, so it can't say whether there are more. It stops when it returns to a node that it has passed.
 - A list that was only partly captured is unavailable, and not shorter. A smaller count gives the part that's there.
 - Memory that the target refused is unavailable, like memory that nobody asked for. `frame.usage` counts the refusals.
