@@ -18,7 +18,8 @@ None.
 - Needs that touch or overlap, and are reached through the same pointer under the same `&&` or `||` conditions, are one read. A load's conditions are those of every expression that makes it, so with `a && p->x + p->y` and `b && p->x`, x and y are read apart, and x just once. A gap is never read to save a read.
 - A record or an array that's watched whole is read whole, with its padding, so it's lost if that can't be read. To evaluate one later, its fields are enough, but a record with no fields needs all of its bytes.
 - If the target refuses a merged read, its parts are tried one by one, each in its own expression's turn. The refused read and each try count against the allowance.
-- A part whose bytes were all granted to other parts of the same merged read costs no read, doesn't cut the hit short, and can lead to further memory. One with any byte missing is tried whole. A pointer that's refused in its first turn isn't followed, even if a later expression's part is granted its bytes.
+- A part whose bytes were all granted to other parts of the same merged read costs no read, doesn't cut the hit short, and can lead to further memory. One with any byte missing is tried whole. Merged reads of the same address and size count as one, whichever pointers led to them.
+- A pointer that's refused in its first turn isn't followed, even if a later expression's part is granted its bytes.
 - Within a hit, a read of the same address and size is never made twice, even if it was refused. Reads that overlap only because two pointers happen to be close are both made, and the frame shows their bytes once.
 - The memory on the right of `&&` or `||` is captured only when the left doesn't decide. A register that's named anywhere is always saved, and whole.
 - A list is a chain of linked records, or an array. A pointer with a separate length can only be indexed.

@@ -86,6 +86,8 @@ On one busy x86-64 core, a hit on a field through two pointers took 40 to 90 ns,
 
 `first` is planned item by item, up to its count or just past the allowance, whichever is less. Each item takes 1 to 2 KB while the point is being set. A hit spends no time on the items past where a list ends, loops back or loses its link. `add` refuses a point whose lists need more than `max_items` in all, counting one more for each pointer that's followed from an item. The default is a million, which takes seconds to plan, and 1 GB or more.
 
+After a refused merge, a hit keeps the granted parts in order of address, which adds 15 to 80 ns for each. If one read has thousands of parts, watch them from the lowest address up: 50,000 took 5 ms that way, and 350 ms in reverse.
+
 The time to plan a chain of `&&` or `||` grows with the square of its length: 1,000 loads took 13 ms, and 16,000 took 4 s.
 
 ## What's proved, and what's tested
@@ -106,6 +108,6 @@ The proofs stop at what an expression means. Parsing it, choosing which bytes to
 - A frame has the bytes that its expressions need, and no others.
 - Each read is for some expression, they take their turns in order, and a hit costs no more than its plan says.
 
-That a common load is made once is tested on random mixes of conditions, and on small circular lists (core/capture.tests). That a list which outruns the allowance sets `is_cut_short`, and that a plan keeps to `max_items`, are tested on random lists. Merging neighbors into one read, checking symbols, error messages, the machine's instructions and registers, and its pass before each instruction are tested by examples.
+That a common load is made once is tested on random mixes of conditions, and on small circular lists (core/capture.tests). That a list which outruns the allowance sets `is_cut_short`, and that a plan keeps to `max_items`, are tested on random lists. Which parts of a refused merge are read is compared with a byte-by-byte model (tests/refusals.tests). That a hit doesn't wait for missing items is timed (test/short_lists.stet). Leading zeros and the limit on depth are tested on random literals and types. Merging neighbors into one read, checking symbols, error messages, the machine's instructions and registers, and its pass before each instruction are tested by examples.
 
-Setting a point and looking at a frame aren't proved free of panics, and some of their indexes are checked at run time. Neither happens during a pass. They're tested on odd expressions and extreme symbols.
+Setting a point and looking at a frame aren't proved free of panics, and some of their indexes are checked at run time. Neither happens during a pass. They're tested on odd expressions and extreme symbols, including types that are nested a million times.
