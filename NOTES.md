@@ -1,14 +1,17 @@
 # Notes
 ## Open questions
-None.
+- Which whole items "could take 4 GiB or more"? I go by the least of the limit, an array's length and a constant `length`, and not by the range of `length`'s type. So `slice(p, 3, 200000000)` is accepted, and with a u8 for its length it's refused. A plan's bytes go by the same count.
+- Is a read left out if it lies across two slices that were granted? I took "those bytes" to be one slice's, so it's made.
+- If another expression needs just one of an item's touching fields, they can't both be one read and be loaded once. I kept rule 4, so they're read apart.
 
 ## Rules that must always hold
 1. What I watched has the value that it had at that moment, whatever the service did afterward.
 2. I'm never shown a guess. If an answer needs a byte that wasn't captured, I'm told that it's unavailable.
-3. A hit never makes more reads than I allowed, even on a circular list.
+3. A hit never makes more reads than I allowed, even on a circular list, and whatever a length holds.
 4. Only the bytes that my expressions need are saved, and a load that they have in common is made once, even after a refusal.
 5. Watching never changes, stops or crashes the service, whatever is in its memory.
-6. The service doesn't wait for list items that aren't there.
+6. The service doesn't wait for items or bytes that aren't there.
+7. Nothing past a length, a limit or a text's zero is read or saved, unless another expression needs it.
 
 ## Other rules
 - Any simulator can be watched through `Target`.
@@ -20,13 +23,18 @@ None.
 - If the target refuses a merged read, its parts are tried one by one, each in its own expression's turn. The refused read and each try count against the allowance.
 - A part whose bytes were all granted to other parts of the same merged read costs no read, doesn't cut the hit short, and can lead to further memory. One with any byte missing is tried whole. Merged reads of the same address and size count as one, whichever pointers led to them.
 - A pointer that's refused in its first turn isn't followed, even if a later expression's part is granted its bytes.
-- Within a hit, a read of the same address and size is never made twice, even if it was refused. Reads that overlap only because two pointers happen to be close are both made, and the frame shows their bytes once.
+- Within a hit, a read of the same address and size is never made twice, even if it was refused. Reads that overlap only because two pointers happen to be close are both made, unless the later one is inside a slice, and the frame shows their bytes once.
 - The memory on the right of `&&` or `||` is captured only when the left doesn't decide. A register that's named anywhere is always saved, and whole.
-- A list is a chain of linked records, or an array. A pointer with a separate length can only be indexed.
+- A list is a chain of linked records, or an array. A pointer with a separate length is watched with `slice` or `text`.
+- A slice's `items` and `length` are always worked out, in that order. So an array that's reached through a null pointer is a fault, even if no item is wanted.
+- A slice's whole items, and a counted text, are one read of exactly their bytes. It's never merged or split, and is made even if earlier reads gave some of its bytes.
+- Once a hit has those bytes, a later read that lies wholly inside them costs nothing, doesn't cut the hit short, and can lead to further memory. That holds for any pointer, and for any number of a list's nodes.
+- A picked item is needed under a condition of its own, which is that the length reaches it, and so is a byte of a zero-ended text. Slices with the same `items` and `length` share those conditions.
+- A hit goes on to a slice's later items after a picked field is refused or meets a null pointer. A zero-ended text stops at a byte that's refused.
 - `first` doesn't read its last item's link, so it can't say whether there are more. It stops when it returns to a node that it has passed.
-- A list that was only partly captured is unavailable, and not shorter. A smaller count gives the part that's there.
+- A list, a slice or a text that was only partly captured is unavailable, and not shorter. A smaller count gives the part that's there.
 - Memory that the target refused is unavailable, like memory that nobody asked for. `frame.usage` counts the refusals.
-- If an expression meets several problems, the leftmost is reported. A fault in one item of a list is the whole list's.
+- If an expression meets several problems, the leftmost is reported. A fault in one item of a list or a slice is the whole one's.
 - Arithmetic is exact, and a result that fits neither an i64 nor a u64 is an overflow. Addresses wrap around, as the machine's do.
 - A pointer can only be compared with a pointer, and only for equality. For arithmetic, write `&p[i]`.
 - `*&x` is x, even at address 0. Any other pointer is null if it's 0.
