@@ -5,6 +5,7 @@ import ../snappoint { Target }
 import ./expression { Chain, NodeId }
 import ./fetched { Fetched, too_many_hits }
 import ./granted { Granted }
+import ./graph { Block }
 import ./numbers { Number, Operator, address_at, from_bytes, from_word }
 import ./plan { Plan, Read, Step }
 import ./tape { Saved, Span, Tape, Usage }
@@ -26,7 +27,10 @@ internal type Capturer {
 internal fn Capturer.new(plan: Plan, allowance: Size) -> Capturer {
   claim result.allowance == allowance and result.fits(plan)
 
-  most = plan.steps.sum(step => if step is :read(read) { 1 + read.parts.size } else { 0 })
+  most = plan.steps.sum(step => {
+    if step is :read(read) { 1 + read.parts.size } else { Int(step is :read_block(_)) }
+  })
+
   Capturer { allowance, slots: plan.constants, fetched: Fetched(min(most, allowance)) }
 }
 
@@ -87,6 +91,7 @@ inline fn Capturer.take_step(edit self, step: Step, edit tape: Tape) -> Size {
     :binary(slot, operator, left, right) => @slots[slot] = @apply(operator, left, right)
     :both(slot, left, right) => @slots[slot] = @slots[if @is_true(left) { right } else { left }]
     :read(read) => @read(read, edit tape)
+    :read_block(block) => @read_block(block, edit tape)
     :skip_unless(node, count) => if @slots[node] is none { return count }
   }
 
@@ -147,6 +152,18 @@ fn Capturer.read_parts(edit self, read: Read, merged: Span, edit tape: Tape) {
     address = address_at(merged.address, load.at)
     @slots[load.slot] = @granted.load(split, address, load.scalar, tape.bytes)
   }
+}
+
+fn Capturer.read_block(edit self, block: Block, edit tape: Tape) {
+  claim Target.read.calls.size <= 1
+  claim @has_recorded_calls(old self, tape, old tape)
+
+  base = @slots[block.address.base] else return
+  length = @slots[block.length] else return
+  if length <= 0 { return }
+
+  size = Size(min(length * block.stride, block.size))
+  _ = @fetch(Span { address: address_at(base, block.address.offset), size }, edit tape)
 }
 
 // Returns where the span's bytes begin on the tape, or none if they couldn't be had.
@@ -229,7 +246,11 @@ spec fn Capturer.is_in_step_with(self, tape: Tape) -> Bool {
 spec fn most_reads(steps: [Step]) -> Int { steps.sum(step => tries(step)) }
 
 spec fn tries(step: Step) -> Int {
-  if step is :read(read) { 1 + read.parts.size } else { 0 }
+  match step {
+    :read(read) => 1 + read.parts.size
+    :read_block(_) => 1
+    else => 0
+  }
 }
 
 proof fn most_reads_grows(steps: [Step], index: Int) {

@@ -2,7 +2,9 @@
 
 import scan
 
-import ./expression { Address, Expression, Guard, Node, NodeId, Operand, Result, Source, Walk }
+import ./expression {
+  Address, Expression, Guard, Items, Node, NodeId, Operand, Result, Slice, Source, Walk,
+}
 import ./numbers { Number, Operator }
 import ./symbols { Instruction, Symbols, Type, Variable, word }
 
@@ -61,15 +63,22 @@ internal fn compile(symbols: Symbols, instruction: Instruction, text: Str) -> Ex
 }
 
 fn Compiler.parse_all(edit self) -> Result {
-  result: Result = if @eat_first() { @parse_first() } else { :single(@parse_or()) }
+  result: Result = if @eat_form("first") {
+    @parse_first()
+  } else if @eat_form("slice") {
+    :slice(@parse_slice())
+  } else {
+    :single(@parse_or())
+  }
+
   @input.expect_end()
   result
 }
 
-// A variable can be called `first` too.
-fn Compiler.eat_first(edit self) -> Bool {
+// A variable can have a form's name too.
+fn Compiler.eat_form(edit self, name: Str) -> Bool {
   var ahead = copy @input
-  if not (ahead.eat_keyword("first", word_bytes) and ahead.eat_token("(")) { return false }
+  if not (ahead.eat_keyword(name, word_bytes) and ahead.eat_token("(")) { return false }
   @input = ahead
   true
 }
@@ -97,14 +106,8 @@ fn Compiler.parse_walk(edit self, head: Operand, count: u64, at: Size) -> Walk {
   link_name = record.link else fail @input.error_at(at, "{name} has no link to a next node")
   link = record.field(link_name)?.offset else panic("Symbols.new checked the link")
 
-  place = copy @places.get(head.source)
-  var walk = Walk {
-    head: place else Address { base: @load(head, at) },
-    may_be_null: place is none,
-    count,
-    link,
-    type: :record(name),
-  }
+  (first, may_be_null) = @target_of(head, at)
+  var walk = Walk { head: first, may_be_null, count, link, type: :record(name) }
 
   while @eat_selector() {
     if walk.type is :pointer(target) {
@@ -119,6 +122,46 @@ fn Compiler.parse_walk(edit self, head: Operand, count: u64, at: Size) -> Walk {
   }
 
   walk
+}
+
+fn Compiler.parse_slice(edit self) -> Slice {
+  (items, room) = @parse_items()
+  length_start = @token_start()
+  length = @number(@parse_or(), length_start)
+  @input.expect_token(",")
+  limit_start = @token_start()
+  var limit = min(@parse_literal(), room)
+  @input.expect_token(")")
+
+  if @nodes[length] is :constant(known) and known < limit { limit = u64(max(known, 0)) }
+  if i128(limit) * @symbols.size_of(items.type) > u32.max_value() {
+    fail @input.error_at(limit_start, "the items could take 4 GiB or more")
+  }
+
+  Slice { items, length: @binary(:at_most, length, @add(:constant(room))), limit }
+}
+
+// Parses a pointer or an array, and the comma after it. Also returns the most items that it can
+// have.
+fn Compiler.parse_items(edit self) -> (Items, u64) {
+  at = @token_start()
+  operand = @parse_or()
+  @input.expect_token(",")
+
+  match operand.type {
+    :array(type, length) => (Items { start: place_of(operand), may_be_null: false, type }, length)
+    :pointer(type) => {
+      (start, may_be_null) = @target_of(operand, at)
+      (Items { start, may_be_null, type }, u64.max_value())
+    }
+    else => fail @input.error_at(at, "expected a pointer or an array")
+  }
+}
+
+// Returns where a pointer leads, without testing it, and whether it may be null.
+fn Compiler.target_of(edit self, pointer: Operand, at: Size) -> (Address, Bool) {
+  if @places.get(pointer.source) is some(place) { return (place, false) }
+  (Address { base: @load(pointer, at) }, true)
 }
 
 // `a || b` is compiled as `!(!a && !b)`.
@@ -231,7 +274,9 @@ fn Compiler.parse_primary(edit self) -> Operand {
     "null" => @constant(:pointer(:u8), 0)
     "false" => @constant(:bool, 0)
     "true" => @constant(:bool, 1)
-    "first" if @is_next("(") => fail @input.error_at(start, "first has to begin the expression")
+    "first" | "slice" if @is_next("(") => {
+      fail @input.error_at(start, "{name} has to begin the expression")
+    }
     "" => fail @input.error("expected a value")
     else => fail @input.error_at(start, "there's no variable {name} at instruction {@instruction}")
   }

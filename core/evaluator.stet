@@ -1,6 +1,6 @@
 // Works out an expression's value from what a hit saved. It has no way to reach the live program.
 
-import ./expression { Address, Expression, Node, NodeId, Walk }
+import ./expression { Address, Expression, Node, NodeId, Slice, Walk }
 import ./numbers { Fault, Number, address_at, from_bytes, from_word, number_in }
 import ./snapshot { Snapshot }
 import ./symbols { Scalar, Symbols, Type, word }
@@ -54,6 +54,7 @@ fn Evaluator.result_of(self, expression: Expression) -> Value fails Problem {
 
   match expression.result {
     :walk(walk) => @walk(walk)
+    :slice(slice) => @slice(slice)
     :single(operand) => match operand.source {
       :node(node) => scalar_value(@number(node), operand.type)
       :place(address) => @value_at(@resolve(address), operand.type)
@@ -78,6 +79,23 @@ fn Evaluator.walk(self, walk: Walk) -> Value fails Problem {
   }
 
   :items(items)
+}
+
+fn Evaluator.slice(self, slice: Slice) -> Value fails Problem {
+  claim if lacked_something() { fails :missing(_) }
+
+  start = @resolve(slice.items.start)
+  length = u64(@number(slice.length))
+  count = min(length, slice.limit)
+  if count > 0 and slice.items.may_be_null { _ = non_null(start) }
+
+  stride = u64(@symbols.size_of(slice.items.type))
+  var items = List<Value>()
+  for index in 0..count {
+    items.push(@value_at(start +% index *% stride, slice.items.type))
+  }
+
+  :slice(items, length - count)
 }
 
 // allow(may-not-terminate): a record only holds those that were declared before it.

@@ -45,7 +45,18 @@ internal data Walk {
   type: Type,
 }
 
-internal type Result = single(Operand) | walk(Walk)
+// Values of `type` that lie one after another.
+internal data Items {
+  start: Address,
+  // Whether the start is a pointer's value, so that there's no item at 0.
+  may_be_null: Bool,
+  type: Type,
+}
+
+// Takes `length` items, or `limit` if that's fewer. A length that's out of bounds has no value.
+internal data Slice { items: Items, length: NodeId, limit: u64 }
+
+internal type Result = single(Operand) | walk(Walk) | slice(Slice)
 
 internal data Expression { nodes: List<Node>, result: Result }
 

@@ -1,15 +1,20 @@
 // Joins a point's expressions into one graph, in which whatever they have in common appears once.
 
-import ./expression { Address, Chain, Expression, Guard, Node, NodeId, Walk }
+import ./expression { Address, Chain, Expression, Guard, Items, Node, NodeId, Slice, Walk }
 import ./symbols { Scalar, Symbols, word }
 
 // Bytes that an expression needs. If they're a node's value, `load` is that node.
 internal data Need { address: Address, size: u32, guard: Guard, load: (NodeId, Scalar)? }
 
+// A slice's whole items, which are read together and with nothing else. They take `stride` bytes
+// for each that the length counts, up to `size`.
+internal data Block { address: Address, length: NodeId, stride: u32, size: Size }
+
 // What a hit has to do. Earlier expressions come first, so they have first call on the allowance.
 internal type Task =
   | compute(NodeId)
   | capture(Need)
+  | capture_block(Block)
   // The rest of the expression is only needed if this node of its list has a value.
   | begin_item(NodeId)
   | end_expression
@@ -22,11 +27,13 @@ internal type Graph {
   originals: List<NodeId> = [],
   // The originals by what they'd be if nothing were skipped, if that isn't in `ids`.
   unguarded: Map<Node, NodeId> = Map(),
+  blocks: Set<Block> = Set(),
 }
   claim every node in @nodes { node_fits(node, @nodes.size) }
   claim every task in @tasks {
     match task {
       :capture(need) => need.fits(@nodes.size)
+      :capture_block(block) => block.fits(@nodes.size)
       :begin_item(node) => node < @nodes.size
       else => true
     }
@@ -48,6 +55,8 @@ spec fn Need.fits(self, count: Int) -> Bool {
   @address.base < count and (@guard else 0) < count and if @load is some((id, _)) { id < count }
 }
 
+internal spec fn Block.fits(self, count: Int) -> Bool { @address.base < count and @length < count }
+
 internal fn Graph.of(symbols: Symbols, expressions: [Expression], allowance: Size) -> Graph {
   reach = list_reach(expressions, allowance)
   var graph = Graph {}
@@ -61,6 +70,10 @@ internal fn Graph.of(symbols: Symbols, expressions: [Expression], allowance: Siz
 
     match expression.result {
       :walk(walk) => graph.unroll(walk, ids[walk.head.base], symbols.size_of(walk.type), reach)
+      :slice(slice) => if slice.limit > 0 {
+        start = graph.first_item(slice.items, ids[slice.items.start.base])
+        graph.save_block(slice, start, ids[slice.length], symbols.size_of(slice.items.type))
+      }
       // `first` can cut an array down to nothing, which has no size and needs no bytes.
       :single(operand) if operand.type is :array(_, 0) => {}
       :single(operand) => if operand.source is :place(address) {
@@ -132,6 +145,20 @@ fn Graph.unroll(edit self, walk: Walk, head: NodeId, item_size: u32, reach: u64)
       node = Address { base: @share(:unvisited(@load_pointer(node.plus(walk.link)), chain)) }
     }
   }
+}
+
+// The address has no value if there are no items there.
+fn Graph.first_item(edit self, items: Items, base: NodeId) -> Address {
+  proved require base < @nodes.size
+
+  Address { ..items.start, base: if items.may_be_null { @share(:non_null(base)) } else { base } }
+}
+
+fn Graph.save_block(edit self, slice: Slice, address: Address, length: NodeId, stride: u32) {
+  proved require address.base < @nodes.size and length < @nodes.size
+
+  block = Block { address, length, stride, size: Size(slice.limit * stride) }
+  if @blocks.add(block) { @tasks.push(:capture_block(block)) }
 }
 
 fn Graph.pointer_to(edit self, address: Address) -> NodeId {

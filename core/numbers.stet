@@ -33,6 +33,8 @@ internal type Operator =
   | scale
   // Passes on an index, if it's within the length on the right.
   | within
+  // Passes on a length, if it's neither negative nor more than the one on the right.
+  | at_most
 
 internal fn Operator.apply(self, left: Number, right: Number) -> Number fails Fault {
   match self {
@@ -52,6 +54,7 @@ internal fn Operator.apply(self, left: Number, right: Number) -> Number fails Fa
     :advance => u64.wrap(left) +% u64.wrap(right)
     :scale => u64.wrap(left) *% u64.wrap(right)
     :within => if 0 <= left < right { left } else { fail Fault.out_of_bounds }
+    :at_most => if 0 <= left <= right { left } else { fail Fault.out_of_bounds }
   }
 }
 

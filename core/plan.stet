@@ -2,7 +2,7 @@
 // worked out unless it decides what to read.
 
 import ./expression { Chain, Expression, Guard, Node, NodeId }
-import ./graph { Graph, Need }
+import ./graph { Block, Graph, Need }
 import ./numbers { Number, Operator, address_at }
 import ./runs { Run, Runs }
 import ./symbols { Scalar, Symbols }
@@ -15,6 +15,7 @@ internal type Step =
   | binary(NodeId, Operator, NodeId, NodeId)
   | both(NodeId, NodeId, NodeId)
   | read(Read)
+  | read_block(Block)
   // If a list has no such node, this skips that many steps, which are the rest of its expression's.
   | skip_unless(NodeId, Size)
 
@@ -49,6 +50,7 @@ internal spec fn Step.fits(self, slots: Int) -> Bool {
     :binary(slot, _, left, right) | :both(slot, left, right) =>
       slot < slots and left < slots and right < slots
     :read(read) => read.fits(slots)
+    :read_block(block) => block.fits(slots)
     :skip_unless(node, _) => node < slots
   }
 }
@@ -62,7 +64,7 @@ internal spec fn Read.fits(self, slots: Int) -> Bool {
 internal fn Plan.of(symbols: Symbols, expressions: [Expression], allowance: Size) -> Plan {
   graph = Graph.of(symbols, expressions, allowance)
   needs = graph.tasks.filter_map(task => if task is :capture(need) { need } else { none })
-  is_used = used_nodes(graph, needs)
+  is_used = used_nodes(graph)
   merged = Runs.of(graph, needs)
 
   // A read goes where it's first needed, and that expression's other needs are added to it there.
@@ -91,6 +93,7 @@ internal fn Plan.of(symbols: Symbols, expressions: [Expression], allowance: Size
       :compute(id) => if step_for(id, graph.nodes[id], is_used[id]) is some(step) {
         steps.push(step)
       }
+      :capture_block(block) => steps.push(:read_block(block))
       :capture(need) => {
         run = merged.around(graph, need)
         position = positions.get_or_insert((run, need.address.base, need.guard), steps.size)
@@ -118,21 +121,35 @@ internal fn Plan.of(symbols: Symbols, expressions: [Expression], allowance: Size
 }
 
 // How many reads are planned. A hit may skip some, or have to split one that can't be made whole.
-pub fn Plan.reads(self) -> Size {
-  @steps.count(step => step is :read(read) and not read.is_repeat)
-}
+pub fn Plan.reads(self) -> Size { @steps.count(step => step.new_bytes() > 0) }
 
 // The most bytes of memory that a hit can save.
-pub fn Plan.bytes(self) -> Int {
-  @steps.sum(step => if step is :read(read) and not read.is_repeat { Int(read.size) } else { 0 })
+pub fn Plan.bytes(self) -> Int { @steps.sum(step => step.new_bytes()) }
+
+// The most that it reads, unless an earlier step is planned to make the same read.
+fn Step.new_bytes(self) -> Int {
+  match self {
+    :read(read) if not read.is_repeat => read.size
+    :read_block(block) => block.size
+    else => 0
+  }
 }
 
-// Marks the nodes that some need's address or guard depends on.
-fn used_nodes(graph: Graph, needs: [Need]) -> List<Bool> {
+// Marks the nodes that some read's address, size or guard depends on.
+fn used_nodes(graph: Graph) -> List<Bool> {
   var is_used = List.filled(graph.nodes.size, false)
-  for need in needs {
-    is_used[unchecked(graph, need.address.base)] = true
-    if need.guard is some(guard) { is_used[guard] = true }
+  for task in graph.tasks {
+    match task {
+      :capture(need) => {
+        is_used[unchecked(graph, need.address.base)] = true
+        if need.guard is some(guard) { is_used[guard] = true }
+      }
+      :capture_block(block) => {
+        is_used[block.address.base] = true
+        is_used[block.length] = true
+      }
+      :compute(_) | :begin_item(_) | :end_expression => {}
+    }
   }
 
   for id, node in reverse graph.nodes {
@@ -196,18 +213,24 @@ fn Plan.describe(self, step: Step) -> Text {
     :binary(slot, operator, left, right) => "v{slot} = {operator}({@name(left)}, {@name(right)})"
     :both(slot, left, right) => "v{slot} = {@name(left)} and {@name(right)}"
     :skip_unless(node, count) => "skip {count.with_noun("step", "steps")} unless v{node}"
+    :read_block(block) => {
+      place = @place(block.address.base, block.address.offset)
+      "read {block.stride} times {@name(block.length)}, up to {block.size}, at {place}"
+    }
     :read(read) => {
-      var line = "read {read.size} at "
-      line.add(match @constants[read.base] {
-        some(base) => "0x{address_at(base, read.offset).hex(1)}"
-        none => "v{read.base}{if read.offset < 0 { "" } else { "+" }}{read.offset}"
-      })
-
+      var line = "read {read.size} at {@place(read.base, read.offset)}"
       if read.guard is some(guard) { line.add(" if {@name(guard)}") }
       if read.is_repeat { line.add(", unless already read") }
       for load in read.loads { line.add(", giving v{load.slot}") }
       line
     }
+  }
+}
+
+fn Plan.place(self, base: NodeId, offset: Int) -> Text {
+  match @constants[base] {
+    some(address) => "0x{address_at(address, offset).hex(1)}"
+    none => "v{base}{if offset < 0 { "" } else { "+" }}{offset}"
   }
 }
 

@@ -10,6 +10,8 @@ pub type Value =
   | items(List<Value>)
   // The items of a linked list, up to where it came back to a node that it had already passed.
   | circular(List<Value>)
+  // A slice's items, and how many more its limit left out.
+  | slice(List<Value>, u64)
 
 pub data Member { name: Text, value: Value }
 
@@ -27,8 +29,9 @@ Value is Shown {
       :pointer(0) => "null"
       :pointer(address) => "0x{address.hex(1)}"
       :record(members) => "\{{members.map(each => "{each.name}: {each.value}").join(", ")}}"
-      :items(items) => "[{items.map(item => "{item}").join(", ")}]"
       :circular(items) => "[{items.map(item => "{item}, ").join("")}<loops back>]"
+      :slice(items, more) if more > 0 => "[{items.map(item => "{item}, ").join("")}<{more} more>]"
+      :items(items) | :slice(items, _) => "[{items.map(item => "{item}").join(", ")}]"
     }
   }
 }

@@ -179,14 +179,15 @@ fn Debugger.step(self, place: Term, index: Term) -> Term {
 
 fn Debugger.any_watch(self, edit rng: random.Rng) -> Term {
   depth = rng.below(4)
-  match rng.below(9) {
+  match rng.below(12) {
     0 => @load(@any_node(edit rng, depth))
     1 => @any_field(edit rng, depth, ["inner", "slots"])
     2 => @any_pointer(edit rng, depth)
     3 | 4 => @any_truth(edit rng, depth)
     5 => @any_number(edit rng, depth)
     6 => @any_first_items(edit rng, depth)
-    else => @any_list(edit rng, depth / 2)
+    7 | 8 => @any_list(edit rng, depth / 2)
+    else => @any_slice(edit rng, depth / 2)
   }
 }
 
@@ -379,4 +380,54 @@ fn Debugger.any_list(self, edit rng: random.Rng, depth: Int) -> Term {
   }
 
   term.giving(:items(items))
+}
+
+// A pointer or an array, as the place of its first item. `room` is an array's length.
+data Items { first: Term, room: u64? = none }
+
+fn array_items(array: Term) -> Items {
+  :array(type, length) = array.type else panic("not an array")
+  Items { first: Term { ..array, type, is_of_place: true }, room: length }
+}
+
+fn Debugger.any_nodes(self, edit rng: random.Rng, depth: Int) -> Items {
+  if rng.below(3) == 0 { return array_items(@pool()) }
+  Items { first: Term { ..@any_pointer(edit rng, depth), type: node_type } }
+}
+
+fn Debugger.any_length(self, edit rng: random.Rng, depth: Int) -> Term {
+  if rng.below(2) == 0 { return @any_number(edit rng, depth + 1) }
+  literal = rng.below(8)
+  Term { text: "{literal}", value: :number(literal) }
+}
+
+// Works out a slice's arguments. Its value is how many items are wanted.
+fn Items.wanted(self, form: Str, length: Term, limit: Int) -> Term {
+  text = "{form}({@first.text}, {length.text}, {limit})"
+  var term = @first.along_with(length).named(text)
+  if length.number() < 0 or length.number() > (@room else u64.max_value()) {
+    term = term.failing(:fault(:out_of_bounds))
+  }
+
+  count = min(length.number(), limit)
+  if count > 0 and @first.is_null() { term = term.failing(:fault(:null_pointer)) }
+  term.giving(:number(if term.trouble is none { count } else { 0 }))
+}
+
+fn Debugger.whole_items(self, form: Str, items: Items, length: Term, limit: Int) -> Term {
+  wanted = items.wanted(form, length, limit)
+  type = Type.array(items.first.type, u32(wanted.number()))
+  term = @load(Term { ..wanted, value: items.first.value, type })
+  :items(found) = term.value else return term
+  term.giving(:slice(found, u64(length.number() - found.size)))
+}
+
+fn Debugger.any_slice(self, edit rng: random.Rng, depth: Int) -> Term {
+  items = if rng.below(4) == 0 {
+    array_items(@field(@any_node(edit rng, depth), "slots"))
+  } else {
+    @any_nodes(edit rng, depth)
+  }
+
+  @whole_items("slice", items, @any_length(edit rng, depth), any_count(edit rng))
 }

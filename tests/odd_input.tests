@@ -43,7 +43,10 @@ const leaves = "p p last middle below above null true 0 1 0x8000000000000000 0xf
 
 // Each @ is a smaller expression.
 const shapes = "(*@) (&@) -@ !@ @.items @.next @->tail @[@] @[@] @*@ @/@ @-@ @==@ @&&@ @||@ @[ )@"
-const wholes = "@ @ first(@,0) first(@,0xffffffffffffffff) first(@,3).next.tail"
+const wholes = """
+  @ @ first(@,0) first(@,0xffffffffffffffff) first(@,3).next.tail
+  slice(@,@,1) slice(@,@,0xffffffffffffffff)
+  """
 
 fn any_text(edit rng: random.Rng, forms: Str, depth: Int) -> Text {
   choices = forms.words().list()

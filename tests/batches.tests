@@ -1,0 +1,89 @@
+import ../snappoint { BadExpression, Frame, Plan, Recorder }
+
+data Hit { reads: List<Text>, frame: Frame, plan: Plan }
+
+fn hit(watches: [Str], service: Service = Service(), allowance: Size = 9) -> Hit {
+  var recorder = Recorder(symbols())
+  id = recorder.add(0, watches, allowance)
+  before = Target.read.calls.size
+  with Target = service { recorder.pass(0) }
+
+  point = recorder.point(id) else panic("the point wasn't removed")
+  Hit {
+    reads: Target.read.calls[before..].map(call => {
+      refusal = if call.result == true { "" } else { " (refused)" }
+      "{call.args.size} at 0x{call.args.address.hex(1)}{refusal}"
+    }),
+    frame: point.frame(1) else panic("the point was hit"),
+    plan: point.plan,
+  }
+}
+
+fn Hit.values(self) -> List<Text> { @frame.watches().map(((_, outcome)) => "{outcome}") }
+
+fn Hit.later(self, text: Str) -> Text { "{@frame.evaluate(text)}" }
+
+fn refusal(text: Str) -> Text {
+  var recorder = Recorder(symbols())
+  _ = recorder.add(0, [text], reads: 9) catch e { return "{e.offset}: {e.message}" }
+  "accepted"
+}
+
+test refusal {
+  "slice(batch.count, 1, 1)"                   => "6: expected a pointer or an array"
+  "slice(ring, name, 1)"                       => "12: expected an integer"
+  "slice(ring, 1, batch.count)"                => "15: expected a whole number that fits in a u64"
+  "1 + slice(ring, 1, 1)"                      => "4: slice has to begin the expression"
+  "slice(batch.items, batch.count, 200000000)" => "32: the items could take 4 GiB or more"
+  "slice(name, batch.count, 0x100000000)"      => "25: the items could take 4 GiB or more"
+  "slice(name, batch.count, 0xffffffff)"       => "accepted"
+  "slice(batch.items, 3, 200000000)"           => "accepted"
+  "slice(ring, batch.count, 200000000)"        => "accepted"
+}
+
+const whole_batch = "slice(batch.items, batch.count, 100000000)"
+
+test "whole items take one read of exactly their bytes" {
+  found = hit([whole_batch])
+  expect found.plan.reads() == 2 and found.plan.bytes() == 2_400_000_012
+  expect found.reads == ["12 at 0x800", "72 at 0x1000"]
+  expect found.later("slice(batch.items, batch.count, 1)")
+    == `[{amount: 100, card: 0x2000, next: null}, <2 more>]`
+  expect found.later("slice(batch.items, batch.count, 0)") == "[<3 more>]"
+  expect found.later("slice(batch.items, 4, 10)") == "<unavailable: memory at 0x1048>"
+}
+
+test "a refused read loses all of a slice's whole items" {
+  found = hit([whole_batch], Service(count: 5))
+  expect found.reads == ["12 at 0x800", "120 at 0x1000 (refused)"]
+  expect found.values() == ["<unavailable: memory at 0x1000>"]
+}
+
+test "whole items aren't merged with a neighbor, and are read once however often they're watched" {
+  found = hit(["ring[2].amount", "slice(ring, 2, 2)", "slice(ring, 2, 2)"])
+  expect found.reads == ["8 at 0x1030", "48 at 0x1000"] and found.plan.reads() == 2
+}
+
+test "a caller can get how many items were left out" {
+  expect hit(["slice(name, 0xffffffffffffffff, 1)"]).frame.watches()[0].1
+    == :value(:slice([:number(0x41)], u64.max_value() - 1))
+}
+
+test "a bad length comes before a null pointer, which only matters if an item is wanted" {
+  (count, limit, value) = each(
+    (0, 2, "[]"),
+    (3, 0, "[<3 more>]"),
+    (3, 2, "<null pointer>"),
+    (-1, 2, "<index out of bounds>"),
+    (-1, 0, "<index out of bounds>"),
+  )
+
+  found = hit(["slice(batch.items, batch.count, {limit})"], Service(items: 0, count))
+  expect found.values() == [value] and found.reads == ["12 at 0x800"]
+}
+
+test "a length may be all that an array holds, and no more" {
+  found = hit(["slice(tag, 5, 2)", "slice(cards, batch.count, 1)", "slice(tag, 4, 1)"])
+  expect found.values() == ["<index out of bounds>", "<index out of bounds>", "[65, <3 more>]"]
+  expect found.reads == ["4 at 0x808", "1 at 0x3000"]
+}
