@@ -3,7 +3,7 @@
 import scan
 
 import ./expression {
-  Address, Expression, Guard, Items, Node, NodeId, Operand, Result, Slice, Source, Walk,
+  Address, Expression, Form, Guard, Items, Node, NodeId, Operand, Result, Slice, Source, Walk,
 }
 import ./numbers { Number, Operator }
 import ./symbols { Instruction, Symbols, Type, Variable, word }
@@ -66,7 +66,9 @@ fn Compiler.parse_all(edit self) -> Result {
   result: Result = if @eat_form("first") {
     @parse_first()
   } else if @eat_form("slice") {
-    :slice(@parse_slice())
+    @parse_slice()
+  } else if @eat_form("text") {
+    @parse_text()
   } else {
     :single(@parse_or())
   }
@@ -124,8 +126,23 @@ fn Compiler.parse_walk(edit self, head: Operand, count: u64, at: Size) -> Walk {
   walk
 }
 
-fn Compiler.parse_slice(edit self) -> Slice {
+fn Compiler.parse_slice(edit self) -> Result {
   (items, room) = @parse_items()
+  :slice(@parse_counted(items, room, :whole))
+}
+
+fn Compiler.parse_text(edit self) -> Result {
+  start = @token_start()
+  (items, room) = @parse_items()
+  if items.type is not (:u8 | :i8) {
+    fail @input.error_at(start, "expected items that are u8 or i8")
+  }
+
+  :slice(@parse_counted(items, room, :text))
+}
+
+// Parses a length and a limit, and the bracket after them.
+fn Compiler.parse_counted(edit self, take items: Items, room: u64, take form: Form) -> Slice {
   length_start = @token_start()
   length = @number(@parse_or(), length_start)
   @input.expect_token(",")
@@ -138,7 +155,7 @@ fn Compiler.parse_slice(edit self) -> Slice {
     fail @input.error_at(limit_start, "the items could take 4 GiB or more")
   }
 
-  Slice { items, length: @binary(:at_most, length, @add(:constant(room))), limit }
+  Slice { items, length: @binary(:at_most, length, @add(:constant(room))), limit, form }
 }
 
 // Parses a pointer or an array, and the comma after it. Also returns the most items that it can
@@ -274,7 +291,7 @@ fn Compiler.parse_primary(edit self) -> Operand {
     "null" => @constant(:pointer(:u8), 0)
     "false" => @constant(:bool, 0)
     "true" => @constant(:bool, 1)
-    "first" | "slice" if @is_next("(") => {
+    "first" | "slice" | "text" if @is_next("(") => {
       fail @input.error_at(start, "{name} has to begin the expression")
     }
     "" => fail @input.error("expected a value")

@@ -3,7 +3,7 @@
 import ./expression { Address, Expression, Node, NodeId, Slice, Walk }
 import ./numbers { Fault, Number, address_at, from_bytes, from_word, number_in }
 import ./snapshot { Snapshot }
-import ./symbols { Scalar, Symbols, Type, word }
+import ./symbols { Scalar, Symbols, Type, text_byte, word }
 import ./values { Member, Missing, Outcome, Value }
 
 type Problem = fault(Fault) | missing(Missing)
@@ -88,6 +88,12 @@ fn Evaluator.slice(self, slice: Slice) -> Value fails Problem {
   length = u64(@number(slice.length))
   count = min(length, slice.limit)
   if count > 0 and slice.items.may_be_null { _ = non_null(start) }
+
+  if slice.form is :text {
+    var bytes = List<u8>()
+    for index in 0..count { bytes.push(u8(@load(start +% index, text_byte))) }
+    return :text(bytes, length - count)
+  }
 
   stride = u64(@symbols.size_of(slice.items.type))
   var items = List<Value>()

@@ -54,7 +54,10 @@ internal data Items {
 }
 
 // Takes `length` items, or `limit` if that's fewer. A length that's out of bounds has no value.
-internal data Slice { items: Items, length: NodeId, limit: u64 }
+internal data Slice { items: Items, length: NodeId, limit: u64, form: Form }
+
+// What a slice gives for its items.
+internal type Form = whole | text
 
 internal type Result = single(Operand) | walk(Walk) | slice(Slice)
 

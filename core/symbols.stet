@@ -73,6 +73,9 @@ internal type ScalarSize = u8 where 1 <= it <= 8
 // A pointer, or all of a register.
 internal const word = Scalar { size: 8, is_signed: false }
 
+// One byte of a text, whether it's a u8 or an i8.
+internal const text_byte = Scalar { size: 1, is_signed: false }
+
 internal fn Type.scalar(self) -> Scalar? {
   match self {
     :bool | :u8 => Scalar { size: 1, is_signed: false }

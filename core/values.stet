@@ -12,6 +12,8 @@ pub type Value =
   | circular(List<Value>)
   // A slice's items, and how many more its limit left out.
   | slice(List<Value>, u64)
+  // A text's bytes, and how many more its limit left out.
+  | text(List<u8>, u64)
 
 pub data Member { name: Text, value: Value }
 
@@ -32,8 +34,23 @@ Value is Shown {
       :circular(items) => "[{items.map(item => "{item}, ").join("")}<loops back>]"
       :slice(items, more) if more > 0 => "[{items.map(item => "{item}, ").join("")}<{more} more>]"
       :items(items) | :slice(items, _) => "[{items.map(item => "{item}").join(", ")}]"
+      :text(bytes, 0) => quoted(bytes)
+      :text(bytes, more) => "{quoted(bytes)} <{more} more>"
     }
   }
+}
+
+fn quoted(bytes: [u8]) -> Text {
+  var shown = "\""
+  for byte in bytes {
+    match byte {
+      '"' | '\\' => shown.add("\\{Char(byte)}")
+      0x20..=0x7e => shown.push(byte)
+      else => shown.add("\\x{byte.hex(2)}")
+    }
+  }
+
+  shown + "\""
 }
 
 Outcome is Shown {

@@ -1,4 +1,4 @@
-import ../snappoint { BadExpression, Frame, Plan, Recorder }
+import ../snappoint { BadExpression, Frame, Plan, Recorder, Value }
 
 data Hit { reads: List<Text>, frame: Frame, plan: Plan }
 
@@ -39,6 +39,9 @@ test refusal {
   "slice(name, batch.count, 0xffffffff)"       => "accepted"
   "slice(batch.items, 3, 200000000)"           => "accepted"
   "slice(ring, batch.count, 200000000)"        => "accepted"
+  "text(batch.items, 4, 4)"                    => "5: expected items that are u8 or i8"
+  "text(name, batch.count, 0x100000000)"       => "24: the items could take 4 GiB or more"
+  "!text(name, 4, 4)"                          => "1: text has to begin the expression"
 }
 
 const whole_batch = "slice(batch.items, batch.count, 100000000)"
@@ -86,4 +89,31 @@ test "a length may be all that an array holds, and no more" {
   found = hit(["slice(tag, 5, 2)", "slice(cards, batch.count, 1)", "slice(tag, 4, 1)"])
   expect found.values() == ["<index out of bounds>", "<index out of bounds>", "[65, <3 more>]"]
   expect found.reads == ["4 at 0x808", "1 at 0x3000"]
+}
+
+test "a counted text is one read, and may have zeros in it" {
+  found = hit(["text(name, 8, 7)"])
+  expect found.reads == ["7 at 0x3000"]
+  expect found.values() == [`"Acme\x00\"\xe9" <1 more>`]
+  expect found.later("text(tag, 4, 2)") == `"Ac" <2 more>`
+  expect found.later("text(name, 0, 2)") == `""`
+  expect found.later("text(name, 8, 8)") == "<unavailable: memory at 0x3007>"
+  expect found.frame.evaluate("text(&name[4], 9, 3)") == :value(:text([0, 0x22, 0xe9], 6))
+}
+
+test "only printable ASCII stands for itself" {
+  expect "{Value.text([0x0a, 0x1f, 0x20, 0x27, 0x5c, 0x7b, 0x7e, 0x7f, 0xff], 0)}"
+    == `"\x0a\x1f '\\{~\x7f\xff"`
+}
+
+test "variables can be called slice and text" {
+  variables = ["slice", "text"].map(name => {
+    Variable { name, type: :array(:i8, 8), location: :address(0x3000) }
+  })
+
+  var recorder = Recorder(Symbols([], variables))
+  id = recorder.add(0, ["slice[0] + text[1]", "slice(slice, 2, 1)", "text (text, 7, 7)"], reads: 9)
+  with Target = Service() { recorder.pass(0) }
+  expect (try recorder.point(id)?.frame(1)).watches().map(((_, outcome)) => "{outcome}")
+    == ["164", "[65, <1 more>]", `"Acme\x00\"\xe9"`]
 }

@@ -179,7 +179,7 @@ fn Debugger.step(self, place: Term, index: Term) -> Term {
 
 fn Debugger.any_watch(self, edit rng: random.Rng) -> Term {
   depth = rng.below(4)
-  match rng.below(12) {
+  match rng.below(14) {
     0 => @load(@any_node(edit rng, depth))
     1 => @any_field(edit rng, depth, ["inner", "slots"])
     2 => @any_pointer(edit rng, depth)
@@ -187,6 +187,7 @@ fn Debugger.any_watch(self, edit rng: random.Rng) -> Term {
     5 => @any_number(edit rng, depth)
     6 => @any_first_items(edit rng, depth)
     7 | 8 => @any_list(edit rng, depth / 2)
+    9 | 10 => @any_text(edit rng, depth / 2)
     else => @any_slice(edit rng, depth / 2)
   }
 }
@@ -430,4 +431,23 @@ fn Debugger.any_slice(self, edit rng: random.Rng, depth: Int) -> Term {
   }
 
   @whole_items("slice", items, @any_length(edit rng, depth), any_count(edit rng))
+}
+
+fn Debugger.any_bytes(self, edit rng: random.Rng, depth: Int) -> Items {
+  node = @any_node(edit rng, depth)
+  match rng.below(3) {
+    0 => array_items(@field(node, "label"))
+    1 => Items { first: Term { ..@load(@field(node, "note")), type: :u8, is_of_place: false } }
+    else => {
+      byte = @item(@field(node, "label"), @any_number(edit rng, depth - 1))
+      Items { first: Term { ..byte, text: "&{byte.text}", is_of_place: true } }
+    }
+  }
+}
+
+fn Debugger.any_text(self, edit rng: random.Rng, depth: Int) -> Term {
+  items = @any_bytes(edit rng, depth)
+  term = @whole_items("text", items, @any_length(edit rng, depth), any_count(edit rng))
+  :slice(bytes, more) = term.value else return term
+  term.giving(:text(bytes.map(value => u8.wrap(Term { text: "", value }.number())), more))
 }

@@ -26,6 +26,8 @@ pub fn layout(edit rng: random.Rng) -> Layout {
     ("slots", Type.array(any_integer(edit rng), 3)),
     ("other", node),
     ("is_open", Type.bool),
+    ("label", Type.array(if rng.below(2) == 0 { :u8 } else { :i8 }, 5)),
+    ("note", Type.pointer(:u8)),
     ("inner", Type.record("Inner")),
   ])
 
