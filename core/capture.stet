@@ -163,7 +163,9 @@ fn Capturer.read_block(edit self, block: Block, edit tape: Tape) {
   if length <= 0 { return }
 
   size = Size(min(length * block.stride, block.size))
-  _ = @fetch(Span { address: address_at(base, block.address.offset), size }, edit tape)
+  span = Span { address: address_at(base, block.address.offset), size }
+  if @granted.find_in_block(span) is not none { return }
+  if @fetch(span, edit tape) is some(start) { @granted.add_block(span, start) }
 }
 
 // Returns where the span's bytes begin on the tape, or none if they couldn't be had.
@@ -176,6 +178,7 @@ inline fn Capturer.fetch(edit self, span: Span, edit tape: Tape) -> Size? {
   claim @has_recorded_calls(old self, tape, old tape)
 
   if span.end() > 1 << 64 { return none }
+  if @granted.find_in_block(span) is some(start) { return start }
   vacancy = match @fetched.look_up(span) {
     :found(start) => return start
     :vacant(position) => position

@@ -1,5 +1,6 @@
-// The parts that the current hit was granted, for each merged read that it couldn't make whole. A
-// later part of the same read needs no read of its own if these have all of its bytes.
+// The bytes that the current hit was granted, and that later reads can use. A read that's inside a
+// slice's block isn't made. Nor is a part of a merged read that couldn't be made whole, if the
+// other parts of that read have all of its bytes.
 
 import ./numbers { Number, from_word }
 import ./symbols { Scalar }
@@ -16,12 +17,34 @@ internal type Granted {
   // Each split's grants. None lies inside another, so they're in order both of address and of end.
   // Any further lists are left from earlier hits, and are kept so that a hit needn't allocate.
   grants: List<List<Grant>> = [],
+  // These are in the same order, and none lies inside another either.
+  blocks: List<Grant> = [],
 }
   claim @splits.size <= @grants.size
 
 internal fn Granted.new() -> Granted { Granted {} }
 
-internal inline fn Granted.start_hit(edit self) { @splits.clear() }
+internal inline fn Granted.start_hit(edit self) {
+  @splits.clear()
+  @blocks.clear()
+}
+
+// The block mustn't lie inside an earlier one.
+internal fn Granted.add_block(edit self, block: Span, start: Size) {
+  claim every end: Size {
+    if (old self).ends_by(end) and start + block.size <= end { @ends_by(end) }
+  }
+
+  insert(edit @blocks, Grant { part: block, start })
+}
+
+// Returns where the span's bytes begin on the tape, if one block has them all.
+internal inline fn Granted.find_in_block(self, span: Span) -> Size? {
+  if @blocks.is_empty() { return none }
+  block = try grant_at(@blocks, span.address)
+  if span.end() > block.part.end() { return none }
+  block.start + Int(span.address - block.part.address)
+}
 
 internal fn Granted.split(edit self, merged: Span) -> Split {
   claim result < @splits.size
@@ -44,11 +67,15 @@ internal inline fn Granted.add(edit self, split: Split, part: Span, start: Size)
     if (old self).ends_by(end) and start + part.size <= end { @ends_by(end) }
   }
 
-  edit grants = @grants[split]
-  first = grants.partition_point(grant => grant.part.address < part.address)
-  inside = grants[first..].partition_point(grant => grant.part.end() <= part.end())
+  insert(edit @grants[split], Grant { part, start })
+}
+
+// The new grant takes the place of any that lie inside it.
+inline fn insert(edit grants: List<Grant>, new: Grant) {
+  first = grants.partition_point(grant => grant.part.address < new.part.address)
+  inside = grants[first..].partition_point(grant => grant.part.end() <= new.part.end())
   grants.remove_range(first, first + inside)
-  grants.insert(first, Grant { part, start })
+  grants.insert(first, new)
 }
 
 internal inline fn Granted.covers(self, split: Split, part: Span) -> Bool {
@@ -83,9 +110,10 @@ fn grant_at(grants: [Grant], address: i128) -> Grant? {
   if address < grant.part.end() { grant } else { none }
 }
 
-// The bytes of every part lie within a tape that has this many.
+// The bytes of every block and part lie within a tape that has this many.
 internal spec fn Granted.ends_by(self, end: Int) -> Bool {
-  every split in 0..@splits.size {
-    every grant in @grants[split] { grant.start + grant.part.size <= end }
-  }
+  (every block in @blocks { block.start + block.part.size <= end })
+    and every split in 0..@splits.size {
+      every grant in @grants[split] { grant.start + grant.part.size <= end }
+    }
 }

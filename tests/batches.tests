@@ -117,3 +117,38 @@ test "variables can be called slice and text" {
   expect (try recorder.point(id)?.frame(1)).watches().map(((_, outcome)) => "{outcome}")
     == ["164", "[65, <1 more>]", `"Acme\x00\"\xe9"`]
 }
+
+test "a later read inside a slice costs nothing, whichever pointer led to it" {
+  found = hit(
+    ["slice(batch.items, batch.count, 10)", "batch.items[2].card->number", "ring[1].amount"],
+    allowance: 3,
+  )
+
+  expect found.reads == ["12 at 0x800", "72 at 0x1000", "4 at 0x2020"]
+  expect found.values()[1..] == ["33", "20"] and not found.frame.usage.is_cut_short
+}
+
+test "a read that's only partly inside a slice is made whole" {
+  found = hit(["text(name, 3, 3)", "text(&name[3], 2, 2)", "text(name, 2, 2)", "tag"])
+  expect found.reads == ["3 at 0x3000", "2 at 0x3003", "4 at 0x3000"]
+}
+
+test "a slice serves later reads even if an earlier expression made its read" {
+  expect hit(["tag", "text(name, 4, 4)", "name[1]"]).reads == ["4 at 0x3000"]
+}
+
+test "a part of a refused read costs nothing if it's inside a slice" {
+  found = hit(["slice(&ring[3], 1, 1)", "batch.items[3].next", "batch.items[4].amount"])
+  expect found.reads
+    == ["24 at 0x1048", "8 at 0x800", "16 at 0x1058 (refused)", "8 at 0x1060 (refused)"]
+}
+
+test "a slice doesn't serve the next hit" {
+  var recorder = Recorder(symbols())
+  id = recorder.add(0, ["slice(batch.items, batch.count, 9)", "ring[2].amount"], reads: 9)
+  for count in [3, 2] {
+    with Target = Service(count: count) { recorder.pass(0) }
+  }
+
+  expect (try recorder.point(id)?.frame(2)).evaluate("ring[2].amount") == :value(:number(5))
+}

@@ -22,13 +22,14 @@ fn Hit.may_have_split(self) -> Bool {
     or @watches.any(term => term.needs.any(need => i128(need.address) + need.size >= 1 << 64))
 }
 
-// One point's hits, in several worlds.
-fn hits(seed: u32, count: Int, allowance: Size = 1000) -> List<Hit> {
+// One point's hits, in several worlds. It watches `leading` ahead of the random expressions.
+fn hits(seed: u32, count: Int, allowance: Size = 1000, leading: [Text] = []) -> List<Hit> {
   var rng = random.new(u64(seed) + (1 << 32))
   layout = programs.layout(edit rng)
   var recorder = Recorder(layout.symbols()), found = List<Hit>()
   watches = terms(layout.world(edit rng), seed, count)
-  id = recorder.add(0, watches.map(term => term.text[..]), allowance)
+  texts = leading + watches.map(term => term.text)
+  id = recorder.add(0, texts.map(text => text[..]), allowance)
   for hit in 1..=4 {
     world = layout.world(edit rng)
     before = Target.read.calls.size
@@ -87,4 +88,27 @@ test "a union's member costs nothing more if its bytes are read under a wider co
   id = recorder.add(0, ["is_armed && cursor->amount && cursor->half"], reads: 9)
   plan = (try recorder.point(id)).plan
   expect plan.reads() == 1 and plan.bytes() == 8
+}
+
+type Position = Size where it < programs.node_count
+type Stretches = List<(Position, Position)> where it.size <= 4
+
+fn Read.is_inside(self, other: Read) -> Bool {
+  other.is_granted and other.holds(Need { address: @address, size: @size })
+}
+
+test "slices leave out the later reads that lie inside one of them, and no others" (
+  seed: u32,
+  count: WatchCount,
+  stretches: Stretches,
+) {
+  slices = stretches.map(((first, length)) => "slice(&pool[{first}], {length}, 9)")
+  (alone, without) = (hits(seed, 0, leading: slices), hits(seed, count))
+  for index, hit in hits(seed, count, leading: slices) {
+    blocks = alone[index].reads
+    expect hit.reads
+      == blocks + without[index].reads.filter(read => {
+        not blocks.has(read) and not blocks.any(block => read.is_inside(block))
+      })
+  }
 }
