@@ -3,7 +3,7 @@
 import scan
 
 import ./expression {
-  Address, Expression, Form, Guard, Items, Node, NodeId, Operand, Result, Slice, Source, Walk,
+  Address, Expression, Form, Guard, Items, Node, NodeId, Operand, Pick, Result, Slice, Source, Walk,
 }
 import ./numbers { Number, Operator }
 import ./symbols { Instruction, Symbols, Type, Variable, word }
@@ -101,7 +101,6 @@ fn Compiler.parse_first(edit self) -> Result {
   }
 }
 
-// Parses the fields, if any, that are to be picked from each node of a linked list.
 fn Compiler.parse_walk(edit self, head: Operand, count: u64, at: Size) -> Walk {
   :pointer(:record(name)) = head.type else fail @input.error_at(at, "expected a list or an array")
   record = @symbols.record(name)
@@ -109,21 +108,25 @@ fn Compiler.parse_walk(edit self, head: Operand, count: u64, at: Size) -> Walk {
   link = record.field(link_name)?.offset else panic("Symbols.new checked the link")
 
   (first, may_be_null) = @target_of(head, at)
-  var walk = Walk { head: first, may_be_null, count, link, type: :record(name) }
+  Walk { head: first, may_be_null, count, link, pick: @parse_pick(:record(name)) }
+}
 
+// Parses the fields, if any, that are to be picked from each item.
+fn Compiler.parse_pick(edit self, take item: Type) -> Pick {
+  var pick = Pick { type: item }
   while @eat_selector() {
-    if walk.type is :pointer(target) {
-      walk.hops.push(walk.offset)
-      walk.offset = 0
-      walk.type = target
+    if pick.type is :pointer(target) {
+      pick.hops.push(pick.offset)
+      pick.offset = 0
+      pick.type = target
     }
 
-    (offset, type) = @parse_field(walk.type)
-    walk.offset += offset
-    walk.type = type
+    (offset, type) = @parse_field(pick.type)
+    pick.offset += offset
+    pick.type = type
   }
 
-  walk
+  pick
 }
 
 fn Compiler.parse_slice(edit self) -> Result {

@@ -1,6 +1,6 @@
 // Works out an expression's value from what a hit saved. It has no way to reach the live program.
 
-import ./expression { Address, Expression, Node, NodeId, Slice, Walk }
+import ./expression { Address, Expression, Node, NodeId, Pick, Slice, Walk }
 import ./numbers { Fault, Number, address_at, from_bytes, from_word, number_in }
 import ./snapshot { Snapshot }
 import ./symbols { Scalar, Symbols, Type, text_byte, word }
@@ -72,13 +72,18 @@ fn Evaluator.walk(self, walk: Walk) -> Value fails Problem {
     if node == 0 and (index > 0 or walk.may_be_null) { break }
     if seen.has(u64(node)) { return :circular(items) }
     seen.add(u64(node))
-
-    var base = node
-    for hop in walk.hops { base = non_null(@load(address_at(base, hop), word)) }
-    items.push(@value_at(address_at(base, walk.offset), walk.type))
+    items.push(@pick(node, walk.pick))
   }
 
   :items(items)
+}
+
+fn Evaluator.pick(self, item: Number, pick: Pick) -> Value fails Problem {
+  claim if lacked_something() { fails :missing(_) }
+
+  var base = item
+  for hop in pick.hops { base = non_null(@load(address_at(base, hop), word)) }
+  @value_at(address_at(base, pick.offset), pick.type)
 }
 
 fn Evaluator.slice(self, slice: Slice) -> Value fails Problem {

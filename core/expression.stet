@@ -32,17 +32,18 @@ internal type Source = place(Address) | node(NodeId)
 
 internal data Operand { type: Type, source: Source }
 
-// Visits up to `count` nodes of a linked list. From each, it follows the pointer at each of the
-// offsets in `hops` in turn, and finds a value of `type` at `offset` from where it ends up.
+// What to take from an item. It follows the pointer at each of the offsets in `hops` in turn, and
+// finds a value of `type` at `offset` from where it ends up.
+internal data Pick { hops: List<Int> = [], offset: Int = 0, type: Type }
+
+// Visits up to `count` nodes of a linked list.
 internal data Walk {
   head: Address,
   // Whether the head is a pointer's value, so that 0 means an empty list.
   may_be_null: Bool,
   count: u64,
   link: u32,
-  hops: List<Int> = [],
-  offset: Int = 0,
-  type: Type,
+  pick: Pick,
 }
 
 // Values of `type` that lie one after another.

@@ -69,7 +69,7 @@ internal fn Graph.of(symbols: Symbols, expressions: [Expression], allowance: Siz
     }
 
     match expression.result {
-      :walk(walk) => graph.unroll(walk, ids[walk.head.base], symbols.size_of(walk.type), reach)
+      :walk(walk) => graph.unroll(walk, ids[walk.head.base], symbols.size_of(walk.pick.type), reach)
       :slice(slice) => if slice.limit > 0 {
         start = graph.first_item(slice.items, ids[slice.items.start.base])
         graph.save_block(slice, start, ids[slice.length], symbols.size_of(slice.items.type))
@@ -94,7 +94,7 @@ internal fn first_to_exceed(expressions: [Expression], allowance: Size, max_item
   var total: i128 = 0
   for index, expression in expressions {
     :walk(walk) = expression.result else continue
-    total += i128(min(walk.count, reach)) * (1 + walk.hops.size)
+    total += i128(min(walk.count, reach)) * (1 + walk.pick.hops.size)
     if total > max_items { return index }
   }
 
@@ -109,7 +109,7 @@ fn list_reach(expressions: [Expression], allowance: Size) -> u64 {
 
 // No path in the expression passes more records than this.
 fn longest_path(expression: Expression) -> Int {
-  hops = if expression.result is :walk(walk) { walk.hops.size } else { 0 }
+  hops = if expression.result is :walk(walk) { walk.pick.hops.size } else { 0 }
   1 + hops + expression.nodes.count(node => node is :load(_, _, _))
 }
 
@@ -136,11 +136,11 @@ fn Graph.unroll(edit self, walk: Walk, head: NodeId, item_size: u32, reach: u64)
     if index > 0 { @tasks.push(:begin_item(node.base)) }
 
     var owner = node
-    for offset in walk.hops {
+    for offset in walk.pick.hops {
       owner = Address { base: @share(:non_null(@load_pointer(owner.plus(offset)))) }
     }
 
-    @save(owner.plus(walk.offset), item_size)
+    @save(owner.plus(walk.pick.offset), item_size)
     if index + 1 < walk.count {
       node = Address { base: @share(:unvisited(@load_pointer(node.plus(walk.link)), chain)) }
     }
