@@ -88,6 +88,10 @@ inline fn Capturer.take_step(edit self, step: Step, edit tape: Tape) -> Size {
       none
     }
     :unvisited(slot, pointer, chain) => @slots[slot] = @visit(pointer, chain)
+    :gated(slot, pointer, gate) => {
+      is_open = @slots[gate] is not none and @is_true(pointer)
+      @slots[slot] = if is_open { @slots[pointer] } else { none }
+    }
     :binary(slot, operator, left, right) => @slots[slot] = @apply(operator, left, right)
     :both(slot, left, right) => @slots[slot] = @slots[if @is_true(left) { right } else { left }]
     :read(read) => @read(read, edit tape)

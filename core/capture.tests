@@ -178,13 +178,15 @@ table Loads | text: Str {
   back      | "@.flags[0] + @.flags[1]"
   whole     | "@"
   list      | "first(@, 1).merchant"
+  picked    | "slice(&@, slot, 1).merchant"
+  by_score  | "slice(&@, -score, 1).next"
 }
 
 test "a common load is made once, whatever its conditions and their order" (
   drawn: [(Condition, Payment, Loads)],
 ) {
   watches = drawn.map(((condition, payment, loads)) => {
-    prefix = if loads is :whole | :list { "" } else { condition.text }
+    prefix = if loads is :whole | :list | :picked | :by_score { "" } else { condition.text }
     "{prefix}{loads.text.replace("@", payment.text)}"
   })
 

@@ -94,7 +94,11 @@ fn Compiler.parse_first(edit self) -> Result {
 
   match list.type {
     :array(item, length) => {
-      :single(Operand { type: :array(item, u32(min(count, length))), source: list.source })
+      limit = min(count, length)
+      pick = @parse_pick(item)
+        else return :single(Operand { type: :array(item, u32(limit)), source: list.source })
+      items = Items { start: place_of(list), may_be_null: false, type: item }
+      :slice(Slice { form: :first, items, length: @add(:constant(length)), limit, pick })
     }
     :record(_) => :walk(@parse_walk(@address_of(list, start), count, start))
     else => :walk(@parse_walk(list, count, start))
@@ -108,11 +112,14 @@ fn Compiler.parse_walk(edit self, head: Operand, count: u64, at: Size) -> Walk {
   link = record.field(link_name)?.offset else panic("Symbols.new checked the link")
 
   (first, may_be_null) = @target_of(head, at)
-  Walk { head: first, may_be_null, count, link, pick: @parse_pick(:record(name)) }
+  pick = @parse_pick(:record(name)) else Pick { type: :record(name) }
+  Walk { head: first, may_be_null, count, link, pick }
 }
 
 // Parses the fields, if any, that are to be picked from each item.
-fn Compiler.parse_pick(edit self, take item: Type) -> Pick {
+fn Compiler.parse_pick(edit self, item: Type) -> Pick? {
+  if not (@is_next(".") or @is_next("->")) { return none }
+
   var pick = Pick { type: item }
   while @eat_selector() {
     if pick.type is :pointer(target) {
@@ -131,7 +138,7 @@ fn Compiler.parse_pick(edit self, take item: Type) -> Pick {
 
 fn Compiler.parse_slice(edit self) -> Result {
   (items, room) = @parse_items()
-  :slice(@parse_counted(items, room, :whole))
+  :slice(@parse_counted(items, room, :slice))
 }
 
 fn Compiler.parse_text(edit self) -> Result {
@@ -144,8 +151,8 @@ fn Compiler.parse_text(edit self) -> Result {
   :slice(@parse_counted(items, room, :text))
 }
 
-// Parses a length and a limit, and the bracket after them.
-fn Compiler.parse_counted(edit self, take items: Items, room: u64, take form: Form) -> Slice {
+// Parses the rest of a slice or a counted text, from its length on.
+fn Compiler.parse_counted(edit self, take items: Items, room: u64, form: Form) -> Slice {
   length_start = @token_start()
   length = @number(@parse_or(), length_start)
   @input.expect_token(",")
@@ -153,12 +160,13 @@ fn Compiler.parse_counted(edit self, take items: Items, room: u64, take form: Fo
   var limit = min(@parse_literal(), room)
   @input.expect_token(")")
 
+  pick = if form is :slice { @parse_pick(items.type) } else { none }
   if @nodes[length] is :constant(known) and known < limit { limit = u64(max(known, 0)) }
-  if i128(limit) * @symbols.size_of(items.type) > u32.max_value() {
+  if pick is none and i128(limit) * @symbols.size_of(items.type) > u32.max_value() {
     fail @input.error_at(limit_start, "the items could take 4 GiB or more")
   }
 
-  Slice { items, length: @binary(:at_most, length, @add(:constant(room))), limit, form }
+  Slice { form, items, length: @binary(:at_most, length, @add(:constant(room))), limit, pick }
 }
 
 // Parses a pointer or an array, and the comma after it. Also returns the most items that it can

@@ -45,7 +45,7 @@ fn Evaluator.work_out(self, node: Node) -> Number fails Problem {
       operator.apply(a, b) catch fault { fail :fault(fault) }
     }
     :both(left, right) => if @number(left) == 0 { 0 } else { @number(right) }
-    :unvisited(_, _) => panic("an expression's list is a Walk")
+    :unvisited(_, _) | :gated(_, _) => panic("only a graph has these")
   }
 }
 
@@ -101,12 +101,10 @@ fn Evaluator.slice(self, slice: Slice) -> Value fails Problem {
   }
 
   stride = u64(@symbols.size_of(slice.items.type))
+  pick = slice.pick else Pick { type: slice.items.type }
   var items = List<Value>()
-  for index in 0..count {
-    items.push(@value_at(start +% index *% stride, slice.items.type))
-  }
-
-  :slice(items, length - count)
+  for index in 0..count { items.push(@pick(start +% index *% stride, pick)) }
+  if slice.form is :first { :items(items) } else { :slice(items, length - count) }
 }
 
 // allow(may-not-terminate): a record only holds those that were declared before it.

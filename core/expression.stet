@@ -10,7 +10,7 @@ internal type NodeId = Size
 // Offsets are kept apart from their base, so that the planner can see which loads are neighbors.
 internal data Address { base: NodeId, offset: Int = 0 }
 
-// A load on the right of && or || is only needed if this node isn't 0.
+// A load on the right of && or ||, or from a slice's item, is only needed if this node isn't 0.
 internal type Guard = NodeId?
 
 internal type Node =
@@ -21,8 +21,11 @@ internal type Node =
   | binary(Operator, NodeId, NodeId)
   // 0 if the first node is, whatever became of the second, and otherwise the second.
   | both(NodeId, NodeId)
-  // Like non_null, but it has no value once the list has looped back. Only a graph has these.
+  // Only a graph has the rest. This is like non_null, but has no value once the list has looped
+  // back.
   | unvisited(NodeId, Chain)
+  // Like non_null, but it has no value unless the second node has one.
+  | gated(NodeId, NodeId)
 
 // A linked list, by the address of its first node and the offset of its links.
 internal data Chain { first: NodeId, link: u32 }
@@ -55,10 +58,17 @@ internal data Items {
 }
 
 // Takes `length` items, or `limit` if that's fewer. A length that's out of bounds has no value.
-internal data Slice { items: Items, length: NodeId, limit: u64, form: Form }
+internal data Slice {
+  form: Form,
+  items: Items,
+  length: NodeId,
+  limit: u64,
+  // Without this, the items are whole.
+  pick: Pick?,
+}
 
-// What a slice gives for its items.
-internal type Form = whole | text
+// How a slice was written, which decides what kind of value it gives.
+internal type Form = slice | text | first
 
 internal type Result = single(Operand) | walk(Walk) | slice(Slice)
 

@@ -1,6 +1,6 @@
 // Joins a point's expressions into one graph, in which whatever they have in common appears once.
 
-import ./expression { Address, Chain, Expression, Guard, Items, Node, NodeId, Slice, Walk }
+import ./expression { Address, Chain, Expression, Guard, Items, Node, NodeId, Pick, Slice, Walk }
 import ./symbols { Scalar, Symbols, word }
 
 // Bytes that an expression needs. If they're a node's value, `load` is that node.
@@ -47,7 +47,8 @@ spec fn node_fits(node: Node, count: Int) -> Bool {
     :load(address, _, guard) => address.base < count and (guard else 0) < count
     :non_null(pointer) => pointer < count
     :unvisited(pointer, chain) => pointer < count and chain.first < count
-    :binary(_, left, right) | :both(left, right) => left < count and right < count
+    :binary(_, left, right) | :both(left, right) | :gated(left, right) =>
+      left < count and right < count
   }
 }
 
@@ -69,10 +70,13 @@ internal fn Graph.of(symbols: Symbols, expressions: [Expression], allowance: Siz
     }
 
     match expression.result {
-      :walk(walk) => graph.unroll(walk, ids[walk.head.base], symbols.size_of(walk.pick.type), reach)
+      :walk(walk) => graph.unroll(symbols, walk, ids[walk.head.base], reach)
       :slice(slice) => if slice.limit > 0 {
         start = graph.first_item(slice.items, ids[slice.items.start.base])
-        graph.save_block(slice, start, ids[slice.length], symbols.size_of(slice.items.type))
+        match slice.pick {
+          some(pick) => graph.unroll_slice(symbols, slice, pick, start, ids[slice.length], reach)
+          none => graph.save_block(symbols, slice, start, ids[slice.length])
+        }
       }
       // `first` can cut an array down to nothing, which has no size and needs no bytes.
       :single(operand) if operand.type is :array(_, 0) => {}
@@ -93,8 +97,8 @@ internal fn first_to_exceed(expressions: [Expression], allowance: Size, max_item
   reach = list_reach(expressions, allowance)
   var total: i128 = 0
   for index, expression in expressions {
-    :walk(walk) = expression.result else continue
-    total += i128(min(walk.count, reach)) * (1 + walk.pick.hops.size)
+    (count, hops) = list_shape(expression)
+    total += i128(min(count, reach)) * (1 + hops)
     if total > max_items { return index }
   }
 
@@ -109,8 +113,17 @@ fn list_reach(expressions: [Expression], allowance: Size) -> u64 {
 
 // No path in the expression passes more records than this.
 fn longest_path(expression: Expression) -> Int {
-  hops = if expression.result is :walk(walk) { walk.pick.hops.size } else { 0 }
+  (_, hops) = list_shape(expression)
   1 + hops + expression.nodes.count(node => node is :load(_, _, _))
+}
+
+// The most items that the expression takes one by one, and how many pointers it follows from each.
+fn list_shape(expression: Expression) -> (u64, Size) {
+  match expression.result {
+    :walk(walk) => (walk.count, walk.pick.hops.size)
+    :slice(slice) if slice.pick is some(pick) => (slice.limit, pick.hops.size)
+    :slice(_) | :single(_) => (0, 0)
+  }
 }
 
 // Returns a guard that holds whenever this one does. Repeating this ends in none, which always
@@ -122,29 +135,64 @@ internal fn Graph.wider_guard(self, guard: NodeId) -> Guard {
 internal fn Graph.original(self, id: NodeId) -> NodeId { @originals[id] }
 
 // A list is planned as straight-line code, so that its loads are shared like any others.
-fn Graph.unroll(edit self, walk: Walk, head: NodeId, item_size: u32, reach: u64) {
+fn Graph.unroll(edit self, symbols: Symbols, walk: Walk, head: NodeId, reach: u64) {
   proved require head < @nodes.size
 
   var node = Address { ..walk.head, base: head }
   chain = Chain { first: if walk.may_be_null { head } else { @pointer_to(node) }, link: walk.link }
   if walk.may_be_null { node.base = @share(:non_null(head)) }
 
+  size = symbols.size_of(walk.pick.type)
   for index in 0..min(walk.count, reach) {
     // A hit leaves old values in the slots of the items that it skips. Only a walk through the same
     // nodes can use those, and it stops here too. The first item is never skipped, since a path may
     // share its loads.
     if index > 0 { @tasks.push(:begin_item(node.base)) }
-
-    var owner = node
-    for offset in walk.pick.hops {
-      owner = Address { base: @share(:non_null(@load_pointer(owner.plus(offset)))) }
-    }
-
-    @save(owner.plus(walk.pick.offset), item_size)
+    @save_pick(node, walk.pick, size)
     if index + 1 < walk.count {
       node = Address { base: @share(:unvisited(@load_pointer(node.plus(walk.link)), chain)) }
     }
   }
+}
+
+// Each item has its own guard, so that only its own fields are merged. The guards and all that
+// depends on them are gated, so no path shares a node that a hit may skip.
+fn Graph.unroll_slice(
+  edit self,
+  symbols: Symbols,
+  slice: Slice,
+  pick: Pick,
+  start: Address,
+  length: NodeId,
+  reach: u64,
+) {
+  proved require start.base < @nodes.size and length < @nodes.size
+
+  // The limit already allows for a constant length, so all such slices can have the same guards.
+  bound = if @nodes[length] is :constant(_) { @share(:constant(u64.max_value())) } else { length }
+  count = @share(:gated(bound, start.base))
+  (stride, size) = (symbols.size_of(slice.items.type), symbols.size_of(pick.type))
+  var item = start
+  for index in 0..min(slice.limit, reach) {
+    is_wanted = @share(:binary(:at_most, @share(:constant(index + 1)), count))
+    @tasks.push(:begin_item(is_wanted))
+    @save_pick(item, pick, size, is_wanted)
+    item = item.plus(stride)
+  }
+}
+
+fn Graph.save_pick(edit self, item: Address, pick: Pick, size: u32, guard: Guard = none) {
+  proved require item.base < @nodes.size and (guard else 0) < @nodes.size
+
+  var owner = item
+  for offset in pick.hops {
+    pointer = @share(:load(owner.plus(offset), word, guard))
+    owner = Address {
+      base: @share(if guard is some(gate) { :gated(pointer, gate) } else { :non_null(pointer) }),
+    }
+  }
+
+  @save(owner.plus(pick.offset), size, guard)
 }
 
 // The address has no value if there are no items there.
@@ -154,9 +202,10 @@ fn Graph.first_item(edit self, items: Items, base: NodeId) -> Address {
   Address { ..items.start, base: if items.may_be_null { @share(:non_null(base)) } else { base } }
 }
 
-fn Graph.save_block(edit self, slice: Slice, address: Address, length: NodeId, stride: u32) {
+fn Graph.save_block(edit self, symbols: Symbols, slice: Slice, address: Address, length: NodeId) {
   proved require address.base < @nodes.size and length < @nodes.size
 
+  stride = symbols.size_of(slice.items.type)
   block = Block { address, length, stride, size: Size(slice.limit * stride) }
   if @blocks.add(block) { @tasks.push(:capture_block(block)) }
 }
@@ -173,10 +222,10 @@ fn Graph.load_pointer(edit self, address: Address) -> NodeId {
   @share(:load(address, word, none))
 }
 
-fn Graph.save(edit self, address: Address, size: u32) {
-  proved require address.base < @nodes.size
+fn Graph.save(edit self, address: Address, size: u32, guard: Guard = none) {
+  proved require address.base < @nodes.size and (guard else 0) < @nodes.size
 
-  @tasks.push(:capture(Need { address, size, guard: none, load: none }))
+  @tasks.push(:capture(Need { address, size, guard, load: none }))
 }
 
 fn Graph.share(edit self, node: Node) -> NodeId {
@@ -203,7 +252,7 @@ fn Graph.share(edit self, node: Node) -> NodeId {
 fn Graph.add_original(edit self, node: Node, id: NodeId) {
   var plain = renumbered(node, @originals)
   if plain is :load(address, scalar, _) { plain = :load(address, scalar, none) }
-  if plain is :unvisited(pointer, _) { plain = :non_null(pointer) }
+  if plain is :unvisited(pointer, _) | :gated(pointer, _) { plain = :non_null(pointer) }
 
   earlier = @unguarded.get(plain) else @ids.get(plain)
   if earlier is none and plain != node { @unguarded[plain] = id }
@@ -229,6 +278,7 @@ fn renumbered(node: Node, ids: [NodeId]) -> Node {
     :non_null(pointer) => :non_null(ids[pointer])
     :unvisited(pointer, chain) =>
       :unvisited(ids[pointer], Chain { ..chain, first: ids[chain.first] })
+    :gated(pointer, gate) => :gated(ids[pointer], ids[gate])
     :binary(operator, left, right) => :binary(operator, ids[left], ids[right])
     :both(left, right) => :both(ids[left], ids[right])
   }

@@ -12,11 +12,12 @@ internal type Step =
   | register(NodeId, u8, Scalar)
   | non_null(NodeId, NodeId)
   | unvisited(NodeId, NodeId, Chain)
+  | gated(NodeId, NodeId, NodeId)
   | binary(NodeId, Operator, NodeId, NodeId)
   | both(NodeId, NodeId, NodeId)
   | read(Read)
   | read_block(Block)
-  // If a list has no such node, this skips that many steps, which are the rest of its expression's.
+  // If a list has no such item, this skips that many steps, which are the rest of its expression's.
   | skip_unless(NodeId, Size)
 
 internal data Read {
@@ -47,7 +48,7 @@ internal spec fn Step.fits(self, slots: Int) -> Bool {
     :register(slot, _, _) => slot < slots
     :non_null(slot, pointer) => slot < slots and pointer < slots
     :unvisited(slot, pointer, chain) => slot < slots and pointer < slots and chain.first < slots
-    :binary(slot, _, left, right) | :both(slot, left, right) =>
+    :binary(slot, _, left, right) | :both(slot, left, right) | :gated(slot, left, right) =>
       slot < slots and left < slots and right < slots
     :read(read) => read.fits(slots)
     :read_block(block) => block.fits(slots)
@@ -161,7 +162,7 @@ fn used_nodes(graph: Graph) -> List<Bool> {
         is_used[pointer] = true
         is_used[chain.first] = true
       }
-      :binary(_, left, right) | :both(left, right) => {
+      :binary(_, left, right) | :both(left, right) | :gated(left, right) => {
         is_used[left] = true
         is_used[right] = true
       }
@@ -182,6 +183,7 @@ fn step_for(id: NodeId, node: Node, is_used: Bool) -> Step? {
     :register(number, scalar) => :register(id, number, scalar)
     :non_null(pointer) if is_used => :non_null(id, pointer)
     :unvisited(pointer, chain) if is_used => :unvisited(id, pointer, chain)
+    :gated(pointer, gate) if is_used => :gated(id, pointer, gate)
     :binary(operator, left, right) if is_used => :binary(id, operator, left, right)
     :both(left, right) if is_used => :both(id, left, right)
     else => none
@@ -210,6 +212,7 @@ fn Plan.describe(self, step: Step) -> Text {
     :register(slot, number, _) => "v{slot} = register {number}"
     :non_null(slot, pointer) => "v{slot} = {@name(pointer)} unless null"
     :unvisited(slot, pointer, _) => "v{slot} = {@name(pointer)} unless null or visited"
+    :gated(slot, pointer, gate) => "v{slot} = {@name(pointer)} unless null, given {@name(gate)}"
     :binary(slot, operator, left, right) => "v{slot} = {operator}({@name(left)}, {@name(right)})"
     :both(slot, left, right) => "v{slot} = {@name(left)} and {@name(right)}"
     :skip_unless(node, count) => "skip {count.with_noun("step", "steps")} unless v{node}"

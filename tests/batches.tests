@@ -30,18 +30,21 @@ fn refusal(text: Str) -> Text {
 }
 
 test refusal {
-  "slice(batch.count, 1, 1)"                   => "6: expected a pointer or an array"
-  "slice(ring, name, 1)"                       => "12: expected an integer"
-  "slice(ring, 1, batch.count)"                => "15: expected a whole number that fits in a u64"
-  "1 + slice(ring, 1, 1)"                      => "4: slice has to begin the expression"
-  "slice(batch.items, batch.count, 200000000)" => "32: the items could take 4 GiB or more"
-  "slice(name, batch.count, 0x100000000)"      => "25: the items could take 4 GiB or more"
-  "slice(name, batch.count, 0xffffffff)"       => "accepted"
-  "slice(batch.items, 3, 200000000)"           => "accepted"
-  "slice(ring, batch.count, 200000000)"        => "accepted"
-  "text(batch.items, 4, 4)"                    => "5: expected items that are u8 or i8"
-  "text(name, batch.count, 0x100000000)"       => "24: the items could take 4 GiB or more"
-  "!text(name, 4, 4)"                          => "1: text has to begin the expression"
+  "slice(batch.count, 1, 1)"                          => "6: expected a pointer or an array"
+  "slice(ring, name, 1)"                              => "12: expected an integer"
+  "slice(ring, 1, batch.count)"                       => "15: expected a whole number that fits in a u64"
+  "1 + slice(ring, 1, 1)"                             => "4: slice has to begin the expression"
+  "slice(batch.items, batch.count, 200000000)"        => "32: the items could take 4 GiB or more"
+  "slice(name, batch.count, 0x100000000)"             => "25: the items could take 4 GiB or more"
+  "slice(name, batch.count, 0xffffffff)"              => "accepted"
+  "slice(batch.items, 3, 200000000)"                  => "accepted"
+  "slice(ring, batch.count, 200000000)"               => "accepted"
+  "text(batch.items, 4, 4)"                           => "5: expected items that are u8 or i8"
+  "text(name, batch.count, 0x100000000)"              => "24: the items could take 4 GiB or more"
+  "slice(batch.items, batch.count, 200000000).amount" => "accepted"
+  "first(ring, 2).cost"                               => "15: Payment has no field cost"
+  "slice(tag, 2, 2).amount"                           => "17: only a record has fields"
+  "!text(name, 4, 4)"                                 => "1: text has to begin the expression"
 }
 
 const whole_batch = "slice(batch.items, batch.count, 100000000)"
@@ -151,4 +154,73 @@ test "a slice doesn't serve the next hit" {
   }
 
   expect (try recorder.point(id)?.frame(2)).evaluate("ring[2].amount") == :value(:number(5))
+}
+
+test "fields can be picked later from whole items" {
+  found = hit([whole_batch])
+  expect found.later("slice(batch.items, batch.count, 10).amount") == "[100, 20, 5]"
+  expect found.later("slice(batch.items, batch.count, 2).amount") == "[100, 20, <1 more>]"
+  expect found.later("slice(batch.items, batch.count, 0).amount") == "[<3 more>]"
+  expect found.later("slice(batch.items, 4, 10).amount") == "<unavailable: memory at 0x1048>"
+}
+
+const amounts = "slice(batch.items, batch.count, 2).amount"
+const numbers = "slice(batch.items, batch.count, 2).card->number"
+
+test "an item's picked fields that touch are one read" {
+  found = hit([amounts, numbers])
+  expect found.reads
+    == ["12 at 0x800", "16 at 0x1000", "16 at 0x1018", "4 at 0x2000", "4 at 0x2010"]
+  expect found.values() == ["[100, 20, <1 more>]", "[11, 22, <1 more>]"]
+}
+
+test "a slice that's cut short is unavailable, though a smaller limit gives what's there" {
+  found = hit([amounts, numbers], allowance: 4)
+  expect found.frame.usage.is_cut_short
+  expect found.values() == ["[100, 20, <1 more>]", "<unavailable: memory at 0x2010>"]
+  expect found.later("slice(batch.items, batch.count, 1).card->number") == "[11, <2 more>]"
+}
+
+test "a field is only picked as far as its own slice's limit" {
+  expect hit([amounts, "slice(batch.items, batch.count, 9).card"]).reads
+    == ["12 at 0x800", "16 at 0x1000", "16 at 0x1018", "8 at 0x1038"]
+}
+
+test "nothing is picked through a null pointer, or past a limit" {
+  (items, count, value, reads) = each(
+    (0, 0, "[]", 1),
+    (0, 3, "<null pointer>", 1),
+    (0, -1, "<index out of bounds>", 1),
+    (0x1000, 2_000_000_000, "[100, 20, <1999999998 more>]", 3),
+  )
+
+  found = hit([amounts], Service(u64(items), count))
+  expect found.values() == [value] and found.reads.size == reads
+}
+
+test "fields can be picked from an array, and through items that are pointers" {
+  found = hit([
+    "slice(&ring[1], 2, 9).amount",
+    "first(ring, 2).amount",
+    "slice(cards, 2, 9)->number",
+    "slice(ring, 5, 2)",
+  ])
+
+  expect found.values() == ["[20, 5]", "[100, 20]", "[22, 11]", "<index out of bounds>"]
+  expect found.frame.size() == 48
+}
+
+test "a picked field that a path also needs is loaded once, whichever comes first" {
+  var watches: List<Str> = ["*batch.items", amounts, numbers]
+  if each(false, true) { watches.reverse() }
+  expect hit(watches).reads.sorted()
+    == ["12 at 0x800", "16 at 0x1018", "24 at 0x1000", "4 at 0x2000", "4 at 0x2010"]
+}
+
+test "picked items count toward max_items, and whole ones don't" {
+  var recorder = Recorder(symbols())
+  whole: List<Str> = [whole_batch, "text(name, batch.count, 1000)"]
+  expect recorder.add(0, whole, reads: 99, max_items: 0) succeeds
+  expect recorder.add(0, [amounts, numbers], reads: 99, max_items: 6) succeeds
+  expect recorder.add(0, [amounts, numbers], reads: 99, max_items: 5) fails BadExpression { .. }
 }

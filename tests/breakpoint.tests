@@ -179,7 +179,7 @@ fn Debugger.step(self, place: Term, index: Term) -> Term {
 
 fn Debugger.any_watch(self, edit rng: random.Rng) -> Term {
   depth = rng.below(4)
-  match rng.below(14) {
+  match rng.below(17) {
     0 => @load(@any_node(edit rng, depth))
     1 => @any_field(edit rng, depth, ["inner", "slots"])
     2 => @any_pointer(edit rng, depth)
@@ -188,7 +188,8 @@ fn Debugger.any_watch(self, edit rng: random.Rng) -> Term {
     6 => @any_first_items(edit rng, depth)
     7 | 8 => @any_list(edit rng, depth / 2)
     9 | 10 => @any_text(edit rng, depth / 2)
-    else => @any_slice(edit rng, depth / 2)
+    11 | 12 => @any_slice(edit rng, depth / 2)
+    else => @any_picked_items(edit rng, depth / 2)
   }
 }
 
@@ -398,9 +399,10 @@ fn Debugger.any_nodes(self, edit rng: random.Rng, depth: Int) -> Items {
 
 fn Debugger.any_length(self, edit rng: random.Rng, depth: Int) -> Term {
   if rng.below(2) == 0 { return @any_number(edit rng, depth + 1) }
-  literal = rng.below(8)
-  Term { text: "{literal}", value: :number(literal) }
+  literal_term(rng.below(8))
 }
+
+fn literal_term(number: Int) -> Term { Term { text: "{number}", value: :number(number) } }
 
 // Works out a slice's arguments. Its value is how many items are wanted.
 fn Items.wanted(self, form: Str, length: Term, limit: Int) -> Term {
@@ -450,4 +452,28 @@ fn Debugger.any_text(self, edit rng: random.Rng, depth: Int) -> Term {
   term = @whole_items("text", items, @any_length(edit rng, depth), any_count(edit rng))
   :slice(bytes, more) = term.value else return term
   term.giving(:text(bytes.map(value => u8.wrap(Term { text: "", value }.number())), more))
+}
+
+fn Debugger.any_picked_items(self, edit rng: random.Rng, depth: Int) -> Term {
+  paths = ["amount", "small", "next", "inner", "other.amount", "inner.owner.inner.tag"]
+  path = paths[rng.below(paths.size)]
+  is_first = rng.below(5) == 0
+  items = if is_first { array_items(@pool()) } else { @any_nodes(edit rng, depth) }
+  length = if is_first { literal_term(node_count) } else { @any_length(edit rng, depth) }
+  limit = rng.below(8)
+  wanted = items.wanted("slice", length, limit)
+
+  list = if is_first { "first(pool, {limit})" } else { wanted.text }
+  var term = wanted.named("{list}.{path}"), found = List<Value>()
+  for index in 0..Int(wanted.number()) {
+    node = @step(Term { text: "", value: items.first.value }, literal_term(index))
+    item = @load(@field(node, path))
+    found.push(item.value)
+    term = term.along_with(item)
+  }
+
+  if term.trouble is not none { return term }
+  term.giving(
+    if is_first { :items(found) } else { :slice(found, u64(length.number() - found.size)) }
+  )
 }

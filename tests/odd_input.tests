@@ -46,6 +46,7 @@ const shapes = "(*@) (&@) -@ !@ @.items @.next @->tail @[@] @[@] @*@ @/@ @-@ @==
 const wholes = """
   @ @ first(@,0) first(@,0xffffffffffffffff) first(@,3).next.tail
   slice(@,@,1) slice(@,@,0xffffffffffffffff) text(@,@,0xffffffff)
+  slice(@,@,0xffffffffffffffff).next.tail first(@,0xffffffffffffffff).tail
   """
 
 fn any_text(edit rng: random.Rng, forms: Str, depth: Int) -> Text {
