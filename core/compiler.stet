@@ -4,6 +4,7 @@ import scan
 
 import ./expression {
   Address, Expression, Form, Guard, Items, Node, NodeId, Operand, Pick, Result, Slice, Source, Walk,
+  ZeroEnded,
 }
 import ./numbers { Number, Operator }
 import ./symbols { Instruction, Symbols, Type, Variable, word }
@@ -148,16 +149,33 @@ fn Compiler.parse_text(edit self) -> Result {
     fail @input.error_at(start, "expected items that are u8 or i8")
   }
 
-  :slice(@parse_counted(items, room, :text))
+  if not @is_at_last_word() { return :slice(@parse_counted(items, room, :text)) }
+
+  limit = @parse_literal()
+  @input.expect_token(")")
+  :zero_ended(ZeroEnded {
+    bytes: items,
+    limit: min(limit, room else limit),
+    is_limit_the_end: room is some(length) and length <= limit,
+  })
+}
+
+// Whether just one word is left before a closing bracket.
+fn Compiler.is_at_last_word(self) -> Bool {
+  var ahead = copy @input
+  _ = ahead.skip_to_token()
+  _ = ahead.eat_word(word_bytes)
+  ahead.eat_token(")")
 }
 
 // Parses the rest of a slice or a counted text, from its length on.
-fn Compiler.parse_counted(edit self, take items: Items, room: u64, form: Form) -> Slice {
+fn Compiler.parse_counted(edit self, take items: Items, room: u64?, form: Form) -> Slice {
   length_start = @token_start()
   length = @number(@parse_or(), length_start)
   @input.expect_token(",")
   limit_start = @token_start()
-  var limit = min(@parse_literal(), room)
+  most = room else u64.max_value()
+  var limit = min(@parse_literal(), most)
   @input.expect_token(")")
 
   pick = if form is :slice { @parse_pick(items.type) } else { none }
@@ -166,12 +184,11 @@ fn Compiler.parse_counted(edit self, take items: Items, room: u64, form: Form) -
     fail @input.error_at(limit_start, "the items could take 4 GiB or more")
   }
 
-  Slice { form, items, length: @binary(:at_most, length, @add(:constant(room))), limit, pick }
+  Slice { form, items, length: @binary(:at_most, length, @add(:constant(most))), limit, pick }
 }
 
-// Parses a pointer or an array, and the comma after it. Also returns the most items that it can
-// have.
-fn Compiler.parse_items(edit self) -> (Items, u64) {
+// Parses a pointer or an array, and the comma after it. Also returns an array's length.
+fn Compiler.parse_items(edit self) -> (Items, u64?) {
   at = @token_start()
   operand = @parse_or()
   @input.expect_token(",")
@@ -180,7 +197,7 @@ fn Compiler.parse_items(edit self) -> (Items, u64) {
     :array(type, length) => (Items { start: place_of(operand), may_be_null: false, type }, length)
     :pointer(type) => {
       (start, may_be_null) = @target_of(operand, at)
-      (Items { start, may_be_null, type }, u64.max_value())
+      (Items { start, may_be_null, type }, none)
     }
     else => fail @input.error_at(at, "expected a pointer or an array")
   }

@@ -1,6 +1,6 @@
 // Works out an expression's value from what a hit saved. It has no way to reach the live program.
 
-import ./expression { Address, Expression, Node, NodeId, Pick, Slice, Walk }
+import ./expression { Address, Expression, Node, NodeId, Pick, Slice, Walk, ZeroEnded }
 import ./numbers { Fault, Number, address_at, from_bytes, from_word, number_in }
 import ./snapshot { Snapshot }
 import ./symbols { Scalar, Symbols, Type, text_byte, word }
@@ -55,6 +55,7 @@ fn Evaluator.result_of(self, expression: Expression) -> Value fails Problem {
   match expression.result {
     :walk(walk) => @walk(walk)
     :slice(slice) => @slice(slice)
+    :zero_ended(text) => @zero_ended(text)
     :single(operand) => match operand.source {
       :node(node) => scalar_value(@number(node), operand.type)
       :place(address) => @value_at(@resolve(address), operand.type)
@@ -105,6 +106,22 @@ fn Evaluator.slice(self, slice: Slice) -> Value fails Problem {
   var items = List<Value>()
   for index in 0..count { items.push(@pick(start +% index *% stride, pick)) }
   if slice.form is :first { :items(items) } else { :slice(items, length - count) }
+}
+
+fn Evaluator.zero_ended(self, text: ZeroEnded) -> Value fails Problem {
+  claim if lacked_something() { fails :missing(_) }
+
+  start = @resolve(text.bytes.start)
+  if text.limit > 0 and text.bytes.may_be_null { _ = non_null(start) }
+
+  var bytes = List<u8>()
+  for index in 0..text.limit {
+    byte = u8(@load(start +% index, text_byte))
+    if byte == 0 { return :text(bytes, 0) }
+    bytes.push(byte)
+  }
+
+  if text.is_limit_the_end { :text(bytes, 0) } else { :unfinished_text(bytes) }
 }
 
 // allow(may-not-terminate): a record only holds those that were declared before it.

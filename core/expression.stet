@@ -70,7 +70,10 @@ internal data Slice {
 // How a slice was written, which decides what kind of value it gives.
 internal type Form = slice | text | first
 
-internal type Result = single(Operand) | walk(Walk) | slice(Slice)
+// Takes bytes until one is zero, or it has `limit` of them.
+internal data ZeroEnded { bytes: Items, limit: u64, is_limit_the_end: Bool }
+
+internal type Result = single(Operand) | walk(Walk) | slice(Slice) | zero_ended(ZeroEnded)
 
 internal data Expression { nodes: List<Node>, result: Result }
 

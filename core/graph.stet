@@ -1,7 +1,7 @@
 // Joins a point's expressions into one graph, in which whatever they have in common appears once.
 
 import ./expression { Address, Chain, Expression, Guard, Items, Node, NodeId, Pick, Slice, Walk }
-import ./symbols { Scalar, Symbols, word }
+import ./symbols { Scalar, Symbols, text_byte, word }
 
 // Bytes that an expression needs. If they're a node's value, `load` is that node.
 internal data Need { address: Address, size: u32, guard: Guard, load: (NodeId, Scalar)? }
@@ -78,6 +78,10 @@ internal fn Graph.of(symbols: Symbols, expressions: [Expression], allowance: Siz
           none => graph.save_block(symbols, slice, start, ids[slice.length])
         }
       }
+      :zero_ended(text) => {
+        start = graph.first_item(text.bytes, ids[text.bytes.start.base])
+        graph.unroll_text(start, text.limit, reach)
+      }
       // `first` can cut an array down to nothing, which has no size and needs no bytes.
       :single(operand) if operand.type is :array(_, 0) => {}
       :single(operand) => if operand.source is :place(address) {
@@ -122,6 +126,7 @@ fn list_shape(expression: Expression) -> (u64, Size) {
   match expression.result {
     :walk(walk) => (walk.count, walk.pick.hops.size)
     :slice(slice) if slice.pick is some(pick) => (slice.limit, pick.hops.size)
+    :zero_ended(text) => (text.limit, 0)
     :slice(_) | :single(_) => (0, 0)
   }
 }
@@ -178,6 +183,18 @@ fn Graph.unroll_slice(
     @tasks.push(:begin_item(is_wanted))
     @save_pick(item, pick, size, is_wanted)
     item = item.plus(stride)
+  }
+}
+
+// Each byte is the guard of the next. Like a list's first item, the first byte is never skipped.
+fn Graph.unroll_text(edit self, start: Address, limit: u64, reach: u64) {
+  proved require start.base < @nodes.size
+
+  var byte = start, guard: Guard = none
+  for _ in 0..min(limit, reach) {
+    if guard is some(previous) { @tasks.push(:begin_item(previous)) }
+    guard = @share(:gated(@share(:load(byte, text_byte, guard)), guard else start.base))
+    byte = byte.plus(1)
   }
 }
 

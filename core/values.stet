@@ -14,6 +14,8 @@ pub type Value =
   | slice(List<Value>, u64)
   // A text's bytes, and how many more its limit left out.
   | text(List<u8>, u64)
+  // The bytes of a zero-ended text that reached its limit. Nobody looked whether there are more.
+  | unfinished_text(List<u8>)
 
 pub data Member { name: Text, value: Value }
 
@@ -36,6 +38,7 @@ Value is Shown {
       :items(items) | :slice(items, _) => "[{items.map(item => "{item}").join(", ")}]"
       :text(bytes, 0) => quoted(bytes)
       :text(bytes, more) => "{quoted(bytes)} <{more} more>"
+      :unfinished_text(bytes) => "{quoted(bytes)}..."
     }
   }
 }

@@ -44,6 +44,9 @@ test refusal {
   "slice(batch.items, batch.count, 200000000).amount" => "accepted"
   "first(ring, 2).cost"                               => "15: Payment has no field cost"
   "slice(tag, 2, 2).amount"                           => "17: only a record has fields"
+  "text(batch.items, 4)"                              => "5: expected items that are u8 or i8"
+  "text(name, batch)"                                 => "11: expected a whole number that fits in a u64"
+  "text(name, 0xffffffffffffffff)"                    => "accepted"
   "!text(name, 4, 4)"                                 => "1: text has to begin the expression"
 }
 
@@ -99,6 +102,7 @@ test "a counted text is one read, and may have zeros in it" {
   expect found.reads == ["7 at 0x3000"]
   expect found.values() == [`"Acme\x00\"\xe9" <1 more>`]
   expect found.later("text(tag, 4, 2)") == `"Ac" <2 more>`
+  expect found.later("text(name, 32)") == `"Acme"`
   expect found.later("text(name, 0, 2)") == `""`
   expect found.later("text(name, 8, 8)") == "<unavailable: memory at 0x3007>"
   expect found.frame.evaluate("text(&name[4], 9, 3)") == :value(:text([0, 0x22, 0xe9], 6))
@@ -223,4 +227,44 @@ test "picked items count toward max_items, and whole ones don't" {
   expect recorder.add(0, whole, reads: 99, max_items: 0) succeeds
   expect recorder.add(0, [amounts, numbers], reads: 99, max_items: 6) succeeds
   expect recorder.add(0, [amounts, numbers], reads: 99, max_items: 5) fails BadExpression { .. }
+}
+
+test "nothing past a text's zero is read" {
+  found = hit(["text(name, 32)"])
+  expect found.values() == [`"Acme"`]
+  expect found.reads == List.filled_by(5, index => "1 at 0x300{index}")
+  expect found.frame.regions().map(region => (region.address, region.bytes.size)) == [(0x3000, 5)]
+  expect found.later("text(name, 4)") == `"Acme"...`
+  expect found.later("text(tag, 3)") == `"Acm"...`
+  expect found.later("text(tag, 4)") == `"Acme"` and found.later("text(tag, 32)") == `"Acme"`
+  expect found.later("text(tag, 4, 2)") == `"Ac" <2 more>`
+  expect found.later("name[5]") == "<unavailable: memory at 0x3005>"
+  expect found.frame.evaluate("text(name, 2)") == :value(:unfinished_text([0x41, 0x63]))
+}
+
+test "a text looks no further than its limit, or its array's end" {
+  expect hit([each("text(name, 4)", "text(tag, 32)")]).frame.size() == 4
+}
+
+test "a text that's only partly captured is unavailable" {
+  expect hit(["text(name, 32)"], allowance: 4).values() == ["<unavailable: memory at 0x3004>"]
+  found = hit(["text(&name[5], 32)"])
+  expect found.values() == ["<unavailable: memory at 0x3008>"] and found.reads.size == 4
+}
+
+test "a null text is a fault unless the limit is 0" {
+  found = hit(["text(name, 1)", "text(name, 0)"], Service { name: 0 })
+  expect found.values() == ["<null pointer>", `""...`] and found.reads == []
+}
+
+test "a byte that a path needs doesn't lead a text past its zero" {
+  found = hit(["name[5]", "text(name, 32)"])
+  expect found.frame.size() == 6 and found.reads.size == 6
+}
+
+test "the bytes of a zero-ended text count toward max_items, as far as a hit could reach" {
+  var recorder = Recorder(symbols())
+  expect recorder.add(0, ["text(name, 32)"], reads: 99, max_items: 32) succeeds
+  expect recorder.add(0, ["text(name, 32)"], reads: 99, max_items: 31) fails BadExpression { .. }
+  expect recorder.add(0, ["text(name, 1000000000)"], reads: 9, max_items: 11) succeeds
 }

@@ -179,7 +179,7 @@ fn Debugger.step(self, place: Term, index: Term) -> Term {
 
 fn Debugger.any_watch(self, edit rng: random.Rng) -> Term {
   depth = rng.below(4)
-  match rng.below(17) {
+  match rng.below(19) {
     0 => @load(@any_node(edit rng, depth))
     1 => @any_field(edit rng, depth, ["inner", "slots"])
     2 => @any_pointer(edit rng, depth)
@@ -189,6 +189,7 @@ fn Debugger.any_watch(self, edit rng: random.Rng) -> Term {
     7 | 8 => @any_list(edit rng, depth / 2)
     9 | 10 => @any_text(edit rng, depth / 2)
     11 | 12 => @any_slice(edit rng, depth / 2)
+    13 | 14 => @any_zero_ended_text(edit rng, depth / 2)
     else => @any_picked_items(edit rng, depth / 2)
   }
 }
@@ -476,4 +477,20 @@ fn Debugger.any_picked_items(self, edit rng: random.Rng, depth: Int) -> Term {
   term.giving(
     if is_first { :items(found) } else { :slice(found, u64(length.number() - found.size)) }
   )
+}
+
+fn Debugger.any_zero_ended_text(self, edit rng: random.Rng, depth: Int) -> Term {
+  items = @any_bytes(edit rng, depth)
+  limit = [0, 1, 2, 4, 5, 6, 20][rng.below(7)]
+  var term = items.first.named("text({items.first.text}, {limit})"), bytes = List<u8>()
+  if limit > 0 and items.first.is_null() { term = term.failing(:fault(:null_pointer)) }
+  while term.trouble is none and u64(bytes.size) != items.room {
+    if bytes.size == limit { return term.giving(:unfinished_text(bytes)) }
+    byte = @load(Term { text: "", value: items.first.value, type: :u8 }.moved(bytes.size))
+    term = term.along_with(byte)
+    if byte.number() == 0 { break }
+    if term.trouble is none { bytes.push(u8(byte.number())) }
+  }
+
+  term.giving(:text(bytes, 0))
 }

@@ -45,7 +45,7 @@ const leaves = "p p last middle below above null true 0 1 0x8000000000000000 0xf
 const shapes = "(*@) (&@) -@ !@ @.items @.next @->tail @[@] @[@] @*@ @/@ @-@ @==@ @&&@ @||@ @[ )@"
 const wholes = """
   @ @ first(@,0) first(@,0xffffffffffffffff) first(@,3).next.tail
-  slice(@,@,1) slice(@,@,0xffffffffffffffff) text(@,@,0xffffffff)
+  slice(@,@,1) slice(@,@,0xffffffffffffffff) text(@,@,0xffffffff) text(@,0xffffffffffffffff)
   slice(@,@,0xffffffffffffffff).next.tail first(@,0xffffffffffffffff).tail
   """
 
