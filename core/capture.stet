@@ -5,7 +5,7 @@ import ../snappoint { Target }
 import ./expression { Chain, NodeId }
 import ./fetched { Fetched, too_many_hits }
 import ./granted { Granted }
-import ./graph { Block }
+import ./graph { Block, Loop }
 import ./numbers { Number, Operator, address_at, from_bytes, from_word }
 import ./plan { Plan, Read, Step }
 import ./tape { Saved, Span, Tape, Usage }
@@ -31,7 +31,9 @@ internal fn Capturer.new(plan: Plan, allowance: Size) -> Capturer {
     if step is :read(read) { 1 + read.parts.size } else { Int(step is :read_block(_)) }
   })
 
-  Capturer { allowance, slots: plan.constants, fetched: Fetched(min(most, allowance)) }
+  has_loop = plan.steps.any(step => step is :repeat(_, _))
+  fetched = Fetched(if has_loop { allowance } else { min(most, allowance) })
+  Capturer { allowance, slots: plan.constants, fetched }
 }
 
 internal fn Capturer.run(edit self, plan: Plan, edit tape: Tape) {
@@ -65,10 +67,31 @@ internal fn Capturer.run(edit self, plan: Plan, edit tape: Tape) {
     invariant tape.finished == old tape.finished and tape.pending.adds_answers_to(old tape.pending)
 
     proof most_reads_grows(plan.steps, index)
+    if plan.steps[index] is :repeat(each, size) {
+      @repeat(each, plan.steps[index + 1..].first_items(size), edit tape)
+    }
+
     index += 1 + @take_step(plan.steps[index], edit tape)
   }
 
   tape.finish_hit(@usage)
+}
+
+// A round that makes no read uses bytes that were already granted, so there can't be many more
+// rounds than reads and bytes. Once a read has been left out, no later one can be made.
+fn Capturer.repeat(edit self, each: Loop, body: [Step], edit tape: Tape) {
+  claim @has_recorded_calls(old self, tape, old tape)
+
+  for _ in 0..each.rounds {
+    invariant @has_recorded_calls(old self, tape, old tape)
+
+    if @slots[each.cursor] is none or @usage.is_cut_short { return }
+    for step in body {
+      invariant @has_recorded_calls(old self, tape, old tape)
+
+      _ = @take_step(step, edit tape)
+    }
+  }
 }
 
 // Returns how many of the next steps to skip.
@@ -97,6 +120,9 @@ inline fn Capturer.take_step(edit self, step: Step, edit tape: Tape) -> Size {
     :read(read) => @read(read, edit tape)
     :read_block(block) => @read_block(block, edit tape)
     :skip_unless(node, count) => if @slots[node] is none { return count }
+    // `run` has gone around the loop.
+    :repeat(_, size) => return size
+    :move_cursor(cursor, node) => @slots[cursor] = @slots[node]
   }
 
   0
@@ -249,13 +275,14 @@ spec fn Capturer.is_in_step_with(self, tape: Tape) -> Bool {
     and @granted.ends_by(tape.bytes.size)
 }
 
-// Each read may be refused, and then have each of its parts tried.
+// Each read may be refused, and then have each of its parts tried. A loop may use any allowance.
 spec fn most_reads(steps: [Step]) -> Int { steps.sum(step => tries(step)) }
 
 spec fn tries(step: Step) -> Int {
   match step {
     :read(read) => 1 + read.parts.size
     :read_block(_) => 1
+    :repeat(_, _) => Size.largest()
     else => 0
   }
 }

@@ -45,7 +45,7 @@ fn Evaluator.work_out(self, node: Node) -> Number fails Problem {
       operator.apply(a, b) catch fault { fail :fault(fault) }
     }
     :both(left, right) => if @number(left) == 0 { 0 } else { @number(right) }
-    :unvisited(_, _) | :gated(_, _) => panic("only a graph has these")
+    :unvisited(_, _) | :gated(_, _) | :cursor(_, _) => panic("only a graph has these")
   }
 }
 

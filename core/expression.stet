@@ -26,6 +26,9 @@ internal type Node =
   | unvisited(NodeId, Chain)
   // Like non_null, but it has no value unless the second node has one.
   | gated(NodeId, NodeId)
+  // The item that a loop has reached. It's named by a node that identifies the list and by the
+  // loop's first item, so that loops over the same items share their reads.
+  | cursor(NodeId, u64)
 
 // A linked list, by the address of its first node and the offset of its links.
 internal data Chain { first: NodeId, link: u32 }

@@ -1,6 +1,7 @@
 // Joins a point's expressions into one graph, in which whatever they have in common appears once.
 
 import ./expression { Address, Chain, Expression, Guard, Items, Node, NodeId, Pick, Slice, Walk }
+import ./reach { Limits, Reach, Stretch }
 import ./symbols { Scalar, Symbols, text_byte, word }
 
 // Bytes that an expression needs. If they're a node's value, `load` is that node.
@@ -10,6 +11,9 @@ internal data Need { address: Address, size: u32, guard: Guard, load: (NodeId, S
 // for each that the length counts, up to `size`.
 internal data Block { address: Address, length: NodeId, stride: u32, size: Size }
 
+// Goes around while the cursor has a value, at most `rounds` times.
+internal data Loop { cursor: NodeId, rounds: u64 }
+
 // What a hit has to do. Earlier expressions come first, so they have first call on the allowance.
 internal type Task =
   | compute(NodeId)
@@ -17,6 +21,10 @@ internal type Task =
   | capture_block(Block)
   // The rest of the expression is only needed if this node of its list has a value.
   | begin_item(NodeId)
+  | begin_loop(Loop)
+  // Gives a cursor the second node's value.
+  | move_cursor(NodeId, NodeId)
+  | end_loop
   | end_expression
 
 internal type Graph {
@@ -35,6 +43,8 @@ internal type Graph {
       :capture(need) => need.fits(@nodes.size)
       :capture_block(block) => block.fits(@nodes.size)
       :begin_item(node) => node < @nodes.size
+      :begin_loop(each) => each.cursor < @nodes.size
+      :move_cursor(cursor, node) => cursor < @nodes.size and node < @nodes.size
       else => true
     }
   }
@@ -45,7 +55,7 @@ spec fn node_fits(node: Node, count: Int) -> Bool {
   match node {
     :constant(_) | :register(_, _) => true
     :load(address, _, guard) => address.base < count and (guard else 0) < count
-    :non_null(pointer) => pointer < count
+    :non_null(pointer) | :cursor(pointer, _) => pointer < count
     :unvisited(pointer, chain) => pointer < count and chain.first < count
     :binary(_, left, right) | :both(left, right) | :gated(left, right) =>
       left < count and right < count
@@ -59,9 +69,9 @@ spec fn Need.fits(self, count: Int) -> Bool {
 internal spec fn Block.fits(self, count: Int) -> Bool { @address.base < count and @length < count }
 
 internal fn Graph.of(symbols: Symbols, expressions: [Expression], allowance: Size) -> Graph {
-  reach = list_reach(expressions, allowance)
+  limits = Limits.of(expressions, allowance)
   var graph = Graph {}
-  for expression in expressions {
+  for position, expression in expressions {
     var ids = List<NodeId>()
     for node in expression.nodes {
       invariant every id in ids { id < graph.nodes.size }
@@ -69,6 +79,7 @@ internal fn Graph.of(symbols: Symbols, expressions: [Expression], allowance: Siz
       ids.push(graph.share(renumbered(node, ids)))
     }
 
+    reach = limits.reach(position, expression)
     match expression.result {
       :walk(walk) => graph.unroll(symbols, walk, ids[walk.head.base], reach)
       :slice(slice) => if slice.limit > 0 {
@@ -80,7 +91,7 @@ internal fn Graph.of(symbols: Symbols, expressions: [Expression], allowance: Siz
       }
       :zero_ended(text) => {
         start = graph.first_item(text.bytes, ids[text.bytes.start.base])
-        graph.unroll_text(start, text.limit, reach)
+        graph.unroll_text(start, reach)
       }
       // `first` can cut an array down to nothing, which has no size and needs no bytes.
       :single(operand) if operand.type is :array(_, 0) => {}
@@ -95,42 +106,6 @@ internal fn Graph.of(symbols: Symbols, expressions: [Expression], allowance: Siz
   graph
 }
 
-// Finds the expression that takes a point's lists past this many items. Each pointer that's
-// followed from an item counts as another.
-internal fn first_to_exceed(expressions: [Expression], allowance: Size, max_items: Size) -> Int? {
-  reach = list_reach(expressions, allowance)
-  var total: i128 = 0
-  for index, expression in expressions {
-    (count, hops) = list_shape(expression)
-    total += i128(min(count, reach)) * (1 + hops)
-    if total > max_items { return index }
-  }
-
-  none
-}
-
-// How many of a list's nodes are sure to use up the allowance. Near its head, one read may give two
-// nodes, as with `p[1]` and `p->next[-1]`. Past where any path leads, each costs its own.
-fn list_reach(expressions: [Expression], allowance: Size) -> u64 {
-  u64(allowance + 1 + (expressions.map(longest_path).max() else 0))
-}
-
-// No path in the expression passes more records than this.
-fn longest_path(expression: Expression) -> Int {
-  (_, hops) = list_shape(expression)
-  1 + hops + expression.nodes.count(node => node is :load(_, _, _))
-}
-
-// The most items that the expression takes one by one, and how many pointers it follows from each.
-fn list_shape(expression: Expression) -> (u64, Size) {
-  match expression.result {
-    :walk(walk) => (walk.count, walk.pick.hops.size)
-    :slice(slice) if slice.pick is some(pick) => (slice.limit, pick.hops.size)
-    :zero_ended(text) => (text.limit, 0)
-    :slice(_) | :single(_) => (0, 0)
-  }
-}
-
 // Returns a guard that holds whenever this one does. Repeating this ends in none, which always
 // holds.
 internal fn Graph.wider_guard(self, guard: NodeId) -> Guard {
@@ -139,25 +114,65 @@ internal fn Graph.wider_guard(self, guard: NodeId) -> Guard {
 
 internal fn Graph.original(self, id: NodeId) -> NodeId { @originals[id] }
 
-// A list is planned as straight-line code, so that its loads are shared like any others.
-fn Graph.unroll(edit self, symbols: Symbols, walk: Walk, head: NodeId, reach: u64) {
+// A list is planned as straight-line code, so that its loads are shared like any others. Only the
+// nodes that a hit couldn't afford without a slice's bytes are left to loops.
+fn Graph.unroll(edit self, symbols: Symbols, walk: Walk, head: NodeId, reach: Reach) {
   proved require head < @nodes.size
 
   var node = Address { ..walk.head, base: head }
-  chain = Chain { first: if walk.may_be_null { head } else { @pointer_to(node) }, link: walk.link }
+  var first = if walk.may_be_null { head } else { @pointer_to(node) }
+
+  // A loop visits its nodes for itself, so it can't share a record of the visits with another walk.
+  if not reach.stretches.is_empty() {
+    first = @append(:binary(:advance, first, @share(:constant(0))))
+  }
+
+  chain = Chain { first, link: walk.link }
   if walk.may_be_null { node.base = @share(:non_null(head)) }
 
   size = symbols.size_of(walk.pick.type)
-  for index in 0..min(walk.count, reach) {
+  for index in 0..reach.unrolled {
     // A hit leaves old values in the slots of the items that it skips. Only a walk through the same
     // nodes can use those, and it stops here too. The first item is never skipped, since a path may
     // share its loads.
     if index > 0 { @tasks.push(:begin_item(node.base)) }
     @save_pick(node, walk.pick, size)
-    if index + 1 < walk.count {
-      node = Address { base: @share(:unvisited(@load_pointer(node.plus(walk.link)), chain)) }
-    }
+    if index + 1 < walk.count { node = Address { base: @next_node(node, chain) } }
   }
+
+  var cursor = node.base
+  for stretch in reach.stretches {
+    cursor = @begin_loop(node.base, stretch, cursor)
+    @save_pick(Address { base: cursor }, walk.pick, size)
+    @end_loop(
+      cursor,
+      if stretch.to < walk.count { @next_node(Address { base: cursor }, chain) } else { cursor },
+    )
+  }
+}
+
+fn Graph.next_node(edit self, node: Address, chain: Chain) -> NodeId {
+  proved require node.base < @nodes.size and chain.first < @nodes.size
+
+  @share(:unvisited(@share(:load(node.plus(chain.link), word, none)), chain))
+}
+
+// Returns a cursor that starts with the value of `start`. No other loop shares it, since each round
+// overwrites all that depends on it.
+fn Graph.begin_loop(edit self, list: NodeId, stretch: Stretch, start: NodeId) -> NodeId {
+  proved require list < @nodes.size and start < @nodes.size
+
+  cursor = @append(:cursor(list, stretch.from))
+  @tasks.push(:move_cursor(cursor, start))
+  @tasks.push(:begin_loop(Loop { cursor, rounds: stretch.to - stretch.from }))
+  cursor
+}
+
+fn Graph.end_loop(edit self, cursor: NodeId, next: NodeId) {
+  proved require cursor < @nodes.size and next < @nodes.size
+
+  @tasks.push(:move_cursor(cursor, next))
+  @tasks.push(:end_loop)
 }
 
 // Each item has its own guard, so that only its own fields are merged. The guards and all that
@@ -169,7 +184,7 @@ fn Graph.unroll_slice(
   pick: Pick,
   start: Address,
   length: NodeId,
-  reach: u64,
+  reach: Reach,
 ) {
   proved require start.base < @nodes.size and length < @nodes.size
 
@@ -178,7 +193,7 @@ fn Graph.unroll_slice(
   count = @share(:gated(bound, start.base))
   (stride, size) = (symbols.size_of(slice.items.type), symbols.size_of(pick.type))
   var item = start
-  for index in 0..min(slice.limit, reach) {
+  for index in 0..reach.unrolled {
     is_wanted = @share(:binary(:at_most, @share(:constant(index + 1)), count))
     @tasks.push(:begin_item(is_wanted))
     @save_pick(item, pick, size, is_wanted)
@@ -187,11 +202,11 @@ fn Graph.unroll_slice(
 }
 
 // Each byte is the guard of the next. Like a list's first item, the first byte is never skipped.
-fn Graph.unroll_text(edit self, start: Address, limit: u64, reach: u64) {
+fn Graph.unroll_text(edit self, start: Address, reach: Reach) {
   proved require start.base < @nodes.size
 
   var byte = start, guard: Guard = none
-  for _ in 0..min(limit, reach) {
+  for _ in 0..reach.unrolled {
     if guard is some(previous) { @tasks.push(:begin_item(previous)) }
     guard = @share(:gated(@share(:load(byte, text_byte, guard)), guard else start.base))
     byte = byte.plus(1)
@@ -233,12 +248,6 @@ fn Graph.pointer_to(edit self, address: Address) -> NodeId {
   @share(:binary(:advance, address.base, @share(:constant(address.offset))))
 }
 
-fn Graph.load_pointer(edit self, address: Address) -> NodeId {
-  proved require address.base < @nodes.size
-
-  @share(:load(address, word, none))
-}
-
 fn Graph.save(edit self, address: Address, size: u32, guard: Guard = none) {
   proved require address.base < @nodes.size and (guard else 0) < @nodes.size
 
@@ -249,12 +258,18 @@ fn Graph.share(edit self, node: Node) -> NodeId {
   proved require node_fits(node, @nodes.size)
   claim result < @nodes.size and @nodes.size >= old @nodes.size
 
-  if @find(node) is some(id) { return id }
+  @find(node) else @append(node)
+}
+
+// Adds the node even if the graph has one like it.
+fn Graph.append(edit self, node: Node) -> NodeId {
+  proved require node_fits(node, @nodes.size)
+  claim result < @nodes.size and @nodes.size >= old @nodes.size
 
   id = @nodes.size
   @add_original(node, id)
   @nodes.push(node)
-  @ids[node] = id
+  _ = @ids.get_or_insert(node, id)
   @tasks.push(
     if node is :load(address, scalar, guard) {
       :capture(Need { address, size: scalar.size, guard, load: (id, scalar) })
@@ -295,6 +310,7 @@ fn renumbered(node: Node, ids: [NodeId]) -> Node {
     :non_null(pointer) => :non_null(ids[pointer])
     :unvisited(pointer, chain) =>
       :unvisited(ids[pointer], Chain { ..chain, first: ids[chain.first] })
+    :cursor(list, from) => :cursor(ids[list], from)
     :gated(pointer, gate) => :gated(ids[pointer], ids[gate])
     :binary(operator, left, right) => :binary(operator, ids[left], ids[right])
     :both(left, right) => :both(ids[left], ids[right])

@@ -2,7 +2,7 @@
 // worked out unless it decides what to read.
 
 import ./expression { Chain, Expression, Guard, Node, NodeId }
-import ./graph { Block, Graph, Need }
+import ./graph { Block, Graph, Loop, Need }
 import ./numbers { Number, Operator, address_at }
 import ./runs { Run, Runs }
 import ./symbols { Scalar, Symbols }
@@ -19,6 +19,9 @@ internal type Step =
   | read_block(Block)
   // If a list has no such item, this skips that many steps, which are the rest of its expression's.
   | skip_unless(NodeId, Size)
+  // That many of the next steps are the loop's body, which has no skip and no other loop.
+  | repeat(Loop, Size)
+  | move_cursor(NodeId, NodeId)
 
 internal data Read {
   base: NodeId,
@@ -39,20 +42,25 @@ internal data Read {
 internal data Load { at: Size, scalar: Scalar, slot: NodeId }
 internal data Part { at: Size, size: Size }
 
-pub type Plan { internal readonly steps: List<Step>, internal readonly constants: List<Number?> }
+pub type Plan {
+  internal readonly steps: List<Step>,
+  internal readonly constants: List<Number?>,
+  allowance: Size,
+}
   claim every step in @steps { step.fits(@constants.size) }
 
 // It uses no slot past this many.
 internal spec fn Step.fits(self, slots: Int) -> Bool {
   match self {
     :register(slot, _, _) => slot < slots
-    :non_null(slot, pointer) => slot < slots and pointer < slots
+    :non_null(slot, pointer) | :move_cursor(slot, pointer) => slot < slots and pointer < slots
     :unvisited(slot, pointer, chain) => slot < slots and pointer < slots and chain.first < slots
     :binary(slot, _, left, right) | :both(slot, left, right) | :gated(slot, left, right) =>
       slot < slots and left < slots and right < slots
     :read(read) => read.fits(slots)
     :read_block(block) => block.fits(slots)
     :skip_unless(node, _) => node < slots
+    :repeat(each, _) => each.cursor < slots
   }
 }
 
@@ -72,7 +80,7 @@ internal fn Plan.of(symbols: Symbols, expressions: [Expression], allowance: Size
   // One with another base or guard gets a step of its own, since it's skipped in other hits. So
   // does another expression's, so that if the read is refused, each part waits for its turn.
   var steps = List<Step>(), positions = Map<(Run, NodeId, Guard), Size>()
-  var planned = Set<Run>(), parts = Set<(Size, Part)>(), expression_start = 0
+  var planned = Set<Run>(), parts = Set<(Size, Part)>(), expression_start = 0, loop_start = 0
   for task in graph.tasks {
     invariant every step in steps { step.fits(graph.nodes.size) }
     invariant every key, at in positions {
@@ -91,6 +99,15 @@ internal fn Plan.of(symbols: Symbols, expressions: [Expression], allowance: Size
 
         expression_start = steps.size
       }
+      :begin_loop(each) => {
+        loop_start = steps.size
+        steps.push(:repeat(each, 0))
+      }
+      :end_loop => {
+        :repeat(each, _) = steps[loop_start] else panic("a loop ends after it begins")
+        steps[loop_start] = :repeat(each, steps.size - loop_start - 1)
+      }
+      :move_cursor(cursor, node) => steps.push(:move_cursor(cursor, node))
       :compute(id) => if step_for(id, graph.nodes[id], is_used[id]) is some(step) {
         steps.push(step)
       }
@@ -118,14 +135,29 @@ internal fn Plan.of(symbols: Symbols, expressions: [Expression], allowance: Size
     }
   }
 
-  Plan { steps, constants: graph.nodes.map(node => if node is :constant(n) { n } else { none }) }
+  constants = graph.nodes.map(node => if node is :constant(n) { n } else { none })
+  Plan { steps, constants, allowance }
 }
 
 // How many reads are planned. A hit may skip some, or have to split one that can't be made whole.
-pub fn Plan.reads(self) -> Size { @steps.count(step => step.new_bytes() > 0) }
+pub fn Plan.reads(self) -> Size { Size(@total(step => Int(step.new_bytes() > 0))) }
 
 // The most bytes of memory that a hit can save.
-pub fn Plan.bytes(self) -> Int { @steps.sum(step => step.new_bytes()) }
+pub fn Plan.bytes(self) -> Int { @total(step => step.new_bytes()) }
+
+// A loop's step counts for each round in which the allowance could pay for it.
+fn Plan.total(self, cost: fn(Step) -> Int) -> Int {
+  var total = 0, rounds = 1, loop_end = 0
+  for index, step in @steps {
+    if step is :repeat(each, size) {
+      (rounds, loop_end) = (Int(min(each.rounds, u64(@allowance))), index + 1 + size)
+    }
+
+    total += cost(step) * if index < loop_end { rounds } else { 1 }
+  }
+
+  total
+}
 
 // The most that it reads, unless an earlier step is planned to make the same read.
 fn Step.new_bytes(self) -> Int {
@@ -149,14 +181,15 @@ fn used_nodes(graph: Graph) -> List<Bool> {
         is_used[block.address.base] = true
         is_used[block.length] = true
       }
-      :compute(_) | :begin_item(_) | :end_expression => {}
+      :move_cursor(_, node) => is_used[node] = true
+      :compute(_) | :begin_item(_) | :begin_loop(_) | :end_loop | :end_expression => {}
     }
   }
 
   for id, node in reverse graph.nodes {
     if not is_used[id] { continue }
     match node {
-      :constant(_) | :register(_, _) | :load(_, _, _) => {}
+      :constant(_) | :register(_, _) | :load(_, _, _) | :cursor(_, _) => {}
       :non_null(pointer) => is_used[pointer] = true
       :unvisited(pointer, chain) => {
         is_used[pointer] = true
@@ -216,6 +249,10 @@ fn Plan.describe(self, step: Step) -> Text {
     :binary(slot, operator, left, right) => "v{slot} = {operator}({@name(left)}, {@name(right)})"
     :both(slot, left, right) => "v{slot} = {@name(left)} and {@name(right)}"
     :skip_unless(node, count) => "skip {count.with_noun("step", "steps")} unless v{node}"
+    :repeat(each, size) => {
+      "repeat {size} steps for up to {each.rounds} items, while v{each.cursor}"
+    }
+    :move_cursor(cursor, node) => "v{cursor} = {@name(node)}"
     :read_block(block) => {
       place = @place(block.address.base, block.address.offset)
       "read {block.stride} times {@name(block.length)}, up to {block.size}, at {place}"

@@ -6,8 +6,8 @@ import ./compiler { BadExpression, compile }
 import ./evaluator { evaluate }
 import ./expression { Expression }
 import ./fetched { too_many_hits }
-import ./graph { first_to_exceed }
 import ./plan { Plan }
+import ./reach { first_to_exceed }
 import ./snapshot { Region, Snapshot }
 import ./symbols { Instruction, Symbols }
 import ./tape { Saved, Tape, Usage }

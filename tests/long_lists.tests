@@ -1,0 +1,123 @@
+// Checks lists that have more items than the allowance has reads, since earlier reads gave them.
+
+import random
+import snappoint { Frame, Plan, Recorder, Target }
+
+import ./batches { Service }
+
+const pool = 0x10000
+const pool_size = 60
+
+fn payment(index: Int) -> u64 { u64(pool + 24 * index) }
+
+// The batch is the first `count` payments of the pool. Each links to the next, and has a card
+// that's the low bytes of the first one's amount.
+fn linked_pool(count: Int) -> Service {
+  var service = Service(pool, count)
+  for index in 0..pool_size {
+    next = if index + 1 < pool_size { payment(index + 1) } else { 0 }
+    service.store_payment(payment(index), u64(index + 1), card: pool, next)
+  }
+
+  service
+}
+
+data Hit { reads: List<(u64, Int)>, frame: Frame, plan: Plan }
+
+fn hit(watches: [Text], service: Service, allowance: Size) -> Hit {
+  var recorder = Recorder(batches.symbols())
+  id = recorder.add(0, watches.map(text => text[..]), allowance)
+
+  // The first hit leaves values behind, which the second mustn't use.
+  with Target = linked_pool(pool_size) { recorder.pass(0) }
+  before = Target.read.calls.size
+  with Target = service { recorder.pass(0) }
+
+  point = recorder.point(id) else panic("the point wasn't removed")
+  Hit {
+    reads: Target.read.calls[before..].map(call => (call.args.address, Int(call.args.size))),
+    frame: point.frame(2) else panic("the point was hit"),
+    plan: point.plan,
+  }
+}
+
+fn Hit.last_value(self) -> Text {
+  "{@frame.watches().last()?.1 else panic("there are watches")}"
+}
+
+fn amounts_to(last: Int) -> Text { List.filled_by(last, index => "{index + 1}").join(", ") }
+
+const whole_batch = "slice(batch.items, batch.count, 100000000)"
+const linked_amounts = "first(batch.items, 0xffffffffffffffff).amount"
+
+test "a list's nodes cost nothing inside a slice, however many there are" {
+  found = hit([whole_batch, linked_amounts], linked_pool(pool_size), allowance: 2)
+  expect found.last_value() == "[{amounts_to(pool_size)}]" and not found.frame.usage.is_cut_short
+}
+
+test "a list that leaves a slice pays from there on, and may be cut short" {
+  found = hit([whole_batch, linked_amounts], linked_pool(58), allowance: 6)
+  expect found.last_value() == "[{amounts_to(pool_size)}]" and not found.frame.usage.is_cut_short
+  expect found.reads[2..] == [0, 16, 24, 40].map(offset => (payment(58) + u64(offset), 8))
+  expect hit([whole_batch, linked_amounts], linked_pool(58), allowance: 5).frame.usage.is_cut_short
+}
+
+test "a circle inside a slice ends" {
+  var service = linked_pool(pool_size)
+  service.store(payment(49) + 16, 8, payment(each(0, 1, 30, 49)))
+  found = hit([whole_batch, linked_amounts, linked_amounts], service, allowance: 2)
+  expect found.last_value() == "[{amounts_to(50)}, <loops back>]"
+  expect not found.frame.usage.is_cut_short
+}
+
+test "lists with many different counts are refused if their loops would pass max_items" {
+  lists = List.filled_by(50, index => "first(batch.items, {1000 + 2 * index})")
+  var watches = lists.map(text => text[..]), recorder = Recorder(batches.symbols())
+  expect recorder.add(0, watches, reads: 1, max_items: 1000) succeeds
+  watches.insert(0, whole_batch)
+  expect recorder.add(0, watches, reads: 1, max_items: 1000) fails _
+}
+
+// Most of the pool is in the batch. A few links and cards lead elsewhere.
+fn any_pool(edit rng: random.Rng) -> Service {
+  var service = linked_pool(pool_size - rng.below(8))
+  for _ in 0..rng.below(4) {
+    target =
+      [0, 0x9000, 0x1000, payment(rng.below(pool_size)), payment(pool_size - 1)][rng.below(5)]
+    service.store(payment(20 + rng.below(40)) + u64(8 + 8 * rng.below(2)), 8, target)
+  }
+
+  service
+}
+
+// Each # is a count.
+const shapes: List<Text> = [
+  "first(batch.items, #)",
+  "first(batch.items, #).amount",
+  "first(batch.items, #).next",
+  "first(batch.items, #).card->number",
+  "batch.items->next->amount",
+  "ring[0].amount",
+]
+
+fn any_watch(edit rng: random.Rng) -> Text {
+  shapes[rng.below(shapes.size)].replace("#", "{[2, 30, 55, 56, 57, 59, 60, 99][rng.below(8)]}")
+}
+
+type WatchCount = Size where 1 <= it <= 4
+
+// With the large allowance, every item is planned one by one.
+test "a small allowance changes no read that it can pay for" (seed: u32, count: WatchCount) {
+  var rng = random.new(seed)
+  service = any_pool(edit rng)
+  var watches = List.filled_by(count, _ => any_watch(edit rng))
+  watches.insert(if rng.below(8) == 0 { 1 } else { 0 }, whole_batch)
+
+  ample = hit(watches, service, allowance: 500)
+  allowance = if rng.below(2) == 0 { ample.reads.size } else { rng.below(ample.reads.size) }
+  found = hit(watches, service, allowance)
+  expect found.reads == ample.reads[..allowance]
+  expect found.frame.usage.is_cut_short == (allowance < ample.reads.size)
+  expect found.frame.size() <= found.plan.bytes()
+  expect found.reads.size <= found.plan.reads() or found.frame.usage.refused > 0
+}
