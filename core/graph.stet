@@ -1,6 +1,7 @@
 // Joins a point's expressions into one graph, in which whatever they have in common appears once.
 
 import ./expression { Address, Chain, Expression, Guard, Items, Node, NodeId, Pick, Slice, Walk }
+import ./numbers { Number, Operator }
 import ./reach { Limits, Reach, Stretch }
 import ./symbols { Scalar, Symbols, text_byte, word }
 
@@ -123,9 +124,7 @@ fn Graph.unroll(edit self, symbols: Symbols, walk: Walk, head: NodeId, reach: Re
   var first = if walk.may_be_null { head } else { @pointer_to(node) }
 
   // A loop visits its nodes for itself, so it can't share a record of the visits with another walk.
-  if not reach.stretches.is_empty() {
-    first = @append(:binary(:advance, first, @share(:constant(0))))
-  }
+  if not reach.stretches.is_empty() { first = @append(:binary(:advance, first, @constant(0))) }
 
   chain = Chain { first, link: walk.link }
   if walk.may_be_null { node.base = @share(:non_null(head)) }
@@ -189,15 +188,24 @@ fn Graph.unroll_slice(
   proved require start.base < @nodes.size and length < @nodes.size
 
   // The limit already allows for a constant length, so all such slices can have the same guards.
-  bound = if @nodes[length] is :constant(_) { @share(:constant(u64.max_value())) } else { length }
+  bound = if @nodes[length] is :constant(_) { @constant(u64.max_value()) } else { length }
   count = @share(:gated(bound, start.base))
   (stride, size) = (symbols.size_of(slice.items.type), symbols.size_of(pick.type))
   var item = start
   for index in 0..reach.unrolled {
-    is_wanted = @share(:binary(:at_most, @share(:constant(index + 1)), count))
+    is_wanted = @binary(:at_most, @constant(index + 1), count)
     @tasks.push(:begin_item(is_wanted))
     @save_pick(item, pick, size, is_wanted)
     item = item.plus(stride)
+  }
+
+  if reach.stretches.is_empty() { return }
+  first_left = @binary(:at_most, @constant(reach.unrolled + 1), count)
+  var cursor = first_left
+  for stretch in reach.stretches {
+    cursor = @begin_loop(first_left, stretch, cursor)
+    @save_pick(@numbered_item(start, cursor, stride), pick, size)
+    @end_loop(cursor, @binary(:at_most, @binary(:add, cursor, @constant(1)), count))
   }
 }
 
@@ -211,6 +219,23 @@ fn Graph.unroll_text(edit self, start: Address, reach: Reach) {
     guard = @share(:gated(@share(:load(byte, text_byte, guard)), guard else start.base))
     byte = byte.plus(1)
   }
+
+  if reach.stretches.is_empty() { return }
+  goes_on = guard else panic("a list's first item is unrolled")
+  var cursor = @share(:gated(@constant(reach.unrolled + 1), goes_on))
+  for stretch in reach.stretches {
+    cursor = @begin_loop(goes_on, stretch, cursor)
+    is_nonzero = @share(:non_null(@share(:load(@numbered_item(start, cursor, 1), text_byte, none))))
+    @end_loop(cursor, @share(:gated(@binary(:add, cursor, @constant(1)), is_nonzero)))
+  }
+}
+
+// Items are numbered from 1, since a guard or a gated node can't be 0.
+fn Graph.numbered_item(edit self, start: Address, number: NodeId, stride: u32) -> Address {
+  proved require start.base < @nodes.size and number < @nodes.size
+
+  distance = @binary(:scale, number, @constant(stride))
+  Address { ..start, base: @binary(:advance, start.base, distance) }.plus(-Int(stride))
 }
 
 fn Graph.save_pick(edit self, item: Address, pick: Pick, size: u32, guard: Guard = none) {
@@ -245,13 +270,21 @@ fn Graph.save_block(edit self, symbols: Symbols, slice: Slice, address: Address,
 fn Graph.pointer_to(edit self, address: Address) -> NodeId {
   proved require address.base < @nodes.size
 
-  @share(:binary(:advance, address.base, @share(:constant(address.offset))))
+  @binary(:advance, address.base, @constant(address.offset))
 }
 
 fn Graph.save(edit self, address: Address, size: u32, guard: Guard = none) {
   proved require address.base < @nodes.size and (guard else 0) < @nodes.size
 
   @tasks.push(:capture(Need { address, size, guard, load: none }))
+}
+
+fn Graph.constant(edit self, number: Number) -> NodeId { @share(:constant(number)) }
+
+fn Graph.binary(edit self, operator: Operator, left: NodeId, right: NodeId) -> NodeId {
+  proved require left < @nodes.size and right < @nodes.size
+
+  @share(:binary(operator, left, right))
 }
 
 fn Graph.share(edit self, node: Node) -> NodeId {

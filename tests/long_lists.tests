@@ -70,6 +70,30 @@ test "a circle inside a slice ends" {
   expect not found.frame.usage.is_cut_short
 }
 
+test "picked items cost nothing inside a slice, and lead to further memory" {
+  var service = linked_pool(pool_size)
+  service.store(payment(59) + 8, 8, 0x2030)
+  found = hit([whole_batch, "slice(batch.items, batch.count, 1000000000).card->number"], service, 3)
+  expect found.last_value() == "[{"1, ".repeat(59)}44]" and not found.frame.usage.is_cut_short
+}
+
+// The name is 50 letters and a zero, with more letters after it.
+fn with_long_name(take service: Service) -> Service {
+  for at in 0..70 {
+    service.store(0x3000 + u64(at), 1, if at == 50 { 0 } else { 'a' })
+  }
+
+  service
+}
+
+test "a zero-ended text costs nothing inside a counted one, and pays from there on" {
+  watches: List<Text> = ["text(name, 48, 48)", "text(name, 0xffffffffffffffff)"]
+  found = hit(watches, with_long_name(Service()), allowance: 4)
+  expect found.last_value() == "\"{"a".repeat(50)}\"" and not found.frame.usage.is_cut_short
+  expect found.frame.size() == 51
+  expect hit(watches, with_long_name(Service()), allowance: 3).frame.usage.is_cut_short
+}
+
 test "lists with many different counts are refused if their loops would pass max_items" {
   lists = List.filled_by(50, index => "first(batch.items, {1000 + 2 * index})")
   var watches = lists.map(text => text[..]), recorder = Recorder(batches.symbols())
@@ -96,12 +120,21 @@ const shapes: List<Text> = [
   "first(batch.items, #).amount",
   "first(batch.items, #).next",
   "first(batch.items, #).card->number",
+  "slice(batch.items, batch.count, #).amount",
+  "slice(batch.items, batch.count + 2, #).amount",
+  "slice(batch.items, batch.count + 2, #).card->number",
+  "slice(batch.items, 61, #).next->amount",
+  "text(name, #)",
+  "text(&name[3], #)",
   "batch.items->next->amount",
   "ring[0].amount",
 ]
 
 fn any_watch(edit rng: random.Rng) -> Text {
-  shapes[rng.below(shapes.size)].replace("#", "{[2, 30, 55, 56, 57, 59, 60, 99][rng.below(8)]}")
+  shapes[rng.below(shapes.size)].replace(
+    "#",
+    "{[2, 30, 49, 50, 55, 56, 57, 59, 60, 99][rng.below(10)]}",
+  )
 }
 
 type WatchCount = Size where 1 <= it <= 4
@@ -109,9 +142,10 @@ type WatchCount = Size where 1 <= it <= 4
 // With the large allowance, every item is planned one by one.
 test "a small allowance changes no read that it can pay for" (seed: u32, count: WatchCount) {
   var rng = random.new(seed)
-  service = any_pool(edit rng)
+  service = with_long_name(any_pool(edit rng))
   var watches = List.filled_by(count, _ => any_watch(edit rng))
   watches.insert(if rng.below(8) == 0 { 1 } else { 0 }, whole_batch)
+  watches.insert(rng.below(2), "text(name, {44 + rng.below(9)}, 99)")
 
   ample = hit(watches, service, allowance: 500)
   allowance = if rng.below(2) == 0 { ample.reads.size } else { rng.below(ample.reads.size) }
