@@ -8,6 +8,7 @@ import ./granted { Granted }
 import ./graph { Block, Loop }
 import ./numbers { Number, Operator, address_at, from_bytes, from_word }
 import ./plan { Plan, Read, Step }
+import ./runs { Run }
 import ./tape { Saved, Span, Tape, Usage }
 
 // The working memory of a plan's hits. A slot is none if its value couldn't be found in this hit.
@@ -120,6 +121,7 @@ inline fn Capturer.take_step(edit self, step: Step, edit tape: Tape) -> Size {
     :read(read) => @read(read, edit tape)
     :read_block(block) => @read_block(block, edit tape)
     :skip_unless(node, count) => if @slots[node] is none { return count }
+    :lend(run) => @lend(run)
     // `run` has gone around the loop.
     :repeat(_, size) => return size
     :move_cursor(cursor, node) => @slots[cursor] = @slots[node]
@@ -196,6 +198,14 @@ fn Capturer.read_block(edit self, block: Block, edit tape: Tape) {
   span = Span { address: address_at(base, block.address.offset), size }
   if @granted.find_in_block(span) is not none { return }
   if @fetch(span, edit tape) is some(start) { @granted.add_block(span, start) }
+}
+
+// From now on, the run's bytes are used like a block's, if they were granted.
+fn Capturer.lend(edit self, run: Run) {
+  base = @slots[run.base] else return
+  span = Span { address: address_at(base, run.offset), size: run.size }
+  if @granted.find_in_block(span) is not none { return }
+  if @fetched.look_up(span) is :found(some(start)) { @granted.add_block(span, start) }
 }
 
 // Returns where the span's bytes begin on the tape, or none if they couldn't be had.

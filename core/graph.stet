@@ -22,6 +22,8 @@ internal type Task =
   | capture_block(Block)
   // The rest of the expression is only needed if this node of its list has a value.
   | begin_item(NodeId)
+  // The loops that follow begin with this byte, and go on through the bytes after it.
+  | lend(Address)
   | begin_loop(Loop)
   // Gives a cursor the second node's value.
   | move_cursor(NodeId, NodeId)
@@ -44,6 +46,7 @@ internal type Graph {
       :capture(need) => need.fits(@nodes.size)
       :capture_block(block) => block.fits(@nodes.size)
       :begin_item(node) => node < @nodes.size
+      :lend(address) => address.base < @nodes.size
       :begin_loop(each) => each.cursor < @nodes.size
       :move_cursor(cursor, node) => cursor < @nodes.size and node < @nodes.size
       else => true
@@ -200,6 +203,7 @@ fn Graph.unroll_slice(
   }
 
   if reach.stretches.is_empty() { return }
+  @tasks.push(:lend(item.plus(pick.hops.first() else pick.offset)))
   first_left = @binary(:at_most, @constant(reach.unrolled + 1), count)
   var cursor = first_left
   for stretch in reach.stretches {
@@ -221,6 +225,7 @@ fn Graph.unroll_text(edit self, start: Address, reach: Reach) {
   }
 
   if reach.stretches.is_empty() { return }
+  @tasks.push(:lend(byte))
   goes_on = guard else panic("a list's first item is unrolled")
   var cursor = @share(:gated(@constant(reach.unrolled + 1), goes_on))
   for stretch in reach.stretches {

@@ -19,6 +19,8 @@ internal type Step =
   | read_block(Block)
   // If a list has no such item, this skips that many steps, which are the rest of its expression's.
   | skip_unless(NodeId, Size)
+  // A loop's reads can't be merged with others, so it's lent the run that they would have joined.
+  | lend(Run)
   // That many of the next steps are the loop's body, which has no skip and no other loop.
   | repeat(Loop, Size)
   | move_cursor(NodeId, NodeId)
@@ -60,6 +62,7 @@ internal spec fn Step.fits(self, slots: Int) -> Bool {
     :read(read) => read.fits(slots)
     :read_block(block) => block.fits(slots)
     :skip_unless(node, _) => node < slots
+    :lend(run) => run.base < slots
     :repeat(each, _) => each.cursor < slots
   }
 }
@@ -98,6 +101,9 @@ internal fn Plan.of(symbols: Symbols, expressions: [Expression], allowance: Size
         }
 
         expression_start = steps.size
+      }
+      :lend(address) => if merged.always_at(graph, address) is some(run) {
+        steps.push(:lend(Run { ..run, base: address.base }))
       }
       :begin_loop(each) => {
         loop_start = steps.size
@@ -182,7 +188,7 @@ fn used_nodes(graph: Graph) -> List<Bool> {
         is_used[block.length] = true
       }
       :move_cursor(_, node) => is_used[node] = true
-      :compute(_) | :begin_item(_) | :begin_loop(_) | :end_loop | :end_expression => {}
+      :compute(_) | :begin_item(_) | :lend(_) | :begin_loop(_) | :end_loop | :end_expression => {}
     }
   }
 
@@ -249,6 +255,7 @@ fn Plan.describe(self, step: Step) -> Text {
     :binary(slot, operator, left, right) => "v{slot} = {operator}({@name(left)}, {@name(right)})"
     :both(slot, left, right) => "v{slot} = {@name(left)} and {@name(right)}"
     :skip_unless(node, count) => "skip {count.with_noun("step", "steps")} unless v{node}"
+    :lend(run) => "reuse {run.size} at {@place(run.base, run.offset)}"
     :repeat(each, size) => {
       "repeat {size} steps for up to {each.rounds} items, while v{each.cursor}"
     }

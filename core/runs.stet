@@ -1,7 +1,7 @@
 // Decides which needs are read together. They have to touch or overlap, since a gap is never
 // bridged, and to be needed in the same hits.
 
-import ./expression { Guard, NodeId }
+import ./expression { Address, Guard, NodeId }
 import ./graph { Graph, Need }
 
 // Bytes at an offset from the value of an original node.
@@ -30,6 +30,11 @@ internal fn Runs.around(self, graph: Graph, need: Need) -> Run {
   bytes = bytes_of(graph, need)
   run_around(@groups, bytes, @conditions.get(bytes) else [])
     else panic("every need was merged into a run")
+}
+
+// Finds a run that has this byte, and is needed in every hit.
+internal fn Runs.always_at(self, graph: Graph, address: Address) -> Run? {
+  run_around(@groups, bytes_of(graph, Need { address, size: 1, guard: none, load: none }), [])
 }
 
 fn Run.end(self) -> i128 { i128(@offset) + @size }

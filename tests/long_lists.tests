@@ -94,6 +94,20 @@ test "a zero-ended text costs nothing inside a counted one, and pays from there 
   expect hit(watches, with_long_name(Service()), allowance: 3).frame.usage.is_cut_short
 }
 
+test "a long text or slice shares the read of an array that's watched whole" {
+  (array, list, value) = each(
+    ("tag", "text(tag, 32)", "\"Acme\""),
+    ("ring", "first(ring, 9).amount", "[100, 20, 5, 999]"),
+    ("ring", "slice(ring, batch.count + 1, 9).amount", "[100, 20, 5, 999]"),
+  )
+
+  for watches in [[array, list], [list, array]] {
+    allowance = 1 + Int(list.contains("batch"))
+    found = hit(watches.map(text => "{text}"), Service(), allowance)
+    expect "{found.frame.evaluate(list)}" == value and not found.frame.usage.is_cut_short
+  }
+}
+
 test "lists with many different counts are refused if their loops would pass max_items" {
   lists = List.filled_by(50, index => "first(batch.items, {1000 + 2 * index})")
   var watches = lists.map(text => text[..]), recorder = Recorder(batches.symbols())
