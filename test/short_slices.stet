@@ -1,0 +1,95 @@
+// Checks that a hit doesn't wait for a slice's items or a text's bytes that aren't there, and that
+// whole items take no longer to set with a larger limit.
+
+import ../snappoint { Recorder, Target, Usage }
+import ../tests/batches { Service }
+
+data Timing { time: Duration, values: List<Text>, usage: Usage }
+data WrongAnswer { values: List<Text> }
+data TooSlow { watches: Text }
+
+// Each # in `watches` is the limit. The fastest round is the least disturbed, so it's the one kept.
+fn time_hits(watches: Str, limit: Int, service: Service, reads: Size) -> Timing {
+  var recorder = Recorder(batches.symbols()), time = 1h
+  texts = watches.replace("#", "{limit}")
+  id = recorder.add(0, texts.split(';').list(), reads)
+  for _ in 0..20 {
+    start = Clock.monotonic()
+    with Target = service {
+      for _ in 0..100 { recorder.pass(0) }
+    }
+
+    time = min(time, Clock.monotonic() - start)
+  }
+
+  frame = recorder.point(id)?.frame(2000) else panic("every frame is kept")
+  Timing { time, values: frame.watches().map(((_, outcome)) => "{outcome}"), usage: frame.usage }
+}
+
+// A hit that pays for the missing items is hundreds of times slower, so there's room for noise.
+fn compare_with_ten(watches: Str, limit: Int, service: Service, reads: Size) -> Timing {
+  (short, long) =
+    (time_hits(watches, 10, service, reads), time_hits(watches, limit, service, reads))
+  Console.print("{watches}: 100 hits take {short.time} with 10, and {long.time} with {limit}")
+  if long.values != short.values or long.usage != short.usage {
+    fail WrongAnswer { values: long.values }
+  }
+
+  if long.time > short.time * 5 { fail TooSlow { watches } }
+  long
+}
+
+fn watch_a_batch_and_a_name() {
+  watches = "slice(batch.items, batch.count, #).amount; text(name, #)"
+  found = compare_with_ten(watches, 100_000, Service(), reads: 100_000)
+  if found.values != ["[100, 20, 5]", "\"Acme\""] or found.usage != Usage { reads: 9 } {
+    fail WrongAnswer { values: found.values }
+  }
+}
+
+const shapes: List<Text> = [
+  "slice(batch.items, batch.count, #)",
+  "slice(batch.items, batch.count, #).card->number",
+  "slice(batch.items, batch.count, #).amount; slice(batch.items, batch.count, #).next->amount",
+  "slice(batch.items, batch.count, #); first(batch.items, #).amount",
+  "text(name, batch.count, #); text(name, #); text(&name[1], #)",
+]
+
+fn time_to_set(limit: Int) -> Duration {
+  whole: List<Text> = [
+    "slice(batch.items, batch.count, {limit})",
+    "text(name, batch.count, {limit})",
+  ]
+  var recorder = Recorder(batches.symbols()), time = 1h
+  for _ in 0..200 {
+    start = Clock.monotonic()
+    _ = recorder.add(0, whole.map(text => text[..]), reads: 100_000, max_items: 0)
+    time = min(time, Clock.monotonic() - start)
+  }
+
+  time
+}
+
+fn main() {
+  watch_a_batch_and_a_name()
+
+  // There are three items, none, a bad length, a null pointer, or a name that can't be read.
+  services = [
+    Service(),
+    Service(count: 0),
+    Service(count: -1),
+    Service(items: 0, count: 5),
+    Service { ..Service(), name: 0 },
+    Service { ..Service(), name: 0x3006 },
+  ]
+
+  for watches in shapes {
+    for service in services {
+      for reads in [Size(12), 10_000] { _ = compare_with_ten(watches, 10_000, service, reads) }
+    }
+  }
+
+  (small, large) = (time_to_set(10), time_to_set(100_000_000))
+  Console.print("whole items take {small} to set with 10, and {large} with 100000000")
+  if large > small * 5 { fail TooSlow { watches: "whole items" } }
+}
