@@ -62,17 +62,19 @@ internal fn Capturer.run(edit self, plan: Plan, edit tape: Tape) {
   var index = 0
   while index < plan.steps.size {
     invariant @fits(plan) and @is_in_step_with(tape)
-    invariant @usage.reads <= most_reads(plan.steps[..min(index, plan.steps.size)])
+    invariant @has_room_for(most_reads(plan.steps, index))
     invariant @usage.reads == Target.read.calls.size and @allowance == old @allowance
     invariant @read_only_new_spans(empty)
     invariant tape.finished == old tape.finished and tape.pending.adds_answers_to(old tape.pending)
 
-    proof most_reads_grows(plan.steps, index)
-    if plan.steps[index] is :repeat(each, size) {
+    step = plan.steps[index]
+    proof later_steps_read_less(plan.steps, index)
+    if step is :repeat(each, size) {
       @repeat(each, plan.steps[index + 1..].first_items(size), edit tape)
+      index += 1 + size
+    } else {
+      index += 1 + @take_step(step, edit tape)
     }
-
-    index += 1 + @take_step(plan.steps[index], edit tape)
   }
 
   tape.finish_hit(@usage)
@@ -81,14 +83,19 @@ internal fn Capturer.run(edit self, plan: Plan, edit tape: Tape) {
 // A round that makes no read uses bytes that were already granted, so there can't be many more
 // rounds than reads and bytes. Once a read has been left out, no later one can be made.
 fn Capturer.repeat(edit self, each: Loop, body: [Step], edit tape: Tape) {
+  proved require each.cursor < @slots.size and every step in body { step.fits(@slots.size) }
+  proved require @is_in_step_with(tape) and @allowance <= @fetched.capacity()
   claim @has_recorded_calls(old self, tape, old tape)
+  claim never panics
 
   for _ in 0..each.rounds {
     invariant @has_recorded_calls(old self, tape, old tape)
+    invariant @is_in_step_with(tape) and @allowance <= @fetched.capacity()
 
     if @slots[each.cursor] is none or @usage.is_cut_short { return }
     for step in body {
       invariant @has_recorded_calls(old self, tape, old tape)
+      invariant @is_in_step_with(tape) and @allowance <= @fetched.capacity()
 
       _ = @take_step(step, edit tape)
     }
@@ -122,8 +129,8 @@ inline fn Capturer.take_step(edit self, step: Step, edit tape: Tape) -> Size {
     :read_block(block) => @read_block(block, edit tape)
     :skip_unless(node, count) => if @slots[node] is none { return count }
     :lend(run) => @lend(run)
-    // `run` has gone around the loop.
-    :repeat(_, size) => return size
+    // `run` goes around loops itself, and none is inside another.
+    :repeat(_, _) => {}
     :move_cursor(cursor, node) => @slots[cursor] = @slots[node]
   }
 
@@ -275,7 +282,12 @@ internal spec fn repeats_no_read() -> Bool {
 // It has the plan's slots, and room in its table for every read that a hit can make.
 internal spec fn Capturer.fits(self, plan: Plan) -> Bool {
   @slots.size == plan.constants.size
-    and min(most_reads(plan.steps), @allowance) <= @fetched.capacity()
+    and min(most_reads(plan.steps, 0), @allowance) <= @fetched.capacity()
+}
+
+// The table can take this many more reads, or else all that the allowance has left.
+spec fn Capturer.has_room_for(self, reads: Int) -> Bool {
+  @usage.reads + reads <= @fetched.capacity() or @allowance <= @fetched.capacity()
 }
 
 // The table has an entry for each of this hit's reads, and nothing points past the tape's end.
@@ -286,7 +298,9 @@ spec fn Capturer.is_in_step_with(self, tape: Tape) -> Bool {
 }
 
 // Each read may be refused, and then have each of its parts tried. A loop may use any allowance.
-spec fn most_reads(steps: [Step]) -> Int { steps.sum(step => tries(step)) }
+spec fn most_reads(steps: [Step], from: Int) -> Int {
+  if 0 <= from <= steps.size { steps[from..].sum(step => tries(step)) } else { 0 }
+}
 
 spec fn tries(step: Step) -> Int {
   match step {
@@ -297,8 +311,12 @@ spec fn tries(step: Step) -> Int {
   }
 }
 
-proof fn most_reads_grows(steps: [Step], index: Int) {
+proof fn later_steps_read_less(steps: [Step], index: Int) {
   require 0 <= index < steps.size
-  claim most_reads(steps[..index]) + tries(steps[index]) == most_reads(steps[..index + 1])
-  claim most_reads(steps[..index + 1]) <= most_reads(steps)
+  claim tries(steps[index]) <= most_reads(steps, index)
+  claim every next: Int {
+    if next > index {
+      tries(steps[index]) + most_reads(steps, next) <= most_reads(steps, index)
+    }
+  }
 }

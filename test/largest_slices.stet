@@ -8,7 +8,7 @@ data WrongAnswer { expression: Text }
 const pool = 0x10000
 
 // `batch` has all of the payments. They come first in the pool, and the name follows them.
-data Pool { count: Size, bytes: List<u8> }
+data Pool { count: Size, batch: List<u8>, bytes: List<u8> }
 
 // Each payment links to the next, and the name has a letter for each.
 fn Pool.new(count: Size) -> Pool {
@@ -20,20 +20,16 @@ fn Pool.new(count: Size) -> Pool {
 
   bytes.grow_by(count, 'a')
   bytes.push(0)
-  Pool { count, bytes }
+  Pool { count, batch: concat([u64(pool).le_bytes(), u64(count).le_bytes()]), bytes }
 }
 
 Pool is Target {
   fn register(self, number: u8) -> u64? { [u64(pool + 24 * @count)].get(number) }
 
   fn read(self, address: u64, size: Size, edit into: List<u8>) -> Bool {
-    if address == 0x800 {
-      into.extend(concat([u64(pool).le_bytes(), u64(@count).le_bytes()])[..size])
-    } else {
-      start = Int.of(address) else return false
-      into.extend(@bytes.slice(start - pool, start - pool + size) else return false)
-    }
-
+    (base, memory) = if address < pool { (0x800, @batch[..]) } else { (pool, @bytes[..]) }
+    start = Size.of(i128(address) - base) else return false
+    into.extend(memory.slice(start, start + size) else return false)
     true
   }
 }

@@ -69,7 +69,7 @@ pub Service is Target {
   fn read(self, address: u64, size: Size, edit into: List<u8>) -> Bool {
     start = into.size
     for at in 0..size {
-      byte = @memory.get(address + u64(at)) else {
+      byte = @memory.get(address +% u64(at)) else {
         into.truncate(start)
         return false
       }
