@@ -90,11 +90,15 @@ fn Capturer.repeat(edit self, each: Loop, body: [Step], edit tape: Tape) {
 
   for _ in 0..each.rounds {
     invariant @has_recorded_calls(old self, tape, old tape)
+
+    // The table has room for all of the allowance, so it doesn't matter how many rounds there are.
     invariant @is_in_step_with(tape) and @allowance <= @fetched.capacity()
 
     if @slots[each.cursor] is none or @usage.is_cut_short { return }
     for step in body {
       invariant @has_recorded_calls(old self, tape, old tape)
+
+      // So no step can fill the table, or find a span that's past the tape's end.
       invariant @is_in_step_with(tape) and @allowance <= @fetched.capacity()
 
       _ = @take_step(step, edit tape)
