@@ -51,6 +51,50 @@ queue->merchant = <unavailable: memory at 0x1010>
 ```
 For a larger example, which watches a fraud screening service, run `stet run demo/main.stet`.
 
+### A batch and a name
+When the service decides how long something is, watch it with `slice` or `text`.
+
+```stet
+import local/snappoint { Field, Record, Recorder, Symbols, Variable }
+import local/snappoint/machine { Machine, first_address }
+
+fn main() {
+  amount = Field { name: "amount", offset: 0, type: :i64 }
+  payment = Record { name: "Payment", size: 8, fields: [amount] }
+  variables = [
+    Variable { name: "items", type: :pointer(:record("Payment")), location: :register(1) },
+    Variable { name: "count", type: :i32, location: :register(2) },
+    Variable { name: "name", type: :array(:u8, 8), location: :address(first_address + 32) },
+  ]
+
+  // The batch takes one read, and the name one for each byte up to its zero.
+  var recorder = Recorder(Symbols([payment], variables))
+  id = recorder.add(2, ["slice(items, count, 1000)", "text(name, 32)"], reads: 9)
+
+  // A batch of three with a stale payment after it, and a name with old bytes after its zero.
+  var program = Machine([:set(1, first_address), :set(2, 3), :halt], memory_size: 40)
+  for index, number in [u64(100), 20, 5, 999] {
+    program.store(first_address + u64(8 * index), 8, number)
+  }
+
+  program.store(first_address + 32, 8, 0x39e9_2200_656d_6341)
+  program.run(edit recorder, steps: 1000)
+
+  frame = recorder.point(id)?.frame(1) else panic("the program passed the point")
+  for text in ["slice(items, count, 2).amount", "items[3]", "text(name, 32)", "text(name, 4, 2)"] {
+    Console.print("{text} = {frame.evaluate(text)}")
+  }
+}
+```
+It prints:
+```text
+slice(items, count, 2).amount = [100, 20, <1 more>]
+items[3] = <unavailable: memory at 0x1018>
+text(name, 32) = "Acme"
+text(name, 4, 2) = "Ac" <2 more>
+```
+A caller needn't parse these. The Value is `:slice(items, more)` or `:text(bytes, more)`, where `more` is how many were left out. A zero-ended text that reached its limit is `:unfinished_text(bytes)`.
+
 ## Calls
 | Call | What it does |
 |-|-|
@@ -75,9 +119,17 @@ To watch a simulator of your own, have it provide the port `Target`, which reads
 | `-x`, `!x` | Negation. `!`, `&&` and `\|\|` take an integer, a bool or a pointer. |
 | `* / %`, `+ -`, `&`, `\|`, `== != < <= > >=`, `&&`, `\|\|` | Operators, from the tightest to the loosest. Unlike in C, `a & 4 == 4` is `(a & 4) == 4`. |
 | `first(list, 3)` | Up to three items of a linked list or an array. It has to begin the expression, and the count is a literal. |
-| `first(list, 3).card->number` | One field from each item of a linked list, without capturing the rest |
+| `first(list, 3).card->number` | One field from each item of a linked list or an array, without capturing the rest |
+| `slice(items, length, 10)` | Items that lie one after another, from a pointer or an array. It gives `length` of them, up to the limit of 10, and says how many were left out. They take one read, and are refused if they could take 4 GiB or more. |
+| `slice(items, length, 10).card->number` | One field from each of those items, in at most one read for each item and each pointer that's followed |
+| `text(bytes, length, 32)` | A slice of u8 or i8 items, in double quotes. `"` and `\` get a backslash, and a byte that isn't printable ASCII is shown as `\xe9`. |
+| `text(bytes, 32)` | The bytes before the first zero, or up to an array's end, at a read each. If the limit comes first, three dots follow. |
 
-The types are integers, bools, pointers, arrays and records, on a little-endian machine with eight-byte pointers. There are no floats, strings or casts.
+Like `first`, `slice` and `text` have to begin the expression, and their limit is a literal. A length is any integer expression. One that's negative, or more than an array holds, is an index out of bounds.
+
+Once a hit has a slice's whole items or a counted text, a later read that lies inside those bytes costs nothing. So watch the slice first.
+
+The types are integers, bools, pointers, arrays and records, on a little-endian machine with eight-byte pointers. There are no floats, string literals or casts.
 
 A type can be at most 1,000 deep, and so can whatever a pointer points to. An integer, a bool or a pointer is 0 deep. An array is one deeper than its item, and a record is one deeper than its deepest field, or 1 deep if it has none.
 
@@ -85,6 +137,8 @@ A type can be at most 1,000 deep, and so can whatever a pointer points to. An in
 On one busy x86-64 core, a hit on a field through two pointers took 40 to 90 ns, and one with the demo's nine reads 100 to 190 ns (bench/main.stet). An instruction with no point usually costs one table lookup.
 
 `first` is planned item by item, up to its count or just past the allowance, whichever is less. Each item takes 1 to 2 KB while the point is being set. A hit spends no time on the items past where a list ends, loops back or loses its link. `add` refuses a point whose lists need more than `max_items` in all, counting one more for each pointer that's followed from an item. The default is a million, which takes seconds to plan, and 1 GB or more.
+
+A slice's picked items and a zero-ended text's bytes are planned and counted in the same way, and a hit spends no time on those past the length or the zero. Whole items and counted text don't count, and take about 3 µs to set with any limit. A list that lies inside a slice can be longer than the allowance, so the rest of it is planned as a loop. With 2,000,000 items, a hit took 80 to 360 ns for each (test/largest_slices.stet). A point with thousands of different counts has many such loops, and then those count toward `max_items`.
 
 After a refused merge, a hit keeps the granted parts in order of address, which adds 15 to 80 ns for each. If one read has thousands of parts, watch them from the lowest address up: 50,000 took 5 ms that way, and 350 ms in reverse.
 
@@ -95,19 +149,19 @@ Proved, for any simulator and whatever is in its memory:
 - **A frame holds what its own hit was given.** Each of its bytes and registers is one that the simulator gave during that hit, for that address or register, and no address or register that was given is missing. Later hits don't change it. That covers saving the bytes, playing them back and joining them into regions.
 - **The right frames are kept.** `point.frame` and `point.frames` give exactly the latest `keep` hits, or all if there's no limit, each under its own number.
 - **A pass hits each of its instruction's points once,** changes no other point, and reads nothing outside those hits. Adding or removing a point leaves the others alone, and no id is given out twice.
-- **A hit makes no more reads than its point was given,** and never asks for the same address and size twice. `frame.usage.reads` is how many it made, and `is_cut_short` is only true if it made them all.
+- **A hit makes no more reads than its point was given,** whatever a length holds, and never asks for the same address and size twice. `frame.usage.reads` is how many it made, and `is_cut_short` is only true if it made them all.
 - **`recorder.pass` ends, and doesn't panic,** if the simulator's calls end, don't panic, and append as many bytes as they say. The exceptions are running out of memory, and a point's count of hits overflowing, which takes 2^56 of them.
-- **A load from a frame** gives the number in the saved bytes if one region has them all, and otherwise reports that address as missing. An operator, a record, an array or a list that asks for something missing is missing too, and not shorter or filled in.
+- **A load from a frame** gives the number in the saved bytes if one region has them all, and otherwise reports that address as missing. An operator, a record, an array, a list, a slice or a text that asks for something missing is missing too, and not shorter or filled in.
 - The package's machine gives a hit exactly the bytes that are in its memory.
 
 The compiler checks that a `Target` call can't change its simulator, and that evaluating a frame can't reach one.
 
-The proofs stop at what an expression means. Parsing it, choosing which bytes to read, doing its arithmetic and passing results between its parts are only tested. tests/ compares them with a plain breakpoint, on random expressions and layouts, with padding, unions, circles, wild pointers, unreadable bytes, missing registers, and several points that come and go:
+The proofs stop at what an expression means. Parsing it, choosing which bytes to read, doing its arithmetic and passing results between its parts are only tested. tests/ compares them with a plain breakpoint, on random expressions and layouts, with slices, texts, padding, unions, circles, wild pointers, unreadable bytes, missing registers, and several points that come and go:
 - A watched expression has the value that it had at the hit.
 - A new expression is right if its bytes were saved, and otherwise names the first thing that's missing.
-- A frame has the bytes that its expressions need, and no others.
+- A frame has the bytes that its expressions need, and no others, so nothing past a length, a limit or a text's zero.
 - Each read is for some expression, they take their turns in order, and a hit costs no more than its plan says.
 
-That a common load is made once is tested on random mixes of conditions, and on small circular lists (core/capture.tests). That a list which outruns the allowance sets `is_cut_short`, and that a plan keeps to `max_items`, are tested on random lists. Which parts of a refused merge are read is compared with a byte-by-byte model (tests/refusals.tests). That a hit doesn't wait for missing items is timed (test/short_lists.stet). Leading zeros and the limit on depth are tested on random literals and types. Merging neighbors into one read, checking symbols, error messages, the machine's instructions and registers, and its pass before each instruction are tested by examples.
+That a common load is made once is tested on random mixes of conditions, and on small circular lists (core/capture.tests). That a list which outruns the allowance sets `is_cut_short`, and that a plan keeps to `max_items`, are tested on random lists. Which parts of a refused merge are read is compared with a byte-by-byte model (tests/refusals.tests). That slices leave out just the later reads inside them is tested on random expressions (tests/reads.tests), and on lists that are longer than the allowance (tests/long_lists.tests). The proof that a pass ends doesn't say how soon. That a hit doesn't wait for missing items or bytes is timed (test/short_lists.stet and test/short_slices.stet). Leading zeros and the limit on depth are tested on random literals and types. Merging neighbors into one read, how a text is shown, the 4 GiB limit on a slice, checking symbols, error messages, the machine's instructions and registers, and its pass before each instruction are tested by examples.
 
 Setting a point and looking at a frame aren't proved free of panics, and some of their indexes are checked at run time. Neither happens during a pass. They're tested on odd expressions and extreme symbols, including types that are nested a million times.

@@ -82,8 +82,9 @@ pub fn Recorder.new(take symbols: Symbols) -> Recorder { Recorder { symbols: Fro
 // A hit makes at most `reads` reads, which go to the first expressions first. If `keep` is given,
 // only that many of the latest frames are kept.
 //
-// A linked list is planned item by item, at 1 to 2 KB each. So that this can't use up the
-// simulator's memory, a point is refused if its lists need more than `max_items` in all.
+// A linked list is planned item by item, at 1 to 2 KB each, as are a slice's picked fields and a
+// zero-ended text. So that this can't use up the simulator's memory, a point is refused if they
+// need more than `max_items` in all.
 pub fn Recorder.add(
   edit self,
   instruction: Instruction,
