@@ -1,8 +1,7 @@
 # Notes
 ## Open questions
-- Which whole items "could take 4 GiB or more"? I go by the least of the limit, an array's length and a constant `length`, and not by the range of `length`'s type. So `slice(p, 3, 200000000)` is accepted, and with a u8 for its length it's refused. A plan's bytes go by the same count.
-- Is a read left out if it lies across two slices that were granted? I took "those bytes" to be one slice's, so it's made.
-- If another expression needs just one of an item's touching fields, they can't both be one read and be loaded once. I kept rule 4, so they're read apart.
+- Do a condition's reads count against the allowance? I kept rule 3, so they do, and they come first. Where that leaves too few, a watch is unavailable and the hit is cut short, though a point with no condition would have had its value.
+- If the condition loads a field from the middle of a watch's read, the watch can't both be one read and load it once. I kept rule 4, even for a record that's watched whole, so the two sides take a read each.
 
 ## Rules that must always hold
 1. What I watched has the value that it had at that moment, whatever the service did afterward.
@@ -12,14 +11,20 @@
 5. Watching never changes, stops or crashes the service, whatever is in its memory.
 6. The service doesn't wait for items or bytes that aren't there.
 7. Nothing past a length, a limit or a text's zero is read or saved, unless another expression needs it.
+8. A pass is skipped only if its condition was false at that moment.
+9. A skipped pass leaves nothing saved, and never costs me a frame that I had.
 
 ## Other rules
 - Any simulator can be watched through `Target`.
 - A point is hit just before its instruction runs.
+- A point's condition is worked out first, and is true or false as it would be on the left of `&&`. One that's a fault or is unavailable counts as true, even if it's the allowance that it ran out of.
+- A skipped pass reads no memory and no register for the watches, so the condition's reads are never merged with theirs. It counts only in `skipped`.
+- A frame has its condition's bytes and registers, and its usage counts those reads, but the condition isn't one of its watches.
+- In a hit, the watches make the reads that they would with no condition, less the bytes that the condition asked for through the same pointer in that pass. Each stretch that's left is one read, in the turn of the first watch that needs it. A slice's whole items and a counted text are still read whole.
 - One read is one request for one run of bytes, whether or not it's granted. Registers aren't reads. The bytes of a hit are bounded by its expressions, and not by the allowance.
 - Reads go to a point's expressions in the order that they were given.
-- Needs that touch or overlap, and are reached through the same pointer under the same `&&` or `||` conditions, are one read. A load's conditions are those of every expression that makes it, so with `a && p->x + p->y` and `b && p->x`, x and y are read apart, and x just once. A gap is never read to save a read.
-- A record or an array that's watched whole is read whole, with its padding, so it's lost if that can't be read. To evaluate one later, its fields are enough, but a record with no fields needs all of its bytes.
+- Needs that touch or overlap, and are reached through the same pointer under the same `&&` or `||` conditions, are one read. A load's conditions are those of every expression that makes it, so with `a && p->x + p->y` and `b && p->x`, x and y are read apart, and x just once. So are an item's touching fields, when another expression needs just one. A gap is never read to save a read.
+- A record or an array that's watched whole is read whole, with its padding, apart from what the condition read, so it's lost if that can't be read. To evaluate one later, its fields are enough, but a record with no fields needs all of its bytes.
 - If the target refuses a merged read, its parts are tried one by one, each in its own expression's turn. The refused read and each try count against the allowance.
 - A part whose bytes were all granted to other parts of the same merged read costs no read, doesn't cut the hit short, and can lead to further memory. One with any byte missing is tried whole. Merged reads of the same address and size count as one, whichever pointers led to them.
 - A pointer that's refused in its first turn isn't followed, even if a later expression's part is granted its bytes.
@@ -28,7 +33,8 @@
 - A list is a chain of linked records, or an array. A pointer with a separate length is watched with `slice` or `text`.
 - A slice's `items` and `length` are always worked out, in that order. So an array that's reached through a null pointer is a fault, even if no item is wanted.
 - A slice's whole items, and a counted text, are one read of exactly their bytes. It's never merged or split, and is made even if earlier reads gave some of its bytes.
-- Once a hit has those bytes, a later read that lies wholly inside them costs nothing, doesn't cut the hit short, and can lead to further memory. That holds for any pointer, and for any number of a list's nodes.
+- Whether they "could take 4 GiB or more" goes by the least of the limit, an array's length and a constant `length`, and not by the range of `length`'s type. A plan's bytes go by the same count.
+- Once a hit has those bytes, a later read that lies wholly inside them costs nothing, doesn't cut the hit short, and can lead to further memory. That holds for any pointer, and for any number of a list's nodes. A read that lies across two slices is made.
 - A picked item is needed under a condition of its own, which is that the length reaches it, and so is a byte of a zero-ended text. Slices with the same `items` and `length` share those conditions.
 - A list may have more items than the allowance has reads, and get them from a slice or from an array that's watched whole. Once it's that far into such an array, a later read inside the array is left out too. If it goes on into other memory, those reads are only merged with those of lists that have the same head, or the same `items` and `length`.
 - A hit goes on to a slice's later items after a picked field is refused or meets a null pointer. A zero-ended text stops at a byte that's refused.
