@@ -82,6 +82,9 @@ pub fn Recorder.new(take symbols: Symbols) -> Recorder { Recorder { symbols: Fro
 // A hit makes at most `reads` reads, which go to the first expressions first. If `keep` is given,
 // only that many of the latest frames are kept.
 //
+// If the condition `only_if` is false, the pass is skipped, and saves nothing. One that's a fault
+// or is unavailable counts as true. Its reads come first, and count toward `reads`.
+//
 // A linked list is planned item by item, at 1 to 2 KB each, as are a slice's picked fields and a
 // zero-ended text. So that this can't use up the simulator's memory, a point is refused if they
 // need more than `max_items` in all.
@@ -92,6 +95,7 @@ pub fn Recorder.add(
   reads: Size,
   keep: FrameLimit? = none,
   max_items: Size = 1_000_000,
+  only_if: Str? = none,
 ) -> PointId fails BadExpression {
   claim if succeeds {
     @point(result) is some(new)
@@ -106,7 +110,7 @@ pub fn Recorder.add(
 
   claim @points.size == old @points.size + Int(succeeds)
 
-  added = point.new(@symbols, instruction, watches, reads, keep, max_items)
+  added = point.new(@symbols, instruction, watches, reads, keep, max_items, only_if)
   id = PointId { number: @next_id }
   @next_id += 1
   @points.insert(
@@ -146,7 +150,7 @@ pub inline fn Recorder.pass(edit self, instruction: Instruction) uses Target {
   claim terminates
   claim never panics except [fetched.too_many_hits]
 
-  // Each of the instruction's points is hit once, and no other point changes.
+  // Each of the instruction's points is hit or skipped once, and no other point changes.
   claim @points.size == old @points.size
   claim every index, entry in @points { is_after_pass(entry, (old @points)[index], instruction) }
 

@@ -37,16 +37,24 @@ internal fn Capturer.new(plan: Plan, allowance: Size) -> Capturer {
   Capturer { allowance, slots: plan.constants, fetched }
 }
 
-internal fn Capturer.run(edit self, plan: Plan, edit tape: Tape) {
+// Returns whether the pass was a hit. If its condition was false, it leaves nothing on the tape.
+internal fn Capturer.run(edit self, plan: Plan, edit tape: Tape) -> ignorable Bool {
   proved require @fits(plan)
   claim @fits(plan)
   claim never panics except [too_many_hits]
   claim Target.read.calls.size <= old @allowance and @allowance == old @allowance
-  claim tape.finished.size == old tape.finished.size + 1
+  claim result or plan.condition is not none
+  claim tape.finished.size == old tape.finished.size + Int(result)
     and (old tape.finished).is_prefix_of(tape.finished)
-  claim tape.finished[old tape.finished.size].0.adds_answers_to(old tape.pending)
-  claim tape.finished[old tape.finished.size].1.reads == Target.read.calls.size
-  claim if tape.finished[old tape.finished.size].1.is_cut_short {
+  claim if result {
+    tape.finished[old tape.finished.size].0.adds_answers_to(old tape.pending)
+  }
+
+  claim if result {
+    tape.finished[old tape.finished.size].1.reads == Target.read.calls.size
+  }
+
+  claim if result and tape.finished[old tape.finished.size].1.is_cut_short {
     Target.read.calls.size == @allowance
   }
 
@@ -77,7 +85,13 @@ internal fn Capturer.run(edit self, plan: Plan, edit tape: Tape) {
     }
   }
 
+  if plan.condition is some(slot) and @slots[slot] == 0 {
+    tape.rewind()
+    return false
+  }
+
   tape.finish_hit(@usage)
+  true
 }
 
 // A round that makes no read uses bytes that were already granted, so there can't be many more
@@ -132,6 +146,7 @@ inline fn Capturer.take_step(edit self, step: Step, edit tape: Tape) -> Size {
     :read(read) => @read(read, edit tape)
     :read_block(block) => @read_block(block, edit tape)
     :skip_unless(node, count) => if @slots[node] is none { return count }
+    :stop_if_false(node) => if @slots[node] == 0 { return Size.largest() }
     :lend(run) => @lend(run)
     // `run` goes around loops itself, and none is inside another.
     :repeat(_, _) => {}

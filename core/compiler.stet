@@ -3,8 +3,8 @@
 import scan
 
 import ./expression {
-  Address, Expression, Form, Guard, Items, Node, NodeId, Operand, Pick, Result, Slice, Source, Walk,
-  ZeroEnded,
+  Address, Condition, Expression, Form, Guard, Items, Node, NodeId, Operand, Pick, Result, Slice,
+  Source, Walk, ZeroEnded,
 }
 import ./numbers { Number, Operator }
 import ./symbols { Instruction, Symbols, Type, Variable, word }
@@ -61,6 +61,24 @@ internal fn compile(symbols: Symbols, instruction: Instruction, text: Str) -> Ex
   }
 
   Expression { nodes: take compiler.nodes, result }
+}
+
+internal fn compile_condition(symbols: Symbols, instruction: Instruction, text: Str) -> Condition
+    fails BadExpression {
+  expression = compile(symbols, instruction, text)
+  if expression.result is :single(operand) and operand.type.scalar() is some(scalar) {
+    nodes = expression.nodes
+    return match operand.source {
+      :node(value) => Condition { nodes, value }
+      :place(address) => Condition {
+        nodes: nodes + [Node.load(address, scalar, none)],
+        value: nodes.size,
+      }
+    }
+  }
+
+  message = "a condition has to be an integer, a bool or a pointer"
+  fail BadExpression { expression: text, offset: 0, message }
 }
 
 fn Compiler.parse_all(edit self) -> Result {

@@ -80,6 +80,9 @@ internal type Result = single(Operand) | walk(Walk) | slice(Slice) | zero_ended(
 
 internal data Expression { nodes: List<Node>, result: Result }
 
+// A point's `only_if`. It's false if the node `value` is 0.
+internal data Condition { nodes: List<Node>, value: NodeId }
+
 internal fn Address.plus(self, bytes: Int) -> Address {
   Address { base: @base, offset: @offset +% bytes }
 }

@@ -1,6 +1,8 @@
 // Joins a point's expressions into one graph, in which whatever they have in common appears once.
 
-import ./expression { Address, Chain, Expression, Guard, Items, Node, NodeId, Pick, Slice, Walk }
+import ./expression {
+  Address, Chain, Condition, Expression, Guard, Items, Node, NodeId, Pick, Slice, Walk,
+}
 import ./numbers { Number, Operator }
 import ./reach { Limits, Reach, Stretch }
 import ./symbols { Scalar, Symbols, text_byte, word }
@@ -29,6 +31,8 @@ internal type Task =
   | move_cursor(NodeId, NodeId)
   | end_loop
   | end_expression
+  // The tasks so far were the condition's. The rest are needed unless this node is 0.
+  | end_condition(NodeId)
 
 internal type Graph {
   internal readonly nodes: List<Node> = [],
@@ -45,7 +49,7 @@ internal type Graph {
     match task {
       :capture(need) => need.fits(@nodes.size)
       :capture_block(block) => block.fits(@nodes.size)
-      :begin_item(node) => node < @nodes.size
+      :begin_item(node) | :end_condition(node) => node < @nodes.size
       :lend(address) => address.base < @nodes.size
       :begin_loop(each) => each.cursor < @nodes.size
       :move_cursor(cursor, node) => cursor < @nodes.size and node < @nodes.size
@@ -72,17 +76,17 @@ spec fn Need.fits(self, count: Int) -> Bool {
 
 internal spec fn Block.fits(self, count: Int) -> Bool { @address.base < count and @length < count }
 
-internal fn Graph.of(symbols: Symbols, expressions: [Expression], allowance: Size) -> Graph {
+internal fn Graph.of(
+  symbols: Symbols,
+  expressions: [Expression],
+  allowance: Size,
+  condition: Condition? = none,
+) -> Graph {
   limits = Limits.of(expressions, allowance)
   var graph = Graph {}
+  if condition is some(only_if) { graph.add_condition(only_if) }
   for position, expression in expressions {
-    var ids = List<NodeId>()
-    for node in expression.nodes {
-      invariant every id in ids { id < graph.nodes.size }
-
-      ids.push(graph.share(renumbered(node, ids)))
-    }
-
+    ids = graph.share_all(expression.nodes)
     reach = limits.reach(position, expression)
     match expression.result {
       :walk(walk) => graph.unroll(symbols, walk, ids[walk.head.base], reach)
@@ -108,6 +112,40 @@ internal fn Graph.of(symbols: Symbols, expressions: [Expression], allowance: Siz
   }
 
   graph
+}
+
+// The watches get loads of their own, so that they're merged just as they'd be with no condition.
+// The condition's loads are still their originals.
+fn Graph.add_condition(edit self, condition: Condition) {
+  ids = @share_all(condition.nodes)
+  @tasks.push(:end_condition(ids[condition.value]))
+  for id, node in @nodes {
+    if node is :load(_, _, _) { @unguarded[node] = @originals[id] }
+  }
+
+  @ids.retain((node, _) => node is not :load(_, _, _))
+}
+
+// Returns the graph's node for each of an expression's.
+fn Graph.share_all(edit self, nodes: [Node]) -> List<NodeId> {
+  var ids = List<NodeId>()
+  for node in nodes {
+    invariant every id in ids { id < @nodes.size }
+
+    ids.push(@share(renumbered(node, ids)))
+  }
+
+  ids
+}
+
+// Returns what the condition needs, and what the watches do.
+internal fn Graph.needs(self) -> (List<Need>, List<Need>) {
+  end = @tasks.find_where(task => task is :end_condition(_)) else 0
+  (needs_of(@tasks[..end]), needs_of(@tasks[end..]))
+}
+
+fn needs_of(tasks: [Task]) -> List<Need> {
+  tasks.filter_map(task => if task is :capture(need) { need } else { none })
 }
 
 // Returns a guard that holds whenever this one does. Repeating this ends in none, which always

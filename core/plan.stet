@@ -1,7 +1,7 @@
 // Turns a graph into the steps of a hit. Neighboring bytes are fetched by one read, and nothing is
 // worked out unless it decides what to read.
 
-import ./expression { Chain, Expression, Guard, Node, NodeId }
+import ./expression { Chain, Condition, Expression, Guard, Node, NodeId }
 import ./graph { Block, Graph, Loop, Need }
 import ./numbers { Number, Operator, address_at }
 import ./runs { Run, Runs }
@@ -19,6 +19,8 @@ internal type Step =
   | read_block(Block)
   // If a list has no such item, this skips that many steps, which are the rest of its expression's.
   | skip_unless(NodeId, Size)
+  // Ends the pass if the condition is 0. One that has no value counts as true.
+  | stop_if_false(NodeId)
   // A loop's reads can't be merged with others, so it's lent the run that they would have joined.
   | lend(Run)
   // That many of the next steps are the loop's body, which has no skip and no other loop.
@@ -47,9 +49,12 @@ internal data Part { at: Size, size: Size }
 pub type Plan {
   internal readonly steps: List<Step>,
   internal readonly constants: List<Number?>,
+  // The slot that has the condition's value.
+  internal readonly condition: NodeId?,
   allowance: Size,
 }
   claim every step in @steps { step.fits(@constants.size) }
+  claim if @condition is some(slot) { slot < @constants.size }
 
 // It uses no slot past this many.
 internal spec fn Step.fits(self, slots: Int) -> Bool {
@@ -61,7 +66,7 @@ internal spec fn Step.fits(self, slots: Int) -> Bool {
       slot < slots and left < slots and right < slots
     :read(read) => read.fits(slots)
     :read_block(block) => block.fits(slots)
-    :skip_unless(node, _) => node < slots
+    :skip_unless(node, _) | :stop_if_false(node) => node < slots
     :lend(run) => run.base < slots
     :repeat(each, _) => each.cursor < slots
   }
@@ -73,11 +78,20 @@ internal spec fn Read.fits(self, slots: Int) -> Bool {
     and every load in @loads { load.slot < slots and load.at <= @size }
 }
 
-internal fn Plan.of(symbols: Symbols, expressions: [Expression], allowance: Size) -> Plan {
-  graph = Graph.of(symbols, expressions, allowance)
-  needs = graph.tasks.filter_map(task => if task is :capture(need) { need } else { none })
+internal fn Plan.of(
+  symbols: Symbols,
+  expressions: [Expression],
+  allowance: Size,
+  only_if: Condition? = none,
+) -> Plan {
+  graph = Graph.of(symbols, expressions, allowance, only_if)
   is_used = used_nodes(graph)
-  merged = Runs.of(graph, needs)
+
+  // A skipped pass reads nothing for the watches, so their needs aren't merged with the
+  // condition's.
+  (condition_needs, watch_needs) = graph.needs()
+  (condition_runs, merged) = (Runs.of(graph, condition_needs), Runs.of(graph, watch_needs))
+  var condition: NodeId? = none
 
   // A read goes where it's first needed, and that expression's other needs are added to it there.
   // One with another base or guard gets a step of its own, since it's skipped in other hits. So
@@ -93,6 +107,11 @@ internal fn Plan.of(symbols: Symbols, expressions: [Expression], allowance: Size
     match task {
       // How far to skip isn't known until the expression ends.
       :begin_item(node) => steps.push(:skip_unless(node, 0))
+      :end_condition(node) => {
+        positions.clear()
+        steps.push(:stop_if_false(node))
+        condition = node
+      }
       :end_expression => {
         positions.clear()
         for at in expression_start..steps.size {
@@ -119,7 +138,13 @@ internal fn Plan.of(symbols: Symbols, expressions: [Expression], allowance: Size
       }
       :capture_block(block) => steps.push(:read_block(block))
       :capture(need) => {
-        run = merged.around(graph, need)
+        is_for_condition = only_if is not none and condition is none
+        run = if is_for_condition {
+          condition_runs.around(graph, need)
+        } else {
+          merged.around(graph, need)
+        }
+
         position = positions.get_or_insert((run, need.address.base, need.guard), steps.size)
         if position == steps.size {
           steps.push(:read(read_for(graph, need, run, is_repeat: planned.has(run))))
@@ -142,7 +167,7 @@ internal fn Plan.of(symbols: Symbols, expressions: [Expression], allowance: Size
   }
 
   constants = graph.nodes.map(node => if node is :constant(n) { n } else { none })
-  Plan { steps, constants, allowance }
+  Plan { steps, constants, condition, allowance }
 }
 
 // How many reads are planned. A hit may skip some, or have to split one that can't be made whole.
@@ -174,7 +199,7 @@ fn Step.new_bytes(self) -> Int {
   }
 }
 
-// Marks the nodes that some read's address, size or guard depends on.
+// Marks the nodes that the condition, or some read's address, size or guard, depends on.
 fn used_nodes(graph: Graph) -> List<Bool> {
   var is_used = List.filled(graph.nodes.size, false)
   for task in graph.tasks {
@@ -187,7 +212,7 @@ fn used_nodes(graph: Graph) -> List<Bool> {
         is_used[block.address.base] = true
         is_used[block.length] = true
       }
-      :move_cursor(_, node) => is_used[node] = true
+      :move_cursor(_, node) | :end_condition(node) => is_used[node] = true
       :compute(_) | :begin_item(_) | :lend(_) | :begin_loop(_) | :end_loop | :end_expression => {}
     }
   }
@@ -255,6 +280,7 @@ fn Plan.describe(self, step: Step) -> Text {
     :binary(slot, operator, left, right) => "v{slot} = {operator}({@name(left)}, {@name(right)})"
     :both(slot, left, right) => "v{slot} = {@name(left)} and {@name(right)}"
     :skip_unless(node, count) => "skip {count.with_noun("step", "steps")} unless v{node}"
+    :stop_if_false(node) => "skip the pass if {@name(node)} is 0"
     :lend(run) => "reuse {run.size} at {@place(run.base, run.offset)}"
     :repeat(each, size) => {
       "repeat {size} steps for up to {each.rounds} items, while v{each.cursor}"

@@ -2,7 +2,7 @@
 
 import ../snappoint { Target }
 import ./capture { Capturer, repeats_no_read }
-import ./compiler { BadExpression, compile }
+import ./compiler { BadExpression, compile, compile_condition }
 import ./evaluator { evaluate }
 import ./expression { Expression }
 import ./fetched { too_many_hits }
@@ -22,8 +22,10 @@ type Watch { text: Text, expression: Expression }
 pub type Point {
   site: Frozen<Site>,
   pub readonly plan: Plan,
-  // How often the program has passed. Hits are numbered from 1 to this.
+  // How many passes weren't skipped. Hits are numbered from 1 to this.
   pub readonly hits: Size = 0,
+  // How many passes were skipped, because the condition was false.
+  pub readonly skipped: Size = 0,
   capturer: Capturer,
   keep: FrameLimit?,
   // When `newer` has `keep` hits, the two change places, so old frames are dropped without a copy.
@@ -56,9 +58,11 @@ pub fn new(
   allowance: Size,
   keep: FrameLimit?,
   max_items: Size,
+  only_if: Str?,
 ) -> Point fails BadExpression {
   claim if succeeds { result.is_new(instruction, allowance, keep) }
 
+  condition = only_if.map(text => compile_condition(symbols.value, instruction, text))
   watches = texts.map(text => Watch { text, expression: compile(symbols.value, instruction, text) })
   expressions = watches.map(watch => watch.expression)
   if first_to_exceed(expressions, allowance, max_items) is some(index) {
@@ -66,7 +70,7 @@ pub fn new(
     fail BadExpression { expression: texts[index], offset: 0, message }
   }
 
-  plan = Plan.of(symbols.value, expressions, allowance)
+  plan = Plan.of(symbols.value, expressions, allowance, condition)
   Point {
     site: Frozen.of(Site { symbols, instruction, watches }),
     capturer: Capturer(plan, allowance),
@@ -81,7 +85,11 @@ pub spec fn Point.is_new(
   allowance: Size,
   keep: FrameLimit?,
 ) -> Bool {
-  @hits == 0 and @instruction() == instruction and @allowance() == allowance and @keep == keep
+  @hits == 0
+    and @skipped == 0
+    and @instruction() == instruction
+    and @allowance() == allowance
+    and @keep == keep
 }
 
 pub fn Point.instruction(self) -> Instruction { @site.instruction }
@@ -94,11 +102,11 @@ pub fn capture(edit point: Point) {
   claim repeats_no_read()
   claim point.follows(old point)
 
-  // The history gains just what the target gives during this call.
-  claim point.history[old point.hits].0.adds_answers_to(Saved {})
-  claim point.history[old point.hits].1.reads == Target.read.calls.size
-  claim if point.history[old point.hits].1.is_cut_short {
-    Target.read.calls.size == point.allowance()
+  // In a hit, the history gains just what the target gives during this call.
+  claim if point.history.get(old point.hits) is some((saved, usage)) {
+    saved.adds_answers_to(Saved {})
+      and usage.reads == Target.read.calls.size
+      and if usage.is_cut_short { usage.reads == point.allowance() }
   }
 
   claim terminates
@@ -109,14 +117,20 @@ pub fn capture(edit point: Point) {
     point.newer.clear()
   }
 
-  point.capturer.run(point.plan, edit point.newer)
+  if not point.capturer.run(point.plan, edit point.newer) {
+    point.skipped = Size.of(point.skipped + 1) else too_many_hits()
+    return
+  }
+
   point.hits = Size.of(point.hits + 1) else too_many_hits()
   point.history = proof_only(point.history + [point.newer.finished[point.newer.finished.size - 1]])
 }
 
-// It's the same point, one hit later. What the earlier hits saved hasn't changed.
+// It's the same point, one hit or skipped pass later. What the earlier hits saved hasn't changed.
 pub spec fn Point.follows(self, earlier: Point) -> Bool {
-  @hits == earlier.hits + 1
+  is_hit = @hits == earlier.hits + 1 and @skipped == earlier.skipped
+  is_skipped = @hits == earlier.hits and @skipped == earlier.skipped + 1
+  (is_hit or (is_skipped and @plan.condition is not none))
     and earlier.history.is_prefix_of(@history)
     and identical(@site, earlier.site)
     and identical(@plan, earlier.plan)

@@ -2,7 +2,15 @@ import ../snappoint { Target }
 import ./sample { Program }
 
 fn point_for(watches: [Str], keep: FrameLimit? = none) -> Point {
-  new(Frozen.of(sample.symbols()), sample.instruction, watches, 16, keep, max_items: 100)
+  new(
+    Frozen.of(sample.symbols()),
+    sample.instruction,
+    watches,
+    16,
+    keep,
+    max_items: 100,
+    only_if: none,
+  )
 }
 
 // Each hit finds its own number in `slot`.

@@ -117,6 +117,19 @@ internal fn Tape.finish_hit(edit self, usage: Usage) {
   @pending = proof_only(Saved {})
 }
 
+// Forgets all that was appended since the last hit.
+internal fn Tape.rewind(edit self) {
+  claim @finished == old @finished and @pending == Saved {}
+
+  ends = if @hits.last() is some((last, _)) { last } else { Ends {} }
+  @registers.truncate(ends.registers)
+  @spans.truncate(ends.spans)
+  @bytes.truncate(ends.bytes)
+  @pending = proof_only(Saved {})
+  @pieces = proof_only(@pieces[..ends.spans])
+  @starts = proof_only(@starts[..ends.spans + 1])
+}
+
 internal fn Tape.play(self, hit: Size) -> (Snapshot, Usage) {
   require hit < @hit_count()
   claim @finished[hit].0.is_shown_by(result.0) and result.1 == @finished[hit].1
