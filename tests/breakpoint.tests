@@ -102,6 +102,16 @@ pub fn terms(world: World, seed: u32, count: Int) -> List<Term> {
   List.filled_by(count, _ => debugger.any_watch(edit rng))
 }
 
+// A point's condition. Like those of `terms`, its text depends only on `seed`.
+pub fn condition(world: World, seed: u32) -> Term {
+  var rng = random.new(u64(seed) + (2 << 32))
+  depth = rng.below(3)
+  Debugger { world }.any_condition(edit rng, depth)
+}
+
+// A condition that meets trouble counts as true.
+pub fn Term.is_false(self) -> Bool { @trouble is none and @number() == 0 }
+
 fn Debugger.load(self, place: Term) -> Term {
   if place.trouble is not none { return place }
 

@@ -4,7 +4,7 @@
 import random
 import snappoint { Frame, Instruction, Outcome, Point, PointId, Recorder, Target }
 
-import ./breakpoint { Need, Term, terms }
+import ./breakpoint { Need, Term, condition, terms }
 import ./programs { World }
 
 type WatchCount = Size where it <= 6
@@ -42,8 +42,10 @@ fn saved_in(frame: Frame) -> Set<u64> {
 }
 
 // What a breakpoint would see if it could read only what the frame has.
-fn as_saved(world: World, frame: Frame) -> World {
-  world.with_only(saved_in(frame), frame.watches().map(((text, _)) => text))
+fn as_saved(world: World, frame: Frame, only_if: Term? = none) -> World {
+  var texts = frame.watches().map(((text, _)) => text)
+  if only_if is some(term) { texts.push(term.text) }
+  world.with_only(saved_in(frame), texts)
 }
 
 // Returns none if not even a breakpoint could have read the bytes.
@@ -53,11 +55,17 @@ fn shown(outcome: Outcome) -> Outcome? {
   if outcome is :unavailable(_) { none } else { outcome }
 }
 
-fn expect_as_at_breakpoint(frame: Frame, world: World, seed: u32, count: Int) {
+fn expect_as_at_breakpoint(
+  frame: Frame,
+  world: World,
+  seed: u32,
+  count: Int,
+  only_if: Term? = none,
+) {
   watches = terms(world, seed, count)
   expect not frame.usage.is_cut_short
   expect frame.watches()
-    == terms(as_saved(world, frame), seed, count).map(term => (term.text, term.outcome()))
+    == terms(as_saved(world, frame, only_if), seed, count).map(term => (term.text, term.outcome()))
 
   // A hit reads a record whole, so it may lose one whose padding can't be read.
   for index, (_, outcome) in frame.watches() {
@@ -66,7 +74,12 @@ fn expect_as_at_breakpoint(frame: Frame, world: World, seed: u32, count: Int) {
     }
   }
 
-  needs = watches.flat_map(term => term.needs)
+  var needs = watches.flat_map(term => term.needs)
+  if only_if is some(term) {
+    expect frame.evaluate(term.text) == term.outcome()
+    needs += term.needs
+  }
+
   readable = needs.filter(need => world.bytes_at(need.address, need.size) is not none)
   expect saved_in(frame) == addresses(readable)
   for region in frame.regions() {
@@ -124,23 +137,36 @@ table Spot | instruction: Instruction {
 
 type Keep = Size where 1 <= it <= 3
 type Passes = Size where 1 <= it <= 4
-type Action = add(Spot, u32, Keep?) | remove(u8) | pass(Spot, Passes)
+type Action = add(Spot, u32, Keep?, Bool) | remove(u8) | pass(Spot, Passes)
 type Actions = List<Action> where it.size <= 24
 
 // The plain version of a point, which keeps the whole world at each of its hits.
-data PlainPoint { id: PointId, spot: Spot, seed: u32, keep: Keep?, seen: List<World> = [] }
+data PlainPoint {
+  id: PointId,
+  spot: Spot,
+  seed: u32,
+  keep: Keep?,
+  has_condition: Bool,
+  seen: List<World> = [],
+  skipped: Int = 0,
+}
+
+fn PlainPoint.condition(self, world: World) -> Term? {
+  if @has_condition { condition(world, @seed) } else { none }
+}
 
 const watches_each = 2
 
 fn expect_same_frames(point: Point, plain: PlainPoint) {
   hits = plain.seen.size
   dropped = max(0, hits - (plain.keep else hits))
-  expect point.hits == hits and point.dropped() == dropped
+  expect point.hits == hits and point.dropped() == dropped and point.skipped == plain.skipped
   expect point.frame(dropped) is none and point.frame(hits + 1) is none
   expect point.frames().map(frame => Int(frame.hit))
     == List.filled_by(hits - dropped, index => dropped + 1 + index)
   for frame in point.frames() {
-    expect_as_at_breakpoint(frame, plain.seen[frame.hit - 1], plain.seed, watches_each)
+    world = plain.seen[frame.hit - 1]
+    expect_as_at_breakpoint(frame, world, plain.seed, watches_each, plain.condition(world))
   }
 }
 
@@ -148,30 +174,48 @@ test "points that come and go each keep the latest of their own hits" (
   seed: u32,
   actions: Actions,
 ) {
+  expect_same_points(seed, actions)
+}
+
+test "a pass is skipped just when a breakpoint would find its condition false" (
+  seed: u32,
+  keep: Keep?,
+) {
+  expect_same_points(seed, [:add(:low, seed, keep, true), :pass(:low, 4), :pass(:low, 4)])
+}
+
+fn expect_same_points(seed: u32, actions: [Action]) {
   var rng = random.new(seed), plains = List<PlainPoint>()
   layout = programs.layout(edit rng)
   var recorder = Recorder(layout.symbols())
   for action in actions {
     match action {
-      :add(spot, own_seed, keep) => {
-        watches = terms(layout.world(edit rng), own_seed, watches_each)
-        id = recorder.add(spot.instruction, watches.map(term => term.text[..]), reads: 150, keep)
-        plains.push(PlainPoint { id, spot, seed: own_seed, keep })
+      :add(spot, own_seed, keep, has_condition) => {
+        world = layout.world(edit rng)
+        (watches, drawn) = (terms(world, own_seed, watches_each), condition(world, own_seed))
+        only_if = if has_condition { drawn.text[..] } else { none }
+        texts = watches.map(term => term.text[..])
+        id = recorder.add(spot.instruction, texts, reads: 150, keep, only_if: only_if)
+        plains.push(PlainPoint { id, spot, seed: own_seed, keep, has_condition })
       }
       :remove(choice) => if not plains.is_empty() {
         plain = plains.remove(choice % plains.size)
-        expect_same_frames(try recorder.remove(plain.id), plain)
+        expect_same_frames(recorder.remove(plain.id) else panic("the point is set"), plain)
         expect recorder.point(plain.id) is none
       }
       :pass(spot, times) => for _ in 0..times {
         world = layout.world(edit rng)
         with Target = world { recorder.pass(spot.instruction) }
         for edit plain in plains {
-          if plain.spot == spot { plain.seen.push(world) }
+          if plain.spot != spot { continue }
+          is_skipped = plain.condition(world)?.is_false() else false
+          if is_skipped { plain.skipped += 1 } else { plain.seen.push(world) }
         }
       }
     }
   }
 
-  for plain in plains { expect_same_frames(try recorder.point(plain.id), plain) }
+  for plain in plains {
+    expect_same_frames(recorder.point(plain.id) else panic("the point is set"), plain)
+  }
 }
