@@ -24,7 +24,7 @@
 - One read is one request for one run of bytes, whether or not it's granted. Registers aren't reads. The bytes of a hit are bounded by its expressions, and not by the allowance.
 - Reads go to a point's expressions in the order that they were given.
 - Needs that touch or overlap, and are reached through the same pointer under the same `&&` or `||` conditions, are one read. A load's conditions are those of every expression that makes it, so with `a && p->x + p->y` and `b && p->x`, x and y are read apart, and x just once. So are an item's touching fields, when another expression needs just one. A gap is never read to save a read.
-- A record or an array that's watched whole is read whole, with its padding, apart from what the condition read, so it's lost if that can't be read. To evaluate one later, its fields are enough, but a record with no fields needs all of its bytes.
+- A record or an array that's watched whole is read whole, with its padding, so it's lost if that can't be read. But if the condition asked for some of it, each piece around those bytes is saved or lost by itself. To evaluate one later, its fields are enough, but a record with no fields needs all of its bytes.
 - If the target refuses a merged read, its parts are tried one by one, each in its own expression's turn. The refused read and each try count against the allowance.
 - A part whose bytes were all granted to other parts of the same merged read costs no read, doesn't cut the hit short, and can lead to further memory. One with any byte missing is tried whole. Merged reads of the same address and size count as one, whichever pointers led to them.
 - A pointer that's refused in its first turn isn't followed, even if a later expression's part is granted its bytes.

@@ -4,9 +4,10 @@
 import ../snappoint { Target }
 import ./expression { Chain, NodeId }
 import ./fetched { Fetched, too_many_hits }
-import ./granted { Granted }
+import ./granted { Granted, Split }
 import ./graph { Block, Loop }
 import ./numbers { Number, Operator, address_at, from_bytes, from_word }
+import ./overlap { Overlap }
 import ./plan { Plan, Read, Step }
 import ./runs { Run }
 import ./tape { Saved, Span, Tape, Usage }
@@ -29,7 +30,11 @@ internal fn Capturer.new(plan: Plan, allowance: Size) -> Capturer {
   claim result.allowance == allowance and result.fits(plan)
 
   most = plan.steps.sum(step => {
-    if step is :read(read) { 1 + read.parts.size } else { Int(step is :read_block(_)) }
+    if step is :read(read) {
+      1 + read.parts.size + 3 * read.pieces.size
+    } else {
+      Int(step is :read_block(_))
+    }
   })
 
   has_loop = plan.steps.any(step => step is :repeat(_, _))
@@ -173,7 +178,7 @@ inline fn Capturer.apply(self, operator: Operator, left: NodeId, right: NodeId) 
 }
 
 fn Capturer.read(edit self, read: Read, edit tape: Tape) {
-  claim Target.read.calls.size <= 1 + read.parts.size
+  claim Target.read.calls.size <= 1 + read.parts.size + 3 * read.pieces.size
   claim @has_recorded_calls(old self, tape, old tape)
 
   for load in read.loads { @slots[load.slot] = none }
@@ -182,7 +187,11 @@ fn Capturer.read(edit self, read: Read, edit tape: Tape) {
   if read.guard is some(guard) and not @is_true(guard) { return }
 
   span = Span { address: address_at(base, read.offset), size: read.size }
-  if @fetch(span, edit tape) is some(start) {
+  if read.overlap is some(overlap)
+      and overlap.was_asked(@slots)
+      and @fetched.look_up(span) is not :found(some(_)) {
+    @read_pieces(read, overlap.value, base, edit tape)
+  } else if not @granted.has_all(span) and @fetch(span, edit tape) is some(start) {
     for load in read.loads {
       @slots[load.slot] = from_bytes(tape.bytes[start + load.at..], load.scalar)
     }
@@ -206,10 +215,57 @@ fn Capturer.read_parts(edit self, read: Read, merged: Span, edit tape: Tape) {
     if @fetch(span, edit tape) is some(start) { @granted.add(split, span, start) }
   }
 
+  @load_split(read, merged, split, tape)
+}
+
+// Gets a read's bytes without asking again for any that the condition asked for.
+fn Capturer.read_pieces(edit self, read: Read, overlap: Overlap, base: Number, edit tape: Tape) {
+  claim Target.read.calls.size <= 3 * read.pieces.size
+  claim @has_recorded_calls(old self, tape, old tape)
+
+  merged = Span { address: address_at(base, read.offset), size: read.size }
+  split = @granted.split(merged)
+  for index, piece in read.pieces {
+    invariant Target.read.calls.size <= 3 * index
+    invariant @has_recorded_calls(old self, tape, old tape)
+
+    span = Span { address: address_at(merged.address, piece.at), size: piece.size }
+    if @granted.covers(split, span) { continue }
+    (first, second) = overlap.sources(piece, @slots)
+    @fetch_any([span_at(base, first), span_at(base, second), span], split, edit tape)
+  }
+
+  @load_split(read, merged, split, tape)
+}
+
+// Gives the split the first of these that can be had.
+fn Capturer.fetch_any(edit self, spans: [Span], split: Split, edit tape: Tape) {
+  proved require split < @granted.splits.size
+  claim Target.read.calls.size <= spans.size
+  claim @has_recorded_calls(old self, tape, old tape)
+
+  for index, span in spans {
+    invariant Target.read.calls.size <= index
+    invariant @has_recorded_calls(old self, tape, old tape)
+
+    if @fetch(span, edit tape) is some(start) {
+      @granted.add(split, span, start)
+      return
+    }
+  }
+}
+
+inline fn Capturer.load_split(edit self, read: Read, merged: Span, split: Split, tape: Tape) {
+  proved require split < @granted.splits.size
+
   for load in read.loads {
     address = address_at(merged.address, load.at)
     @slots[load.slot] = @granted.load(split, address, load.scalar, tape.bytes)
   }
+}
+
+fn span_at(base: Number, run: Run) -> Span {
+  Span { address: address_at(base, run.offset), size: run.size }
 }
 
 fn Capturer.read_block(edit self, block: Block, edit tape: Tape) {
@@ -229,7 +285,7 @@ fn Capturer.read_block(edit self, block: Block, edit tape: Tape) {
 // From now on, the run's bytes are used like a block's, if they were granted.
 fn Capturer.lend(edit self, run: Run) {
   base = @slots[run.base] else return
-  span = Span { address: address_at(base, run.offset), size: run.size }
+  span = span_at(base, run)
   if @granted.find_in_block(span) is not none { return }
   if @fetched.look_up(span) is :found(some(start)) { @granted.add_block(span, start) }
 }
@@ -323,7 +379,7 @@ spec fn most_reads(steps: [Step], from: Int) -> Int {
 
 spec fn tries(step: Step) -> Int {
   match step {
-    :read(read) => 1 + read.parts.size
+    :read(read) => 1 + read.parts.size + 3 * read.pieces.size
     :read_block(_) => 1
     :repeat(_, _) => Size.largest()
     else => 0

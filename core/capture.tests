@@ -1,18 +1,28 @@
-import ./compiler { compile }
+import ./compiler { compile, compile_condition }
 import ./evaluator { evaluate }
 import ./sample { Program }
 
 data Hit { values: List<Text>, saved: List<(u64, Int)>, usage: Usage }
 
-fn hit(watches: [Str], program: Program = Program {}, allowance: Size = 100) -> Hit {
+fn hit(
+  watches: [Str],
+  program: Program = Program {},
+  allowance: Size = 100,
+  only_if: Str? = none,
+) -> Hit {
   symbols = sample.symbols()
   expressions = watches.map(text => compile(symbols, sample.instruction, text))
-  plan = Plan.of(symbols, expressions, allowance)
+  condition = only_if.map(text => compile_condition(symbols, sample.instruction, text))
+  plan = Plan.of(symbols, expressions, allowance, condition)
 
   var capturer = Capturer(plan, allowance), tape = Tape()
   with Target = program { capturer.run(plan, edit tape) }
 
   (snapshot, usage) = tape.play(0)
+  if usage.refused == 0 {
+    expect usage.reads <= plan.reads() and tape.bytes.size <= plan.bytes()
+  }
+
   Hit {
     values: expressions.map(expression => "{evaluate(symbols, snapshot, expression)}"),
     saved: snapshot.regions.map(region => (region.address, Int(region.bytes.size))),
@@ -135,8 +145,8 @@ test "a list that's given by its first node shares its loads with a path from th
 }
 
 // No two of the sample's pointers to payments are equal, so none of their bytes is read twice.
-fn expect_no_byte_read_twice(watches: [Str], program: Program = Program {}) {
-  found = hit(watches, program)
+fn expect_no_byte_read_twice(watches: [Str], program: Program = Program {}, only_if: Str? = none) {
+  found = hit(watches, program, only_if: only_if)
   expect not found.values.any(value => value.starts_with("<"))
   expect Target.read.calls.sum(call => Int(call.args.size)) == found.saved.sum(((_, size)) => size)
 }
@@ -182,14 +192,19 @@ table Loads | text: Str {
   by_score  | "slice(&@, -score, 1).next"
 }
 
+fn Loads.is_scalar(self) -> Bool { self is not (:whole | :list | :picked | :by_score) }
+
+fn texts_of(drawn: [(Condition, Payment, Loads)]) -> List<Text> {
+  drawn.map(((condition, payment, loads)) => {
+    prefix = if loads.is_scalar() { condition.text } else { "" }
+    "{prefix}{loads.text.replace("@", payment.text)}"
+  })
+}
+
 test "a common load is made once, whatever its conditions and their order" (
   drawn: [(Condition, Payment, Loads)],
 ) {
-  watches = drawn.map(((condition, payment, loads)) => {
-    prefix = if loads is :whole | :list | :picked | :by_score { "" } else { condition.text }
-    "{prefix}{loads.text.replace("@", payment.text)}"
-  })
-
+  watches = texts_of(drawn)
   texts = watches.map(text => text[..])
   expect_no_byte_read_twice(texts)
 
@@ -197,8 +212,57 @@ test "a common load is made once, whatever its conditions and their order" (
   expect Set.of(saved_addresses(texts)) == Set.of(texts.flat_map(text => saved_addresses([text])))
 }
 
-fn saved_addresses(watches: [Str]) -> List<u64> {
-  hit(watches).saved.flat_map(((address, size)) => List.filled_by(size, at => address + u64(at)))
+test "a load that only_if has in common with the watches is made once" (
+  tested: [(Condition, Payment, Loads)],
+  watched: [(Condition, Payment, Loads)],
+) {
+  operands = texts_of(tested.filter(((_, _, loads)) => loads.is_scalar()))
+  only_if = operands.map(text => "!({text}) == ").join("") + "true || true"
+  watches = texts_of(watched)
+  texts = watches.map(text => text[..])
+  expect_no_byte_read_twice(texts, only_if: only_if)
+  expect Set.of(saved_addresses(texts, only_if))
+    == Set.of(saved_addresses(texts) + saved_addresses([only_if]))
+}
+
+// The watches are separated by semicolons.
+fn reads_after(only_if: Str, watches: Str, holes: [u64]) -> Text {
+  before = Target.read.calls.size
+  _ = hit(watches.split(';').list(), Program { holes }, only_if: only_if)
+  Target.read.calls[before..]
+    .map(call => "{call.args.size} at {call.args.address.hex(1)}")
+    .join(", ")
+}
+
+test reads_after {
+  // What the condition leaves of a read is still read together.
+  "payment->amount", "*payment", []                             => "8 at 300, 24 at 308"
+  "limits[1]", "limits[0]; limits[1]; limits[2]; limits[3]", [] => "2 at 102, 2 at 100, 4 at 104"
+  "limits[0] && limits[1]", "first(limits, 2)", []              => "2 at 100, 2 at 102"
+  "limits[0] + limits[1]", "limits[1]", []                      => "4 at 100"
+  // A load that it didn't come to splits nothing.
+  "score || limits[1]", "limits", []                            => "8 at 100"
+  "limits[0] || limits[2]", "limits", []                        => "2 at 100, 6 at 102"
+  // The rest waits for the turn of a watch that needs it.
+  "limits[0]", "limits[0]; slot; limits[1]", []                 => "2 at 100, 4 at 200, 2 at 102"
+  // A refused load isn't asked for again, and doesn't cost its neighbors their bytes.
+  "limits[0]", "limits[0]; limits[1]; limits[2]", [0x100]       => "2 at 100, 4 at 102"
+  "limits[0]", "limits[0]; limits[1]; limits[2]", [0x102]       => "2 at 100, 4 at 102, 2 at 102, 2 at 104"
+  "limits[0] + limits[1]", "limits[1]; limits[2]", [0x100]      => "4 at 100, 2 at 100, 2 at 102, 2 at 104"
+  "limits[0]", "limits", [0x107]                                => "2 at 100, 6 at 102"
+}
+
+test "pointers that turn out to be equal share a read that the condition began" {
+  var watches: List<Str> = ["*payment->card", "*history->card"]
+  if each(false, true) { watches.reverse() }
+  plain = hit(watches)
+  found = hit(watches, allowance: plain.usage.reads + 1, only_if: "payment->card->is_stolen")
+  expect found.values == plain.values and not found.usage.is_cut_short
+}
+
+fn saved_addresses(watches: [Str], only_if: Str? = none) -> List<u64> {
+  hit(watches, only_if: only_if).saved
+    .flat_map(((address, size)) => List.filled_by(size, at => address + u64(at)))
 }
 
 type Count = Size where it <= 6

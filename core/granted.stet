@@ -89,6 +89,11 @@ internal inline fn Granted.covers(self, split: Split, part: Span) -> Bool {
   true
 }
 
+// Whether this read was split, and all of its bytes were granted that way.
+internal inline fn Granted.has_all(self, merged: Span) -> Bool {
+  not @splits.is_empty() and @splits.position(merged) is some(split) and @covers(split, merged)
+}
+
 // Returns none unless all of the number's bytes were granted. They may be in several parts.
 internal fn Granted.load(self, split: Split, address: u64, scalar: Scalar, tape: [u8]) -> Number? {
   proved require split < @splits.size

@@ -4,6 +4,7 @@
 import ./expression { Chain, Condition, Expression, Guard, Node, NodeId }
 import ./graph { Block, Graph, Loop, Need }
 import ./numbers { Number, Operator, address_at }
+import ./overlap { Overlap, Overlaps }
 import ./runs { Run, Runs }
 import ./symbols { Scalar, Symbols }
 
@@ -40,6 +41,10 @@ internal data Read {
   loads: List<Load> = [],
   // The smaller needs that were merged into this read, to try one by one if the target refuses it.
   parts: List<Part> = [],
+  // If the condition asked for some of the bytes, this step's needs are got by these pieces
+  // instead.
+  overlap: Frozen<Overlap>?,
+  pieces: List<Part> = [],
 }
 
 // In both of these, `at` counts from the start of the read.
@@ -76,6 +81,7 @@ internal spec fn Read.fits(self, slots: Int) -> Bool {
   @base < slots
     and (@guard else 0) < slots
     and every load in @loads { load.slot < slots and load.at <= @size }
+    and if @overlap is some(overlap) { overlap.fits(slots, @pieces) }
 }
 
 internal fn Plan.of(
@@ -91,7 +97,7 @@ internal fn Plan.of(
   // condition's.
   (condition_needs, watch_needs) = graph.needs()
   (condition_runs, merged) = (Runs.of(graph, condition_needs), Runs.of(graph, watch_needs))
-  var condition: NodeId? = none
+  var condition: NodeId? = none, overlaps = Overlaps(graph, condition_needs, condition_runs)
 
   // A read goes where it's first needed, and that expression's other needs are added to it there.
   // One with another base or guard gets a step of its own, since it's skipped in other hits. So
@@ -109,6 +115,7 @@ internal fn Plan.of(
       :begin_item(node) => steps.push(:skip_unless(node, 0))
       :end_condition(node) => {
         positions.clear()
+        planned.clear()
         steps.push(:stop_if_false(node))
         condition = node
       }
@@ -147,7 +154,8 @@ internal fn Plan.of(
 
         position = positions.get_or_insert((run, need.address.base, need.guard), steps.size)
         if position == steps.size {
-          steps.push(:read(read_for(graph, need, run, is_repeat: planned.has(run))))
+          overlap = if is_for_condition { none } else { overlaps.find(run) }
+          steps.push(:read(read_for(graph, need, run, overlap, is_repeat: planned.has(run))))
           planned.add(run)
         }
 
@@ -162,6 +170,8 @@ internal fn Plan.of(
           parts.add((position, part))
           read.parts.push(part)
         }
+
+        if read.overlap is some(overlap) { read.pieces.extend(overlap.pieces(part)) }
       }
     }
   }
@@ -171,7 +181,7 @@ internal fn Plan.of(
 }
 
 // How many reads are planned. A hit may skip some, or have to split one that can't be made whole.
-pub fn Plan.reads(self) -> Size { Size(@total(step => Int(step.new_bytes() > 0))) }
+pub fn Plan.reads(self) -> Size { Size(@total(step => step.new_reads())) }
 
 // The most bytes of memory that a hit can save.
 pub fn Plan.bytes(self) -> Int { @total(step => step.new_bytes()) }
@@ -190,10 +200,19 @@ fn Plan.total(self, cost: fn(Step) -> Int) -> Int {
   total
 }
 
+fn Step.new_reads(self) -> Int {
+  if self is :read(read) and not read.is_repeat and read.overlap is some(overlap) {
+    return overlap.extra_reads.size
+  }
+
+  Int(@new_bytes() > 0)
+}
+
 // The most that it reads, unless an earlier step is planned to make the same read.
 fn Step.new_bytes(self) -> Int {
   match self {
-    :read(read) if not read.is_repeat => read.size
+    :read(read) if not read.is_repeat =>
+      read.overlap?.extra_reads.sum(part => Int(part.size)) else read.size
     :read_block(block) => block.size
     else => 0
   }
@@ -254,7 +273,13 @@ fn step_for(id: NodeId, node: Node, is_used: Bool) -> Step? {
   }
 }
 
-fn read_for(graph: Graph, need: Need, run: Run, is_repeat: Bool) -> Read {
+fn read_for(
+  graph: Graph,
+  need: Need,
+  run: Run,
+  take overlap: Frozen<Overlap>?,
+  is_repeat: Bool,
+) -> Read {
   base = unchecked(graph, need.address.base)
   Read {
     base,
@@ -263,6 +288,7 @@ fn read_for(graph: Graph, need: Need, run: Run, is_repeat: Bool) -> Read {
     offset: run.offset,
     size: run.size,
     is_repeat,
+    overlap,
   }
 }
 
@@ -294,6 +320,7 @@ fn Plan.describe(self, step: Step) -> Text {
       var line = "read {read.size} at {@place(read.base, read.offset)}"
       if read.guard is some(guard) { line.add(" if {@name(guard)}") }
       if read.is_repeat { line.add(", unless already read") }
+      if read.overlap is not none { line.add(", less what the condition read") }
       for load in read.loads { line.add(", giving v{load.slot}") }
       line
     }

@@ -37,9 +37,9 @@ internal fn Runs.always_at(self, graph: Graph, address: Address) -> Run? {
   run_around(@groups, bytes_of(graph, Need { address, size: 1, guard: none, load: none }), [])
 }
 
-fn Run.end(self) -> i128 { i128(@offset) + @size }
+internal fn Run.end(self) -> i128 { i128(@offset) + @size }
 
-fn bytes_of(graph: Graph, need: Need) -> Run {
+internal fn bytes_of(graph: Graph, need: Need) -> Run {
   Run { base: graph.original(need.address.base), offset: need.address.offset, size: need.size }
 }
 

@@ -1,10 +1,10 @@
 // Checks which reads a hit makes, against the loads that the plain version makes.
 
 import random
-import snappoint { Frame, Plan, Recorder, Target }
+import snappoint { Frame, Plan, Point, Recorder, Target }
 
-import ./breakpoint { Need, Term, terms }
-import ./programs
+import ./breakpoint { Need, Term, condition, terms }
+import ./programs { World }
 
 // With this many, expressions often have loads in common.
 type WatchCount = Size where 1 <= it <= 24
@@ -111,4 +111,51 @@ test "slices leave out the later reads that lie inside one of them, and no other
         not blocks.has(read) and not blocks.any(block => read.is_inside(block))
       })
   }
+}
+
+// A new point's first pass, and the address and size of each of its reads.
+fn pass_once(
+  world: World,
+  watches: [Text],
+  allowance: Size,
+  only_if: Str? = none,
+) -> (Point, List<(u64, Int)>) {
+  var recorder = Recorder(world.layout.symbols())
+  id = recorder.add(0, watches.map(text => text[..]), allowance, only_if: only_if)
+  before = Target.read.calls.size
+  with Target = world { recorder.pass(0) }
+
+  reads = Target.read.calls[before..].map(call => (call.args.address, Int(call.args.size)))
+  (recorder.remove(id) else panic("the point is set"), reads)
+}
+
+test "a pass makes the condition's reads first, and no others if it's skipped" (
+  seed: u32,
+  count: WatchCount,
+) {
+  var rng = random.new(u64(seed) + (1 << 32))
+  world = programs.layout(edit rng).world(edit rng)
+  allowance = Size(if rng.below(2) == 0 { rng.below(9) } else { 200 })
+  (only_if, watches) = (condition(world, seed), terms(world, seed, count))
+  texts = watches.map(term => term.text)
+
+  (point, reads) = pass_once(world, texts, allowance, only_if.text)
+  (_, for_condition) = pass_once(world, [only_if.text], allowance)
+  expect reads.size <= allowance and reads.first_items(for_condition.size) == for_condition
+  frame = point.frame(1) else {
+    expect only_if.is_false() and reads == for_condition
+    return
+  }
+
+  (plain, plain_reads) = pass_once(world, texts, allowance)
+  if for_condition.is_empty() { expect reads == plain_reads }
+  if not frame.usage.is_cut_short {
+    for index, (_, outcome) in (try plain.frame(1)).watches() {
+      expect outcome is :unavailable(_) or frame.evaluate(texts[index]) == outcome
+    }
+  }
+
+  hit = Hit { watches: watches + [only_if], plan: point.plan, reads: [], frame }
+  expect frame.size() <= point.plan.bytes()
+  expect reads.size <= point.plan.reads() or hit.may_have_split()
 }

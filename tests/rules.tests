@@ -55,6 +55,27 @@ fn shown(outcome: Outcome) -> Outcome? {
   if outcome is :unavailable(_) { none } else { outcome }
 }
 
+// A need is read in pieces around the condition's loads, so a frame may have one piece though
+// another can't be read. The plain version can't tell which needs went through the same pointer.
+fn saved_pieces(frame: Frame, needs: [Need], loads: [Need]) -> List<Need> {
+  edges =
+    Set.of(loads.map(load => load.address) + loads.map(load => load.address +% u64(load.size)))
+  var pieces = List<Need>()
+  for need in needs {
+    cuts =
+      edges.map(edge => edge -% need.address).filter(at => 0 < at < need.size).map(at => Int(at))
+    var from = 0
+    for to in cuts.sorted() + [need.size] {
+      pieces.push(Need { address: need.address +% u64(from), size: to - from })
+      from = to
+    }
+  }
+
+  pieces.filter(piece => frame.regions().any(region => {
+    i128(piece.address -% region.address) + piece.size <= region.bytes.size
+  }))
+}
+
 fn expect_as_at_breakpoint(
   frame: Frame,
   world: World,
@@ -77,7 +98,7 @@ fn expect_as_at_breakpoint(
   var needs = watches.flat_map(term => term.needs)
   if only_if is some(term) {
     expect frame.evaluate(term.text) == term.outcome()
-    needs += term.needs
+    needs += saved_pieces(frame, needs, term.needs) + term.needs
   }
 
   readable = needs.filter(need => world.bytes_at(need.address, need.size) is not none)
