@@ -153,6 +153,7 @@ inline fn Capturer.take_step(edit self, step: Step, edit tape: Tape) -> Size {
     :skip_unless(node, count) => if @slots[node] is none { return count }
     :stop_if_false(node) => if @slots[node] == 0 { return Size.largest() }
     :lend(run) => @lend(run)
+    :lend_pieces(run) => if @slots[run.base] is some(base) { @granted.lend(span_at(base, run)) }
     // `run` goes around loops itself, and none is inside another.
     :repeat(_, _) => {}
     :move_cursor(cursor, node) => @slots[cursor] = @slots[node]

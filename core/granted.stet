@@ -38,6 +38,18 @@ internal fn Granted.add_block(edit self, block: Span, start: Size) {
   insert(edit @blocks, Grant { part: block, start })
 }
 
+// If this read was split, each of its grants becomes a block.
+internal fn Granted.lend(edit self, merged: Span) {
+  claim every end: Size {
+    if (old self).ends_by(end) { @ends_by(end) }
+  }
+
+  split = @splits.position(merged) else return
+  for grant in @grants[split] {
+    if @find_in_block(grant.part) is none { insert(edit @blocks, grant) }
+  }
+}
+
 // Returns where the span's bytes begin on the tape, if one block has them all.
 internal inline fn Granted.find_in_block(self, span: Span) -> Size? {
   if @blocks.is_empty() { return none }

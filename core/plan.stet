@@ -2,7 +2,7 @@
 // worked out unless it decides what to read.
 
 import ./expression { Chain, Condition, Expression, Guard, Node, NodeId }
-import ./graph { Block, Graph, Loop, Need }
+import ./graph { Block, Graph, Loop }
 import ./numbers { Number, Operator, address_at }
 import ./overlap { Overlap, Overlaps }
 import ./runs { Run, Runs }
@@ -24,6 +24,8 @@ internal type Step =
   | stop_if_false(NodeId)
   // A loop's reads can't be merged with others, so it's lent the run that they would have joined.
   | lend(Run)
+  // The same, in case the run was got in pieces.
+  | lend_pieces(Run)
   // That many of the next steps are the loop's body, which has no skip and no other loop.
   | repeat(Loop, Size)
   | move_cursor(NodeId, NodeId)
@@ -72,7 +74,7 @@ internal spec fn Step.fits(self, slots: Int) -> Bool {
     :read(read) => read.fits(slots)
     :read_block(block) => block.fits(slots)
     :skip_unless(node, _) | :stop_if_false(node) => node < slots
-    :lend(run) => run.base < slots
+    :lend(run) | :lend_pieces(run) => run.base < slots
     :repeat(each, _) => each.cursor < slots
   }
 }
@@ -129,7 +131,15 @@ internal fn Plan.of(
         expression_start = steps.size
       }
       :lend(address) => if merged.always_at(graph, address) is some(run) {
-        steps.push(:lend(Run { ..run, base: address.base }))
+        lent = Run { ..run, base: address.base }
+        if overlaps.find(run) is some(overlap) {
+          // The loop may need pieces that no step has so far.
+          read = read_for(graph, address.base, none, run, overlap, is_repeat: true)
+          steps.push(:read(Read { ..read, pieces: overlap.pieces(Part { at: 0, size: run.size }) }))
+          steps.push(:lend_pieces(lent))
+        }
+
+        steps.push(:lend(lent))
       }
       :begin_loop(each) => {
         loop_start = steps.size
@@ -155,7 +165,8 @@ internal fn Plan.of(
         position = positions.get_or_insert((run, need.address.base, need.guard), steps.size)
         if position == steps.size {
           overlap = if is_for_condition { none } else { overlaps.find(run) }
-          steps.push(:read(read_for(graph, need, run, overlap, is_repeat: planned.has(run))))
+          is_repeat = planned.has(run)
+          steps.push(:read(read_for(graph, need.address.base, need.guard, run, overlap, is_repeat)))
           planned.add(run)
         }
 
@@ -275,16 +286,17 @@ fn step_for(id: NodeId, node: Node, is_used: Bool) -> Step? {
 
 fn read_for(
   graph: Graph,
-  need: Need,
+  pointer: NodeId,
+  guard: Guard,
   run: Run,
   take overlap: Frozen<Overlap>?,
   is_repeat: Bool,
 ) -> Read {
-  base = unchecked(graph, need.address.base)
+  base = unchecked(graph, pointer)
   Read {
     base,
-    is_through_pointer: base != need.address.base,
-    guard: need.guard,
+    is_through_pointer: base != pointer,
+    guard,
     offset: run.offset,
     size: run.size,
     is_repeat,
@@ -308,6 +320,7 @@ fn Plan.describe(self, step: Step) -> Text {
     :skip_unless(node, count) => "skip {count.with_noun("step", "steps")} unless v{node}"
     :stop_if_false(node) => "skip the pass if {@name(node)} is 0"
     :lend(run) => "reuse {run.size} at {@place(run.base, run.offset)}"
+    :lend_pieces(run) => "reuse the pieces of {run.size} at {@place(run.base, run.offset)}"
     :repeat(each, size) => {
       "repeat {size} steps for up to {each.rounds} items, while v{each.cursor}"
     }

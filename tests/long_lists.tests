@@ -1,7 +1,7 @@
 // Checks lists that have more items than the allowance has reads, since earlier reads gave them.
 
 import random
-import snappoint { Frame, Plan, Recorder, Target }
+import snappoint { Frame, Plan, Recorder, Symbols, Target, Usage, Variable }
 
 import ./batches { Service }
 
@@ -24,9 +24,9 @@ fn linked_pool(count: Int) -> Service {
 
 data Hit { reads: List<(u64, Int)>, frame: Frame, plan: Plan }
 
-fn hit(watches: [Text], service: Service, allowance: Size) -> Hit {
+fn hit(watches: [Text], service: Service, allowance: Size, only_if: Str? = none) -> Hit {
   var recorder = Recorder(batches.symbols())
-  id = recorder.add(0, watches.map(text => text[..]), allowance)
+  id = recorder.add(0, watches.map(text => text[..]), allowance, only_if: only_if)
 
   // The first hit leaves values behind, which the second mustn't use.
   with Target = linked_pool(pool_size) { recorder.pass(0) }
@@ -108,6 +108,17 @@ test "a long text or slice shares the read of an array that's watched whole" {
   }
 }
 
+test "a long text shares the pieces of an array that the condition read a byte of" {
+  note = Variable { name: "note", type: :array(:u8, 70), location: :address(0x3000) }
+  var recorder = Recorder(Symbols([], [note])), watches: List<Str> = ["note", "text(note, 99)"]
+  if each(false, true) { watches.reverse() }
+  id = recorder.add(0, watches, reads: 3, only_if: "note[{each(1..9)}]")
+  with Target = with_long_name(Service()) { recorder.pass(0) }
+
+  frame = try recorder.point(id)?.frame(1)
+  expect frame.size() == 70 and frame.usage == Usage { reads: 3 }
+}
+
 test "lists with many different counts are refused if their loops would pass max_items" {
   lists = List.filled_by(50, index => "first(batch.items, {1000 + 2 * index})")
   var watches = lists.map(text => text[..]), recorder = Recorder(batches.symbols())
@@ -161,9 +172,10 @@ test "a small allowance changes no read that it can pay for" (seed: u32, count: 
   watches.insert(if rng.below(8) == 0 { 1 } else { 0 }, whole_batch)
   watches.insert(rng.below(2), "text(name, {44 + rng.below(9)}, 99)")
 
-  ample = hit(watches, service, allowance: 500)
+  only_if: Str? = each(none, "batch.items->next->amount + name[1]")
+  ample = hit(watches, service, allowance: 500, only_if)
   allowance = if rng.below(2) == 0 { ample.reads.size } else { rng.below(ample.reads.size) }
-  found = hit(watches, service, allowance)
+  found = hit(watches, service, allowance, only_if)
   expect found.reads == ample.reads[..allowance]
   expect found.frame.usage.is_cut_short == (allowance < ample.reads.size)
   expect found.frame.size() <= found.plan.bytes()
