@@ -86,6 +86,7 @@ internal fn Capturer.run(edit self, plan: Plan, edit tape: Tape) -> ignorable Bo
       @repeat(each, plan.steps[index + 1..].first_items(size), edit tape)
       index += 1 + size
     } else {
+      prove @has_room_for(tries(step))
       index += 1 + @take_step(step, edit tape)
     }
   }
@@ -127,7 +128,9 @@ fn Capturer.repeat(edit self, each: Loop, body: [Step], edit tape: Tape) {
 
 // Returns how many of the next steps to skip.
 inline fn Capturer.take_step(edit self, step: Step, edit tape: Tape) -> Size {
-  claim Target.read.calls.size <= tries(step)
+  proved require step.fits(@slots.size) and @is_in_step_with(tape) and @has_room_for(tries(step))
+  claim never panics
+  claim @spent_at_most(tries(step), old self)
   claim @has_recorded_calls(old self, tape, old tape)
 
   match step {
@@ -179,7 +182,10 @@ inline fn Capturer.apply(self, operator: Operator, left: NodeId, right: NodeId) 
 }
 
 fn Capturer.read(edit self, read: Read, edit tape: Tape) {
-  claim Target.read.calls.size <= 1 + read.parts.size + 3 * read.pieces.size
+  proved require read.fits(@slots.size) and @is_in_step_with(tape)
+  proved require @has_room_for(tries(:read(read)))
+  claim never panics
+  claim @spent_at_most(tries(:read(read)), old self)
   claim @has_recorded_calls(old self, tape, old tape)
 
   for load in read.loads { @slots[load.slot] = none }
@@ -203,12 +209,15 @@ fn Capturer.read(edit self, read: Read, edit tape: Tape) {
 
 // Merging mustn't cost an expression its bytes just because its neighbor's can't be read.
 fn Capturer.read_parts(edit self, read: Read, merged: Span, edit tape: Tape) {
-  claim Target.read.calls.size <= read.parts.size
+  proved require read.fits(@slots.size) and @is_in_step_with(tape)
+  proved require @has_room_for(read.parts.size)
+  claim never panics
+  claim @spent_at_most(read.parts.size, old self)
   claim @has_recorded_calls(old self, tape, old tape)
 
   split = @granted.split(merged)
   for index, part in read.parts {
-    invariant Target.read.calls.size <= index
+    invariant @spent_at_most(index, old self)
     invariant @has_recorded_calls(old self, tape, old tape)
 
     span = Span { address: address_at(merged.address, part.at), size: part.size }
@@ -221,18 +230,23 @@ fn Capturer.read_parts(edit self, read: Read, merged: Span, edit tape: Tape) {
 
 // Gets a read's bytes without asking again for any that the condition asked for.
 fn Capturer.read_pieces(edit self, read: Read, overlap: Overlap, base: Number, edit tape: Tape) {
-  claim Target.read.calls.size <= 3 * read.pieces.size
+  proved require read.fits(@slots.size) and overlap.fits(@slots.size)
+  proved require @is_in_step_with(tape) and @has_room_for(3 * read.pieces.size)
+  claim never panics
+  claim @spent_at_most(3 * read.pieces.size, old self)
   claim @has_recorded_calls(old self, tape, old tape)
 
   merged = Span { address: address_at(base, read.offset), size: read.size }
   split = @granted.split(merged)
   for index, piece in read.pieces {
-    invariant Target.read.calls.size <= 3 * index
+    invariant @spent_at_most(3 * index, old self)
+    invariant @has_room_for(3 * (read.pieces.size - index))
     invariant @has_recorded_calls(old self, tape, old tape)
 
     span = Span { address: address_at(merged.address, piece.at), size: piece.size }
     if @granted.covers(split, span) { continue }
-    (first, second) = overlap.sources(piece, @slots)
+    (first, second) = overlap.sources(read, piece, @slots)
+    prove @has_room_for(3)
     @fetch_any([span_at(base, first), span_at(base, second), span], split, edit tape)
   }
 
@@ -242,11 +256,14 @@ fn Capturer.read_pieces(edit self, read: Read, overlap: Overlap, base: Number, e
 // Gives the split the first of these that can be had.
 fn Capturer.fetch_any(edit self, spans: [Span], split: Split, edit tape: Tape) {
   proved require split < @granted.splits.size
-  claim Target.read.calls.size <= spans.size
+  proved require @is_in_step_with(tape) and @has_room_for(spans.size)
+  claim never panics
+  claim split < @granted.splits.size
+  claim @spent_at_most(spans.size, old self)
   claim @has_recorded_calls(old self, tape, old tape)
 
   for index, span in spans {
-    invariant Target.read.calls.size <= index
+    invariant @spent_at_most(index, old self)
     invariant @has_recorded_calls(old self, tape, old tape)
 
     if @fetch(span, edit tape) is some(start) {
@@ -270,7 +287,9 @@ fn span_at(base: Number, run: Run) -> Span {
 }
 
 fn Capturer.read_block(edit self, block: Block, edit tape: Tape) {
-  claim Target.read.calls.size <= 1
+  proved require block.fits(@slots.size) and @is_in_step_with(tape) and @has_room_for(1)
+  claim never panics
+  claim @spent_at_most(1, old self)
   claim @has_recorded_calls(old self, tape, old tape)
 
   base = @slots[block.address.base] else return
@@ -284,7 +303,7 @@ fn Capturer.read_block(edit self, block: Block, edit tape: Tape) {
 }
 
 // From now on, the run's bytes are used like a block's, if they were granted.
-fn Capturer.lend(edit self, run: Run) {
+inline fn Capturer.lend(edit self, run: Run) {
   base = @slots[run.base] else return
   span = span_at(base, run)
   if @granted.find_in_block(span) is not none { return }
@@ -293,7 +312,7 @@ fn Capturer.lend(edit self, run: Run) {
 
 // Returns where the span's bytes begin on the tape, or none if they couldn't be had.
 inline fn Capturer.fetch(edit self, span: Span, edit tape: Tape) -> Size? {
-  claim Target.read.calls.size <= 1
+  claim @spent_at_most(1, old self)
   claim if result is some(start) and (old self).is_in_step_with(old tape) {
     start + span.size <= tape.bytes.size
   }
@@ -340,6 +359,13 @@ spec fn Capturer.spent(self, before: Capturer) -> Bool {
     and @usage.reads == before.usage.reads + Target.read.calls.size
     and @allowance == before.allowance
     and @slots.size == before.slots.size
+    and @fetched.capacity() == before.fetched.capacity()
+}
+
+// No more of the table's room than this has been used since `before`.
+spec fn Capturer.spent_at_most(self, reads: Int, before: Capturer) -> Bool {
+  @usage.reads <= before.usage.reads + reads
+    and @allowance == before.allowance
     and @fetched.capacity() == before.fetched.capacity()
 }
 

@@ -40,12 +40,16 @@ internal fn Granted.add_block(edit self, block: Span, start: Size) {
 
 // If this read was split, each of its grants becomes a block.
 internal fn Granted.lend(edit self, merged: Span) {
+  proved require @ends_by(Size.largest())
+  claim never panics
   claim every end: Size {
     if (old self).ends_by(end) { @ends_by(end) }
   }
 
   split = @splits.position(merged) else return
   for grant in @grants[split] {
+    invariant @ends_by(Size.largest())
+
     if @find_in_block(grant.part) is none { insert(edit @blocks, grant) }
   }
 }

@@ -128,6 +128,8 @@ fn Graph.add_condition(edit self, condition: Condition) {
 
 // Returns the graph's node for each of an expression's.
 fn Graph.share_all(edit self, nodes: [Node]) -> List<NodeId> {
+  claim every id in result { id < @nodes.size }
+
   var ids = List<NodeId>()
   for node in nodes {
     invariant every id in ids { id < @nodes.size }
@@ -140,6 +142,8 @@ fn Graph.share_all(edit self, nodes: [Node]) -> List<NodeId> {
 
 // Returns what the condition needs, and what the watches do.
 internal fn Graph.needs(self) -> (List<Need>, List<Need>) {
+  claim every need in result.0 { (need.guard else 0) < @nodes.size }
+
   end = @tasks.find_where(task => task is :end_condition(_)) else 0
   (needs_of(@tasks[..end]), needs_of(@tasks[end..]))
 }

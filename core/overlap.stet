@@ -4,15 +4,14 @@
 import ./expression { Guard, NodeId }
 import ./graph { Graph, Need }
 import ./numbers { Number }
-import ./plan { Part }
+import ./plan { Part, Read }
 import ./runs { Run, Runs, bytes_of }
 
 // One of the condition's needs, and the read that it was merged into.
 data Ask { guard: Guard, bytes: Run, read: Run }
 
-// A run of the watches, and the condition's needs that have some of its bytes.
+// The condition's needs that have some bytes of one of the watches' runs.
 internal type Overlap {
-  run: Run,
   asks: List<Ask>,
   // Where those needs begin and end inside the run, in order.
   edges: List<Size>,
@@ -25,19 +24,31 @@ internal type Overlaps {
   found: Map<Run, Frozen<Overlap>> = Map(),
   // A read that the condition may leave out pays for one that the watches then make in its place.
   spent: Set<Run> = Set(),
+  internal readonly slots: ProofOnly<Size>,
 }
+  claim every _, asks in @by_base { asks_fit(asks, @slots) }
+  claim every _, overlap in @found { overlap.fits(@slots) }
 
 // The needs and the runs are the condition's.
 internal fn Overlaps.new(graph: Graph, needs: [Need], runs: Runs) -> Overlaps {
-  asks = needs.map(need => {
-    Ask { guard: need.guard, bytes: bytes_of(graph, need), read: runs.around(graph, need) }
-  })
+  proved require every need in needs { (need.guard else 0) < graph.nodes.size }
+  claim result.slots == graph.nodes.size
 
-  Overlaps { by_base: asks.group_by(ask => ask.bytes.base) }
+  var by_base = Map<NodeId, List<Ask>>()
+  for need in needs {
+    invariant every _, asks in by_base { asks_fit(asks, graph.nodes.size) }
+
+    ask = Ask { guard: need.guard, bytes: bytes_of(graph, need), read: runs.around(graph, need) }
+    by_base.get_or_insert(ask.bytes.base, []).push(ask)
+  }
+
+  Overlaps { by_base, slots: proof_only(graph.nodes.size) }
 }
 
 // Returns none if the condition never asks for any of the run's bytes.
 internal fn Overlaps.find(edit self, run: Run) -> Frozen<Overlap>? {
+  claim @slots == old @slots and if result is some(overlap) { overlap.fits(@slots) }
+
   neighbors = try @by_base.get(run.base)
   if @found.get(run) is some(overlap) { return overlap }
 
@@ -53,35 +64,43 @@ internal fn Overlaps.find(edit self, run: Run) -> Frozen<Overlap>? {
   }
 
   edges = edges_in(run, asks.map(ask => ask.bytes))
-  @found.get_or_insert(run, Frozen.of(Overlap { run, asks, edges, extra_reads }))
+  @found.get_or_insert(run, Frozen.of(Overlap { asks, edges, extra_reads }))
 }
 
 // Cuts a part of the run into pieces, each of which the condition asks for wholly or not at all.
 internal fn Overlap.pieces(self, part: Part) -> List<Part> {
+  claim every piece in result { piece.at <= part.at + part.size }
+
   cut(part.at, part.at + part.size, @edges)
 }
 
 // Whether the condition asked for any of the run in the pass that left these slots.
 internal fn Overlap.was_asked(self, slots: [Number?]) -> Bool {
+  proved require @fits(slots.size)
+  claim never panics
+
   @asks.any(ask => ask.was_made(slots))
 }
 
 // The reads to take a piece from, in the order to try them. They're the condition's own if it
 // asked for the piece, and otherwise as much of the run around it as the condition left.
-internal fn Overlap.sources(self, piece: Part, slots: [Number?]) -> (Run, Run) {
-  offset = i128(@run.offset) + piece.at
-  var from: i128 = @run.offset, to = @run.end()
+internal fn Overlap.sources(self, read: Read, piece: Part, slots: [Number?]) -> (Run, Run) {
+  proved require @fits(slots.size) and piece.at <= read.size
+  claim never panics
+
+  var from: Size = 0, to: Size = read.size
   for ask in @asks {
+    invariant from <= piece.at <= to
+
     if not ask.was_made(slots) { continue }
-    if has_byte(ask.bytes, offset) { return (ask.read, ask.bytes) }
-    if offset < ask.bytes.offset {
-      to = min(to, ask.bytes.offset)
-    } else {
-      from = max(from, ask.bytes.end())
-    }
+    start = i128(ask.bytes.offset) - read.offset
+    end = start + ask.bytes.size
+    if start <= piece.at < end { return (ask.read, ask.bytes) }
+    if from < end <= piece.at { from = Size(end) }
+    if piece.at < start < to { to = Size(start) }
   }
 
-  rest = Run { ..@run, offset: Int.wrap(from), size: Size(to - from) }
+  rest = Run { base: read.base, offset: read.offset +% from, size: to - from }
   (rest, rest)
 }
 
@@ -117,8 +136,9 @@ fn cut(from: Size, to: Size, edges: [Size]) -> List<Part> {
   pieces + [Part { at, size: to - at }]
 }
 
-// It uses no slot past this many, and the pieces begin inside its run.
-internal spec fn Overlap.fits(self, slots: Int, pieces: [Part]) -> Bool {
-  (every ask in @asks { (ask.guard else 0) < slots })
-    and every piece in pieces { piece.at <= @run.size }
+// It uses no slot past this many.
+internal spec fn Overlap.fits(self, slots: Int) -> Bool { asks_fit(@asks, slots) }
+
+spec fn asks_fit(asks: [Ask], slots: Int) -> Bool {
+  every ask in asks { (ask.guard else 0) < slots }
 }

@@ -83,7 +83,8 @@ internal spec fn Read.fits(self, slots: Int) -> Bool {
   @base < slots
     and (@guard else 0) < slots
     and every load in @loads { load.slot < slots and load.at <= @size }
-    and if @overlap is some(overlap) { overlap.fits(slots, @pieces) }
+    and (every piece in @pieces { piece.at <= @size })
+    and if @overlap is some(overlap) { overlap.fits(slots) }
 }
 
 internal fn Plan.of(
@@ -108,6 +109,8 @@ internal fn Plan.of(
   var planned = Set<Run>(), parts = Set<(Size, Part)>(), expression_start = 0, loop_start = 0
   for task in graph.tasks {
     invariant every step in steps { step.fits(graph.nodes.size) }
+    invariant overlaps.slots == graph.nodes.size
+    invariant if condition is some(slot) { slot < graph.nodes.size }
     invariant every key, at in positions {
       at < steps.size and steps[at] is :read(each) and each.size == key.0.size
     }
@@ -131,15 +134,7 @@ internal fn Plan.of(
         expression_start = steps.size
       }
       :lend(address) => if merged.always_at(graph, address) is some(run) {
-        lent = Run { ..run, base: address.base }
-        if overlaps.find(run) is some(overlap) {
-          // The loop may need pieces that no step has so far.
-          read = read_for(graph, address.base, none, run, overlap, is_repeat: true)
-          steps.push(:read(Read { ..read, pieces: overlap.pieces(Part { at: 0, size: run.size }) }))
-          steps.push(:lend_pieces(lent))
-        }
-
-        steps.push(:lend(lent))
+        steps.append(lending(graph, Run { ..run, base: address.base }, overlaps.find(run)))
       }
       :begin_loop(each) => {
         loop_start = steps.size
@@ -302,6 +297,17 @@ fn read_for(
     is_repeat,
     overlap,
   }
+}
+
+// If the run is got in pieces, a loop may need some that no step has so far.
+fn lending(graph: Graph, run: Run, overlap: Frozen<Overlap>?) -> List<Step> {
+  proved require run.base < graph.nodes.size
+  proved require if overlap is some(each) { each.fits(graph.nodes.size) }
+  claim every step in result { step.fits(graph.nodes.size) }
+
+  pieces = overlap?.pieces(Part { at: 0, size: run.size }) else return [:lend(run)]
+  read = Read { ..read_for(graph, run.base, none, run, overlap, is_repeat: true), pieces }
+  [:read(read), :lend_pieces(run), :lend(run)]
 }
 
 // Lists the steps, one on each line. It's for people, and its form may change.
