@@ -99,7 +99,7 @@ pub fn Recorder.add(
 ) -> PointId fails BadExpression {
   claim if succeeds {
     @point(result) is some(new)
-      and new.is_new(instruction, reads, keep)
+      and new.is_new(instruction, reads, keep, only_if)
       and (old self).point(result) is none
       and old @next_id <= result.number < @next_id
   }

@@ -37,6 +37,8 @@ internal type Task =
 internal type Graph {
   internal readonly nodes: List<Node> = [],
   internal readonly tasks: List<Task> = [],
+  // The node that has the condition's value.
+  internal readonly condition: NodeId? = none,
   ids: Map<Node, NodeId> = Map(),
   // For each node, the first that differs only in when it's skipped, and so has the same value.
   originals: List<NodeId> = [],
@@ -56,6 +58,7 @@ internal type Graph {
       else => true
     }
   }
+  claim if @condition is some(id) { id < @nodes.size }
   claim every _, id in @ids { id < @nodes.size }
 
 // Neither of these names a node past the first `count`.
@@ -82,6 +85,8 @@ internal fn Graph.of(
   allowance: Size,
   condition: Condition? = none,
 ) -> Graph {
+  claim (result.condition is none) == (condition is none)
+
   limits = Limits.of(expressions, allowance)
   var graph = Graph {}
   if condition is some(only_if) { graph.add_condition(only_if) }
@@ -118,6 +123,7 @@ internal fn Graph.of(
 // The condition's loads are still their originals.
 fn Graph.add_condition(edit self, condition: Condition) {
   ids = @share_all(condition.nodes)
+  @condition = ids[condition.value]
   @tasks.push(:end_condition(ids[condition.value]))
   for id, node in @nodes {
     if node is :load(_, _, _) { @unguarded[node] = @originals[id] }

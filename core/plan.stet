@@ -93,6 +93,8 @@ internal fn Plan.of(
   allowance: Size,
   only_if: Condition? = none,
 ) -> Plan {
+  claim (result.condition is none) == (only_if is none)
+
   graph = Graph.of(symbols, expressions, allowance, only_if)
   is_used = used_nodes(graph)
 
@@ -100,7 +102,8 @@ internal fn Plan.of(
   // condition's.
   (condition_needs, watch_needs) = graph.needs()
   (condition_runs, merged) = (Runs.of(graph, condition_needs), Runs.of(graph, watch_needs))
-  var condition: NodeId? = none, overlaps = Overlaps(graph, condition_needs, condition_runs)
+  var is_for_condition = only_if is not none
+  var overlaps = Overlaps(graph, condition_needs, condition_runs)
 
   // A read goes where it's first needed, and that expression's other needs are added to it there.
   // One with another base or guard gets a step of its own, since it's skipped in other hits. So
@@ -110,7 +113,6 @@ internal fn Plan.of(
   for task in graph.tasks {
     invariant every step in steps { step.fits(graph.nodes.size) }
     invariant overlaps.slots == graph.nodes.size
-    invariant if condition is some(slot) { slot < graph.nodes.size }
     invariant every key, at in positions {
       at < steps.size and steps[at] is :read(each) and each.size == key.0.size
     }
@@ -122,7 +124,7 @@ internal fn Plan.of(
         positions.clear()
         planned.clear()
         steps.push(:stop_if_false(node))
-        condition = node
+        is_for_condition = false
       }
       :end_expression => {
         positions.clear()
@@ -150,7 +152,6 @@ internal fn Plan.of(
       }
       :capture_block(block) => steps.push(:read_block(block))
       :capture(need) => {
-        is_for_condition = only_if is not none and condition is none
         run = if is_for_condition {
           condition_runs.around(graph, need)
         } else {
@@ -183,7 +184,7 @@ internal fn Plan.of(
   }
 
   constants = graph.nodes.map(node => if node is :constant(n) { n } else { none })
-  Plan { steps, constants, condition, allowance }
+  Plan { steps, constants, condition: graph.condition, allowance }
 }
 
 // How many reads are planned. A hit may skip some, or have to split one that can't be made whole.

@@ -60,7 +60,7 @@ pub fn new(
   max_items: Size,
   only_if: Str?,
 ) -> Point fails BadExpression {
-  claim if succeeds { result.is_new(instruction, allowance, keep) }
+  claim if succeeds { result.is_new(instruction, allowance, keep, only_if) }
 
   condition = only_if.map(text => compile_condition(symbols.value, instruction, text))
   watches = texts.map(text => Watch { text, expression: compile(symbols.value, instruction, text) })
@@ -84,12 +84,14 @@ pub spec fn Point.is_new(
   instruction: Instruction,
   allowance: Size,
   keep: FrameLimit?,
+  only_if: Str?,
 ) -> Bool {
   @hits == 0
     and @skipped == 0
     and @instruction() == instruction
     and @allowance() == allowance
     and @keep == keep
+    and (@plan.condition is none) == (only_if is none)
 }
 
 pub fn Point.instruction(self) -> Instruction { @site.instruction }
