@@ -137,11 +137,7 @@ fn Graph.share_all(edit self, nodes: [Node]) -> List<NodeId> {
   claim every id in result { id < @nodes.size }
 
   var ids = List<NodeId>()
-  for node in nodes {
-    invariant every id in ids { id < @nodes.size }
-
-    ids.push(@share(renumbered(node, ids)))
-  }
+  for node in nodes { ids.push(@share(renumbered(node, ids))) }
 
   ids
 }

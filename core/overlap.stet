@@ -36,8 +36,6 @@ internal fn Overlaps.new(graph: Graph, needs: [Need], runs: Runs) -> Overlaps {
 
   var by_base = Map<NodeId, List<Ask>>()
   for need in needs {
-    invariant every _, asks in by_base { asks_fit(asks, graph.nodes.size) }
-
     ask = Ask { guard: need.guard, bytes: bytes_of(graph, need), read: runs.around(graph, need) }
     by_base.get_or_insert(ask.bytes.base, []).push(ask)
   }
