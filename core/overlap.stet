@@ -65,6 +65,12 @@ internal fn Overlaps.find(edit self, run: Run) -> Frozen<Overlap>? {
   @found.get_or_insert(run, Frozen.of(Overlap { asks, edges, extra_reads }))
 }
 
+// The condition's reads through this original node.
+internal fn Overlaps.reads_through(self, base: NodeId) -> Set<Run> {
+  asks = @by_base.get(base) else return Set()
+  Set.of(asks.map(ask => ask.read))
+}
+
 // Cuts a part of the run into pieces, each of which the condition asks for wholly or not at all.
 internal fn Overlap.pieces(self, part: Part) -> List<Part> {
   claim every piece in result { piece.at <= part.at + part.size }

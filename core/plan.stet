@@ -135,8 +135,13 @@ internal fn Plan.of(
 
         expression_start = steps.size
       }
-      :lend(address) => if merged.always_at(graph, address) is some(run) {
-        steps.append(lending(graph, Run { ..run, base: address.base }, overlaps.find(run)))
+      :lend(address) => {
+        base = address.base
+        asked = overlaps.reads_through(graph.original(base))
+        steps.append(asked.map(run => Step.lend(Run { ..run, base })))
+        if merged.always_at(graph, address) is some(run) {
+          steps.append(lending(graph, Run { ..run, base }, overlaps.find(run)))
+        }
       }
       :begin_loop(each) => {
         loop_start = steps.size

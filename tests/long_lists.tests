@@ -119,6 +119,13 @@ test "a long text shares the pieces of an array that the condition read a byte o
   expect frame.size() == 70 and frame.usage == Usage { reads: 3 }
 }
 
+test "a long text doesn't read again the bytes that the condition read together" {
+  only_if = List.filled_by(49, index => "name[{index}]").join(" + ")
+  found = hit(["text(name, 99)"], with_long_name(Service()), allowance: 3, only_if: only_if)
+  expect found.reads == [(0x3000, 49), (0x3031, 1), (0x3032, 1)]
+  expect found.last_value() == "\"{"a".repeat(50)}\"" and not found.frame.usage.is_cut_short
+}
+
 test "lists with many different counts are refused if their loops would pass max_items" {
   lists = List.filled_by(50, index => "first(batch.items, {1000 + 2 * index})")
   var watches = lists.map(text => text[..]), recorder = Recorder(batches.symbols())
