@@ -80,3 +80,29 @@ test "any expression is refused at one of its bytes, or is captured without a pa
   expect frame.size() <= point.plan.bytes()
   expect "{point.plan}".lines().size >= point.plan.reads()
 }
+
+test "any condition is refused by name, or is true or false as it is on the left of &&" (
+  seed: u32,
+) {
+  var rng = random.new(seed), recorder = Recorder(odd_symbols())
+  program = Uniform { byte: each(0, 0x7f, 0xff) }
+  for _ in 0..20 {
+    text = any_text(edit rng, "@", 1 + rng.below(3))
+    id = recorder.add(
+      0,
+      ["*p", "last", "middle", "below", "above"],
+      reads: 100,
+      only_if: text,
+    ) catch error {
+      expect error.expression == text and error.offset <= text.size
+      continue
+    }
+
+    plain = recorder.add(0, ["({text}) && true"], reads: 100)
+    with Target = program { recorder.pass(0) }
+    (_, truth) = (try recorder.remove(plain)?.frame(1)).watches()[0]
+    point = try recorder.remove(id)
+    expect point.skipped == Int(truth == :value(:bool(false)))
+    expect point.frames().all(frame => frame.size() <= point.plan.bytes())
+  }
+}
