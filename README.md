@@ -95,15 +95,55 @@ text(name, 4, 2) = "Ac" <2 more>
 ```
 A caller needn't parse these. The Value is `:slice(items, more)` or `:text(bytes, more)`, where `more` is how many were left out. A zero-ended text that reached its limit is `:unfinished_text(bytes)`.
 
+### A condition
+To catch a rare pass, give the point an `only_if`.
+
+```stet
+import local/snappoint { Field, Record, Recorder, Symbols, Variable }
+import local/snappoint/machine { Machine, first_address }
+
+fn main() {
+  amount = Field { name: "amount", offset: 0, type: :i64 }
+  payment = Record { name: "Payment", size: 8, fields: [amount] }
+  p = Variable { name: "p", type: :pointer(:record("Payment")), location: :register(1) }
+
+  // The ordinary payments are skipped, so they can't push out the one frame that's kept.
+  var recorder = Recorder(Symbols([payment], [p]))
+  id = recorder.add(1, ["p"], reads: 9, keep: 1, only_if: "p->amount > 900")
+
+  // A program that goes through four payments.
+  var program = Machine([:set(1, first_address), :add_constant(1, 1, 8), :jump(1)], memory_size: 32)
+  for index, number in [u64(20), 950, 7, 35] {
+    program.store(first_address + u64(8 * index), 8, number)
+  }
+
+  program.run(edit recorder, steps: 9)
+
+  point = recorder.point(id) else panic("the point wasn't removed")
+  Console.print("{point.hits} hit, {point.skipped} skipped")
+  for frame in point.frames() {
+    Console.print("{frame.evaluate("p->amount")} at {frame.evaluate("p")}")
+  }
+}
+```
+It prints:
+```text
+1 hit, 3 skipped
+950 at 0x1008
+```
+A condition gives a bool, an integer or a pointer, as on the left of `&&`. If it's false, the pass is skipped: nothing is read for the watches, and nothing is saved. If it's a fault or is unavailable, the pass is a hit, and you can evaluate the condition on its frame to see what went wrong.
+
+The condition's reads come first, and **count toward `reads`**, so leave room for them. They aren't merged with the watches', which read around the bytes that the condition asked for. `point.plan.reads()` allows for both.
+
 ## Calls
 | Call | What it does |
 |-|-|
 | `Symbols(records, variables)` | Describes the program. It fails with a BadSymbol if a layout is impossible, or a type is too deep. |
-| `recorder.add(instruction, watches, reads, keep, max_items)` | Sets a point. It fails with a BadExpression, which says where the mistake is. Without `keep`, every frame is kept. |
+| `recorder.add(instruction, watches, reads, keep, max_items, only_if)` | Sets a point. It fails with a BadExpression, which says where the mistake is. Without `keep`, every frame is kept. |
 | `recorder.point(id)`, `recorder.remove(id)` | Finds a point, or stops it and hands it over with its frames. |
-| `point.hits`, `point.dropped()` | How often the program passed, and how many of those frames `keep` dropped. |
+| `point.hits`, `point.skipped`, `point.dropped()` | How many passes were hits, how many the condition skipped, and how many of the hits' frames `keep` dropped. |
 | `point.frame(hit)`, `point.frames()` | One frame, by a hit's number from 1, or all that are kept. |
-| `point.plan` | Prints as a list of steps. Its `reads()` and `bytes()` say what a hit can cost, though a merged read that has to be split costs more reads. |
+| `point.plan` | Prints as a list of steps. Its `reads()` and `bytes()` say what a hit can cost, with its condition, though a merged read that has to be split costs more reads. |
 | `frame.watches()` | Each watched expression, with its outcome. |
 | `frame.evaluate(text)` | The outcome of any expression: `:value`, `:unavailable`, or a `:fault` such as a null pointer. |
 | `frame.usage`, `frame.regions()`, `frame.size()` | The reads that the hit made, whether it ran out, and the bytes that it saved. |
@@ -136,6 +176,8 @@ A type can be at most 1,000 deep, and so can whatever a pointer points to. An in
 ## Cost
 On one busy x86-64 core, a hit on a field through two pointers took 40 to 90 ns, and one with the demo's nine reads 100 to 190 ns (bench/main.stet). An instruction with no point usually costs one table lookup.
 
+A pass that `payment->amount < 0` skipped took 30 to 50 ns, and skipped passes use no more memory however many there are. If a watch has to read around many of the condition's loads, a hit's time grows with the square of their number: 100 took 0.2 ms, and 10,000 took 0.7 s (test/skipped_passes.stet).
+
 `first` is planned item by item, up to its count or just past the allowance, whichever is less. Each item takes 1 to 2 KB while the point is being set. A hit spends no time on the items past where a list ends, loops back or loses its link. `add` refuses a point whose lists need more than `max_items` in all, counting one more for each pointer that's followed from an item. The default is a million, which takes seconds to plan, and 1 GB or more.
 
 A slice's picked items and a zero-ended text's bytes are planned and counted in the same way, and a hit spends no time on those past the length or the zero. Whole items and counted text don't count, and take about 3 µs to set with any limit. A list that lies inside a slice can be longer than the allowance, so the rest of it is planned as a loop. With 2,000,000 items, a hit took 80 to 360 ns for each (test/largest_slices.stet). A point with thousands of different counts has many such loops, and then those count toward `max_items`.
@@ -148,9 +190,10 @@ The time to plan a chain of `&&` or `||` grows with the square of its length: 1,
 Proved, for any simulator and whatever is in its memory:
 - **A frame holds what its own hit was given.** Each of its bytes and registers is one that the simulator gave during that hit, for that address or register, and no address or register that was given is missing. Later hits don't change it. That covers saving the bytes, playing them back and joining them into regions.
 - **The right frames are kept.** `point.frame` and `point.frames` give exactly the latest `keep` hits, or all if there's no limit, each under its own number.
-- **A pass hits each of its instruction's points once,** changes no other point, and reads nothing outside those hits. Adding or removing a point leaves the others alone, and no id is given out twice.
-- **A hit makes no more reads than its point was given,** whatever a length holds, and never asks for the same address and size twice. `frame.usage.reads` is how many it made, and `is_cut_short` is only true if it made them all.
-- **`recorder.pass` ends, and doesn't panic,** if the simulator's calls end, don't panic, and append as many bytes as they say. The exceptions are running out of memory, and a point's count of hits overflowing, which takes 2^56 of them.
+- **A skipped pass leaves nothing saved, and costs no frame.** It adds one to `skipped`, and leaves `hits` and the frames as they were. A point with no condition skips nothing. Which passes a condition skips is only tested.
+- **A pass hits or skips each of its instruction's points once,** changes no other point, and reads only for those points. Adding or removing a point leaves the others alone, and no id is given out twice.
+- **A hit or a skipped pass makes no more reads than its point was given,** counting the condition's and whatever a length holds, and never asks for the same address and size twice. `frame.usage.reads` is how many it made, and `is_cut_short` is only true if it made them all.
+- **`recorder.pass` ends, and doesn't panic,** if the simulator's calls end, don't panic, and append as many bytes as they say. The exceptions are running out of memory, and a point's count of hits or skipped passes overflowing, which takes 2^56 of them.
 - **A load from a frame** gives the number in the saved bytes if one region has them all, and otherwise reports that address as missing. An operator, a record, an array, a list, a slice or a text that asks for something missing is missing too, and not shorter or filled in.
 - The package's machine gives a hit exactly the bytes that are in its memory.
 
@@ -158,10 +201,11 @@ The compiler checks that a `Target` call can't change its simulator, and that ev
 
 The proofs stop at what an expression means. Parsing it, choosing which bytes to read, doing its arithmetic and passing results between its parts are only tested. tests/ compares them with a plain breakpoint, on random expressions and layouts, with slices, texts, padding, unions, circles, wild pointers, unreadable bytes, missing registers, and several points that come and go:
 - A watched expression has the value that it had at the hit.
+- A pass is skipped just when its condition was false, if the allowance covers it, and then makes only the condition's reads.
 - A new expression is right if its bytes were saved, and otherwise names the first thing that's missing.
 - A frame has the bytes that its expressions need, and no others, so nothing past a length, a limit or a text's zero.
 - Each read is for some expression, they take their turns in order, and a hit costs no more than its plan says.
 
-That a common load is made once is tested on random mixes of conditions, and on small circular lists (core/capture.tests). That a list which outruns the allowance sets `is_cut_short`, and that a plan keeps to `max_items`, are tested on random lists. Which parts of a refused merge are read is compared with a byte-by-byte model (tests/refusals.tests). That slices leave out just the later reads inside them is tested on random expressions (tests/reads.tests), and on lists that are longer than the allowance (tests/long_lists.tests). The proof that a pass ends doesn't say how soon. That a hit doesn't wait for missing items or bytes is timed (test/short_lists.stet and test/short_slices.stet). Leading zeros and the limit on depth are tested on random literals and types. Merging neighbors into one read, how a text is shown, the 4 GiB limit on a slice, checking symbols, error messages, the machine's instructions and registers, and its pass before each instruction are tested by examples.
+That a common load is made once is tested on random mixes of conditions, and on small circular lists (core/capture.tests), with and without an `only_if`. That a condition which reads nothing leaves the watches' reads as they were is tested on random expressions (tests/reads.tests). That a list which outruns the allowance sets `is_cut_short`, and that a plan keeps to `max_items`, are tested on random lists. Which parts of a refused merge are read is compared with a byte-by-byte model (tests/refusals.tests). That slices leave out just the later reads inside them is tested on random expressions (tests/reads.tests), and on lists that are longer than the allowance (tests/long_lists.tests). The proof that a pass ends doesn't say how soon. That a hit doesn't wait for missing items or bytes is timed (test/short_lists.stet and test/short_slices.stet). Leading zeros and the limit on depth are tested on random literals and types. Merging neighbors into one read, how a text is shown, the 4 GiB limit on a slice, checking symbols, error messages, the machine's instructions and registers, and its pass before each instruction are tested by examples.
 
 Setting a point and looking at a frame aren't proved free of panics, and some of their indexes are checked at run time. Neither happens during a pass. They're tested on odd expressions and extreme symbols, including types that are nested a million times.
