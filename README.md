@@ -188,24 +188,32 @@ The time to plan a chain of `&&` or `||` grows with the square of its length: 1,
 
 ## What's proved, and what's tested
 Proved, for any simulator and whatever is in its memory:
-- **A frame holds what its own hit was given.** Each of its bytes and registers is one that the simulator gave during that hit, for that address or register, and no address or register that was given is missing. Later hits don't change it. That covers saving the bytes, playing them back and joining them into regions.
+- **A frame holds just what its own hit read.** Each byte and register has a value that the simulator gave for it during that hit, and none that was given is missing. Later passes don't change it.
 - **The right frames are kept.** `point.frame` and `point.frames` give exactly the latest `keep` hits, or all if there's no limit, each under its own number.
 - **A skipped pass leaves nothing saved, and costs no frame.** It adds one to `skipped`, and leaves `hits` and the frames as they were. A point with no condition skips nothing. Which passes a condition skips is only tested.
 - **A pass hits or skips each of its instruction's points once,** changes no other point, and reads only for those points. Adding or removing a point leaves the others alone, and no id is given out twice.
-- **A hit or a skipped pass makes no more reads than its point was given,** counting the condition's and whatever a length holds, and never asks for the same address and size twice. `frame.usage.reads` is how many it made, and `is_cut_short` is only true if it made them all.
-- **`recorder.pass` ends, and doesn't panic,** if the simulator's calls end, don't panic, and append as many bytes as they say. The exceptions are running out of memory, and a point's count of hits or skipped passes overflowing, which takes 2^56 of them.
-- **A load from a frame** gives the number in the saved bytes if one region has them all, and otherwise reports that address as missing. An operator, a record, an array, a list, a slice or a text that asks for something missing is missing too, and not shorter or filled in.
-- The package's machine gives a hit exactly the bytes that are in its memory.
+- **A point makes no more than its `reads` in one pass,** including its condition's reads, whatever a list or a length holds. It never asks for the same address and size twice in a pass. `frame.usage.reads` is how many it made, and `is_cut_short` is only true if the allowance was used up.
+- **`recorder.pass` ends, and doesn't panic,** if the simulator's calls end, don't panic, and append as many bytes as they say. The exceptions are running out of memory, and a point's count of hits or skipped passes overflowing, which takes 2^56 of them. How soon a pass ends isn't proved.
+- **Loading a number from a frame gives what its saved bytes hold,** or reports the address as missing if any of them wasn't saved. A record, an array, a list, a slice or a text is unavailable if one of the loads for its contents is missing, and not shorter or filled in. That a missing operand, index, length or pointer makes the rest of an expression unavailable, as in `a + b` or `p->x`, is only tested.
+- **The package's machine gives a hit exactly the bytes that are in its memory.**
 
 The compiler checks that a `Target` call can't change its simulator, and that evaluating a frame can't reach one.
 
-The proofs stop at what an expression means. Parsing it, choosing which bytes to read, doing its arithmetic and passing results between its parts are only tested. tests/ compares them with a plain breakpoint, on random expressions and layouts, with slices, texts, padding, unions, circles, wild pointers, unreadable bytes, missing registers, and several points that come and go:
+That an expression gives the right value isn't proved. Parsing it, choosing which bytes to read, doing its arithmetic and passing results between its parts are only tested. tests/ compares them with a plain breakpoint, on random expressions and layouts, with slices, texts, padding, unions, circles, wild pointers, unreadable bytes, missing registers, and several points that come and go:
 - A watched expression has the value that it had at the hit.
 - A pass is skipped just when its condition was false, if the allowance covers it, and then makes only the condition's reads.
 - A new expression is right if its bytes were saved, and otherwise names the first thing that's missing.
 - A frame has the bytes that its expressions need, and no others, so nothing past a length, a limit or a text's zero.
 - Each read is for some expression, they take their turns in order, and a hit costs no more than its plan says.
 
-That a common load is made once is tested on random mixes of conditions, and on small circular lists (core/capture.tests), with and without an `only_if`. That a condition which reads nothing leaves the watches' reads as they were is tested on random expressions (tests/reads.tests). That a list which outruns the allowance sets `is_cut_short`, and that a plan keeps to `max_items`, are tested on random lists. Which parts of a refused merge are read is compared with a byte-by-byte model (tests/refusals.tests). That slices leave out just the later reads inside them is tested on random expressions (tests/reads.tests), and on lists that are longer than the allowance (tests/long_lists.tests). The proof that a pass ends doesn't say how soon. That a hit doesn't wait for missing items or bytes is timed (test/short_lists.stet and test/short_slices.stet). Leading zeros and the limit on depth are tested on random literals and types. Merging neighbors into one read, how a text is shown, the 4 GiB limit on a slice, checking symbols, error messages, the machine's instructions and registers, and its pass before each instruction are tested by examples.
+These are also only tested:
+- A load that expressions have in common is made once, with or without an `only_if`. That's tried on random mixes of `&&` and `||`, and on small circular lists (core/capture.tests).
+- A condition that reads nothing leaves the watches' reads as they were (tests/reads.tests).
+- A hit that runs out of reads sets `is_cut_short`, and a plan keeps to `max_items`. Both are tried on random lists.
+- After a refused merge, the parts that are read match a byte-by-byte model (tests/refusals.tests).
+- After a slice, just the reads that lie inside it are left out (tests/reads.tests), even for lists that are longer than the allowance (tests/long_lists.tests).
+- A hit doesn't wait for items or bytes that aren't there (timed in test/short_lists.stet and test/short_slices.stet).
+- Leading zeros, and types that are too deep, are refused. That's tried on random literals and types.
+- Examples cover merging neighbors into one read, how a text is shown, the 4 GiB limit on a slice, checking symbols, error messages, the machine's instructions and registers, and its pass before each instruction.
 
 Setting a point and looking at a frame aren't proved free of panics, and some of their indexes are checked at run time. Neither happens during a pass. They're tested on odd expressions and extreme symbols, including types that are nested a million times.
