@@ -13,6 +13,7 @@
 7. Nothing past a length, a limit or a text's zero is read or saved, unless another expression needs it.
 8. A pass is skipped only if its condition was false at that moment.
 9. A skipped pass leaves nothing saved, and never costs me a frame that I had.
+10. A refused read never makes a hit's time grow with the square of a text's or a list's length.
 
 ## Other rules
 - Any simulator can be watched through `Target`.

@@ -182,7 +182,7 @@ A pass that `payment->amount < 0` skipped took 30 to 50 ns, and skipped passes u
 
 A slice's picked items and a zero-ended text's bytes are planned and counted in the same way, and a hit spends no time on those past the length or the zero. Whole items and counted text don't count, and take about 3 µs to set with any limit. A list that lies inside a slice can be longer than the allowance, so the rest of it is planned as a loop. With 2,000,000 items, a hit took 80 to 360 ns for each (test/largest_slices.stet). A point with thousands of different counts has many such loops, and then those count toward `max_items`.
 
-After a refused merge, a hit keeps the granted parts in order of address, which adds 15 to 80 ns for each. If one read has thousands of parts, watch them from the lowest address up: 50,000 took 5 ms that way, and 350 ms in reverse.
+After a refused read, a hit's time is in proportion to the parts that it tries, in whatever order they come. A text of 65,535 letters in a buffer that was refused took 50 ms (test/refused_reads.stet).
 
 The time to plan a chain of `&&` or `||` grows with the square of its length: 1,000 loads took 13 ms, and 16,000 took 4 s.
 
@@ -213,6 +213,7 @@ These are also only tested:
 - After a refused merge, the parts that are read match a byte-by-byte model (tests/refusals.tests).
 - After a slice, just the reads that lie inside it are left out (tests/reads.tests), even for lists that are longer than the allowance (tests/long_lists.tests).
 - A hit doesn't wait for items or bytes that aren't there (timed in test/short_lists.stet and test/short_slices.stet).
+- After a refused read, a hit's time doesn't grow with the square of a text's or a list's length (timed in test/refused_lengths.stet).
 - Leading zeros, and types that are too deep, are refused. That's tried on random literals and types.
 - Examples cover merging neighbors into one read, how a text is shown, the 4 GiB limit on a slice, checking symbols, error messages, the machine's instructions and registers, and its pass before each instruction.
 

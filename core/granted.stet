@@ -2,23 +2,19 @@
 // slice's block isn't made. Nor is a part of a merged read that couldn't be made whole, if the
 // other parts of that read have all of its bytes.
 
+import ./grants { Grant, Grants }
 import ./numbers { Number, from_word }
 import ./symbols { Scalar }
 import ./tape { Span }
-
-// `start` is where the part's bytes begin on the tape.
-type Grant { part: Span, start: Size }
 
 // A position among the merged reads that this hit has split.
 internal type Split = Size
 
 internal type Granted {
   internal readonly splits: Set<Span> = Set(),
-  // Each split's grants. None lies inside another, so they're in order both of address and of end.
-  // Any further lists are left from earlier hits, and are kept so that a hit needn't allocate.
-  grants: List<List<Grant>> = [],
-  // These are in the same order, and none lies inside another either.
-  blocks: List<Grant> = [],
+  // Each split's grants. Any more are left from earlier hits, so that a hit needn't allocate.
+  grants: List<Grants> = [],
+  blocks: Grants = Grants(),
 }
   claim @splits.size <= @grants.size
 
@@ -35,7 +31,7 @@ internal fn Granted.add_block(edit self, block: Span, start: Size) {
     if (old self).ends_by(end) and start + block.size <= end { @ends_by(end) }
   }
 
-  insert(edit @blocks, Grant { part: block, start })
+  @blocks.add(Grant { part: block, start })
 }
 
 // If this read was split, each of its grants becomes a block.
@@ -47,18 +43,12 @@ internal fn Granted.lend(edit self, merged: Span) {
   }
 
   split = @splits.position(merged) else return
-  for grant in @grants[split] {
-    invariant @ends_by(Size.largest())
-
-    if @find_in_block(grant.part) is none { insert(edit @blocks, grant) }
-  }
+  @blocks.add_all(@grants[split])
 }
 
 // Returns where the span's bytes begin on the tape, if one block has them all.
 internal inline fn Granted.find_in_block(self, span: Span) -> Size? {
-  if @blocks.is_empty() { return none }
-  block = try grant_at(@blocks, span.address)
-  if span.end() > block.part.end() { return none }
+  block = try @blocks.around(span)
   block.start + Int(span.address - block.part.address)
 }
 
@@ -72,7 +62,7 @@ internal fn Granted.split(edit self, merged: Span) -> Split {
 
   split = @splits.size
   @splits.add(merged)
-  if split < @grants.size { @grants[split].clear() } else { @grants.push([]) }
+  if split < @grants.size { @grants[split].clear() } else { @grants.push(Grants()) }
   split
 }
 
@@ -83,30 +73,17 @@ internal inline fn Granted.add(edit self, split: Split, part: Span, start: Size)
     if (old self).ends_by(end) and start + part.size <= end { @ends_by(end) }
   }
 
-  insert(edit @grants[split], Grant { part, start })
+  @grants[split].add(Grant { part, start })
 }
 
-// The new grant takes the place of any that lie inside it.
-inline fn insert(edit grants: List<Grant>, new: Grant) {
-  first = grants.partition_point(grant => grant.part.address < new.part.address)
-  inside = grants[first..].partition_point(grant => grant.part.end() <= new.part.end())
-  grants.remove_range(first, first + inside)
-  grants.insert(first, new)
-}
-
-internal inline fn Granted.covers(self, split: Split, part: Span) -> Bool {
+internal inline fn Granted.covers(edit self, split: Split, part: Span) -> Bool {
   proved require split < @splits.size
 
-  var address: i128 = part.address
-  while address < part.end() {
-    address = grant_at(@grants[split], address)?.part.end() else return false
-  }
-
-  true
+  @grants[split].cover(part)
 }
 
 // Whether this read was split, and all of its bytes were granted that way.
-internal inline fn Granted.has_all(self, merged: Span) -> Bool {
+internal inline fn Granted.has_all(edit self, merged: Span) -> Bool {
   not @splits.is_empty() and @splits.position(merged) is some(split) and @covers(split, merged)
 }
 
@@ -117,7 +94,7 @@ internal fn Granted.load(self, split: Split, address: u64, scalar: Scalar, tape:
   var bits: u64 = 0, found = 0
   while found < scalar.size {
     next = i128(address) + found
-    grant = try grant_at(@grants[split], next)
+    grant = try @grants[split].at(next)
     bytes = tape[grant.start..][Int(next - grant.part.address)..grant.part.size]
     bits |= bytes.load_le64_padded() <<% (8 * found)
     found += bytes.size
@@ -126,15 +103,7 @@ internal fn Granted.load(self, split: Split, address: u64, scalar: Scalar, tape:
   from_word(bits, scalar)
 }
 
-fn grant_at(grants: [Grant], address: i128) -> Grant? {
-  grant = try grants.get(grants.partition_point(each => each.part.address <= address) - 1)
-  if address < grant.part.end() { grant } else { none }
-}
-
 // The bytes of every block and part lie within a tape that has this many.
 internal spec fn Granted.ends_by(self, end: Int) -> Bool {
-  (every block in @blocks { block.start + block.part.size <= end })
-    and every split in 0..@splits.size {
-      every grant in @grants[split] { grant.start + grant.part.size <= end }
-    }
+  @blocks.ends_by(end) and every split in 0..@splits.size { @grants[split].ends_by(end) }
 }
