@@ -1,6 +1,7 @@
 // Checks that an allowance which covers a hit's reads gives all that an ample one does.
 
-import snappoint { Field, Plan, Record, Recorder, Symbols, Target, Type, Usage, Variable }
+import random
+import snappoint { Field, Record, Recorder, Symbols, Target, Type, Usage, Variable }
 
 // Only the bytes in `memory` can be read.
 data Program { registers: List<u64> = [], memory: Map<u64, u8> = Map() }
@@ -33,7 +34,10 @@ fn Case.hit(self, allowance: Size) -> Hit {
   before = Target.read.calls.size
   with Target = @program { recorder.pass(0) }
 
-  frame = recorder.point(id)?.frame(1) else panic("the condition is true")
+  point = recorder.point(id) else panic("the point wasn't removed")
+  frame = point.frame(1) else panic("the condition is true")
+  expect frame.size() <= point.plan.bytes()
+  expect frame.usage.reads <= point.plan.reads() or frame.usage.refused > 0
   Hit {
     reads: Target.read.calls[before..].map(call => {
       "{call.args.size} at {call.args.address.hex(1)}{if call.result == true { "" } else { " refused" }}"
@@ -112,4 +116,163 @@ test "nor is a text whose record was got in pieces, through another pointer" {
   expect found.reads == ["1 at 1008", "31 at 1009", "4 at 1000"]
   expect found.values[2] == "\"Acme Hardware and Garden\""
   expect found.values[3] == "7" and not found.usage.is_cut_short
+}
+
+// No byte of a node's address is 0, so a text can run through the nodes.
+const pool = 0x0101_0101_0101_0101
+const node_count = 48
+
+fn node_at(index: Int) -> Int { pool + 32 * index }
+
+// As in a union, the pool's bytes can be seen in several ways.
+fn pool_symbols() -> Symbols {
+  node = pointer_to("Node")
+  records = [
+    Record {
+      name: "Node",
+      size: 32,
+      link: "next",
+      fields: [
+        field("v", 0, :i64),
+        field("next", 8, node),
+        field("w", 16, :i64),
+        field("tag", 16, :u8),
+        field("other", 24, node),
+        field("before", 0, node),
+      ],
+    },
+    Record { name: "Triple", size: 24, fields: [field("a", 0, :i64), field("b", 8, :i64)] },
+    Record {
+      name: "Pool",
+      size: 32 * node_count,
+      fields: [
+        field("nodes", 0, :array(:record("Node"), node_count)),
+        field("triples", 0, :array(:record("Triple"), 64)),
+        field("bytes", 0, :array(:u8, 32 * node_count)),
+        field("tail", 32 * 40 + 2, :array(:u8, 70)),
+      ],
+    },
+  ]
+
+  Symbols(records, [
+    global("pool", pool, :record("Pool")),
+    in_register("p", 0, pointer_to("Pool")),
+    in_register("q", 1, pointer_to("Pool")),
+    in_register("h", 2, node),
+    in_register("n", 3, :i32),
+  ])
+}
+
+// The nodes are linked in order. Near the node `edge`, a few links lead elsewhere, and a few bytes
+// can't be read.
+fn any_pool(edit rng: random.Rng, edge: Int) -> Program {
+  var program = Program { registers: [pool, pool, pool, u64(edge + rng.below(5))] }
+  for index in 0..node_count {
+    program.store_words(node_at(index), [node_at(index), node_at(index + 1), pool, node_at(index)])
+  }
+
+  for _ in 0..rng.below(3) {
+    target = [0, 0x9000, node_at(rng.below(node_count))][rng.below(3)]
+    program.store_words(node_at(edge - 1) + 8 * rng.below(20), [target])
+  }
+
+  for _ in 0..rng.below(3) {
+    _ = program.memory.swap_remove(u64(node_at(edge) + rng.below([8, 128][rng.below(2)])))
+  }
+
+  program
+}
+
+// In each of these, $ is the pool, and # and % are a node's index and a byte's, near the edge.
+// These come first, and give what's before the edge in few reads.
+const openings: List<Text> = [
+  "slice($.nodes, #, 99)",
+  "slice($.nodes, #, 99)",
+  "first($.nodes, #)",
+  "first($.bytes, %); first($.bytes, %)",
+  "first($.nodes, #); $",
+]
+
+const others: List<Text> = [
+  "first($.nodes, #).v",
+  "first($.nodes, #).v; first($.nodes, #).next",
+  "first($.nodes, #).other->v",
+  "first($.nodes, #).other->w; first($.nodes, #).other->other->v",
+  "slice($.nodes, n, #).next; slice($.nodes, n, 99).w",
+  "slice($.nodes, n, 99).tag; slice($.nodes, n, 99).next",
+  "slice($.nodes, n, 99).other->w",
+  "slice(&$.nodes[0], n, #).other",
+  "slice(&$.nodes[1], n, #).v",
+  "slice(&$.nodes[0], n, #).other; slice(&$.nodes[1], n, #).v",
+  "slice(&$.nodes[#], 2, 2).v; slice(&$.nodes[#], 2, 2).next",
+  "first($.triples, 56).a; first($.triples, 56).b",
+  "text(&$.bytes[% - 60], 66)",
+  "text(&$.bytes[%], 3)",
+  "first($.nodes, #)",
+  "first($.bytes, %)",
+  "slice(&$.nodes[#], 2, 2)",
+  "$.tail",
+  "$.nodes[#]",
+  "*$.nodes[#].other",
+  "$.bytes[%] + $.bytes[%]",
+  "n && $.bytes[%] + $.bytes[%] + $.bytes[%]",
+  "n && $.nodes[#].v + $.nodes[#].w + $.nodes[#].next->tag + $.nodes[#].other->w",
+  "n && $.nodes[41].other->w + $.nodes[41].other->other->v",
+  "first(h, #).v",
+  "first(h, #).other->w",
+]
+
+// Each is true.
+const conditions: List<Text> = [
+  "$.bytes[0]",
+  "$.bytes[%] + $.bytes[%] || 1",
+  "$.bytes[%] || $.bytes[%] || 1",
+  "$.nodes[#].other->tag + $.nodes[#].v || 1",
+]
+
+fn any_of(edit rng: random.Rng, texts: [Text]) -> Text { texts[rng.below(texts.size)] }
+
+fn any_case(edit rng: random.Rng) -> Case {
+  edge = 39 + rng.below(3)
+  ways: List<Text> = ["pool", "(*p)", "(*q)"]
+  usual_way = any_of(edit rng, ways)
+  var shapes = List.filled_by(1 + rng.below(4), _ => any_of(edit rng, others))
+  shapes.insert(Int(rng.below(4) == 0), any_of(edit rng, openings))
+  shapes.insert(0, any_of(edit rng, conditions))
+
+  texts = shapes.map(shape => {
+    way = if rng.below(5) == 0 { any_of(edit rng, ways) } else { usual_way }
+    var text = ""
+    for byte in shape.bytes {
+      match byte {
+        '$' => text.add(way)
+        '#' => text.add_int(edge - 1 + rng.below(4))
+        '%' => text.add_int(32 * edge - 1 + rng.below(6))
+        else => text.push(byte)
+      }
+    }
+
+    text
+  })
+
+  Case {
+    symbols: pool_symbols(),
+    program: any_pool(edit rng, edge),
+    watches: texts[1..].join(";").split(';').map(watch => "{watch}"),
+    only_if: if rng.below(3) == 0 { texts[0] } else { none },
+  }
+}
+
+// The ample allowance is more than any list's count, so there every item is planned one by one.
+test "an allowance that covers an ample one's reads gives the same values, by no other reads" (
+  seed: u32,
+) {
+  var rng = random.new(seed)
+  case = any_case(edit rng)
+  ample = case.hit(1000)
+  for spare in [0, 1 + rng.below(30)] {
+    found = case.hit(ample.reads.size + spare)
+    expect ample.reads.filter(read => found.reads.has(read)) == found.reads
+    expect found.values == ample.values and not found.usage.is_cut_short
+  }
 }
