@@ -14,6 +14,7 @@
 8. A pass is skipped only if its condition was false at that moment.
 9. A skipped pass leaves nothing saved, and never costs me a frame that I had.
 10. A refused read never makes a hit's time grow with the square of a text's or a list's length.
+11. If a hit makes n reads with an ample allowance, any allowance of n or more gives the same values, in no more reads, and the hit isn't cut short.
 
 ## Other rules
 - Any simulator can be watched through `Target`.

@@ -2,6 +2,7 @@
 // waits for it.
 
 import ../snappoint { Target }
+import ./crossings { Atlas, ItemRead }
 import ./expression { Chain, NodeId }
 import ./fetched { Fetched, too_many_hits }
 import ./granted { Granted, Split }
@@ -83,7 +84,7 @@ internal fn Capturer.run(edit self, plan: Plan, edit tape: Tape) -> ignorable Bo
     step = plan.steps[index]
     proof later_steps_read_less(plan.steps, index)
     if step is :repeat(each, size) {
-      @repeat(each, plan.steps[index + 1..].first_items(size), edit tape)
+      @repeat(each, plan.steps[index + 1..].first_items(size), plan.atlas, edit tape)
       index += 1 + size
     } else {
       prove @has_room_for(tries(step))
@@ -102,13 +103,14 @@ internal fn Capturer.run(edit self, plan: Plan, edit tape: Tape) -> ignorable Bo
 
 // A round that makes no read uses bytes that were already granted, so there can't be many more
 // rounds than reads and bytes. Once a read has been left out, no later one can be made.
-fn Capturer.repeat(edit self, each: Loop, body: [Step], edit tape: Tape) {
+fn Capturer.repeat(edit self, each: Loop, body: [Step], atlas: Atlas?, edit tape: Tape) {
+  proved require if atlas is some(known) { known.overlaps.slots == @slots.size }
   proved require each.cursor < @slots.size and every step in body { step.fits(@slots.size) }
   proved require @is_in_step_with(tape) and @allowance <= @fetched.capacity()
   claim @has_recorded_calls(old self, tape, old tape)
   claim never panics
 
-  for _ in 0..each.rounds {
+  for round in 0..each.rounds {
     invariant @has_recorded_calls(old self, tape, old tape)
 
     // The table has room for all of the allowance, so it doesn't matter how many rounds there are.
@@ -121,8 +123,31 @@ fn Capturer.repeat(edit self, each: Loop, body: [Step], edit tape: Tape) {
       // So no step can fill the table, or find a span that's past the tape's end.
       invariant @is_in_step_with(tape) and @allowance <= @fetched.capacity()
 
-      _ = @take_step(step, edit tape)
+      if step is :read_item(item) and atlas is some(known) {
+        @read_item(item, each.from +% round, known, edit tape)
+      } else {
+        _ = @take_step(step, edit tape)
+      }
     }
+  }
+}
+
+// Most items are deep inside bytes that were granted, and don't need their reads worked out.
+fn Capturer.read_item(edit self, item: ItemRead, index: u64, atlas: Atlas, edit tape: Tape) {
+  proved require item.fits(@slots.size) and atlas.overlaps.slots == @slots.size
+  proved require @is_in_step_with(tape) and @allowance <= @fetched.capacity()
+  claim @has_recorded_calls(old self, tape, old tape)
+  claim never panics
+
+  if @slots[item.base] is some(base)
+      and not (base == 0 and item.is_through_pointer)
+      and @granted.find_in_block(span_at(base, item.bytes(index))) is some(start)
+      and atlas.bounds(item, index) is some(bounds)
+      and @granted.has(span_at(base, bounds)) {
+    (slot, scalar) = item.load else return
+    @slots[slot] = from_bytes(tape.bytes[start..], scalar)
+  } else {
+    @read(atlas.read(item, index), edit tape)
   }
 }
 
@@ -157,8 +182,8 @@ inline fn Capturer.take_step(edit self, step: Step, edit tape: Tape) -> Size {
     :stop_if_false(node) => if @slots[node] == 0 { return Size.largest() }
     :lend(run) => @lend(run)
     :lend_pieces(run) => if @slots[run.base] is some(base) { @granted.lend(span_at(base, run)) }
-    // `run` goes around loops itself, and none is inside another.
-    :repeat(_, _) => {}
+    // `run` goes around loops itself, and none is inside another. Only a loop has items.
+    :repeat(_, _) | :read_item(_) => {}
     :move_cursor(cursor, node) => @slots[cursor] = @slots[node]
   }
 

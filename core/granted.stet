@@ -87,6 +87,11 @@ internal inline fn Granted.has_all(edit self, merged: Span) -> Bool {
   not @splits.is_empty() and @splits.position(merged) is some(split) and @covers(split, merged)
 }
 
+// Whether this read would ask the target for nothing.
+internal inline fn Granted.has(edit self, read: Span) -> Bool {
+  @find_in_block(read) is not none or @has_all(read)
+}
+
 // Returns none unless all of the number's bytes were granted. They may be in several parts.
 internal fn Granted.load(self, split: Split, address: u64, scalar: Scalar, tape: [u8]) -> Number? {
   proved require split < @splits.size

@@ -14,8 +14,24 @@ internal data Need { address: Address, size: u32, guard: Guard, load: (NodeId, S
 // for each that the length counts, up to `size`.
 internal data Block { address: Address, length: NodeId, stride: u32, size: Size }
 
-// Goes around while the cursor has a value, at most `rounds` times.
-internal data Loop { cursor: NodeId, rounds: u64 }
+// Goes around while the cursor has a value, at most `rounds` times, beginning with the item `from`.
+internal data Loop { cursor: NodeId, from: u64, rounds: u64 }
+
+// Where a long list's items are, and what's picked from each. Those after the first `unrolled` are
+// left to loops.
+internal data Track {
+  start: Address,
+  stride: Stride,
+  unrolled: u64,
+  count: u64,
+  // Lists with the same gate have the same guard for each item.
+  gate: NodeId,
+  hops: List<Int> = [],
+  offset: Int = 0,
+  size: u32,
+}
+
+internal type Stride = u32 where it > 0
 
 // What a hit has to do. Earlier expressions come first, so they have first call on the allowance.
 internal type Task =
@@ -26,7 +42,8 @@ internal type Task =
   | begin_item(NodeId)
   // The loops that follow begin with this byte, and go on through the bytes after it.
   | lend(Address)
-  | begin_loop(Loop)
+  // The number is the position of its list's track.
+  | begin_loop(Loop, Size?)
   // Gives a cursor the second node's value.
   | move_cursor(NodeId, NodeId)
   | end_loop
@@ -37,6 +54,7 @@ internal type Task =
 internal type Graph {
   internal readonly nodes: List<Node> = [],
   internal readonly tasks: List<Task> = [],
+  internal readonly tracks: List<Track> = [],
   // The node that has the condition's value.
   internal readonly condition: NodeId? = none,
   ids: Map<Node, NodeId> = Map(),
@@ -53,7 +71,7 @@ internal type Graph {
       :capture_block(block) => block.fits(@nodes.size)
       :begin_item(node) | :end_condition(node) => node < @nodes.size
       :lend(address) => address.base < @nodes.size
-      :begin_loop(each) => each.cursor < @nodes.size
+      :begin_loop(each, _) => each.cursor < @nodes.size
       :move_cursor(cursor, node) => cursor < @nodes.size and node < @nodes.size
       else => true
     }
@@ -162,6 +180,13 @@ internal fn Graph.wider_guard(self, guard: NodeId) -> Guard {
 
 internal fn Graph.original(self, id: NodeId) -> NodeId { @originals[id] }
 
+// If the node is a pointer that's followed, returns where it's loaded from, by an original node.
+internal fn Graph.source(self, id: NodeId) -> Address? {
+  :non_null(pointer) | :unvisited(pointer, _) | :gated(pointer, _) = @nodes[id] else return none
+  :load(address, scalar, _) = @nodes[pointer] else return none
+  if scalar == word { Address { ..address, base: @original(address.base) } } else { none }
+}
+
 // A list is planned as straight-line code, so that its loads are shared like any others. Only the
 // nodes that a hit couldn't afford without a slice's bytes are left to loops.
 fn Graph.unroll(edit self, symbols: Symbols, walk: Walk, head: NodeId, reach: Reach) {
@@ -188,7 +213,7 @@ fn Graph.unroll(edit self, symbols: Symbols, walk: Walk, head: NodeId, reach: Re
 
   var cursor = node.base
   for stretch in reach.stretches {
-    cursor = @begin_loop(node.base, stretch, cursor)
+    cursor = @begin_loop(node.base, stretch, cursor, none)
     @save_pick(Address { base: cursor }, walk.pick, size)
     @end_loop(
       cursor,
@@ -205,12 +230,20 @@ fn Graph.next_node(edit self, node: Address, chain: Chain) -> NodeId {
 
 // Returns a cursor that starts with the value of `start`. No other loop shares it, since each round
 // overwrites all that depends on it.
-fn Graph.begin_loop(edit self, list: NodeId, stretch: Stretch, start: NodeId) -> NodeId {
+fn Graph.begin_loop(
+  edit self,
+  list: NodeId,
+  stretch: Stretch,
+  start: NodeId,
+  track: Size?,
+) -> NodeId {
   proved require list < @nodes.size and start < @nodes.size
 
   cursor = @append(:cursor(list, stretch.from))
   @tasks.push(:move_cursor(cursor, start))
-  @tasks.push(:begin_loop(Loop { cursor, rounds: stretch.to - stretch.from }))
+  @tasks.push(
+    :begin_loop(Loop { cursor, from: stretch.from, rounds: stretch.to - stretch.from }, track)
+  )
   cursor
 }
 
@@ -248,10 +281,21 @@ fn Graph.unroll_slice(
 
   if reach.stretches.is_empty() { return }
   @tasks.push(:lend(item.plus(pick.hops.first() else pick.offset)))
+  @tracks.push(Track {
+    start,
+    stride,
+    unrolled: reach.unrolled,
+    count: reach.count,
+    gate: count,
+    hops: pick.hops,
+    offset: pick.offset,
+    size,
+  })
+
   first_left = @binary(:at_most, @constant(reach.unrolled + 1), count)
   var cursor = first_left
   for stretch in reach.stretches {
-    cursor = @begin_loop(first_left, stretch, cursor)
+    cursor = @begin_loop(first_left, stretch, cursor, @tracks.size - 1)
     @save_pick(@numbered_item(start, cursor, stride), pick, size)
     @end_loop(cursor, @binary(:at_most, @binary(:add, cursor, @constant(1)), count))
   }
@@ -271,9 +315,18 @@ fn Graph.unroll_text(edit self, start: Address, reach: Reach) {
   if reach.stretches.is_empty() { return }
   @tasks.push(:lend(byte))
   goes_on = guard else panic("a list's first item is unrolled")
+  @tracks.push(Track {
+    start,
+    stride: 1,
+    unrolled: reach.unrolled,
+    count: reach.count,
+    gate: goes_on,
+    size: 1,
+  })
+
   var cursor = @share(:gated(@constant(reach.unrolled + 1), goes_on))
   for stretch in reach.stretches {
-    cursor = @begin_loop(goes_on, stretch, cursor)
+    cursor = @begin_loop(goes_on, stretch, cursor, @tracks.size - 1)
     is_nonzero = @share(:non_null(@share(:load(@numbered_item(start, cursor, 1), text_byte, none))))
     @end_loop(cursor, @share(:gated(@binary(:add, cursor, @constant(1)), is_nonzero)))
   }

@@ -50,7 +50,7 @@ internal fn Overlaps.find(edit self, run: Run) -> Frozen<Overlap>? {
   neighbors = try @by_base.get(run.base)
   if @found.get(run) is some(overlap) { return overlap }
 
-  asks = neighbors.filter(ask => ask.bytes.offset < run.end() and run.offset < ask.bytes.end())
+  asks = asks_in(run, neighbors)
   if asks.is_empty() { return none }
 
   var extra_reads = List<Part>()
@@ -61,8 +61,26 @@ internal fn Overlaps.find(edit self, run: Run) -> Frozen<Overlap>? {
     extra_reads.push(piece)
   }
 
-  edges = edges_in(run, asks.map(ask => ask.bytes))
-  @found.get_or_insert(run, Frozen.of(Overlap { asks, edges, extra_reads }))
+  @found.get_or_insert(run, overlap_of(run, asks, extra_reads))
+}
+
+// Like `find`, but for a hit, which has no use for what a plan counts.
+internal fn Overlaps.look_up(self, run: Run) -> Frozen<Overlap>? {
+  claim if result is some(overlap) { overlap.fits(@slots) }
+
+  neighbors = try @by_base.get(run.base)
+  if @found.get(run) is some(overlap) { return overlap }
+
+  asks = asks_in(run, neighbors)
+  if asks.is_empty() { none } else { overlap_of(run, asks, []) }
+}
+
+fn asks_in(run: Run, asks: [Ask]) -> List<Ask> {
+  asks.filter(ask => ask.bytes.offset < run.end() and run.offset < ask.bytes.end())
+}
+
+fn overlap_of(run: Run, take asks: List<Ask>, take extra_reads: List<Part>) -> Frozen<Overlap> {
+  Frozen.of(Overlap { edges: edges_in(run, asks.map(ask => ask.bytes)), asks, extra_reads })
 }
 
 // The condition's reads through this original node.

@@ -1,6 +1,7 @@
 // Turns a graph into the steps of a hit. Neighboring bytes are fetched by one read, and nothing is
 // worked out unless it decides what to read.
 
+import ./crossings { Atlas, Crossings, ItemRead }
 import ./expression { Chain, Condition, Expression, Guard, Node, NodeId }
 import ./graph { Block, Graph, Loop }
 import ./numbers { Number, Operator, address_at }
@@ -18,11 +19,13 @@ internal type Step =
   | both(NodeId, NodeId, NodeId)
   | read(Read)
   | read_block(Block)
+  // A loop's read that has to be looked up for each item.
+  | read_item(ItemRead)
   // If a list has no such item, this skips that many steps, which are the rest of its expression's.
   | skip_unless(NodeId, Size)
   // Ends the pass if the condition is 0. One that has no value counts as true.
   | stop_if_false(NodeId)
-  // A loop's reads can't be merged with others, so it's lent the run that they would have joined.
+  // From here on, no read is made inside this run, which a loop is about to go through.
   | lend(Run)
   // The same, in case the run was got in pieces.
   | lend_pieces(Run)
@@ -58,8 +61,10 @@ pub type Plan {
   internal readonly constants: List<Number?>,
   // The slot that has the condition's value.
   internal readonly condition: NodeId?,
+  internal readonly atlas: Atlas?,
   allowance: Size,
 }
+  claim if @atlas is some(atlas) { atlas.overlaps.slots == @constants.size }
   claim every step in @steps { step.fits(@constants.size) }
   claim if @condition is some(slot) { slot < @constants.size }
 
@@ -73,6 +78,7 @@ internal spec fn Step.fits(self, slots: Int) -> Bool {
       slot < slots and left < slots and right < slots
     :read(read) => read.fits(slots)
     :read_block(block) => block.fits(slots)
+    :read_item(item) => item.fits(slots)
     :skip_unless(node, _) | :stop_if_false(node) => node < slots
     :lend(run) | :lend_pieces(run) => run.base < slots
     :repeat(each, _) => each.cursor < slots
@@ -101,7 +107,9 @@ internal fn Plan.of(
   // A skipped pass reads nothing for the watches, so their needs aren't merged with the
   // condition's.
   (condition_needs, watch_needs) = graph.needs()
-  (condition_runs, merged) = (Runs.of(graph, condition_needs), Runs.of(graph, watch_needs))
+  condition_runs = Runs.of(graph, condition_needs)
+  crossings = Crossings.of(graph, condition_needs, watch_needs)
+  merged = crossings.merge(graph, watch_needs)
   var is_for_condition = only_if is not none
   var overlaps = Overlaps(graph, condition_needs, condition_runs)
 
@@ -110,7 +118,7 @@ internal fn Plan.of(
   // does another expression's, so that if the read is refused, each part waits for its turn.
   var steps = List<Step>(), positions = Map<(Run, NodeId, Guard), Size>()
   var planned = Set<Run>(), parts = Set<(Size, Part)>(), expression_start = 0, loop_start = 0
-  for task in graph.tasks {
+  for number, task in graph.tasks {
     invariant every step in steps { step.fits(graph.nodes.size) }
     invariant overlaps.slots == graph.nodes.size
     invariant every key, at in positions {
@@ -140,10 +148,11 @@ internal fn Plan.of(
         asked = overlaps.reads_through(graph.original(base))
         steps.append(asked.map(run => Step.lend(Run { ..run, base })))
         if merged.always_at(graph, address) is some(run) {
-          steps.append(lending(graph, Run { ..run, base }, overlaps.find(run)))
+          if overlaps.find(run) is not none { steps.push(:lend_pieces(Run { ..run, base })) }
+          steps.push(:lend(Run { ..run, base }))
         }
       }
-      :begin_loop(each) => {
+      :begin_loop(each, _) => {
         loop_start = steps.size
         steps.push(:repeat(each, 0))
       }
@@ -156,6 +165,7 @@ internal fn Plan.of(
         steps.push(step)
       }
       :capture_block(block) => steps.push(:read_block(block))
+      :capture(_) if crossings.find(number) is some(item) => steps.push(:read_item(item))
       :capture(need) => {
         run = if is_for_condition {
           condition_runs.around(graph, need)
@@ -189,7 +199,8 @@ internal fn Plan.of(
   }
 
   constants = graph.nodes.map(node => if node is :constant(n) { n } else { none })
-  Plan { steps, constants, condition: graph.condition, allowance }
+  atlas = crossings.atlas(graph, merged, overlaps)
+  Plan { steps, constants, condition: graph.condition, atlas, allowance }
 }
 
 // How many reads are planned. A hit may skip some, or have to split one that can't be made whole.
@@ -226,6 +237,7 @@ fn Step.new_bytes(self) -> Int {
     :read(read) if not read.is_repeat =>
       read.overlap?.extra_reads.sum(part => Int(part.size)) else read.size
     :read_block(block) => block.size
+    :read_item(item) => item.series.size
     else => 0
   }
 }
@@ -244,7 +256,12 @@ fn used_nodes(graph: Graph) -> List<Bool> {
         is_used[block.length] = true
       }
       :move_cursor(_, node) | :end_condition(node) => is_used[node] = true
-      :compute(_) | :begin_item(_) | :lend(_) | :begin_loop(_) | :end_loop | :end_expression => {}
+      :compute(_)
+        | :begin_item(_)
+        | :lend(_)
+        | :begin_loop(_, _)
+        | :end_loop
+        | :end_expression => {}
     }
   }
 
@@ -268,7 +285,7 @@ fn used_nodes(graph: Graph) -> List<Bool> {
 }
 
 // A read tests its own base for null, so it skips the node that would.
-fn unchecked(graph: Graph, base: NodeId) -> NodeId {
+internal fn unchecked(graph: Graph, base: NodeId) -> NodeId {
   if graph.nodes[base] is :non_null(pointer) { pointer } else { base }
 }
 
@@ -305,17 +322,6 @@ fn read_for(
   }
 }
 
-// If the run is got in pieces, a loop may need some that no step has so far.
-fn lending(graph: Graph, run: Run, overlap: Frozen<Overlap>?) -> List<Step> {
-  proved require run.base < graph.nodes.size
-  proved require if overlap is some(each) { each.fits(graph.nodes.size) }
-  claim every step in result { step.fits(graph.nodes.size) }
-
-  pieces = overlap?.pieces(Part { at: 0, size: run.size }) else return [:lend(run)]
-  read = Read { ..read_for(graph, run.base, none, run, overlap, is_repeat: true), pieces }
-  [:read(read), :lend_pieces(run), :lend(run)]
-}
-
 // Lists the steps, one on each line. It's for people, and its form may change.
 Plan is Shown {
   fn text(self) -> Text { @steps.map(step => @describe(step)).join("\n") }
@@ -340,6 +346,10 @@ fn Plan.describe(self, step: Step) -> Text {
     :read_block(block) => {
       place = @place(block.address.base, block.address.offset)
       "read {block.stride} times {@name(block.length)}, up to {block.size}, at {place}"
+    }
+    :read_item(item) => {
+      giving = item.load.map(((slot, _)) => ", giving v{slot}") else ""
+      "read {item.series.size} of the item through {@name(item.base)}, with its neighbors{giving}"
     }
     :read(read) => {
       var line = "read {read.size} at {@place(read.base, read.offset)}"

@@ -3,7 +3,7 @@
 import ./expression { Expression }
 
 // A list's first `unrolled` items are planned one by one, and each stretch after them as a loop.
-internal data Reach { unrolled: u64, stretches: List<Stretch> }
+internal data Reach { count: u64, unrolled: u64, stretches: List<Stretch> }
 
 // The items from `from` up to `to`. No expression takes different fields from two of them.
 internal data Stretch { from: u64, to: u64 }
@@ -41,6 +41,7 @@ internal fn Limits.reach(self, position: Int, expression: Expression) -> Reach {
   (count, _) = list_shape(expression)
   loops = if position < @first_slice { 0 } else { @stops.partition_point(stop => stop <= count) }
   Reach {
+    count,
     unrolled: min(count, @unrolled),
     stretches: List.filled_by(loops, index => {
       Stretch { from: if index == 0 { @unrolled } else { @stops[index - 1] }, to: @stops[index] }

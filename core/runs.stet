@@ -27,9 +27,39 @@ internal fn Runs.around(self, graph: Graph, need: Need) -> Run {
   claim result.offset <= need.address.offset
     and need.address.offset + need.size <= result.offset + result.size
 
-  bytes = bytes_of(graph, need)
+  @find(bytes_of(graph, need)) else panic("every need was merged into a run")
+}
+
+// Returns none unless the bytes are a need's, or lie inside a run that's needed in every hit.
+internal fn Runs.find(self, bytes: Run) -> Run? {
+  claim if result is some(run) { run.holds(bytes) }
+
   run_around(@groups, bytes, @conditions.get(bytes) else [])
-    else panic("every need was merged into a run")
+}
+
+// Merges the needs again, given that some bytes have further conditions, which no node stands for.
+internal fn Runs.separate(
+  edit self,
+  graph: Graph,
+  needs: [Need],
+  further: fn(Run) -> List<(NodeId, i128)>,
+) {
+  merged = Set.of(@conditions.filter_map((bytes, _) => {
+    run = try @find(bytes)
+    if run == bytes { none } else { run }
+  }))
+
+  var names = Map<List<(NodeId, i128)>, NodeId>()
+  for bytes, edit guards in @conditions {
+    if not (run_around(@groups, bytes, guards) is some(run) and merged.has(run)) { continue }
+    others = further(bytes)
+    if not others.is_empty() {
+      guards.push(names.get_or_insert(others, graph.nodes.size + names.size))
+    }
+  }
+
+  if names.is_empty() { return }
+  @groups = merge(graph, needs, need => @conditions.get(bytes_of(graph, need)) else [])
 }
 
 // Finds a run that has this byte, and is needed in every hit.
@@ -38,6 +68,17 @@ internal fn Runs.always_at(self, graph: Graph, address: Address) -> Run? {
 }
 
 internal fn Run.end(self) -> i128 { i128(@offset) + @size }
+
+internal fn Run.holds(self, other: Run) -> Bool {
+  @offset <= other.offset and other.end() <= @end()
+}
+
+// Returns none unless the two touch or overlap, and fit in one run.
+internal fn Run.joined(self, other: Run) -> Run? {
+  if other.offset > @end() or @offset > other.end() { return none }
+  offset = min(@offset, other.offset)
+  Run { base: @base, offset, size: try Size.of(max(@end(), other.end()) - offset) }
+}
 
 internal fn bytes_of(graph: Graph, need: Need) -> Run {
   Run { base: graph.original(need.address.base), offset: need.address.offset, size: need.size }
