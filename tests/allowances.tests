@@ -118,6 +118,30 @@ test "nor is a text whose record was got in pieces, through another pointer" {
   expect found.values[3] == "7" and not found.usage.is_cut_short
 }
 
+test "a link that two lists share is read once, though they begin a node apart" {
+  node = pointer_to("Node")
+  fields = [field("v", 0, :i64), field("next", 8, node), field("w", 16, :i64)]
+  symbols = Symbols(
+    [Record { name: "Node", size: 24, fields, link: "next" }],
+    [in_register("pool", 0, node), in_register("h", 1, node), in_register("n", 2, :i32)],
+  )
+
+  var program = Program { registers: [0x1000, 0x1000, 10] }
+  for index in 0..12 {
+    address = 0x1000 + 24 * index
+    program.store_words(address, [
+      index + 1,
+      if index < 11 { address + 24 } else { 0 },
+      index + 101,
+    ])
+  }
+
+  watches: List<Text> = ["slice(pool, n, 100)", "first(h, 100).v", "first(h->next, 100).w"]
+  found = Case { symbols, program, watches }.hit(each(3..15))
+  expect found.reads == ["240 at 1000", "24 at 10f0", "24 at 1108"]
+  expect found.values[1..] == [numbers(1, 12), numbers(102, 112)] and not found.usage.is_cut_short
+}
+
 // No byte of a node's address is 0, so a text can run through the nodes.
 const pool = 0x0101_0101_0101_0101
 const node_count = 48
