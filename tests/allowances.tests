@@ -242,8 +242,13 @@ const others: List<Text> = [
   "n && $.bytes[%] + $.bytes[%] + $.bytes[%]",
   "n && $.nodes[#].v + $.nodes[#].w + $.nodes[#].next->tag + $.nodes[#].other->w",
   "n && $.nodes[41].other->w + $.nodes[41].other->other->v",
-  "first(h, #).v",
-  "first(h, #).other->w",
+]
+
+const heads: List<Text> = ["h", "h->next", "h->next->next", "$.nodes[0]", "$.nodes[0].next"]
+
+const picks: List<Text> = [
+  "", ".v", ".w", ".next", ".next->v", ".next->next->w", ".other->w", ".other->other",
+  ".before->tag", ".next->other->next",
 ]
 
 // Each is true.
@@ -256,11 +261,20 @@ const conditions: List<Text> = [
 
 fn any_of(edit rng: random.Rng, texts: [Text]) -> Text { texts[rng.below(texts.size)] }
 
+fn any_linked_list(edit rng: random.Rng) -> Text {
+  count = ["#", "#", "99", "{3 + rng.below(12)}"][rng.below(4)]
+  "first({any_of(edit rng, heads)}, {count}){any_of(edit rng, picks)}"
+}
+
 fn any_case(edit rng: random.Rng) -> Case {
-  edge = 39 + rng.below(3)
+  edge = if rng.below(3) == 0 { 3 + rng.below(20) } else { 39 + rng.below(3) }
   ways: List<Text> = ["pool", "(*p)", "(*q)"]
   usual_way = any_of(edit rng, ways)
-  var shapes = List.filled_by(1 + rng.below(4), _ => any_of(edit rng, others))
+  linked_in_ten = [1, 8][rng.below(2)]
+  var shapes = List.filled_by(1 + rng.below(4), _ => {
+    if rng.below(10) < linked_in_ten { any_linked_list(edit rng) } else { any_of(edit rng, others) }
+  })
+
   shapes.insert(Int(rng.below(4) == 0), any_of(edit rng, openings))
   shapes.insert(0, any_of(edit rng, conditions))
 
