@@ -38,7 +38,8 @@
 - Whether they "could take 4 GiB or more" goes by the least of the limit, an array's length and a constant `length`, and not by the range of `length`'s type. A plan's bytes go by the same count.
 - Once a hit has those bytes, a later read that lies wholly inside them costs nothing, doesn't cut the hit short, and can lead to further memory. That holds for any pointer, and for any number of a list's nodes. A read that lies across two slices is made.
 - A picked item is needed under a condition of its own, which is that the length reaches it, and so is a byte of a zero-ended text. Slices with the same `items` and `length` share those conditions.
-- A list may have more items than the allowance has reads, and get them from a slice or from an array that's watched whole. Once it's that far into such an array, a later read inside the array is left out too, as is one inside a read that the condition made of the same items. If it goes on into other memory, those reads are only merged with those of lists that have the same head, or the same `items` and `length`.
+- A list may have more items than the allowance has reads, and get them from a slice. A text or picked fields may get them from their own array too, if it's watched whole, but a linked list's nodes cost reads there. Once a text or picked fields are that far into such an array, a later read inside the array is left out too, as is one inside a read that the condition made of the same items.
+- The allowance doesn't change which needs are merged.
 - A hit goes on to a slice's later items after a picked field is refused or meets a null pointer. A zero-ended text stops at a byte that's refused.
 - `first` doesn't read its last item's link, so it can't say whether there are more. It stops when it returns to a node that it has passed.
 - A list, a slice or a text that was only partly captured is unavailable, and not shorter. A smaller count gives the part that's there.

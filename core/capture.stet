@@ -141,9 +141,9 @@ fn Capturer.read_item(edit self, item: ItemRead, index: u64, atlas: Atlas, edit 
 
   if @slots[item.base] is some(base)
       and not (base == 0 and item.is_through_pointer)
-      and @granted.find_in_block(span_at(base, item.bytes(index))) is some(start)
       and atlas.bounds(item, index) is some(bounds)
-      and @granted.has(span_at(base, bounds)) {
+      and @granted.find_within(span_at(base, bounds), span_at(base, item.bytes(index)))
+        is some(start) {
     (slot, scalar) = item.load else return
     @slots[slot] = from_bytes(tape.bytes[start..], scalar)
   } else {

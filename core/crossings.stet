@@ -3,12 +3,12 @@
 // for the read that the item would have had, if an ample allowance had let it be planned by itself.
 
 import ./expression { Address, NodeId }
-import ./graph { Graph, Need, Track }
+import ./graph { Graph, Need, Row, Track }
 import ./overlap { Overlaps }
 import ./plan { Load, Part, Read, unchecked }
 import ./runs { Run, Runs, bytes_of }
-import ./series { Family, Route, Series, series_of }
-import ./symbols { Scalar }
+import ./series { Family, Route, Series, root_of, series_of }
+import ./symbols { Scalar, word }
 
 // A need in the loop of a list that crosses others.
 internal data ItemRead {
@@ -17,105 +17,177 @@ internal data ItemRead {
   series: Series,
   family: Frozen<Family>,
   load: (NodeId, Scalar)?,
+  // If a node's link is in the same read as its first field, the two parts are tried together.
+  link: Series?,
 }
 
-internal fn ItemRead.bytes(self, index: u64) -> Run { @family.bytes(@series, index, @base) }
+internal inline fn ItemRead.bytes(self, index: u64) -> Run { @family.bytes(@series, index, @base) }
+
+// The most that a plan's item reads can take in one hit.
+internal data Cost { reads: Int = 0, bytes: Int = 0 }
+
+// The original node for the pointer at each address, if the plan follows it.
+type Targets = Map<Address, NodeId>
 
 internal type Crossings {
   families: Map<Route, Frozen<Family>>,
   // These are by the positions of their needs among the graph's tasks.
-  items: Map<Size, ItemRead>,
+  items: Map<Size, ItemRead> = Map(),
+  targets: Targets = Map(),
 }
 
 // The needs are the condition's and the watches'.
 internal fn Crossings.of(graph: Graph, asked: [Need], watched: [Need]) -> Crossings {
   claim result.fits(graph.nodes.size)
 
-  families = families_of(graph, crossed_roots(graph, asked, watched))
-  var items = Map<Size, ItemRead>()
-  if families.is_empty() { return Crossings { families, items } }
-
-  for start, task in graph.tasks {
-    :begin_loop(_, some(position)) = task else continue
-    track = graph.tracks[position]
-
-    // A loop's needs come in the order of its track's series.
-    var left = series_of(track, graph.original(track.start.base)).reversed()
-    for number in start..graph.tasks.size {
-      if graph.tasks[number] is :end_loop { break }
-      :capture(need) = graph.tasks[number] else continue
-      (route, series) = left.pop() else panic("each of a loop's needs has a series")
-      family = families.get(route) else break
-      pointer = if route is :items(_) { track.start.base } else { need.address.base }
-      base = unchecked(graph, pointer)
-      items[number] = ItemRead {
-        base,
-        is_through_pointer: base != pointer,
-        series,
-        family,
-        load: need.load,
-      }
-    }
+  crossed = crossed_links(graph).union(crossed_rows(graph, asked, watched))
+  var loops = List<(Size, Track)>()
+  for position, task in graph.tasks {
+    :begin_loop(_, number) = task else continue
+    track = graph.tracks[number]
+    if crossed.has(root_of(graph, track)) { loops.push((position, track)) }
   }
 
-  Crossings { families, items }
+  if loops.is_empty() { return Crossings { families: Map() } }
+
+  roots = Set.of(loops.map(((_, track)) => root_of(graph, track)))
+  var crossings = Crossings { families: families_of(graph, roots) }
+  for (position, track) in loops { crossings.add_loop(graph, track, position) }
+  for id in 0..graph.nodes.size {
+    if graph.source(id) is some(address) { crossings.targets[address] = graph.original(id) }
+  }
+
+  crossings
 }
 
-fn families_of(graph: Graph, roots: Set<NodeId>) -> Map<Route, Frozen<Family>> {
-  var by_route = Map<Route, Set<Series>>()
-  for track in graph.tracks {
-    root = graph.original(track.start.base)
-    if not roots.has(root) { continue }
-    for (route, series) in series_of(track, root) {
-      by_route.get_or_insert(route, Set()).add(series)
-    }
-  }
+// The loop begins at this task. Its needs come in the order of its track's series.
+fn Crossings.add_loop(edit self, graph: Graph, track: Track, start: Size) {
+  proved require @fits(graph.nodes.size)
+  claim @fits(graph.nodes.size)
 
-  Map.of_pairs(by_route.map((route, all) => (route, Frozen.of(Family(route, all.keys())))))
+  all = series_of(graph, track)
+  var level = 0
+  for position in start..graph.tasks.size {
+    if graph.tasks[position] is :end_loop { return }
+    :capture(need) = graph.tasks[position] else continue
+    (route, series) = all[level]
+    pointer = if level == 0 and track.course is :row(row) {
+      row.start.base
+    } else {
+      need.address.base
+    }
+
+    base = unchecked(graph, pointer)
+    @items[position] = ItemRead {
+      base,
+      is_through_pointer: base != pointer,
+      series,
+      family: @families[route],
+      load: need.load,
+      link: if level == 0 { all.get(track.fields.size)?.1 } else { none },
+    }
+
+    level += 1
+  }
 }
 
-// Finds the nodes whose lists don't all have the same items, or go through other needs' bytes.
-fn crossed_roots(graph: Graph, asked: [Need], watched: [Need]) -> Set<NodeId> {
-  var roots = Set<NodeId>(), longest = Map<NodeId, Track>()
+fn families_of(graph: Graph, roots: Set<Route>) -> Map<Route, Frozen<Family>> {
+  var by_route = Map<Route, List<Series>>()
   for track in graph.tracks {
-    root = graph.original(track.start.base)
-    edit other = longest.get_or_insert(root, track)
-    if (track.start, track.stride, track.gate) != (other.start, other.stride, other.gate) {
-      roots.add(root)
+    if not roots.has(root_of(graph, track)) { continue }
+    for (route, series) in series_of(graph, track) {
+      by_route.get_or_insert(route, []).push(series)
     }
-
-    other.count = max(other.count, track.count)
   }
 
-  if longest.is_empty() { return roots }
+  Map.of_pairs(by_route.map((route, all) => (route, Frozen.of(Family(route, all)))))
+}
+
+// Finds the linked lists whose nodes aren't all reached at the same index.
+fn crossed_links(graph: Graph) -> Set<Route> {
+  var roots = Set<Route>(), depths = Map<Route, Size>()
+  for track in graph.tracks {
+    :linked(links) = track.course else continue
+    root = root_of(graph, track)
+    looks_ahead = track.fields.size > 1 and track.fields[0].0 == links.link
+    if looks_ahead or depths.get_or_insert(root, links.depth) != links.depth { roots.add(root) }
+  }
+
+  roots
+}
+
+// Finds the rows that don't all have the same items, or whose loops go through other needs' bytes.
+fn crossed_rows(graph: Graph, asked: [Need], watched: [Need]) -> Set<Route> {
+  var roots = Set<Route>(), longest = Map<NodeId, (Row, Track)>()
+  for track in graph.tracks {
+    :row(row) = track.course else continue
+    base = graph.original(row.start.base)
+    edit other = longest.get_or_insert(base, (row, track))
+    if row != other.0 { roots.add(:items(base)) }
+    if track.count > other.1.count { other = (row, track) }
+  }
+
   for needs in [asked, watched] {
     for need in needs {
       bytes = bytes_of(graph, need)
-      if longest.get(bytes.base) is some(track) and loops_through(track, bytes) {
-        roots.add(bytes.base)
-      }
+      (row, track) = longest.get(bytes.base) else continue
+      (from, to) = (i128(track.unrolled) * row.stride, i128(track.count) * row.stride)
+      if from - bytes.size < bytes.offset -% row.start.offset < to { roots.add(:items(bytes.base)) }
     }
   }
 
   roots
 }
 
-fn loops_through(track: Track, bytes: Run) -> Bool {
-  distance = i128(bytes.offset -% track.start.offset)
-  i128(track.unrolled) * track.stride - bytes.size < distance < i128(track.count) * track.stride
-}
-
 // Returns none unless this task is a need in the loop of a list that crosses others.
 internal fn Crossings.find(self, task: Size) -> ItemRead? { @items.get(task) }
 
-// Needs are only merged if they have the same conditions, and a loop's items count among those.
-internal fn Crossings.merge(self, graph: Graph, needs: [Need]) -> Runs {
-  var runs = Runs.of(graph, needs)
-  if @items.is_empty() { return runs }
+// Each of the condition's `asks` may cut one of a row's items in two.
+internal fn Crossings.cost(self, allowance: Size, asks: Size) -> Cost {
+  var cost = Cost {}
+  for _, family in @families {
+    for series in family.all() {
+      items = Int((i128(series.to) - series.from).clamp(0, allowance))
+      cost.reads += items + if series.gate is none { 0 } else { asks }
+      cost.bytes += items * series.size
+    }
+  }
 
-  most_hops = graph.tracks.map(track => track.hops.size).max() else 0
+  cost
+}
+
+// Merges the watches' needs as they would be if every item were unrolled.
+internal fn Crossings.merge(self, graph: Graph, take needs: List<Need>) -> Runs {
+  if @items.is_empty() { return Runs.of(graph, needs) }
+
+  for track in graph.tracks { needs += @later_needs(graph, track) }
+  var runs = Runs.of(graph, needs)
+
+  // Needs are only merged if they have the same conditions, and a loop's items count among those.
+  most_hops = graph.tracks.map(track => track.fields.size - 1).max() else 0
   runs.separate(graph, needs, bytes => @conditions(graph, bytes, most_hops))
   runs
+}
+
+// What a linked list needs of the nodes that it leaves to a loop, but that another list unrolled.
+fn Crossings.later_needs(self, graph: Graph, track: Track) -> List<Need> {
+  :linked(links) = track.course else return []
+  var needs = List<Need>(), node = graph.original(links.rest)
+  for index in track.unrolled..track.count {
+    var base = node
+    for (offset, size) in track.fields {
+      address = Address { base, offset }
+      needs.push(Need { address, size, guard: none, load: none })
+      base = @targets.get(address) else break
+    }
+
+    if index + 1 == track.count { break }
+    link = Address { base: node, offset: links.link }
+    needs.push(Need { address: link, size: word.size, guard: none, load: none })
+    node = @targets.get(link) else break
+  }
+
+  needs
 }
 
 // Tries each route by which a pick could come to the bytes.
@@ -136,35 +208,19 @@ fn Crossings.conditions(self, graph: Graph, bytes: Run, most_hops: Size) -> List
 }
 
 // What a hit has to know of the planned reads, to place an item among them.
-internal type Atlas {
-  runs: Runs,
-  internal readonly overlaps: Overlaps,
-  // The original node for the pointer at each address, if the plan follows it.
-  targets: Map<Address, NodeId>,
-}
+internal type Atlas { runs: Runs, internal readonly overlaps: Overlaps, targets: Targets }
 
 // Returns none if no list crosses anything, so that most plans keep nothing more.
-internal fn Crossings.atlas(
-  self,
-  graph: Graph,
-  take runs: Runs,
-  take overlaps: Overlaps,
-) -> Atlas? {
+internal fn Crossings.atlas(take self, take runs: Runs, take overlaps: Overlaps) -> Atlas? {
   claim if result is some(atlas) { atlas.overlaps.slots == overlaps.slots }
 
-  if @items.is_empty() { return none }
-  var targets = Map<Address, NodeId>()
-  for id in 0..graph.nodes.size {
-    if graph.source(id) is some(address) { targets[address] = graph.original(id) }
-  }
-
-  Atlas { runs, overlaps, targets }
+  if @items.is_empty() { none } else { Atlas { runs, overlaps, targets: @targets } }
 }
 
 // Bytes that the item's read is sure to lie inside. They're quicker to find than the read.
-internal fn Atlas.bounds(self, item: ItemRead, index: u64) -> Run? {
+internal inline fn Atlas.bounds(self, item: ItemRead, index: u64) -> Run? {
   (bytes, is_planned) = @locate(item, index)
-  if is_planned and @runs.find(bytes) is some(run) { return run }
+  if is_planned and @runs.always_around(bytes) is some(run) { return run }
   margin = item.family.width - bytes.size
   Run { ..bytes, offset: bytes.offset -% margin, size: try Size.of(bytes.size + 2 * margin) }
 }
@@ -177,6 +233,13 @@ internal fn Atlas.read(self, item: ItemRead, index: u64) -> Read {
   (bytes, is_planned) = @locate(item, index)
   run = @run_around(item, index, bytes, is_planned)
   part = Part { at: bytes.offset - run.offset, size: bytes.size }
+  var parts: List<Part> = if part.size < run.size { [part] } else { [] }
+  if item.link is some(link)
+      and index < link.to
+      and run.holds(item.family.bytes(link, index, run.base)) {
+    parts.push(Part { at: link.offset - run.offset, size: link.size })
+  }
+
   overlap = if is_planned { @overlaps.look_up(run) } else { none }
   Read {
     base: item.base,
@@ -190,7 +253,7 @@ internal fn Atlas.read(self, item: ItemRead, index: u64) -> Read {
     } else {
       []
     },
-    parts: if part.size < run.size { [part] } else { [] },
+    parts,
     pieces: overlap?.pieces(part) else [],
     overlap,
   }
@@ -203,6 +266,7 @@ fn Atlas.run_around(self, item: ItemRead, index: u64, bytes: Run, is_planned: Bo
   if is_planned and @runs.find(bytes) is some(run) { return run }
   (family, place) = (item.family, item.series.place(index))
   family.merge(item.series, index, bytes, other => {
+    if item.series.gate is none { return true }
     other_place = if family.route is :items(_) { other.offset } else { place }
     not (is_planned and @runs.find(other) is not none)
       and family.conditions(other_place, other) == family.conditions(place, bytes)
@@ -210,12 +274,12 @@ fn Atlas.run_around(self, item: ItemRead, index: u64, bytes: Run, is_planned: Bo
 }
 
 // Returns the item's bytes, and whether their base is a node that the plan has too.
-fn Atlas.locate(self, item: ItemRead, index: u64) -> (Run, Bool) {
+inline fn Atlas.locate(self, item: ItemRead, index: u64) -> (Run, Bool) {
   base = @base_at(item.family.route, item.series.place(index))
   (item.family.bytes(item.series, index, base else item.base), base is not none)
 }
 
-fn Atlas.base_at(self, route: Route, place: Int) -> NodeId? {
+inline fn Atlas.base_at(self, route: Route, place: Int) -> NodeId? {
   match route {
     :items(root) => root
     :pointers(root, hops) => {
@@ -223,6 +287,8 @@ fn Atlas.base_at(self, route: Route, place: Int) -> NodeId? {
       for offset in hops { base = try @targets.get(Address { base, offset }) }
       base
     }
+    // No path is long enough to reach a node that's left to a loop, and a list's needs are series.
+    :nodes(_, _, _) => none
   }
 }
 

@@ -48,8 +48,7 @@ internal fn Granted.lend(edit self, merged: Span) {
 
 // Returns where the span's bytes begin on the tape, if one block has them all.
 internal inline fn Granted.find_in_block(self, span: Span) -> Size? {
-  block = try @blocks.around(span)
-  block.start + Int(span.address - block.part.address)
+  @blocks.around(span)?.start_of(span)
 }
 
 internal fn Granted.split(edit self, merged: Span) -> Split {
@@ -87,9 +86,12 @@ internal inline fn Granted.has_all(edit self, merged: Span) -> Bool {
   not @splits.is_empty() and @splits.position(merged) is some(split) and @covers(split, merged)
 }
 
-// Whether this read would ask the target for nothing.
-internal inline fn Granted.has(edit self, read: Span) -> Bool {
-  @find_in_block(read) is not none or @has_all(read)
+// Returns where the part's bytes begin on the tape, if one grant has them, and the read around them
+// would ask the target for nothing.
+internal inline fn Granted.find_within(edit self, read: Span, part: Span) -> Size? {
+  if @find_in_block(read) is not none { return @find_in_block(part) }
+  split = try @splits.position(read)
+  if @covers(split, read) { @grants[split].around(part)?.start_of(part) } else { none }
 }
 
 // Returns none unless all of the number's bytes were granted. They may be in several parts.

@@ -6,6 +6,10 @@ import ./tape { Span }
 // `start` is where the part's bytes begin on the tape.
 internal data Grant { part: Span, start: Size }
 
+internal fn Grant.start_of(self, inside: Span) -> Size {
+  @start + Int(inside.address - @part.address)
+}
+
 // The grants are known to leave no gap from this one's address up to `reach`.
 type Entry { grant: Grant, reach: i128 }
 

@@ -17,19 +17,23 @@ internal data Block { address: Address, length: NodeId, stride: u32, size: Size 
 // Goes around while the cursor has a value, at most `rounds` times, beginning with the item `from`.
 internal data Loop { cursor: NodeId, from: u64, rounds: u64 }
 
-// Where a long list's items are, and what's picked from each. Those after the first `unrolled` are
-// left to loops.
+// Where a list's items are, and what's picked from each. Only the first `unrolled` have nodes.
 internal data Track {
-  start: Address,
-  stride: Stride,
+  course: Course,
   unrolled: u64,
   count: u64,
-  // Lists with the same gate have the same guard for each item.
-  gate: NodeId,
-  hops: List<Int> = [],
-  offset: Int = 0,
-  size: u32,
+  // The offset and size of each pointer that's followed from an item, and then of what it leads to.
+  fields: List<(Int, u32)>,
 }
+
+internal type Course = row(Row) | linked(Links)
+
+// Rows with the same gate have the same guard for each item.
+internal data Row { start: Address, stride: Stride, gate: NodeId }
+
+// Lists with the same origin and link go through the same nodes, and this one leaves out the first
+// `depth`. `rest` is its first node that isn't unrolled.
+internal data Links { origin: Address, link: u32, depth: Size, rest: NodeId }
 
 internal type Stride = u32 where it > 0
 
@@ -43,7 +47,7 @@ internal type Task =
   // The loops that follow begin with this byte, and go on through the bytes after it.
   | lend(Address)
   // The number is the position of its list's track.
-  | begin_loop(Loop, Size?)
+  | begin_loop(Loop, Size)
   // Gives a cursor the second node's value.
   | move_cursor(NodeId, NodeId)
   | end_loop
@@ -201,6 +205,7 @@ fn Graph.unroll(edit self, symbols: Symbols, walk: Walk, head: NodeId, reach: Re
   chain = Chain { first, link: walk.link }
   if walk.may_be_null { node.base = @share(:non_null(head)) }
 
+  (origin, depth) = @origin(node, walk.link)
   size = symbols.size_of(walk.pick.type)
   for index in 0..reach.unrolled {
     // A hit leaves old values in the slots of the items that it skips. Only a walk through the same
@@ -211,15 +216,34 @@ fn Graph.unroll(edit self, symbols: Symbols, walk: Walk, head: NodeId, reach: Re
     if index + 1 < walk.count { node = Address { base: @next_node(node, chain) } }
   }
 
+  links = Links { origin, link: walk.link, depth, rest: node.base }
+  @add_track(:linked(links), reach, walk.pick, size)
   var cursor = node.base
   for stretch in reach.stretches {
-    cursor = @begin_loop(node.base, stretch, cursor, none)
+    cursor = @begin_loop(node.base, stretch, cursor)
     @save_pick(Address { base: cursor }, walk.pick, size)
     @end_loop(
       cursor,
       if stretch.to < walk.count { @next_node(Address { base: cursor }, chain) } else { cursor },
     )
   }
+}
+
+// Goes back through the links that led to this node. Returns where the first pointer is, and how
+// far back that was.
+fn Graph.origin(self, node: Address, link: u32) -> (Address, Size) {
+  var pointer = Address { ..node, base: @original(node.base) }.plus(link), depth: Size = 0
+  while pointer.offset == link and @source(pointer.base) is some(earlier) {
+    pointer = earlier
+    depth += 1
+  }
+
+  (pointer, depth)
+}
+
+fn Graph.add_track(edit self, course: Course, reach: Reach, pick: Pick, size: u32) {
+  fields = pick.hops.map(offset => (offset, u32(word.size))) + [(pick.offset, size)]
+  @tracks.push(Track { course, unrolled: reach.unrolled, count: reach.count, fields })
 }
 
 fn Graph.next_node(edit self, node: Address, chain: Chain) -> NodeId {
@@ -229,20 +253,17 @@ fn Graph.next_node(edit self, node: Address, chain: Chain) -> NodeId {
 }
 
 // Returns a cursor that starts with the value of `start`. No other loop shares it, since each round
-// overwrites all that depends on it.
-fn Graph.begin_loop(
-  edit self,
-  list: NodeId,
-  stretch: Stretch,
-  start: NodeId,
-  track: Size?,
-) -> NodeId {
+// overwrites all that depends on it. The list's track has to be the latest.
+fn Graph.begin_loop(edit self, list: NodeId, stretch: Stretch, start: NodeId) -> NodeId {
   proved require list < @nodes.size and start < @nodes.size
 
   cursor = @append(:cursor(list, stretch.from))
   @tasks.push(:move_cursor(cursor, start))
   @tasks.push(
-    :begin_loop(Loop { cursor, from: stretch.from, rounds: stretch.to - stretch.from }, track)
+    :begin_loop(
+      Loop { cursor, from: stretch.from, rounds: stretch.to - stretch.from },
+      @tracks.size - 1,
+    )
   )
   cursor
 }
@@ -281,21 +302,11 @@ fn Graph.unroll_slice(
 
   if reach.stretches.is_empty() { return }
   @tasks.push(:lend(item.plus(pick.hops.first() else pick.offset)))
-  @tracks.push(Track {
-    start,
-    stride,
-    unrolled: reach.unrolled,
-    count: reach.count,
-    gate: count,
-    hops: pick.hops,
-    offset: pick.offset,
-    size,
-  })
-
+  @add_track(:row(Row { start, stride, gate: count }), reach, pick, size)
   first_left = @binary(:at_most, @constant(reach.unrolled + 1), count)
   var cursor = first_left
   for stretch in reach.stretches {
-    cursor = @begin_loop(first_left, stretch, cursor, @tracks.size - 1)
+    cursor = @begin_loop(first_left, stretch, cursor)
     @save_pick(@numbered_item(start, cursor, stride), pick, size)
     @end_loop(cursor, @binary(:at_most, @binary(:add, cursor, @constant(1)), count))
   }
@@ -315,18 +326,10 @@ fn Graph.unroll_text(edit self, start: Address, reach: Reach) {
   if reach.stretches.is_empty() { return }
   @tasks.push(:lend(byte))
   goes_on = guard else panic("a list's first item is unrolled")
-  @tracks.push(Track {
-    start,
-    stride: 1,
-    unrolled: reach.unrolled,
-    count: reach.count,
-    gate: goes_on,
-    size: 1,
-  })
-
+  @add_track(:row(Row { start, stride: 1, gate: goes_on }), reach, Pick { type: :u8 }, 1)
   var cursor = @share(:gated(@constant(reach.unrolled + 1), goes_on))
   for stretch in reach.stretches {
-    cursor = @begin_loop(goes_on, stretch, cursor, @tracks.size - 1)
+    cursor = @begin_loop(goes_on, stretch, cursor)
     is_nonzero = @share(:non_null(@share(:load(@numbered_item(start, cursor, 1), text_byte, none))))
     @end_loop(cursor, @share(:gated(@binary(:add, cursor, @constant(1)), is_nonzero)))
   }

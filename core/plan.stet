@@ -1,7 +1,7 @@
 // Turns a graph into the steps of a hit. Neighboring bytes are fetched by one read, and nothing is
 // worked out unless it decides what to read.
 
-import ./crossings { Atlas, Crossings, ItemRead }
+import ./crossings { Atlas, Cost, Crossings, ItemRead }
 import ./expression { Chain, Condition, Expression, Guard, Node, NodeId }
 import ./graph { Block, Graph, Loop }
 import ./numbers { Number, Operator, address_at }
@@ -62,6 +62,7 @@ pub type Plan {
   // The slot that has the condition's value.
   internal readonly condition: NodeId?,
   internal readonly atlas: Atlas?,
+  item_cost: Cost,
   allowance: Size,
 }
   claim if @atlas is some(atlas) { atlas.overlaps.slots == @constants.size }
@@ -102,7 +103,6 @@ internal fn Plan.of(
   claim (result.condition is none) == (only_if is none)
 
   graph = Graph.of(symbols, expressions, allowance, only_if)
-  is_used = used_nodes(graph)
 
   // A skipped pass reads nothing for the watches, so their needs aren't merged with the
   // condition's.
@@ -110,6 +110,7 @@ internal fn Plan.of(
   condition_runs = Runs.of(graph, condition_needs)
   crossings = Crossings.of(graph, condition_needs, watch_needs)
   merged = crossings.merge(graph, watch_needs)
+  is_used = used_nodes(graph, crossings)
   var is_for_condition = only_if is not none
   var overlaps = Overlaps(graph, condition_needs, condition_runs)
 
@@ -147,7 +148,8 @@ internal fn Plan.of(
         base = address.base
         asked = overlaps.reads_through(graph.original(base))
         steps.append(asked.map(run => Step.lend(Run { ..run, base })))
-        if merged.always_at(graph, address) is some(run) {
+        byte = Run { base: graph.original(base), offset: address.offset, size: 1 }
+        if merged.always_around(byte) is some(run) {
           if overlaps.find(run) is not none { steps.push(:lend_pieces(Run { ..run, base })) }
           steps.push(:lend(Run { ..run, base }))
         }
@@ -199,15 +201,16 @@ internal fn Plan.of(
   }
 
   constants = graph.nodes.map(node => if node is :constant(n) { n } else { none })
-  atlas = crossings.atlas(graph, merged, overlaps)
-  Plan { steps, constants, condition: graph.condition, atlas, allowance }
+  item_cost = crossings.cost(allowance, condition_needs.size)
+  atlas = crossings.atlas(merged, overlaps)
+  Plan { steps, constants, condition: graph.condition, atlas, item_cost, allowance }
 }
 
 // How many reads are planned. A hit may skip some, or have to split one that can't be made whole.
-pub fn Plan.reads(self) -> Size { Size(@total(step => step.new_reads())) }
+pub fn Plan.reads(self) -> Size { Size(@total(step => step.new_reads()) + @item_cost.reads) }
 
 // The most bytes of memory that a hit can save.
-pub fn Plan.bytes(self) -> Int { @total(step => step.new_bytes()) }
+pub fn Plan.bytes(self) -> Int { @total(step => step.new_bytes()) + @item_cost.bytes }
 
 // A loop's step counts for each round in which the allowance could pay for it.
 fn Plan.total(self, cost: fn(Step) -> Int) -> Int {
@@ -237,16 +240,16 @@ fn Step.new_bytes(self) -> Int {
     :read(read) if not read.is_repeat =>
       read.overlap?.extra_reads.sum(part => Int(part.size)) else read.size
     :read_block(block) => block.size
-    :read_item(item) => item.series.size
     else => 0
   }
 }
 
 // Marks the nodes that the condition, or some read's address, size or guard, depends on.
-fn used_nodes(graph: Graph) -> List<Bool> {
+fn used_nodes(graph: Graph, crossings: Crossings) -> List<Bool> {
   var is_used = List.filled(graph.nodes.size, false)
-  for task in graph.tasks {
+  for number, task in graph.tasks {
     match task {
+      :capture(_) if crossings.find(number) is some(item) => is_used[item.base] = true
       :capture(need) => {
         is_used[unchecked(graph, need.address.base)] = true
         if need.guard is some(guard) { is_used[guard] = true }

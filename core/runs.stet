@@ -1,7 +1,7 @@
 // Decides which needs are read together. They have to touch or overlap, since a gap is never
 // bridged, and to be needed in the same hits.
 
-import ./expression { Address, Guard, NodeId }
+import ./expression { Guard, NodeId }
 import ./graph { Graph, Need }
 
 // Bytes at an offset from the value of an original node.
@@ -62,10 +62,8 @@ internal fn Runs.separate(
   @groups = merge(graph, needs, need => @conditions.get(bytes_of(graph, need)) else [])
 }
 
-// Finds a run that has this byte, and is needed in every hit.
-internal fn Runs.always_at(self, graph: Graph, address: Address) -> Run? {
-  run_around(@groups, bytes_of(graph, Need { address, size: 1, guard: none, load: none }), [])
-}
+// Finds a run that has these bytes, and is needed in every hit.
+internal fn Runs.always_around(self, bytes: Run) -> Run? { run_around(@groups, bytes, []) }
 
 internal fn Run.end(self) -> i128 { i128(@offset) + @size }
 

@@ -1,9 +1,10 @@
 // Describes what long lists need of all their items at once, so that a hit can tell which needs
 // touch at an item that wasn't planned.
 
-import ./expression { NodeId }
-import ./graph { Stride, Track }
+import ./expression { Address, NodeId }
+import ./graph { Graph, Links, Row, Stride, Track }
 import ./runs { Run }
+import ./symbols { word }
 
 // The way from an original node to the record that a need is in. Each item has a place on it.
 internal type Route =
@@ -11,6 +12,8 @@ internal type Route =
   | items(NodeId)
   // There's a pointer at that offset. It's followed, and then those at each of these.
   | pointers(NodeId, List<Int>)
+  // That many of these links are followed from this origin, and then the pointers at each of these.
+  | nodes(Address, u32, List<Int>)
 
 // One need of each item from `from` up to `to`. Item 0 has the place `first`.
 internal data Series {
@@ -21,37 +24,73 @@ internal data Series {
   // Where the need is in the record that a pointer leads to.
   offset: Int,
   size: u32,
-  // Series with the same gate need their items of the same index in the same hits.
-  gate: NodeId,
+  // A row's gate. A linked list has none, since it needs every node that's there.
+  gate: NodeId?,
 }
 
-// A track has a series for each pointer that its pick follows, and then one for what's picked.
-internal fn series_of(track: Track, root: NodeId) -> List<(Route, Series)> {
-  offsets = track.hops + [track.offset]
+// The route to the items themselves. Only lists that have the same one can cross.
+internal fn root_of(graph: Graph, track: Track) -> Route {
+  match track.course {
+    :row(row) => :items(graph.original(row.start.base))
+    :linked(links) => :nodes(links.origin, links.link, [])
+  }
+}
+
+// A track has a series for each of its fields, and then one for its links, if it has any.
+internal fn series_of(graph: Graph, track: Track) -> List<(Route, Series)> {
+  match track.course {
+    :row(row) => row_series(track, row, graph.original(row.start.base))
+    :linked(links) => linked_series(track, links)
+  }
+}
+
+fn row_series(track: Track, row: Row, root: NodeId) -> List<(Route, Series)> {
+  offsets = track.fields.map(((offset, _)) => offset)
+  (first, from, to) = (row.start.offset +% offsets[0], track.unrolled, track.count)
   List.filled_by(offsets.size, level => {
+    (offset, size) = track.fields[level]
     route: Route = if level == 0 { :items(root) } else { :pointers(root, copy offsets[1..level]) }
-    (
-      route,
-      Series {
-        first: track.start.offset +% offsets[0],
-        stride: track.stride,
-        from: track.unrolled,
-        to: track.count,
-        offset: offsets[level],
-        size: if level < track.hops.size { 8 } else { track.size },
-        gate: track.gate,
-      },
-    )
+    (route, Series { first, stride: row.stride, from, to, offset, size, gate: row.gate })
   })
+}
+
+fn linked_series(track: Track, links: Links) -> List<(Route, Series)> {
+  if track.count == 0 { return [] }
+
+  each_link = Series {
+    first: links.depth,
+    stride: 1,
+    from: track.unrolled,
+    to: track.count - 1,
+    offset: links.link,
+    size: word.size,
+    gate: none,
+  }
+
+  var all = List<(Route, Series)>(), first = each_link.first, hops = List<Int>()
+  for (offset, size) in track.fields {
+    series = Series { ..each_link, first, to: track.count, offset, size }
+    all.push((:nodes(links.origin, links.link, hops), series))
+
+    // A pick that follows the link takes the rest of its fields from a later node.
+    if hops.is_empty() and offset == links.link { first += 1 } else { hops.push(offset) }
+  }
+
+  all + [(Route.nodes(links.origin, links.link, []), each_link)]
 }
 
 internal fn Series.place(self, index: u64) -> Int { @first +% Int.wrap(index) *% Int(@stride) }
 
+// For a linked list. No hit could tell a count of 2^64 - 1 from a larger one.
+fn Series.counted_from_origin(self) -> Series {
+  Series { ..self, first: 0, from: @from + u64(@first), to: @to.saturating_add(u64(@first)) }
+}
+
 // Where its places would begin and end if they didn't wrap around. No hit can go through half of
 // the address space, so a list is never taken to come back to its own start.
-internal fn Series.start(self) -> i128 { @place(@from) }
+fn Series.start(self) -> i128 { @place(@from) }
 
-internal fn Series.end(self) -> i128 {
+fn Series.end(self) -> i128 {
   @start() + min((i128(@to) - @from) * @stride, Int.max_value())
 }
 
@@ -67,8 +106,16 @@ internal type Family {
 }
 
 internal fn Family.new(take route: Route, all: [Series]) -> Family {
+  // Those that differ only in how far they go are joined into one.
+  var distinct = Map<Series, Series>()
+  for each in all {
+    series = if route is :nodes(_, _, _) { each.counted_from_origin() } else { each }
+    edit joined = distinct.get_or_insert(Series { ..series, from: 0, to: 0 }, series)
+    (joined.from, joined.to) = (min(joined.from, series.from), max(joined.to, series.to))
+  }
+
   var members = List<Member>()
-  for series in all.sorted_by(each => (each.place(each.from), each.offset)) {
+  for series in distinct.values().sorted_by(each => (each.place(each.from), each.offset)) {
     members.push(Member {
       series,
       furthest: max(series.end(), members.last()?.furthest else series.end()),
@@ -77,6 +124,8 @@ internal fn Family.new(take route: Route, all: [Series]) -> Family {
 
   Family { route, members, width: Size(all.sum(series => Int(series.size))) }
 }
+
+internal fn Family.all(self) -> List<Series> { @members.map(member => member.series) }
 
 // The bytes that the series needs of this item, counting from `base`.
 internal fn Family.bytes(self, series: Series, index: u64, base: NodeId) -> Run {
@@ -91,11 +140,12 @@ internal fn Family.conditions(self, place: Int, bytes: Run) -> List<(NodeId, i12
     for member in reverse @members[..@members.partition_point(each => each.series.start() <= at)] {
       if member.furthest <= at { break }
       series = member.series
+      gate = series.gate else continue
       is_alike =
         series.size == bytes.size and (@route is :items(_) or series.offset == bytes.offset)
       distance = u64.wrap(at - series.start())
       if is_alike and at < series.end() and distance % series.stride == 0 {
-        found.push((series.gate, i128(series.from) + distance / series.stride))
+        found.push((gate, i128(series.from) + distance / series.stride))
       }
     }
   }
@@ -131,6 +181,7 @@ internal fn Family.merge(
 }
 
 fn Family.is_needed_along(self, other: Series, series: Series, index: u64) -> Bool {
+  if @route is :nodes(_, _, _) { return series.place(index) < other.to }
   other.gate == series.gate
     and index < other.to
     and (@route is :items(_) or other.place(index) == series.place(index))

@@ -207,6 +207,20 @@ fn any_pool(edit rng: random.Rng, edge: Int) -> Program {
   program
 }
 
+test "a plan allows for a long list's item that the condition cuts into pieces" {
+  var program = Program {}
+  program.store(pool, List.filled(32 * node_count, u8(1)))
+  watches: List<Text> = ["first(pool.nodes, 39)", "first(pool.nodes, 40).v"]
+  case = Case {
+    symbols: pool_symbols(),
+    program,
+    watches,
+    only_if: "pool.bytes[1249] + pool.bytes[1252]",
+  }
+
+  expect case.hit(each(6..40)).usage == Usage { reads: 6 }
+}
+
 // In each of these, $ is the pool, and # and % are a node's index and a byte's, near the edge.
 // These come first, and give what's before the edge in few reads.
 const openings: List<Text> = [
