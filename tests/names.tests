@@ -41,3 +41,23 @@ test "a variable with no name is accepted, but doesn't stand for a missing opera
   expect frame_for(symbols).evaluate("p->amount") == :value(:number(950))
   expect_refused(symbols, each("p->amount >", "p->amount -", "p->amount++", ""))
 }
+
+// Something is missing from each.
+const unfinished: List<Text> = [
+  "", " ", "p->amount >", "p->amount * ", "1 +", "+ 1", "1 &&", "|| 1", "p ==", "-", "!", "*", "&",
+  "(", "()", "p[]", "p[", "[0]", ".amount", "->amount", "p.", "p->", "p..amount", "first(",
+  "first(, 2)", "first(p, )", "first(p, 2).", "slice(, 1, 1)", "slice(p, , 1)", "slice(p, 1, )",
+  "text(, 1)", "text(s, )", "text(s, , 1)",
+]
+
+test "an unfinished expression is refused, even if each piece of it names a variable and a field" {
+  text = each(unfinished)
+  var names = Set<Text>()
+  for from in 0..=text.size {
+    for to in from..=text.size { names.add(text[from..to]) }
+  }
+
+  names.retain(name => name is not ("p" | "s" | "amount"))
+  type: Type = each(:i32, :pointer(:u8), :pointer(:record("Payment")))
+  expect_refused(symbols_with(names.keys(), type), text)
+}
