@@ -15,6 +15,7 @@
 9. A skipped pass leaves nothing saved, and never costs me a frame that I had.
 10. A refused read never makes a hit's time grow with the square of a text's or a list's length.
 11. If a hit makes n reads with an ample allowance, any allowance of n or more gives the same values, in no more reads, and the hit isn't cut short.
+12. An unfinished expression is refused, whatever my variables and fields are named.
 
 ## Other rules
 - Any simulator can be watched through `Target`.
@@ -49,4 +50,5 @@
 - A pointer can only be compared with a pointer, and only for equality. For arithmetic, write `&p[i]`.
 - `*&x` is x, even at address 0. Any other pointer is null if it's 0.
 - If several variables of one name are in scope, the narrowest scope wins, and in a tie the first that was listed.
+- A variable or a field may have no name, but no expression can mean it.
 - Brackets and prefix operators nest at most 99 deep, to protect the stack. A type takes less than 4 GiB.

@@ -331,6 +331,7 @@ fn Compiler.parse_primary(edit self) -> Operand {
 
   start = @token_start()
   name = @input.eat_word(word_bytes)
+  if name.is_empty() { fail @input.error("expected a value") }
   if @symbols.variable(name, @instruction) is some(variable) { return @locate(variable) }
 
   match name {
@@ -340,7 +341,6 @@ fn Compiler.parse_primary(edit self) -> Operand {
     "first" | "slice" | "text" if @is_next("(") => {
       fail @input.error_at(start, "{name} has to begin the expression")
     }
-    "" => fail @input.error("expected a value")
     else => fail @input.error_at(start, "there's no variable {name} at instruction {@instruction}")
   }
 }
