@@ -51,4 +51,5 @@
 - `*&x` is x, even at address 0. Any other pointer is null if it's 0.
 - If several variables of one name are in scope, the narrowest scope wins, and in a tie the first that was listed.
 - A variable or a field may have no name, but no expression can mean it.
+- The limit of 1,000 for each byte goes by the whole value or item, with its padding, and not by each record inside it. A count, a limit or a constant length of 0 gives no item, so it isn't refused.
 - Brackets and prefix operators nest at most 99 deep, to protect the stack. A type takes less than 4 GiB.

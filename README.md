@@ -173,6 +173,8 @@ The types are integers, bools, pointers, arrays and records, on a little-endian 
 
 A type can be at most 1,000 deep, and so can whatever a pointer points to. An integer, a bool or a pointer is 0 deep. An array is one deeper than its item, and a record is one deeper than its deepest field, or 1 deep if it has none.
 
+A whole record or array can have at most 1,000 integers, bools and pointers for each of its bytes, which only unions can exceed. An expression that would give one with more, even as an item of a list or a slice, is a BadExpression, whether it's watched or evaluated later. The type is still accepted, and you can watch its fields.
+
 ## Cost
 On one busy x86-64 core, a hit on a field through two pointers took 40 to 90 ns, and one with the demo's nine reads 100 to 190 ns (bench/main.stet). An instruction with no point usually costs one table lookup.
 

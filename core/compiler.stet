@@ -7,7 +7,7 @@ import ./expression {
   Source, Walk, ZeroEnded,
 }
 import ./numbers { Number, Operator }
-import ./symbols { Instruction, Symbols, Type, Variable, word }
+import ./symbols { Instruction, Symbols, Type, Variable, max_scalars_per_byte, word }
 
 // `offset` is the byte of the expression at which the mistake was found.
 pub data BadExpression { expression: Text, offset: Size, message: Text }
@@ -93,6 +93,11 @@ fn Compiler.parse_all(edit self) -> Result {
   }
 
   @input.expect_end()
+  if result.type_given() is some(type) and @symbols.is_too_dense(type) {
+    most = max_scalars_per_byte.with_commas()
+    fail @input.error_at(0, "the value has over {most} integers, bools and pointers for each byte")
+  }
+
   result
 }
 

@@ -78,6 +78,23 @@ internal data ZeroEnded { bytes: Items, limit: u64, is_limit_the_end: Bool }
 
 internal type Result = single(Operand) | walk(Walk) | slice(Slice) | zero_ended(ZeroEnded)
 
+// The type of its value, or of each item. It's none if there can't be any items.
+internal fn Result.type_given(self) -> read Type? {
+  from self
+
+  match self {
+    :single(operand) if operand.type is not :array(_, 0) => operand.type
+    :walk(walk) if walk.count > 0 => walk.pick.type
+    :slice(slice) if slice.limit > 0 => if slice.pick is some(pick) {
+      pick.type
+    } else {
+      slice.items.type
+    }
+    :zero_ended(text) if text.limit > 0 => text.bytes.type
+    else => none
+  }
+}
+
 internal data Expression { nodes: List<Node>, result: Result }
 
 // A point's `only_if`. It's false if the node `value` is 0.

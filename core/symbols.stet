@@ -37,7 +37,12 @@ pub data Variable { name: Text, type: Type, location: Location, scope: Scope = S
 const max_type_depth = 1000
 
 type Depth = Size where it <= max_type_depth
-type Extent { size: u32, depth: Depth }
+
+// Fields may overlap, so without this one saved byte could give a value of any size.
+internal const max_scalars_per_byte = 1000
+
+// The count of scalars stops at the largest u64, which is far over the limit for any size.
+type Extent { size: u32, depth: Depth, scalars: u64 }
 
 pub type Symbols {
   records: Map<Text, Record>,
@@ -128,7 +133,7 @@ fn Symbols.check_layout(self, record: Record) -> Extent fails BadSymbol {
   if @records.has(record.name) { fail BadSymbol { name: record.name, flaw: :duplicate } }
   if record.size == 0 { fail BadSymbol { name: record.name, flaw: :empty } }
 
-  var names = Set<Text>(), depth: Depth = 1
+  var names = Set<Text>(), depth: Depth = 1, scalars: u64 = 0
   for field in record.fields {
     name = "{record.name}.{field.name}"
     if names.has(field.name) { fail BadSymbol { name, flaw: :duplicate } }
@@ -136,6 +141,7 @@ fn Symbols.check_layout(self, record: Record) -> Extent fails BadSymbol {
 
     held = @measure(field.type, max_type_depth - 1) catch flaw { fail BadSymbol { name, flaw } }
     depth = max(depth, held.depth + 1)
+    scalars = scalars.saturating_add(held.scalars)
     if Int(field.offset) + held.size > record.size {
       fail BadSymbol { name, flaw: :outside_record }
     }
@@ -145,7 +151,7 @@ fn Symbols.check_layout(self, record: Record) -> Extent fails BadSymbol {
     fail BadSymbol { name: record.name, flaw: :bad_link }
   }
 
-  Extent { size: record.size, depth }
+  Extent { size: record.size, depth, scalars }
 }
 
 fn Symbols.check_variable(self, variable: Variable) fails BadSymbol {
@@ -196,18 +202,30 @@ fn Symbols.measure(self, type: Type, room: Depth = max_type_depth) -> Extent fai
     :array(item, length) => {
       if room == 0 { fail :too_deep }
       inner = @measure(item, room - 1)
-      Extent { size: inner.size.checked_mul(length) else fail :too_large, depth: inner.depth + 1 }
+      Extent {
+        size: inner.size.checked_mul(length) else fail :too_large,
+        depth: inner.depth + 1,
+        scalars: inner.scalars.saturating_mul(length),
+      }
     }
     else => Extent {
       size: type.scalar()?.size else panic("every other type is a scalar"),
       depth: 0,
+      scalars: 1,
     }
   }
 }
 
-// The type has to come from these symbols.
-internal fn Symbols.size_of(self, type: Type) -> u32 {
-  @measure(type).size catch _ { panic("Symbols.new measured every type") }
+// For each of these, the type has to come from these symbols.
+internal fn Symbols.size_of(self, type: Type) -> u32 { @extent_of(type).size }
+
+internal fn Symbols.is_too_dense(self, type: Type) -> Bool {
+  extent = @extent_of(type)
+  extent.scalars > max_scalars_per_byte * u64(extent.size)
+}
+
+fn Symbols.extent_of(self, type: Type) -> Extent {
+  @measure(type) catch _ { panic("Symbols.new measured every type") }
 }
 
 // The name has to come from a type in these symbols.
