@@ -2,7 +2,7 @@
 // waits for it.
 
 import ../snappoint { Target }
-import ./crossings { Atlas, ItemRead }
+import ./atlas { Atlas, ItemRead }
 import ./expression { Chain, NodeId }
 import ./fetched { Fetched, too_many_hits }
 import ./granted { Granted, Split }
@@ -373,6 +373,7 @@ inline fn Capturer.fetch(edit self, span: Span, edit tape: Tape) -> Size? {
 spec fn Capturer.has_recorded_calls(self, before: Capturer, tape: Tape, tape_before: Tape) -> Bool {
   @spent(before)
     and @read_only_new_spans(before.fetched)
+    and repeats_none_of(before.fetched)
     and (@is_in_step_with(tape) or not before.is_in_step_with(tape_before))
     and tape.finished == tape_before.finished
     and tape.pending.adds_answers_to(tape_before.pending)
@@ -399,6 +400,14 @@ spec fn Capturer.read_only_new_spans(self, before: Fetched) -> Bool {
   every span: Span {
     Target.read(span.address, span.size).calls.size + Int(before.has(span))
       == Int(@fetched.has(span))
+  }
+}
+
+// No span has been read twice, counting those that the table had before. This holds at each read,
+// and not only at the end of a call.
+spec fn repeats_none_of(before: Fetched) -> Bool {
+  every span: Span {
+    Target.read(span.address, span.size).calls.size + Int(before.has(span)) <= 1
   }
 }
 

@@ -1,33 +1,18 @@
 // A loop's reads are planned once for all of its items. That won't do for a list that crosses what
-// other expressions need, since each item may then belong to a different read. So a hit asks here
-// for the read that the item would have had, if an ample allowance had let it be planned by itself.
+// other expressions need, since each item may then belong to a different read. This finds those
+// lists, and leaves their reads to be looked up in an atlas.
 
+import ./atlas { Atlas, ItemRead, Targets }
 import ./expression { Address, NodeId }
 import ./graph { Graph, Need, Row, Track }
 import ./overlap { Overlaps }
-import ./plan { Load, Part, Read, unchecked }
+import ./plan { unchecked }
 import ./runs { Run, Runs, bytes_of }
 import ./series { Family, Route, Series, root_of, series_of }
-import ./symbols { Scalar, word }
-
-// A need in the loop of a list that crosses others.
-internal data ItemRead {
-  base: NodeId,
-  is_through_pointer: Bool,
-  series: Series,
-  family: Frozen<Family>,
-  load: (NodeId, Scalar)?,
-  // If a node's link is in the same read as its first field, the two parts are tried together.
-  link: Series?,
-}
-
-internal inline fn ItemRead.bytes(self, index: u64) -> Run { @family.bytes(@series, index, @base) }
+import ./symbols { word }
 
 // The most that a plan's item reads can take in one hit.
 internal data Cost { reads: Int = 0, bytes: Int = 0 }
-
-// The original node for the pointer at each address, if the plan follows it.
-type Targets = Map<Address, NodeId>
 
 internal type Crossings {
   families: Map<Route, Frozen<Family>>,
@@ -196,7 +181,7 @@ fn Crossings.conditions(self, graph: Graph, bytes: Run, most_hops: Size) -> List
   var base = bytes.base, hops = List<Int>()
   for _ in 0..most_hops {
     pointer = graph.source(base) else break
-    if @families.get(:pointers(pointer.base, hops)) is some(family) {
+    if @families.get(:pointers(pointer.base, copy hops)) is some(family) {
       found += family.conditions(pointer.offset, bytes)
     }
 
@@ -207,9 +192,6 @@ fn Crossings.conditions(self, graph: Graph, bytes: Run, most_hops: Size) -> List
   found
 }
 
-// What a hit has to know of the planned reads, to place an item among them.
-internal type Atlas { runs: Runs, internal readonly overlaps: Overlaps, targets: Targets }
-
 // Returns none if no list crosses anything, so that most plans keep nothing more.
 internal fn Crossings.atlas(take self, take runs: Runs, take overlaps: Overlaps) -> Atlas? {
   claim if result is some(atlas) { atlas.overlaps.slots == overlaps.slots }
@@ -217,86 +199,7 @@ internal fn Crossings.atlas(take self, take runs: Runs, take overlaps: Overlaps)
   if @items.is_empty() { none } else { Atlas { runs, overlaps, targets: @targets } }
 }
 
-// Bytes that the item's read is sure to lie inside. They're quicker to find than the read.
-internal inline fn Atlas.bounds(self, item: ItemRead, index: u64) -> Run? {
-  (bytes, is_planned) = @locate(item, index)
-  if is_planned and @runs.always_around(bytes) is some(run) { return run }
-  margin = item.family.width - bytes.size
-  Run { ..bytes, offset: bytes.offset -% margin, size: try Size.of(bytes.size + 2 * margin) }
-}
-
-internal fn Atlas.read(self, item: ItemRead, index: u64) -> Read {
-  proved require item.fits(@overlaps.slots)
-  claim result.fits(@overlaps.slots)
-  claim never panics
-
-  (bytes, is_planned) = @locate(item, index)
-  run = @run_around(item, index, bytes, is_planned)
-  part = Part { at: bytes.offset - run.offset, size: bytes.size }
-  var parts: List<Part> = if part.size < run.size { [part] } else { [] }
-  if item.link is some(link)
-      and index < link.to
-      and run.holds(item.family.bytes(link, index, run.base)) {
-    parts.push(Part { at: link.offset - run.offset, size: link.size })
-  }
-
-  overlap = if is_planned { @overlaps.look_up(run) } else { none }
-  Read {
-    base: item.base,
-    is_through_pointer: item.is_through_pointer,
-    guard: none,
-    offset: run.offset,
-    size: run.size,
-    is_repeat: false,
-    loads: if item.load is some((slot, scalar)) {
-      [Load { at: part.at, scalar, slot }]
-    } else {
-      []
-    },
-    parts,
-    pieces: overlap?.pieces(part) else [],
-    overlap,
-  }
-}
-
-// A need that the plan has too keeps its run. The rest are merged by the rules of `Runs`.
-fn Atlas.run_around(self, item: ItemRead, index: u64, bytes: Run, is_planned: Bool) -> Run {
-  claim result.holds(bytes)
-
-  if is_planned and @runs.find(bytes) is some(run) { return run }
-  (family, place) = (item.family, item.series.place(index))
-  family.merge(item.series, index, bytes, other => {
-    if item.series.gate is none { return true }
-    other_place = if family.route is :items(_) { other.offset } else { place }
-    not (is_planned and @runs.find(other) is not none)
-      and family.conditions(other_place, other) == family.conditions(place, bytes)
-  })
-}
-
-// Returns the item's bytes, and whether their base is a node that the plan has too.
-inline fn Atlas.locate(self, item: ItemRead, index: u64) -> (Run, Bool) {
-  base = @base_at(item.family.route, item.series.place(index))
-  (item.family.bytes(item.series, index, base else item.base), base is not none)
-}
-
-inline fn Atlas.base_at(self, route: Route, place: Int) -> NodeId? {
-  match route {
-    :items(root) => root
-    :pointers(root, hops) => {
-      var base = try @targets.get(Address { base: root, offset: place })
-      for offset in hops { base = try @targets.get(Address { base, offset }) }
-      base
-    }
-    // No path is long enough to reach a node that's left to a loop, and a list's needs are series.
-    :nodes(_, _, _) => none
-  }
-}
-
-// Neither of these uses a slot past this many.
+// It uses no slot past this many.
 internal spec fn Crossings.fits(self, slots: Int) -> Bool {
   every _, item in @items { item.fits(slots) }
-}
-
-internal spec fn ItemRead.fits(self, slots: Int) -> Bool {
-  @base < slots and if @load is some((slot, _)) { slot < slots }
 }

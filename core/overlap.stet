@@ -18,6 +18,7 @@ internal type Overlap {
   // What a plan counts for the run, on top of the condition's reads.
   internal readonly extra_reads: List<Part>,
 }
+  claim @edges.is_sorted()
 
 internal type Overlaps {
   by_base: Map<NodeId, List<Ask>>,
@@ -135,6 +136,8 @@ fn has_byte(run: Run, offset: i128) -> Bool { run.offset <= offset < run.end() }
 
 // Where the others begin and end inside the run, counting from its start.
 fn edges_in(run: Run, others: [Run]) -> List<Size> {
+  claim result.is_sorted()
+
   var edges = List<Size>()
   for other in others {
     for edge in [i128(other.offset), other.end()] {
@@ -148,6 +151,9 @@ fn edges_in(run: Run, others: [Run]) -> List<Size> {
 }
 
 fn cut(from: Size, to: Size, edges: [Size]) -> List<Part> {
+  proved require from <= to and edges.is_sorted()
+  claim never panics
+
   var pieces = List<Part>(), at = from
   for edge in edges[edges.partition_point(each => each <= from)..] {
     if edge >= to { break }

@@ -1,7 +1,8 @@
 // Turns a graph into the steps of a hit. Neighboring bytes are fetched by one read, and nothing is
 // worked out unless it decides what to read.
 
-import ./crossings { Atlas, Cost, Crossings, ItemRead }
+import ./atlas { Atlas, ItemRead }
+import ./crossings { Cost, Crossings }
 import ./expression { Chain, Condition, Expression, Guard, Node, NodeId }
 import ./graph { Block, Graph, Loop }
 import ./numbers { Number, Operator, address_at }
