@@ -44,21 +44,25 @@ internal fn Runs.separate(
   needs: [Need],
   further: fn(Run) -> List<(NodeId, i128)>,
 ) {
-  merged = Set.of(@conditions.filter_map((bytes, _) => {
-    run = try @find(bytes)
-    if run == bytes { none } else { run }
-  }))
+  var by_run = Map<(Run, Conditions), List<Run>>()
+  for bytes, guards in @conditions {
+    run = @find(bytes) else panic("every need was merged into a run")
+    if run != bytes { by_run.get_or_insert((run, guards), []).push(bytes) }
+  }
 
-  var names = Map<List<(NodeId, i128)>, NodeId>()
-  for bytes, edit guards in @conditions {
-    if not (run_around(@groups, bytes, guards) is some(run) and merged.has(run)) { continue }
-    others = further(bytes)
-    if not others.is_empty() {
-      guards.push(names.get_or_insert(others, graph.nodes.size + names.size))
+  // Needs that differ from the rest of their run get a made-up guard, for each way of differing.
+  var has_changed = false
+  for (run, guards), parts in by_run {
+    var ways = Map<List<(NodeId, i128)>, Size>()
+    for bytes in if @conditions.get(run) == guards { parts + [run] } else { parts } {
+      way = ways.get_or_insert(further(bytes), ways.size)
+      if way == 0 { continue }
+      @conditions[bytes].push(graph.nodes.size + way)
+      has_changed = true
     }
   }
 
-  if names.is_empty() { return }
+  if not has_changed { return }
   @groups = merge(graph, needs, need => @conditions.get(bytes_of(graph, need)) else [])
 }
 
