@@ -68,6 +68,8 @@ fn watch_pool(count: Size, is_read_whole: Bool) {
     payments = "slice(batch.items, batch.count, 178956970)"
     watch(service, [payments, picks], reads: 2, :slice(amounts, 0))
     watch(service, [payments, "first(batch.items, 0xffffffff).amount"], reads: 2, :items(amounts))
+    apart = ["first(batch.items->next, 0xffffffff).card", "first(batch.items, 0xffffffff).amount"]
+    watch(service, [payments, apart[0], apart[1]], reads: 2, :items(amounts))
     watch(service, ["text(name, {count}, 0xffffffff)", letters], reads: 2, name)
   } else {
     watch(service, [picks], reads: 1 + count, :slice(amounts, 0))
