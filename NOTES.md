@@ -1,7 +1,8 @@
 # Notes
 ## Open questions
-- Do a condition's reads count against the allowance? I kept rule 3, so they do, and they come first. Where that leaves too few, a watch is unavailable and the hit is cut short, though a point with no condition would have had its value.
-- If the condition loads a field from the middle of a watch's read, the watch can't both be one read and load it once. I kept rule 4, even for a record that's watched whole, so the two sides take a read each.
+- Rule 11 and "nothing else takes more reads" clash where a long list's later items overlap other needs. Merging them differently from an ample allowance saves a read on some memory, and costs one on other memory. I kept rule 11, so such a hit may take more reads than it once did, though never more than with an ample allowance. Is that right?
+- Should a record with no fields count toward the limit of 1,000 for each byte? Only integers, bools and pointers do, as the ticket says, so unions of empty records can still give an enormous value.
+- Should two unnamed variables with the same scope be accepted? They're still a duplicate, like any two of one name.
 
 ## Rules that must always hold
 1. What I watched has the value that it had at that moment, whatever the service did afterward.
@@ -22,7 +23,7 @@
 - A point is hit just before its instruction runs.
 - A point's condition is worked out first, and is true or false as it would be on the left of `&&`. One that's a fault or is unavailable counts as true, even if it's the allowance that it ran out of.
 - A skipped pass reads no memory and no register for the watches, so the condition's reads are never merged with theirs. It counts only in `skipped`.
-- A frame has its condition's bytes and registers, and its usage counts those reads, but the condition isn't one of its watches.
+- A frame has its condition's bytes and registers, and its usage and allowance count those reads, but the condition isn't one of its watches.
 - In a hit, the watches make the reads that they would with no condition, less the bytes that the condition asked for through the same pointer in that pass. Each stretch that's left is one read, in the turn of the first watch that needs it. A slice's whole items and a counted text are still read whole.
 - One read is one request for one run of bytes, whether or not it's granted. Registers aren't reads. The bytes of a hit are bounded by its expressions, and not by the allowance.
 - Reads go to a point's expressions in the order that they were given.
@@ -40,7 +41,7 @@
 - Once a hit has those bytes, a later read that lies wholly inside them costs nothing, doesn't cut the hit short, and can lead to further memory. That holds for any pointer, and for any number of a list's nodes. A read that lies across two slices is made.
 - A picked item is needed under a condition of its own, which is that the length reaches it, and so is a byte of a zero-ended text. Slices with the same `items` and `length` share those conditions.
 - A list may have more items than the allowance has reads, and get them from a slice. A text or picked fields may get them from their own array too, if it's watched whole, but a linked list's nodes cost reads there. Once a text or picked fields are that far into such an array, a later read inside the array is left out too, as is one inside a read that the condition made of the same items.
-- The allowance doesn't change which needs are merged.
+- The allowance doesn't change which needs are merged, or whose turn a merged read takes. Lists share their nodes' reads even if one begins further along.
 - A hit goes on to a slice's later items after a picked field is refused or meets a null pointer. A zero-ended text stops at a byte that's refused.
 - `first` doesn't read its last item's link, so it can't say whether there are more. It stops when it returns to a node that it has passed.
 - A list, a slice or a text that was only partly captured is unavailable, and not shorter. A smaller count gives the part that's there.

@@ -133,6 +133,8 @@ It prints:
 ```
 A condition gives a bool, an integer or a pointer, as on the left of `&&`. If it's false, the pass is skipped: nothing is read for the watches, and nothing is saved. If it's a fault or is unavailable, the pass is a hit, and you can evaluate the condition on its frame to see what went wrong.
 
+A condition that runs out of reads lets the pass through too, and may still be false on that frame. Only `frame.usage.is_cut_short` shows it.
+
 The condition's reads come first, and **count toward `reads`**, so leave room for them. They aren't merged with the watches', which read around the bytes that the condition asked for. `point.plan.reads()` allows for both.
 
 ## Calls
@@ -167,7 +169,11 @@ To watch a simulator of your own, have it provide the port `Target`, which reads
 
 Like `first`, `slice` and `text` have to begin the expression, and their limit is a literal. A length is any integer expression. One that's negative, or more than an array holds, is an index out of bounds.
 
-Once a hit has a slice's whole items or a counted text, a later read that lies inside those bytes costs nothing. So watch the slice first.
+Once a hit has a slice's whole items or a counted text, a later read that lies inside those bytes costs nothing. So watch the slice first. A linked list's nodes cost no reads inside a slice, but they do inside an array that's watched whole.
+
+Fields that are picked through a wild pointer can use up the allowance, since each item is tried. So watch them last.
+
+If several variables of one name are in scope, the narrowest scope wins, so an outer variable that moves can hide an inner one. Don't list the outer one where the inner one is in scope.
 
 The types are integers, bools, pointers, arrays and records, on a little-endian machine with eight-byte pointers. There are no floats, string literals or casts.
 
@@ -183,6 +189,8 @@ A pass that `payment->amount < 0` skipped took 30 to 50 ns, and skipped passes u
 `first` is planned item by item, up to its count or just past the allowance, whichever is less. Each item takes 1 to 2 KB while the point is being set. A hit spends no time on the items past where a list ends, loops back or loses its link. `add` refuses a point whose lists need more than `max_items` in all, counting one more for each pointer that's followed from an item. The default is a million, which takes seconds to plan, and 1 GB or more.
 
 A slice's picked items and a zero-ended text's bytes are planned and counted in the same way, and a hit spends no time on those past the length or the zero. Whole items and counted text don't count, and take about 3 µs to set with any limit. A list that lies inside a slice can be longer than the allowance, so the rest of it is planned as a loop. With 2,000,000 items, a hit took 80 to 360 ns for each (test/largest_slices.stet). A point with thousands of different counts has many such loops, and then those count toward `max_items`.
+
+If such a loop crosses other expressions' bytes, a hit looks up the read that each item belongs to. That adds 10 to 50 ns for an item that's already granted, and up to 500 ns for one that has to be read. The time to set a point grows with the square of how many of its picked slices overlap: 2,000 took 0.2 s.
 
 After a refused read, a hit's time is in proportion to the parts that it tries, in whatever order they come. A text of 65,535 letters in a buffer that was refused took 50 ms (test/refused_reads.stet).
 
@@ -214,9 +222,11 @@ These are also only tested:
 - A hit that runs out of reads sets `is_cut_short`, and a plan keeps to `max_items`. Both are tried on random lists.
 - After a refused merge, the parts that are read match a byte-by-byte model (tests/refusals.tests).
 - After a slice, just the reads that lie inside it are left out (tests/reads.tests), even for lists that are longer than the allowance (tests/long_lists.tests).
+- If a hit makes n reads with an ample allowance, any allowance of n or more gives the same values, in no more reads, and isn't cut short. That's tried on random long lists and texts, with unions, conditions and unreadable bytes (tests/allowances.tests).
 - A hit doesn't wait for items or bytes that aren't there (timed in test/short_lists.stet and test/short_slices.stet).
 - After a refused read, a hit's time doesn't grow with the square of a text's or a list's length (timed in test/refused_lengths.stet).
-- Leading zeros, and types that are too deep, are refused. That's tried on random literals and types.
+- Leading zeros, types that are too deep, and values with too much for each byte are refused. That's tried on random literals and types.
+- An unfinished expression is refused, whatever the variables and fields are named (tests/names.tests).
 - Examples cover merging neighbors into one read, how a text is shown, the 4 GiB limit on a slice, checking symbols, error messages, the machine's instructions and registers, and its pass before each instruction.
 
 Setting a point and looking at a frame aren't proved free of panics, and some of their indexes are checked at run time. Neither happens during a pass. They're tested on odd expressions and extreme symbols, including types that are nested a million times.
