@@ -38,7 +38,7 @@ Service is Target {
 
   fn read(self, address: u64, size: Size, edit into: List<u8>) -> Bool {
     if size > 16 { return false }
-    for at in address..address + u64(size) { into.push(@byte_at(at)) }
+    for at in 0..size { into.push(@byte_at(address +% u64(at))) }
     true
   }
 }
