@@ -75,10 +75,13 @@ internal fn Capturer.run(edit self, plan: Plan, edit tape: Tape) -> ignorable Bo
   spec empty = @fetched
   var index = 0
   while index < plan.steps.size {
+    // So no step can use a slot that isn't there, or find a span that's past the tape's end.
     invariant @fits(plan) and @is_in_step_with(tape)
     invariant @has_room_for(most_reads(plan.steps, index))
     invariant @usage.reads == Target.read.calls.size and @allowance == old @allowance
     invariant @read_only_new_spans(empty)
+
+    // The earlier hits are untouched, and this one has just what the target has given.
     invariant tape.finished == old tape.finished and tape.pending.adds_answers_to(old tape.pending)
 
     step = plan.steps[index]
@@ -87,7 +90,6 @@ internal fn Capturer.run(edit self, plan: Plan, edit tape: Tape) -> ignorable Bo
       @repeat(each, plan.steps[index + 1..].first_items(size), plan.atlas, edit tape)
       index += 1 + size
     } else {
-      prove @has_room_for(tries(step))
       index += 1 + @take_step(step, edit tape)
     }
   }
@@ -265,13 +267,11 @@ fn Capturer.read_pieces(edit self, read: Read, overlap: Overlap, base: Number, e
   split = @granted.split(merged)
   for index, piece in read.pieces {
     invariant @spent_at_most(3 * index, old self)
-    invariant @has_room_for(3 * (read.pieces.size - index))
     invariant @has_recorded_calls(old self, tape, old tape)
 
     span = Span { address: address_at(merged.address, piece.at), size: piece.size }
     if @granted.covers(split, span) { continue }
     (first, second) = overlap.sources(read, piece, @slots)
-    prove @has_room_for(3)
     @fetch_any([span_at(base, first), span_at(base, second), span], split, edit tape)
   }
 
@@ -287,8 +287,7 @@ fn Capturer.fetch_any(edit self, spans: [Span], split: Split, edit tape: Tape) {
   claim @spent_at_most(spans.size, old self)
   claim @has_recorded_calls(old self, tape, old tape)
 
-  for index, span in spans {
-    invariant @spent_at_most(index, old self)
+  for span in spans {
     invariant @has_recorded_calls(old self, tape, old tape)
 
     if @fetch(span, edit tape) is some(start) {

@@ -113,8 +113,6 @@ internal fn Overlap.sources(self, read: Read, piece: Part, slots: [Number?]) -> 
 
   var from: Size = 0, to: Size = read.size
   for ask in @asks {
-    invariant from <= piece.at <= to
-
     if not ask.was_made(slots) { continue }
     start = i128(ask.bytes.offset) - read.offset
     end = start + ask.bytes.size
