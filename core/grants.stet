@@ -27,12 +27,32 @@ internal type Grants { pages: List<Page> = [Page { from: 0, entries: [] }] }
 internal fn Grants.new() -> Grants { Grants {} }
 
 internal inline fn Grants.clear(edit self) {
-  @pages.truncate(1)
+  if @pages.size > 1 { @pages.truncate(1) }
   @pages[0].entries.clear()
 }
 
 // The new grant mustn't lie inside an earlier one. It takes the place of any that lie inside it.
-internal fn Grants.add(edit self, new: Grant) {
+internal inline fn Grants.add(edit self, new: Grant) {
+  claim every end: Size {
+    if (old self).ends_by(end) and new.ends_by(end) { @ends_by(end) }
+  }
+
+  // Most grants come in order of address.
+  edit page = @pages[@pages.size - 1]
+  is_last = if page.entries.last() is some(last) {
+    last.grant.part.address < new.part.address
+  } else {
+    true
+  }
+
+  if is_last and page.from <= new.part.address and page.entries.size < page_size {
+    page.entries.push(Entry { grant: new, reach: new.part.end() })
+  } else {
+    @add_anywhere(new)
+  }
+}
+
+fn Grants.add_anywhere(edit self, new: Grant) {
   claim every end: Size {
     if (old self).ends_by(end) and new.ends_by(end) { @ends_by(end) }
   }
