@@ -58,8 +58,15 @@ fn Grants.add_anywhere(edit self, new: Grant) {
   }
 
   for index in reverse @page_of(new.part.address)..@page_of(new.part.end() - 1) + 1 {
+    from = @pages[index].from
     edit entries = @pages[index].entries
     insert(edit entries, new)
+
+    // Of the grants that reach in from earlier pages, only the one that goes furthest matters.
+    if entries.get(1) is some(second) and second.grant.part.address <= from {
+      _ = entries.remove(0)
+    }
+
     if entries.size > page_size {
       upper = entries.split_off(page_size / 2)
       @pages.insert(index + 1, Page { from: upper[0].grant.part.address, entries: upper })

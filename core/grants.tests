@@ -15,7 +15,10 @@ test "it agrees with a plain list of the grants" (seed: u32) {
   for count in [700, 20] {
     var plain = List<Grant>(), is_granted = List.filled(2000, false)
     for start in 0..count {
-      span = any_span(edit rng)
+      var span = any_span(edit rng)
+
+      // Long spans of one size overlap, but never lie inside each other.
+      if start > 400 and seed % 2 == 0 { span.size = 400 }
       (from, to) = (Int(span.address), Int(span.end()))
       expect grants.cover(span) == not is_granted[from..to].has(false)
       if grants.around(span) is some(found) {
@@ -31,4 +34,16 @@ test "it agrees with a plain list of the grants" (seed: u32) {
 
     grants.clear()
   }
+}
+
+test "many grants can lie across the start of a page" {
+  var grants = Grants()
+  for address in 0..u64(2000) {
+    grants.add(Grant { part: Span { address, size: 1 }, start: 0 })
+  }
+
+  var long = List.filled_by(600, at => Span { address: u64(at), size: 1000 })
+  if each(false, true) { long.reverse() }
+  for part in long { grants.add(Grant { part, start: 0 }) }
+  expect long.all(span => grants.around(span)?.part == span) and grants.pages.size < 50
 }
