@@ -1,9 +1,4 @@
 # Notes
-## Open questions
-- Rule 11 and "nothing else takes more reads" clash where a long list's later items overlap other needs. Merging them differently from an ample allowance saves a read on some memory, and costs one on other memory. I kept rule 11, so such a hit may take more reads than it once did, though never more than with an ample allowance. Is that right?
-- Should a record with no fields count toward the limit of 1,000 for each byte? Only integers, bools and pointers do, as the ticket says, so unions of empty records can still give an enormous value.
-- Should two unnamed variables with the same scope be accepted? They're still a duplicate, like any two of one name.
-
 ## Rules that must always hold
 1. What I watched has the value that it had at that moment, whatever the service did afterward.
 2. I'm never shown a guess. If an answer needs a byte that wasn't captured, I'm told that it's unavailable.
@@ -15,7 +10,7 @@
 8. A pass is skipped only if its condition was false at that moment.
 9. A skipped pass leaves nothing saved, and never costs me a frame that I had.
 10. A refused read never makes a hit's time grow with the square of a text's or a list's length.
-11. If a hit makes n reads with an ample allowance, any allowance of n or more gives the same values, in no more reads, and the hit isn't cut short.
+11. If a hit makes n reads with an ample allowance, any allowance of n or more gives the same values, in no more reads, and the hit isn't cut short. This outranks saving a read with a small allowance.
 12. An unfinished expression is refused, whatever my variables and fields are named.
 
 ## Other rules

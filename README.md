@@ -173,13 +173,13 @@ Once a hit has a slice's whole items or a counted text, a later read that lies i
 
 Fields that are picked through a wild pointer can use up the allowance, since each item is tried. So watch them last.
 
-If several variables of one name are in scope, the narrowest scope wins, so an outer variable that moves can hide an inner one. Don't list the outer one where the inner one is in scope.
+If several variables of one name are in scope, the narrowest scope wins, so an outer variable that moves can hide an inner one. Don't list the outer one where the inner one is in scope. Two variables with the same name and scope are refused as duplicates, even if the name is empty.
 
 The types are integers, bools, pointers, arrays and records, on a little-endian machine with eight-byte pointers. There are no floats, string literals or casts.
 
 A type can be at most 1,000 deep, and so can whatever a pointer points to. An integer, a bool or a pointer is 0 deep. An array is one deeper than its item, and a record is one deeper than its deepest field, or 1 deep if it has none.
 
-A whole record or array can have at most 1,000 integers, bools and pointers for each of its bytes, which only unions can exceed. An expression that would give one with more, even as an item of a list or a slice, is a BadExpression, whether it's watched or evaluated later. The type is still accepted, and you can watch its fields.
+A whole record or array can have at most 1,000 integers, bools and pointers for each of its bytes, which only unions can exceed. An expression that would give one with more, even as an item of a list or a slice, is a BadExpression, whether it's watched or evaluated later. The type is still accepted, and you can watch its fields. Records with no fields don't count toward this limit, so a union of them can still give an enormous value.
 
 ## Cost
 On one busy x86-64 core, a hit on a field through two pointers took 40 to 90 ns, and one with the demo's nine reads 100 to 190 ns (bench/main.stet). An instruction with no point usually costs one table lookup.
