@@ -1,7 +1,7 @@
 // Nests types a million times in each way. None of them may use up the stack.
 
 import ../snappoint { Field, Record, Recorder, Symbols, Target, Type, Variable }
-import ../tests/payments { Payments }
+import ../tests/payments { two_payments }
 
 const levels = 1_000_000
 
@@ -14,7 +14,7 @@ fn watch(records: [Record], take type: Type) -> Text {
 
   var recorder = Recorder(symbols)
   id = recorder.add(0, ["x"], reads: 1)
-  with Target = Payments {} { recorder.pass(0) }
+  with Target = two_payments() { recorder.pass(0) }
   frame = recorder.point(id)?.frame(1) else panic("the point was hit")
   "{frame.evaluate("x")}"
 }

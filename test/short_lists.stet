@@ -1,14 +1,15 @@
 // Checks that a hit doesn't wait for list items that aren't there.
 
 import ../snappoint { Recorder, Target, Usage }
-import ../tests/payments { Payments }
+import ../tests/payments { two_payments }
+import ../tests/sparse { Service }
 
 data Timing { time: Duration, values: List<Text>, usage: Usage }
 data WrongAnswer { values: List<Text> }
 data TooSlow { watches: Text }
 
 // Each # in `watches` is the count. The fastest round is the least disturbed, so it's the one kept.
-fn time_hits(watches: Str, count: Int, program: Payments) -> Timing {
+fn time_hits(watches: Str, count: Int, program: Service) -> Timing {
   var recorder = Recorder(payments.symbols()), time = 1h
   texts = watches.replace("#", "{count}")
   id = recorder.add(0, texts.split(';').list(), reads: 100_000)
@@ -26,7 +27,7 @@ fn time_hits(watches: Str, count: Int, program: Payments) -> Timing {
 }
 
 // A hit that pays for the missing items is hundreds of times slower, so there's room for noise.
-fn compare_with_ten(watches: Str, count: Int, program: Payments) -> Timing {
+fn compare_with_ten(watches: Str, count: Int, program: Service) -> Timing {
   (short, long) = (time_hits(watches, 10, program), time_hits(watches, count, program))
   Console.print("{watches}: 100 hits take {short.time} with 10, and {long.time} with {count}")
   if long.values != short.values or long.usage != short.usage {
@@ -37,8 +38,8 @@ fn compare_with_ten(watches: Str, count: Int, program: Payments) -> Timing {
   long
 }
 
-fn watch_two_payments(last_link: u64, amounts: Str) {
-  found = compare_with_ten("first(p, #).amount; count", 100_000, Payments { last_link })
+fn watch_two_payments(last_link: Int, amounts: Str) {
+  found = compare_with_ten("first(p, #).amount; count", 100_000, two_payments(last_link))
   if found.values != [amounts, "7"] or found.usage != Usage { reads: 3 } {
     fail WrongAnswer { values: found.values }
   }
@@ -59,10 +60,10 @@ fn main() {
   watch_two_payments(last_link: 0x1000, amounts: "[100, 20, <loops back>]")
 
   // The list ends, loops back to either node, leads nowhere, or has a link that can't be read.
-  endings: List<u64?> = [0, 0x1000, 0x2000, 0x3000, none]
+  endings: List<Int?> = [0, 0x1000, 0x2000, 0x3000, none]
   for watches in shapes {
     for last_link in endings {
-      _ = compare_with_ten(watches, 10_000, Payments { last_link })
+      _ = compare_with_ten(watches, 10_000, two_payments(last_link))
     }
   }
 }

@@ -2,7 +2,8 @@
 // whole items take no longer to set with a larger limit.
 
 import ../snappoint { Recorder, Target, Usage }
-import ../tests/batches { Service }
+import ../tests/batches { batch }
+import ../tests/sparse { Service }
 
 data Timing { time: Duration, values: List<Text>, usage: Usage }
 data WrongAnswer { values: List<Text> }
@@ -41,7 +42,7 @@ fn compare_with_ten(watches: Str, limit: Int, service: Service, reads: Size) -> 
 
 fn watch_a_batch_and_a_name() {
   watches = "slice(batch.items, batch.count, #).amount; text(name, #)"
-  found = compare_with_ten(watches, 100_000, Service(), reads: 100_000)
+  found = compare_with_ten(watches, 100_000, batch(), reads: 100_000)
   if found.values != ["[100, 20, 5]", "\"Acme\""] or found.usage != Usage { reads: 9 } {
     fail WrongAnswer { values: found.values }
   }
@@ -75,12 +76,12 @@ fn main() {
 
   // There are three items, none, a bad length, a null pointer, or a name that can't be read.
   services = [
-    Service(),
-    Service(count: 0),
-    Service(count: -1),
-    Service(items: 0, count: 5),
-    Service { ..Service(), name: 0 },
-    Service { ..Service(), name: 0x3006 },
+    batch(),
+    batch(count: 0),
+    batch(count: -1),
+    batch(items: 0, count: 5),
+    batch(name: 0),
+    batch(name: 0x3006),
   ]
 
   for watches in shapes {

@@ -4,7 +4,7 @@ import unix { Process }
 
 import ../machine { Machine, first_address }
 import ../snappoint { Recorder, Symbols, Target, Usage, Variable }
-import ../tests/conditions { Payment, Screening }
+import ../tests/conditions { Payment, screening }
 
 data WrongAnswer { condition: Text }
 data MemoryGrew { bytes: Int }
@@ -15,7 +15,7 @@ fn peak_memory() -> Int {
 }
 
 fn pass(edit recorder: Recorder, in_hand: Payment, times: Int) {
-  with Target = Screening { in_hand } {
+  with Target = screening(in_hand) {
     for _ in 0..times { recorder.pass(0) }
   }
 }

@@ -3,36 +3,16 @@
 import random
 import snappoint { Field, Record, Recorder, Symbols, Target, Type, Usage, Variable }
 
-// Only the bytes in `memory` can be read.
-data Program { registers: List<u64> = [], memory: Map<u64, u8> = Map() }
+import ./sparse { Service }
 
-fn Program.store(edit self, address: Int, bytes: [u8]) {
-  for at, byte in bytes { @memory[u64(address + at)] = byte }
-}
-
-fn Program.store_words(edit self, address: Int, words: [Int]) {
-  for at, word in words { @store(address + 8 * at, u64(word).le_bytes()) }
-}
-
-Program is Target {
-  fn register(self, number: u8) -> u64? { @registers.get(number) }
-
-  fn read(self, address: u64, size: Size, edit into: List<u8>) -> Bool {
-    var bytes = List<u8>()
-    for at in 0..size { bytes.push(@memory.get(address + u64(at)) else return false) }
-    into.extend(bytes)
-    true
-  }
-}
-
-data Case { symbols: Symbols, program: Program, watches: List<Text>, only_if: Text? = none }
+data Case { service: Service, watches: List<Text>, only_if: Text? = none }
 data Hit { reads: List<Text>, values: List<Text>, usage: Usage }
 
 fn Case.hit(self, allowance: Size) -> Hit {
-  var recorder = Recorder(@symbols)
+  var recorder = Recorder(@service.symbols)
   id = recorder.add(0, @watches.map(text => text[..]), allowance, only_if: @only_if)
   before = Target.read.calls.size
-  with Target = @program { recorder.pass(0) }
+  with Target = @service { recorder.pass(0) }
 
   point = recorder.point(id) else panic("the point wasn't removed")
   frame = point.frame(1) else panic("the condition is true")
@@ -75,11 +55,11 @@ fn merchant_case(take watches: List<Text>, take only_if: Text? = none) -> Case {
     ],
   )
 
-  var program = Program { registers: [0x1008, 0x1008] }
-  program.store(0x1000, u32(7).le_bytes())
-  program.store_words(0x1008, [0; 4])
-  program.store(0x1008, "Acme Hardware and Garden")
-  Case { symbols, program, watches, only_if }
+  var service = Service { symbols, registers: [0x1008, 0x1008] }
+  service.store_32(0x1000, 7)
+  service.store_words(0x1008, [0; 4])
+  service.store(0x1008, "Acme Hardware and Garden")
+  Case { service, watches, only_if }
 }
 
 test "a text isn't read again after its record was granted as a part of a refused read" {
@@ -100,12 +80,12 @@ test "nor are the fields that are picked from an array" {
     ],
   )
 
-  var program = Program {}
-  program.store(0x1000, u32(7).le_bytes())
-  for index in 0..24 { program.store_words(0x2000 + 16 * index, [index + 1, 0]) }
+  var service = Service { symbols }
+  service.store_32(0x1000, 7)
+  for index in 0..24 { service.store_words(0x2000 + 16 * index, [index + 1, 0]) }
 
   watches: List<Text> = ["ring", "first(ring, 99).amount", "bad", "count"]
-  found = Case { symbols, program, watches }.hit(each(4..30))
+  found = Case { service, watches }.hit(each(4..30))
   expect found.reads == ["388 at 1ffc refused", "384 at 2000", "4 at 1ffc refused", "4 at 1000"]
   expect found.values[1] == numbers(1, 24)
   expect found.values[3] == "7" and not found.usage.is_cut_short
@@ -126,10 +106,10 @@ test "a link that two lists share is read once, though they begin a node apart" 
     [in_register("pool", 0, node), in_register("h", 1, node), in_register("n", 2, :i32)],
   )
 
-  var program = Program { registers: [0x1000, 0x1000, 10] }
+  var service = Service { symbols, registers: [0x1000, 0x1000, 10] }
   for index in 0..12 {
     address = 0x1000 + 24 * index
-    program.store_words(address, [
+    service.store_words(address, [
       index + 1,
       if index < 11 { address + 24 } else { 0 },
       index + 101,
@@ -137,7 +117,7 @@ test "a link that two lists share is read once, though they begin a node apart" 
   }
 
   watches: List<Text> = ["slice(pool, n, 100)", "first(h, 100).v", "first(h->next, 100).w"]
-  found = Case { symbols, program, watches }.hit(each(3..15))
+  found = Case { service, watches }.hit(each(3..15))
   expect found.reads == ["240 at 1000", "24 at 10f0", "24 at 1108"]
   expect found.values[1..] == [numbers(1, 12), numbers(102, 112)] and not found.usage.is_cut_short
 }
@@ -189,34 +169,33 @@ fn pool_symbols() -> Symbols {
 
 // The nodes are linked in order. Near the node `edge`, a few links lead elsewhere, and a few bytes
 // can't be read.
-fn any_pool(edit rng: random.Rng, edge: Int) -> Program {
-  var program = Program { registers: [pool, pool, pool, u64(edge + rng.below(5))] }
+fn any_pool(edit rng: random.Rng, edge: Int) -> Service {
+  var service = Service {
+    symbols: pool_symbols(),
+    registers: [pool, pool, pool, u64(edge + rng.below(5))],
+  }
+
   for index in 0..node_count {
-    program.store_words(node_at(index), [node_at(index), node_at(index + 1), pool, node_at(index)])
+    service.store_words(node_at(index), [node_at(index), node_at(index + 1), pool, node_at(index)])
   }
 
   for _ in 0..rng.below(3) {
     target = [0, 0x9000, node_at(rng.below(node_count))][rng.below(3)]
-    program.store_words(node_at(edge - 1) + 8 * rng.below(20), [target])
+    service.store_words(node_at(edge - 1) + 8 * rng.below(20), [target])
   }
 
   for _ in 0..rng.below(3) {
-    _ = program.memory.swap_remove(u64(node_at(edge) + rng.below([8, 128][rng.below(2)])))
+    _ = service.memory.swap_remove(u64(node_at(edge) + rng.below([8, 128][rng.below(2)])))
   }
 
-  program
+  service
 }
 
 test "a plan allows for a long list's item that the condition cuts into pieces" {
-  var program = Program {}
-  program.store(pool, List.filled(32 * node_count, u8(1)))
+  var service = Service { symbols: pool_symbols() }
+  service.store(pool, List.filled(32 * node_count, u8(1)))
   watches: List<Text> = ["first(pool.nodes, 39)", "first(pool.nodes, 40).v"]
-  case = Case {
-    symbols: pool_symbols(),
-    program,
-    watches,
-    only_if: "pool.bytes[1249] + pool.bytes[1252]",
-  }
+  case = Case { service, watches, only_if: "pool.bytes[1249] + pool.bytes[1252]" }
 
   expect case.hit(each(6..40)).usage == Usage { reads: 6 }
 }
@@ -308,8 +287,7 @@ fn any_case(edit rng: random.Rng) -> Case {
   })
 
   Case {
-    symbols: pool_symbols(),
-    program: any_pool(edit rng, edge),
+    service: any_pool(edit rng, edge),
     watches: texts[1..].join(";").split(';').map(watch => "{watch}"),
     only_if: if rng.below(3) == 0 { texts[0] } else { none },
   }

@@ -1,6 +1,7 @@
 // A batch of payments and a merchant's name in a sparse memory, for tests and scripts to share.
 
-import ../snappoint { Field, Record, Symbols, Target, Type, Variable }
+import ../snappoint { Field, Record, Symbols, Type, Variable }
+import ./sparse { Service }
 
 pub fn symbols() -> Symbols {
   (payment, card) = (Type.record("Payment"), Type.record("Card"))
@@ -36,47 +37,19 @@ pub fn symbols() -> Symbols {
   )
 }
 
-// Only the bytes in `memory` can be read.
-pub data Service { memory: Map<u64, u8> = Map(), name: u64 = 0x3000 }
-
-pub fn Service.new(items: u64 = 0x1000, count: Int = 3) -> Service {
-  var service = Service {}
-  service.store(0x800, 8, items)
-  service.store(0x808, 4, u64.wrap(count))
-  service.store(0x900, 8, 0x2010)
-  service.store(0x908, 8, 0x2000)
-  service.store(0x3000, 8, 0x39e9_2200_656d_6341)
-  for index, amount in [u64(100), 20, 5, 999] {
-    card = u64(0x2000 + 16 * index)
-    service.store_payment(u64(0x1000 + 24 * index), amount, card, next: 0)
-    service.store(card, 4, u64(11 * (index + 1)))
+// There are four payments at 0x1000, each with a card, and "Acme" is at 0x3000 with old bytes after
+// its zero. The parameters are the values of `batch.items`, `batch.count` and `name`.
+pub fn batch(items: Int = 0x1000, count: Int = 3, name: u64 = 0x3000) -> Service {
+  var service = Service { symbols: symbols(), registers: [name] }
+  service.store_words(0x800, [items])
+  service.store_32(0x808, count)
+  service.store_words(0x900, [0x2010, 0x2000])
+  service.store_words(0x3000, [0x39e9_2200_656d_6341])
+  for index, amount in [100, 20, 5, 999] {
+    card = 0x2000 + 16 * index
+    service.store_words(0x1000 + 24 * index, [amount, card, 0])
+    service.store_32(card, 11 * (index + 1))
   }
 
   service
-}
-
-pub fn Service.store(edit self, address: u64, size: Size, number: u64) {
-  for at, byte in number.le_bytes()[..size] { @memory[address + u64(at)] = byte }
-}
-
-pub fn Service.store_payment(edit self, address: u64, amount: u64, card: u64, next: u64) {
-  for at, field in [amount, card, next] { @store(address + u64(8 * at), 8, field) }
-}
-
-pub Service is Target {
-  fn register(self, number: u8) -> u64? { [@name].get(number) }
-
-  fn read(self, address: u64, size: Size, edit into: List<u8>) -> Bool {
-    start = into.size
-    for at in 0..size {
-      byte = @memory.get(address +% u64(at)) else {
-        into.truncate(start)
-        return false
-      }
-
-      into.push(byte)
-    }
-
-    true
-  }
 }

@@ -1,8 +1,8 @@
-import ../snappoint { BadExpression, Frame, Plan, Recorder, Value }
+import ../snappoint { BadExpression, Frame, Plan, Recorder, Target, Value }
 
 data Hit { reads: List<Text>, frame: Frame, plan: Plan }
 
-fn hit(watches: [Str], service: Service = Service(), allowance: Size = 9) -> Hit {
+fn hit(watches: [Str], service: Service = batch(), allowance: Size = 9) -> Hit {
   var recorder = Recorder(symbols())
   id = recorder.add(0, watches, allowance)
   before = Target.read.calls.size
@@ -63,7 +63,7 @@ test "whole items take one read of exactly their bytes" {
 }
 
 test "a refused read loses all of a slice's whole items" {
-  found = hit([whole_batch], Service(count: 5))
+  found = hit([whole_batch], batch(count: 5))
   expect found.reads == ["12 at 0x800", "120 at 0x1000 (refused)"]
   expect found.values() == ["<unavailable: memory at 0x1000>"]
 }
@@ -87,7 +87,7 @@ test "a bad length comes before a null pointer, which only matters if an item is
     (-1, 0, "<index out of bounds>"),
   )
 
-  found = hit(["slice(batch.items, batch.count, {limit})"], Service(items: 0, count))
+  found = hit(["slice(batch.items, batch.count, {limit})"], batch(items: 0, count))
   expect found.values() == [value] and found.reads == ["12 at 0x800"]
 }
 
@@ -120,7 +120,7 @@ test "variables can be called slice and text" {
 
   var recorder = Recorder(Symbols([], variables))
   id = recorder.add(0, ["slice[0] + text[1]", "slice(slice, 2, 1)", "text (text, 7, 7)"], reads: 9)
-  with Target = Service() { recorder.pass(0) }
+  with Target = batch() { recorder.pass(0) }
   expect (try recorder.point(id)?.frame(1)).watches().map(((_, outcome)) => "{outcome}")
     == ["164", "[65, <1 more>]", `"Acme\x00\"\xe9"`]
 }
@@ -154,7 +154,7 @@ test "a slice doesn't serve the next hit" {
   var recorder = Recorder(symbols())
   id = recorder.add(0, ["slice(batch.items, batch.count, 9)", "ring[2].amount"], reads: 9)
   for count in [3, 2] {
-    with Target = Service(count: count) { recorder.pass(0) }
+    with Target = batch(count: count) { recorder.pass(0) }
   }
 
   expect (try recorder.point(id)?.frame(2)).evaluate("ring[2].amount") == :value(:number(5))
@@ -198,7 +198,7 @@ test "nothing is picked through a null pointer, or past a limit" {
     (0x1000, 2_000_000_000, "[100, 20, <1999999998 more>]", 3),
   )
 
-  found = hit([amounts], Service(u64(items), count))
+  found = hit([amounts], batch(items, count))
   expect found.values() == [value] and found.reads.size == reads
 }
 
@@ -253,7 +253,7 @@ test "a text that's only partly captured is unavailable" {
 }
 
 test "a null text is a fault unless the limit is 0" {
-  found = hit(["text(name, 1)", "text(name, 0)"], Service { name: 0 })
+  found = hit(["text(name, 1)", "text(name, 0)"], batch(name: 0))
   expect found.values() == ["<null pointer>", `""...`] and found.reads == []
 }
 

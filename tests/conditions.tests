@@ -1,8 +1,8 @@
-import ../snappoint { FrameLimit, Point, Recorder, Usage }
+import ../snappoint { FrameLimit, Point, Recorder, Target, Usage }
 
 fn pass(edit recorder: Recorder, payments: [Payment]) {
   for in_hand in payments {
-    with Target = Screening { in_hand } { recorder.pass(0) }
+    with Target = screening(in_hand) { recorder.pass(0) }
   }
 }
 

@@ -3,20 +3,21 @@
 import random
 import snappoint { Frame, Plan, Recorder, Symbols, Target, Usage, Variable }
 
-import ./batches { Service }
+import ./batches { batch }
+import ./sparse { Service }
 
 const pool = 0x10000
 const pool_size = 60
 
-fn payment(index: Int) -> u64 { u64(pool + 24 * index) }
+fn payment(index: Int) -> Int { pool + 24 * index }
 
 // The batch is the first `count` payments of the pool. Each links to the next, and has a card
 // that's the low bytes of the first one's amount.
 fn linked_pool(count: Int) -> Service {
-  var service = Service(pool, count)
+  var service = batch(pool, count)
   for index in 0..pool_size {
     next = if index + 1 < pool_size { payment(index + 1) } else { 0 }
-    service.store_payment(payment(index), u64(index + 1), card: pool, next)
+    service.store_words(payment(index), [index + 1, pool, next])
   }
 
   service
@@ -58,13 +59,13 @@ test "a list's nodes cost nothing inside a slice, however many there are" {
 test "a list that leaves a slice pays from there on, and may be cut short" {
   found = hit([whole_batch, linked_amounts], linked_pool(58), allowance: 6)
   expect found.last_value() == "[{amounts_to(pool_size)}]" and not found.frame.usage.is_cut_short
-  expect found.reads[2..] == [0, 16, 24, 40].map(offset => (payment(58) + u64(offset), 8))
+  expect found.reads[2..] == [0, 16, 24, 40].map(offset => (u64(payment(58) + offset), 8))
   expect hit([whole_batch, linked_amounts], linked_pool(58), allowance: 5).frame.usage.is_cut_short
 }
 
 test "a circle inside a slice ends" {
   var service = linked_pool(pool_size)
-  service.store(payment(49) + 16, 8, payment(each(0, 1, 30, 49)))
+  service.store_words(payment(49) + 16, [payment(each(0, 1, 30, 49))])
   found = hit([whole_batch, linked_amounts, linked_amounts], service, allowance: 2)
   expect found.last_value() == "[{amounts_to(50)}, <loops back>]"
   expect not found.frame.usage.is_cut_short
@@ -72,26 +73,24 @@ test "a circle inside a slice ends" {
 
 test "picked items cost nothing inside a slice, and lead to further memory" {
   var service = linked_pool(pool_size)
-  service.store(payment(59) + 8, 8, 0x2030)
+  service.store_words(payment(59) + 8, [0x2030])
   found = hit([whole_batch, "slice(batch.items, batch.count, 1000000000).card->number"], service, 3)
   expect found.last_value() == "[{"1, ".repeat(59)}44]" and not found.frame.usage.is_cut_short
 }
 
 // The name is 50 letters and a zero, with more letters after it.
 fn with_long_name(take service: Service) -> Service {
-  for at in 0..70 {
-    service.store(0x3000 + u64(at), 1, if at == 50 { 0 } else { 'a' })
-  }
-
+  service.store(0x3000, "a".repeat(70))
+  service.store(0x3000 + 50, [0])
   service
 }
 
 test "a zero-ended text costs nothing inside a counted one, and pays from there on" {
   watches: List<Text> = ["text(name, 48, 48)", "text(name, 0xffffffffffffffff)"]
-  found = hit(watches, with_long_name(Service()), allowance: 4)
+  found = hit(watches, with_long_name(batch()), allowance: 4)
   expect found.last_value() == "\"{"a".repeat(50)}\"" and not found.frame.usage.is_cut_short
   expect found.frame.size() == 51
-  expect hit(watches, with_long_name(Service()), allowance: 3).frame.usage.is_cut_short
+  expect hit(watches, with_long_name(batch()), allowance: 3).frame.usage.is_cut_short
 }
 
 test "a long text or slice shares the read of an array that's watched whole" {
@@ -103,7 +102,7 @@ test "a long text or slice shares the read of an array that's watched whole" {
 
   for watches in [[array, list], [list, array]] {
     allowance = 1 + Int(list.contains("batch"))
-    found = hit(watches.map(text => "{text}"), Service(), allowance)
+    found = hit(watches.map(text => "{text}"), batch(), allowance)
     expect "{found.frame.evaluate(list)}" == value and not found.frame.usage.is_cut_short
   }
 }
@@ -113,7 +112,7 @@ test "a long text shares the pieces of an array that the condition read a byte o
   var recorder = Recorder(Symbols([], [note])), watches: List<Str> = ["note", "text(note, 99)"]
   if each(false, true) { watches.reverse() }
   id = recorder.add(0, watches, reads: 3, only_if: "note[{each(1..9)}]")
-  with Target = with_long_name(Service()) { recorder.pass(0) }
+  with Target = with_long_name(batch()) { recorder.pass(0) }
 
   frame = try recorder.point(id)?.frame(1)
   expect frame.size() == 70 and frame.usage == Usage { reads: 3 }
@@ -121,7 +120,7 @@ test "a long text shares the pieces of an array that the condition read a byte o
 
 test "a long text doesn't read again the bytes that the condition read together" {
   only_if = List.filled_by(49, index => "name[{index}]").join(" + ")
-  found = hit(["text(name, 99)"], with_long_name(Service()), allowance: 3, only_if: only_if)
+  found = hit(["text(name, 99)"], with_long_name(batch()), allowance: 3, only_if: only_if)
   expect found.reads == [(0x3000, 49), (0x3031, 1), (0x3032, 1)]
   expect found.last_value() == "\"{"a".repeat(50)}\"" and not found.frame.usage.is_cut_short
 }
@@ -140,7 +139,7 @@ fn any_pool(edit rng: random.Rng) -> Service {
   for _ in 0..rng.below(4) {
     target =
       [0, 0x9000, 0x1000, payment(rng.below(pool_size)), payment(pool_size - 1)][rng.below(5)]
-    service.store(payment(20 + rng.below(40)) + u64(8 + 8 * rng.below(2)), 8, target)
+    service.store_words(payment(20 + rng.below(40)) + 8 + 8 * rng.below(2), [target])
   }
 
   service

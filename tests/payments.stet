@@ -1,6 +1,7 @@
 // Two short queues of payments in a sparse memory, for tests and scripts to share.
 
-import ../snappoint { Field, Record, Symbols, Target, Type, Variable }
+import ../snappoint { Field, Record, Symbols, Type, Variable }
+import ./sparse { Service }
 
 pub fn symbols() -> Symbols {
   pointer = Type.pointer(:record("Payment"))
@@ -21,28 +22,11 @@ pub fn symbols() -> Symbols {
 
 // `p` points to a payment of 100, which links to `q`'s, of 20. That one's link is `last_link`, and
 // can't be read if it's none. Nor can any other memory, apart from `count`.
-pub data Payments { last_link: u64? = 0 }
-
-pub Payments is Target {
-  fn register(self, number: u8) -> u64? { [u64(0x1000), 0x2000].get(number) }
-
-  fn read(self, address: u64, size: Size, edit into: List<u8>) -> Bool {
-    var bytes = List<u8>()
-    for at in 0..size { bytes.push(@byte_at(address + u64(at)) else return false) }
-    into.extend(bytes)
-    true
-  }
-}
-
-fn Payments.byte_at(self, address: u64) -> u8? {
-  word: u64 = match address {
-    0x800..=0x803 => 7
-    0x1000..=0x1007 => 100
-    0x1008..=0x100f => 0x2000
-    0x2000..=0x2007 => 20
-    0x2008..=0x200f => try @last_link
-    else => return none
-  }
-
-  word.le_bytes()[Int(address % 8)]
+pub fn two_payments(last_link: Int? = 0) -> Service {
+  var service = Service { symbols: symbols(), registers: [0x1000, 0x2000] }
+  service.store_32(0x800, 7)
+  service.store_words(0x1000, [100, 0x2000])
+  service.store_words(0x2000, [20])
+  if last_link is some(link) { service.store_words(0x2008, [link]) }
+  service
 }

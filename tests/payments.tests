@@ -1,11 +1,11 @@
-import ../snappoint { BadExpression, Recorder }
+import ../snappoint { BadExpression, Recorder, Target }
 
 data Hit { reads: List<Text>, values: List<Text>, is_cut_short: Bool = false }
 
 fn hit(watches: [Str], allowance: Size) -> Hit {
   var recorder = Recorder(symbols())
   id = recorder.add(0, watches, allowance)
-  with Target = Payments {} { recorder.pass(0) }
+  with Target = two_payments() { recorder.pass(0) }
 
   frame = recorder.point(id)?.frame(1) else panic("the point was hit")
   Hit {
@@ -57,7 +57,7 @@ test "a part with a byte that's still missing is tried whole" {
 test "a leading zero is refused, both in a watch and in a later expression" {
   var recorder = Recorder(symbols())
   id = recorder.add(0, ["0", "100", "0x010"], reads: 0)
-  with Target = Payments {} { recorder.pass(0) }
+  with Target = two_payments() { recorder.pass(0) }
   frame = try recorder.point(id)?.frame(1)
   expect frame.watches().map(((_, outcome)) => "{outcome}") == ["0", "100", "16"]
 
