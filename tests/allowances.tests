@@ -1,30 +1,17 @@
 // Checks that an allowance which covers a hit's reads gives all that an ample one does.
 
 import random
-import snappoint { Field, Record, Recorder, Symbols, Target, Type, Usage, Variable }
+import snappoint { Field, Record, Symbols, Type, Usage, Variable }
 
+import ./hits { Hit }
 import ./sparse { Service }
 
 data Case { service: Service, watches: List<Text>, only_if: Text? = none }
-data Hit { reads: List<Text>, values: List<Text>, usage: Usage }
 
 fn Case.hit(self, allowance: Size) -> Hit {
-  var recorder = Recorder(@service.symbols)
-  id = recorder.add(0, @watches.map(text => text[..]), allowance, only_if: @only_if)
-  before = Target.read.calls.size
-  with Target = @service { recorder.pass(0) }
-
-  point = recorder.point(id) else panic("the point wasn't removed")
-  frame = point.frame(1) else panic("the condition is true")
-  expect frame.size() <= point.plan.bytes()
-  expect frame.usage.reads <= point.plan.reads() or frame.usage.refused > 0
-  Hit {
-    reads: Target.read.calls[before..].map(call => {
-      "{call.args.size} at {call.args.address.hex(1)}{if call.result == true { "" } else { " refused" }}"
-    }),
-    values: frame.watches().map(((_, outcome)) => "{outcome}"),
-    usage: frame.usage,
-  }
+  found = hits.hit(@service, @watches, allowance, @only_if)
+  found.expect_within_plan()
+  found
 }
 
 fn field(name: Str, offset: u32, take type: Type) -> Field { Field { name, offset, type } }
@@ -64,9 +51,10 @@ fn merchant_case(take watches: List<Text>, take only_if: Text? = none) -> Case {
 
 test "a text isn't read again after its record was granted as a part of a refused read" {
   found = merchant_case(["*p", "text(p->name, 32)", "p[1]", "count"]).hit(each(4..40))
-  expect found.reads == ["64 at 1008 refused", "32 at 1008", "32 at 1028 refused", "4 at 1000"]
-  expect found.values[1] == "\"Acme Hardware and Garden\""
-  expect found.values[3] == "7" and not found.usage.is_cut_short
+  expect found.read_texts()
+    == ["64 at 0x1008 (refused)", "32 at 0x1008", "32 at 0x1028 (refused)", "4 at 0x1000"]
+  expect found.values()[1] == "\"Acme Hardware and Garden\""
+  expect found.values()[3] == "7" and not found.frame.usage.is_cut_short
 }
 
 test "nor are the fields that are picked from an array" {
@@ -86,16 +74,17 @@ test "nor are the fields that are picked from an array" {
 
   watches: List<Text> = ["ring", "first(ring, 99).amount", "bad", "count"]
   found = Case { service, watches }.hit(each(4..30))
-  expect found.reads == ["388 at 1ffc refused", "384 at 2000", "4 at 1ffc refused", "4 at 1000"]
-  expect found.values[1] == numbers(1, 24)
-  expect found.values[3] == "7" and not found.usage.is_cut_short
+  expect found.read_texts()
+    == ["388 at 0x1ffc (refused)", "384 at 0x2000", "4 at 0x1ffc (refused)", "4 at 0x1000"]
+  expect found.values()[1] == numbers(1, 24)
+  expect found.values()[3] == "7" and not found.frame.usage.is_cut_short
 }
 
 test "nor is a text whose record was got in pieces, through another pointer" {
   found = merchant_case(["*p", "*q", "text(q->name, 32)", "count"], "p->name[0]").hit(each(3..40))
-  expect found.reads == ["1 at 1008", "31 at 1009", "4 at 1000"]
-  expect found.values[2] == "\"Acme Hardware and Garden\""
-  expect found.values[3] == "7" and not found.usage.is_cut_short
+  expect found.read_texts() == ["1 at 0x1008", "31 at 0x1009", "4 at 0x1000"]
+  expect found.values()[2] == "\"Acme Hardware and Garden\""
+  expect found.values()[3] == "7" and not found.frame.usage.is_cut_short
 }
 
 test "a link that two lists share is read once, though they begin a node apart" {
@@ -118,8 +107,9 @@ test "a link that two lists share is read once, though they begin a node apart" 
 
   watches: List<Text> = ["slice(pool, n, 100)", "first(h, 100).v", "first(h->next, 100).w"]
   found = Case { service, watches }.hit(each(3..15))
-  expect found.reads == ["240 at 1000", "24 at 10f0", "24 at 1108"]
-  expect found.values[1..] == [numbers(1, 12), numbers(102, 112)] and not found.usage.is_cut_short
+  expect found.read_texts() == ["240 at 0x1000", "24 at 0x10f0", "24 at 0x1108"]
+  expect found.values()[1..] == [numbers(1, 12), numbers(102, 112)]
+    and not found.frame.usage.is_cut_short
 }
 
 // No byte of a node's address is 0, so a text can run through the nodes.
@@ -197,7 +187,7 @@ test "a plan allows for a long list's item that the condition cuts into pieces" 
   watches: List<Text> = ["first(pool.nodes, 39)", "first(pool.nodes, 40).v"]
   case = Case { service, watches, only_if: "pool.bytes[1249] + pool.bytes[1252]" }
 
-  expect case.hit(each(6..40)).usage == Usage { reads: 6 }
+  expect case.hit(each(6..40)).frame.usage == Usage { reads: 6 }
 }
 
 // In each of these, $ is the pool, and # and % are a node's index and a byte's, near the edge.
@@ -303,6 +293,6 @@ test "an allowance that covers an ample one's reads gives the same values, by no
   for spare in [0, 1 + rng.below(30)] {
     found = case.hit(ample.reads.size + spare)
     expect ample.reads.filter(read => found.reads.has(read)) == found.reads
-    expect found.values == ample.values and not found.usage.is_cut_short
+    expect found.values() == ample.values() and not found.frame.usage.is_cut_short
   }
 }

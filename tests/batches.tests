@@ -1,27 +1,5 @@
-import ../snappoint { BadExpression, Frame, Plan, Recorder, Target, Value }
-
-data Hit { reads: List<Text>, frame: Frame, plan: Plan }
-
-fn hit(watches: [Str], service: Service = batch(), allowance: Size = 9) -> Hit {
-  var recorder = Recorder(symbols())
-  id = recorder.add(0, watches, allowance)
-  before = Target.read.calls.size
-  with Target = service { recorder.pass(0) }
-
-  point = recorder.point(id) else panic("the point wasn't removed")
-  Hit {
-    reads: Target.read.calls[before..].map(call => {
-      refusal = if call.result == true { "" } else { " (refused)" }
-      "{call.args.size} at 0x{call.args.address.hex(1)}{refusal}"
-    }),
-    frame: point.frame(1) else panic("the point was hit"),
-    plan: point.plan,
-  }
-}
-
-fn Hit.values(self) -> List<Text> { @frame.watches().map(((_, outcome)) => "{outcome}") }
-
-fn Hit.later(self, text: Str) -> Text { "{@frame.evaluate(text)}" }
+import ../snappoint { BadExpression, Recorder, Target, Value }
+import ./hits { hit }
 
 fn refusal(text: Str) -> Text {
   var recorder = Recorder(symbols())
@@ -53,9 +31,9 @@ test refusal {
 const whole_batch = "slice(batch.items, batch.count, 100000000)"
 
 test "whole items take one read of exactly their bytes" {
-  found = hit([whole_batch])
+  found = hit(batch(), [whole_batch])
   expect found.plan.reads() == 2 and found.plan.bytes() == 2_400_000_012
-  expect found.reads == ["12 at 0x800", "72 at 0x1000"]
+  expect found.read_texts() == ["12 at 0x800", "72 at 0x1000"]
   expect found.later("slice(batch.items, batch.count, 1)")
     == `[{amount: 100, card: 0x2000, next: null}, <2 more>]`
   expect found.later("slice(batch.items, batch.count, 0)") == "[<3 more>]"
@@ -63,18 +41,18 @@ test "whole items take one read of exactly their bytes" {
 }
 
 test "a refused read loses all of a slice's whole items" {
-  found = hit([whole_batch], batch(count: 5))
-  expect found.reads == ["12 at 0x800", "120 at 0x1000 (refused)"]
+  found = hit(batch(count: 5), [whole_batch])
+  expect found.read_texts() == ["12 at 0x800", "120 at 0x1000 (refused)"]
   expect found.values() == ["<unavailable: memory at 0x1000>"]
 }
 
 test "whole items aren't merged with a neighbor, and are read once however often they're watched" {
-  found = hit(["ring[2].amount", "slice(ring, 2, 2)", "slice(ring, 2, 2)"])
-  expect found.reads == ["8 at 0x1030", "48 at 0x1000"] and found.plan.reads() == 2
+  found = hit(batch(), ["ring[2].amount", "slice(ring, 2, 2)", "slice(ring, 2, 2)"])
+  expect found.read_texts() == ["8 at 0x1030", "48 at 0x1000"] and found.plan.reads() == 2
 }
 
 test "a caller can get how many items were left out" {
-  expect hit(["slice(name, 0xffffffffffffffff, 1)"]).frame.watches()[0].1
+  expect hit(batch(), ["slice(name, 0xffffffffffffffff, 1)"]).frame.watches()[0].1
     == :value(:slice([:number(0x41)], u64.max_value() - 1))
 }
 
@@ -87,19 +65,19 @@ test "a bad length comes before a null pointer, which only matters if an item is
     (-1, 0, "<index out of bounds>"),
   )
 
-  found = hit(["slice(batch.items, batch.count, {limit})"], batch(items: 0, count))
-  expect found.values() == [value] and found.reads == ["12 at 0x800"]
+  found = hit(batch(items: 0, count), ["slice(batch.items, batch.count, {limit})"])
+  expect found.values() == [value] and found.read_texts() == ["12 at 0x800"]
 }
 
 test "a length may be all that an array holds, and no more" {
-  found = hit(["slice(tag, 5, 2)", "slice(cards, batch.count, 1)", "slice(tag, 4, 1)"])
+  found = hit(batch(), ["slice(tag, 5, 2)", "slice(cards, batch.count, 1)", "slice(tag, 4, 1)"])
   expect found.values() == ["<index out of bounds>", "<index out of bounds>", "[65, <3 more>]"]
-  expect found.reads == ["4 at 0x808", "1 at 0x3000"]
+  expect found.read_texts() == ["4 at 0x808", "1 at 0x3000"]
 }
 
 test "a counted text is one read, and may have zeros in it" {
-  found = hit(["text(name, 8, 7)"])
-  expect found.reads == ["7 at 0x3000"]
+  found = hit(batch(), ["text(name, 8, 7)"])
+  expect found.read_texts() == ["7 at 0x3000"]
   expect found.values() == [`"Acme\x00\"\xe9" <1 more>`]
   expect found.later("text(tag, 4, 2)") == `"Ac" <2 more>`
   expect found.later("text(name, 32)") == `"Acme"`
@@ -118,35 +96,34 @@ test "variables can be called slice and text" {
     Variable { name, type: :array(:i8, 8), location: :address(0x3000) }
   })
 
-  var recorder = Recorder(Symbols([], variables))
-  id = recorder.add(0, ["slice[0] + text[1]", "slice(slice, 2, 1)", "text (text, 7, 7)"], reads: 9)
-  with Target = batch() { recorder.pass(0) }
-  expect (try recorder.point(id)?.frame(1)).watches().map(((_, outcome)) => "{outcome}")
-    == ["164", "[65, <1 more>]", `"Acme\x00\"\xe9"`]
+  service = Service { ..batch(), symbols: Symbols([], variables) }
+  found = hit(service, ["slice[0] + text[1]", "slice(slice, 2, 1)", "text (text, 7, 7)"])
+  expect found.values() == ["164", "[65, <1 more>]", `"Acme\x00\"\xe9"`]
 }
 
 test "a later read inside a slice costs nothing, whichever pointer led to it" {
   found = hit(
+    batch(),
     ["slice(batch.items, batch.count, 10)", "batch.items[2].card->number", "ring[1].amount"],
     allowance: 3,
   )
 
-  expect found.reads == ["12 at 0x800", "72 at 0x1000", "4 at 0x2020"]
+  expect found.read_texts() == ["12 at 0x800", "72 at 0x1000", "4 at 0x2020"]
   expect found.values()[1..] == ["33", "20"] and not found.frame.usage.is_cut_short
 }
 
 test "a read that's only partly inside a slice is made whole" {
-  found = hit(["text(name, 3, 3)", "text(&name[3], 2, 2)", "text(name, 2, 2)", "tag"])
-  expect found.reads == ["3 at 0x3000", "2 at 0x3003", "4 at 0x3000"]
+  found = hit(batch(), ["text(name, 3, 3)", "text(&name[3], 2, 2)", "text(name, 2, 2)", "tag"])
+  expect found.read_texts() == ["3 at 0x3000", "2 at 0x3003", "4 at 0x3000"]
 }
 
 test "a slice serves later reads even if an earlier expression made its read" {
-  expect hit(["tag", "text(name, 4, 4)", "name[1]"]).reads == ["4 at 0x3000"]
+  expect hit(batch(), ["tag", "text(name, 4, 4)", "name[1]"]).read_texts() == ["4 at 0x3000"]
 }
 
 test "a part of a refused read costs nothing if it's inside a slice" {
-  found = hit(["slice(&ring[3], 1, 1)", "batch.items[3].next", "batch.items[4].amount"])
-  expect found.reads
+  found = hit(batch(), ["slice(&ring[3], 1, 1)", "batch.items[3].next", "batch.items[4].amount"])
+  expect found.read_texts()
     == ["24 at 0x1048", "8 at 0x800", "16 at 0x1058 (refused)", "8 at 0x1060 (refused)"]
 }
 
@@ -161,7 +138,7 @@ test "a slice doesn't serve the next hit" {
 }
 
 test "fields can be picked later from whole items" {
-  found = hit([whole_batch])
+  found = hit(batch(), [whole_batch])
   expect found.later("slice(batch.items, batch.count, 10).amount") == "[100, 20, 5]"
   expect found.later("slice(batch.items, batch.count, 2).amount") == "[100, 20, <1 more>]"
   expect found.later("slice(batch.items, batch.count, 0).amount") == "[<3 more>]"
@@ -172,21 +149,21 @@ const amounts = "slice(batch.items, batch.count, 2).amount"
 const numbers = "slice(batch.items, batch.count, 2).card->number"
 
 test "an item's picked fields that touch are one read" {
-  found = hit([amounts, numbers])
-  expect found.reads
+  found = hit(batch(), [amounts, numbers])
+  expect found.read_texts()
     == ["12 at 0x800", "16 at 0x1000", "16 at 0x1018", "4 at 0x2000", "4 at 0x2010"]
   expect found.values() == ["[100, 20, <1 more>]", "[11, 22, <1 more>]"]
 }
 
 test "a slice that's cut short is unavailable, though a smaller limit gives what's there" {
-  found = hit([amounts, numbers], allowance: 4)
+  found = hit(batch(), [amounts, numbers], allowance: 4)
   expect found.frame.usage.is_cut_short
   expect found.values() == ["[100, 20, <1 more>]", "<unavailable: memory at 0x2010>"]
   expect found.later("slice(batch.items, batch.count, 1).card->number") == "[11, <2 more>]"
 }
 
 test "a field is only picked as far as its own slice's limit" {
-  expect hit([amounts, "slice(batch.items, batch.count, 9).card"]).reads
+  expect hit(batch(), [amounts, "slice(batch.items, batch.count, 9).card"]).read_texts()
     == ["12 at 0x800", "16 at 0x1000", "16 at 0x1018", "8 at 0x1038"]
 }
 
@@ -198,12 +175,12 @@ test "nothing is picked through a null pointer, or past a limit" {
     (0x1000, 2_000_000_000, "[100, 20, <1999999998 more>]", 3),
   )
 
-  found = hit([amounts], batch(items, count))
+  found = hit(batch(items, count), [amounts])
   expect found.values() == [value] and found.reads.size == reads
 }
 
 test "fields can be picked from an array, and through items that are pointers" {
-  found = hit([
+  found = hit(batch(), [
     "slice(&ring[1], 2, 9).amount",
     "first(ring, 2).amount",
     "slice(cards, 2, 9)->number",
@@ -215,9 +192,9 @@ test "fields can be picked from an array, and through items that are pointers" {
 }
 
 test "a picked field that a path also needs is loaded once, whichever comes first" {
-  var watches: List<Str> = ["*batch.items", amounts, numbers]
+  var watches: List<Text> = ["*batch.items", amounts, numbers]
   if each(false, true) { watches.reverse() }
-  expect hit(watches).reads.sorted()
+  expect hit(batch(), watches).read_texts().sorted()
     == ["12 at 0x800", "16 at 0x1018", "24 at 0x1000", "4 at 0x2000", "4 at 0x2010"]
 }
 
@@ -230,9 +207,9 @@ test "picked items count toward max_items, and whole ones don't" {
 }
 
 test "nothing past a text's zero is read" {
-  found = hit(["text(name, 32)"])
+  found = hit(batch(), ["text(name, 32)"])
   expect found.values() == [`"Acme"`]
-  expect found.reads == List.filled_by(5, index => "1 at 0x300{index}")
+  expect found.read_texts() == List.filled_by(5, index => "1 at 0x300{index}")
   expect found.frame.regions().map(region => (region.address, region.bytes.size)) == [(0x3000, 5)]
   expect found.later("text(name, 4)") == `"Acme"...`
   expect found.later("text(tag, 3)") == `"Acm"...`
@@ -243,22 +220,23 @@ test "nothing past a text's zero is read" {
 }
 
 test "a text looks no further than its limit, or its array's end" {
-  expect hit([each("text(name, 4)", "text(tag, 32)")]).frame.size() == 4
+  expect hit(batch(), [each("text(name, 4)", "text(tag, 32)")]).frame.size() == 4
 }
 
 test "a text that's only partly captured is unavailable" {
-  expect hit(["text(name, 32)"], allowance: 4).values() == ["<unavailable: memory at 0x3004>"]
-  found = hit(["text(&name[5], 32)"])
+  expect hit(batch(), ["text(name, 32)"], allowance: 4).values()
+    == ["<unavailable: memory at 0x3004>"]
+  found = hit(batch(), ["text(&name[5], 32)"])
   expect found.values() == ["<unavailable: memory at 0x3008>"] and found.reads.size == 4
 }
 
 test "a null text is a fault unless the limit is 0" {
-  found = hit(["text(name, 1)", "text(name, 0)"], batch(name: 0))
+  found = hit(batch(name: 0), ["text(name, 1)", "text(name, 0)"])
   expect found.values() == ["<null pointer>", `""...`] and found.reads == []
 }
 
 test "a byte that a path needs doesn't lead a text past its zero" {
-  found = hit(["name[5]", "text(name, 32)"])
+  found = hit(batch(), ["name[5]", "text(name, 32)"])
   expect found.frame.size() == 6 and found.reads.size == 6
 }
 

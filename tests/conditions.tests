@@ -1,4 +1,5 @@
 import ../snappoint { FrameLimit, Point, Recorder, Target, Usage }
+import ./hits { as_texts, reads_made }
 
 fn pass(edit recorder: Recorder, payments: [Payment]) {
   for in_hand in payments {
@@ -24,14 +25,11 @@ fn values(point: Point) -> List<Text> {
   point.frames().flat_map(frame => frame.watches().map(((_, outcome)) => "{outcome}"))
 }
 
-fn reads_made() -> List<Text> {
-  Target.read.calls.map(call => "{call.args.size} at 0x{call.args.address.hex(1)}")
-}
-
 test "a skipped pass reads just the condition, and a hit's frame has the condition's bytes" {
   point = watch(["p->card->number"], "p->amount > 900", [:b, :a, :b])
   expect point.hits == 1 and point.skipped == 2 and point.frame(2) is none
-  expect reads_made() == ["8 at 0x1020", "8 at 0x1000", "8 at 0x1008", "4 at 0x2000", "8 at 0x1020"]
+  expect as_texts(reads_made())
+    == ["8 at 0x1020", "8 at 0x1000", "8 at 0x1008", "4 at 0x2000", "8 at 0x1020"]
   expect point.plan.reads() == 3 and point.plan.bytes() == 20
 
   frame = try point.frame(1)
@@ -93,7 +91,7 @@ test "a bad condition is named, and sets no point" {
 
 test "the condition's reads come out of the allowance" {
   point = watch(["p->card->number"], "p->amount > 900", [:a], reads: 2)
-  expect reads_made() == ["8 at 0x1000", "8 at 0x1008"]
+  expect as_texts(reads_made()) == ["8 at 0x1000", "8 at 0x1008"]
   expect values(point) == ["<unavailable: memory at 0x2000>"]
   expect point.frame(1)?.usage == Usage { reads: 2, is_cut_short: true }
 }

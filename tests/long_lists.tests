@@ -1,9 +1,10 @@
 // Checks lists that have more items than the allowance has reads, since earlier reads gave them.
 
 import random
-import snappoint { Frame, Plan, Recorder, Symbols, Target, Usage, Variable }
+import snappoint { Recorder, Symbols, Target, Usage, Variable }
 
 import ./batches { batch }
+import ./hits { Hit, Probe, hit }
 import ./sparse { Service }
 
 const pool = 0x10000
@@ -23,28 +24,14 @@ fn linked_pool(count: Int) -> Service {
   service
 }
 
-data Hit { reads: List<(u64, Int)>, frame: Frame, plan: Plan }
-
-fn hit(watches: [Text], service: Service, allowance: Size, only_if: Str? = none) -> Hit {
-  var recorder = Recorder(batches.symbols())
-  id = recorder.add(0, watches.map(text => text[..]), allowance, only_if: only_if)
-
-  // The first hit leaves values behind, which the second mustn't use.
-  with Target = linked_pool(pool_size) { recorder.pass(0) }
-  before = Target.read.calls.size
-  with Target = service { recorder.pass(0) }
-
-  point = recorder.point(id) else panic("the point wasn't removed")
-  Hit {
-    reads: Target.read.calls[before..].map(call => (call.args.address, Int(call.args.size))),
-    frame: point.frame(2) else panic("the point was hit"),
-    plan: point.plan,
-  }
+// The first hit leaves values behind, which the second mustn't use.
+fn second_hit(service: Service, watches: [Text], allowance: Size, only_if: Str? = none) -> Hit {
+  var probe = Probe(service.symbols, watches, allowance, only_if)
+  with Target = linked_pool(pool_size) { _ = probe.hit() }
+  with Target = service { probe.hit() }
 }
 
-fn Hit.last_value(self) -> Text {
-  "{@frame.watches().last()?.1 else panic("there are watches")}"
-}
+fn last_value(found: Hit) -> Text { found.values().last() else panic("there are watches") }
 
 fn amounts_to(last: Int) -> Text { List.filled_by(last, index => "{index + 1}").join(", ") }
 
@@ -52,30 +39,38 @@ const whole_batch = "slice(batch.items, batch.count, 100000000)"
 const linked_amounts = "first(batch.items, 0xffffffffffffffff).amount"
 
 test "a list's nodes cost nothing inside a slice, however many there are" {
-  found = hit([whole_batch, linked_amounts], linked_pool(pool_size), allowance: 2)
-  expect found.last_value() == "[{amounts_to(pool_size)}]" and not found.frame.usage.is_cut_short
+  found = second_hit(linked_pool(pool_size), [whole_batch, linked_amounts], allowance: 2)
+  expect last_value(found) == "[{amounts_to(pool_size)}]" and not found.frame.usage.is_cut_short
 }
 
 test "a list that leaves a slice pays from there on, and may be cut short" {
-  found = hit([whole_batch, linked_amounts], linked_pool(58), allowance: 6)
-  expect found.last_value() == "[{amounts_to(pool_size)}]" and not found.frame.usage.is_cut_short
-  expect found.reads[2..] == [0, 16, 24, 40].map(offset => (u64(payment(58) + offset), 8))
-  expect hit([whole_batch, linked_amounts], linked_pool(58), allowance: 5).frame.usage.is_cut_short
+  found = second_hit(linked_pool(58), [whole_batch, linked_amounts], allowance: 6)
+  expect last_value(found) == "[{amounts_to(pool_size)}]" and not found.frame.usage.is_cut_short
+  expect found.read_texts()[2..] == [0, 16, 24, 40].map(at => "8 at 0x{(payment(58) + at).hex(1)}")
+  expect second_hit(
+    linked_pool(58),
+    [whole_batch, linked_amounts],
+    allowance: 5,
+  ).frame.usage.is_cut_short
 }
 
 test "a circle inside a slice ends" {
   var service = linked_pool(pool_size)
   service.store_words(payment(49) + 16, [payment(each(0, 1, 30, 49))])
-  found = hit([whole_batch, linked_amounts, linked_amounts], service, allowance: 2)
-  expect found.last_value() == "[{amounts_to(50)}, <loops back>]"
+  found = second_hit(service, [whole_batch, linked_amounts, linked_amounts], allowance: 2)
+  expect last_value(found) == "[{amounts_to(50)}, <loops back>]"
   expect not found.frame.usage.is_cut_short
 }
 
 test "picked items cost nothing inside a slice, and lead to further memory" {
   var service = linked_pool(pool_size)
   service.store_words(payment(59) + 8, [0x2030])
-  found = hit([whole_batch, "slice(batch.items, batch.count, 1000000000).card->number"], service, 3)
-  expect found.last_value() == "[{"1, ".repeat(59)}44]" and not found.frame.usage.is_cut_short
+  found = second_hit(
+    service,
+    [whole_batch, "slice(batch.items, batch.count, 1000000000).card->number"],
+    3,
+  )
+  expect last_value(found) == "[{"1, ".repeat(59)}44]" and not found.frame.usage.is_cut_short
 }
 
 // The name is 50 letters and a zero, with more letters after it.
@@ -87,10 +82,10 @@ fn with_long_name(take service: Service) -> Service {
 
 test "a zero-ended text costs nothing inside a counted one, and pays from there on" {
   watches: List<Text> = ["text(name, 48, 48)", "text(name, 0xffffffffffffffff)"]
-  found = hit(watches, with_long_name(batch()), allowance: 4)
-  expect found.last_value() == "\"{"a".repeat(50)}\"" and not found.frame.usage.is_cut_short
+  found = second_hit(with_long_name(batch()), watches, allowance: 4)
+  expect last_value(found) == "\"{"a".repeat(50)}\"" and not found.frame.usage.is_cut_short
   expect found.frame.size() == 51
-  expect hit(watches, with_long_name(batch()), allowance: 3).frame.usage.is_cut_short
+  expect second_hit(with_long_name(batch()), watches, allowance: 3).frame.usage.is_cut_short
 }
 
 test "a long text or slice shares the read of an array that's watched whole" {
@@ -102,27 +97,25 @@ test "a long text or slice shares the read of an array that's watched whole" {
 
   for watches in [[array, list], [list, array]] {
     allowance = 1 + Int(list.contains("batch"))
-    found = hit(watches.map(text => "{text}"), batch(), allowance)
+    found = second_hit(batch(), watches.map(text => "{text}"), allowance)
     expect "{found.frame.evaluate(list)}" == value and not found.frame.usage.is_cut_short
   }
 }
 
 test "a long text shares the pieces of an array that the condition read a byte of" {
   note = Variable { name: "note", type: :array(:u8, 70), location: :address(0x3000) }
-  var recorder = Recorder(Symbols([], [note])), watches: List<Str> = ["note", "text(note, 99)"]
+  service = Service { ..with_long_name(batch()), symbols: Symbols([], [note]) }
+  var watches: List<Text> = ["note", "text(note, 99)"]
   if each(false, true) { watches.reverse() }
-  id = recorder.add(0, watches, reads: 3, only_if: "note[{each(1..9)}]")
-  with Target = with_long_name(batch()) { recorder.pass(0) }
-
-  frame = try recorder.point(id)?.frame(1)
-  expect frame.size() == 70 and frame.usage == Usage { reads: 3 }
+  found = hit(service, watches, allowance: 3, only_if: "note[{each(1..9)}]")
+  expect found.frame.size() == 70 and found.frame.usage == Usage { reads: 3 }
 }
 
 test "a long text doesn't read again the bytes that the condition read together" {
   only_if = List.filled_by(49, index => "name[{index}]").join(" + ")
-  found = hit(["text(name, 99)"], with_long_name(batch()), allowance: 3, only_if: only_if)
-  expect found.reads == [(0x3000, 49), (0x3031, 1), (0x3032, 1)]
-  expect found.last_value() == "\"{"a".repeat(50)}\"" and not found.frame.usage.is_cut_short
+  found = second_hit(with_long_name(batch()), ["text(name, 99)"], allowance: 3, only_if: only_if)
+  expect found.read_texts() == ["49 at 0x3000", "1 at 0x3031", "1 at 0x3032"]
+  expect last_value(found) == "\"{"a".repeat(50)}\"" and not found.frame.usage.is_cut_short
 }
 
 test "lists with many different counts are refused if their loops would pass max_items" {
@@ -179,11 +172,10 @@ test "a small allowance changes no read that it can pay for" (seed: u32, count: 
   watches.insert(rng.below(2), "text(name, {44 + rng.below(9)}, 99)")
 
   only_if: Str? = each(none, "batch.items->next->amount + name[1]")
-  ample = hit(watches, service, allowance: 500, only_if)
+  ample = second_hit(service, watches, allowance: 500, only_if)
   allowance = if rng.below(2) == 0 { ample.reads.size } else { rng.below(ample.reads.size) }
-  found = hit(watches, service, allowance, only_if)
+  found = second_hit(service, watches, allowance, only_if)
   expect found.reads == ample.reads[..allowance]
   expect found.frame.usage.is_cut_short == (allowance < ample.reads.size)
-  expect found.frame.size() <= found.plan.bytes()
-  expect found.reads.size <= found.plan.reads() or found.frame.usage.refused > 0
+  found.expect_within_plan()
 }

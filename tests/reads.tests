@@ -1,50 +1,41 @@
 // Checks which reads a hit makes, against the loads that the plain version makes.
 
 import random
-import snappoint { Frame, Plan, Point, Recorder, Target }
+import snappoint { Frame, Point, Recorder, Target }
 
 import ./breakpoint { Need, Term, condition, terms }
+import ./hits { Hit, Probe, Read }
 import ./programs { World }
 
 // With this many, expressions often have loads in common.
 type WatchCount = Size where 1 <= it <= 24
-
-data Read { address: u64, size: Int, is_granted: Bool }
-data Hit { watches: List<Term>, plan: Plan, reads: List<Read>, frame: Frame }
 
 fn Read.holds(self, need: Need) -> Bool {
   @address <= need.address and i128(need.address) + need.size <= i128(@address) + @size
 }
 
 // A read is only split if it's refused, or would run past the end of the address space.
-fn Hit.may_have_split(self) -> Bool {
-  @frame.usage.refused > 0
-    or @watches.any(term => term.needs.any(need => i128(need.address) + need.size >= 1 << 64))
+fn may_have_split(frame: Frame, watches: [Term]) -> Bool {
+  frame.usage.refused > 0
+    or watches.any(term => term.needs.any(need => i128(need.address) + need.size >= 1 << 64))
 }
 
-// One point's hits, in several worlds. It watches `leading` ahead of the random expressions.
-fn hits(seed: u32, count: Int, allowance: Size = 1000, leading: [Text] = []) -> List<Hit> {
+// One point's hits in several worlds, each with what a breakpoint makes of the random expressions.
+// The point watches `leading` ahead of those.
+fn random_hits(
+  seed: u32,
+  count: Int,
+  allowance: Size = 1000,
+  leading: [Text] = [],
+) -> List<(Hit, List<Term>)> {
   var rng = random.new(u64(seed) + (1 << 32))
   layout = programs.layout(edit rng)
-  var recorder = Recorder(layout.symbols()), found = List<Hit>()
   watches = terms(layout.world(edit rng), seed, count)
-  texts = leading + watches.map(term => term.text)
-  id = recorder.add(0, texts.map(text => text[..]), allowance)
-  for hit in 1..=4 {
+  var probe = Probe(layout.symbols(), leading + watches.map(term => term.text), allowance)
+  List.filled_by(4, _ => {
     world = layout.world(edit rng)
-    before = Target.read.calls.size
-    with Target = world { recorder.pass(0) }
-
-    reads = Target.read.calls[before..].map(call => {
-      Read { address: call.args.address, size: call.args.size, is_granted: call.result == true }
-    })
-
-    point = recorder.point(id) else panic("the point wasn't removed")
-    frame = point.frame(hit) else panic("every frame is kept")
-    found.push(Hit { watches: terms(world, seed, count), plan: point.plan, reads, frame })
-  }
-
-  found
+    with Target = world { (probe.hit(), terms(world, seed, count)) }
+  })
 }
 
 test "a hit makes only needed reads, repeats none, and costs no more than its plan says" (
@@ -52,14 +43,14 @@ test "a hit makes only needed reads, repeats none, and costs no more than its pl
   count: WatchCount,
   allowance: u8,
 ) {
-  for hit in hits(seed, count, allowance) {
-    needs = hit.watches.flat_map(term => term.needs)
+  for (hit, watches) in random_hits(seed, count, allowance) {
+    needs = watches.flat_map(term => term.needs)
     granted = hit.reads.filter(read => read.is_granted)
     expect hit.reads.all(read => needs.any(need => read.holds(need)))
     expect Set.of(hit.reads.map(read => (read.address, read.size))).size == hit.reads.size
     expect hit.frame.usage.refused == hit.reads.size - granted.size
     expect hit.frame.size() <= hit.plan.bytes()
-    if not hit.may_have_split() {
+    if not may_have_split(hit.frame, watches) {
       expect hit.reads.size <= hit.plan.reads()
       expect granted.sum(read => read.size) <= hit.plan.bytes()
     }
@@ -70,10 +61,10 @@ test "reads go to the expressions in the order that they were given" (
   seed: u32,
   count: WatchCount,
 ) {
-  for hit in hits(seed, count) {
+  for (hit, watches) in random_hits(seed, count) {
     var turn = 0
     for read in hit.reads {
-      wait = hit.watches[turn..].find_where(term => term.needs.any(need => read.holds(need)))
+      wait = watches[turn..].find_where(term => term.needs.any(need => read.holds(need)))
       expect wait is not none
       turn += try wait
     }
@@ -103,30 +94,26 @@ test "slices leave out the later reads that lie inside one of them, and no other
   stretches: Stretches,
 ) {
   slices = stretches.map(((first, length)) => "slice(&pool[{first}], {length}, 9)")
-  (alone, without) = (hits(seed, 0, leading: slices), hits(seed, count))
-  for index, hit in hits(seed, count, leading: slices) {
-    blocks = alone[index].reads
+  (alone, without) = (random_hits(seed, 0, leading: slices), random_hits(seed, count))
+  for index, (hit, _) in random_hits(seed, count, leading: slices) {
+    blocks = alone[index].0.reads
     expect hit.reads
-      == blocks + without[index].reads.filter(read => {
+      == blocks + without[index].0.reads.filter(read => {
         not blocks.has(read) and not blocks.any(block => read.is_inside(block))
       })
   }
 }
 
-// A new point's first pass, and the address and size of each of its reads.
+// A new point's first pass, and its reads.
 fn pass_once(
   world: World,
   watches: [Text],
   allowance: Size,
   only_if: Str? = none,
-) -> (Point, List<(u64, Int)>) {
-  var recorder = Recorder(world.layout.symbols())
-  id = recorder.add(0, watches.map(text => text[..]), allowance, only_if: only_if)
-  before = Target.read.calls.size
-  with Target = world { recorder.pass(0) }
-
-  reads = Target.read.calls[before..].map(call => (call.args.address, Int(call.args.size)))
-  (recorder.remove(id) else panic("the point is set"), reads)
+) -> (Point, List<Read>) {
+  var probe = Probe(world.layout.symbols(), watches, allowance, only_if)
+  reads = with Target = world { probe.pass() }
+  (probe.point(), reads)
 }
 
 test "a pass makes the condition's reads first, and no others if it's skipped" (
@@ -155,7 +142,6 @@ test "a pass makes the condition's reads first, and no others if it's skipped" (
     }
   }
 
-  hit = Hit { watches: watches + [only_if], plan: point.plan, reads: [], frame }
   expect frame.size() <= point.plan.bytes()
-  expect reads.size <= point.plan.reads() or hit.may_have_split()
+  expect reads.size <= point.plan.reads() or may_have_split(frame, watches + [only_if])
 }
