@@ -1,48 +1,13 @@
 // Checks that a hit doesn't wait for a slice's items or a text's bytes that aren't there, and that
 // whole items take no longer to set with a larger limit.
 
-import ../snappoint { Recorder, Target, Usage }
+import ../snappoint { Recorder, Usage }
 import ../tests/batches { batch }
-import ../tests/sparse { Service }
-
-data Timing { time: Duration, values: List<Text>, usage: Usage }
-data WrongAnswer { values: List<Text> }
-data TooSlow { watches: Text }
-
-// Each # in `watches` is the limit. The fastest round is the least disturbed, so it's the one kept.
-fn time_hits(watches: Str, limit: Int, service: Service, reads: Size) -> Timing {
-  var recorder = Recorder(batches.symbols()), time = 1h
-  texts = watches.replace("#", "{limit}")
-  id = recorder.add(0, texts.split(';').list(), reads)
-  for _ in 0..20 {
-    start = Clock.monotonic()
-    with Target = service {
-      for _ in 0..100 { recorder.pass(0) }
-    }
-
-    time = min(time, Clock.monotonic() - start)
-  }
-
-  frame = recorder.point(id)?.frame(2000) else panic("every frame is kept")
-  Timing { time, values: frame.watches().map(((_, outcome)) => "{outcome}"), usage: frame.usage }
-}
-
-// A hit that pays for the missing items is hundreds of times slower, so there's room for noise.
-fn compare_with_ten(watches: Str, limit: Int, service: Service, reads: Size) -> Timing {
-  (short, long) =
-    (time_hits(watches, 10, service, reads), time_hits(watches, limit, service, reads))
-  Console.print("{watches}: 100 hits take {short.time} with 10, and {long.time} with {limit}")
-  if long.values != short.values or long.usage != short.usage {
-    fail WrongAnswer { values: long.values }
-  }
-
-  if long.time > short.time * 5 { fail TooSlow { watches } }
-  long
-}
+import ../tests/timing { TooSlow, WrongAnswer, compare_with_ten }
 
 fn watch_a_batch_and_a_name() {
   watches = "slice(batch.items, batch.count, #).amount; text(name, #)"
-  found = compare_with_ten(watches, 100_000, batch(), reads: 100_000)
+  found = compare_with_ten(batch(), watches, 100_000, reads: 100_000)
   if found.values != ["[100, 20, 5]", "\"Acme\""] or found.usage != Usage { reads: 9 } {
     fail WrongAnswer { values: found.values }
   }
@@ -86,7 +51,7 @@ fn main() {
 
   for watches in shapes {
     for service in services {
-      for reads in [Size(12), 10_000] { _ = compare_with_ten(watches, 10_000, service, reads) }
+      for reads in [Size(12), 10_000] { _ = compare_with_ten(service, watches, 10_000, reads) }
     }
   }
 
