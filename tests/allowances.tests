@@ -57,7 +57,7 @@ test "a text isn't read again after its record was granted as a part of a refuse
   expect found.values()[3] == "7" and not found.frame.usage.is_cut_short
 }
 
-test "nor are the fields that are picked from an array" {
+test "picked fields aren't read again after their array was granted as a part of a refused read" {
   fields = [field("amount", 0, :i64), field("next", 8, pointer_to("Payment"))]
   symbols = Symbols(
     [Record { name: "Payment", size: 16, fields, link: "next" }],
@@ -80,7 +80,7 @@ test "nor are the fields that are picked from an array" {
   expect found.values()[3] == "7" and not found.frame.usage.is_cut_short
 }
 
-test "nor is a text whose record was got in pieces, through another pointer" {
+test "a text isn't read again after its record was got in pieces, through another pointer" {
   found = merchant_case(["*p", "*q", "text(q->name, 32)", "count"], "p->name[0]").hit(each(3..40))
   expect found.read_texts() == ["1 at 0x1008", "31 at 0x1009", "4 at 0x1000"]
   expect found.values()[2] == "\"Acme Hardware and Garden\""

@@ -47,11 +47,9 @@ test "a list that leaves a slice pays from there on, and may be cut short" {
   found = second_hit(linked_pool(58), [whole_batch, linked_amounts], allowance: 6)
   expect last_value(found) == "[{amounts_to(pool_size)}]" and not found.frame.usage.is_cut_short
   expect found.read_texts()[2..] == [0, 16, 24, 40].map(at => "8 at 0x{(payment(58) + at).hex(1)}")
-  expect second_hit(
-    linked_pool(58),
-    [whole_batch, linked_amounts],
-    allowance: 5,
-  ).frame.usage.is_cut_short
+
+  short = second_hit(linked_pool(58), [whole_batch, linked_amounts], allowance: 5)
+  expect short.frame.usage.is_cut_short
 }
 
 test "a circle inside a slice ends" {

@@ -1,5 +1,7 @@
-import ../snappoint { BadExpression, Recorder, Target }
+// Examples of the reads that follow a refused merge. refusals.tests compares them with a model.
+
 import ./hits { hit }
+import ./payments { two_payments }
 
 const whole = `{amount: 100, next: 0x2000}`
 const lost = "<unavailable: memory at 0x1010>"
@@ -34,23 +36,4 @@ test "a part that needs no read doesn't cut a hit short, though the allowance is
 test "a part with a byte that's still missing is tried whole" {
   expect hit(two_payments(), ["p->amount", "*p", "p[1].amount"]).read_texts()
     == ["24 at 0x1000 (refused)", "8 at 0x1000", "16 at 0x1000", "8 at 0x1010 (refused)"]
-}
-
-test "a leading zero is refused, both in a watch and in a later expression" {
-  var recorder = Recorder(symbols())
-  id = recorder.add(0, ["0", "100", "0x010"], reads: 0)
-  with Target = two_payments() { recorder.pass(0) }
-  frame = try recorder.point(id)?.frame(1)
-  expect frame.watches().map(((_, outcome)) => "{outcome}") == ["0", "100", "16"]
-
-  (text, at) = each(("count & 0644", 8), ("00", 0), ("first(p, 02)", 9))
-  message = "a decimal number can't have a leading zero"
-  refusal = BadExpression { expression: text, offset: at, message }
-  expect refusal_of(() => { _ = recorder.add(0, [text], reads: 9) }) == refusal
-  expect refusal_of(() => { _ = frame.evaluate(text) }) == refusal
-}
-
-fn refusal_of(call: fn() fails BadExpression) -> BadExpression? {
-  call() catch error { return error }
-  none
 }
