@@ -3,15 +3,19 @@
 import ../snappoint { Field, Record, Symbols, Type, Variable }
 import ./sparse { Service }
 
-pub fn symbols() -> Symbols {
-  pointer = Type.pointer(:record("Payment"))
+pub fn payment() -> Record {
   fields = [
     Field { name: "amount", offset: 0, type: :i64 },
-    Field { name: "next", offset: 8, type: pointer },
+    Field { name: "next", offset: 8, type: :pointer(:record("Payment")) },
   ]
 
+  Record { name: "Payment", size: 16, fields, link: "next" }
+}
+
+pub fn symbols() -> Symbols {
+  pointer = Type.pointer(:record("Payment"))
   Symbols(
-    [Record { name: "Payment", size: 16, fields, link: "next" }],
+    [payment()],
     [
       Variable { name: "p", type: pointer, location: :register(0) },
       Variable { name: "q", type: pointer, location: :register(1) },
