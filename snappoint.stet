@@ -4,10 +4,10 @@
 pub module
 
 import ./core/compiler
-import ./core/fetched
 import ./core/numbers
 import ./core/plan
 import ./core/point
+import ./core/read_log
 import ./core/snapshot
 import ./core/symbols
 import ./core/tape
@@ -148,7 +148,7 @@ pub inline fn Recorder.pass(edit self, instruction: Instruction) uses Target {
   // Every read is made by a hit, and so counts against a point's allowance.
   claim never uses Target except [point.capture]
   claim terminates
-  claim never panics except [fetched.too_many_hits]
+  claim never panics except [read_log.too_many_hits]
 
   // Each of the instruction's points is hit or skipped once, and no other point changes.
   claim @points.size == old @points.size

@@ -3,13 +3,13 @@
 
 import ../snappoint { Target }
 import ./atlas { Atlas, ItemRead }
+import ./cache { Cache, Split }
 import ./expression { Chain, NodeId }
-import ./fetched { Fetched, too_many_hits }
-import ./granted { Granted, Split }
 import ./graph { Block, Loop }
 import ./numbers { Number, Operator, address_at, from_bytes, from_word }
 import ./overlap { Overlap }
 import ./plan { Plan, Read, Step }
+import ./read_log { ReadLog, too_many_hits }
 import ./runs { Run }
 import ./tape { Saved, Span, Tape, Usage }
 
@@ -18,8 +18,8 @@ import ./tape { Saved, Span, Tape, Usage }
 internal type Capturer {
   internal readonly allowance: Size,
   slots: List<Number?>,
-  fetched: Fetched,
-  granted: Granted = Granted(),
+  log: ReadLog,
+  cache: Cache = Cache(),
   // The nodes that each list has passed in this hit, apart from its first.
   visited: Set<(Chain, u64)> = Set(),
   usage: Usage = Usage {},
@@ -39,8 +39,8 @@ internal fn Capturer.new(plan: Plan, allowance: Size) -> Capturer {
   })
 
   has_loop = plan.steps.any(step => step is :repeat(_, _))
-  fetched = Fetched(if has_loop { allowance } else { min(most, allowance) })
-  Capturer { allowance, slots: plan.constants, fetched }
+  log = ReadLog(if has_loop { allowance } else { min(most, allowance) })
+  Capturer { allowance, slots: plan.constants, log }
 }
 
 // Returns whether the pass was a hit. If its condition was false, it leaves nothing on the tape.
@@ -70,9 +70,9 @@ internal fn Capturer.run(edit self, plan: Plan, edit tape: Tape) -> ignorable Bo
 
   @usage = Usage {}
   @visited.clear()
-  @fetched.start_hit()
-  @granted.start_hit()
-  spec empty = @fetched
+  @log.start_hit()
+  @cache.start_hit()
+  spec empty = @log
   var index = 0
   while index < plan.steps.size {
     // So no step can use a slot that isn't there, or find a span that's past the tape's end.
@@ -108,22 +108,22 @@ internal fn Capturer.run(edit self, plan: Plan, edit tape: Tape) -> ignorable Bo
 fn Capturer.repeat(edit self, each: Loop, body: [Step], atlas: Atlas?, edit tape: Tape) {
   proved require if atlas is some(known) { known.overlaps.slots == @slots.size }
   proved require each.cursor < @slots.size and every step in body { step.fits(@slots.size) }
-  proved require @is_in_step_with(tape) and @allowance <= @fetched.capacity()
+  proved require @is_in_step_with(tape) and @allowance <= @log.capacity()
   claim @has_recorded_calls(old self, tape, old tape)
   claim never panics
 
   for round in 0..each.rounds {
     invariant @has_recorded_calls(old self, tape, old tape)
 
-    // The table has room for all of the allowance, so it doesn't matter how many rounds there are.
-    invariant @is_in_step_with(tape) and @allowance <= @fetched.capacity()
+    // The log has room for all of the allowance, so it doesn't matter how many rounds there are.
+    invariant @is_in_step_with(tape) and @allowance <= @log.capacity()
 
     if @slots[each.cursor] is none or @usage.is_cut_short { return }
     for step in body {
       invariant @has_recorded_calls(old self, tape, old tape)
 
-      // So no step can fill the table, or find a span that's past the tape's end.
-      invariant @is_in_step_with(tape) and @allowance <= @fetched.capacity()
+      // So no step can fill the log, or find a span that's past the tape's end.
+      invariant @is_in_step_with(tape) and @allowance <= @log.capacity()
 
       if step is :read_item(item) and atlas is some(known) {
         @read_item(item, each.from +% round, known, edit tape)
@@ -137,14 +137,14 @@ fn Capturer.repeat(edit self, each: Loop, body: [Step], atlas: Atlas?, edit tape
 // Most items are deep inside bytes that were granted, and don't need their reads worked out.
 fn Capturer.read_item(edit self, item: ItemRead, index: u64, atlas: Atlas, edit tape: Tape) {
   proved require item.fits(@slots.size) and atlas.overlaps.slots == @slots.size
-  proved require @is_in_step_with(tape) and @allowance <= @fetched.capacity()
+  proved require @is_in_step_with(tape) and @allowance <= @log.capacity()
   claim @has_recorded_calls(old self, tape, old tape)
   claim never panics
 
   if @slots[item.base] is some(base)
       and not (base == 0 and item.is_through_pointer)
       and atlas.bounds(item, index) is some(bounds)
-      and @granted.find_within(span_at(base, bounds), span_at(base, item.bytes(index)))
+      and @cache.find_within(span_at(base, bounds), span_at(base, item.bytes(index)))
         is some(start) {
     (slot, scalar) = item.load else return
     @slots[slot] = from_bytes(tape.bytes[start..], scalar)
@@ -183,7 +183,7 @@ inline fn Capturer.take_step(edit self, step: Step, edit tape: Tape) -> Size {
     :skip_unless(node, count) => if @slots[node] is none { return count }
     :stop_if_false(node) => if @slots[node] == 0 { return Size.largest() }
     :lend(run) => @lend(run)
-    :lend_pieces(run) => if @slots[run.base] is some(base) { @granted.lend(span_at(base, run)) }
+    :lend_pieces(run) => @lend_pieces(run)
     // `run` goes around loops itself, and none is inside another. Only a loop has items.
     :repeat(_, _) | :read_item(_) => {}
     :move_cursor(cursor, node) => @slots[cursor] = @slots[node]
@@ -223,9 +223,9 @@ fn Capturer.read(edit self, read: Read, edit tape: Tape) {
   span = Span { address: address_at(base, read.offset), size: read.size }
   if read.overlap is some(overlap)
       and overlap.was_asked(@slots)
-      and @fetched.look_up(span) is not :found(some(_)) {
+      and @log.look_up(span) is not :found(some(_)) {
     @read_pieces(read, overlap.value, base, edit tape)
-  } else if not @granted.has_all(span) and @fetch(span, edit tape) is some(start) {
+  } else if not @cache.has_all(span) and @fetch(span, edit tape) is some(start) {
     for load in read.loads {
       @slots[load.slot] = from_bytes(tape.bytes[start + load.at..], load.scalar)
     }
@@ -242,14 +242,14 @@ fn Capturer.read_parts(edit self, read: Read, merged: Span, edit tape: Tape) {
   claim @spent_at_most(read.parts.size, old self)
   claim @has_recorded_calls(old self, tape, old tape)
 
-  split = @granted.split(merged)
+  split = @cache.split(merged)
   for index, part in read.parts {
     invariant @spent_at_most(index, old self)
     invariant @has_recorded_calls(old self, tape, old tape)
 
     span = Span { address: address_at(merged.address, part.at), size: part.size }
-    if @granted.covers(split, span) { continue }
-    if @fetch(span, edit tape) is some(start) { @granted.add(split, span, start) }
+    if @cache.covers(split, span) { continue }
+    if @fetch(span, edit tape) is some(start) { @cache.add_to_split(split, span, start) }
   }
 
   @load_split(read, merged, split, tape)
@@ -264,13 +264,13 @@ fn Capturer.read_pieces(edit self, read: Read, overlap: Overlap, base: Number, e
   claim @has_recorded_calls(old self, tape, old tape)
 
   merged = Span { address: address_at(base, read.offset), size: read.size }
-  split = @granted.split(merged)
+  split = @cache.split(merged)
   for index, piece in read.pieces {
     invariant @spent_at_most(3 * index, old self)
     invariant @has_recorded_calls(old self, tape, old tape)
 
     span = Span { address: address_at(merged.address, piece.at), size: piece.size }
-    if @granted.covers(split, span) { continue }
+    if @cache.covers(split, span) { continue }
     (first, second) = overlap.sources(read, piece, @slots)
     @fetch_any([span_at(base, first), span_at(base, second), span], split, edit tape)
   }
@@ -280,10 +280,10 @@ fn Capturer.read_pieces(edit self, read: Read, overlap: Overlap, base: Number, e
 
 // Gives the split the first of these that can be had.
 fn Capturer.fetch_any(edit self, spans: [Span], split: Split, edit tape: Tape) {
-  proved require split < @granted.splits.size
+  proved require split < @cache.splits.size
   proved require @is_in_step_with(tape) and @has_room_for(spans.size)
   claim never panics
-  claim split < @granted.splits.size
+  claim split < @cache.splits.size
   claim @spent_at_most(spans.size, old self)
   claim @has_recorded_calls(old self, tape, old tape)
 
@@ -291,18 +291,18 @@ fn Capturer.fetch_any(edit self, spans: [Span], split: Split, edit tape: Tape) {
     invariant @has_recorded_calls(old self, tape, old tape)
 
     if @fetch(span, edit tape) is some(start) {
-      @granted.add(split, span, start)
+      @cache.add_to_split(split, span, start)
       return
     }
   }
 }
 
 inline fn Capturer.load_split(edit self, read: Read, merged: Span, split: Split, tape: Tape) {
-  proved require split < @granted.splits.size
+  proved require split < @cache.splits.size
 
   for load in read.loads {
     address = address_at(merged.address, load.at)
-    @slots[load.slot] = @granted.load(split, address, load.scalar, tape.bytes)
+    @slots[load.slot] = @cache.load(split, address, load.scalar, tape.bytes)
   }
 }
 
@@ -322,16 +322,22 @@ fn Capturer.read_block(edit self, block: Block, edit tape: Tape) {
 
   size = Size(min(length * block.stride, block.size))
   span = Span { address: address_at(base, block.address.offset), size }
-  if @granted.find_in_block(span) is not none { return }
-  if @fetch(span, edit tape) is some(start) { @granted.add_block(span, start) }
+  if @cache.find_lent(span) is not none { return }
+  if @fetch(span, edit tape) is some(start) { @cache.lend(span, start) }
 }
 
-// From now on, the run's bytes are used like a block's, if they were granted.
+// From now on, any read can use the run's bytes, if they were granted whole.
 inline fn Capturer.lend(edit self, run: Run) {
   base = @slots[run.base] else return
   span = span_at(base, run)
-  if @granted.find_in_block(span) is not none { return }
-  if @fetched.look_up(span) is :found(some(start)) { @granted.add_block(span, start) }
+  if @cache.find_lent(span) is not none { return }
+  if @log.look_up(span) is :found(some(start)) { @cache.lend(span, start) }
+}
+
+// From now on, any read can use the pieces that were granted of the run.
+inline fn Capturer.lend_pieces(edit self, run: Run) {
+  base = @slots[run.base] else return
+  @cache.lend_pieces(span_at(base, run))
 }
 
 // Returns where the span's bytes begin on the tape, or none if they couldn't be had.
@@ -344,11 +350,11 @@ inline fn Capturer.fetch(edit self, span: Span, edit tape: Tape) -> Size? {
   claim @has_recorded_calls(old self, tape, old tape)
 
   if span.end() > 1 << 64 { return none }
-  if @granted.find_in_block(span) is some(start) { return start }
-  vacancy = match @fetched.look_up(span) {
+  if @cache.find_lent(span) is some(start) { return start }
+  vacancy = match @log.look_up(span) {
     :found(start) => return start
     :vacant(position) => position
-    :full => panic("a hit added more spans than its table was made for")
+    :full => panic("a hit added more spans than its log was made for")
   }
 
   if @usage.reads >= @allowance {
@@ -360,19 +366,19 @@ inline fn Capturer.fetch(edit self, span: Span, edit tape: Tape) -> Size? {
   @usage.reads += 1
   if not tape.save_span(span) {
     @usage.refused += 1
-    @fetched.add(vacancy, span, none)
+    @log.add(vacancy, span, none)
     return none
   }
 
-  @fetched.add(vacancy, span, start)
+  @log.add(vacancy, span, start)
   start
 }
 
-// The usage, the table and the tape each account for the calls so far.
+// The usage, the log and the tape each account for the calls so far.
 spec fn Capturer.has_recorded_calls(self, before: Capturer, tape: Tape, tape_before: Tape) -> Bool {
   @spent(before)
-    and @read_only_new_spans(before.fetched)
-    and repeats_none_of(before.fetched)
+    and @read_only_new_spans(before.log)
+    and repeats_none_of(before.log)
     and (@is_in_step_with(tape) or not before.is_in_step_with(tape_before))
     and tape.finished == tape_before.finished
     and tape.pending.adds_answers_to(tape_before.pending)
@@ -384,27 +390,26 @@ spec fn Capturer.spent(self, before: Capturer) -> Bool {
     and @usage.reads == before.usage.reads + Target.read.calls.size
     and @allowance == before.allowance
     and @slots.size == before.slots.size
-    and @fetched.capacity() == before.fetched.capacity()
+    and @log.capacity() == before.log.capacity()
 }
 
-// No more of the table's room than this has been used since `before`.
+// No more of the log's room than this has been used since `before`.
 spec fn Capturer.spent_at_most(self, reads: Int, before: Capturer) -> Bool {
   @usage.reads <= before.usage.reads + reads
     and @allowance == before.allowance
-    and @fetched.capacity() == before.fetched.capacity()
+    and @log.capacity() == before.log.capacity()
 }
 
-// Each span that the table has gained was read once, and no other was read at all.
-spec fn Capturer.read_only_new_spans(self, before: Fetched) -> Bool {
+// Each span that the log has gained was read once, and no other was read at all.
+spec fn Capturer.read_only_new_spans(self, before: ReadLog) -> Bool {
   every span: Span {
-    Target.read(span.address, span.size).calls.size + Int(before.has(span))
-      == Int(@fetched.has(span))
+    Target.read(span.address, span.size).calls.size + Int(before.has(span)) == Int(@log.has(span))
   }
 }
 
-// No span has been read twice, counting those that the table had before. This holds at each read,
+// No span has been read twice, counting those that the log had before. This holds at each read,
 // and not only at the end of a call.
-spec fn repeats_none_of(before: Fetched) -> Bool {
+spec fn repeats_none_of(before: ReadLog) -> Bool {
   every span: Span {
     Target.read(span.address, span.size).calls.size + Int(before.has(span)) <= 1
   }
@@ -414,22 +419,20 @@ internal spec fn repeats_no_read() -> Bool {
   every span: Span { Target.read(span.address, span.size).calls.size <= 1 }
 }
 
-// It has the plan's slots, and room in its table for every read that a hit can make.
+// It has the plan's slots, and room in its log for every read that a hit can make.
 internal spec fn Capturer.fits(self, plan: Plan) -> Bool {
   @slots.size == plan.constants.size
-    and min(most_reads(plan.steps, 0), @allowance) <= @fetched.capacity()
+    and min(most_reads(plan.steps, 0), @allowance) <= @log.capacity()
 }
 
-// The table can take this many more reads, or else all that the allowance has left.
+// The log can take this many more reads, or else all that the allowance has left.
 spec fn Capturer.has_room_for(self, reads: Int) -> Bool {
-  @usage.reads + reads <= @fetched.capacity() or @allowance <= @fetched.capacity()
+  @usage.reads + reads <= @log.capacity() or @allowance <= @log.capacity()
 }
 
-// The table has an entry for each of this hit's reads, and nothing points past the tape's end.
+// The log has an entry for each of this hit's reads, and nothing points past the tape's end.
 spec fn Capturer.is_in_step_with(self, tape: Tape) -> Bool {
-  @fetched.size() == @usage.reads
-    and @fetched.ends_by(tape.bytes.size)
-    and @granted.ends_by(tape.bytes.size)
+  @log.size() == @usage.reads and @log.ends_by(tape.bytes.size) and @cache.ends_by(tape.bytes.size)
 }
 
 // Each read may be refused, and then have each of its parts tried. A loop may use any allowance.

@@ -192,7 +192,8 @@ internal fn Graph.source(self, id: NodeId) -> Address? {
 }
 
 // A list is planned as straight-line code, so that its loads are shared like any others. Only the
-// nodes that a hit couldn't afford without a slice's bytes are left to loops.
+// nodes that a hit couldn't afford without lent bytes are left to loops. Those bytes may be a
+// slice's, an array's or the condition's.
 fn Graph.unroll(edit self, symbols: Symbols, walk: Walk, head: NodeId, reach: Reach) {
   proved require head < @nodes.size
 

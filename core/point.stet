@@ -5,9 +5,9 @@ import ./capture { Capturer, repeats_no_read }
 import ./compiler { BadExpression, compile, compile_condition }
 import ./evaluator { evaluate }
 import ./expression { Expression }
-import ./fetched { too_many_hits }
 import ./plan { Plan }
 import ./reach { first_to_exceed }
+import ./read_log { too_many_hits }
 import ./snapshot { Region, Snapshot }
 import ./symbols { Instruction, Symbols }
 import ./tape { Saved, Tape, Usage }

@@ -10,9 +10,9 @@ internal data Stretch { from: u64, to: u64 }
 
 // What a point's lists have in common.
 internal type Limits {
-  // How many of a list's items are sure to use up the allowance, unless a slice has their bytes.
-  // Near its head, one read may give two nodes, as with `p[1]` and `p->next[-1]`. Past where any
-  // path leads, each costs its own.
+  // How many of a list's items are sure to use up the allowance, unless their bytes come from a
+  // slice, an array or the condition. Near its head, one read may give two nodes, as with `p[1]`
+  // and `p->next[-1]`. Past where any path leads, each costs its own.
   unrolled: u64,
   // Each later item at which some expression stops taking fields or links, in order.
   stops: List<u64>,

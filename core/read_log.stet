@@ -1,5 +1,5 @@
-// The reads that the current hit has made. A plan can't know that two pointers are equal, so a hit
-// looks here before it spends a read.
+// Every read that the current hit has made, whether it was granted or refused. A plan can't know
+// that two pointers are equal, so a hit looks here for the same address and size before it reads.
 
 import ./tape { Span }
 
@@ -7,7 +7,7 @@ import ./tape { Span }
 type Entry { hit: Int, span: Span, start: Size? }
 
 // A hash table with linear probing. It's never more than half full, so a search ends at a vacancy.
-internal type Fetched { entries: List<Entry>, hit: Int = 1 } where entries.size.is_power_of_two()
+internal type ReadLog { entries: List<Entry>, hit: Int = 1 } where entries.size.is_power_of_two()
   claim every entry in @entries { entry.hit <= @hit }
   claim every position, entry in @entries {
     if entry.hit == @hit { leads_to(@entries, @hit, entry.span, position) }
@@ -17,14 +17,14 @@ internal type Fetched { entries: List<Entry>, hit: Int = 1 } where entries.size.
 internal type Lookup = found(Size?) | vacant(Size) | full
 
 // `most` is how many spans a hit can add.
-internal fn Fetched.new(most: Size) -> Fetched {
+internal fn ReadLog.new(most: Size) -> ReadLog {
   claim result.capacity() >= most
 
   unused = Entry { hit: 0, span: Span { address: 0, size: 0 }, start: none }
-  Fetched { entries: List.filled(4 << most.bit_width(), unused) }
+  ReadLog { entries: List.filled(4 << most.bit_width(), unused) }
 }
 
-internal fn Fetched.start_hit(edit self) {
+internal fn ReadLog.start_hit(edit self) {
   claim @size() == 0 and @capacity() == (old self).capacity()
   claim every span: Span { not @has(span) }
 
@@ -34,7 +34,7 @@ internal fn Fetched.start_hit(edit self) {
 // At a hit every 30 ns, the first count to overflow would take over 60 years.
 pub fn too_many_hits() -> never { panic("a point was hit more often than it can count") }
 
-internal fn Fetched.look_up(self, span: Span) -> Lookup {
+internal fn ReadLog.look_up(self, span: Span) -> Lookup {
   claim match result {
     :found(start) => @maps(span, start)
     :vacant(position) => not @has(span) and @is_vacancy_for(span, position)
@@ -61,7 +61,7 @@ internal fn Fetched.look_up(self, span: Span) -> Lookup {
   :full
 }
 
-internal fn Fetched.add(edit self, vacancy: Size, span: Span, start: Size?) {
+internal fn ReadLog.add(edit self, vacancy: Size, span: Span, start: Size?) {
   proved require @is_vacancy_for(span, vacancy)
   claim @size() == (old self).size() + 1 and @capacity() == (old self).capacity()
   claim every other: Span { @has(other) == (other == span or (old self).has(other)) }
@@ -83,18 +83,18 @@ fn probe(span: Span, distance: Size, size: Size) -> Size {
 fn home(span: Span) -> Int { Int((span.address *% 0x9e37_79b9_7f4a_7c15) >> 32) }
 
 // How many spans this hit has added, and how many it may add and still leave a vacancy.
-internal spec fn Fetched.size(self) -> Int { @entries.count(entry => entry.hit == @hit) }
-internal spec fn Fetched.capacity(self) -> Int { @entries.size - 1 }
+internal spec fn ReadLog.size(self) -> Int { @entries.count(entry => entry.hit == @hit) }
+internal spec fn ReadLog.capacity(self) -> Int { @entries.size - 1 }
 
-internal spec fn Fetched.has(self, span: Span) -> Bool {
+internal spec fn ReadLog.has(self, span: Span) -> Bool {
   any entry in @entries { entry.hit == @hit and entry.span == span }
 }
 
-spec fn Fetched.maps(self, span: Span, start: Size?) -> Bool {
+spec fn ReadLog.maps(self, span: Span, start: Size?) -> Bool {
   @entries.has(Entry { hit: @hit, span, start })
 }
 
-spec fn Fetched.is_vacancy_for(self, span: Span, position: Size) -> Bool {
+spec fn ReadLog.is_vacancy_for(self, span: Span, position: Size) -> Bool {
   position < @entries.size
     and @entries[position].hit != @hit
     and leads_to(@entries, @hit, span, position)
@@ -111,7 +111,7 @@ spec fn leads_to(entries: [Entry], hit: Int, span: Span, position: Int) -> Bool 
 }
 
 // The bytes of every span lie within a tape that has this many.
-internal spec fn Fetched.ends_by(self, end: Int) -> Bool {
+internal spec fn ReadLog.ends_by(self, end: Int) -> Bool {
   every entry in @entries { entry.hit != @hit or ends_by(entry.span, entry.start, end) }
 }
 
