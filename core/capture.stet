@@ -13,6 +13,9 @@ import ./read_log { ReadLog, too_many_hits }
 import ./runs { Run }
 import ./tape { Saved, Span, Tape, Usage }
 
+// A piece is looked for in each of the two runs that `Overlap.sources` gives, and then by itself.
+const tries_per_piece = 3
+
 // The working memory of a plan's hits. A slot is none if its value couldn't be found in this hit.
 // One whose step was skipped still has an earlier hit's value, which no step uses.
 internal type Capturer {
@@ -32,7 +35,7 @@ internal fn Capturer.new(plan: Plan, allowance: Size) -> Capturer {
 
   most = plan.steps.sum(step => {
     if step is :read(read) {
-      1 + read.parts.size + 3 * read.pieces.size
+      1 + read.parts.size + tries_per_piece * read.pieces.size
     } else {
       Int(step is :read_block(_))
     }
@@ -157,7 +160,7 @@ fn Capturer.read_item(edit self, item: ItemRead, index: u64, atlas: Atlas, edit 
 inline fn Capturer.take_step(edit self, step: Step, edit tape: Tape) -> Size {
   proved require step.fits(@slots.size) and @is_in_step_with(tape) and @has_room_for(tries(step))
   claim never panics
-  claim @spent_at_most(tries(step), old self)
+  claim @logged_at_most(tries(step), old self)
   claim @has_recorded_calls(old self, tape, old tape)
 
   match step {
@@ -212,7 +215,7 @@ fn Capturer.read(edit self, read: Read, edit tape: Tape) {
   proved require read.fits(@slots.size) and @is_in_step_with(tape)
   proved require @has_room_for(tries(:read(read)))
   claim never panics
-  claim @spent_at_most(tries(:read(read)), old self)
+  claim @logged_at_most(tries(:read(read)), old self)
   claim @has_recorded_calls(old self, tape, old tape)
 
   for load in read.loads { @slots[load.slot] = none }
@@ -239,12 +242,12 @@ fn Capturer.read_parts(edit self, read: Read, merged: Span, edit tape: Tape) {
   proved require read.fits(@slots.size) and @is_in_step_with(tape)
   proved require @has_room_for(read.parts.size)
   claim never panics
-  claim @spent_at_most(read.parts.size, old self)
+  claim @logged_at_most(read.parts.size, old self)
   claim @has_recorded_calls(old self, tape, old tape)
 
   split = @cache.split(merged)
   for index, part in read.parts {
-    invariant @spent_at_most(index, old self)
+    invariant @logged_at_most(index, old self)
     invariant @has_recorded_calls(old self, tape, old tape)
 
     span = Span { address: address_at(merged.address, part.at), size: part.size }
@@ -258,15 +261,15 @@ fn Capturer.read_parts(edit self, read: Read, merged: Span, edit tape: Tape) {
 // Gets a read's bytes without asking again for any that the condition asked for.
 fn Capturer.read_pieces(edit self, read: Read, overlap: Overlap, base: Number, edit tape: Tape) {
   proved require read.fits(@slots.size) and overlap.fits(@slots.size)
-  proved require @is_in_step_with(tape) and @has_room_for(3 * read.pieces.size)
+  proved require @is_in_step_with(tape) and @has_room_for(tries_per_piece * read.pieces.size)
   claim never panics
-  claim @spent_at_most(3 * read.pieces.size, old self)
+  claim @logged_at_most(tries_per_piece * read.pieces.size, old self)
   claim @has_recorded_calls(old self, tape, old tape)
 
   merged = Span { address: address_at(base, read.offset), size: read.size }
   split = @cache.split(merged)
   for index, piece in read.pieces {
-    invariant @spent_at_most(3 * index, old self)
+    invariant @logged_at_most(tries_per_piece * index, old self)
     invariant @has_recorded_calls(old self, tape, old tape)
 
     span = Span { address: address_at(merged.address, piece.at), size: piece.size }
@@ -284,7 +287,7 @@ fn Capturer.fetch_any(edit self, spans: [Span], split: Split, edit tape: Tape) {
   proved require @is_in_step_with(tape) and @has_room_for(spans.size)
   claim never panics
   claim split < @cache.splits.size
-  claim @spent_at_most(spans.size, old self)
+  claim @logged_at_most(spans.size, old self)
   claim @has_recorded_calls(old self, tape, old tape)
 
   for span in spans {
@@ -313,7 +316,7 @@ fn span_at(base: Number, run: Run) -> Span {
 fn Capturer.read_block(edit self, block: Block, edit tape: Tape) {
   proved require block.fits(@slots.size) and @is_in_step_with(tape) and @has_room_for(1)
   claim never panics
-  claim @spent_at_most(1, old self)
+  claim @logged_at_most(1, old self)
   claim @has_recorded_calls(old self, tape, old tape)
 
   base = @slots[block.address.base] else return
@@ -342,7 +345,7 @@ inline fn Capturer.lend_pieces(edit self, run: Run) {
 
 // Returns where the span's bytes begin on the tape, or none if they couldn't be had.
 inline fn Capturer.fetch(edit self, span: Span, edit tape: Tape) -> Size? {
-  claim @spent_at_most(1, old self)
+  claim @logged_at_most(1, old self)
   claim if result is some(start) and (old self).is_in_step_with(old tape) {
     start + span.size <= tape.bytes.size
   }
@@ -376,7 +379,7 @@ inline fn Capturer.fetch(edit self, span: Span, edit tape: Tape) -> Size? {
 
 // The usage, the log and the tape each account for the calls so far.
 spec fn Capturer.has_recorded_calls(self, before: Capturer, tape: Tape, tape_before: Tape) -> Bool {
-  @spent(before)
+  @has_counted_each_read(before)
     and @read_only_new_spans(before.log)
     and repeats_none_of(before.log)
     and (@is_in_step_with(tape) or not before.is_in_step_with(tape_before))
@@ -385,7 +388,7 @@ spec fn Capturer.has_recorded_calls(self, before: Capturer, tape: Tape, tape_bef
 }
 
 // Each read since `before` was counted, against the same allowance, and nothing was resized.
-spec fn Capturer.spent(self, before: Capturer) -> Bool {
+spec fn Capturer.has_counted_each_read(self, before: Capturer) -> Bool {
   Target.read.calls.size <= before.allowance - before.usage.reads
     and @usage.reads == before.usage.reads + Target.read.calls.size
     and @allowance == before.allowance
@@ -394,7 +397,7 @@ spec fn Capturer.spent(self, before: Capturer) -> Bool {
 }
 
 // No more of the log's room than this has been used since `before`.
-spec fn Capturer.spent_at_most(self, reads: Int, before: Capturer) -> Bool {
+spec fn Capturer.logged_at_most(self, reads: Int, before: Capturer) -> Bool {
   @usage.reads <= before.usage.reads + reads
     and @allowance == before.allowance
     and @log.capacity() == before.log.capacity()
@@ -442,7 +445,7 @@ spec fn most_reads(steps: [Step], from: Int) -> Int {
 
 spec fn tries(step: Step) -> Int {
   match step {
-    :read(read) => 1 + read.parts.size + 3 * read.pieces.size
+    :read(read) => 1 + read.parts.size + tries_per_piece * read.pieces.size
     :read_block(_) => 1
     :repeat(_, _) => Size.largest()
     else => 0
