@@ -84,7 +84,7 @@ fn Atlas.run_around(self, item: ItemRead, index: u64, bytes: Run, is_planned: Bo
     if item.series.gate is none { return true }
     other_place = if family.route is :items(_) { other.offset } else { place }
     not (is_planned and @runs.find(other) is not none)
-      and family.conditions(other_place, other) == family.conditions(place, bytes)
+      and family.items_needing(other_place, other) == family.items_needing(place, bytes)
   })
 }
 

@@ -8,7 +8,7 @@ import ./graph { Graph, Need, Row, Track }
 import ./overlap { Overlaps }
 import ./plan { unchecked }
 import ./runs { Run, Runs, bytes_of }
-import ./series { Family, Route, Series, root_of, series_of }
+import ./series { Family, Route, RowItem, Series, root_of, series_of }
 import ./symbols { word }
 
 // The most that a plan's item reads can take in one hit.
@@ -147,10 +147,8 @@ internal fn Crossings.merge(self, graph: Graph, take needs: List<Need>) -> Runs 
 
   for track in graph.tracks { needs += @later_needs(graph, track) }
   var runs = Runs.of(graph, needs)
-
-  // Needs are only merged if they have the same conditions, and a loop's items count among those.
   most_hops = graph.tracks.map(track => track.fields.size - 1).max() else 0
-  runs.separate(graph, needs, bytes => @conditions(graph, bytes, most_hops))
+  runs.separate(graph, needs, bytes => @items_needing(graph, bytes, most_hops))
   runs
 }
 
@@ -176,13 +174,13 @@ fn Crossings.later_needs(self, graph: Graph, track: Track) -> List<Need> {
 }
 
 // Tries each route by which a pick could come to the bytes.
-fn Crossings.conditions(self, graph: Graph, bytes: Run, most_hops: Size) -> List<(NodeId, i128)> {
-  var found = @families.get(:items(bytes.base))?.conditions(bytes.offset, bytes) else []
+fn Crossings.items_needing(self, graph: Graph, bytes: Run, most_hops: Size) -> List<RowItem> {
+  var found = @families.get(:items(bytes.base))?.items_needing(bytes.offset, bytes) else []
   var base = bytes.base, hops = List<Int>()
   for _ in 0..most_hops {
     pointer = graph.source(base) else break
     if @families.get(:pointers(pointer.base, copy hops)) is some(family) {
-      found += family.conditions(pointer.offset, bytes)
+      found += family.items_needing(pointer.offset, bytes)
     }
 
     hops.insert(0, pointer.offset)

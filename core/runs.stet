@@ -3,24 +3,30 @@
 
 import ./expression { Guard, NodeId }
 import ./graph { Graph, Need }
+import ./series { RowItem }
 
 // Bytes at an offset from the value of an original node.
 internal data Run { base: NodeId, offset: Int, size: Size }
 
-// The guards under any of which some bytes are needed, in order. It's empty if they always are.
-type Conditions = List<NodeId>
+// Says in which hits some bytes are needed. Only bytes with the same demand are merged.
+data Demand {
+  // They're needed under any of these, which are in order. There are none if they always are.
+  guards: List<NodeId> = [],
+  // Tells apart neighbors that have the same guards, but that loops need for different items.
+  subgroup: Size = 0,
+}
 
-// The runs for each base and conditions, in order.
-type Groups = Map<(NodeId, Conditions), List<Run>>
+// The runs for each base and demand, in order.
+type Groups = Map<(NodeId, Demand), List<Run>>
 
-// Needs for the same bytes have the same conditions, and so the same run. A hit never repeats a
-// read, so it loads those bytes once, however many of their guards hold.
-internal type Runs { conditions: Map<Run, Conditions>, groups: Groups }
+// Needs for the same bytes have the same demand, and so the same run. A hit never repeats a read,
+// so it loads those bytes once, however many of their guards hold.
+internal type Runs { demands: Map<Run, Demand>, groups: Groups }
 
 internal fn Runs.of(graph: Graph, needs: [Need]) -> Runs {
-  conditions = find_conditions(graph, needs)
-  groups = merge(graph, needs, need => conditions.get(bytes_of(graph, need)) else [])
-  Runs { conditions, groups }
+  demands = find_demands(graph, needs)
+  groups = merge(graph, needs, need => demands.get(bytes_of(graph, need)) else Demand {})
+  Runs { demands, groups }
 }
 
 internal fn Runs.around(self, graph: Graph, need: Need) -> Run {
@@ -34,40 +40,40 @@ internal fn Runs.around(self, graph: Graph, need: Need) -> Run {
 internal fn Runs.find(self, bytes: Run) -> Run? {
   claim if result is some(run) { run.holds(bytes) }
 
-  run_around(@groups, bytes, @conditions.get(bytes) else [])
+  run_around(@groups, bytes, @demands.get(bytes) else Demand {})
 }
 
-// Merges the needs again, given that some bytes have further conditions, which no node stands for.
+// Breaks up each guarded run whose needs aren't all wanted for the same items of loops. If those
+// items were unrolled, their guards would have kept the needs apart.
 internal fn Runs.separate(
   edit self,
   graph: Graph,
   needs: [Need],
-  further: fn(Run) -> List<(NodeId, i128)>,
+  items_needing: fn(Run) -> List<RowItem>,
 ) {
-  var by_run = Map<(Run, Conditions), List<Run>>()
-  for bytes, guards in @conditions {
+  var by_run = Map<(Run, Demand), List<Run>>()
+  for bytes, demand in @demands {
     run = @find(bytes) else panic("every need was merged into a run")
-    if run != bytes { by_run.get_or_insert((run, guards), []).push(bytes) }
+    if run != bytes { by_run.get_or_insert((run, demand), []).push(bytes) }
   }
 
-  // Needs that differ from the rest of their run get a made-up guard, for each way of differing.
   var has_changed = false
-  for (run, guards), parts in by_run {
-    var ways = Map<List<(NodeId, i128)>, Size>()
-    for bytes in if @conditions.get(run) == guards { parts + [run] } else { parts } {
-      way = ways.get_or_insert(further(bytes), ways.size)
-      if way == 0 { continue }
-      @conditions[bytes].push(graph.nodes.size + way)
+  for (run, demand), parts in by_run {
+    var subgroups = Map<List<RowItem>, Size>()
+    for bytes in if @demands.get(run) == demand { parts + [run] } else { parts } {
+      subgroup = subgroups.get_or_insert(items_needing(bytes), subgroups.size)
+      if subgroup == demand.subgroup { continue }
+      @demands[bytes].subgroup = subgroup
       has_changed = true
     }
   }
 
   if not has_changed { return }
-  @groups = merge(graph, needs, need => @conditions.get(bytes_of(graph, need)) else [])
+  @groups = merge(graph, needs, need => @demands.get(bytes_of(graph, need)) else Demand {})
 }
 
 // Finds a run that has these bytes, and is needed in every hit.
-internal fn Runs.always_around(self, bytes: Run) -> Run? { run_around(@groups, bytes, []) }
+internal fn Runs.always_around(self, bytes: Run) -> Run? { run_around(@groups, bytes, Demand {}) }
 
 internal fn Run.end(self) -> i128 { i128(@offset) + @size }
 
@@ -86,27 +92,27 @@ internal fn bytes_of(graph: Graph, need: Need) -> Run {
   Run { base: graph.original(need.address.base), offset: need.address.offset, size: need.size }
 }
 
-fn only(guard: Guard) -> Conditions {
-  if guard is some(id) { [id] } else { [] }
+fn only(guard: Guard) -> Demand {
+  if guard is some(id) { Demand { guards: [id] } } else { Demand {} }
 }
 
 // Bytes that are always needed are left out.
-fn find_conditions(graph: Graph, needs: [Need]) -> Map<Run, Conditions> {
-  var conditions = Map<Run, Conditions>()
-  if needs.all(need => need.guard is none) { return conditions }
+fn find_demands(graph: Graph, needs: [Need]) -> Map<Run, Demand> {
+  var demands = Map<Run, Demand>()
+  if needs.all(need => need.guard is none) { return demands }
 
   by_guard = merge(graph, needs, need => only(need.guard))
   for need in needs {
     guard = widest_guard(graph, by_guard, need) else continue
-    conditions.get_or_insert(bytes_of(graph, need), []).push(guard)
+    demands.get_or_insert(bytes_of(graph, need), Demand {}).guards.push(guard)
   }
 
-  for _, edit guards in conditions {
-    guards.sort()
-    guards.dedup()
+  for _, edit demand in demands {
+    demand.guards.sort()
+    demand.guards.dedup()
   }
 
-  conditions
+  demands
 }
 
 // A need's own guard doesn't matter if its bytes are needed under a wider one anyway.
@@ -121,11 +127,11 @@ fn widest_guard(graph: Graph, by_guard: Groups, need: Need) -> Guard {
   widest
 }
 
-fn merge(graph: Graph, needs: [Need], conditions_of: fn(Need) -> Conditions) -> Groups {
+fn merge(graph: Graph, needs: [Need], demand_of: fn(Need) -> Demand) -> Groups {
   var groups: Groups = Map()
   for need in needs.sorted_by(each => each.address.offset) {
     run = bytes_of(graph, need)
-    edit neighbors = groups.get_or_insert((run.base, conditions_of(need)), [])
+    edit neighbors = groups.get_or_insert((run.base, demand_of(need)), [])
     if edit neighbors.last() is some(last) and run.offset <= last.end() {
       last.size = Size(max(last.end(), run.end()) - last.offset)
     } else {
@@ -136,8 +142,8 @@ fn merge(graph: Graph, needs: [Need], conditions_of: fn(Need) -> Conditions) -> 
   groups
 }
 
-fn run_around(groups: Groups, bytes: Run, take conditions: Conditions) -> Run? {
-  neighbors = try groups.get((bytes.base, conditions))
+fn run_around(groups: Groups, bytes: Run, take demand: Demand) -> Run? {
+  neighbors = try groups.get((bytes.base, demand))
   run = try neighbors.get(neighbors.partition_point(each => each.offset <= bytes.offset) - 1)
   if bytes.end() <= run.end() { run } else { none }
 }

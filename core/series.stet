@@ -94,6 +94,11 @@ fn Series.end(self) -> i128 {
   @start() + min((i128(@to) - @from) * @stride, Int.max_value())
 }
 
+// An item of the rows that have this gate. It would have a guard of its own, if it were unrolled.
+internal data RowItem { gate: NodeId, index: i128 }
+
+RowItem is Ordered
+
 // `furthest` is the greatest end of this series and those before it.
 type Member { series: Series, furthest: i128 }
 
@@ -133,9 +138,9 @@ internal fn Family.bytes(self, series: Series, index: u64, base: NodeId) -> Run 
   Run { base, offset, size: series.size }
 }
 
-// The gate and the index of each item that needs just these bytes, in order.
-internal fn Family.conditions(self, place: Int, bytes: Run) -> List<(NodeId, i128)> {
-  var found = List<(NodeId, i128)>()
+// The items of rows that need just these bytes, in order.
+internal fn Family.items_needing(self, place: Int, bytes: Run) -> List<RowItem> {
+  var found = List<RowItem>()
   for at in [i128(place), i128(place) + (1 << 64)] {
     for member in reverse @members[..@members.partition_point(each => each.series.start() <= at)] {
       if member.furthest <= at { break }
@@ -145,7 +150,7 @@ internal fn Family.conditions(self, place: Int, bytes: Run) -> List<(NodeId, i12
         series.size == bytes.size and (@route is :items(_) or series.offset == bytes.offset)
       distance = u64.wrap(at - series.start())
       if is_alike and at < series.end() and distance % series.stride == 0 {
-        found.push((gate, i128(series.from) + distance / series.stride))
+        found.push(RowItem { gate, index: i128(series.from) + distance / series.stride })
       }
     }
   }
