@@ -4,12 +4,13 @@
 
 import ./atlas { Atlas, ItemRead, Targets }
 import ./expression { Address, NodeId }
-import ./graph { Graph, Need, Row, Track }
+import ./graph { Graph, Need }
 import ./overlap { Overlaps }
 import ./plan { unchecked }
 import ./runs { Run, Runs, bytes_of }
 import ./series { Family, Route, RowItem, Series, root_of, series_of }
 import ./symbols { word }
+import ./track { Row, Track }
 
 // The most that a plan's item reads can take in one hit.
 internal data Cost { reads: Int = 0, bytes: Int = 0 }
@@ -69,7 +70,7 @@ fn Crossings.add_loop(edit self, graph: Graph, track: Track, start: Size) {
       series,
       family: @families[route],
       load: need.load,
-      link: if level == 0 { all.get(track.fields.size)?.1 } else { none },
+      link: if level == 0 { all.get(track.pick.hops.size + 1)?.1 } else { none },
     }
 
     level += 1
@@ -94,7 +95,7 @@ fn crossed_links(graph: Graph) -> Set<Route> {
   for track in graph.tracks {
     :linked(links) = track.course else continue
     root = root_of(graph, track)
-    looks_ahead = track.fields.size > 1 and track.fields[0].0 == links.link
+    looks_ahead = track.pick.hops.first() == Int(links.link)
     if looks_ahead or depths.get_or_insert(root, links.depth) != links.depth { roots.add(root) }
   }
 
@@ -147,7 +148,7 @@ internal fn Crossings.merge(self, graph: Graph, take needs: List<Need>) -> Runs 
 
   for track in graph.tracks { needs += @later_needs(graph, track) }
   var runs = Runs.of(graph, needs)
-  most_hops = graph.tracks.map(track => track.fields.size - 1).max() else 0
+  most_hops = graph.tracks.map(track => track.pick.hops.size).max() else 0
   runs.separate(graph, needs, bytes => @items_needing(graph, bytes, most_hops))
   runs
 }
@@ -158,9 +159,9 @@ fn Crossings.later_needs(self, graph: Graph, track: Track) -> List<Need> {
   var needs = List<Need>(), node = graph.original(links.rest)
   for index in track.unrolled..track.count {
     var base = node
-    for (offset, size) in track.fields {
-      address = Address { base, offset }
-      needs.push(Need { address, size, guard: none, load: none })
+    for hops in 0..=track.pick.hops.size {
+      address = Address { base, offset: track.pick.offset_after(hops) }
+      needs.push(Need { address, size: track.size_after(hops), guard: none, load: none })
       base = @targets.get(address) else break
     }
 

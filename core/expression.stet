@@ -42,6 +42,9 @@ internal data Operand { type: Type, source: Source }
 // finds a value of `type` at `offset` from where it ends up.
 internal data Pick { hops: List<Int> = [], offset: Int = 0, type: Type }
 
+// Where the next pointer or the value is, once this many pointers have been followed.
+internal fn Pick.offset_after(self, hops: Size) -> Int { @hops.get(hops) else @offset }
+
 // Visits up to `count` nodes of a linked list.
 internal data Walk {
   head: Address,

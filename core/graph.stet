@@ -6,6 +6,7 @@ import ./expression {
 import ./numbers { Number, Operator }
 import ./reach { Limits, Reach, Stretch }
 import ./symbols { Scalar, Symbols, text_byte, word }
+import ./track { Course, Links, Row, Track, TrackId }
 
 // Bytes that an expression needs. If they're a node's value, `load` is that node.
 internal data Need { address: Address, size: u32, guard: Guard, load: (NodeId, Scalar)? }
@@ -17,26 +18,6 @@ internal data Block { address: Address, length: NodeId, stride: u32, size: Size 
 // Goes around while the cursor has a value, at most `rounds` times, beginning with the item `from`.
 internal data Loop { cursor: NodeId, from: u64, rounds: u64 }
 
-// Where a list's items are, and what's picked from each. Only the first `unrolled` have nodes.
-internal data Track {
-  course: Course,
-  unrolled: u64,
-  count: u64,
-  // The offset and size of each pointer that's followed from an item, and then of what it leads to.
-  fields: List<(Int, u32)>,
-}
-
-internal type Course = row(Row) | linked(Links)
-
-// Rows with the same gate have the same guard for each item.
-internal data Row { start: Address, stride: Stride, gate: NodeId }
-
-// Lists with the same origin and link go through the same nodes, and this one leaves out the first
-// `depth`. `rest` is its first node that isn't unrolled.
-internal data Links { origin: Address, link: u32, depth: Size, rest: NodeId }
-
-internal type Stride = u32 where it > 0
-
 // What a hit has to do. Earlier expressions come first, so they have first call on the allowance.
 internal type Task =
   | compute(NodeId)
@@ -46,8 +27,7 @@ internal type Task =
   | begin_item(NodeId)
   // The loops that follow begin with this byte, and go on through the bytes after it.
   | lend(Address)
-  // The number is the position of its list's track.
-  | begin_loop(Loop, Size)
+  | begin_loop(Loop, TrackId)
   // Gives a cursor the second node's value.
   | move_cursor(NodeId, NodeId)
   | end_loop
@@ -242,9 +222,8 @@ fn Graph.origin(self, node: Address, link: u32) -> (Address, Size) {
   (pointer, depth)
 }
 
-fn Graph.add_track(edit self, course: Course, reach: Reach, pick: Pick, size: u32) {
-  fields = pick.hops.map(offset => (offset, u32(word.size))) + [(pick.offset, size)]
-  @tracks.push(Track { course, unrolled: reach.unrolled, count: reach.count, fields })
+fn Graph.add_track(edit self, course: Course, reach: Reach, pick: Pick, picked_size: u32) {
+  @tracks.push(Track { course, unrolled: reach.unrolled, count: reach.count, pick, picked_size })
 }
 
 fn Graph.next_node(edit self, node: Address, chain: Chain) -> NodeId {
@@ -302,7 +281,7 @@ fn Graph.unroll_slice(
   }
 
   if reach.stretches.is_empty() { return }
-  @tasks.push(:lend(item.plus(pick.hops.first() else pick.offset)))
+  @tasks.push(:lend(item.plus(pick.offset_after(0))))
   @add_track(:row(Row { start, stride, gate: count }), reach, pick, size)
   first_left = @binary(:at_most, @constant(reach.unrolled + 1), count)
   var cursor = first_left

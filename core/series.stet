@@ -2,9 +2,10 @@
 // touch at an item that wasn't planned.
 
 import ./expression { Address, NodeId }
-import ./graph { Graph, Links, Row, Stride, Track }
+import ./graph { Graph }
 import ./runs { Run }
 import ./symbols { word }
+import ./track { Links, Row, Stride, Track }
 
 // The way from an original node to the record that a need is in. Each item has a place on it.
 internal type Route =
@@ -36,7 +37,7 @@ internal fn root_of(graph: Graph, track: Track) -> Route {
   }
 }
 
-// A track has a series for each of its fields, and then one for its links, if it has any.
+// A track has a series for each pointer that it follows, one for the value, and one for any links.
 internal fn series_of(graph: Graph, track: Track) -> List<(Route, Series)> {
   match track.course {
     :row(row) => row_series(track, row, graph.original(row.start.base))
@@ -45,11 +46,11 @@ internal fn series_of(graph: Graph, track: Track) -> List<(Route, Series)> {
 }
 
 fn row_series(track: Track, row: Row, root: NodeId) -> List<(Route, Series)> {
-  offsets = track.fields.map(((offset, _)) => offset)
-  (first, from, to) = (row.start.offset +% offsets[0], track.unrolled, track.count)
-  List.filled_by(offsets.size, level => {
-    (offset, size) = track.fields[level]
-    route: Route = if level == 0 { :items(root) } else { :pointers(root, copy offsets[1..level]) }
+  pick = track.pick
+  (first, from, to) = (row.start.offset +% pick.offset_after(0), track.unrolled, track.count)
+  List.filled_by(pick.hops.size + 1, level => {
+    (offset, size) = (pick.offset_after(level), track.size_after(level))
+    route: Route = if level == 0 { :items(root) } else { :pointers(root, copy pick.hops[1..level]) }
     (route, Series { first, stride: row.stride, from, to, offset, size, gate: row.gate })
   })
 }
@@ -68,7 +69,8 @@ fn linked_series(track: Track, links: Links) -> List<(Route, Series)> {
   }
 
   var all = List<(Route, Series)>(), first = each_link.first, hops = List<Int>()
-  for (offset, size) in track.fields {
+  for level in 0..=track.pick.hops.size {
+    (offset, size) = (track.pick.offset_after(level), track.size_after(level))
     series = Series { ..each_link, first, to: track.count, offset, size }
     all.push((:nodes(links.origin, links.link, hops), series))
 
