@@ -6,82 +6,52 @@ import ./atlas { Atlas, ItemRead, Targets }
 import ./expression { Address, NodeId }
 import ./graph { Graph, Need }
 import ./overlap { Overlaps }
-import ./plan { unchecked }
 import ./runs { Run, Runs, bytes_of }
 import ./series { Family, Route, RowItem, Series, root_of, series_of }
 import ./symbols { word }
-import ./track { Row, Track }
+import ./track { Row, SeriesId, Track }
 
 // The most that a plan's item reads can take in one hit.
 internal data Cost { reads: Int = 0, bytes: Int = 0 }
 
-internal type Crossings {
-  families: Map<Route, Frozen<Family>>,
-  // These are by the positions of their needs among the graph's tasks.
-  items: Map<Size, ItemRead> = Map(),
-  targets: Targets = Map(),
-}
+internal type Crossings { families: Map<Route, Frozen<Family>> = Map(), targets: Targets = Map() }
 
 // The needs are the condition's and the watches'.
 internal fn Crossings.of(graph: Graph, asked: [Need], watched: [Need]) -> Crossings {
-  claim result.fits(graph.nodes.size)
+  // Lists that cross only matter if one of them has a loop.
+  looping = roots_with_loops(graph)
+  if looping.is_empty() { return Crossings {} }
 
-  crossed = crossed_links(graph).union(crossed_rows(graph, asked, watched))
-  var loops = List<(Size, Track)>()
-  for position, task in graph.tasks {
-    :begin_loop(_, number) = task else continue
-    track = graph.tracks[number]
-    if crossed.has(root_of(graph, track)) { loops.push((position, track)) }
-  }
-
-  if loops.is_empty() { return Crossings { families: Map() } }
-
-  roots = Set.of(loops.map(((_, track)) => root_of(graph, track)))
-  var crossings = Crossings { families: families_of(graph, roots) }
-  for (position, track) in loops { crossings.add_loop(graph, track, position) }
-  for id in 0..graph.nodes.size {
-    if graph.source(id) is some(address) { crossings.targets[address] = graph.original(id) }
-  }
-
-  crossings
+  var roots = crossed_links(graph).union(crossed_rows(graph, asked, watched))
+  roots.retain(root => looping.has(root))
+  if roots.is_empty() { return Crossings {} }
+  Crossings { families: families_of(graph, roots), targets: targets_of(graph) }
 }
 
-// The loop begins at this task. Its needs come in the order of its track's series.
-fn Crossings.add_loop(edit self, graph: Graph, track: Track, start: Size) {
-  proved require @fits(graph.nodes.size)
-  claim @fits(graph.nodes.size)
-
-  all = series_of(graph, track)
-  var level = 0
-  for position in start..graph.tasks.size {
-    if graph.tasks[position] is :end_loop { return }
-    :capture(need) = graph.tasks[position] else continue
-    (route, series) = all[level]
-    pointer = if level == 0 and track.course is :row(row) {
-      row.start.base
-    } else {
-      need.address.base
-    }
-
-    base = unchecked(graph, pointer)
-    @items[position] = ItemRead {
-      base,
-      is_through_pointer: base != pointer,
-      series,
-      family: @families[route],
-      load: need.load,
-      link: if level == 0 { all.get(track.pick.hops.size + 1)?.1 } else { none },
-    }
-
-    level += 1
+fn roots_with_loops(graph: Graph) -> Set<Route> {
+  var roots = Set<Route>()
+  for task in graph.tasks {
+    if task is :capture(_, some(series)) { roots.add(root_of(graph, graph.tracks[series.track])) }
   }
+
+  roots
+}
+
+fn targets_of(graph: Graph) -> Targets {
+  var targets: Targets = Map()
+  for id in 0..graph.nodes.size {
+    if graph.source(id) is some(address) { targets[address] = graph.original(id) }
+  }
+
+  targets
 }
 
 fn families_of(graph: Graph, roots: Set<Route>) -> Map<Route, Frozen<Family>> {
   var by_route = Map<Route, List<Series>>()
   for track in graph.tracks {
     if not roots.has(root_of(graph, track)) { continue }
-    for (route, series) in series_of(graph, track) {
+    for role in track.roles() {
+      (route, series) = series_of(graph, track, role)
       by_route.get_or_insert(route, []).push(series)
     }
   }
@@ -125,8 +95,39 @@ fn crossed_rows(graph: Graph, asked: [Need], watched: [Need]) -> Set<Route> {
   roots
 }
 
-// Returns none unless this task is a need in the loop of a list that crosses others.
-internal fn Crossings.find(self, task: Size) -> ItemRead? { @items.get(task) }
+// Whether the series is of a list that crosses others.
+internal fn Crossings.has(self, graph: Graph, id: SeriesId) -> Bool {
+  @families.has(root_of(graph, graph.tracks[id.track]))
+}
+
+// The need's list has to cross others.
+internal fn Crossings.item_read(self, graph: Graph, need: Need, id: SeriesId) -> ItemRead {
+  proved require need.fits(graph.nodes.size)
+  claim result.fits(graph.nodes.size)
+
+  track = graph.tracks[id.track]
+  (route, series) = series_of(graph, track, id.role)
+  pointer = item_pointer(graph, need, id)
+  base = graph.unchecked(pointer)
+  is_in_node = track.course is :linked(_) and id.role == :picked(0)
+  ItemRead {
+    base,
+    is_through_pointer: base != pointer,
+    series,
+    family: @families[route],
+    load: need.load,
+    link: if is_in_node { series_of(graph, track, :link).1 } else { none },
+  }
+}
+
+// The node that an item read's offset counts from. A row's own items count from the row's start,
+// like the planned reads that they may belong to.
+internal fn item_pointer(graph: Graph, need: Need, id: SeriesId) -> NodeId {
+  match graph.tracks[id.track].course {
+    :row(row) if id.role == :picked(0) => row.start.base
+    else => need.address.base
+  }
+}
 
 // Each of the condition's `asks` may cut one of a row's items in two.
 internal fn Crossings.cost(self, allowance: Size, asks: Size) -> Cost {
@@ -144,7 +145,7 @@ internal fn Crossings.cost(self, allowance: Size, asks: Size) -> Cost {
 
 // Merges the watches' needs as they would be if every item were unrolled.
 internal fn Crossings.merge(self, graph: Graph, take needs: List<Need>) -> Runs {
-  if @items.is_empty() { return Runs.of(graph, needs) }
+  if @families.is_empty() { return Runs.of(graph, needs) }
 
   for track in graph.tracks { needs += @later_needs(graph, track) }
   var runs = Runs.of(graph, needs)
@@ -195,10 +196,5 @@ fn Crossings.items_needing(self, graph: Graph, bytes: Run, most_hops: Size) -> L
 internal fn Crossings.atlas(take self, take runs: Runs, take overlaps: Overlaps) -> Atlas? {
   claim if result is some(atlas) { atlas.overlaps.slots == overlaps.slots }
 
-  if @items.is_empty() { none } else { Atlas { runs, overlaps, targets: @targets } }
-}
-
-// It uses no slot past this many.
-internal spec fn Crossings.fits(self, slots: Int) -> Bool {
-  every _, item in @items { item.fits(slots) }
+  if @families.is_empty() { none } else { Atlas { runs, overlaps, targets: @targets } }
 }

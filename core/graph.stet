@@ -6,7 +6,7 @@ import ./expression {
 import ./numbers { Number, Operator }
 import ./reach { Limits, Reach, Stretch }
 import ./symbols { Scalar, Symbols, text_byte, word }
-import ./track { Course, Links, Row, Track, TrackId }
+import ./track { Course, Links, Role, Row, SeriesId, Track, TrackId }
 
 // Bytes that an expression needs. If they're a node's value, `load` is that node.
 internal data Need { address: Address, size: u32, guard: Guard, load: (NodeId, Scalar)? }
@@ -21,13 +21,14 @@ internal data Loop { cursor: NodeId, from: u64, rounds: u64 }
 // What a hit has to do. Earlier expressions come first, so they have first call on the allowance.
 internal type Task =
   | compute(NodeId)
-  | capture(Need)
+  // A need has a series if it's in a loop.
+  | capture(Need, SeriesId?)
   | capture_block(Block)
   // The rest of the expression is only needed if this node of its list has a value.
   | begin_item(NodeId)
   // The loops that follow begin with this byte, and go on through the bytes after it.
   | lend(Address)
-  | begin_loop(Loop, TrackId)
+  | begin_loop(Loop)
   // Gives a cursor the second node's value.
   | move_cursor(NodeId, NodeId)
   | end_loop
@@ -51,11 +52,11 @@ internal type Graph {
   claim every node in @nodes { node_fits(node, @nodes.size) }
   claim every task in @tasks {
     match task {
-      :capture(need) => need.fits(@nodes.size)
+      :capture(need, _) => need.fits(@nodes.size)
       :capture_block(block) => block.fits(@nodes.size)
       :begin_item(node) | :end_condition(node) => node < @nodes.size
       :lend(address) => address.base < @nodes.size
-      :begin_loop(each, _) => each.cursor < @nodes.size
+      :begin_loop(each) => each.cursor < @nodes.size
       :move_cursor(cursor, node) => cursor < @nodes.size and node < @nodes.size
       else => true
     }
@@ -75,7 +76,7 @@ spec fn node_fits(node: Node, count: Int) -> Bool {
   }
 }
 
-spec fn Need.fits(self, count: Int) -> Bool {
+internal spec fn Need.fits(self, count: Int) -> Bool {
   @address.base < count and (@guard else 0) < count and if @load is some((id, _)) { id < count }
 }
 
@@ -153,7 +154,7 @@ internal fn Graph.needs(self) -> (List<Need>, List<Need>) {
 }
 
 fn needs_of(tasks: [Task]) -> List<Need> {
-  tasks.filter_map(task => if task is :capture(need) { need } else { none })
+  tasks.filter_map(task => if task is :capture(need, _) { need } else { none })
 }
 
 // Returns a guard that holds whenever this one does. Repeating this ends in none, which always
@@ -163,6 +164,11 @@ internal fn Graph.wider_guard(self, guard: NodeId) -> Guard {
 }
 
 internal fn Graph.original(self, id: NodeId) -> NodeId { @originals[id] }
+
+// A read tests its own base for null, so it skips the node that would.
+internal fn Graph.unchecked(self, base: NodeId) -> NodeId {
+  if @nodes[base] is :non_null(pointer) { pointer } else { base }
+}
 
 // If the node is a pointer that's followed, returns where it's loaded from, by an original node.
 internal fn Graph.source(self, id: NodeId) -> Address? {
@@ -198,15 +204,14 @@ fn Graph.unroll(edit self, symbols: Symbols, walk: Walk, head: NodeId, reach: Re
   }
 
   links = Links { origin, link: walk.link, depth, rest: node.base }
-  @add_track(:linked(links), reach, walk.pick, size)
+  track = @add_track(:linked(links), reach, walk.pick, size)
   var cursor = node.base
   for stretch in reach.stretches {
     cursor = @begin_loop(node.base, stretch, cursor)
-    @save_pick(Address { base: cursor }, walk.pick, size)
-    @end_loop(
-      cursor,
-      if stretch.to < walk.count { @next_node(Address { base: cursor }, chain) } else { cursor },
-    )
+    item = Address { base: cursor }
+    @save_pick(item, walk.pick, size, loop_of: track)
+    next = if stretch.to < walk.count { @next_node(item, chain, loop_of: track) } else { cursor }
+    @end_loop(cursor, next)
   }
 }
 
@@ -222,29 +227,35 @@ fn Graph.origin(self, node: Address, link: u32) -> (Address, Size) {
   (pointer, depth)
 }
 
-fn Graph.add_track(edit self, course: Course, reach: Reach, pick: Pick, picked_size: u32) {
+fn Graph.add_track(
+  edit self,
+  course: Course,
+  reach: Reach,
+  pick: Pick,
+  picked_size: u32,
+) -> TrackId {
   @tracks.push(Track { course, unrolled: reach.unrolled, count: reach.count, pick, picked_size })
+  @tracks.size - 1
 }
 
-fn Graph.next_node(edit self, node: Address, chain: Chain) -> NodeId {
+// Here and below, `loop_of` is none for an item that's unrolled.
+fn series_id(loop_of: TrackId?, role: Role) -> SeriesId? { SeriesId { track: try loop_of, role } }
+
+fn Graph.next_node(edit self, node: Address, chain: Chain, loop_of: TrackId? = none) -> NodeId {
   proved require node.base < @nodes.size and chain.first < @nodes.size
 
-  @share(:unvisited(@share(:load(node.plus(chain.link), word, none)), chain))
+  link = @share(:load(node.plus(chain.link), word, none), series_id(loop_of, :link))
+  @share(:unvisited(link, chain))
 }
 
 // Returns a cursor that starts with the value of `start`. No other loop shares it, since each round
-// overwrites all that depends on it. The list's track has to be the latest.
+// overwrites all that depends on it.
 fn Graph.begin_loop(edit self, list: NodeId, stretch: Stretch, start: NodeId) -> NodeId {
   proved require list < @nodes.size and start < @nodes.size
 
   cursor = @append(:cursor(list, stretch.from))
   @tasks.push(:move_cursor(cursor, start))
-  @tasks.push(
-    :begin_loop(
-      Loop { cursor, from: stretch.from, rounds: stretch.to - stretch.from },
-      @tracks.size - 1,
-    )
-  )
+  @tasks.push(:begin_loop(Loop { cursor, from: stretch.from, rounds: stretch.to - stretch.from }))
   cursor
 }
 
@@ -282,12 +293,12 @@ fn Graph.unroll_slice(
 
   if reach.stretches.is_empty() { return }
   @tasks.push(:lend(item.plus(pick.offset_after(0))))
-  @add_track(:row(Row { start, stride, gate: count }), reach, pick, size)
+  track = @add_track(:row(Row { start, stride, gate: count }), reach, pick, size)
   first_left = @binary(:at_most, @constant(reach.unrolled + 1), count)
   var cursor = first_left
   for stretch in reach.stretches {
     cursor = @begin_loop(first_left, stretch, cursor)
-    @save_pick(@numbered_item(start, cursor, stride), pick, size)
+    @save_pick(@numbered_item(start, cursor, stride), pick, size, loop_of: track)
     @end_loop(cursor, @binary(:at_most, @binary(:add, cursor, @constant(1)), count))
   }
 }
@@ -306,11 +317,13 @@ fn Graph.unroll_text(edit self, start: Address, reach: Reach) {
   if reach.stretches.is_empty() { return }
   @tasks.push(:lend(byte))
   goes_on = guard else panic("a list's first item is unrolled")
-  @add_track(:row(Row { start, stride: 1, gate: goes_on }), reach, Pick { type: :u8 }, 1)
+  track = @add_track(:row(Row { start, stride: 1, gate: goes_on }), reach, Pick { type: :u8 }, 1)
   var cursor = @share(:gated(@constant(reach.unrolled + 1), goes_on))
   for stretch in reach.stretches {
     cursor = @begin_loop(goes_on, stretch, cursor)
-    is_nonzero = @share(:non_null(@share(:load(@numbered_item(start, cursor, 1), text_byte, none))))
+    item = @numbered_item(start, cursor, 1)
+    letter = @share(:load(item, text_byte, none), series_id(track, :picked(0)))
+    is_nonzero = @share(:non_null(letter))
     @end_loop(cursor, @share(:gated(@binary(:add, cursor, @constant(1)), is_nonzero)))
   }
 }
@@ -323,18 +336,25 @@ fn Graph.numbered_item(edit self, start: Address, number: NodeId, stride: u32) -
   Address { ..start, base: @binary(:advance, start.base, distance) }.plus(-Int(stride))
 }
 
-fn Graph.save_pick(edit self, item: Address, pick: Pick, size: u32, guard: Guard = none) {
+fn Graph.save_pick(
+  edit self,
+  item: Address,
+  pick: Pick,
+  size: u32,
+  guard: Guard = none,
+  loop_of: TrackId? = none,
+) {
   proved require item.base < @nodes.size and (guard else 0) < @nodes.size
 
   var owner = item
-  for offset in pick.hops {
-    pointer = @share(:load(owner.plus(offset), word, guard))
+  for hops, offset in pick.hops {
+    pointer = @share(:load(owner.plus(offset), word, guard), series_id(loop_of, :picked(hops)))
     owner = Address {
       base: @share(if guard is some(gate) { :gated(pointer, gate) } else { :non_null(pointer) }),
     }
   }
 
-  @save(owner.plus(pick.offset), size, guard)
+  @save(owner.plus(pick.offset), size, guard, series_id(loop_of, :picked(pick.hops.size)))
 }
 
 // The address has no value if there are no items there.
@@ -358,10 +378,16 @@ fn Graph.pointer_to(edit self, address: Address) -> NodeId {
   @binary(:advance, address.base, @constant(address.offset))
 }
 
-fn Graph.save(edit self, address: Address, size: u32, guard: Guard = none) {
+fn Graph.save(
+  edit self,
+  address: Address,
+  size: u32,
+  guard: Guard = none,
+  series: SeriesId? = none,
+) {
   proved require address.base < @nodes.size and (guard else 0) < @nodes.size
 
-  @tasks.push(:capture(Need { address, size, guard, load: none }))
+  @tasks.push(:capture(Need { address, size, guard, load: none }, series))
 }
 
 fn Graph.constant(edit self, number: Number) -> NodeId { @share(:constant(number)) }
@@ -372,15 +398,15 @@ fn Graph.binary(edit self, operator: Operator, left: NodeId, right: NodeId) -> N
   @share(:binary(operator, left, right))
 }
 
-fn Graph.share(edit self, node: Node) -> NodeId {
+fn Graph.share(edit self, node: Node, series: SeriesId? = none) -> NodeId {
   proved require node_fits(node, @nodes.size)
   claim result < @nodes.size and @nodes.size >= old @nodes.size
 
-  @find(node) else @append(node)
+  @find(node) else @append(node, series)
 }
 
 // Adds the node even if the graph has one like it.
-fn Graph.append(edit self, node: Node) -> NodeId {
+fn Graph.append(edit self, node: Node, series: SeriesId? = none) -> NodeId {
   proved require node_fits(node, @nodes.size)
   claim result < @nodes.size and @nodes.size >= old @nodes.size
 
@@ -390,7 +416,7 @@ fn Graph.append(edit self, node: Node) -> NodeId {
   _ = @ids.get_or_insert(node, id)
   @tasks.push(
     if node is :load(address, scalar, guard) {
-      :capture(Need { address, size: scalar.size, guard, load: (id, scalar) })
+      :capture(Need { address, size: scalar.size, guard, load: (id, scalar) }, series)
     } else {
       :compute(id)
     }

@@ -2,7 +2,7 @@
 // worked out unless it decides what to read.
 
 import ./atlas { Atlas, ItemRead }
-import ./crossings { Cost, Crossings }
+import ./crossings { Cost, Crossings, item_pointer }
 import ./expression { Chain, Condition, Expression, Guard, Node, NodeId }
 import ./graph { Block, Graph, Loop }
 import ./numbers { Number, Operator, address_at }
@@ -120,7 +120,7 @@ internal fn Plan.of(
   // does another expression's, so that if the read is refused, each part waits for its turn.
   var steps = List<Step>(), positions = Map<(Run, NodeId, Guard), Size>()
   var planned = Set<Run>(), parts = Set<(Size, Part)>(), expression_start = 0, loop_start = 0
-  for number, task in graph.tasks {
+  for task in graph.tasks {
     invariant every step in steps { step.fits(graph.nodes.size) }
     invariant overlaps.slots == graph.nodes.size
     invariant every key, at in positions {
@@ -155,7 +155,7 @@ internal fn Plan.of(
           steps.push(:lend(Run { ..run, base }))
         }
       }
-      :begin_loop(each, _) => {
+      :begin_loop(each) => {
         loop_start = steps.size
         steps.push(:repeat(each, 0))
       }
@@ -168,8 +168,9 @@ internal fn Plan.of(
         steps.push(step)
       }
       :capture_block(block) => steps.push(:read_block(block))
-      :capture(_) if crossings.find(number) is some(item) => steps.push(:read_item(item))
-      :capture(need) => {
+      :capture(need, some(series)) if crossings.has(graph, series) =>
+        steps.push(:read_item(crossings.item_read(graph, need, series)))
+      :capture(need, _) => {
         run = if is_for_condition {
           condition_runs.around(graph, need)
         } else {
@@ -248,11 +249,12 @@ fn Step.new_bytes(self) -> Int {
 // Marks the nodes that the condition, or some read's address, size or guard, depends on.
 fn used_nodes(graph: Graph, crossings: Crossings) -> List<Bool> {
   var is_used = List.filled(graph.nodes.size, false)
-  for number, task in graph.tasks {
+  for task in graph.tasks {
     match task {
-      :capture(_) if crossings.find(number) is some(item) => is_used[item.base] = true
-      :capture(need) => {
-        is_used[unchecked(graph, need.address.base)] = true
+      :capture(need, some(series)) if crossings.has(graph, series) =>
+        is_used[graph.unchecked(item_pointer(graph, need, series))] = true
+      :capture(need, _) => {
+        is_used[graph.unchecked(need.address.base)] = true
         if need.guard is some(guard) { is_used[guard] = true }
       }
       :capture_block(block) => {
@@ -260,12 +262,7 @@ fn used_nodes(graph: Graph, crossings: Crossings) -> List<Bool> {
         is_used[block.length] = true
       }
       :move_cursor(_, node) | :end_condition(node) => is_used[node] = true
-      :compute(_)
-        | :begin_item(_)
-        | :lend(_)
-        | :begin_loop(_, _)
-        | :end_loop
-        | :end_expression => {}
+      :compute(_) | :begin_item(_) | :lend(_) | :begin_loop(_) | :end_loop | :end_expression => {}
     }
   }
 
@@ -286,11 +283,6 @@ fn used_nodes(graph: Graph, crossings: Crossings) -> List<Bool> {
   }
 
   is_used
-}
-
-// A read tests its own base for null, so it skips the node that would.
-internal fn unchecked(graph: Graph, base: NodeId) -> NodeId {
-  if graph.nodes[base] is :non_null(pointer) { pointer } else { base }
 }
 
 // A register is saved for the frame even if no other step uses it.
@@ -314,7 +306,7 @@ fn read_for(
   take overlap: Frozen<Overlap>?,
   is_repeat: Bool,
 ) -> Read {
-  base = unchecked(graph, pointer)
+  base = graph.unchecked(pointer)
   Read {
     base,
     is_through_pointer: base != pointer,

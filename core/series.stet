@@ -5,7 +5,7 @@ import ./expression { Address, NodeId }
 import ./graph { Graph }
 import ./runs { Run }
 import ./symbols { word }
-import ./track { Links, Row, Stride, Track }
+import ./track { Links, Role, Row, Stride, Track }
 
 // The way from an original node to the record that a need is in. Each item has a place on it.
 internal type Route =
@@ -37,28 +37,47 @@ internal fn root_of(graph: Graph, track: Track) -> Route {
   }
 }
 
-// A track has a series for each pointer that it follows, one for the value, and one for any links.
-internal fn series_of(graph: Graph, track: Track) -> List<(Route, Series)> {
-  match track.course {
-    :row(row) => row_series(track, row, graph.original(row.start.base))
-    :linked(links) => linked_series(track, links)
+internal fn series_of(graph: Graph, track: Track, role: Role) -> (Route, Series) {
+  match (track.course, role) {
+    (:row(row), :picked(hops)) => row_series(track, row, graph.original(row.start.base), hops)
+    (:linked(links), :picked(hops)) => node_series(track, links, hops)
+    (:linked(links), :link) => (root_of(graph, track), link_series(track, links))
+    (:row(_), :link) => panic("a row has no links")
   }
 }
 
-fn row_series(track: Track, row: Row, root: NodeId) -> List<(Route, Series)> {
-  pick = track.pick
-  (first, from, to) = (row.start.offset +% pick.offset_after(0), track.unrolled, track.count)
-  List.filled_by(pick.hops.size + 1, level => {
-    (offset, size) = (pick.offset_after(level), track.size_after(level))
-    route: Route = if level == 0 { :items(root) } else { :pointers(root, copy pick.hops[1..level]) }
-    (route, Series { first, stride: row.stride, from, to, offset, size, gate: row.gate })
-  })
+fn row_series(track: Track, row: Row, root: NodeId, hops: Size) -> (Route, Series) {
+  series = Series {
+    first: row.start.offset +% track.pick.offset_after(0),
+    stride: row.stride,
+    from: track.unrolled,
+    to: track.count,
+    offset: track.pick.offset_after(hops),
+    size: track.size_after(hops),
+    gate: row.gate,
+  }
+
+  (if hops == 0 { :items(root) } else { :pointers(root, copy track.pick.hops[1..hops]) }, series)
 }
 
-fn linked_series(track: Track, links: Links) -> List<(Route, Series)> {
-  if track.count == 0 { return [] }
+fn node_series(track: Track, links: Links, hops: Size) -> (Route, Series) {
+  // A pick that begins by following links takes the rest from a later node.
+  followed = track.pick.hops[..hops]
+  ahead = followed.find_where(offset => offset != links.link) else hops
+  series = Series {
+    ..link_series(track, links),
+    first: links.depth + ahead,
+    to: track.count,
+    offset: track.pick.offset_after(hops),
+    size: track.size_after(hops),
+  }
 
-  each_link = Series {
+  (:nodes(links.origin, links.link, copy followed[ahead..]), series)
+}
+
+// The last item's link isn't needed.
+fn link_series(track: Track, links: Links) -> Series {
+  Series {
     first: links.depth,
     stride: 1,
     from: track.unrolled,
@@ -67,18 +86,6 @@ fn linked_series(track: Track, links: Links) -> List<(Route, Series)> {
     size: word.size,
     gate: none,
   }
-
-  var all = List<(Route, Series)>(), first = each_link.first, hops = List<Int>()
-  for level in 0..=track.pick.hops.size {
-    (offset, size) = (track.pick.offset_after(level), track.size_after(level))
-    series = Series { ..each_link, first, to: track.count, offset, size }
-    all.push((:nodes(links.origin, links.link, hops), series))
-
-    // A pick that follows the link takes the rest of its fields from a later node.
-    if hops.is_empty() and offset == links.link { first += 1 } else { hops.push(offset) }
-  }
-
-  all + [(Route.nodes(links.origin, links.link, []), each_link)]
 }
 
 internal fn Series.place(self, index: u64) -> Int { @first +% Int.wrap(index) *% Int(@stride) }

@@ -21,6 +21,21 @@ internal data Links { origin: Address, link: u32, depth: Size, rest: NodeId }
 
 internal type Stride = u32 where it > 0
 
+// One of the things that a list needs of each item. It's what the pick takes once it has followed
+// that many pointers, or else the link to the next node.
+internal type Role = picked(Size) | link
+
+// Says what a need in a loop stands for.
+internal data SeriesId { track: TrackId, role: Role }
+
+internal fn Track.roles(self) -> List<Role> {
+  if @count == 0 { return [] }
+
+  var roles = List.filled_by(@pick.hops.size + 1, hops => Role.picked(hops))
+  if @course is :linked(_) { roles.push(:link) }
+  roles
+}
+
 // The size of what the pick takes once it has followed this many pointers.
 internal fn Track.size_after(self, hops: Size) -> u32 {
   if hops < @pick.hops.size { word.size } else { @picked_size }
