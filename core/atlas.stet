@@ -1,5 +1,5 @@
 // Gives a hit the read that a loop's item would have had, if an ample allowance had let it be
-// planned by itself.
+// planned by itself. The comment atop crossings.stet has an example.
 
 import ./expression { Address, NodeId }
 import ./overlap { Overlaps }

@@ -1,6 +1,32 @@
 // A loop's reads are planned once for all of its items. That won't do for a list that crosses what
 // other expressions need, since each item may then belong to a different read. This finds those
 // lists, and leaves their reads to be looked up in an atlas.
+//
+// For example, a payment has an 8-byte `amount` at 0, its link at 8 and a 4-byte `merchant` at 16.
+// A point allows 3 reads, and watches a slice and then these two lists:
+//
+//     first(payment, 100).amount
+//     first(payment->next, 100).merchant
+//
+// Six items of each are unrolled, and the rest are left to loops (reach.stet). The lists cross,
+// since the second one's item 6 is the first one's item 7. Say that `payment` points to node 0.
+//
+// - A track sums up one list (track.stet). Both of these have the same origin, but the second has a
+//   depth of 1, since it leaves out node 0.
+// - A series is one thing that a track needs of each item in its loops (series.stet). The first
+//   track has one for the amounts of nodes 6 to 99, and one for the links of 6 to 98. The second
+//   has one for the merchants of 7 to 100, and one for the links of 7 to 99.
+// - A route is the way to the records that a series is in. All four have the same one, which is to
+//   follow links from the origin. A pick such as `.card->holder` would add a second route, which
+//   goes on to each node's card.
+// - A family is all the series on one route, and so the only ones that can be merged. This one has
+//   three members, since the two series of links become one, for nodes 6 to 99.
+// - The atlas gives a hit the read for one item of a series (atlas.stet). For node 60's merchant,
+//   all three members touch, so that's 20 bytes at offset 0. For node 100's, it's 4 bytes at 16.
+//   If a plain watch needs the same bytes, as `ring[60]` would of an array's item, the atlas gives
+//   the read that was planned for that watch.
+//
+// crossings.tests checks this example.
 
 import ./atlas { Atlas, ItemRead, Targets }
 import ./expression { Address, NodeId }

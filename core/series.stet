@@ -1,5 +1,5 @@
 // Describes what long lists need of all their items at once, so that a hit can tell which needs
-// touch at an item that wasn't planned.
+// touch at an item that wasn't planned. The comment atop crossings.stet has an example.
 
 import ./expression { Address, NodeId }
 import ./graph { Graph }
@@ -16,7 +16,8 @@ internal type Route =
   // That many of these links are followed from this origin, and then the pointers at each of these.
   | nodes(Address, u32, List<Int>)
 
-// One need of each item from `from` up to `to`. Item 0 has the place `first`.
+// One need of each item from `from` up to `to`. Item 0 has the place `first`, and each later one's
+// is `stride` more. A place is an offset in a row, and a number of links in a linked list.
 internal data Series {
   first: Int,
   stride: Stride,
