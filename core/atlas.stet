@@ -49,7 +49,7 @@ internal fn Atlas.read(self, item: ItemRead, index: u64) -> Read {
     if run.holds(next) { parts.push(part_of(run, next)) }
   }
 
-  overlap = if is_planned { @overlaps.look_up(run) } else { none }
+  overlap = if is_planned { @overlaps.find(run) } else { none }
   Read {
     base: item.base,
     is_through_pointer: item.is_through_pointer,

@@ -15,20 +15,20 @@ internal type Overlap {
   asks: List<Ask>,
   // Where those needs begin and end inside the run, in order.
   edges: List<Size>,
-  // What a plan counts for the run, on top of the condition's reads.
-  internal readonly extra_reads: List<Part>,
+  // What a plan counts for the run, on top of the condition's reads. It's empty until counted.
+  internal readonly extra_reads: List<Part> = [],
 }
   claim @edges.is_sorted()
 
 internal type Overlaps {
   by_base: Map<NodeId, List<Ask>>,
-  found: Map<Run, Frozen<Overlap>> = Map(),
+  counted: Map<Run, Frozen<Overlap>> = Map(),
   // A read that the condition may leave out pays for one that the watches then make in its place.
-  spent: Set<Run> = Set(),
+  traded: Set<Run> = Set(),
   internal readonly slots: ProofOnly<Size>,
 }
   claim every _, asks in @by_base { asks_fit(asks, @slots) }
-  claim every _, overlap in @found { overlap.fits(@slots) }
+  claim every _, overlap in @counted { overlap.fits(@slots) }
 
 // The needs and the runs are the condition's.
 internal fn Overlaps.new(graph: Graph, needs: [Need], runs: Runs) -> Overlaps {
@@ -45,43 +45,32 @@ internal fn Overlaps.new(graph: Graph, needs: [Need], runs: Runs) -> Overlaps {
 }
 
 // Returns none if the condition never asks for any of the run's bytes.
-internal fn Overlaps.find(edit self, run: Run) -> Frozen<Overlap>? {
-  claim @slots == old @slots and if result is some(overlap) { overlap.fits(@slots) }
-
-  neighbors = try @by_base.get(run.base)
-  if @found.get(run) is some(overlap) { return overlap }
-
-  asks = asks_in(run, neighbors)
-  if asks.is_empty() { return none }
-
-  var extra_reads = List<Part>()
-  for piece in cut(0, run.size, edges_in(run, asks.map(ask => ask.read))) {
-    around = asks.filter(ask => has_byte(ask.read, i128(run.offset) + piece.at))
-    if around.any(ask => ask.guard is none) { continue }
-    if around.first() is some(ask) and @spent.add(ask.read) { continue }
-    extra_reads.push(piece)
-  }
-
-  @found.get_or_insert(run, overlap_of(run, asks, extra_reads))
-}
-
-// Like `find`, but for a hit, which has no use for what a plan counts.
-internal fn Overlaps.look_up(self, run: Run) -> Frozen<Overlap>? {
+internal fn Overlaps.find(self, run: Run) -> Frozen<Overlap>? {
   claim if result is some(overlap) { overlap.fits(@slots) }
 
   neighbors = try @by_base.get(run.base)
-  if @found.get(run) is some(overlap) { return overlap }
+  if @counted.get(run) is some(overlap) { return overlap }
 
-  asks = asks_in(run, neighbors)
-  if asks.is_empty() { none } else { overlap_of(run, asks, []) }
+  asks = neighbors.filter(ask => ask.bytes.offset < run.end() and run.offset < ask.bytes.end())
+  if asks.is_empty() { return none }
+  Frozen.of(Overlap { edges: edges_in(run, asks.map(ask => ask.bytes)), asks })
 }
 
-fn asks_in(run: Run, asks: [Ask]) -> List<Ask> {
-  asks.filter(ask => ask.bytes.offset < run.end() and run.offset < ask.bytes.end())
-}
+// Also works out what the run adds to the plan's cost. That depends on the runs counted before it.
+internal fn Overlaps.find_and_count_cost(edit self, run: Run) -> Frozen<Overlap>? {
+  claim @slots == old @slots and if result is some(overlap) { overlap.fits(@slots) }
 
-fn overlap_of(run: Run, take asks: List<Ask>, take extra_reads: List<Part>) -> Frozen<Overlap> {
-  Frozen.of(Overlap { edges: edges_in(run, asks.map(ask => ask.bytes)), asks, extra_reads })
+  var overlap = try @find(run)
+  if @counted.has(run) { return overlap }
+
+  for piece in cut(0, run.size, edges_in(run, overlap.asks.map(ask => ask.read))) {
+    around = overlap.asks.filter(ask => has_byte(ask.read, i128(run.offset) + piece.at))
+    if around.any(ask => ask.guard is none) { continue }
+    if around.first() is some(ask) and @traded.add(ask.read) { continue }
+    overlap.edit_value(each => each.extra_reads.push(piece))
+  }
+
+  @counted.get_or_insert(run, overlap)
 }
 
 // The condition's reads through this original node.

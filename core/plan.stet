@@ -151,7 +151,10 @@ internal fn Plan.of(
         steps.append(asked.map(run => Step.lend(Run { ..run, base })))
         byte = Run { base: graph.original(base), offset: address.offset, size: 1 }
         if merged.always_around(byte) is some(run) {
-          if overlaps.find(run) is not none { steps.push(:lend_pieces(Run { ..run, base })) }
+          if overlaps.find_and_count_cost(run) is not none {
+            steps.push(:lend_pieces(Run { ..run, base }))
+          }
+
           steps.push(:lend(Run { ..run, base }))
         }
       }
@@ -179,7 +182,7 @@ internal fn Plan.of(
 
         position = positions.get_or_insert((run, need.address.base, need.guard), steps.size)
         if position == steps.size {
-          overlap = if is_for_condition { none } else { overlaps.find(run) }
+          overlap = if is_for_condition { none } else { overlaps.find_and_count_cost(run) }
           is_repeat = planned.has(run)
           steps.push(:read(read_for(graph, need.address.base, need.guard, run, overlap, is_repeat)))
           planned.add(run)
