@@ -3,7 +3,7 @@
 
 import ./expression { Address, NodeId }
 import ./overlap { Overlaps }
-import ./plan { Load, Part, Read }
+import ./read { Read, part_of }
 import ./runs { Run, Runs }
 import ./series { Family, Route, Series }
 import ./symbols { Scalar }
@@ -42,36 +42,23 @@ internal fn Atlas.read(self, item: ItemRead, index: u64) -> Read {
 
   (bytes, is_planned) = @locate(item, index)
   run = @run_around(item, index, bytes, is_planned)
-  part = part_of(run, bytes)
-  var parts: List<Part> = if part.size < run.size { [part] } else { [] }
-  if item.link is some(link) and index < link.to {
-    next = item.family.bytes(link, index, run.base)
-    if run.holds(next) { parts.push(part_of(run, next)) }
-  }
-
-  overlap = if is_planned { @overlaps.find(run) } else { none }
-  Read {
+  var read = Read {
     base: item.base,
     is_through_pointer: item.is_through_pointer,
-    guard: none,
     offset: run.offset,
     size: run.size,
-    is_repeat: false,
-    loads: if item.load is some((slot, scalar)) {
-      [Load { at: part.at, scalar, slot }]
-    } else {
-      []
-    },
-    parts,
-    pieces: overlap?.pieces(part) else [],
-    overlap,
+    overlap: if is_planned { @overlaps.find(run) } else { none },
   }
-}
 
-fn part_of(run: Run, bytes: Run) -> Part {
-  proved require run.holds(bytes)
+  part = part_of(run, bytes)
+  read.add_part(part)
+  if item.load is some((slot, scalar)) { read.add_load(part, slot, scalar) }
+  if item.link is some(link) and index < link.to {
+    next = item.family.bytes(link, index, run.base)
+    if run.holds(next) { read.add_part(part_of(run, next)) }
+  }
 
-  Part { at: bytes.offset - run.offset, size: bytes.size }
+  read
 }
 
 // A need that the plan has too keeps its run. The rest are merged by the rules of `Runs`.

@@ -8,7 +8,8 @@ import ./expression { Chain, NodeId }
 import ./graph { Block, Loop }
 import ./numbers { Number, Operator, address_at, from_bytes, from_word }
 import ./overlap { Overlap }
-import ./plan { Plan, Read, Step }
+import ./plan { Plan, Step }
+import ./read { Read }
 import ./read_log { ReadLog, too_many_hits }
 import ./runs { Run }
 import ./tape { Saved, Span, Tape, Usage }

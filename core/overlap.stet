@@ -4,7 +4,7 @@
 import ./expression { Guard, NodeId }
 import ./graph { Graph, Need }
 import ./numbers { Number }
-import ./plan { Part, Read }
+import ./read { Part, Read }
 import ./runs { Run, Runs, bytes_of }
 
 // One of the condition's needs, and the read that it was merged into.

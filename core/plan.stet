@@ -7,7 +7,8 @@ import ./expression { Chain, Condition, Expression, Guard, Node, NodeId }
 import ./graph { Block, Graph, Loop }
 import ./numbers { Number, Operator, address_at }
 import ./overlap { Overlap, Overlaps }
-import ./runs { Run, Runs }
+import ./read { Part, Read, part_of }
+import ./runs { Run, Runs, bytes_of }
 import ./symbols { Scalar, Symbols }
 
 // Each step puts its results in numbered slots, one for each node of the graph.
@@ -33,29 +34,6 @@ internal type Step =
   // That many of the next steps are the loop's body, which has no skip and no other loop.
   | repeat(Loop, Size)
   | move_cursor(NodeId, NodeId)
-
-internal data Read {
-  base: NodeId,
-  // Whether to skip the read if its base is null, which saves a step for each pointer.
-  is_through_pointer: Bool,
-  guard: Guard,
-  offset: Int,
-  size: Size,
-  // Whether an earlier step reads the same bytes. A hit makes only one of them.
-  is_repeat: Bool,
-  // The values in these bytes that later steps use.
-  loads: List<Load> = [],
-  // The smaller needs that were merged into this read, to try one by one if the target refuses it.
-  parts: List<Part> = [],
-  // If the condition asked for some of the bytes, this step's needs are got by these pieces
-  // instead.
-  overlap: Frozen<Overlap>?,
-  pieces: List<Part> = [],
-}
-
-// In both of these, `at` counts from the start of the read.
-internal data Load { at: Size, scalar: Scalar, slot: NodeId }
-internal data Part { at: Size, size: Size }
 
 pub type Plan {
   internal readonly steps: List<Step>,
@@ -85,14 +63,6 @@ internal spec fn Step.fits(self, slots: Int) -> Bool {
     :lend(run) | :lend_pieces(run) => run.base < slots
     :repeat(each, _) => each.cursor < slots
   }
-}
-
-internal spec fn Read.fits(self, slots: Int) -> Bool {
-  @base < slots
-    and (@guard else 0) < slots
-    and every load in @loads { load.slot < slots and load.at <= @size }
-    and (every piece in @pieces { piece.at <= @size })
-    and if @overlap is some(overlap) { overlap.fits(slots) }
 }
 
 internal fn Plan.of(
@@ -183,24 +153,15 @@ internal fn Plan.of(
         position = positions.get_or_insert((run, need.address.base, need.guard), steps.size)
         if position == steps.size {
           overlap = if is_for_condition { none } else { overlaps.find_and_count_cost(run) }
-          is_repeat = planned.has(run)
+          is_repeat = not planned.add(run)
           steps.push(:read(read_for(graph, need.address.base, need.guard, run, overlap, is_repeat)))
-          planned.add(run)
         }
 
         :read(read) = edit steps[position] else panic("positions only holds those of reads")
 
-        part = Part { at: need.address.offset - run.offset, size: need.size }
-        if need.load is some((slot, scalar)) and is_used[slot] {
-          read.loads.push(Load { at: part.at, scalar, slot })
-        }
-
-        if part.size < run.size and not parts.has((position, part)) {
-          parts.add((position, part))
-          read.parts.push(part)
-        }
-
-        if read.overlap is some(overlap) { read.pieces.extend(overlap.pieces(part)) }
+        part = part_of(run, bytes_of(graph, need))
+        if need.load is some((slot, scalar)) and is_used[slot] { read.add_load(part, slot, scalar) }
+        if parts.add((position, part)) { read.add_part(part) }
       }
     }
   }
