@@ -34,17 +34,21 @@ internal type Capturer {
 internal fn Capturer.new(plan: Plan, allowance: Size) -> Capturer {
   claim result.allowance == allowance and result.fits(plan)
 
-  most = plan.steps.sum(step => {
+  most = count_tries(plan.condition_steps()) + count_tries(plan.steps)
+  has_loop = plan.steps.any(step => step is :repeat(_, _))
+  log = ReadLog(if has_loop { allowance } else { min(most, allowance) })
+  Capturer { allowance, slots: plan.constants, log }
+}
+
+// The most reads that these steps can make, if none of them is a loop.
+fn count_tries(steps: [Step]) -> Int {
+  steps.sum(step => {
     if step is :read(read) {
       1 + read.parts.size + tries_per_piece * read.pieces.size
     } else {
       Int(step is :read_block(_))
     }
   })
-
-  has_loop = plan.steps.any(step => step is :repeat(_, _))
-  log = ReadLog(if has_loop { allowance } else { min(most, allowance) })
-  Capturer { allowance, slots: plan.constants, log }
 }
 
 // Returns whether the pass was a hit. If its condition was false, it leaves nothing on the tape.
@@ -76,35 +80,44 @@ internal fn Capturer.run(edit self, plan: Plan, edit tape: Tape) -> ignorable Bo
   @visited.clear()
   @log.start_hit()
   @cache.start_hit()
-  spec empty = @log
+  if plan.condition is some(condition) {
+    @take_steps(condition.steps, plan.atlas, edit tape)
+    if @slots[condition.slot] == 0 {
+      tape.rewind()
+      return false
+    }
+  }
+
+  @take_steps(plan.steps, plan.atlas, edit tape)
+  tape.finish_hit(@usage)
+  true
+}
+
+inline fn Capturer.take_steps(edit self, steps: [Step], atlas: Atlas?, edit tape: Tape) {
+  proved require if atlas is some(known) { known.overlaps.slots == @slots.size }
+  proved require every step in steps { step.fits(@slots.size) }
+  proved require @is_in_step_with(tape) and @has_room_for(most_reads(steps, 0))
+  claim @logged_at_most(most_reads(steps, 0), old self)
+  claim @has_recorded_calls(old self, tape, old tape)
+  claim never panics
+
   var index = 0
-  while index < plan.steps.size {
-    // So no step can use a slot that isn't there, or find a span that's past the tape's end.
-    invariant @fits(plan) and @is_in_step_with(tape)
-    invariant @has_room_for(most_reads(plan.steps, index))
-    invariant @usage.reads == Target.read.calls.size and @allowance == old @allowance
-    invariant @read_only_new_spans(empty)
+  while index < steps.size {
+    invariant @has_recorded_calls(old self, tape, old tape)
 
-    // The earlier hits are untouched, and this one has just what the target has given.
-    invariant tape.finished == old tape.finished and tape.pending.adds_answers_to(old tape.pending)
+    // So no step can fill the log, or find a span that's past the tape's end.
+    invariant @logged_at_most(most_reads(steps, 0) - most_reads(steps, index), old self)
+    invariant @is_in_step_with(tape)
 
-    step = plan.steps[index]
-    proof later_steps_read_less(plan.steps, index)
+    step = steps[index]
+    proof later_steps_read_less(steps, index)
     if step is :repeat(each, size) {
-      @repeat(each, plan.steps[index + 1..].first_items(size), plan.atlas, edit tape)
+      @repeat(each, steps[index + 1..].first_items(size), atlas, edit tape)
       index += 1 + size
     } else {
       index += 1 + @take_step(step, edit tape)
     }
   }
-
-  if plan.condition is some(slot) and @slots[slot] == 0 {
-    tape.rewind()
-    return false
-  }
-
-  tape.finish_hit(@usage)
-  true
 }
 
 // A round that makes no read uses bytes that were already granted, so there can't be many more
@@ -185,7 +198,6 @@ inline fn Capturer.take_step(edit self, step: Step, edit tape: Tape) -> Size {
     :read(read) => @read(read, edit tape)
     :read_block(block) => @read_block(block, edit tape)
     :skip_unless(node, count) => if @slots[node] is none { return count }
-    :stop_if_false(node) => if @slots[node] == 0 { return Size.largest() }
     :lend(run) => @lend(run)
     :lend_pieces(run) => @lend_pieces(run)
     // `run` goes around loops itself, and none is inside another. Only a loop has items.
@@ -426,7 +438,8 @@ internal spec fn repeats_no_read() -> Bool {
 // It has the plan's slots, and room in its log for every read that a hit can make.
 internal spec fn Capturer.fits(self, plan: Plan) -> Bool {
   @slots.size == plan.constants.size
-    and min(most_reads(plan.steps, 0), @allowance) <= @log.capacity()
+    and min(most_reads(plan.condition_steps(), 0) + most_reads(plan.steps, 0), @allowance)
+      <= @log.capacity()
 }
 
 // The log can take this many more reads, or else all that the allowance has left.

@@ -33,8 +33,6 @@ internal type Task =
   | move_cursor(NodeId, NodeId)
   | end_loop
   | end_expression
-  // The tasks so far were the condition's. The rest are needed unless this node is 0.
-  | end_condition(NodeId)
 
 internal type Graph {
   internal readonly nodes: List<Node> = [],
@@ -42,6 +40,8 @@ internal type Graph {
   internal readonly tracks: List<Track> = [],
   // The node that has the condition's value.
   internal readonly condition: NodeId? = none,
+  // The tasks before this one are the condition's.
+  first_watch_task: Size = 0,
   ids: Map<Node, NodeId> = Map(),
   // For each node, the first that differs only in when it's skipped, and so has the same value.
   originals: List<NodeId> = [],
@@ -50,21 +50,11 @@ internal type Graph {
   blocks: Set<Block> = Set(),
 }
   claim every node in @nodes { node_fits(node, @nodes.size) }
-  claim every task in @tasks {
-    match task {
-      :capture(need, _) => need.fits(@nodes.size)
-      :capture_block(block) => block.fits(@nodes.size)
-      :begin_item(node) | :end_condition(node) => node < @nodes.size
-      :lend(address) => address.base < @nodes.size
-      :begin_loop(each) => each.cursor < @nodes.size
-      :move_cursor(cursor, node) => cursor < @nodes.size and node < @nodes.size
-      else => true
-    }
-  }
+  claim every task in @tasks { task.fits(@nodes.size) }
   claim if @condition is some(id) { id < @nodes.size }
   claim every _, id in @ids { id < @nodes.size }
 
-// Neither of these names a node past the first `count`.
+// None of these names a node past the first `count`.
 spec fn node_fits(node: Node, count: Int) -> Bool {
   match node {
     :constant(_) | :register(_, _) => true
@@ -73,6 +63,18 @@ spec fn node_fits(node: Node, count: Int) -> Bool {
     :unvisited(pointer, chain) => pointer < count and chain.first < count
     :binary(_, left, right) | :both(left, right) | :gated(left, right) =>
       left < count and right < count
+  }
+}
+
+internal spec fn Task.fits(self, count: Int) -> Bool {
+  match self {
+    :capture(need, _) => need.fits(count)
+    :capture_block(block) => block.fits(count)
+    :begin_item(node) => node < count
+    :lend(address) => address.base < count
+    :begin_loop(each) => each.cursor < count
+    :move_cursor(cursor, node) => cursor < count and node < count
+    else => true
   }
 }
 
@@ -127,7 +129,7 @@ internal fn Graph.of(
 fn Graph.add_condition(edit self, condition: Condition) {
   ids = @share_all(condition.nodes)
   @condition = ids[condition.value]
-  @tasks.push(:end_condition(ids[condition.value]))
+  @first_watch_task = @tasks.size
   for id, node in @nodes {
     if node is :load(_, _, _) { @unguarded[node] = @originals[id] }
   }
@@ -145,12 +147,15 @@ fn Graph.share_all(edit self, nodes: [Node]) -> List<NodeId> {
   ids
 }
 
+internal fn Graph.condition_tasks(self) -> [Task] { @tasks[..@first_watch_task] }
+
+internal fn Graph.watch_tasks(self) -> [Task] { @tasks[@first_watch_task..] }
+
 // Returns what the condition needs, and what the watches do.
 internal fn Graph.needs(self) -> (List<Need>, List<Need>) {
   claim every need in result.0 { (need.guard else 0) < @nodes.size }
 
-  end = @tasks.find_where(task => task is :end_condition(_)) else 0
-  (needs_of(@tasks[..end]), needs_of(@tasks[end..]))
+  (needs_of(@condition_tasks()), needs_of(@watch_tasks()))
 }
 
 fn needs_of(tasks: [Task]) -> List<Need> {

@@ -44,6 +44,10 @@ internal fn Overlaps.new(graph: Graph, needs: [Need], runs: Runs) -> Overlaps {
   Overlaps { by_base, slots: proof_only(graph.nodes.size) }
 }
 
+internal fn Overlaps.empty(graph: Graph) -> Overlaps {
+  Overlaps { by_base: Map(), slots: proof_only(graph.nodes.size) }
+}
+
 // Returns none if the condition never asks for any of the run's bytes.
 internal fn Overlaps.find(self, run: Run) -> Frozen<Overlap>? {
   claim if result is some(overlap) { overlap.fits(@slots) }
