@@ -8,10 +8,11 @@ import ./expression { Chain, NodeId }
 import ./graph { Block, Loop }
 import ./numbers { Number, Operator, address_at, from_bytes, from_word }
 import ./overlap { Overlap }
-import ./plan { Plan, Step }
+import ./plan { Plan }
 import ./read { Read }
 import ./read_log { ReadLog, too_many_hits }
 import ./runs { Run }
+import ./steps { Action, Step, loop_fits }
 import ./tape { Saved, Span, Tape, Usage }
 
 // A piece is looked for in each of the two runs that `Overlap.sources` gives, and then by itself.
@@ -26,6 +27,8 @@ internal type Capturer {
   cache: Cache = Cache(),
   // The nodes that each list has passed in this hit, apart from its first.
   visited: Set<(Chain, u64)> = Set(),
+  // The item that the current loop has reached.
+  item_index: u64 = 0,
   usage: Usage = Usage {},
 }
   claim @usage.refused <= @usage.reads <= @allowance
@@ -35,7 +38,7 @@ internal fn Capturer.new(plan: Plan, allowance: Size) -> Capturer {
   claim result.allowance == allowance and result.fits(plan)
 
   most = count_tries(plan.condition_steps()) + count_tries(plan.steps)
-  has_loop = plan.steps.any(step => step is :repeat(_, _))
+  has_loop = plan.steps.any(step => step is :jump(:repeat(_, _)))
   log = ReadLog(if has_loop { allowance } else { min(most, allowance) })
   Capturer { allowance, slots: plan.constants, log }
 }
@@ -43,16 +46,16 @@ internal fn Capturer.new(plan: Plan, allowance: Size) -> Capturer {
 // The most reads that these steps can make, if none of them is a loop.
 fn count_tries(steps: [Step]) -> Int {
   steps.sum(step => {
-    if step is :read(read) {
+    if step is :act(:read(read)) {
       1 + read.parts.size + tries_per_piece * read.pieces.size
     } else {
-      Int(step is :read_block(_))
+      Int(step is :act(:read_block(_)))
     }
   })
 }
 
 // Returns whether the pass was a hit. If its condition was false, it leaves nothing on the tape.
-internal fn Capturer.run(edit self, plan: Plan, edit tape: Tape) -> ignorable Bool {
+internal inline fn Capturer.run(edit self, plan: Plan, edit tape: Tape) -> ignorable Bool {
   proved require @fits(plan)
   claim @fits(plan)
   claim never panics except [too_many_hits]
@@ -93,8 +96,8 @@ internal fn Capturer.run(edit self, plan: Plan, edit tape: Tape) -> ignorable Bo
   true
 }
 
-inline fn Capturer.take_steps(edit self, steps: [Step], atlas: Atlas?, edit tape: Tape) {
-  proved require if atlas is some(known) { known.overlaps.slots == @slots.size }
+inline fn Capturer.take_steps(edit self, steps: [Step], atlas: Atlas, edit tape: Tape) {
+  proved require atlas.overlaps.slots == @slots.size
   proved require every step in steps { step.fits(@slots.size) }
   proved require @is_in_step_with(tape) and @has_room_for(most_reads(steps, 0))
   claim @logged_at_most(most_reads(steps, 0), old self)
@@ -109,22 +112,22 @@ inline fn Capturer.take_steps(edit self, steps: [Step], atlas: Atlas?, edit tape
     invariant @logged_at_most(most_reads(steps, 0) - most_reads(steps, index), old self)
     invariant @is_in_step_with(tape)
 
-    step = steps[index]
     proof later_steps_read_less(steps, index)
-    if step is :repeat(each, size) {
-      @repeat(each, steps[index + 1..].first_items(size), atlas, edit tape)
-      index += 1 + size
-    } else {
-      index += 1 + @take_step(step, edit tape)
+    match steps[index] {
+      :act(action) => @act(action, atlas, edit tape)
+      :jump(:skip_unless(node, count)) => if @slots[node] is none { index += count }
+      :jump(:repeat(each, body)) => @repeat(each, body, atlas, edit tape)
     }
+
+    index += 1
   }
 }
 
 // A round that makes no read uses bytes that were already granted, so there can't be many more
 // rounds than reads and bytes. Once a read has been left out, no later one can be made.
-fn Capturer.repeat(edit self, each: Loop, body: [Step], atlas: Atlas?, edit tape: Tape) {
-  proved require if atlas is some(known) { known.overlaps.slots == @slots.size }
-  proved require each.cursor < @slots.size and every step in body { step.fits(@slots.size) }
+fn Capturer.repeat(edit self, each: Loop, body: [Action], atlas: Atlas, edit tape: Tape) {
+  proved require atlas.overlaps.slots == @slots.size
+  proved require loop_fits(each, body, @slots.size)
   proved require @is_in_step_with(tape) and @allowance <= @log.capacity()
   claim @has_recorded_calls(old self, tape, old tape)
   claim never panics
@@ -136,23 +139,20 @@ fn Capturer.repeat(edit self, each: Loop, body: [Step], atlas: Atlas?, edit tape
     invariant @is_in_step_with(tape) and @allowance <= @log.capacity()
 
     if @slots[each.cursor] is none or @usage.is_cut_short { return }
-    for step in body {
+    @item_index = each.from +% round
+    for action in body {
       invariant @has_recorded_calls(old self, tape, old tape)
 
       // So no step can fill the log, or find a span that's past the tape's end.
       invariant @is_in_step_with(tape) and @allowance <= @log.capacity()
 
-      if step is :read_item(item) and atlas is some(known) {
-        @read_item(item, each.from +% round, known, edit tape)
-      } else {
-        _ = @take_step(step, edit tape)
-      }
+      @act(action, atlas, edit tape)
     }
   }
 }
 
 // Most items are deep inside bytes that were granted, and don't need their reads worked out.
-fn Capturer.read_item(edit self, item: ItemRead, index: u64, atlas: Atlas, edit tape: Tape) {
+inline fn Capturer.read_item(edit self, item: ItemRead, index: u64, atlas: Atlas, edit tape: Tape) {
   proved require item.fits(@slots.size) and atlas.overlaps.slots == @slots.size
   proved require @is_in_step_with(tape) and @allowance <= @log.capacity()
   claim @has_recorded_calls(old self, tape, old tape)
@@ -170,14 +170,15 @@ fn Capturer.read_item(edit self, item: ItemRead, index: u64, atlas: Atlas, edit 
   }
 }
 
-// Returns how many of the next steps to skip.
-inline fn Capturer.take_step(edit self, step: Step, edit tape: Tape) -> Size {
-  proved require step.fits(@slots.size) and @is_in_step_with(tape) and @has_room_for(tries(step))
+inline fn Capturer.act(edit self, action: Action, atlas: Atlas, edit tape: Tape) {
+  proved require atlas.overlaps.slots == @slots.size
+  proved require action.fits(@slots.size) and @is_in_step_with(tape)
+  proved require @has_room_for(tries(:act(action)))
   claim never panics
-  claim @logged_at_most(tries(step), old self)
+  claim @logged_at_most(tries(:act(action)), old self)
   claim @has_recorded_calls(old self, tape, old tape)
 
-  match step {
+  match action {
     :register(slot, number, scalar) => {
       bits = Target.register(number)
       if bits is some(saved) { tape.save_register(number, saved) }
@@ -197,15 +198,11 @@ inline fn Capturer.take_step(edit self, step: Step, edit tape: Tape) -> Size {
     :both(slot, left, right) => @slots[slot] = @slots[if @is_true(left) { right } else { left }]
     :read(read) => @read(read, edit tape)
     :read_block(block) => @read_block(block, edit tape)
-    :skip_unless(node, count) => if @slots[node] is none { return count }
+    :read_item(item) => @read_item(item, @item_index, atlas, edit tape)
     :lend(run) => @lend(run)
     :lend_pieces(run) => @lend_pieces(run)
-    // `run` goes around loops itself, and none is inside another. Only a loop has items.
-    :repeat(_, _) | :read_item(_) => {}
     :move_cursor(cursor, node) => @slots[cursor] = @slots[node]
   }
-
-  0
 }
 
 inline fn Capturer.is_true(self, slot: NodeId) -> Bool {
@@ -226,9 +223,9 @@ inline fn Capturer.apply(self, operator: Operator, left: NodeId, right: NodeId) 
 
 fn Capturer.read(edit self, read: Read, edit tape: Tape) {
   proved require read.fits(@slots.size) and @is_in_step_with(tape)
-  proved require @has_room_for(tries(:read(read)))
+  proved require @has_room_for(tries(:act(:read(read))))
   claim never panics
-  claim @logged_at_most(tries(:read(read)), old self)
+  claim @logged_at_most(tries(:act(:read(read))), old self)
   claim @has_recorded_calls(old self, tape, old tape)
 
   for load in read.loads { @slots[load.slot] = none }
@@ -459,9 +456,9 @@ spec fn most_reads(steps: [Step], from: Int) -> Int {
 
 spec fn tries(step: Step) -> Int {
   match step {
-    :read(read) => 1 + read.parts.size + tries_per_piece * read.pieces.size
-    :read_block(_) => 1
-    :repeat(_, _) => Size.largest()
+    :act(:read(read)) => 1 + read.parts.size + tries_per_piece * read.pieces.size
+    :act(:read_block(_)) => 1
+    :jump(:repeat(_, _)) | :act(:read_item(_)) => Size.largest()
     else => 0
   }
 }

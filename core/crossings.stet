@@ -218,9 +218,19 @@ fn Crossings.items_needing(self, graph: Graph, bytes: Run, most_hops: Size) -> L
   found
 }
 
-// Returns none if no list crosses anything, so that most plans keep nothing more.
-internal fn Crossings.atlas(take self, take runs: Runs, take overlaps: Overlaps) -> Atlas? {
-  claim if result is some(atlas) { atlas.overlaps.slots == overlaps.slots }
+// It's empty if no list crosses anything, so that most plans keep nothing more.
+internal fn Crossings.atlas(
+  take self,
+  graph: Graph,
+  take runs: Runs,
+  take overlaps: Overlaps,
+) -> Atlas {
+  proved require overlaps.slots == graph.nodes.size
+  claim result.overlaps.slots == overlaps.slots
 
-  if @families.is_empty() { none } else { Atlas { runs, overlaps, targets: @targets } }
+  if @families.is_empty() {
+    Atlas { runs: Runs.empty(), overlaps: Overlaps.empty(graph), targets: Map() }
+  } else {
+    Atlas { runs, overlaps, targets: @targets }
+  }
 }

@@ -37,8 +37,7 @@ test "the atlas merges an item with the series that go as far as its node" {
   task = try graph.tasks.first_where(each => each is :capture(_, id) and id == merchants)
   :capture(need, _) = task else panic("it was just found")
   item = crossings.item_read(graph, need, merchants)
-  atlas =
-    try crossings.atlas(crossings.merge(graph, needs), Overlaps(graph, [], Runs.of(graph, [])))
+  atlas = crossings.atlas(graph, crossings.merge(graph, needs), Overlaps.empty(graph))
 
   (node, offset, size) = each((60, 0, 20), (100, 16, 4))
   read = atlas.read(item, u64(node - 1))

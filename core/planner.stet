@@ -5,57 +5,57 @@ import ./crossings { Crossings, item_pointer }
 import ./expression { Address, Guard, Node, NodeId }
 import ./graph { Graph, Need, Task }
 import ./overlap { Overlaps }
-import ./plan { Step }
 import ./read { Part, Read, part_of }
 import ./runs { Run, Runs, bytes_of }
-import ./steps { StepList }
+import ./steps { Action, Position, Step, StepList }
 
-// The condition has one of these, and the watches have another.
-internal type Planner {
+type Planner {
   graph: read Graph,
   crossings: read Crossings,
   is_used: [Bool],
   runs: read Runs,
-  steps: StepList = StepList(),
+  steps: StepList,
   // Where the current expression reads each run, through each base and under each guard.
-  positions: Map<(Run, NodeId, Guard), Size> = Map(),
-  // The runs that any expression reads so far, and the parts that each read has been given.
+  positions: Map<(Run, NodeId, Guard), Position> = Map(),
+  // The runs that any expression reads so far, and the smaller parts that each read has been given.
   planned: Set<Run> = Set(),
-  parts: Set<(Size, Part)> = Set(),
+  parts: Set<(Position, Part)> = Set(),
 }
 
-internal fn Planner.new(
+// The runs are those of these tasks' needs, and `is_used` comes from `used_nodes`.
+internal fn plan_steps(
   graph: Graph,
   crossings: Crossings,
   is_used: [Bool],
+  tasks: [Task],
   runs: Runs,
-) -> Planner {
-  Planner { graph, crossings, is_used, runs }
+  edit overlaps: Overlaps,
+) -> List<Step> {
+  var planner = Planner { graph, crossings, is_used, runs, steps: StepList(tasks.size) }
+  planner.planned.reserve(runs.count())
+  for task in tasks { planner.add_task(task, edit overlaps) }
+  planner.steps.finish()
 }
 
-internal fn Planner.plan(edit self, tasks: [Task], edit overlaps: Overlaps) -> List<Step> {
-  for task in tasks {
-    match task {
-      :compute(id) => if step_for(id, @graph.nodes[id], @is_used[id]) is some(step) {
-        @steps.add(step)
-      }
-      :capture(need, some(series)) if @crossings.has(@graph, series) =>
-        @steps.add(:read_item(@crossings.item_read(@graph, need, series)))
-      :capture(need, _) => @add_need(need, edit overlaps)
-      :capture_block(block) => @steps.add(:read_block(block))
-      :begin_item(node) => @steps.skip_rest_unless(node)
-      :lend(address) => @lend(address, edit overlaps)
-      :begin_loop(each) => @steps.begin_loop(each)
-      :move_cursor(cursor, node) => @steps.add(:move_cursor(cursor, node))
-      :end_loop => @steps.end_loop()
-      :end_expression => {
-        @steps.end_expression()
-        @positions.clear()
-      }
+fn Planner.add_task(edit self, task: Task, edit overlaps: Overlaps) {
+  match task {
+    :compute(id) => if action_for(id, @graph.nodes[id], @is_used[id]) is some(action) {
+      @steps.add(action)
+    }
+    :capture(need, some(series)) if @crossings.has(@graph, series) =>
+      @steps.add(:read_item(@crossings.item_read(@graph, need, series)))
+    :capture(need, _) => @add_need(need, edit overlaps)
+    :capture_block(block) => @steps.add(:read_block(block))
+    :begin_item(node) => @steps.skip_rest_unless(node)
+    :lend(address) => @lend(address, edit overlaps)
+    :begin_loop(each) => @steps.begin_loop(each)
+    :move_cursor(cursor, node) => @steps.add(:move_cursor(cursor, node))
+    :end_loop => @steps.end_loop()
+    :end_expression => {
+      @steps.end_expression()
+      @positions.clear()
     }
   }
-
-  @steps.finish()
 }
 
 // A read goes where it's first needed, and that expression's other needs are added to it there.
@@ -70,7 +70,7 @@ fn Planner.add_need(edit self, need: Need, edit overlaps: Overlaps) {
   part = part_of(run, bytes_of(@graph, need))
   edit read = @steps.read_at(position)
   if need.load is some((slot, scalar)) and @is_used[slot] { read.add_load(part, slot, scalar) }
-  if @parts.add((position, part)) { read.add_part(part) }
+  if part.size == run.size or @parts.add((position, part)) { read.add_part(part) }
 }
 
 fn Planner.add_read(edit self, need: Need, run: Run, edit overlaps: Overlaps) {
@@ -140,7 +140,7 @@ internal fn used_nodes(graph: Graph, crossings: Crossings) -> List<Bool> {
 }
 
 // A register is saved for the frame even if no other step uses it.
-fn step_for(id: NodeId, node: Node, is_used: Bool) -> Step? {
+fn action_for(id: NodeId, node: Node, is_used: Bool) -> Action? {
   match node {
     :register(number, scalar) => :register(id, number, scalar)
     :non_null(pointer) if is_used => :non_null(id, pointer)

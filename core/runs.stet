@@ -23,10 +23,20 @@ type Groups = Map<(NodeId, Demand), List<Run>>
 // so it loads those bytes once, however many of their guards hold.
 internal type Runs { demands: Map<Run, Demand>, groups: Groups }
 
+internal fn Runs.empty() -> Runs { Runs { demands: Map(), groups: Map() } }
+
 internal fn Runs.of(graph: Graph, needs: [Need]) -> Runs {
+  if needs.is_empty() { return Runs.empty() }
+
   demands = find_demands(graph, needs)
   groups = merge(graph, needs, need => demands.get(bytes_of(graph, need)) else Demand {})
   Runs { demands, groups }
+}
+
+internal fn Runs.count(self) -> Size {
+  var count: Size = 0
+  for _, runs in @groups { count += runs.size }
+  count
 }
 
 internal fn Runs.around(self, graph: Graph, need: Need) -> Run {
