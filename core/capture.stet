@@ -37,21 +37,29 @@ internal type Capturer {
 internal fn Capturer.new(plan: Plan, allowance: Size) -> Capturer {
   claim result.allowance == allowance and result.fits(plan)
 
-  most = count_tries(plan.condition_steps()) + count_tries(plan.steps)
-  has_loop = plan.steps.any(step => step is :jump(:repeat(_, _)))
-  log = ReadLog(if has_loop { allowance } else { min(most, allowance) })
-  Capturer { allowance, slots: plan.constants, log }
+  most = count_tries(plan.condition_steps(), allowance) + count_tries(plan.steps, allowance)
+  Capturer { allowance, slots: plan.constants, log: ReadLog(min(most, allowance)) }
 }
 
-// The most reads that these steps can make, if none of them is a loop.
-fn count_tries(steps: [Step]) -> Int {
-  steps.sum(step => {
-    if step is :act(:read(read)) {
-      1 + read.parts.size + tries_per_piece * read.pieces.size
-    } else {
-      Int(step is :act(:read_block(_)))
+// The most reads that these steps can make. A loop's may take all of the allowance.
+fn count_tries(steps: [Step], allowance: Size) -> Size {
+  claim result == min(most_reads(steps, 0), allowance)
+
+  var count: Size = 0
+  for index, step in steps {
+    invariant count == min(most_reads(steps[..index], 0), allowance)
+
+    more = match step {
+      :act(:read(read)) => 1 + read.parts.size + tries_per_piece * read.pieces.size
+      :act(:read_block(_)) => 1
+      :act(:read_item(_)) | :jump(:repeat(_, _)) => allowance
+      else => 0
     }
-  })
+
+    count = min(count + more, allowance)
+  }
+
+  count
 }
 
 // Returns whether the pass was a hit. If its condition was false, it leaves nothing on the tape.
@@ -349,6 +357,8 @@ inline fn Capturer.lend(edit self, run: Run) {
 
 // From now on, any read can use the pieces that were granted of the run.
 inline fn Capturer.lend_pieces(edit self, run: Run) {
+  proved require @cache.ends_by(Size.largest())
+
   base = @slots[run.base] else return
   @cache.lend_pieces(span_at(base, run))
 }

@@ -120,9 +120,8 @@ Plan is Shown {
 fn Plan.describe_steps(self, steps: [Step]) -> List<Text> {
   var ends = List<Int>()
   for step in steps {
-    ends.push(
-      (ends.last() else 0) + 1 + if step is :jump(:repeat(_, body)) { body.size } else { 0 }
-    )
+    inner_lines = if step is :jump(:repeat(_, body)) { body.size } else { 0 }
+    ends.push((ends.last() else 0) + 1 + inner_lines)
   }
 
   var lines = List<Text>()

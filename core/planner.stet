@@ -31,13 +31,26 @@ internal fn plan_steps(
   runs: Runs,
   edit overlaps: Overlaps,
 ) -> List<Step> {
+  proved require overlaps.slots == graph.nodes.size
+  proved require every task in tasks { task.fits(graph.nodes.size) }
+  claim overlaps.slots == graph.nodes.size
+  claim every step in result { step.fits(graph.nodes.size) }
+
   var planner = Planner { graph, crossings, is_used, runs, steps: StepList(tasks.size) }
   planner.planned.reserve(runs.count())
-  for task in tasks { planner.add_task(task, edit overlaps) }
+  for task in tasks {
+    invariant planner.fits(overlaps) and overlaps.slots == graph.nodes.size
+
+    planner.add_task(task, edit overlaps)
+  }
+
   planner.steps.finish()
 }
 
 fn Planner.add_task(edit self, task: Task, edit overlaps: Overlaps) {
+  proved require @fits(overlaps) and task.fits(overlaps.slots)
+  claim @fits(overlaps) and overlaps.slots == old overlaps.slots
+
   match task {
     :compute(id) => if action_for(id, @graph.nodes[id], @is_used[id]) is some(action) {
       @steps.add(action)
@@ -62,6 +75,9 @@ fn Planner.add_task(edit self, task: Task, edit overlaps: Overlaps) {
 // One with another base or guard gets a step of its own, since it's skipped in other hits. So
 // does another expression's, so that if the read is refused, each part waits for its turn.
 fn Planner.add_need(edit self, need: Need, edit overlaps: Overlaps) {
+  proved require @fits(overlaps) and need.fits(overlaps.slots)
+  claim @fits(overlaps) and overlaps.slots == old overlaps.slots
+
   run = @runs.around(@graph, need)
   next = @steps.next_position()
   position = @positions.get_or_insert((run, need.address.base, need.guard), next)
@@ -150,4 +166,9 @@ fn action_for(id: NodeId, node: Node, is_used: Bool) -> Action? {
     :both(left, right) if is_used => :both(id, left, right)
     else => none
   }
+}
+
+// Neither the steps nor the overlaps use a slot that the graph has no node for.
+spec fn Planner.fits(self, overlaps: Overlaps) -> Bool {
+  overlaps.slots == @graph.nodes.size and @steps.fits(overlaps.slots)
 }

@@ -119,3 +119,8 @@ internal spec fn Step.fits(self, slots: Int) -> Bool {
 internal spec fn loop_fits(each: Loop, body: [Action], slots: Int) -> Bool {
   each.cursor < slots and every action in body { action.fits(slots) }
 }
+
+internal spec fn StepList.fits(self, slots: Int) -> Bool {
+  (every step in @steps { step.fits(slots) })
+    and if @open_loop is some((each, body)) { loop_fits(each, body, slots) }
+}
