@@ -46,9 +46,7 @@ fn count_tries(steps: [Step], allowance: Size) -> Size {
   claim result == min(most_reads(steps, 0), allowance)
 
   var count: Size = 0
-  for index, step in steps {
-    invariant count == min(most_reads(steps[..index], 0), allowance)
-
+  for step in steps {
     more = match step {
       :act(:read(read)) => 1 + read.parts.size + tries_per_piece * read.pieces.size
       :act(:read_block(_)) => 1

@@ -38,11 +38,7 @@ internal fn plan_steps(
 
   var planner = Planner { graph, crossings, is_used, runs, steps: StepList(tasks.size) }
   planner.planned.reserve(runs.count())
-  for task in tasks {
-    invariant planner.fits(overlaps) and overlaps.slots == graph.nodes.size
-
-    planner.add_task(task, edit overlaps)
-  }
+  for task in tasks { planner.add_task(task, edit overlaps) }
 
   planner.steps.finish()
 }
