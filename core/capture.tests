@@ -151,23 +151,23 @@ fn expect_no_byte_read_twice(watches: [Str], program: Program = Program {}, only
   expect Target.read.calls.sum(call => Int(call.args.size)) == found.saved.sum(((_, size)) => size)
 }
 
-test "a common load is made once, though it has a neighbor under only one of its conditions" {
+test "a common load is made once, though it has a neighbor under only one of its guards" {
   pointer = each("payment", "history->next")
-  condition = each("", "slot && ")
+  guard = each("", "slot && ")
   expect_no_byte_read_twice([
     "score && {pointer}->merchant + {pointer}->flags[0]",
-    "{condition}{pointer}->merchant",
+    "{guard}{pointer}->merchant",
   ])
 }
 
-table Condition | text: Str {
-  absent        | ""
-  first         | "score && "
-  second        | "slot && "
-  nested        | "score && slot && "
-  negated       | "!slot || "
-  unmet         | "!score && "
-  inside_unmet  | "!score && slot && "
+table Guarding | text: Str {
+  absent       | ""
+  first        | "score && "
+  second       | "slot && "
+  nested       | "score && slot && "
+  negated      | "!slot || "
+  unmet        | "!score && "
+  inside_unmet | "!score && slot && "
 }
 
 table Payment | text: Str {
@@ -194,15 +194,15 @@ table Loads | text: Str {
 
 fn Loads.is_scalar(self) -> Bool { self is not (:whole | :list | :picked | :by_score) }
 
-fn texts_of(drawn: [(Condition, Payment, Loads)]) -> List<Text> {
-  drawn.map(((condition, payment, loads)) => {
-    prefix = if loads.is_scalar() { condition.text } else { "" }
+fn texts_of(drawn: [(Guarding, Payment, Loads)]) -> List<Text> {
+  drawn.map(((guarding, payment, loads)) => {
+    prefix = if loads.is_scalar() { guarding.text } else { "" }
     "{prefix}{loads.text.replace("@", payment.text)}"
   })
 }
 
-test "a common load is made once, whatever its conditions and their order" (
-  drawn: [(Condition, Payment, Loads)],
+test "a common load is made once, whatever its guards and their order" (
+  drawn: [(Guarding, Payment, Loads)],
 ) {
   watches = texts_of(drawn)
   texts = watches.map(text => text[..])
@@ -213,8 +213,8 @@ test "a common load is made once, whatever its conditions and their order" (
 }
 
 test "a load that only_if has in common with the watches is made once" (
-  tested: [(Condition, Payment, Loads)],
-  watched: [(Condition, Payment, Loads)],
+  tested: [(Guarding, Payment, Loads)],
+  watched: [(Guarding, Payment, Loads)],
 ) {
   operands = texts_of(tested.filter(((_, _, loads)) => loads.is_scalar()))
   only_if = operands.map(text => "!({text}) == ").join("") + "true || true"
