@@ -1,8 +1,15 @@
 # snappoint
-Inspect a live simulated service without holding it at a breakpoint. You choose an instruction and some typed expressions. The package plans the loads that they need, shares the common ones, and saves just those bytes each time that the program passes. Afterward you browse the frames, and evaluate new expressions against whatever was saved.
+This package lets you inspect a simulated service without holding it at a breakpoint. You choose an instruction and some expressions, such as `payment->card->number`. Each time that the service reaches that instruction, the package saves just the bytes that those expressions need, and the service carries on. Afterward you can browse what was saved, and evaluate new expressions against it. An expression that needs a byte which wasn't saved is reported as unavailable.
+
+## How it works
+- A **point** is an instruction together with the expressions to save there, which are its **watches**. It may also have a **condition**, which picks the moments that you care about.
+- A **pass** happens each time that the service is just about to run the point's instruction. The pass is **skipped** if the condition is false. Otherwise it's a **hit**, and saves a **frame** of bytes and registers.
+- A **read** is one request to the simulator for one stretch of bytes. It's **granted** if the simulator gives those bytes, and **refused** if it can't, as with a wild pointer. Fetching a register isn't a read.
+- The **allowance** is the most reads that a point may make in one pass, counting those that are refused. You set it with `reads`.
+- Neighboring bytes that are reached through the same pointer are **merged** into one read. If a merged read is refused, its parts are tried one by one.
 
 ## Start here
-Add the package to your program with `stet add DIR local/snappoint`, where DIR is this folder.
+Add the package to your program with `stet add DIR local/snappoint`, where DIR is this folder. Then save this example as main.stet, and run it with `stet run main.stet`. It watches a circular list on the small machine that comes with the package.
 
 ```stet
 import local/snappoint { Field, Record, Recorder, Symbols, Variable }
@@ -49,6 +56,8 @@ first(queue, 5).amount = [950, 20, <loops back>]
 queue->amount + queue->next->amount = 970
 queue->merchant = <unavailable: memory at 0x1010>
 ```
+The first amount is still 950, though the program wiped it after the hit. The sum wasn't watched, but its bytes were saved. The merchant's bytes weren't, so it's unavailable.
+
 For a larger example, which watches a fraud screening service, run `stet run demo/main.stet`.
 
 ### A batch and a name
@@ -96,7 +105,7 @@ text(name, 4, 2) = "Ac" <2 more>
 A caller needn't parse these. The Value is `:slice(items, more)` or `:text(bytes, more)`, where `more` is how many were left out. A zero-ended text that reached its limit is `:unfinished_text(bytes)`.
 
 ### A condition
-To catch a rare pass, give the point an `only_if`.
+To catch a rare pass, give the point a condition with `only_if`.
 
 ```stet
 import local/snappoint { Field, Record, Recorder, Symbols, Variable }
@@ -131,11 +140,44 @@ It prints:
 1 hit, 3 skipped
 950 at 0x1008
 ```
-A condition gives a bool, an integer or a pointer, as on the left of `&&`. If it's false, the pass is skipped: nothing is read for the watches, and nothing is saved. If it's a fault or is unavailable, the pass is a hit, and you can evaluate the condition on its frame to see what went wrong.
+A condition gives a bool, an integer or a pointer, as on the left of `&&`. It's worked out first. If it's false, the pass is skipped, so no memory or register is fetched for the watches, and nothing is saved. Otherwise the frame has the condition's bytes and registers too, though the condition isn't one of its watches.
 
-A condition that runs out of reads lets the pass through too, and may still be false on that frame. Only `frame.usage.is_cut_short` shows it.
+## Choosing `reads`
+Start with a generous allowance, run the service on typical data, and look for the largest `frame.usage.reads`. If a hit made n reads with plenty to spare, any allowance of n or more gives it the same values. You can also add up what the expressions take:
 
-The condition's reads come first, and **count toward `reads`**, so leave room for them. They aren't merged with the watches', which read around the bytes that the condition asked for. `point.plan.reads()` allows for both.
+| Expression | The most reads that it takes, if its variables are in registers |
+|-|-|
+| `p` | It takes none. |
+| `p->amount`, `*p` | A value takes one, even if it's a whole record or array. |
+| `p->card->number` | Each pointer that has to be loaded takes one more, so this takes two. |
+| `first(p, 10).amount` | Each item takes two, or one if the field is next to the link. The last item's link isn't read. |
+| `slice(p, n, 10)`, `text(name, n, 32)` | All of the items together take one. |
+| `slice(p, n, 10).amount` | Each item takes one. |
+| `text(name, 32)` | Each byte takes one, including the zero. |
+
+The total is often less, since a load that several expressions need is made once. Leave room for two other costs:
+- **The condition's reads come first, and count toward `reads`.** They aren't merged with the watches' reads, which go around the bytes that the condition asked for. So a whole record takes three reads in all if the condition tests a field in its middle.
+- **A refused read counts,** and so does each part that's tried after it.
+
+`point.plan.reads()` gives a total that includes the condition, but not those parts. It counts a long list only about as far as the allowance could pay for, and it can overestimate lists that overlap.
+
+Reads go to the watches in the order that you gave them, so put the important ones first. If a hit runs out, it's **cut short**. Then `frame.usage.is_cut_short` is true, and any watch that's missing a byte is unavailable. Once a hit has a slice's whole items or a text with a length, a later read that lies inside those bytes costs nothing, so watch the slice first.
+
+The allowance doesn't limit how many bytes a hit saves. Your expressions do, and `point.plan.bytes()` gives the most.
+
+## What makes a point slow
+The service waits during a pass, but usually not for long. On one busy x86-64 core, a hit on a field through two pointers took 40 to 90 ns, a hit with nine reads took 100 to 190 ns, and a skipped pass took 30 to 50 ns (bench/main.stet). An instruction with no point usually costs one table lookup. Skipped passes use no more memory, however many there are.
+
+These make a **hit** slow:
+- **Many items.** A hit spends time on each item of a linked list, each field that's picked from a slice, and each byte of a zero-ended text, even if it costs no read. With 2,000,000 items, that was 80 to 360 ns each (test/largest_slices.stet). A large count or limit does no harm by itself, since a hit stops at the length or the zero, or where a list ends, loops back or loses its link.
+- **Long lists that overlap other watches.** If such a list has more items than the allowance has reads, each further item adds 10 to 50 ns, or up to 500 ns if it has to be read.
+- **A large merged read that's refused.** The time is in proportion to the parts that are then tried, in whatever order they come. A text of 65,535 letters in a refused buffer took 50 ms (test/refused_reads.stet).
+- **A condition with many loads inside something that's watched.** The time grows with the square of their number. It was 0.2 ms for 100 loads, and 0.7 s for 10,000 (test/skipped_passes.stet).
+
+These make **setting** a point slow:
+- **A large count together with a large allowance.** Linked lists, picked fields and zero-ended texts are planned item by item, up to their count or just past the allowance, whichever is less. Each item takes 1 to 2 KB while the point is being set, so a million take seconds, and 1 GB or more. A slice's whole items, or a text with a length, take about 3 µs with any limit.
+- **Many overlapping slices with picked fields.** The time grows with the square of their number, and was 0.2 s for 2,000.
+- **A long chain of `&&` or `||`.** The time grows with the square of its length. It was 13 ms for 1,000 loads, and 4 s for 16,000.
 
 ## Calls
 | Call | What it does |
@@ -150,54 +192,46 @@ The condition's reads come first, and **count toward `reads`**, so leave room fo
 | `frame.evaluate(text)` | The outcome of any expression: `:value`, `:unavailable`, or a `:fault` such as a null pointer. |
 | `frame.usage`, `frame.regions()`, `frame.size()` | The reads that the hit made, whether it ran out, and the bytes that it saved. |
 
-To watch a simulator of your own, have it provide the port `Target`, which reads a register or some bytes. Then, just before each instruction, call `with Target = simulator { recorder.pass(instruction) }`, as machine.stet does. Its `read` is handed an empty list, and has to add all of the bytes, or add none and return false. Any other size is a panic.
+To watch a simulator of your own, have it provide the port `Target`, which reads a register or some bytes. Then, just before each instruction, call `with Target = simulator { recorder.pass(instruction) }`, as machine.stet does.
 
 ## Expressions
 | Write | For |
 |-|-|
-| `score`, `12`, `0x1f`, `true`, `false`, `null` | A variable that's in scope at the instruction, or a literal. A decimal with a leading zero, such as `0644`, is refused, since C would take it for octal. |
+| `score`, `12`, `0x1f`, `true`, `false`, `null` | A variable that's in scope at the instruction, or a literal |
 | `a.b`, `a->b` | A field. Either spelling goes through a pointer. |
 | `*p`, `&x`, `a[i]` | As in C, but an array's index is checked |
 | `-x`, `!x` | Negation. `!`, `&&` and `\|\|` take an integer, a bool or a pointer. |
-| `* / %`, `+ -`, `&`, `\|`, `== != < <= > >=`, `&&`, `\|\|` | Operators, from the tightest to the loosest. Unlike in C, `a & 4 == 4` is `(a & 4) == 4`. |
+| `* / %`, `+ -`, `&`, `\|`, `== != < <= > >=`, `&&`, `\|\|` | Operators, from the tightest to the loosest |
 | `first(list, 3)` | Up to three items of a linked list or an array. It has to begin the expression, and the count is a literal. |
 | `first(list, 3).card->number` | One field from each item of a linked list or an array, without capturing the rest |
-| `slice(items, length, 10)` | Items that lie one after another, from a pointer or an array. It gives `length` of them, up to the limit of 10, and says how many were left out. They take one read, and are refused if they could take 4 GiB or more. |
+| `slice(items, length, 10)` | Items that lie one after another, from a pointer or an array. It gives `length` of them, up to the limit of 10, and says how many were left out. |
 | `slice(items, length, 10).card->number` | One field from each of those items, in at most one read for each item and each pointer that's followed |
 | `text(bytes, length, 32)` | A slice of u8 or i8 items, in double quotes. `"` and `\` get a backslash, and a byte that isn't printable ASCII is shown as `\xe9`. |
 | `text(bytes, 32)` | The bytes before the first zero, or up to an array's end, at a read each. If the limit comes first, three dots follow. |
 
 Like `first`, `slice` and `text` have to begin the expression, and their limit is a literal. A length is any integer expression. One that's negative, or more than an array holds, is an index out of bounds.
 
-Once a hit has a slice's whole items or a counted text, a later read that lies inside those bytes costs nothing. So watch the slice first. A linked list's nodes cost no reads inside a slice, but they do inside an array that's watched whole.
+## Limits
+- The types are integers, bools, pointers, arrays and records, on a little-endian machine with eight-byte pointers. There are no floats, string literals or casts.
+- A type has to take less than 4 GiB. A slice's whole items, or a text with a length, are refused if they could take 4 GiB or more.
+- A type can be at most 1,000 deep, and so can whatever a pointer points to. An integer, a bool or a pointer is 0 deep. An array is one deeper than its item, and a record is one deeper than its deepest field, or 1 deep if it has none.
+- A whole record or array can have at most 1,000 integers, bools and pointers for each of its bytes, which only unions can exceed. An expression that would give one with more, even as an item of a list or a slice, is a BadExpression, whether it's watched or evaluated later. The type is still accepted, and you can watch its fields. Records with no fields don't count toward this limit, so a union of them can still give an enormous value.
+- Two variables with the same name and the same scope are refused as duplicates. That includes two variables with no name.
+- Brackets and prefix operators can nest at most 99 deep.
+- A decimal with a leading zero, such as `0644`, is refused, since C would take it for octal.
+- `add` refuses a point that would have to plan more than `max_items` items one by one. The default is a million, and each pointer that's followed from an item counts as one more. A slice's whole items and a text with a length don't count. The rest of a list that's longer than the allowance may be planned as loops, and if a point has thousands of different counts, those loops count too.
 
-Fields that are picked through a wild pointer can use up the allowance, since each item is tried. So watch them last.
-
-If several variables of one name are in scope, the narrowest scope wins, so an outer variable that moves can hide an inner one. Don't list the outer one where the inner one is in scope. Two variables with the same name and scope are refused as duplicates, even if the name is empty.
-
-The types are integers, bools, pointers, arrays and records, on a little-endian machine with eight-byte pointers. There are no floats, string literals or casts.
-
-A type can be at most 1,000 deep, and so can whatever a pointer points to. An integer, a bool or a pointer is 0 deep. An array is one deeper than its item, and a record is one deeper than its deepest field, or 1 deep if it has none.
-
-A whole record or array can have at most 1,000 integers, bools and pointers for each of its bytes, which only unions can exceed. An expression that would give one with more, even as an item of a list or a slice, is a BadExpression, whether it's watched or evaluated later. The type is still accepted, and you can watch its fields. Records with no fields don't count toward this limit, so a union of them can still give an enormous value.
-
-## Cost
-On one busy x86-64 core, a hit on a field through two pointers took 40 to 90 ns, and one with the demo's nine reads 100 to 190 ns (bench/main.stet). An instruction with no point usually costs one table lookup.
-
-A pass that `payment->amount < 0` skipped took 30 to 50 ns, and skipped passes use no more memory however many there are. If a watch has to read around many of the condition's loads, a hit's time grows with the square of their number: 100 took 0.2 ms, and 10,000 took 0.7 s (test/skipped_passes.stet).
-
-`first` is planned item by item, up to its count or just past the allowance, whichever is less. Each item takes 1 to 2 KB while the point is being set. A hit spends no time on the items past where a list ends, loops back or loses its link. `add` refuses a point whose lists need more than `max_items` in all, counting one more for each pointer that's followed from an item. The default is a million, which takes seconds to plan, and 1 GB or more.
-
-A slice's picked items and a zero-ended text's bytes are planned and counted in the same way, and a hit spends no time on those past the length or the zero. Whole items and counted text don't count, and take about 3 µs to set with any limit. A list that lies inside a slice can be longer than the allowance, so the rest of it is planned as a loop. With 2,000,000 items, a hit took 80 to 360 ns for each (test/largest_slices.stet). A point with thousands of different counts has many such loops, and then those count toward `max_items`.
-
-If such a loop crosses other expressions' bytes, a hit looks up the read that each item belongs to. That adds 10 to 50 ns for an item that's already granted, and up to 500 ns for one that has to be read. The time to set a point grows with the square of how many of its picked slices overlap: 2,000 took 0.2 s.
-
-After a refused read, a hit's time is in proportion to the parts that it tries, in whatever order they come. A text of 65,535 letters in a buffer that was refused took 50 ms (test/refused_reads.stet).
-
-The time to plan a chain of `&&` or `||` grows with the square of its length: 1,000 loads took 13 ms, and 16,000 took 4 s.
+## Warnings
+- **A condition that's a fault or is unavailable counts as true.** The pass is a hit, and you can evaluate the condition on its frame to see what went wrong.
+- **A condition that runs out of reads counts as true too,** though it may evaluate to false on that frame. Only `frame.usage.is_cut_short` shows what happened.
+- **Fields that are picked through a wild pointer can use up the allowance,** since each item is tried. So watch them last.
+- **A linked list's nodes still cost reads inside an array that's watched whole.** They cost none inside a slice, so watch the array with `slice`.
+- **An outer variable that moves can hide an inner one.** A variable that moves is listed once for each place, each time with its own scope. If several variables of one name are in scope, the narrowest scope wins, and in a tie the first that was listed does. So don't list the outer one where the inner one is in scope.
+- **`&` and `|` bind more tightly than comparisons.** Unlike in C, `a & 4 == 4` means `(a & 4) == 4`.
+- **Your own simulator's `read` has to give all of the bytes or none.** It's handed an empty list, and has to add them all, or else add none and return false. Any other size is a panic.
 
 ## What's proved, and what's tested
-Proved, for any simulator and whatever is in its memory:
+These are proved for any simulator, whatever is in its memory:
 - **A frame holds just what its own hit read.** Each byte and register has a value that the simulator gave for it during that hit, and none that was given is missing. Later passes don't change it.
 - **The right frames are kept.** `point.frame` and `point.frames` give exactly the latest `keep` hits, or all if there's no limit, each under its own number.
 - **A skipped pass leaves nothing saved, and costs no frame.** It adds one to `skipped`, and leaves `hits` and the frames as they were. A point with no condition skips nothing. Which passes a condition skips is only tested.
@@ -220,13 +254,13 @@ These are also only tested:
 - A load that expressions have in common is made once, with or without an `only_if`. That's tried on random mixes of `&&` and `||`, and on small circular lists (core/capture.tests).
 - A condition that reads nothing leaves the watches' reads as they were (tests/reads.tests).
 - A hit that runs out of reads sets `is_cut_short`, and a plan keeps to `max_items`. Both are tried on random lists.
-- After a refused merge, the parts that are read match a byte-by-byte model (tests/refusals.tests).
+- After a merged read is refused, the parts that are read match a byte-by-byte model (tests/refusals.tests).
 - After a slice, just the reads that lie inside it are left out (tests/reads.tests), even for lists that are longer than the allowance (tests/long_lists.tests).
 - If a hit makes n reads with an ample allowance, any allowance of n or more gives the same values, in no more reads, and isn't cut short. That's tried on random long lists and texts, with unions, conditions and unreadable bytes (tests/allowances.tests).
 - A hit doesn't wait for items or bytes that aren't there (timed in test/short_lists.stet and test/short_slices.stet).
 - After a refused read, a hit's time doesn't grow with the square of a text's or a list's length (timed in test/refused_lengths.stet).
 - Leading zeros, types that are too deep, and values with too much for each byte are refused. That's tried on random literals and types.
 - An unfinished expression is refused, whatever the variables and fields are named (tests/names.tests).
-- Examples cover merging neighbors into one read, how a text is shown, the 4 GiB limit on a slice, checking symbols, error messages, the machine's instructions and registers, and its pass before each instruction.
+- Examples cover the warnings about conditions, reads and variables, merging neighbors into one read, how a text is shown, the other limits, checking symbols, error messages, the machine's instructions and registers, and its pass before each instruction.
 
 Setting a point and looking at a frame aren't proved free of panics, and some of their indexes are checked at run time. Neither happens during a pass. They're tested on odd expressions and extreme symbols, including types that are nested a million times.

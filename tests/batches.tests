@@ -1,5 +1,5 @@
 import ../snappoint { BadExpression, Recorder, Target, Value }
-import ./hits { hit }
+import ./hits { Probe, hit }
 
 fn refusal(text: Str) -> Text {
   var recorder = Recorder(symbols())
@@ -245,4 +245,26 @@ test "the bytes of a zero-ended text count toward max_items, as far as a hit cou
   expect recorder.add(0, ["text(name, 32)"], reads: 99, max_items: 32) succeeds
   expect recorder.add(0, ["text(name, 32)"], reads: 99, max_items: 31) fails BadExpression { .. }
   expect recorder.add(0, ["text(name, 1000000000)"], reads: 9, max_items: 11) succeeds
+}
+
+fn planned_reads(watch: Str, only_if: Str?) -> Int {
+  p = Variable { name: "p", type: :pointer(:record("Payment")), location: :register(0) }
+  n = Variable { name: "n", type: :i32, location: :register(1) }
+  name = Variable { name: "name", type: :pointer(:u8), location: :register(2) }
+  Probe(Symbols(records(), [p, n, name]), [watch], 100, only_if).point().plan.reads()
+}
+
+// These are the counts under "Choosing `reads`" in README.md.
+test planned_reads {
+  "p", none                      => 0
+  "p->amount", none              => 1
+  "*p", none                     => 1
+  "*p", "p->card"                => 3
+  "p->card->number", none        => 2
+  "first(p, 10).amount", none    => 19
+  "first(p, 10).card", none      => 10
+  "slice(p, n, 10)", none        => 1
+  "text(name, n, 32)", none      => 1
+  "slice(p, n, 10).amount", none => 10
+  "text(name, 32)", none         => 32
 }
