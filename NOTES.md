@@ -14,38 +14,32 @@
 12. An unfinished expression is refused, whatever my variables and fields are named.
 
 ## Other rules
-- Any simulator can be watched through `Target`.
-- A point is hit just before its instruction runs.
-- A point's condition is worked out first, and is true or false as it would be on the left of `&&`. One that's a fault or is unavailable counts as true, even if it's the allowance that it ran out of.
-- A skipped pass reads no memory and no register for the watches, so the condition's reads are never merged with theirs. It counts only in `skipped`.
-- A frame has its condition's bytes and registers, and its usage and allowance count those reads, but the condition isn't one of its watches.
-- In a hit, the watches make the reads that they would with no condition, less the bytes that the condition asked for through the same pointer in that pass. Each stretch that's left is one read, in the turn of the first watch that needs it. A slice's whole items and a counted text are still read whole.
-- One read is one request for one run of bytes, whether or not it's granted. Registers aren't reads. The bytes of a hit are bounded by its expressions, and not by the allowance.
-- Reads go to a point's expressions in the order that they were given.
-- Needs that touch or overlap, and are reached through the same pointer under the same `&&` or `||` conditions, are one read. A load's conditions are those of every expression that makes it, so with `a && p->x + p->y` and `b && p->x`, x and y are read apart, and x just once. So are an item's touching fields, when another expression needs just one. A gap is never read to save a read.
-- A record or an array that's watched whole is read whole, with its padding, so it's lost if that can't be read. But if the condition asked for some of it, each piece around those bytes is saved or lost by itself. To evaluate one later, its fields are enough, but a record with no fields needs all of its bytes.
-- If the target refuses a merged read, its parts are tried one by one, each in its own expression's turn. The refused read and each try count against the allowance.
-- A part whose bytes were all granted to other parts of the same merged read costs no read, doesn't cut the hit short, and can lead to further memory. One with any byte missing is tried whole. Merged reads of the same address and size count as one, whichever pointers led to them.
-- A pointer that's refused in its first turn isn't followed, even if a later expression's part is granted its bytes.
-- Within a hit, a read of the same address and size is never made twice, even if it was refused. Reads that overlap only because two pointers happen to be close are both made, unless the later one is inside a slice, and the frame shows their bytes once.
-- The memory on the right of `&&` or `||` is captured only when the left doesn't decide. A register that's named anywhere is always saved, and whole.
-- A list is a chain of linked records, or an array. A pointer with a separate length is watched with `slice` or `text`.
+README.md explains the terms, and gives the rules that aren't here.
+
+### Reads
+- **When needs are merged.** Needs that touch or overlap are one read, if they're reached through the same pointer and under the same guards. A gap is never read to save a read. The allowance changes neither which needs are merged nor whose turn a merged read takes. Lists share their nodes' reads even if one begins further along.
+- **What guards a need.** Memory on the right of `&&` or `||` is only needed when the left doesn't decide. Each picked item, and each byte of a zero-ended text, has a guard of its own, which is that the length reaches it. Slices with the same `items` and `length` share those guards. A load's guards are those of every expression that makes it, so with `a && p->x + p->y` and `b && p->x`, x and y are read apart, and x just once. So are an item's touching fields, when another expression needs just one.
+- **What's read whole.** A slice's whole items, or a text with a length, are one read of exactly their bytes. It's never merged or split, even if the condition or earlier reads gave some of its bytes. A whole record or array is read with its padding, so it's lost if that can't be read. A register that's named anywhere is always saved, and whole.
+- **How watches read around the condition.** They make the reads that they would with no condition, less the bytes that it asked for through the same pointer in that pass. Each stretch that's left is one read, in the turn of the first watch that needs it. It's saved or lost by itself, even within a whole record or array.
+- **What follows a refusal.** Each part of a refused merged read is tried in its own expression's turn, and is tried whole if any of its bytes is missing. A pointer that's refused in its first turn isn't followed, even if a later part is granted its bytes. A hit goes on to a slice's later items after a picked field is refused or meets a null pointer, but a zero-ended text stops at a refused byte.
+- **When a read is left out.** Such a read costs nothing, doesn't cut the hit short, and can still lead to further memory. It's left out in these cases, whichever pointer led to it. Reads that overlap in any other way are both made, and the frame shows their bytes once.
+  - The hit has already made a read of the same address and size, even one that was refused.
+  - It's a part of a merged read, and other parts of that read were granted all of its bytes. Merged reads of the same address and size count as one.
+  - It lies wholly inside one slice's whole items, or one text with a length, that the hit already has. That holds for any number of a list's nodes, but not for a read that lies across two slices.
+  - It lies inside an array that's watched whole, once a text or picked fields have gone through more of that array's items than the allowance has reads. The same goes for a read that the condition made of those items.
+
+### Values
+- A list is a chain of linked records, or an array. `first` doesn't read its last item's link, so it can't say whether there are more. It stops when it returns to a node that it has passed.
+- A list, a slice or a text that was only partly captured can be evaluated with a smaller count, which gives the part that's there.
+- To evaluate a record or an array later, its fields are enough, but a record with no fields needs all of its bytes.
+- Memory that was refused is unavailable, like memory that nobody asked for. `frame.usage` counts the refusals.
 - A slice's `items` and `length` are always worked out, in that order. So an array that's reached through a null pointer is a fault, even if no item is wanted.
-- A slice's whole items, and a counted text, are one read of exactly their bytes. It's never merged or split, and is made even if earlier reads gave some of its bytes.
-- Whether they "could take 4 GiB or more" goes by the least of the limit, an array's length and a constant `length`, and not by the range of `length`'s type. A plan's bytes go by the same count.
-- Once a hit has those bytes, a later read that lies wholly inside them costs nothing, doesn't cut the hit short, and can lead to further memory. That holds for any pointer, and for any number of a list's nodes. A read that lies across two slices is made.
-- A picked item is needed under a condition of its own, which is that the length reaches it, and so is a byte of a zero-ended text. Slices with the same `items` and `length` share those conditions.
-- A list may have more items than the allowance has reads, and get them from a slice. A text or picked fields may get them from their own array too, if it's watched whole, but a linked list's nodes cost reads there. Once a text or picked fields are that far into such an array, a later read inside the array is left out too, as is one inside a read that the condition made of the same items.
-- The allowance doesn't change which needs are merged, or whose turn a merged read takes. Lists share their nodes' reads even if one begins further along.
-- A hit goes on to a slice's later items after a picked field is refused or meets a null pointer. A zero-ended text stops at a byte that's refused.
-- `first` doesn't read its last item's link, so it can't say whether there are more. It stops when it returns to a node that it has passed.
-- A list, a slice or a text that was only partly captured is unavailable, and not shorter. A smaller count gives the part that's there.
-- Memory that the target refused is unavailable, like memory that nobody asked for. `frame.usage` counts the refusals.
 - If an expression meets several problems, the leftmost is reported. A fault in one item of a list or a slice is the whole one's.
 - Arithmetic is exact, and a result that fits neither an i64 nor a u64 is an overflow. Addresses wrap around, as the machine's do.
 - A pointer can only be compared with a pointer, and only for equality. For arithmetic, write `&p[i]`.
 - `*&x` is x, even at address 0. Any other pointer is null if it's 0.
-- If several variables of one name are in scope, the narrowest scope wins, and in a tie the first that was listed.
 - A variable or a field may have no name, but no expression can mean it.
+
+### Limits
+- Whether a slice "could take 4 GiB or more" goes by the least of the limit, an array's length and a constant `length`, and not by the range of `length`'s type. A plan's bytes go by the same count.
 - The limit of 1,000 for each byte goes by the whole value or item, with its padding, and not by each record inside it. A count, a limit or a constant length of 0 gives no item, so it isn't refused.
-- Brackets and prefix operators nest at most 99 deep, to protect the stack. A type takes less than 4 GiB.
